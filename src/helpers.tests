@@ -1,0 +1,38 @@
+// Short ways to write logs in tests.
+import ./crawl_log { Row }
+import ./spans { Span }
+import ./times { Dated }
+
+// Tests count seconds from the start of 2026.
+pub fn second(count: Int) -> Dated { 1_767_225_600 + count }
+
+pub fn span(from: Int, to: Int) -> Span { Span { from: second(from), to: second(to) } }
+
+// Reads rows that are separated by commas. A row's words are an address, a second, a status and
+// then any of: a fingerprint, ~ and the second when it was modified, and < and its parent. A status
+// of - means that it wasn't fetched.
+pub fn rows(script: Str) -> List<Row> { script.split(',').map(line => row(line)) }
+
+fn row(line: Str) -> Row {
+  words = line.words().list()
+  var parsed = Row {
+    address: words[0],
+    at: read_second(words[1]),
+    status: words[2].to_int(),
+    fingerprint: none,
+    modified: none,
+    parent: none,
+  }
+
+  for word in words[3..] {
+    match word[0] {
+      '~' => parsed.modified = read_second(word[1..])
+      '<' => parsed.parent = word[1..]
+      else => parsed.fingerprint = word
+    }
+  }
+
+  parsed
+}
+
+fn read_second(word: Str) -> Dated { second(word.to_int() else panic("a second is a number")) }

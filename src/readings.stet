@@ -1,0 +1,94 @@
+// Turns the rows for one address into what its server said in each second.
+import ./crawl_log { Row }
+import ./spans { far_past }
+import ./times { Dated, Time }
+
+pub data Sighting { fingerprint: Text, modified: Dated? }
+
+// A second in which the server gave a definite answer. It nearly always has just one.
+pub data Reading {
+  at: Dated,
+  sightings: List<Sighting>,  // There's one for each fingerprint, in order.
+  is_gone: Bool,
+  previous_answer: Time,  // When the reading before this one was.
+  previous_fetch: Time,   // This is later than previous_answer if a fetch has failed since.
+} where previous_answer <= previous_fetch < at
+
+// The version that was seen, unless there was none or the answers in this second disagree.
+pub fn Reading.sole_sighting(self) -> read Sighting? {
+  if @sightings.size == 1 and not @is_gone { @sightings[0] } else { none }
+}
+
+type Answer =
+  | version  // The row's fingerprint says what was there.
+  | gone     // Nothing was there.
+  | failure  // The address may have been down, but that says nothing of what it held.
+  | silence
+
+// An error page's fingerprint is never looked at.
+table answer(status: Int?, has_fingerprint: Bool) -> Answer {
+  some(200 | 203 | 304)       | true  => :version
+  some(200 | 203 | 304)       | false => :silence
+  some(301 | 308 | 404 | 410) | _     => :gone
+  some(_)                     | _     => :failure
+  none                        | _     => :silence
+}
+
+// Build tools stamp files with 1970 or 1980, which would vouch for them for all of the web's life.
+const earliest_real_date = 631_152_000  // 1990-01-01
+
+fn believable_date(row: Row) -> Dated? {
+  date = try row.modified
+  if earliest_real_date <= date <= row.at { date } else { none }
+}
+
+// The rows have to be in order of time.
+pub fn of_rows(rows: [Row]) -> List<Reading> {
+  var readings = List<Reading>()
+  var previous_answer: Time = far_past, previous_fetch: Time = far_past
+  for second in rows.chunks_by(row => row.at) {
+    at = second[0].at
+    sightings = sightings_in(second)
+    is_gone = second.any(row => answer_in(row) is :gone)
+    if is_gone or not sightings.is_empty() {
+      readings.push(Reading { at, sightings, is_gone, previous_answer, previous_fetch })
+      previous_answer = at
+    }
+
+    if second.any(row => answer_in(row) is not :silence) { previous_fetch = at }
+  }
+
+  fill_in_dates(edit readings)
+  readings
+}
+
+fn answer_in(row: Row) -> Answer { answer(row.status, row.fingerprint is not none) }
+
+// Where rows give one version different dates, the latest is kept, as it vouches for the least.
+fn sightings_in(second: [Row]) -> List<Sighting> {
+  var sightings = List<Sighting>()
+  for row in second {
+    if answer_in(row) is :version and row.fingerprint is some(fingerprint) {
+      sightings.push(Sighting { fingerprint, modified: believable_date(row) })
+    }
+  }
+
+  sightings.sort_by(sighting => (sighting.fingerprint[..], -(sighting.modified else 0)))
+  sightings.dedup_by(sighting => sighting.fingerprint[..])
+  sightings
+}
+
+// Not every crawler records dates, so a sighting without one takes the next sighting's, if that's
+// of the same version and says that it hasn't been modified since.
+fn fill_in_dates(edit readings: [Reading]) {
+  for next in reverse 1..readings.size {
+    later = readings[next].sole_sighting() else continue
+    earlier = readings[next - 1].sole_sighting() else continue
+    date = later.modified else continue
+    if earlier.modified is none
+        and earlier.fingerprint == later.fingerprint
+        and date <= readings[next - 1].at {
+      readings[next - 1].sightings[0].modified = date
+    }
+  }
+}

@@ -1,0 +1,19 @@
+// Stretches of time.
+import ./times { Time }
+
+// Both ends are included.
+pub data Span { from: Time, to: Time } where from <= to
+
+// These stand for an open end. They lie beyond every date that a log can hold.
+pub const far_past = -999_999_999_999
+pub const far_future = 999_999_999_999
+
+pub fn Span.has(self, at: Time) -> Bool { @from <= at <= @to }
+
+// The moment in this span that's closest to `at`.
+pub fn Span.nearest(self, at: Time) -> Time { at.clamp(@from, @to) }
+
+pub fn Span.distance(self, at: Time) -> Int { (@nearest(at) - at).abs() }
+
+expect Span { from: 3, to: 5 }.distance(each(1, 7)) == 2
+expect Span { from: 3, to: 5 }.distance(each(3, 4, 5)) == 0
