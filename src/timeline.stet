@@ -1,0 +1,80 @@
+// Works out when each version of one address was live.
+import ./crawl_log { Row }
+import ./readings { Reading }
+import ./spans { Span, far_future }
+import ./times { Dated, Time }
+
+// A time during which an address held one version, with no sign of anything else in between.
+pub data Spell {
+  fingerprint: Text,
+  seen: List<Dated>,  // When it was fetched, in order.
+  known: List<Span>,  // When there's evidence that it was live, in order.
+  possible: Span,     // When nothing rules it out.
+} where seen.size > 0, known.size > 0
+
+pub fn Spell.first_seen(self) -> Dated { @seen[0] }
+
+pub fn Spell.last_seen(self) -> Dated { @seen[@seen.size - 1] }
+
+// The rows have to be for one address, and in order of time. The spells come out in order too, and
+// so do both ends of their possible spans.
+pub fn spells(rows: [Row]) -> List<Spell> {
+  var all = List<Spell>()
+  var open_from = 0  // The spells from here on haven't been seen to end.
+  var was_sole = false
+  for reading in readings.of_rows(rows) {
+    sole = reading.sole_sighting()
+    date = sole?.modified
+    if was_sole and sole is some(sighting) and sighting.fingerprint == all[open_from].fingerprint {
+      all[open_from].extend(reading, date)
+      continue
+    }
+
+    // A date from before the previous answer is contradicted by it, as when an old file is put
+    // back.
+    changed_at = date_after(date, reading.previous_answer)
+    for edit spell in all[open_from..] {
+      spell.possible = Span { from: spell.possible.from, to: (changed_at else reading.at) - 1 }
+    }
+
+    open_from = all.size
+    was_sole = sole is not none
+    for sighting in reading.sightings {
+      all.push(Spell {
+        fingerprint: sighting.fingerprint,
+        seen: [reading.at],
+        known: [vouched_for(reading, date)],
+        possible: Span { from: changed_at else (reading.previous_answer + 1), to: far_future },
+      })
+    }
+  }
+
+  // A version that was only ever answered with "not modified" ends others, but can't be replayed.
+  downloaded =
+    Set.of(rows.filter_map(row => if row.is_download() { row.fingerprint } else { none }))
+  all.retain(spell => downloaded.has(spell.fingerprint))
+  all
+}
+
+// Seeing the same version twice vouches for the time between, unless a fetch failed in between, or
+// the date says that the file was written again, perhaps after holding something else.
+fn Spell.extend(edit self, reading: Reading, date: Dated?) {
+  last = @known.size - 1
+  if @known[last].to == reading.previous_fetch
+      and date_after(date, reading.previous_fetch) is none {
+    @known[last] = Span { from: @known[last].from, to: reading.at }
+  } else {
+    @known.push(vouched_for(reading, date))
+  }
+
+  @seen.push(reading.at)
+}
+
+// The time that one sighting is evidence for. Its date doesn't reach back over another fetch.
+fn vouched_for(reading: Reading, date: Dated?) -> Span {
+  Span { from: date_after(date, reading.previous_fetch) else reading.at, to: reading.at }
+}
+
+fn date_after(date: Dated?, limit: Time) -> Dated? {
+  if date is some(at) and at > limit { at } else { none }
+}
