@@ -1,5 +1,5 @@
 // Stretches of time.
-import ./times { Time }
+import ./times { Dated, Time }
 
 // Both ends are included.
 pub data Span { from: Time, to: Time } where from <= to
@@ -7,6 +7,11 @@ pub data Span { from: Time, to: Time } where from <= to
 // These stand for an open end. They lie beyond every date that a log can hold.
 pub const far_past = -999_999_999_999
 pub const far_future = 999_999_999_999
+
+// None stands for an open end.
+pub fn Span.start(self) -> Dated? { Dated.of(@from) }
+
+pub fn Span.end(self) -> Dated? { Dated.of(@to) }
 
 pub fn Span.has(self, at: Time) -> Bool { @from <= at <= @to }
 

@@ -21,7 +21,7 @@ fn parse_archive_digits(text: Str) -> Moment? {
   time.parse("{text[..4]}-{text[4..6]}-{text[6..8]}T{text[8..10]}:{text[10..12]}:{text[12..]}Z")
 }
 
-pub fn format(at: Time) -> Text { "{time.Timestamp.of(Moment.from_seconds(at))}" }
+pub fn format(at: Dated) -> Text { "{time.Timestamp.of(Moment.from_seconds(at))}" }
 
 test "each way to write a time gives the same second" {
   text = each(
