@@ -1,5 +1,6 @@
 // All that the logs say, arranged by address.
 import ./crawl_log { Row }
+import ./parts { Credit, Link, Parts }
 import ./timeline { Spell }
 
 // A position in Archive.resources.
@@ -9,21 +10,58 @@ pub data Resource {
   address: Text,
   spells: List<Spell>,
   last_status: Int?,  // This explains why there are no spells. It's none if it was never fetched.
+  parts: Map<Text, Parts> = Map(),  // The key is a version's fingerprint.
 }
 
-// The resources are in order of their addresses.
-pub data Archive { resources: List<Resource> }
+pub data Archive {
+  resources: List<Resource>,         // These are in order of their addresses.
+  unknown_parents: List<Text> = [],  // The parts that name these are in no capture.
+}
 
-pub fn Archive.of(take rows: List<Row>) -> Archive {
+pub fn Archive.of(take rows: List<Row>, credit: Credit) -> Archive {
   // The status settles ties, so that the order of the log makes no difference.
   rows.sort_by(row => (row.address[..], row.at, row.status else 0))
-  resources = rows.chunks_by(row => row.address[..]).map(history => Resource {
-    address: history[0].address,
-    spells: timeline.spells(history),
-    last_status: history.last_where(row => row.status is not none)?.status,
-  })
+  histories = rows.chunks_by(row => row.address[..])
+  var archive = Archive {
+    resources: histories.map(history => Resource {
+      address: history[0].address,
+      spells: timeline.spells(history),
+      last_status: history.last_where(row => row.status is not none)?.status,
+    }),
+  }
 
-  Archive { resources }
+  for parent, links in links_by_parent(histories) { archive.add_parts(parent, links, credit) }
+  archive.unknown_parents.sort()
+  archive.unknown_parents.dedup()
+  archive
+}
+
+fn links_by_parent(histories: [[Row]]) -> Map<Text, List<Link>> {
+  var links = Map<Text, List<Link>>()
+  for part, history in histories {
+    for row in history {
+      parent = row.parent else continue
+      link = Link { part, at: row.at, parent_fingerprint: row.parent_fingerprint }
+      links.get_or_insert(parent, []).push(link)
+    }
+  }
+
+  links
+}
+
+fn Archive.add_parts(edit self, parent: Str, links: [Link], credit: Credit) {
+  id = @find(parent) else {
+    @unknown_parents.push(parent)
+    return
+  }
+
+  edit resource = @resources[id]
+  resource.parts = parts.by_version(resource.spells, links, credit)
+  for link in links {
+    if link.parent_fingerprint is some(fingerprint) and not resource.parts.has(fingerprint) {
+      @unknown_parents.push("{parent} with fingerprint {fingerprint}")
+    }
+  }
 }
 
 pub fn Archive.find(self, address: Str) -> Id? {

@@ -1,9 +1,15 @@
 import ./helpers { rows, span }
 
 test "rows are gathered by address and put in order of time" {
-  archive = Archive.of(rows("y 9 200 A, x 7 404, y 2 200 A, x 8 -, x 3 500"))
+  archive = Archive.of(rows("y 9 200 A, x 7 404, y 2 200 A, x 8 -, x 3 500"), :last_fetched)
   expect archive.find("x") == 0 and archive.find("y") == 1
   expect archive.find(each("w", "xx", "z")) is none
   expect archive.resources[0].spells.is_empty() and archive.resources[0].last_status == 404
   expect archive.resources[1].spells[0].known == [span(2, 9)]
+}
+
+test "a parent that the logs don't hold is reported once" {
+  archive =
+    Archive.of(rows("p 1 200 A, x 2 - <q, y 2 - <q, x 2 - <p =B, y 2 - <p =A"), :last_fetched)
+  expect archive.unknown_parents == ["p with fingerprint B", "q"]
 }

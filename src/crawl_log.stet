@@ -10,6 +10,7 @@ pub data Row {
   fingerprint: Text?,
   modified: Dated?,
   parent: Text?,  // The page or style sheet that embeds this. A page has none.
+  parent_fingerprint: Text? = none,
 }
 
 // Whether the server sent the whole content. A 206 has only a piece, and a 204 has nothing.
@@ -77,10 +78,15 @@ fn read_row(reader: csv.Reader) -> Row {
       none
     },
     parent: cell(reader, "parent").map(parent => addresses.normalize(parent)),
+    parent_fingerprint: cell(reader, "parent_fingerprint"),
   }
 
   if row.is_download() and row.fingerprint is none {
     fail BadRow { message: "a successful fetch needs a fingerprint" }
+  }
+
+  if row.parent is none and row.parent_fingerprint is not none {
+    fail BadRow { message: "there's a parent_fingerprint but no parent" }
   }
 
   row

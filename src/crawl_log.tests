@@ -47,6 +47,12 @@ test "a log without the columns that verdicts depend on is refused" {
   expect parse("").errors.size == 1
 }
 
+test "a parent's fingerprint may be given, but only with a parent" {
+  log = parse("parent_fingerprint,{header}g,a,20260301100000,,,,p\ng,a,20260301100000,,,,")
+  expect log.rows.map(row => row.parent_fingerprint) == ["g"]
+  expect log.errors == [Remark { line: 3, message: "there's a parent_fingerprint but no parent" }]
+}
+
 test "a row that was cut short is an error" {
   expect parse("{header}a,20260301100000,404,,,\nb,2026").errors.map(error => error.line) == [3]
 }

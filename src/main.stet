@@ -51,7 +51,7 @@ fn read_logs(files: Logs) -> List<Row> {
 }
 
 fn list_spells(logs: Logs, options: Spells) {
-  archive = Archive.of(read_logs(logs))
+  archive = Archive.of(read_logs(logs), :last_fetched)
   resources = if options.url is some(url) {
     id = archive.find(addresses.normalize(url))
       else fail Failure.bad_input("the logs have no row for {url}")

@@ -1,0 +1,53 @@
+import ./archive { Archive }
+import ./helpers { rows }
+
+// Lists the parts of each spell of the address p, with a ? if they're borrowed, and how many were
+// left out.
+fn outline(script: Str, credit: Credit = :last_fetched) -> Text {
+  archive = Archive.of(rows(script), credit)
+  page = archive.resources[archive.find("p") else panic("every script has p")]
+  page.spells
+    .map(spell => {
+      parts = page.parts.get(spell.fingerprint) else return "{spell.fingerprint}:"
+      names = parts.ids.map(id => archive.resources[id].address).join("")
+      "{spell.fingerprint}:{names}{"?".repeat(if parts.is_borrowed { 1 } else { 0 })}{"+".repeat(parts.left_out)}"
+    })
+    .join(" ")
+}
+
+test "a part belongs to the version that was last fetched" {
+  expect outline("p 1 200 A, x 4 200 X <p, p 5 200 B, y 5 200 Y <p") == "A:x+ B:y+"
+}
+
+test "a part that was fetched before any version belongs to the first" {
+  expect outline("x 0 200 X <p, p 1 200 A, p 5 200 B, y 6 200 Y <p") == "A:x+ B:y+"
+}
+
+test "a part counts even if its fetch failed or never happened" {
+  expect outline("p 1 200 A, x 2 404 <p, y 2 - <p") == "A:xy"
+}
+
+test "a version that comes back keeps its parts" {
+  expect outline("p 1 200 A, x 2 - <p, p 3 200 B, y 4 - <p, p 5 200 A, z 6 - <p")
+    == "A:xz+ B:y++ A:xz+"
+}
+
+test "versions that were fetched in the same second both get the part" {
+  expect outline("p 1 200 A, p 1 200 B, x 2 - <p") == "A:x B:x"
+}
+
+test "a version without parts borrows from the nearest on each side" {
+  expect outline("p 1 200 A, p 2 200 B, x 3 - <p, p 4 200 C, p 5 200 D, y 6 - <p, p 7 200 E")
+    == "A:x?+ B:x+ C:xy? D:y+ E:y?+"
+  expect outline("p 1 200 A") == "A:"
+}
+
+test "the parent's fingerprint overrides the time" {
+  credit = each(Credit.all)
+  expect outline("p 1 200 A, p 2 200 B, x 3 - <p =A, y 3 - <p =B", credit) == "A:x B:y"
+}
+
+test "parts can be made to count for every version" {
+  expect outline("p 1 200 A, x 2 - <p, p 3 200 B, y 4 - <p, z 4 - <p =B", :every_version)
+    == "A:xy B:xyz"
+}
