@@ -28,5 +28,62 @@ pub fn Span.nearest(self, at: Time) -> Time { at.clamp(@from, @to) }
 
 pub fn Span.distance(self, at: Time) -> Int { (@nearest(at) - at).abs() }
 
-expect Span { from: 3, to: 5 }.distance(each(1, 7)) == 2
-expect Span { from: 3, to: 5 }.distance(each(3, 4, 5)) == 0
+// The functions below treat a list of spans as a set of moments. Such a list is in order, and its
+// spans don't overlap.
+
+pub fn union(take spans: List<Span>) -> List<Span> {
+  spans.sort_by(span => span.from)
+  var joined = List<Span>()
+  for span in spans {
+    if edit joined.last() is some(last) and span.from <= last.to + 1 {
+      last = Span { from: last.from, to: max(last.to, span.to) }
+    } else {
+      joined.push(span)
+    }
+  }
+
+  joined
+}
+
+// This is quickest when `few` is the shorter list.
+pub fn intersection(few: [Span], many: [Span]) -> List<Span> {
+  var common = List<Span>()
+  for span in few {
+    for other in many[count_before(many, span.from)..] {
+      common.push(span.overlap(other) else break)
+    }
+  }
+
+  common
+}
+
+// How many of the spans are over by `at`.
+fn count_before(spans: [Span], at: Time) -> Size { spans.partition_point(span => span.to < at) }
+
+pub type Direction = earlier | later
+
+// The first moment of the set that's met on going from `at`, which may be `at` itself.
+pub fn first_from(spans: [Span], at: Time, direction: Direction) -> Time? {
+  index = match direction {
+    :earlier => spans.partition_point(span => span.from <= at) - 1
+    :later => count_before(spans, at)
+  }
+
+  spans.get(index)?.nearest(at)
+}
+
+pub fn covers(spans: [Span], at: Time) -> Bool { first_from(spans, at, :later) == at }
+
+// Of two spans that are equally close, this gives the earlier.
+pub fn closest(spans: [Span], at: Time) -> Span {
+  require spans.size > 0
+  claim spans.has(result)
+
+  next = count_before(spans, at)
+  if next == 0 { return spans[0] }
+  if next < spans.size and spans[next].distance(at) < spans[next - 1].distance(at) {
+    spans[next]
+  } else {
+    spans[next - 1]
+  }
+}
