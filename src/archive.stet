@@ -13,6 +13,10 @@ pub data Resource {
   parts: Map<Text, Parts> = Map(),  // The key is a version's fingerprint.
 }
 
+pub fn Resource.parts_of(self, spell: Spell) -> [Id] {
+  if @parts.get(spell.fingerprint) is some(found) { found.ids } else { [] }
+}
+
 pub data Archive {
   resources: List<Resource>,         // These are in order of their addresses.
   unknown_parents: List<Text> = [],  // The parts that name these are in no capture.
