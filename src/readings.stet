@@ -64,11 +64,16 @@ pub fn of_rows(rows: [Row]) -> List<Reading> {
 
 fn answer_in(row: Row) -> Answer { answer(row.status, row.fingerprint is not none) }
 
+// The fingerprint of the version that this row shows to have been live, if it shows one.
+pub fn version_in(row: Row) -> Str? {
+  if answer_in(row) is :version { row.fingerprint } else { none }
+}
+
 // Where rows give one version different dates, the latest is kept, as it vouches for the least.
 fn sightings_in(second: [Row]) -> List<Sighting> {
   var sightings = List<Sighting>()
   for row in second {
-    if answer_in(row) is :version and row.fingerprint is some(fingerprint) {
+    if version_in(row) is some(fingerprint) {
       sightings.push(Sighting { fingerprint, modified: believable_date(row) })
     }
   }

@@ -1,7 +1,7 @@
 // Works out when each version of one address was live.
 import ./crawl_log { Row }
 import ./readings { Reading }
-import ./spans { Span, far_future }
+import ./spans { Span, far_future, far_past }
 import ./times { Dated, Time }
 
 // A time during which an address held one version, with no sign of anything else in between.
@@ -44,7 +44,10 @@ pub fn spells(rows: [Row]) -> List<Spell> {
         fingerprint: sighting.fingerprint,
         seen: [reading.at],
         known: [vouched_for(reading, date)],
-        possible: Span { from: changed_at else (reading.previous_answer + 1), to: far_future },
+        possible: Span {
+          from: changed_at else just_after(reading.previous_answer),
+          to: far_future,
+        },
       })
     }
   }
@@ -54,6 +57,14 @@ pub fn spells(rows: [Row]) -> List<Spell> {
     Set.of(rows.filter_map(row => if row.is_download() { row.fingerprint } else { none }))
   all.retain(spell => downloaded.has(spell.fingerprint))
   all
+}
+
+// The position of the spell that one of the rows belongs to, or none if it shows no content.
+pub fn spell_of(all: [Spell], row: Row) -> Size? {
+  fingerprint = try readings.version_in(row)
+  first = all.partition_point(spell => spell.last_seen() < row.at)
+  end = all.partition_point(spell => spell.first_seen() <= row.at)
+  first + try all[first..end].find_where(spell => spell.fingerprint == fingerprint)
 }
 
 // Seeing the same version twice vouches for the time between, unless a fetch failed in between, or
@@ -77,4 +88,8 @@ fn vouched_for(reading: Reading, date: Dated?) -> Span {
 
 fn date_after(date: Dated?, limit: Time) -> Dated? {
   if date is some(at) and at > limit { at } else { none }
+}
+
+fn just_after(at: Time) -> Time {
+  if at == far_past { far_past } else { at + 1 }
 }

@@ -1,5 +1,4 @@
 import ./helpers { rows, second }
-import ./spans { far_past }
 
 // Writes each spell as its fingerprint, its possible span in parentheses, and its known spans.
 fn outline(script: Str) -> Text {
@@ -11,7 +10,7 @@ fn outline(script: Str) -> Text {
 }
 
 fn show(span: Span) -> Text {
-  from = if span.from <= far_past + 1 { "" } else { "{span.from - second(0)}" }
+  from = if span.from == far_past { "" } else { "{span.from - second(0)}" }
   to = if span.to == far_future { "" } else { "{span.to - second(0)}" }
   "{from}..{to}"
 }

@@ -1,0 +1,101 @@
+// Picks a version of every part for each capture of a page.
+import ./archive { Archive, Capture, Id, Resource }
+import ./availability { Availability }
+import ./spans
+import ./timeline { Spell }
+import ./times { Time }
+import ./verdict { Evidence, Verdict }
+
+// `spell` is a position in the resource's spells, or none if it has no content.
+pub data Pick { id: Id, spell: Size? }
+
+pub data Assembly {
+  capture: Capture,
+  moment: Time,       // The moment that the parts were picked for.
+  picks: List<Pick>,  // The page comes first, and each address appears once.
+  verdict: Verdict,
+}
+
+pub type Assembler { archive: read Archive, known: Availability, possible: Availability }
+
+pub fn Assembler.new(archive: Archive) -> Assembler {
+  Assembler {
+    archive,
+    known: Availability.of(archive, spell => spell.known),
+    possible: Availability.of(archive, spell => [spell.possible]),
+  }
+}
+
+// Assembles each capture of this page, in order of time.
+pub fn Assembler.assemble_page(self, id: Id) -> List<Assembly> {
+  page = @archive.resources[id]
+  var assemblies = List<Assembly>()
+  for spell, captures in page.captures.group_by(capture => capture.spell) {
+    fetches: List<Time> = captures.map(capture => capture.at)
+    moments = spell.map(index => @best_moments(page, page.spells[index], fetches)) else fetches
+    for index, capture in captures { assemblies.push(@assemble(id, capture, moments[index])) }
+  }
+
+  assemblies.sort_by(assembly => assembly.capture.order())
+  assemblies
+}
+
+// A moment when everything is known to have been live is best, and then one when it may have been.
+// With neither, the parts are matched to the fetch itself.
+fn Assembler.best_moments(self, page: Resource, spell: Spell, fetches: [Time]) -> List<Time> {
+  parts = page.parts_of(spell)
+  @known.closest_moments(spell.known, parts, fetches)
+    else @possible.closest_moments([spell.possible], parts, fetches)
+    else copy fetches
+}
+
+fn Assembler.assemble(self, page: Id, capture: Capture, moment: Time) -> Assembly {
+  picks = @pick_all(Pick { id: page, spell: capture.spell }, moment)
+  evidence = picks.map(pick => evidence_for(@archive, pick, moment))
+  Assembly { capture, moment, picks, verdict: verdict.judge(evidence) }
+}
+
+// The version that's picked for a style sheet or a frame decides which further parts are needed.
+fn Assembler.pick_all(self, page: Pick, moment: Time) -> List<Pick> {
+  var picks: List<Pick> = [page], picked = Set.of([page.id])
+  var done = 0
+  while done < picks.size {
+    for part in parts_of(@archive, picks[done]) {
+      if not picked.has(part) {
+        picked.add(part)
+        picks.push(Pick { id: part, spell: @best_spell(@archive.resources[part], moment) })
+      }
+    }
+
+    done += 1
+  }
+
+  picks
+}
+
+fn Assembler.best_spell(self, resource: Resource, moment: Time) -> Size? {
+  // Only the spells that are possible at this moment can be best, or else one on either side.
+  first = max(resource.spells.partition_point(spell => spell.possible.to < moment) - 1, 0)
+  end = resource.spells.partition_point(spell => spell.possible.from <= moment) + 1
+  best = try resource.spells[first..].first_items(end - first).find_min_by(spell => {
+    parts = resource.parts_of(spell)
+    (
+      not @known.is_whole(spell.known, parts, moment),
+      not @possible.is_whole([spell.possible], parts, moment),
+      not spell.possible.has(moment),
+      spans.closest(spell.known, moment).distance(moment),
+    )
+  })
+
+  first + best
+}
+
+fn parts_of(archive: Archive, pick: Pick) -> [Id] {
+  resource = archive.resources[pick.id]
+  if pick.spell is some(index) { resource.parts_of(resource.spells[index]) } else { [] }
+}
+
+pub fn evidence_for(archive: Archive, pick: Pick, moment: Time) -> Evidence? {
+  spell = archive.resources[pick.id].spells[try pick.spell]
+  Evidence { known: spans.closest(spell.known, moment), possible: spell.possible }
+}

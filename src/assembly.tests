@@ -1,0 +1,78 @@
+import ./helpers { rows, second, span }
+
+fn assemblies(archive: Archive) -> List<Assembly> {
+  Assembler(archive).assemble_page(archive.find("p") else panic("every script has p"))
+}
+
+fn verdicts(script: Str) -> List<Verdict> {
+  assemblies(Archive.of(rows(script), :last_fetched)).map(assembly => assembly.verdict)
+}
+
+// The fingerprints that were picked for each capture of p, with a ! for what's missing.
+fn picked(script: Str) -> Text {
+  archive = Archive.of(rows(script), :last_fetched)
+  assemblies(archive)
+    .map(
+      assembly => assembly.picks
+        .map(pick => {
+          index = pick.spell else return "!"
+          archive.resources[pick.id].spells[index].fingerprint
+        })
+        .join("")
+    )
+    .join(" ")
+}
+
+test "a picture that was fetched later is vouched for by its date" {
+  expect verdicts("p 10 200 A, x 50 200 X ~5 <p") == [:consistent(span(10, 10))]
+  expect verdicts("p 10 200 A, x 50 200 X <p") == [:possible(spans.all_time)]
+}
+
+test "a picture that's newer than the page is a mismatch once the page is seen to have changed" {
+  script = "p 10 200 A, x 50 200 X ~30 <p"
+  expect verdicts(script)[0] is :possible(_)
+  expect verdicts("{script}, p 60 200 B ~31")[0] == :possible(span(30, 30))
+  expect verdicts("{script}, p 60 200 B ~30")[0] == :mismatched
+  expect verdicts("{script}, p 60 200 A")[0] == :consistent(span(30, 50))
+}
+
+test "the version that fits beats the one that was fetched closest" {
+  expect picked("p 10 200 A ~2, x 3 200 X, x 11 200 Y ~11 <p") == "AX"
+}
+
+test "with no fit, the closest version is picked" {
+  script = "p 20 200 A ~19, p 22 404, x 1 200 X, x 2 404, x 30 200 Y ~29 <p, x 40 200 Z"
+  expect picked(script) == "AY !" and verdicts(script) == [:mismatched, :incomplete]
+}
+
+test "an error is never picked" {
+  status = each(0, 206, 302, 404, 500)
+  expect picked("p 10 200 A, x 10 {status} E <p") == "A!"
+  expect verdicts("p 10 200 A, x 10 {status} E <p") == [:incomplete]
+  expect picked("p 10 200 A, x 10 {status} E <p, x 90 200 X") == "AX"
+  expect picked("p 5 200 A, p 10 {status} A") == "A !"
+}
+
+test "a version's two spells don't vouch for the time between them" {
+  script = "p 20 200 A, x 10 200 X ~0 <p, x 30 200 X ~0"
+  expect verdicts(script) == [:consistent(span(20, 20))] and picked(script) == "AX"
+  expect verdicts("{script}, x 19 200 Y")[0] is :possible(_)
+  expect picked("{script}, x 19 200 Y") == "AY"
+}
+
+test "each version of a style sheet brings its own parts" {
+  script = """
+    p 10 200 A, css 10 200 C <p, old 11 200 O ~0 <css,
+    p 50 200 B, css 50 200 D <p, new 51 200 N ~40 <css
+    """
+  expect picked(script) == "ACO BDN"
+  expect verdicts(script) == [:consistent(span(10, 10)), :consistent(span(50, 50))]
+}
+
+test "a part that embeds the page doesn't bring in a second copy" {
+  expect picked("p 10 200 A, frame 10 200 F <p, p 10 200 A <frame, frame 10 - <frame") == "AF"
+}
+
+test "a fetch that's logged twice is one capture" {
+  expect picked("p 10 200 A, p 10 200 B, p 10 200 A, p 20 200 A") == "A B A"
+}
