@@ -3,23 +3,35 @@ import cli
 import io
 import system
 import ./addresses
-import ./archive { Archive }
+import ./archive { Archive, Id }
+import ./assembly { Assembler }
 import ./crawl_log { Row }
+import ./findings { Finding }
+import ./parts { Credit }
 import ./text_report
+import ./verdict { Label }
 
 // Judges from crawl logs whether a page and its parts were ever online together.
 // A LOG is a CSV file, or - for standard input, with these columns:
 // url, fetched, status, fingerprint, modified, parent.
 type Command =
+  | judge(logs: Logs, Judge)    // pick the parts for each capture of a page, and label it
   | spells(logs: Logs, Spells)  // list when each version of each address was live
 
 type Logs = List<cli.FileOrDash> where it.size > 0
+
+data Judge {
+  url: Text?,       // judge only this page
+  brief: Bool,      // print one line for each capture
+  all_parts: Bool,  // count a part for every version of its parent, not just the last one fetched
+}
 
 data Spells {
   url: Text?,  // list only this address
 }
 
 Command is cli.Cli
+Judge is cli.Cli { url as "--url URL" }
 Spells is cli.Cli { url as "--url URL" }
 
 // Each case holds a message for the user.
@@ -50,28 +62,64 @@ fn read_logs(files: Logs) -> List<Row> {
   rows
 }
 
-fn list_spells(logs: Logs, options: Spells) {
-  archive = Archive.of(read_logs(logs), :last_fetched)
-  resources = if options.url is some(url) {
-    id = archive.find(addresses.normalize(url))
-      else fail Failure.bad_input("the logs have no row for {url}")
-    archive.resources[id..id + 1]
-  } else {
-    archive.resources[..]
+// The ids of all the addresses, or of just the one that the user asked for.
+fn chosen_ids(archive: Archive, url: Text?) -> List<Id> {
+  address = url else return List.filled_by(archive.resources.size, id => id)
+  id = archive.find(addresses.normalize(address))
+    else fail Failure.bad_input("the logs have no row for {address}")
+  [id]
+}
+
+fn judge_captures(logs: Logs, options: Judge) {
+  credit: Credit = if options.all_parts { :every_version } else { :last_fetched }
+  archive = Archive.of(read_logs(logs), credit)
+  for parent in archive.unknown_parents {
+    say("warning: some rows name a parent that the logs don't hold: {parent}")
   }
 
+  pages =
+    chosen_ids(archive, options.url).filter(id => not archive.resources[id].captures.is_empty())
+  if pages.is_empty() and options.url is some(url) {
+    fail Failure.bad_input("{url} was only fetched as a part of something else")
+  }
+
+  assembler = Assembler(archive)
   io.with_stdout(add => {
-    for resource in resources { add(text_report.history(resource)) }
+    var labels = List<Label>()
+    for page in pages {
+      for assembly in assembler.assemble_page(page) {
+        finding = Finding.of(archive, assembly)
+        add(
+          if options.brief { text_report.headline(finding) } else { text_report.capture(finding) }
+        )
+        labels.push(verdict.label(finding.verdict))
+      }
+    }
+
+    add(text_report.totals(labels))
   }) catch e {
-    fail Failure.lost_output("the output is incomplete: {e}")
+    fail lost_output(e)
   }
 }
+
+fn list_spells(logs: Logs, options: Spells) {
+  archive = Archive.of(read_logs(logs), :last_fetched)
+  ids = chosen_ids(archive, options.url)
+  io.with_stdout(add => {
+    for id in ids { add(text_report.history(archive.resources[id])) }
+  }) catch e {
+    fail lost_output(e)
+  }
+}
+
+fn lost_output(error: io.Error) -> Failure { :lost_output("the output is incomplete: {error}") }
 
 fn say(message: Str) { io.print_error("existed: {system.unquoted_line(message)}") }
 
 fn main() -> u8 {
   command = cli.read<Command>("existed") catch e { return cli.report(e) }
   match command {
+    :judge(logs, options) => judge_captures(logs, options)
     :spells(logs, options) => list_spells(logs, options)
   } catch failure {
     (exit_code, message) = match failure {

@@ -18,6 +18,61 @@ fn printed(lines: Str) -> CommandResult { CommandResult { stdout: "{lines}\n" } 
 
 fn refused(lines: Str) -> CommandResult { CommandResult { exit_code: 2, stderr: "{lines}\n" } }
 
+const village_log: [u8] = embed "../examples/village.csv"
+const village_report: [u8] = embed "../examples/village.txt"
+
+test "the example has a capture with each label" with scenarios {
+  with_tool(() => {
+    write_file("village", village_log)
+    expect run_command("judge village") == CommandResult { stdout: village_report.utf8_lossy() }
+  })
+}
+
+test "--all-parts counts the parts of a page's other versions" with scenarios {
+  with_tool(() => {
+    expect run_command("judge log").stdout
+      .contains("Note: --all-parts would count 1 more part from other versions of http://a.org/.")
+    expect run_command("judge log --brief") == printed("""
+      consistent  2026-03-01T10:00:00Z  http://a.org/
+      incomplete  2026-04-01T10:00:00Z  http://a.org/
+      2 captures: 1 consistent, 0 possible, 0 mismatched, 1 incomplete
+      """)
+    expect run_command("judge log --brief --all-parts") == printed("""
+      incomplete  2026-03-01T10:00:00Z  http://a.org/
+      incomplete  2026-04-01T10:00:00Z  http://a.org/
+      2 captures: 0 consistent, 0 possible, 0 mismatched, 2 incomplete
+      """)
+  })
+}
+
+test "--url judges one page, which may have no parts or no content" with scenarios {
+  with_tool(() => {
+    write_file("more", "{header}b,20260301100000,200,b1,,\nb,20260302100000,500,b1,,\n")
+    expect run_command("judge log more --url b") == printed("""
+      consistent  2026-03-01T10:00:00Z  b
+        The logs name no parts. The page was live at 2026-03-01T10:00:00Z.
+        live  b  b1  fetched 2026-03-01T10:00:00Z, known live at 2026-03-01T10:00:00Z
+
+      incomplete  2026-03-02T10:00:00Z  b
+        The logs have no content for some of it. As of the page's fetch:
+        missing  b  -  no content (status 500)
+
+      2 captures: 1 consistent, 0 possible, 0 mismatched, 1 incomplete
+      """)
+    expect run_command("judge log --url http://a.org/ad.png")
+      == refused("existed: http://a.org/ad.png was only fetched as a part of something else")
+  })
+}
+
+test "a part whose parent isn't in the logs gets a warning" with scenarios {
+  with_tool(() => {
+    expect run_command("judge -", input: "{header}x,20260301100000,200,x1,,typo") == CommandResult {
+      stdout: "0 captures: 0 consistent, 0 possible, 0 mismatched, 0 incomplete\n",
+      stderr: "existed: warning: some rows name a parent that the logs don't hold: typo\n",
+    }
+  })
+}
+
 test "spells lists each address" with scenarios {
   with_tool(() => {
     expect run_command("spells log") == printed("""
@@ -72,7 +127,8 @@ test "bad input gives a message and no findings" with scenarios {
 
 test "a log can't send escape codes to the terminal" with scenarios {
   with_tool(() => {
-    result = run_command("spells -", input: "{header}a\u{1b}c,20260301100000,200,\u{1b}c,\u{1b}c,")
+    log = "{header}a\u{1b}c,20260301100000,200,\u{1b}c,\u{1b}c,"
+    result = run_command("{each("judge", "spells")} -", input: log)
     expect result.exit_code == 0 and not (result.stdout + result.stderr).contains("\u{1b}")
   })
 }

@@ -2,8 +2,69 @@
 import printf
 import unicode
 import ./archive { Resource }
+import ./findings { Finding, Item }
 import ./spans { Span }
 import ./times
+import ./verdict { Label }
+
+pub fn headline(finding: Finding) -> Text {
+  label = verdict.label(finding.verdict).name.pad_end(10)
+  "{label}  {times.format(finding.fetched)}  {printf.replace_control_chars(finding.page.address)}\n"
+}
+
+pub fn capture(finding: Finding) -> Text {
+  items = [finding.page] + finding.parts
+  var report = "{headline(finding)}  {explanation(finding)}\n"
+  report += indented_table(items.map(item => cells(item)))
+  for item in items { report += notes(item) }
+  report + "\n"
+}
+
+fn explanation(finding: Finding) -> Text {
+  match finding.verdict {
+    :consistent(span) if finding.parts.is_empty() =>
+      "The logs name no parts. The page was live {describe(span)}."
+    :consistent(span) => "Everything was live {describe(span)}."
+    :possible(span) =>
+      "Everything may have been live {describe(span)}. As of {times.format(finding.moment)}:"
+    :mismatched => "No full set of parts can have been live with the page. As of its fetch:"
+    :incomplete => "The logs have no content for some of it. As of the page's fetch:"
+  }
+}
+
+fn cells(item: Item) -> List<Text> {
+  details: List<Text> = if item.version is some(version) {
+    [
+      version.fingerprint,
+      "fetched {times.format(version.fetched)}, known live {describe(version.evidence.known)}",
+    ]
+  } else {
+    ["-", why_missing(item.status)]
+  }
+
+  [copy item.standing.words, item.address] + details
+}
+
+fn notes(item: Item) -> Text {
+  version = item.version else return ""
+  address = printf.replace_control_chars(item.address)
+  var text = ""
+  if version.has_borrowed_parts {
+    text += "  Note: no parts were logged for this version of {address}, so it has its neighbors'.\n"
+  }
+
+  if version.parts_left_out > 0 {
+    count = version.parts_left_out.with_noun("more part", "more parts")
+    text += "  Note: --all-parts would count {count} from other versions of {address}.\n"
+  }
+
+  text
+}
+
+pub fn totals(labels: [Label]) -> Text {
+  counts = Label.all.map(label => "{labels.count(found => found == label)} {label.name}")
+  "{labels.size.with_noun("capture", "captures")}: {counts.join(", ")}\n"
+}
 
 pub fn history(resource: Resource) -> Text {
   heading = "{printf.replace_control_chars(resource.address)}\n"

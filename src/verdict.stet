@@ -10,6 +10,15 @@ pub type Verdict =
   | mismatched
   | incomplete
 
+pub type Label = consistent | possible | mismatched | incomplete
+
+pub table label(verdict: Verdict) -> Label {
+  :consistent(_) => :consistent
+  :possible(_)   => :possible
+  :mismatched    => :mismatched
+  :incomplete    => :incomplete
+}
+
 // There's an item for the page and one for each part, which is none if it has no content.
 pub fn judge(items: [Evidence?]) -> Verdict {
   claim (result is :incomplete) == any item in items { item is none }

@@ -27,6 +27,9 @@ END
 expect_exit 0 "$PROGRAM" spells log.csv
 expect_text out 'from 2026-01-01T00:00:00Z to 2026-03-04T10:00:00Z'
 
+expect_exit 0 "$PROGRAM" judge --brief - < log.csv
+expect_text out 'consistent  2026-03-01T10:00:00Z  http://a.org/'
+
 expect_exit 2 "$PROGRAM" spells missing
 expect_text err 'no such file or folder'
 

@@ -1,0 +1,84 @@
+// What there is to say about a capture, whichever way it's printed.
+import ./archive { Archive }
+import ./assembly { Assembly, Pick }
+import ./spans { Span }
+import ./times { Dated, Time }
+import ./verdict { Evidence, Verdict }
+
+// How a version stands at the moment that it was picked for.
+pub table Standing | words: Str {
+  live             | "live"
+  unconfirmed      | "unconfirmed"
+  too_new          | "too new"
+  too_old          | "too old"
+  missing          | "missing"
+}
+
+pub data Version {
+  fingerprint: Text,
+  fetched: Dated,  // The fetch of this spell that's closest to the moment.
+  evidence: Evidence,
+  has_borrowed_parts: Bool,
+  parts_left_out: Size,
+}
+
+pub data Item { address: Text, standing: Standing, version: Version?, status: Int? }
+
+pub data Finding { fetched: Dated, moment: Dated, verdict: Verdict, page: Item, parts: List<Item> }
+
+pub fn Finding.of(archive: Archive, whole: Assembly) -> Finding {
+  var page = item(archive, whole.picks[0], whole.moment)
+  page.status = whole.capture.status
+  if edit page.version is some(version) { version.fetched = whole.capture.at }
+
+  Finding {
+    fetched: whole.capture.at,
+    moment: Dated.of(whole.moment) else panic("the closest moment lies between times in the log"),
+    verdict: whole.verdict,
+    page,
+    parts: whole.picks[1..].map(pick => item(archive, pick, whole.moment)),
+  }
+}
+
+fn item(archive: Archive, pick: Pick, moment: Time) -> Item {
+  resource = archive.resources[pick.id]
+  (some(index), some(evidence)) = (pick.spell, assembly.evidence_for(archive, pick, moment))
+    else return Item {
+      address: resource.address,
+      standing: :missing,
+      version: none,
+      status: resource.last_status,
+    }
+
+  spell = resource.spells[index]
+  parts = resource.parts.get(spell.fingerprint)
+  version = Version {
+    fingerprint: spell.fingerprint,
+    fetched: closest_fetch(spell.seen, moment),
+    evidence,
+    has_borrowed_parts: parts?.is_borrowed else false,
+    parts_left_out: parts?.left_out else 0,
+  }
+
+  Item { address: resource.address, standing: standing(evidence, moment), version, status: none }
+}
+
+fn closest_fetch(seen: [Dated], moment: Time) -> Dated {
+  before = max(seen.partition_point(at => at < moment) - 1, 0)
+  seen[before..].first_items(2).min_by(at => (at - moment).abs()) else panic("a spell has a fetch")
+}
+
+fn standing(evidence: Evidence, moment: Time) -> Standing {
+  if evidence.known.has(moment) { return :live }
+  if evidence.possible.has(moment) { return :unconfirmed }
+  if moment < evidence.possible.from { :too_new } else { :too_old }
+}
+
+expect closest_fetch([10, 20, 30], each(16, 20, 25)) == 20
+expect closest_fetch([10, 20, 30], 0) == 10 and closest_fetch([10, 20, 30], 99) == 30
+
+test "a version's standing goes by its evidence" {
+  evidence = Evidence { known: Span { from: 3, to: 3 }, possible: Span { from: 2, to: 4 } }
+  expect List.filled_by(5, index => standing(evidence, index + 1))
+    == [:too_new, :unconfirmed, :live, :unconfirmed, :too_old]
+}
