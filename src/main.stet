@@ -7,6 +7,7 @@ import ./archive { Archive, Id }
 import ./assembly { Assembler }
 import ./crawl_log { Row }
 import ./findings { Finding }
+import ./json_report
 import ./parts { Credit }
 import ./text_report
 import ./verdict { Label }
@@ -24,10 +25,12 @@ data Judge {
   url: Text?,       // judge only this page
   brief: Bool,      // print one line for each capture
   all_parts: Bool,  // count a part for every version of its parent, not just the last one fetched
-}
+  json: Bool,       // print a line of JSON for each capture
+} where not (brief and json), "--brief and --json can't be used together"
 
 data Spells {
   url: Text?,  // list only this address
+  json: Bool,  // print a line of JSON for each address
 }
 
 Command is cli.Cli
@@ -89,24 +92,30 @@ fn judge_captures(logs: Logs, options: Judge) {
     for page in pages {
       for assembly in assembler.assemble_page(page) {
         finding = Finding.of(archive, assembly)
-        add(
-          if options.brief { text_report.headline(finding) } else { text_report.capture(finding) }
-        )
+        add(options.report(finding))
         labels.push(verdict.label(finding.verdict))
       }
     }
 
-    add(text_report.totals(labels))
+    if not options.json { add(text_report.totals(labels)) }
   }) catch e {
     fail lost_output(e)
   }
+}
+
+fn Judge.report(self, finding: Finding) -> Text {
+  if @json { return json_report.capture(finding) }
+  if @brief { text_report.headline(finding) } else { text_report.capture(finding) }
 }
 
 fn list_spells(logs: Logs, options: Spells) {
   archive = Archive.of(read_logs(logs), :last_fetched)
   ids = chosen_ids(archive, options.url)
   io.with_stdout(add => {
-    for id in ids { add(text_report.history(archive.resources[id])) }
+    for id in ids {
+      resource = archive.resources[id]
+      add(if options.json { json_report.history(resource) } else { text_report.history(resource) })
+    }
   }) catch e {
     fail lost_output(e)
   }

@@ -93,6 +93,38 @@ test "spells lists each address" with scenarios {
   })
 }
 
+test "--json prints a line for each capture or address" with scenarios {
+  with_tool(() => {
+    [first, second] = run_command("judge log --json").stdout.lines() else panic("two captures")
+    expect first
+      == """
+        \{"url":"http://a.org/","fetched":"2026-03-01T10:00:00Z","label":"consistent",
+        "together":\{"from":"2026-03-01T10:00:00Z","to":"2026-03-01T10:00:00Z"},
+        "as_of":"2026-03-01T10:00:00Z",
+        "page":\{"url":"http://a.org/","standing":"live","fingerprint":"home1",
+        "fetched":"2026-03-01T10:00:00Z",
+        "known":\{"from":"2026-03-01T10:00:00Z","to":"2026-03-01T10:00:00Z"},
+        "possible":\{"from":null,"to":"2026-03-19T23:59:59Z"},
+        "has_borrowed_parts":false,"parts_left_out":1},
+        "parts":[\{"url":"http://a.org/logo.png","standing":"live","fingerprint":"logo1",
+        "fetched":"2026-03-04T10:00:00Z",
+        "known":\{"from":"2026-01-01T00:00:00Z","to":"2026-03-04T10:00:00Z"},
+        "possible":\{"from":"2026-01-01T00:00:00Z","to":null},
+        "has_borrowed_parts":false,"parts_left_out":0}]}
+        """.replace("\n", "")
+    expect second.contains(`"label":"incomplete","as_of"`)
+    expect second.ends_with(`[{"url":"http://a.org/ad.png","standing":"missing","status":404}]}`)
+    expect run_command("spells log --json --url http://a.org/logo.png").stdout.trim_end()
+      == """
+        \{"url":"http://a.org/logo.png","spells":[\{"fingerprint":"logo1",
+        "fetched":["2026-03-04T10:00:00Z"],
+        "known":[\{"from":"2026-01-01T00:00:00Z","to":"2026-03-04T10:00:00Z"}],
+        "possible":\{"from":"2026-01-01T00:00:00Z","to":null}}],"last_status":200}
+        """.replace("\n", "")
+    expect run_command("judge log --json --brief").exit_code == 2
+  })
+}
+
 test "several logs and standard input are read together" with scenarios {
   with_tool(() => {
     more = "{header}http://a.org/ad.png,20260501000000,200,ad1,soon,\n"

@@ -1,0 +1,91 @@
+// Writes the findings for programs to read, as a line of JSON for each.
+import json { Json }
+import ./archive { Resource }
+import ./findings { Finding, Item, Standing }
+import ./spans { Span }
+import ./times
+import ./verdict { Label }
+
+// An open end is null.
+data SpanJson { from: Text?, to: Text? }
+SpanJson is Json { writes_null = true }
+
+data CaptureJson is Json {
+  url: Text,
+  fetched: Text,
+  label: Label,
+  together: SpanJson?,
+  as_of: Text,
+  page: ItemJson,
+  parts: List<ItemJson>,
+}
+
+data ItemJson is Json {
+  url: Text,
+  standing: Standing,
+  status: Int? = none,
+  fingerprint: Text? = none,
+  fetched: Text? = none,
+  known: SpanJson? = none,
+  possible: SpanJson? = none,
+  has_borrowed_parts: Bool? = none,
+  parts_left_out: Int? = none,
+}
+
+data HistoryJson is Json { url: Text, spells: List<SpellJson>, last_status: Int? }
+
+data SpellJson is Json {
+  fingerprint: Text,
+  fetched: List<Text>,
+  known: List<SpanJson>,
+  possible: SpanJson,
+}
+
+pub fn capture(finding: Finding) -> Text {
+  json.encode(CaptureJson {
+    url: finding.page.address,
+    fetched: times.format(finding.fetched),
+    label: verdict.label(finding.verdict),
+    together: match finding.verdict {
+      :consistent(span) | :possible(span) => span_json(span)
+      :mismatched | :incomplete => none
+    },
+    as_of: times.format(finding.moment),
+    page: item_json(finding.page),
+    parts: finding.parts.map(part => item_json(part)),
+  }) + "\n"
+}
+
+fn item_json(item: Item) -> ItemJson {
+  version = item.version
+    else return ItemJson { url: item.address, standing: item.standing, status: item.status }
+  ItemJson {
+    url: item.address,
+    standing: item.standing,
+    fingerprint: version.fingerprint,
+    fetched: times.format(version.fetched),
+    known: span_json(version.evidence.known),
+    possible: span_json(version.evidence.possible),
+    has_borrowed_parts: version.has_borrowed_parts,
+    parts_left_out: version.parts_left_out,
+  }
+}
+
+pub fn history(resource: Resource) -> Text {
+  spells = resource.spells.map(spell => SpellJson {
+    fingerprint: spell.fingerprint,
+    fetched: spell.seen.map(at => times.format(at)),
+    known: spell.known.map(span => span_json(span)),
+    possible: span_json(spell.possible),
+  })
+
+  json.encode(HistoryJson { url: resource.address, spells, last_status: resource.last_status })
+    + "\n"
+}
+
+fn span_json(span: Span) -> SpanJson {
+  SpanJson {
+    from: span.start().map(at => times.format(at)),
+    to: span.end().map(at => times.format(at)),
+  }
+}
