@@ -62,7 +62,8 @@ fn notes(item: Item) -> Text {
 }
 
 pub fn totals(labels: [Label]) -> Text {
-  counts = Label.all.map(label => "{labels.count(found => found == label)} {label.name}")
+  counts =
+    Label.all.map(label => "{labels.count(found => found == label).with_commas()} {label.name}")
   "{labels.size.with_noun("capture", "captures")}: {counts.join(", ")}\n"
 }
 

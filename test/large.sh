@@ -1,0 +1,55 @@
+#!/bin/sh
+# Runs the built program on large logs whose shapes could take quadratic time or a deep stack.
+set -eu
+
+count=${COUNT:-50000}
+
+# Runs the awk statements $3 to write a log, and compares the totals for it with $2.
+check() {
+  awk -v n="$count" '
+    function stamp(s) {
+      return sprintf("2026%02d%02d%02d%02d%02d", 1 + int(s / 2419200), 1 + int(s / 86400) % 28,
+        int(s / 3600) % 24, int(s / 60) % 60, s % 60)
+    }
+    function row(name, at, fingerprint, is_old, parent) {
+      printf "http://a.org/%s,%s,200,%s,%s,%s\n", name, stamp(at), fingerprint,
+        is_old ? "20200101000000" : "", parent == "" ? "" : "http://a.org/" parent
+    }
+    BEGIN { print "url,fetched,status,fingerprint,modified,parent"; '"$3"' }' > "$1.csv"
+
+  "$PROGRAM" judge "$1.csv" > out
+  totals=$(tail -n 1 out | sed 's/,\([0-9]\)/\1/g')
+  if [ "${totals#*: }" != "$2, 0 mismatched, 0 incomplete" ]; then
+    echo "$1: expected $2, but got $totals"
+    exit 1
+  fi
+
+  "$PROGRAM" judge --json "$1.csv" > out
+  [ "$(wc -l < out)" -eq "${totals%% *}" ]
+  "$PROGRAM" spells "$1.csv" > out
+}
+
+# Many old pages share a counter that changes at each fetch.
+check site "$count consistent, 0 possible" 'for (i = 0; i < n; i++) {
+  row("page" i, 3 * i + 1, "p", 1, "")
+  row("counter", 3 * i, "c" i, 0, "page" i)
+  row("photo" i, 3 * i + 2, "x", 1, "page" i)
+}'
+
+# One page has a new version and a new picture at each fetch.
+check news "$count consistent, 0 possible" 'for (i = 0; i < n; i++) {
+  row("news", 3 * i, "n" i, 0, "")
+  row("photo" i, 3 * i + 1, "x", 1, "news")
+  row("logo", 3 * i + 2, "l", 1, "news")
+}'
+
+# One page never changes, and its two parts are never known to be live together.
+check turns "0 consistent, $count possible" 'for (i = 0; i < n; i++) {
+  row("home", 3 * i, "h", 1, "")
+  row("left", 3 * i + 1, "l" i, 0, "home")
+  row("right", 3 * i + 2, "r" i, 0, "home")
+}'
+
+# Each style sheet imports the next, and the last imports the first.
+check ring "1 consistent, 0 possible" 'row("home", 0, "h", 1, ""); row("css0", 1, "c", 1, "home")
+for (i = 1; i <= n; i++) row("css" (i % n), i, "c", 1, "css" (i - 1))'
