@@ -1,6 +1,7 @@
 // Turns the rows for one address into what its server said in each second.
 import ./crawl_log { Row }
 import ./spans { far_past }
+import ./terms { is_answer, is_fetch, shows, was_dated, was_seen }
 import ./times { Dated, Time }
 
 pub data Sighting { fingerprint: Text, modified: Dated? }
@@ -42,12 +43,56 @@ fn believable_date(row: Row) -> Dated? {
   if earliest_real_date <= date <= row.at { date } else { none }
 }
 
-// The rows have to be in order of time.
+// Each sighting, and its date, comes from the rows.
+pub spec fn is_sourced(rows: [Row], reading: Reading) -> Bool {
+  every sighting in reading.sightings {
+    was_seen(rows, sighting.fingerprint, reading.at)
+      and if sighting.modified is some(date) {
+        date <= reading.at and was_dated(rows, sighting.fingerprint, date)
+      }
+  }
+}
+
+// The rows have nothing that the reading passes over.
+pub spec fn misses_nothing(rows: [Row], reading: Reading) -> Bool {
+  every row in rows {
+    (if is_fetch(row) { not reading.previous_fetch < row.at < reading.at })
+      and (if is_answer(row) { not reading.previous_answer < row.at < reading.at })
+      and if is_answer(row)
+          and row.at == reading.at
+          and reading.sightings.size == 1
+          and not reading.is_gone {
+            shows(row, reading.sightings[0].fingerprint)
+          }
+  }
+}
+
 pub fn of_rows(rows: [Row]) -> List<Reading> {
+  require every i in 1..rows.size { rows[i - 1].at <= rows[i].at }
+  claim every reading in result { is_sourced(rows, reading) and misses_nothing(rows, reading) }
+  claim every i in 1..result.size { result[i].previous_answer == result[i - 1].at }
+
   var readings = List<Reading>()
   var previous_answer: Time = far_past, previous_fetch: Time = far_past
-  for second in rows.chunks_by(row => row.at) {
-    at = second[0].at
+  var start = 0
+  while start < rows.size {
+    invariant 0 <= start <= rows.size
+    invariant every reading in readings {
+      is_sourced(rows, reading) and misses_nothing(rows, reading)
+    }
+
+    invariant every i in 1..readings.size { readings[i].previous_answer == readings[i - 1].at }
+    invariant if readings.last() is some(last) { last.at == previous_answer }
+    invariant if 0 < start < rows.size { rows[start - 1].at < rows[start].at }
+    invariant every row in rows[..start] {
+      (if is_fetch(row) { row.at <= previous_fetch })
+        and (if is_answer(row) { row.at <= previous_answer })
+    }
+
+    at = rows[start].at
+    end = start + (rows[start..].find_where(row => row.at != at) else (rows.size - start))
+    second = rows[start..end]
+    start = end
     sightings = sightings_in(second)
     is_gone = second.any(row => answer_in(row) is :gone)
     if is_gone or not sightings.is_empty() {
@@ -71,6 +116,18 @@ pub fn version_in(row: Row) -> Str? {
 
 // Where rows give one version different dates, the latest is kept, as it vouches for the least.
 fn sightings_in(second: [Row]) -> List<Sighting> {
+  claim every row in second {
+    if version_in(row) is some(fingerprint) {
+      any sighting in result { sighting.fingerprint == fingerprint }
+    }
+  }
+
+  claim every sighting in result {
+    any row in second {
+      shows(row, sighting.fingerprint) and sighting.modified == believable_date(row)
+    }
+  }
+
   var sightings = List<Sighting>()
   for row in second {
     if version_in(row) is some(fingerprint) {

@@ -2,6 +2,7 @@
 import ./crawl_log { Row }
 import ./readings { Reading }
 import ./spans { Span, far_future, far_past }
+import ./terms { is_evidence, is_unbroken, was_downloaded, was_seen }
 import ./times { Dated, Time }
 
 // A time during which an address held one version, with no sign of anything else in between.
@@ -16,13 +17,47 @@ pub fn Spell.first_seen(self) -> Dated { @seen[0] }
 
 pub fn Spell.last_seen(self) -> Dated { @seen[@seen.size - 1] }
 
+pub spec fn is_backed(rows: [Row], spell: Spell) -> Bool {
+  every span in spell.known { is_evidence(rows, spell.fingerprint, span.from, span.to) }
+}
+
+// The address wasn't seen to change or go between the spell's first fetch and its last, and all
+// of the spell's evidence ends between those two.
+spec fn is_one_spell(rows: [Row], spell: Spell) -> Bool {
+  first = spell.seen[0]
+  last = spell.seen[spell.seen.size - 1]
+  (first == last or is_unbroken(rows, spell.fingerprint, first, last))
+    and (every at in spell.seen {
+      first <= at <= last and was_seen(rows, spell.fingerprint, at)
+    })
+    and every span in spell.known { first <= span.to <= last }
+}
+
+// The spell can go on from `at`.
+spec fn ends_cleanly(rows: [Row], spell: Spell, at: Int) -> Bool {
+  spell.seen[spell.seen.size - 1] == at and is_unbroken(rows, spell.fingerprint, spell.seen[0], at)
+}
+
 // The rows have to be for one address, and in order of time. The spells come out in order too, and
 // so do both ends of their possible spans.
 pub fn spells(rows: [Row]) -> List<Spell> {
+  // An error response never stands in for content.
+  claim every spell in result { was_downloaded(rows, spell.fingerprint) }
+  claim every spell in result { is_backed(rows, spell) }
+  claim every spell in result { is_one_spell(rows, spell) }
+
   var all = List<Spell>()
   var open_from = 0  // The spells from here on haven't been seen to end.
   var was_sole = false
-  for reading in readings.of_rows(rows) {
+  answers = readings.of_rows(rows)
+  for index, reading in answers {
+    invariant every spell in all { is_backed(rows, spell) and is_one_spell(rows, spell) }
+    invariant if was_sole {
+      index > 0
+        and open_from == all.size - 1
+        and ends_cleanly(rows, all[open_from], answers[index - 1].at)
+    }
+
     sole = reading.sole_sighting()
     date = sole?.modified
     if was_sole and sole is some(sighting) and sighting.fingerprint == all[open_from].fingerprint {

@@ -1,0 +1,52 @@
+// The terms in which claims say what a log shows. They're written from the rules, and share no
+// code with what they check. Each takes the rows for one address.
+import ./crawl_log { Row }
+
+pub spec fn is_success(row: Row) -> Bool { row.status is some(200 | 203 | 304) }
+
+pub spec fn shows(row: Row, fingerprint: Text) -> Bool {
+  is_success(row) and row.fingerprint == fingerprint
+}
+
+// The row says what was at the address, or that nothing was.
+pub spec fn is_answer(row: Row) -> Bool {
+  row.status is some(301 | 308 | 404 | 410) or (is_success(row) and row.fingerprint is not none)
+}
+
+// The row is an answer or an error.
+pub spec fn is_fetch(row: Row) -> Bool {
+  is_answer(row) or (row.status is not none and not is_success(row))
+}
+
+pub spec fn was_seen(rows: [Row], fingerprint: Text, at: Int) -> Bool {
+  any row in rows { row.at == at and shows(row, fingerprint) }
+}
+
+pub spec fn was_dated(rows: [Row], fingerprint: Text, date: Int) -> Bool {
+  any row in rows {
+    row.modified == date and date <= row.at and shows(row, fingerprint)
+  }
+}
+
+pub spec fn was_downloaded(rows: [Row], fingerprint: Text) -> Bool {
+  any row in rows {
+    row.status is some(200 | 203) and row.fingerprint == fingerprint
+  }
+}
+
+// The time starts with a sighting of the version or with its modification date, and ends with a
+// sighting. The version was seen in every second of it in which the address was fetched.
+pub spec fn is_evidence(rows: [Row], fingerprint: Text, from: Int, to: Int) -> Bool {
+  (was_seen(rows, fingerprint, from) or was_dated(rows, fingerprint, from))
+    and was_seen(rows, fingerprint, to)
+    and every row in rows {
+      if from <= row.at <= to and is_fetch(row) { was_seen(rows, fingerprint, row.at) }
+    }
+}
+
+// Every answer in this time was this version.
+pub spec fn is_unbroken(rows: [Row], fingerprint: Text, from: Int, to: Int) -> Bool {
+  every row in rows {
+    if from <= row.at <= to and is_answer(row) { shows(row, fingerprint) }
+  }
+}
