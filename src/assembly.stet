@@ -1,7 +1,7 @@
 // Picks a version of every part for each capture of a page.
 import ./archive { Archive, Capture, Id, Resource }
 import ./availability { Availability }
-import ./spans
+import ./spans { Span }
 import ./timeline { Spell }
 import ./times { Time }
 import ./verdict { Evidence, Verdict }
@@ -16,6 +16,40 @@ pub data Assembly {
   verdict: Verdict,
 }
 
+// Every part of the version that was picked is picked too.
+spec fn has_parts_of(archive: Archive, picks: [Pick], pick: Pick) -> Bool {
+  if pick.spell is some(index)
+      and archive.resources.get(pick.id) is some(resource)
+      and resource.spells.get(index) is some(spell)
+      and resource.parts.get(spell.fingerprint) is some(parts) {
+    every part in parts.ids {
+      any other in picks { other.id == part }
+    }
+  } else {
+    true
+  }
+}
+
+spec fn is_known_during(archive: Archive, pick: Pick, span: Span) -> Bool {
+  pick.spell is some(index)
+    and archive.resources.get(pick.id) is some(resource)
+    and resource.spells.get(index) is some(spell)
+    and any known in spell.known { known.from <= span.from and span.to <= known.to }
+}
+
+// It has the page as it was fetched and all of its parts. It's incomplete just when one of those
+// has no content, and consistent only for a time in which every one is known to have been live.
+spec fn is_sound(archive: Archive, page: Id, assembly: Assembly) -> Bool {
+  assembly.picks.size > 0
+    and assembly.picks[0].id == page
+    and assembly.picks[0].spell == assembly.capture.spell
+    and (every pick in assembly.picks { has_parts_of(archive, assembly.picks, pick) })
+    and (assembly.verdict is :incomplete) == (any pick in assembly.picks { pick.spell is none })
+    and if assembly.verdict is :consistent(span) {
+      every pick in assembly.picks { is_known_during(archive, pick, span) }
+    }
+}
+
 pub type Assembler { archive: read Archive, known: Availability, possible: Availability }
 
 pub fn Assembler.new(archive: Archive) -> Assembler {
@@ -28,6 +62,8 @@ pub fn Assembler.new(archive: Archive) -> Assembler {
 
 // Assembles each capture of this page, in order of time.
 pub fn Assembler.assemble_page(self, id: Id) -> List<Assembly> {
+  claim every assembly in result { is_sound(@archive, id, assembly) }
+
   page = @archive.resources[id]
   var assemblies = List<Assembly>()
   for spell, captures in page.captures.group_by(capture => capture.spell) {
@@ -50,6 +86,8 @@ fn Assembler.best_moments(self, page: Resource, spell: Spell, fetches: [Time]) -
 }
 
 fn Assembler.assemble(self, page: Id, capture: Capture, moment: Time) -> Assembly {
+  claim is_sound(@archive, page, result)
+
   picks = @pick_all(Pick { id: page, spell: capture.spell }, moment)
   evidence = picks.map(pick => evidence_for(@archive, pick, moment))
   Assembly { capture, moment, picks, verdict: verdict.judge(evidence) }
@@ -57,9 +95,19 @@ fn Assembler.assemble(self, page: Id, capture: Capture, moment: Time) -> Assembl
 
 // The version that's picked for a style sheet or a frame decides which further parts are needed.
 fn Assembler.pick_all(self, page: Pick, moment: Time) -> List<Pick> {
+  claim result.size > 0 and result[0] == page
+  claim every pick in result { has_parts_of(@archive, result, pick) }
+
   var picks: List<Pick> = [page], picked = Set.of([page.id])
   var done = 0
   while done < picks.size {
+    invariant 0 <= done <= picks.size and picks.size > 0 and picks[0] == page
+    invariant every id in picked {
+      any pick in picks { pick.id == id }
+    }
+
+    invariant every pick in picks[..done] { has_parts_of(@archive, picks, pick) }
+
     for part in parts_of(@archive, picks[done]) {
       if not picked.has(part) {
         picked.add(part)
