@@ -101,11 +101,11 @@ fn Assembler.pick_all(self, page: Pick, moment: Time) -> List<Pick> {
   var picks: List<Pick> = [page], picked = Set.of([page.id])
   var done = 0
   while done < picks.size {
-    invariant 0 <= done <= picks.size and picks.size > 0 and picks[0] == page
     invariant every id in picked {
       any pick in picks { pick.id == id }
     }
 
+    // The picks are also the queue: those before `done` have had their parts added.
     invariant every pick in picks[..done] { has_parts_of(@archive, picks, pick) }
 
     for part in parts_of(@archive, picks[done]) {

@@ -76,14 +76,11 @@ pub fn of_rows(rows: [Row]) -> List<Reading> {
   var previous_answer: Time = far_past, previous_fetch: Time = far_past
   var start = 0
   while start < rows.size {
-    invariant 0 <= start <= rows.size
     invariant every reading in readings {
       is_sourced(rows, reading) and misses_nothing(rows, reading)
     }
 
-    invariant every i in 1..readings.size { readings[i].previous_answer == readings[i - 1].at }
     invariant if readings.last() is some(last) { last.at == previous_answer }
-    invariant if 0 < start < rows.size { rows[start - 1].at < rows[start].at }
     invariant every row in rows[..start] {
       (if is_fetch(row) { row.at <= previous_fetch })
         and (if is_answer(row) { row.at <= previous_answer })

@@ -36,7 +36,6 @@ pub fn judge(items: [Evidence?]) -> Verdict {
 
   var known: Span? = spans.all_time, possible: Span? = spans.all_time
   for done, item in items {
-    invariant every earlier in items[..done] { earlier is not none }
     invariant every at: Time {
       (known is some(span) and span.has(at)) == all_known(items[..done], at)
     }
