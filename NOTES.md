@@ -4,7 +4,8 @@
 1. **Which version of a page does a part belong to?** A log names a part's parent by its address, and
    the page at that address changes. A part is credited to the version that was last fetched by then.
    That's wrong if somebody works through an old copy's pictures after a newer copy was fetched, and
-   the newer copy may then be called consistent on too short a list of parts.
+   the newer copy may then be called consistent on too short a list of parts. The full report notes
+   when parts were left out this way, and a `parent_fingerprint` or `--all-parts` avoids it.
 2. **Is a picture that changed after its page was fetched a mismatch?** Here it's only `possible`,
    as the page may have stayed up until then. It's `mismatched` once the log shows that the page
    had changed or gone before the picture did.
@@ -20,3 +21,26 @@
 5. A capture is never called mismatched or incomplete if some choice of parts could have been online
    with it, and never just possible if some choice is known to have been.
 6. The order of the rows, and how they're split into files, makes no difference.
+
+## Other rules
+- Only 200 and 203 bring content. A 304 that gives a fingerprint counts as a fetch of that version,
+  which can be picked only if it was also downloaded from that address. A bare 304 says nothing.
+- A fetch of a page that brought no content is an incomplete capture. An older copy never stands in.
+- Times are cut to whole seconds. Versions that were seen in the same second are each known for only
+  that second. A failed fetch is overlooked if another in that second succeeded.
+- A modification date is ignored if it's after the fetch or before 1990. If it can't be read, it's
+  ignored with a warning.
+- A date vouches for nothing if another version was seen since then, or a fetch has failed since.
+- A new date on unchanged content leaves a gap in what's known, from the previous fetch to that date.
+- A fetch without a date takes the next fetch's, if the content is the same and the date is earlier.
+- A part that was fetched before any version of its parent belongs to the first version.
+- A version with no parts in the log borrows those of the nearest version on each side that has
+  some, and the report says so. If no version has any, the page is consistent by itself.
+- The common moment may be any in the page's spell. The one that's closest to the capture is used,
+  or the earlier of two. If there's none, the parts are matched to the time of the capture.
+- A capture that's both incomplete and mismatched is called incomplete.
+- Addresses are compared without their fragments, default ports, `.` and `..`, or the case of the
+  scheme and host. Text that isn't a whole URL is compared as it's written, as fingerprints are.
+- One bad row stops the run, since leaving it out could change a verdict. Every bad row is listed,
+  up to the first that isn't valid CSV. A parent that isn't in the logs gets a warning.
+- Results are in order of address and then time. A fetch that's logged twice is one capture.
