@@ -15,22 +15,41 @@ const last_second = 15
 const fingerprints: List<Text> = ["A", "B", "C"]
 const statuses: List<Int?> = [200, 200, 200, 200, 200, 200, 200, 304, 404, 500, none]
 
-// Address 0 is mostly a page, and the others are mostly parts.
+const rare_statuses: List<Int?> = [
+  203, 203, 203, 304, 304, 301, 308, 410, -1, 0, 100, 201, 204, 206, 302, 307, 403, 429, 503,
+]
+
+const year_1980 = 315_532_800
+
+// Address 0 is mostly a page, and the others are mostly parts. A few name a parent that has no
+// rows.
 fn random_log(seed: Int, address_count: Int) -> List<Row> {
   var rng = random.new(seed), rows = List<Row>()
   for _ in 0..2 + rng.below(address_count * 6) {
     address = rng.below(address_count)
     at = rng.below(last_second + 1)
     is_page = rng.below(10) < if address == 0 { 9 } else { 1 }
-    parent = max(rng.below(address_count + 3) - 3, 0)
+    parent = if rng.below(30) == 0 {
+      address_count
+    } else {
+      max(rng.below(address_count + 3) - 3, 0)
+    }
+
+    choices = if rng.below(5) == 0 { rare_statuses } else { statuses }
+    status = choices[rng.below(choices.size)]
+
+    // A log is refused if a download has no fingerprint.
+    has_fingerprint = status is some(200 | 203) or rng.below(3) > 0
+    date = if rng.below(12) == 0 { year_1980 } else { second(rng.below(at + 2)) }
+    is_pinned = not is_page and rng.below(6) == 0
     rows.push(Row {
       address: "{address}",
       at: second(at),
-      status: statuses[rng.below(statuses.size)],
-      fingerprint: fingerprints[rng.below(3)],
-      modified: if rng.below(2) == 0 { second(rng.below(at + 2)) } else { none },
+      status,
+      fingerprint: if has_fingerprint { fingerprints[rng.below(3)] } else { none },
+      modified: if rng.below(2) == 0 { date } else { none },
       parent: if is_page { none } else { "{parent}" },
-      parent_fingerprint: if not is_page and rng.below(8) == 0 { "A" } else { none },
+      parent_fingerprint: if is_pinned { fingerprints[rng.below(3)] } else { none },
     })
   }
 
@@ -43,12 +62,27 @@ fn moments() -> List<Int> { List.filled_by(last_second + 5, count => second(coun
 // The model of one address asks about one moment at a time.
 data History { rows: List<Row> }
 
-fn is_answer(row: Row) -> Bool { row.status is some(200 | 304 | 404) }
+// The fingerprint of what the row found at its address, or "gone".
+fn answer(row: Row) -> Text? {
+  match row.status {
+    some(200 | 203 | 304) => row.fingerprint
+    some(301 | 308 | 404 | 410) => "gone"
+    else => none
+  }
+}
+
+fn is_answer(row: Row) -> Bool { answer(row) is not none }
+
+fn is_fetch(row: Row) -> Bool {
+  is_answer(row) or (row.status is not none and row.status != 304)
+}
+
+fn History.is_held(self, version: Str) -> Bool {
+  @rows.any(row => row.status is some(200 | 203) and row.fingerprint == version)
+}
 
 fn History.answers(self, at: Int?) -> Set<Text> {
-  Set.of(@rows.filter(row => row.at == at and is_answer(row)).map(row => {
-    if row.status == 404 { "gone" } else { row.fingerprint else panic("each row has one") }
-  }))
+  Set.of(@rows.filter(row => row.at == at).filter_map(answer))
 }
 
 fn History.only_answer(self, at: Int?) -> Text? {
@@ -65,7 +99,7 @@ fn History.date(self, at: Int?) -> Int? {
   version = try @only_answer(time)
   dates: List<Int> =
     @rows.filter(row => row.at == time and is_answer(row)).filter_map(row => row.modified)
-  if dates.filter(date => date <= time).max() is some(date) { return date }
+  if dates.filter(date => date != year_1980 and date <= time).max() is some(date) { return date }
   next = @around(time, is_answer).1
   if @only_answer(next) == version and @date(next) is some(date) and date <= time {
     date
@@ -76,7 +110,7 @@ fn History.date(self, at: Int?) -> Int? {
 
 fn History.is_known(self, version: Str, at: Int) -> Bool {
   if @answers(at).has(version) { return true }
-  (previous, next) = @around(at, row => row.status is not none)
+  (previous, next) = @around(at, is_fetch)
   if @only_answer(next) != version { return false }
   if @date(next) is some(date) and date > (previous else 0) { return date <= at }
   @only_answer(previous) == version
@@ -97,7 +131,7 @@ test "spells agree with a model that asks about each moment" (seed: u32) {
   spells = Archive.of(history.rows, :last_fetched).resources[0].spells
   for version in fingerprints {
     own = spells.filter(spell => spell.fingerprint == version)
-    is_held = history.rows.any(row => row.status == 200 and row.fingerprint == version)
+    is_held = history.is_held(version)
     for at in moments() {
       expect own.any(spell => is_live(spell, at, :consistent))
         == (is_held and history.is_known(version, at))

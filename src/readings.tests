@@ -28,6 +28,12 @@ test "a date after the fetch or before the web is ignored" {
   expect dates("x 9 200 A ~{each(10, -second(0))}") == [none]
 }
 
+test "the first second of 1990 is the earliest date that's believed" {
+  earliest = (times.parse("1990-01-01T00:00:00Z") else panic("it's a time")) - second(0)
+  expect dates("x 9 200 A ~{earliest}") == [earliest]
+  expect dates("x 9 200 A ~{earliest - 1}") == [none]
+}
+
 test "a missing date is filled in from later sightings of the same version" {
   expect dates("x 4 200 A, x 5 200 A, x 6 200 A ~2") == [2, 2, 2]
   expect dates("x 4 200 A, x 6 200 A ~5") == [none, 5]
