@@ -108,37 +108,78 @@ fn History.date(self, at: Int?) -> Int? {
   }
 }
 
-fn History.is_known(self, version: Str, at: Int) -> Bool {
-  if @answers(at).has(version) { return true }
-  (previous, next) = @around(at, is_fetch)
-  if @only_answer(next) != version { return false }
-  if @date(next) is some(date) and date > (previous else 0) { return date <= at }
-  @only_answer(previous) == version
+// The seconds in which this version was seen.
+fn History.sightings(self, version: Str) -> List<Int> {
+  moments().filter(at => @answers(at).has(version))
 }
 
-fn History.is_possible(self, version: Str, at: Int) -> Bool {
-  if not @answers(at).is_empty() { return @answers(at).has(version) }
+// The sightings that are joined to the one at `at`, with no other answer in between.
+fn History.run_around(self, version: Str, at: Int) -> List<Int> {
+  @sightings(version).filter(other => {
+    other == at or @rows.all(row => {
+      is_between = min(at, other) <= row.at <= max(at, other)
+      not (is_between and is_answer(row)) or answer(row) == version
+    })
+  })
+}
+
+fn is_among(at: Int?, seen: [Int]) -> Bool { at is some(time) and seen.has(time) }
+
+fn History.is_known(self, seen: [Int], at: Int) -> Bool {
+  if seen.has(at) { return true }
+  (previous, next) = @around(at, is_fetch)
+  if not is_among(next, seen) or @only_answer(next) is none { return false }
+  if @date(next) is some(date) and date > (previous else 0) { return date <= at }
+  is_among(previous, seen)
+}
+
+fn History.is_possible(self, seen: [Int], at: Int) -> Bool {
+  if not @answers(at).is_empty() { return seen.has(at) }
   (previous, next) = @around(at, is_answer)
   if @date(next) is some(date) and date > (previous else 0) {
-    return @answers(if at < date { previous } else { next }).has(version)
+    return is_among(if at < date { previous } else { next }, seen)
   }
 
-  @answers(previous).has(version) or @answers(next).has(version)
+  is_among(previous, seen) or is_among(next, seen)
 }
 
-test "spells agree with a model that asks about each moment" (seed: u32) {
-  history = History { rows: random_log(seed, 1) + random_log(Int(seed) + 1, 1) }
-  spells = Archive.of(history.rows, :last_fetched).resources[0].spells
-  for version in fingerprints {
-    own = spells.filter(spell => spell.fingerprint == version)
-    is_held = history.is_held(version)
-    for at in moments() {
-      expect own.any(spell => is_live(spell, at, :consistent))
-        == (is_held and history.is_known(version, at))
-      expect own.any(spell => is_live(spell, at, :possible))
-        == (is_held and history.is_possible(version, at))
+// A spell, with each of its moments listed.
+data PlainSpell { version: Text, seen: List<Int>, known: List<Int>, possible: List<Int> }
+
+fn History.spells(self) -> List<PlainSpell> {
+  var spells = List<PlainSpell>()
+  for first in moments() {
+    for version in fingerprints {
+      if not (@is_held(version) and @answers(first).has(version)) { continue }
+      seen = @run_around(version, first)
+      if seen[0] != first { continue }
+      known = moments().filter(at => @is_known(seen, at))
+      possible = moments().filter(at => @is_possible(seen, at))
+      spells.push(PlainSpell { version, seen, known, possible })
     }
   }
+
+  spells
+}
+
+// Spans that overlap or are out of order show up in the list.
+fn listed(spans: [Span]) -> List<Int> {
+  spans.flat_map(span => moments().filter(at => span.from <= at <= span.to))
+}
+
+fn plain(spell: Spell) -> PlainSpell {
+  PlainSpell {
+    version: spell.fingerprint,
+    seen: spell.seen.map(at => Int(at)),
+    known: listed(spell.known),
+    possible: listed([spell.possible]),
+  }
+}
+
+test "each spell agrees with a model that asks about each moment" (seed: u32) {
+  history = History { rows: random_log(seed, 1) + random_log(Int(seed) + 1, 1) }
+  spells = Archive.of(history.rows, :last_fetched).resources[0].spells
+  expect spells.map(plain) == history.spells()
 }
 
 fn is_live(spell: Spell, at: Int, label: Label) -> Bool {
