@@ -1,6 +1,6 @@
 // Compares the program with slow, plain models, on small logs in which much coincides.
 import random
-import ./archive { Archive, Capture, Id }
+import ./archive { Archive }
 import ./assembly { Assembler }
 import ./crawl_log { Row }
 import ./findings { Finding }
@@ -182,60 +182,151 @@ test "each spell agrees with a model that asks about each moment" (seed: u32) {
   expect spells.map(plain) == history.spells()
 }
 
-fn is_live(spell: Spell, at: Int, label: Label) -> Bool {
-  spans: List<Span> = if label is :consistent { spell.known } else { [spell.possible] }
-  spans.any(span => span.from <= at <= span.to)
+// The model of a whole log works from its rows, and takes nothing from the program.
+data Site { rows: List<Row>, credit: Credit, spells: Map<Text, List<PlainSpell>> }
+
+fn Site.of(rows: [Row], credit: Credit) -> Site {
+  var spells = Map<Text, List<PlainSpell>>()
+  for address, own in rows.group_by(row => row.address) {
+    spells[address] = History { rows: own }.spells()
+  }
+
+  Site { rows: copy rows, credit, spells }
+}
+
+// Whether the part in this row counts for this version of its parent.
+fn Site.counts(self, row: Row, parent: Str, version: Str) -> Bool {
+  if row.parent != parent { return false }
+  if row.parent_fingerprint is some(pinned) { return pinned == version }
+  if @credit is :every_version { return true }
+  fetches = @spells[parent].flat_map(spell => spell.seen)
+  latest = fetches.filter(at => at <= row.at).max() else fetches.min()
+  @spells[parent].any(spell => spell.version == version and is_among(latest, spell.seen))
+}
+
+fn Site.own_parts(self, address: Str, version: Str) -> List<Text> {
+  @rows.filter(row => @counts(row, address, version)).map(row => row.address)
+}
+
+fn Site.parts(self, address: Str, version: Str) -> Set<Text> {
+  var parts = Set.of(@own_parts(address, version))
+  if not parts.is_empty() { return parts }
+  lists = @spells[address].map(spell => @own_parts(address, spell.version))
+  for index, spell in @spells[address] {
+    if spell.version != version { continue }
+    if lists[..index].last_where(list => not list.is_empty()) is some(list) { parts.extend(list) }
+    if lists[index..].first_where(list => not list.is_empty()) is some(list) { parts.extend(list) }
+  }
+
+  parts
+}
+
+test "each version has the parts that the model gives it" (seed: u32, credit: Credit) {
+  rows = random_log(seed, 4) + random_log(Int(seed) + 1, 1)
+  site = Site.of(rows, credit)
+  strictest = Site.of(rows, :every_version)
+  archive = Archive.of(rows, credit)
+  expect archive.resources.map(resource => resource.address) == site.spells.keys().sorted()
+  for resource in archive.resources {
+    expect resource.spells.map(plain) == site.spells[resource.address]
+    for spell in resource.spells {
+      expected = site.parts(resource.address, spell.fingerprint)
+      expect resource.parts_of(spell).map(id => archive.resources[id].address)
+        == expected.keys().sorted()
+
+      parts = resource.parts.get(spell.fingerprint) else continue
+      expect parts.is_borrowed == site.own_parts(resource.address, spell.fingerprint).is_empty()
+      all = Set.of(strictest.own_parts(resource.address, spell.fingerprint))
+      expect parts.left_out == all.difference(expected).size
+    }
+  }
+}
+
+// When a page was fetched, and the version that it brought.
+data Fetch { at: Int, version: Text? }
+
+fn Site.fetches(self, page: Str) -> List<Fetch> {
+  var fetches = @rows.filter(row => row.address == page and row.parent is none).map(row => {
+    Fetch { at: row.at, version: @spell_at(page, answer(row), row.at)?.version }
+  })
+
+  fetches.sort_by(fetch => (fetch.at, fetch.version else ""))
+  fetches.dedup()
+  fetches
+}
+
+fn Site.spell_at(self, address: Str, version: Text?, at: Int) -> PlainSpell? {
+  @spells[address].first_where(spell => version == spell.version and spell.seen.has(at))
+}
+
+fn PlainSpell.is_live(self, at: Int, label: Label) -> Bool {
+  if label is :consistent { @known.has(at) } else { @possible.has(at) }
 }
 
 // Tries every way to give a live spell to each address that's still needed.
-fn can_finish(archive: Archive, needed: [Id], done: [Id], at: Int, label: Label) -> Bool {
-  id = needed.first() else return true
-  if done.has(id) { return can_finish(archive, needed[1..], done, at, label) }
-  resource = archive.resources[id]
-  resource.spells.any(
-    spell => is_live(spell, at, label)
-      and can_finish(
-        archive,
-        concat_ids(needed[1..], resource.parts_of(spell)),
-        concat_ids(done, [id]),
-        at,
-        label,
-      )
-  )
+fn Site.can_finish(self, needed: List<Text>, done: List<Text>, at: Int, label: Label) -> Bool {
+  address = needed.first() else return true
+  rest = copy needed[1..]
+  if done.has(address) { return @can_finish(rest, done, at, label) }
+  @spells[address].any(spell => {
+    spell.is_live(at, label)
+      and @can_finish(rest + @parts(address, spell.version).keys(), done + [address], at, label)
+  })
 }
 
-fn concat_ids(a: [Id], b: [Id]) -> List<Id> { copy a + b }
-
 // The best label that any choice of parts earns, and the moment closest to the fetch that earns it.
-fn best_fit(archive: Archive, id: Id, capture: Capture) -> (Label, Int)? {
-  page = archive.resources[id]
-  spell = page.spells[try capture.spell]
+fn Site.best_fit(self, page: Text, fetch: Fetch) -> (Label, Int)? {
+  spell = try @spell_at(page, fetch.version, fetch.at)
+  parts = @parts(page, spell.version).keys()
   for label in [Label.consistent, Label.possible] {
-    fits = moments().filter(
-      at => is_live(spell, at, label) and can_finish(archive, page.parts_of(spell), [id], at, label)
-    )
-    if fits.min_by(at => (at - capture.at).abs()) is some(at) { return (label, at) }
+    fits =
+      moments().filter(at => spell.is_live(at, label) and @can_finish(parts, [page], at, label))
+    if fits.min_by(at => (at - fetch.at).abs()) is some(at) { return (label, at) }
   }
 
   none
 }
 
+// The finding lists each address that its versions need, once, and they earn its label.
+fn Site.check_items(self, finding: Finding) {
+  label = verdict.label(finding.verdict)
+  var needed = Set.of([finding.page.address])
+  items = [finding.page] + finding.parts
+  for item in items {
+    expect needed.has(item.address)
+    version = item.version else continue
+    needed.add_all(@parts(item.address, version.fingerprint))
+    spell = @spell_at(item.address, version.fingerprint, version.fetched)
+      else panic("{item.address} didn't hold that version then")
+    if label is :consistent | :possible { expect spell.is_live(finding.moment, label) }
+  }
+
+  expect items.map(item => item.address).sorted() == needed.keys().sorted()
+  expect finding.parts.all(part => (part.version is none) == @spells[part.address].is_empty())
+}
+
 // Returns the labels, so that a test can see that each one was reached.
-fn check_captures(archive: Archive) -> List<Label> {
+fn check_captures(rows: [Row], credit: Credit) -> List<Label> {
+  site = Site.of(rows, credit)
+  archive = Archive.of(copy rows, credit)
   assembler = Assembler(archive)
   var labels = List<Label>()
   for id, page in archive.resources {
-    assemblies = assembler.assemble_page(id)
-    expect assemblies.map(assembly => assembly.capture) == page.captures
-    for assembly in assemblies {
-      lacks_content = assembly.picks.any(pick => pick.spell is none)
+    findings = assembler.assemble_page(id).map(assembly => Finding.of(archive, assembly))
+    fetches = site.fetches(page.address)
+    expect findings.map(finding => Fetch {
+      at: finding.fetched,
+      version: finding.page.version?.fingerprint,
+    }) == fetches
+
+    for index, finding in findings {
+      lacks_content =
+        finding.page.version is none or finding.parts.any(part => part.version is none)
       unfit: Label = if lacks_content { :incomplete } else { :mismatched }
-      label = verdict.label(assembly.verdict)
-      expect (label, assembly.moment)
-        == (best_fit(archive, id, assembly.capture) else (unfit, assembly.capture.at))
-      expect assembly.picks[1..].all(
-        pick => (pick.spell is none) == archive.resources[pick.id].spells.is_empty()
-      )
+      label = verdict.label(finding.verdict)
+      expect (label, Int(finding.moment))
+        == (site.best_fit(page.address, fetches[index]) else (unfit, fetches[index].at))
+      site.check_items(finding)
       labels.push(label)
     }
   }
@@ -244,14 +335,12 @@ fn check_captures(archive: Archive) -> List<Label> {
 }
 
 test "each capture gets the best label that any choice of parts earns" (seed: u32, credit: Credit) {
-  _ = check_captures(Archive.of(random_log(seed, 4), credit))
+  _ = check_captures(random_log(seed, 4), credit)
 }
 
 test "the random logs reach every label" {
   var labels = List<Label>()
-  for seed in 0..1000 {
-    labels += check_captures(Archive.of(random_log(seed, 4), :last_fetched))
-  }
+  for seed in 0..1000 { labels += check_captures(random_log(seed, 4), :last_fetched) }
 
   for label in Label.all { expect labels.count(found => found == label) > 100 }
 }
