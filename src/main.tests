@@ -1,5 +1,8 @@
 // These tests run the real main on a simulated machine.
+import random
 import server/scenarios { CommandResult, run_command, start_command, write_file }
+import ./model { random_log }
+import ./times
 
 const header = "url,fetched,status,fingerprint,modified,parent\n"
 
@@ -137,6 +140,45 @@ test "several logs and standard input are read together" with scenarios {
 
         """,
       stderr: "existed: -:2: warning: ignoring the modified date \"soon\"\n",
+    }
+  })
+}
+
+fn as_csv(rows: [Row]) -> Text {
+  lines = rows.map(row => {
+    cells: List<Text?> = [
+      row.parent_fingerprint,
+      row.address,
+      times.format(row.at),
+      row.status.map(status => "{status}"),
+      row.fingerprint,
+      row.modified.map(date => times.format(date)),
+      row.parent,
+    ]
+    cells.map(cell => cell else "").join(",") + "\n"
+  })
+
+  "parent_fingerprint,{header}{lines.join("")}"
+}
+
+test "rows are read back as they were written" (seed: u32) {
+  rows = random_log(seed, 4)
+  expect crawl_log.parse(as_csv(rows)) == crawl_log.Log { rows }
+}
+
+test "the order of rows and their split into files change nothing" (seed: u32) with scenarios {
+  var rows = random_log(seed, 4), rng = random.new(seed)
+  with_tool(() => {
+    write_file("whole", as_csv(rows))
+    rng.shuffle(edit rows)
+    cuts = [rng.below(rows.size + 1), rng.below(rows.size + 1)].sorted()
+    write_file("first", as_csv(rows[..cuts[0]]))
+    write_file("last", as_csv(rows[cuts[1]..]))
+    middle = as_csv(rows[cuts[0]..cuts[1]])
+    for command in ["judge", "judge --all-parts --json", "spells"] {
+      expected = run_command("{command} whole")
+      expect expected.exit_code == 0
+      expect run_command("{command} first - last", input: middle) == expected
     }
   })
 }

@@ -23,7 +23,7 @@ const year_1980 = 315_532_800
 
 // Address 0 is mostly a page, and the others are mostly parts. A few name a parent that has no
 // rows.
-fn random_log(seed: Int, address_count: Int) -> List<Row> {
+pub fn random_log(seed: Int, address_count: Int) -> List<Row> {
   var rng = random.new(seed), rows = List<Row>()
   for _ in 0..2 + rng.below(address_count * 6) {
     address = rng.below(address_count)
@@ -345,8 +345,8 @@ test "the random logs reach every label" {
   for label in Label.all { expect labels.count(found => found == label) > 100 }
 }
 
-fn everything(rows: [Row]) -> Text {
-  archive = Archive.of(copy rows, :last_fetched)
+fn everything(rows: [Row], credit: Credit) -> Text {
+  archive = Archive.of(copy rows, credit)
   assembler = Assembler(archive)
   var report = archive.unknown_parents.join("\n")
   for id, resource in archive.resources {
@@ -359,9 +359,9 @@ fn everything(rows: [Row]) -> Text {
   report
 }
 
-test "shuffling and repeating rows changes nothing" (seed: u32) {
+test "shuffling and repeating rows changes nothing" (seed: u32, credit: Credit) {
   rows = random_log(seed, 4)
   var mixed = rows + rows[..rows.size / 2], rng = random.new(seed)
   rng.shuffle(edit mixed)
-  expect everything(mixed) == everything(rows)
+  expect everything(mixed, credit) == everything(rows, credit)
 }
