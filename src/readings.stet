@@ -1,7 +1,7 @@
 // Turns the rows for one address into what its server said in each second.
 import ./crawl_log { Row }
 import ./spans { far_past }
-import ./terms { is_answer, is_fetch, shows, was_dated, was_seen }
+import ./terms { is_answer, is_fetch, is_success, shows, was_dated, was_seen }
 import ./times { Dated, Time }
 
 pub data Sighting { fingerprint: Text, modified: Dated? }
@@ -67,10 +67,30 @@ pub spec fn misses_nothing(rows: [Row], reading: Reading) -> Bool {
   }
 }
 
+// The reading has the version that this row shows, if it shows one.
+pub spec fn accounts_for(reading: Reading, row: Row) -> Bool {
+  reading.at == row.at
+    and if is_success(row) {
+      any sighting in reading.sightings { shows(row, sighting.fingerprint) }
+    }
+}
+
+pub spec fn has_no_repeats(sightings: [Sighting]) -> Bool {
+  every j in 0..sightings.size {
+    every i in 0..j { sightings[i].fingerprint != sightings[j].fingerprint }
+  }
+}
+
 pub fn of_rows(rows: [Row]) -> List<Reading> {
   require every i in 1..rows.size { rows[i - 1].at <= rows[i].at }
   claim every reading in result { is_sourced(rows, reading) and misses_nothing(rows, reading) }
   claim every i in 1..result.size { result[i].previous_answer == result[i - 1].at }
+  claim every reading in result { has_no_repeats(reading.sightings) }
+  claim every row in rows {
+    if is_answer(row) {
+      any reading in result { accounts_for(reading, row) }
+    }
+  }
 
   var readings = List<Reading>()
   var previous_answer: Time = far_past, previous_fetch: Time = far_past
@@ -84,6 +104,13 @@ pub fn of_rows(rows: [Row]) -> List<Reading> {
     invariant every row in rows[..start] {
       (if is_fetch(row) { row.at <= previous_fetch })
         and (if is_answer(row) { row.at <= previous_answer })
+    }
+
+    invariant every reading in readings { has_no_repeats(reading.sightings) }
+    invariant every row in rows[..start] {
+      if is_answer(row) {
+        any reading in readings { accounts_for(reading, row) }
+      }
     }
 
     at = rows[start].at
@@ -125,6 +152,8 @@ fn sightings_in(second: [Row]) -> List<Sighting> {
     }
   }
 
+  claim has_no_repeats(result)
+
   var sightings = List<Sighting>()
   for row in second {
     if version_in(row) is some(fingerprint) {
@@ -133,7 +162,21 @@ fn sightings_in(second: [Row]) -> List<Sighting> {
   }
 
   sightings.sort_by(sighting => (sighting.fingerprint[..], -(sighting.modified else 0)))
+  prove every j in 0..sightings.size {
+    every i in 0..j { sightings[i].fingerprint <= sightings[j].fingerprint }
+  }
+
   sightings.dedup_by(sighting => sighting.fingerprint[..])
+  prove every j in 0..sightings.size {
+    every i in 0..j { sightings[i].fingerprint <= sightings[j].fingerprint }
+  }
+
+  prove every j in 1..sightings.size { sightings[j - 1].fingerprint != sightings[j].fingerprint }
+  prove every j in 1..sightings.size { sightings[j - 1].fingerprint < sightings[j].fingerprint }
+  prove every j in 0..sightings.size {
+    every i in 0..j { sightings[i].fingerprint < sightings[j].fingerprint }
+  }
+
   sightings
 }
 

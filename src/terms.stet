@@ -8,9 +8,11 @@ pub spec fn shows(row: Row, fingerprint: Text) -> Bool {
   is_success(row) and row.fingerprint == fingerprint
 }
 
+pub spec fn is_sighting(row: Row) -> Bool { is_success(row) and row.fingerprint is not none }
+
 // The row says what was at the address, or that nothing was.
 pub spec fn is_answer(row: Row) -> Bool {
-  row.status is some(301 | 308 | 404 | 410) or (is_success(row) and row.fingerprint is not none)
+  row.status is some(301 | 308 | 404 | 410) or is_sighting(row)
 }
 
 // The row is an answer or an error.
@@ -32,6 +34,11 @@ pub spec fn was_downloaded(rows: [Row], fingerprint: Text) -> Bool {
   any row in rows {
     row.status is some(200 | 203) and row.fingerprint == fingerprint
   }
+}
+
+// The row shows a version that can be replayed.
+pub spec fn shows_content(rows: [Row], row: Row) -> Bool {
+  is_success(row) and row.fingerprint is some(fingerprint) and was_downloaded(rows, fingerprint)
 }
 
 // The time starts with a sighting of the version or with its modification date, and ends with a

@@ -2,7 +2,9 @@
 import ./crawl_log { Row }
 import ./readings { Reading }
 import ./spans { Span, far_future, far_past }
-import ./terms { is_evidence, is_unbroken, was_downloaded, was_seen }
+import ./terms {
+  is_evidence, is_sighting, is_unbroken, shows, shows_content, was_downloaded, was_seen,
+}
 import ./times { Dated, Time }
 
 // A time during which an address held one version, with no sign of anything else in between.
@@ -38,6 +40,30 @@ spec fn ends_cleanly(rows: [Row], spell: Spell, at: Int) -> Bool {
   spell.seen[spell.seen.size - 1] == at and is_unbroken(rows, spell.fingerprint, spell.seen[0], at)
 }
 
+// The row is one of the spell's fetches.
+pub spec fn is_fetch_of(spell: Spell, row: Row) -> Bool {
+  shows(row, spell.fingerprint) and spell.seen[0] <= row.at <= spell.seen[spell.seen.size - 1]
+}
+
+pub spec fn is_in_a_spell(all: [Spell], row: Row) -> Bool {
+  any spell in all { is_fetch_of(spell, row) }
+}
+
+// Each spell is over before the next is seen, apart from different versions in a single second.
+pub spec fn are_in_order(all: [Spell]) -> Bool {
+  (every spell in all { spell.seen[0] <= spell.seen[spell.seen.size - 1] })
+    and every j in 0..all.size {
+      every i in 0..j { comes_before(all[i], all[j]) }
+    }
+}
+
+spec fn comes_before(a: Spell, b: Spell) -> Bool {
+  a.seen[a.seen.size - 1] < b.seen[0]
+    or (a.seen[0] == b.seen[b.seen.size - 1]
+      and a.seen[a.seen.size - 1] == b.seen[0]
+      and a.fingerprint != b.fingerprint)
+}
+
 // The rows have to be for one address, and in order of time. The spells come out in order too, and
 // so do both ends of their possible spans.
 pub fn spells(rows: [Row]) -> List<Spell> {
@@ -45,6 +71,29 @@ pub fn spells(rows: [Row]) -> List<Spell> {
   claim every spell in result { was_downloaded(rows, spell.fingerprint) }
   claim every spell in result { is_backed(rows, spell) }
   claim every spell in result { is_one_spell(rows, spell) }
+  claim are_in_order(result)
+
+  // No fetch of a version that was downloaded is left out.
+  claim every row in rows {
+    if shows_content(rows, row) { is_in_a_spell(result, row) }
+  }
+
+  var all = all_spells(rows)
+
+  // A version that was only ever answered with "not modified" ends others, but can't be replayed.
+  downloaded =
+    Set.of(rows.filter_map(row => if row.is_download() { row.fingerprint } else { none }))
+  all.retain(spell => downloaded.has(spell.fingerprint))
+  all
+}
+
+// The spells of every version that was seen, whether or not it was downloaded.
+fn all_spells(rows: [Row]) -> List<Spell> {
+  claim every spell in result { is_backed(rows, spell) and is_one_spell(rows, spell) }
+  claim are_in_order(result)
+  claim every row in rows {
+    if is_sighting(row) { is_in_a_spell(result, row) }
+  }
 
   var all = List<Spell>()
   var open_from = 0  // The spells from here on haven't been seen to end.
@@ -58,10 +107,48 @@ pub fn spells(rows: [Row]) -> List<Spell> {
         and ends_cleanly(rows, all[open_from], answers[index - 1].at)
     }
 
+    invariant are_in_order(all)
+    invariant every spell in all {
+      index > 0 and spell.seen[spell.seen.size - 1] <= answers[index - 1].at
+    }
+
+    invariant if was_sole {
+      every spell in all[..open_from] { spell.seen[spell.seen.size - 1] < all[open_from].seen[0] }
+    }
+
+    invariant every row in rows {
+      if index > 0 and row.at <= answers[index - 1].at and is_sighting(row) {
+        is_in_a_spell(all, row)
+      }
+    }
+
+    prove every row in rows {
+      if is_sighting(row) and row.at <= reading.at {
+        is_in_a_spell(all, row)
+          or (row.at == reading.at
+            and any sighting in reading.sightings { shows(row, sighting.fingerprint) })
+      }
+    }
+
+    spec before = all
     sole = reading.sole_sighting()
     date = sole?.modified
     if was_sole and sole is some(sighting) and sighting.fingerprint == all[open_from].fingerprint {
       all[open_from].extend(reading, date)
+      prove every i in 0..before.size {
+        every row in rows {
+          if is_fetch_of(before[i], row) { is_fetch_of(all[i], row) }
+        }
+      }
+
+      prove every row in rows {
+        if is_in_a_spell(before, row) { is_in_a_spell(all, row) }
+      }
+
+      prove every row in rows {
+        if is_sighting(row) and row.at == reading.at { is_fetch_of(all[open_from], row) }
+      }
+
       continue
     }
 
@@ -85,17 +172,37 @@ pub fn spells(rows: [Row]) -> List<Spell> {
         },
       })
     }
+
+    prove all.size == before.size + reading.sightings.size
+    prove every i in 0..before.size {
+      all[i].seen == before[i].seen and all[i].fingerprint == before[i].fingerprint
+    }
+
+    prove every i, sighting in reading.sightings {
+      all[before.size + i].fingerprint == sighting.fingerprint
+        and all[before.size + i].seen == [reading.at]
+    }
+
+    prove every row in rows {
+      if is_in_a_spell(before, row) { is_in_a_spell(all, row) }
+    }
+
+    prove every row in rows {
+      if is_sighting(row) and row.at == reading.at { is_in_a_spell(all, row) }
+    }
   }
 
-  // A version that was only ever answered with "not modified" ends others, but can't be replayed.
-  downloaded =
-    Set.of(rows.filter_map(row => if row.is_download() { row.fingerprint } else { none }))
-  all.retain(spell => downloaded.has(spell.fingerprint))
   all
 }
 
 // The position of the spell that one of the rows belongs to, or none if it shows no content.
 pub fn spell_of(all: [Spell], row: Row) -> Size? {
+  proved require are_in_order(all)
+  claim if result is some(index) { index < all.size and is_fetch_of(all[index], row) }
+  claim every index, spell in all {
+    if is_fetch_of(spell, row) { result == index }
+  }
+
   fingerprint = try readings.version_in(row)
   first = all.partition_point(spell => spell.last_seen() < row.at)
   end = all.partition_point(spell => spell.first_seen() <= row.at)
