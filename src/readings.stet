@@ -1,7 +1,9 @@
 // Turns the rows for one address into what its server said in each second.
 import ./crawl_log { Row }
 import ./spans { far_past }
-import ./terms { is_answer, is_fetch, is_success, shows, was_dated, was_seen }
+import ./terms {
+  has_answer_at, is_answer, is_fetch, is_mixed, is_sighting, shows, was_dated, was_seen,
+}
 import ./times { Dated, Time }
 
 pub data Sighting { fingerprint: Text, modified: Dated? }
@@ -67,11 +69,16 @@ pub spec fn misses_nothing(rows: [Row], reading: Reading) -> Bool {
   }
 }
 
-// The reading has the version that this row shows, if it shows one.
-pub spec fn accounts_for(reading: Reading, row: Row) -> Bool {
-  reading.at == row.at
-    and if is_success(row) {
-      any sighting in reading.sightings { shows(row, sighting.fingerprint) }
+// The reading has every version that was seen in its second, and only if that's the one answer does
+// it have a sole sighting.
+pub spec fn is_complete(rows: [Row], reading: Reading) -> Bool {
+  has_answer_at(rows, reading.at)
+    and has_no_repeats(reading.sightings)
+    and ((reading.sightings.size == 1 and not reading.is_gone) or is_mixed(rows, reading.at))
+    and every row in rows {
+      if is_sighting(row) and row.at == reading.at {
+        any sighting in reading.sightings { shows(row, sighting.fingerprint) }
+      }
     }
 }
 
@@ -85,11 +92,10 @@ pub fn of_rows(rows: [Row]) -> List<Reading> {
   require every i in 1..rows.size { rows[i - 1].at <= rows[i].at }
   claim every reading in result { is_sourced(rows, reading) and misses_nothing(rows, reading) }
   claim every i in 1..result.size { result[i].previous_answer == result[i - 1].at }
-  claim every reading in result { has_no_repeats(reading.sightings) }
+  claim every reading in result { is_complete(rows, reading) }
+  claim if result.size > 0 { result[0].previous_answer == far_past }
   claim every row in rows {
-    if is_answer(row) {
-      any reading in result { accounts_for(reading, row) }
-    }
+    if is_answer(row) { result.size > 0 and row.at <= result[result.size - 1].at }
   }
 
   var readings = List<Reading>()
@@ -106,12 +112,10 @@ pub fn of_rows(rows: [Row]) -> List<Reading> {
         and (if is_answer(row) { row.at <= previous_answer })
     }
 
-    invariant every reading in readings { has_no_repeats(reading.sightings) }
-    invariant every row in rows[..start] {
-      if is_answer(row) {
-        any reading in readings { accounts_for(reading, row) }
-      }
-    }
+    invariant every reading in readings { is_complete(rows, reading) }
+    invariant (if readings.size > 0 { readings[0].previous_answer } else { previous_answer })
+      == far_past
+    invariant every row in rows[..start] { start == rows.size or row.at < rows[start].at }
 
     at = rows[start].at
     end = start + (rows[start..].find_where(row => row.at != at) else (rows.size - start))
@@ -120,7 +124,19 @@ pub fn of_rows(rows: [Row]) -> List<Reading> {
     sightings = sightings_in(second)
     is_gone = second.any(row => answer_in(row) is :gone)
     if is_gone or not sightings.is_empty() {
-      readings.push(Reading { at, sightings, is_gone, previous_answer, previous_fetch })
+      reading = Reading { at, sightings, is_gone, previous_answer, previous_fetch }
+      prove has_answer_at(rows, at)
+      prove if is_gone { is_mixed(rows, at) }
+      prove if reading.sightings.size > 1 {
+        was_seen(rows, reading.sightings[0].fingerprint, at)
+          and was_seen(rows, reading.sightings[1].fingerprint, at)
+      }
+
+      prove if reading.sightings.size > 1 { is_mixed(rows, at) }
+      prove is_complete(rows, reading)
+      prove is_sourced(rows, reading)
+      prove misses_nothing(rows, reading)
+      readings.push(reading)
       previous_answer = at
     }
 

@@ -57,3 +57,24 @@ pub spec fn is_unbroken(rows: [Row], fingerprint: Text, from: Int, to: Int) -> B
     if from <= row.at <= to and is_answer(row) { shows(row, fingerprint) }
   }
 }
+
+// The address answered in both of these seconds and in none between, and not just with this
+// version.
+pub spec fn is_break(rows: [Row], fingerprint: Text, earlier: Int, later: Int) -> Bool {
+  earlier < later
+    and has_answer_at(rows, earlier)
+    and has_answer_at(rows, later)
+    and (every row in rows {
+      if is_answer(row) { not earlier < row.at < later }
+    })
+    and not is_unbroken(rows, fingerprint, earlier, later)
+}
+
+pub spec fn has_answer_at(rows: [Row], at: Int) -> Bool {
+  any row in rows { row.at == at and is_answer(row) }
+}
+
+// The answers in this second weren't all one version.
+pub spec fn is_mixed(rows: [Row], at: Int) -> Bool {
+  every fingerprint: Text { not is_unbroken(rows, fingerprint, at, at) }
+}

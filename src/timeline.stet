@@ -1,9 +1,10 @@
 // Works out when each version of one address was live.
 import ./crawl_log { Row }
-import ./readings { Reading }
+import ./readings { Reading, is_complete, is_sourced, misses_nothing }
 import ./spans { Span, far_future, far_past }
 import ./terms {
-  is_evidence, is_sighting, is_unbroken, shows, shows_content, was_downloaded, was_seen,
+  has_answer_at, is_answer, is_break, is_evidence, is_mixed, is_sighting, is_success, is_unbroken,
+  shows, shows_content, was_dated, was_downloaded, was_seen,
 }
 import ./times { Dated, Time }
 
@@ -40,6 +41,43 @@ spec fn ends_cleanly(rows: [Row], spell: Spell, at: Int) -> Bool {
   spell.seen[spell.seen.size - 1] == at and is_unbroken(rows, spell.fingerprint, spell.seen[0], at)
 }
 
+// The possible span takes in all of the spell's evidence, and no answer from before the spell. If
+// it has a start, that's just after a different answer, or at the version's date.
+spec fn starts_rightly(rows: [Row], spell: Spell) -> Bool {
+  from = spell.possible.from
+  first = spell.seen[0]
+  from <= first
+    and (every span in spell.known { from <= span.from })
+    and (every row in rows {
+      if is_answer(row) { not from <= row.at < first }
+    })
+    and (from == far_past
+      or was_dated(rows, spell.fingerprint, from)
+      or is_break(rows, spell.fingerprint, from - 1, first))
+}
+
+// The possible span takes in the spell's last fetch, and no later answer. It ends only if the next
+// answer was different, and then just before that answer or its date.
+spec fn ends_rightly(rows: [Row], spell: Spell) -> Bool {
+  to = spell.possible.to
+  last = spell.seen[spell.seen.size - 1]
+  last <= to
+    and (every row in rows {
+      if is_answer(row) { not last < row.at <= to }
+    })
+    and (to == far_future or any next in rows {
+      is_break(rows, spell.fingerprint, last, next.at) and is_start_of(rows, next, to + 1)
+    })
+}
+
+// The row was fetched at this time, or its version is dated then.
+spec fn is_start_of(rows: [Row], row: Row, at: Int) -> Bool {
+  row.at == at
+    or (is_success(row)
+      and row.fingerprint is some(fingerprint)
+      and was_dated(rows, fingerprint, at))
+}
+
 // The row is one of the spell's fetches.
 pub spec fn is_fetch_of(spell: Spell, row: Row) -> Bool {
   shows(row, spell.fingerprint) and spell.seen[0] <= row.at <= spell.seen[spell.seen.size - 1]
@@ -71,6 +109,7 @@ pub fn spells(rows: [Row]) -> List<Spell> {
   claim every spell in result { was_downloaded(rows, spell.fingerprint) }
   claim every spell in result { is_backed(rows, spell) }
   claim every spell in result { is_one_spell(rows, spell) }
+  claim every spell in result { starts_rightly(rows, spell) and ends_rightly(rows, spell) }
   claim are_in_order(result)
 
   // No fetch of a version that was downloaded is left out.
@@ -90,109 +129,168 @@ pub fn spells(rows: [Row]) -> List<Spell> {
 // The spells of every version that was seen, whether or not it was downloaded.
 fn all_spells(rows: [Row]) -> List<Spell> {
   claim every spell in result { is_backed(rows, spell) and is_one_spell(rows, spell) }
+  claim every spell in result { starts_rightly(rows, spell) and ends_rightly(rows, spell) }
   claim are_in_order(result)
   claim every row in rows {
     if is_sighting(row) { is_in_a_spell(result, row) }
   }
 
-  var all = List<Spell>()
-  var open_from = 0  // The spells from here on haven't been seen to end.
-  var was_sole = false
+  var timeline = Timeline { rows: proof_only(rows) }
   answers = readings.of_rows(rows)
   for index, reading in answers {
-    invariant every spell in all { is_backed(rows, spell) and is_one_spell(rows, spell) }
-    invariant if was_sole {
-      index > 0
-        and open_from == all.size - 1
-        and ends_cleanly(rows, all[open_from], answers[index - 1].at)
-    }
+    invariant identical(timeline.rows, rows)
+    invariant timeline.latest == if index == 0 { far_past } else { answers[index - 1].at }
 
-    invariant are_in_order(all)
-    invariant every spell in all {
-      index > 0 and spell.seen[spell.seen.size - 1] <= answers[index - 1].at
-    }
+    if timeline.goes_on(reading) { timeline.extend(reading) } else { timeline.change(reading) }
+  }
 
-    invariant if was_sole {
-      every spell in all[..open_from] { spell.seen[spell.seen.size - 1] < all[open_from].seen[0] }
-    }
+  take timeline.spells
+}
 
-    invariant every row in rows {
-      if index > 0 and row.at <= answers[index - 1].at and is_sighting(row) {
-        is_in_a_spell(all, row)
-      }
-    }
+// The spells so far, as the readings are gone through in order.
+type Timeline {
+  spells: List<Spell> = [],
+  open_from: Size = 0,  // The spells from here on haven't been seen to end.
+  was_sole: Bool = false,
+  rows: ProofOnly<List<Row>>,
+  latest: ProofOnly<Time> = proof_only(far_past),  // When the last reading was.
+}
+  claim @open_from <= @spells.size
+  claim every spell in @spells {
+    is_begun(@rows, spell) and spell.seen[spell.seen.size - 1] <= @latest
+  }
+  claim every spell in @spells[..@open_from] {
+    ends_rightly(@rows, spell) and spell.seen[spell.seen.size - 1] < @latest
+  }
+  claim every spell in @spells[@open_from..] {
+    spell.possible.to == far_future and spell.seen[spell.seen.size - 1] == @latest
+  }
+  claim @latest == far_past or has_answer_at(@rows, @latest)
+  claim if @was_sole {
+    @open_from == @spells.size - 1 and ends_cleanly(@rows, @spells[@open_from], @latest)
+  } else {
+    @latest == far_past or is_mixed(@rows, @latest)
+  }
+  claim are_in_order(@spells)
+  claim every row in @rows {
+    if is_sighting(row) and row.at <= @latest { is_in_a_spell(@spells, row) }
+  }
 
-    prove every row in rows {
-      if is_sighting(row) and row.at <= reading.at {
-        is_in_a_spell(all, row)
-          or (row.at == reading.at
-            and any sighting in reading.sightings { shows(row, sighting.fingerprint) })
-      }
-    }
+spec fn is_begun(rows: [Row], spell: Spell) -> Bool {
+  opaque
+  is_backed(rows, spell) and is_one_spell(rows, spell) and starts_rightly(rows, spell)
+}
 
-    spec before = all
-    sole = reading.sole_sighting()
-    date = sole?.modified
-    if was_sole and sole is some(sighting) and sighting.fingerprint == all[open_from].fingerprint {
-      all[open_from].extend(reading, date)
-      prove every i in 0..before.size {
-        every row in rows {
-          if is_fetch_of(before[i], row) { is_fetch_of(all[i], row) }
-        }
-      }
+spec fn is_faithful(rows: [Row], reading: Reading) -> Bool {
+  is_sourced(rows, reading) and misses_nothing(rows, reading) and is_complete(rows, reading)
+}
 
-      prove every row in rows {
-        if is_in_a_spell(before, row) { is_in_a_spell(all, row) }
-      }
+// Whether this reading and the last have the same version, and no other answer.
+fn Timeline.goes_on(self, reading: Reading) -> Bool {
+  @was_sole
+    and reading.sole_sighting() is some(sighting)
+    and sighting.fingerprint == @spells[@open_from].fingerprint
+}
 
-      prove every row in rows {
-        if is_sighting(row) and row.at == reading.at { is_fetch_of(all[open_from], row) }
-      }
+fn Timeline.extend(edit self, reading: Reading) {
+  proved require is_faithful(@rows, reading) and reading.previous_answer == @latest
+  proved require @goes_on(reading)
+  claim identical(@rows, old @rows) and @latest == reading.at
 
-      continue
-    }
-
-    // A date from before the previous answer is contradicted by it, as when an old file is put
-    // back.
-    changed_at = date_after(date, reading.previous_answer)
-    for edit spell in all[open_from..] {
-      spell.possible = Span { from: spell.possible.from, to: (changed_at else reading.at) - 1 }
-    }
-
-    open_from = all.size
-    was_sole = sole is not none
-    for sighting in reading.sightings {
-      all.push(Spell {
-        fingerprint: sighting.fingerprint,
-        seen: [reading.at],
-        known: [vouched_for(reading, date)],
-        possible: Span {
-          from: changed_at else just_after(reading.previous_answer),
-          to: far_future,
-        },
-      })
-    }
-
-    prove all.size == before.size + reading.sightings.size
-    prove every i in 0..before.size {
-      all[i].seen == before[i].seen and all[i].fingerprint == before[i].fingerprint
-    }
-
-    prove every i, sighting in reading.sightings {
-      all[before.size + i].fingerprint == sighting.fingerprint
-        and all[before.size + i].seen == [reading.at]
-    }
-
-    prove every row in rows {
-      if is_in_a_spell(before, row) { is_in_a_spell(all, row) }
-    }
-
-    prove every row in rows {
-      if is_sighting(row) and row.at == reading.at { is_in_a_spell(all, row) }
+  spec before = @spells
+  @spells[@open_from].extend(reading, reading.sole_sighting()?.modified)
+  @latest = proof_only(reading.at)
+  prove is_backed(@rows, @spells[@open_from])
+  prove is_one_spell(@rows, @spells[@open_from])
+  prove starts_rightly(@rows, @spells[@open_from])
+  prove is_begun(@rows, @spells[@open_from])
+  prove every i in 0..before.size {
+    every row in @rows {
+      if is_fetch_of(before[i], row) { is_fetch_of(@spells[i], row) }
     }
   }
 
-  all
+  prove every row in @rows {
+    if is_in_a_spell(before, row) { is_in_a_spell(@spells, row) }
+  }
+
+  prove every row in @rows {
+    if is_sighting(row) and row.at == reading.at { is_fetch_of(@spells[@open_from], row) }
+  }
+}
+
+// Ends the open spells, and opens one for each version in the reading.
+fn Timeline.change(edit self, reading: Reading) {
+  proved require is_faithful(@rows, reading) and reading.previous_answer == @latest
+  proved require not @goes_on(reading)
+  claim identical(@rows, old @rows) and @latest == reading.at
+
+  spec before = @spells
+  prove if @latest != far_past {
+    every fingerprint: Text { is_break(@rows, fingerprint, @latest, reading.at) }
+  }
+
+  for edit spell in @spells[@open_from..] { spell.end_before(reading, @rows) }
+
+  @open_from = @spells.size
+  @was_sole = reading.sole_sighting() is not none
+  @latest = proof_only(reading.at)
+  for sighting in reading.sightings {
+    @spells.push(Spell.begin(reading, sighting.fingerprint, @rows))
+  }
+
+  prove @spells.size == before.size + reading.sightings.size
+  prove every i in 0..before.size {
+    @spells[i].seen == before[i].seen and @spells[i].fingerprint == before[i].fingerprint
+  }
+
+  prove every i, sighting in reading.sightings {
+    @spells[before.size + i].fingerprint == sighting.fingerprint
+      and @spells[before.size + i].seen == [reading.at]
+  }
+
+  prove every row in @rows {
+    if is_in_a_spell(before, row) { is_in_a_spell(@spells, row) }
+  }
+
+  prove every row in @rows {
+    if is_sighting(row) and row.at == reading.at { is_in_a_spell(@spells, row) }
+  }
+}
+
+fn Spell.begin(reading: Reading, fingerprint: Text, rows: ProofOnly<List<Row>>) -> Spell {
+  proved require is_faithful(rows, reading)
+  proved require any sighting in reading.sightings { sighting.fingerprint == fingerprint }
+  proved require reading.previous_answer == far_past
+    or is_break(rows, fingerprint, reading.previous_answer, reading.at)
+  claim is_begun(rows, result)
+
+  Spell {
+    fingerprint,
+    seen: [reading.at],
+    known: [vouched_for(reading, reading.sole_sighting()?.modified)],
+    possible: Span {
+      from: changed_at(reading) else just_after(reading.previous_answer),
+      to: far_future,
+    },
+  }
+}
+
+fn Spell.end_before(edit self, reading: Reading, rows: ProofOnly<List<Row>>) {
+  proved require is_faithful(rows, reading) and is_begun(rows, self)
+  proved require @last_seen() == reading.previous_answer
+  proved require is_break(rows, @fingerprint, reading.previous_answer, reading.at)
+  claim is_begun(rows, self) and ends_rightly(rows, self)
+
+  @possible = Span { from: @possible.from, to: (changed_at(reading) else reading.at) - 1 }
+  prove any next in rows {
+    next.at == reading.at and is_start_of(rows, next, changed_at(reading) else reading.at)
+  }
+}
+
+// A date from before the previous answer is contradicted by it, as when an old file is put back.
+fn changed_at(reading: Reading) -> Dated? {
+  date_after(reading.sole_sighting()?.modified, reading.previous_answer)
 }
 
 // The position of the spell that one of the rows belongs to, or none if it shows no content.
