@@ -189,9 +189,6 @@ fn sightings_in(second: [Row]) -> List<Sighting> {
 
   prove every j in 1..sightings.size { sightings[j - 1].fingerprint != sightings[j].fingerprint }
   prove every j in 1..sightings.size { sightings[j - 1].fingerprint < sightings[j].fingerprint }
-  prove every j in 0..sightings.size {
-    every i in 0..j { sightings[i].fingerprint < sightings[j].fingerprint }
-  }
 
   sightings
 }

@@ -138,7 +138,6 @@ fn all_spells(rows: [Row]) -> List<Spell> {
   var timeline = Timeline { rows: proof_only(rows) }
   answers = readings.of_rows(rows)
   for index, reading in answers {
-    invariant identical(timeline.rows, rows)
     invariant timeline.latest == if index == 0 { far_past } else { answers[index - 1].at }
 
     if timeline.goes_on(reading) { timeline.extend(reading) } else { timeline.change(reading) }
@@ -197,26 +196,10 @@ fn Timeline.extend(edit self, reading: Reading) {
   proved require @goes_on(reading)
   claim identical(@rows, old @rows) and @latest == reading.at
 
-  spec before = @spells
   @spells[@open_from].extend(reading, reading.sole_sighting()?.modified)
   @latest = proof_only(reading.at)
-  prove is_backed(@rows, @spells[@open_from])
   prove is_one_spell(@rows, @spells[@open_from])
-  prove starts_rightly(@rows, @spells[@open_from])
   prove is_begun(@rows, @spells[@open_from])
-  prove every i in 0..before.size {
-    every row in @rows {
-      if is_fetch_of(before[i], row) { is_fetch_of(@spells[i], row) }
-    }
-  }
-
-  prove every row in @rows {
-    if is_in_a_spell(before, row) { is_in_a_spell(@spells, row) }
-  }
-
-  prove every row in @rows {
-    if is_sighting(row) and row.at == reading.at { is_fetch_of(@spells[@open_from], row) }
-  }
 }
 
 // Ends the open spells, and opens one for each version in the reading.
@@ -240,9 +223,6 @@ fn Timeline.change(edit self, reading: Reading) {
   }
 
   prove @spells.size == before.size + reading.sightings.size
-  prove every i in 0..before.size {
-    @spells[i].seen == before[i].seen and @spells[i].fingerprint == before[i].fingerprint
-  }
 
   prove every i, sighting in reading.sightings {
     @spells[before.size + i].fingerprint == sighting.fingerprint
@@ -283,9 +263,6 @@ fn Spell.end_before(edit self, reading: Reading, rows: ProofOnly<List<Row>>) {
   claim is_begun(rows, self) and ends_rightly(rows, self)
 
   @possible = Span { from: @possible.from, to: (changed_at(reading) else reading.at) - 1 }
-  prove any next in rows {
-    next.at == reading.at and is_start_of(rows, next, changed_at(reading) else reading.at)
-  }
 }
 
 // A date from before the previous answer is contradicted by it, as when an old file is put back.
