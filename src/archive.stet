@@ -1,7 +1,10 @@
 // All that the logs say, arranged by address.
+part lemmas/archive
+
 import ./crawl_log { Row }
 import ./parts { Credit, Link, Parts }
-import ./timeline { Spell }
+import ./terms { are_same_rows, rows_for, shows_content }
+import ./timeline { Spell, are_spells_of, is_fetch_of }
 import ./times { Dated }
 
 // A position in Archive.resources.
@@ -23,16 +26,73 @@ pub data Resource {
   parts: Map<Text, Parts> = Map(),  // The key is a version's fingerprint.
 }
 
+// The capture is in the spell that this row fetched, and has none just if the row shows no content.
+pub spec fn is_capture_of(rows: [Row], spells: [Spell], capture: Capture, row: Row) -> Bool {
+  row.parent is none
+    and capture.at == row.at
+    and if capture.spell is some(index) {
+      index < spells.size and is_fetch_of(spells[index], row)
+    } else {
+      not shows_content(rows, row)
+    }
+}
+
+// The spells are those of these rows. Each fetch of a page is a capture, and there are no others.
+pub spec fn is_history_of(rows: [Row], spells: [Spell], captures: [Capture]) -> Bool {
+  opaque
+  are_spells_of(rows, spells)
+    and (every capture in captures {
+      any row in rows {
+        is_capture_of(rows, spells, capture, row) and capture.status == row.status
+      }
+    })
+    and every row in rows {
+      if row.parent is none {
+        any capture in captures { is_capture_of(rows, spells, capture, row) }
+      }
+    }
+}
+
 // The history has the rows for one address, in order of time.
 fn Resource.of(history: [Row]) -> Resource {
+  claim result.address == history[0].address and result.parts.is_empty()
+  claim is_history_of(history, result.spells, result.captures)
+
   spells = timeline.spells(history)
+  prove are_spells_of(history, spells)
+  captures = captures_in(history, spells)
+  last_status = history.last_where(row => row.status is not none)?.status
+  Resource { address: history[0].address, spells, last_status, captures }
+}
+
+fn captures_in(history: [Row], spells: [Spell]) -> List<Capture> {
+  proved require are_spells_of(history, spells)
+  claim is_history_of(history, spells, result)
+
   var captures = history
     .filter(row => row.parent is none)
     .map(row => Capture { at: row.at, status: row.status, spell: timeline.spell_of(spells, row) })
+  prove every capture in captures {
+    any row in history {
+      is_capture_of(history, spells, capture, row) and capture.status == row.status
+    }
+  }
+
+  prove every row in history {
+    if row.parent is none {
+      any capture in captures { is_capture_of(history, spells, capture, row) }
+    }
+  }
+
   captures.sort_by(capture => capture.order())
+  prove is_history_of(history, spells, captures)
+  spec sorted = captures
   captures.dedup_by(capture => (capture.at, capture.spell))
-  last_status = history.last_where(row => row.status is not none)?.status
-  Resource { address: history[0].address, spells, last_status, captures }
+  prove every capture in sorted {
+    any kept in captures { kept.at == capture.at and kept.spell == capture.spell }
+  }
+
+  captures
 }
 
 pub fn Resource.parts_of(self, spell: Spell) -> [Id] {
@@ -44,16 +104,68 @@ pub data Archive {
   unknown_parents: List<Text> = [],  // The parts that name these are in no capture.
 }
 
+pub spec fn are_sorted(resources: [Resource]) -> Bool {
+  every j in 0..resources.size {
+    every i in 0..j { resources[i].address < resources[j].address }
+  }
+}
+
+// Each address in the log has one resource, with the spells and captures of just its own rows.
+pub spec fn are_resources_of(log: [Row], resources: [Resource]) -> Bool {
+  are_sorted(resources)
+    and (every row in log {
+      any resource in resources { resource.address == row.address }
+    })
+    and every resource in resources {
+      is_history_of(rows_for(log, resource.address), resource.spells, resource.captures)
+    }
+}
+
 pub fn Archive.of(take rows: List<Row>, credit: Credit) -> Archive {
+  claim are_resources_of(old rows, result.resources)
+
   // The status settles ties, so that the order of the log makes no difference.
   rows.sort_by(row => (row.address[..], row.at, row.status else 0))
-  histories = rows.chunks_by(row => row.address[..])
-  var archive = Archive { resources: histories.map(history => Resource.of(history)) }
+  histories = rows.chunks_by(address_of)
+  proof sorted_runs(rows)
+  proof histories_fit_same_rows(rows, old rows, histories)
+  var archive = Archive { resources: resources_of(histories, proof_only(old rows)) }
   for parent, links in links_by_parent(histories) { archive.add_parts(parent, links, credit) }
   archive.unknown_parents.sort()
   archive.unknown_parents.dedup()
   archive
 }
+
+fn resources_of(histories: [[Row]], log: ProofOnly<List<Row>>) -> List<Resource> {
+  proved require are_histories_in(log, histories)
+  claim are_resources_of(log, result)
+  claim result.size == histories.size
+  claim every id, resource in result {
+    resource.address == histories[id][0].address and resource.parts.is_empty()
+  }
+
+  resources = histories.map(history => Resource.of(history))
+  prove every id, resource in resources {
+    resource.address == histories[id][0].address
+      and is_history_of(histories[id], resource.spells, resource.captures)
+  }
+
+  prove every id, resource in resources {
+    is_history_of(rows_for(log, resource.address), resource.spells, resource.captures)
+  } by {
+    has_own_rows(log, histories, id)
+    history_fits_same_rows(
+      histories[id],
+      rows_for(log, resource.address),
+      resource.spells,
+      resource.captures,
+    )
+  }
+
+  resources
+}
+
+fn address_of(row: Row) -> Str { row.address }
 
 fn links_by_parent(histories: [[Row]]) -> Map<Text, List<Link>> {
   var links = Map<Text, List<Link>>()
@@ -84,6 +196,11 @@ fn Archive.add_parts(edit self, parent: Str, links: [Link], credit: Credit) {
 }
 
 pub fn Archive.find(self, address: Str) -> Id? {
+  claim if result is some(id) { id < @resources.size and @resources[id].address == address }
+  claim if result is none and are_sorted(@resources) {
+    every resource in @resources { resource.address != address }
+  }
+
   id = @resources.partition_point(resource => resource.address < address)
   if (try @resources.get(id)).address == address { id } else { none }
 }

@@ -2,6 +2,15 @@
 // code with what they check. Each takes the rows for one address.
 import ./crawl_log { Row }
 
+pub spec fn rows_for(log: [Row], address: Text) -> [Row] {
+  log.filter(row => row.address == address)
+}
+
+// The terms below depend only on which rows there are, and not on their order or repeats.
+pub spec fn are_same_rows(a: [Row], b: [Row]) -> Bool {
+  (every row in a { b.has(row) }) and every row in b { a.has(row) }
+}
+
 pub spec fn is_success(row: Row) -> Bool { row.status is some(200 | 203 | 304) }
 
 pub spec fn shows(row: Row, fingerprint: Text) -> Bool {

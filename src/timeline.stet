@@ -1,10 +1,12 @@
 // Works out when each version of one address was live.
+part lemmas/timeline
+
 import ./crawl_log { Row }
 import ./readings { Reading, is_complete, is_sourced, misses_nothing }
 import ./spans { Span, far_future, far_past }
 import ./terms {
-  has_answer_at, is_answer, is_break, is_evidence, is_mixed, is_sighting, is_success, is_unbroken,
-  shows, shows_content, was_dated, was_downloaded, was_seen,
+  are_same_rows, has_answer_at, is_answer, is_break, is_evidence, is_mixed, is_sighting, is_success,
+  is_unbroken, shows, shows_content, was_dated, was_downloaded, was_seen,
 }
 import ./times { Dated, Time }
 
@@ -100,6 +102,23 @@ spec fn comes_before(a: Spell, b: Spell) -> Bool {
     or (a.seen[0] == b.seen[b.seen.size - 1]
       and a.seen[a.seen.size - 1] == b.seen[0]
       and a.fingerprint != b.fingerprint)
+}
+
+// All that `spells` claims.
+pub spec fn are_spells_of(rows: [Row], all: [Spell]) -> Bool {
+  opaque
+  (every spell in all { is_spell_of(rows, spell) }) and are_in_order(all) and every row in rows {
+    if shows_content(rows, row) { is_in_a_spell(all, row) }
+  }
+}
+
+pub spec fn is_spell_of(rows: [Row], spell: Spell) -> Bool {
+  opaque
+  was_downloaded(rows, spell.fingerprint)
+    and is_backed(rows, spell)
+    and is_one_spell(rows, spell)
+    and starts_rightly(rows, spell)
+    and ends_rightly(rows, spell)
 }
 
 // The rows have to be for one address, and in order of time. The spells come out in order too, and
