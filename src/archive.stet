@@ -2,9 +2,9 @@
 part lemmas/archive
 
 import ./crawl_log { Row }
-import ./parts { Credit, Link, Parts }
+import ./parts { Credit, Link, Parts, are_parts_of, counts_for, has_part, is_linked, is_on_the_way }
 import ./terms { are_same_rows, rows_for, shows_content }
-import ./timeline { Spell, are_spells_of, is_fetch_of }
+import ./timeline { Spell, are_in_order, are_spells_of, is_fetch_of }
 import ./times { Dated }
 
 // A position in Archive.resources.
@@ -121,8 +121,56 @@ pub spec fn are_resources_of(log: [Row], resources: [Resource]) -> Bool {
     }
 }
 
+// The row names a part of this version of the resource.
+pub spec fn is_part_of(row: Row, resource: Resource, fingerprint: Text, credit: Credit) -> Bool {
+  row.parent == resource.address
+    and counts_for(resource.spells, fingerprint, row.at, row.parent_fingerprint, credit)
+}
+
+// Spell `i` gets the parts that the log gives spell `j`. Either they're the same, or the log gives
+// none to `i` or to any spell between them.
+pub spec fn gets_parts(log: [Row], resource: Resource, i: Int, j: Int, credit: Credit) -> Bool {
+  every k, spell in resource.spells {
+    not (is_on_the_way(k, i, j)
+      and any row in log { is_part_of(row, resource, spell.fingerprint, credit) })
+  }
+}
+
+// No version lacks a part that the log gives it, or has one that no row names for its address.
+pub spec fn has_its_parts(
+  log: [Row],
+  credit: Credit,
+  resources: [Resource],
+  resource: Resource,
+) -> Bool {
+  opaque
+  (every i, spell in resource.spells {
+    every j, lender in resource.spells {
+      if gets_parts(log, resource, i, j, credit) {
+        every row in log {
+          if is_part_of(row, resource, lender.fingerprint, credit) {
+            any id, part in resources {
+              part.address == row.address and has_part(resource.parts, spell.fingerprint, id)
+            }
+          }
+        }
+      }
+    }
+  })
+    and every _, found in resource.parts {
+      every id in found.ids {
+        id < resources.size and any row in log {
+          row.address == resources[id].address and row.parent == resource.address
+        }
+      }
+    }
+}
+
 pub fn Archive.of(take rows: List<Row>, credit: Credit) -> Archive {
   claim are_resources_of(old rows, result.resources)
+  claim every resource in result.resources {
+    has_its_parts(old rows, credit, result.resources, resource)
+  }
 
   // The status settles ties, so that the order of the log makes no difference.
   rows.sort_by(row => (row.address[..], row.at, row.status else 0))
@@ -130,7 +178,10 @@ pub fn Archive.of(take rows: List<Row>, credit: Credit) -> Archive {
   proof sorted_runs(rows)
   proof histories_fit_same_rows(rows, old rows, histories)
   var archive = Archive { resources: resources_of(histories, proof_only(old rows)) }
-  for parent, links in links_by_parent(histories) { archive.add_parts(parent, links, credit) }
+  links = links_by_parent(histories)
+  spec bare = archive.resources
+  archive.add_all_parts(links, credit)
+  proof parts_are_from_log(old rows, credit, histories, links, bare, archive.resources)
   archive.unknown_parents.sort()
   archive.unknown_parents.dedup()
   archive
@@ -168,9 +219,24 @@ fn resources_of(histories: [[Row]], log: ProofOnly<List<Row>>) -> List<Resource>
 fn address_of(row: Row) -> Str { row.address }
 
 fn links_by_parent(histories: [[Row]]) -> Map<Text, List<Link>> {
+  claim are_links_in(histories, result)
+
   var links = Map<Text, List<Link>>()
   for part, history in histories {
-    for row in history {
+    invariant every id in 0..part {
+      every row in histories[id] { has_link(links, id, row) }
+    }
+
+    invariant come_from(histories, links)
+
+    for done, row in history {
+      invariant every id in 0..part {
+        every earlier in histories[id] { has_link(links, id, earlier) }
+      }
+
+      invariant every earlier in history[..done] { has_link(links, part, earlier) }
+      invariant come_from(histories, links)
+
       parent = row.parent else continue
       link = Link { part, at: row.at, parent_fingerprint: row.parent_fingerprint }
       links.get_or_insert(parent, []).push(link)
@@ -180,7 +246,37 @@ fn links_by_parent(histories: [[Row]]) -> Map<Text, List<Link>> {
   links
 }
 
+fn Archive.add_all_parts(edit self, links: Map<Text, List<Link>>, credit: Credit) {
+  proved require are_sorted(@resources)
+  proved require every resource in @resources {
+    are_in_order(resource.spells) and resource.parts.is_empty()
+  }
+
+  claim differ_only_in_parts(@resources, old @resources)
+  claim every resource in @resources { has_linked_parts(resource, links, credit) }
+
+  for parent, own in links {
+    invariant differ_only_in_parts(@resources, old @resources)
+    invariant every resource in @resources {
+      _rest.has(resource.address) or has_linked_parts(resource, links, credit)
+    }
+
+    @add_parts(parent, own, credit)
+  }
+}
+
 fn Archive.add_parts(edit self, parent: Str, links: [Link], credit: Credit) {
+  proved require are_sorted(@resources)
+  proved require every resource in @resources { are_in_order(resource.spells) }
+  claim differ_only_in_parts(@resources, old @resources)
+  claim every id, resource in @resources {
+    if resource.address == parent {
+      are_parts_of(resource.spells, links, credit, resource.parts)
+    } else {
+      identical(resource, old @resources[id])
+    }
+  }
+
   id = @find(parent) else {
     @unknown_parents.push(parent)
     return

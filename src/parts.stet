@@ -1,7 +1,7 @@
 // Decides which parts belong to each version of a page or a style sheet. A log names a part's
 // parent by its address, which may have held many versions.
 import ./archive { Id }
-import ./timeline { Spell }
+import ./timeline { Spell, are_in_order }
 import ./times { Dated }
 
 // A row that names this address as its parent.
@@ -16,32 +16,276 @@ pub data Parts {
   left_out: Size,     // How many more parts it would have if links counted for every version.
 }
 
+// No spell began after this one and by `at`. If none had begun by then, this one is the first.
+pub spec fn is_latest(spells: [Spell], spell: Spell, at: Int) -> Bool {
+  every other in spells {
+    not spell.seen[0] < other.seen[0] <= at
+      and (spell.seen[0] <= at or spell.seen[0] <= other.seen[0])
+  }
+}
+
+// Whether a part that was fetched at `at` counts for this version of its parent.
+pub spec fn counts_for(
+  spells: [Spell],
+  fingerprint: Text,
+  at: Int,
+  parent_fingerprint: Text?,
+  credit: Credit,
+) -> Bool {
+  opaque
+  if parent_fingerprint is some(given) { return given == fingerprint }
+  any spell in spells {
+    spell.fingerprint == fingerprint and (credit is :every_version or is_latest(spells, spell, at))
+  }
+}
+
+pub spec fn has_part(parts: Map<Text, Parts>, fingerprint: Text, part: Int) -> Bool {
+  parts.get(fingerprint) is some(found) and any id in found.ids { id == part }
+}
+
+// `at` is on the way from `from` to `to`, and short of `to`.
+pub spec fn is_on_the_way(at: Int, from: Int, to: Int) -> Bool {
+  from <= at < to or to < at <= from
+}
+
+pub spec fn is_linked(spells: [Spell], fingerprint: Text, links: [Link], credit: Credit) -> Bool {
+  any link in links {
+    counts_for(spells, fingerprint, link.at, link.parent_fingerprint, credit)
+  }
+}
+
+// Each version has the parts that count for it (i == j), or failing any, those of the nearest
+// version on each side that has some. Every part comes from a link.
+pub spec fn are_parts_of(
+  spells: [Spell],
+  links: [Link],
+  credit: Credit,
+  parts: Map<Text, Parts>,
+) -> Bool {
+  opaque
+  (every i in 0..spells.size {
+    every j in 0..spells.size {
+      if every k in 0..spells.size {
+        not (is_on_the_way(k, i, j) and is_linked(spells, spells[k].fingerprint, links, credit))
+      } {
+        every link in links {
+          if counts_for(spells, spells[j].fingerprint, link.at, link.parent_fingerprint, credit) {
+            has_part(parts, spells[i].fingerprint, link.part)
+          }
+        }
+      }
+    }
+  })
+    and every _, found in parts {
+      every id in found.ids {
+        any link in links { link.part == id }
+      }
+    }
+}
+
 // Returns the parts for each fingerprint that has any. The same bytes always embed the same
 // addresses, so the spells of a version that came back share their parts.
 pub fn by_version(spells: [Spell], links: [Link], credit: Credit) -> Map<Text, Parts> {
+  proved require are_in_order(spells)
+  claim are_parts_of(spells, links, credit, result)
+
   unpinned = Set.of(links.filter(link => link.parent_fingerprint is none).map(link => link.part))
-  var own = Map<Text, Set<Id>>()
-  for link in links {
-    if link.parent_fingerprint is some(fingerprint) {
-      own.get_or_insert(fingerprint, Set()).add(link.part)
-    } else {
-      for spell in last_fetched(spells, link.at) {
-        own.get_or_insert(spell.fingerprint, Set()).add(link.part)
+  own = own_parts(spells, links, credit, unpinned)
+
+  // Without this, a version whose parts weren't crawled would be consistent for lack of parts.
+  fingerprints = spells.map(spell => spell.fingerprint)
+  borrowed = borrowed_parts(fingerprints, own)
+  parts = listed(fingerprints, own, borrowed, unpinned)
+  prove every k in 0..spells.size {
+    own.has(fingerprints[k]) == is_linked(spells, spells[k].fingerprint, links, credit)
+  }
+
+  // This splits the claim in two, which keeps its proof quick.
+  prove every _, found in parts {
+    every id in found.ids {
+      any link in links { link.part == id }
+    }
+  }
+
+  prove every i in 0..spells.size {
+    every j in 0..spells.size {
+      if every k in 0..spells.size { not (is_on_the_way(k, i, j) and own.has(fingerprints[k])) } {
+        every id: Id {
+          if holds(own, fingerprints[j], id) { has_part(parts, fingerprints[i], id) }
+        }
       }
     }
   }
 
-  if credit is :every_version and not unpinned.is_empty() {
-    for spell in spells {
-      own.get_or_insert(spell.fingerprint, Set()).add_all(unpinned)
+  parts
+}
+
+spec fn holds(sets: Map<Text, Set<Id>>, fingerprint: Text, part: Id) -> Bool {
+  sets.get(fingerprint) is some(ids) and ids.has(part)
+}
+
+fn own_parts(
+  spells: [Spell],
+  links: [Link],
+  credit: Credit,
+  unpinned: Set<Id>,
+) -> Map<Text, Set<Id>> {
+  proved require are_in_order(spells)
+  proved require every link in links {
+    if link.parent_fingerprint is none { unpinned.has(link.part) }
+  }
+
+  proved require every id in unpinned {
+    any link in links { link.parent_fingerprint is none and link.part == id }
+  }
+
+  claim every link in links {
+    every fingerprint: Text {
+      if counts_for(spells, fingerprint, link.at, link.parent_fingerprint, credit) {
+        holds(result, fingerprint, link.part)
+      }
     }
   }
 
-  // Without this, a version whose parts weren't crawled would be consistent for lack of parts.
+  claim every fingerprint, _ in result { is_linked(spells, fingerprint, links, credit) }
+  claim every fingerprint: Text {
+    every id: Id {
+      if holds(result, fingerprint, id) {
+        any link in links { link.part == id }
+      }
+    }
+  }
+
+  var own = Map<Text, Set<Id>>()
+  for done, link in links {
+    invariant every earlier in links[..done] {
+      every fingerprint: Text {
+        if counts_for(spells, fingerprint, earlier.at, earlier.parent_fingerprint, :last_fetched) {
+          holds(own, fingerprint, earlier.part)
+        }
+      }
+    }
+
+    invariant every fingerprint, _ in own { is_linked(spells, fingerprint, links, credit) }
+    invariant every fingerprint: Text {
+      every id: Id {
+        if holds(own, fingerprint, id) {
+          any other in links { other.part == id }
+        }
+      }
+    }
+
+    add_link(edit own, spells, link)
+  }
+
+  if credit is :every_version and not unpinned.is_empty() { add_to_all(edit own, spells, unpinned) }
+  own
+}
+
+// The sets for the chosen versions have gained the added parts, and nothing else has changed.
+spec fn has_gained(
+  before: Map<Text, Set<Id>>,
+  after: Map<Text, Set<Id>>,
+  is_chosen: fn(Text) -> Bool,
+  is_added: fn(Id) -> Bool,
+) -> Bool {
+  every fingerprint: Text {
+    after.has(fingerprint) == (before.has(fingerprint) or is_chosen(fingerprint)) and every id: Id {
+      holds(after, fingerprint, id)
+        == (holds(before, fingerprint, id) or (is_chosen(fingerprint) and is_added(id)))
+    }
+  }
+}
+
+spec fn has_version(spells: [Spell], fingerprint: Text) -> Bool {
+  any spell in spells { spell.fingerprint == fingerprint }
+}
+
+// Adds the part to the version that the link gives, or else to those that were last fetched.
+fn add_link(edit own: Map<Text, Set<Id>>, spells: [Spell], link: Link) {
+  proved require are_in_order(spells)
+  claim has_gained(
+    old own,
+    own,
+    version => counts_for(spells, version, link.at, link.parent_fingerprint, :last_fetched),
+    id => id == link.part,
+  )
+
+  if link.parent_fingerprint is some(fingerprint) {
+    own.get_or_insert(fingerprint, Set()).add(link.part)
+  } else {
+    latest = last_fetched(spells, link.at)
+    for done, spell in latest {
+      invariant has_gained(
+        old own,
+        own,
+        version => has_version(latest[..done], version),
+        id => id == link.part,
+      )
+
+      own.get_or_insert(spell.fingerprint, Set()).add(link.part)
+    }
+  }
+}
+
+fn add_to_all(edit own: Map<Text, Set<Id>>, spells: [Spell], ids: Set<Id>) {
+  claim has_gained(old own, own, version => has_version(spells, version), id => ids.has(id))
+
+  for done, spell in spells {
+    invariant has_gained(
+      old own,
+      own,
+      version => has_version(spells[..done], version),
+      id => ids.has(id),
+    )
+
+    own.get_or_insert(spell.fingerprint, Set()).add_all(ids)
+  }
+}
+
+fn borrowed_parts(fingerprints: [Text], own: Map<Text, Set<Id>>) -> Map<Text, Set<Id>> {
+  claim every i in 0..fingerprints.size {
+    every j in 0..fingerprints.size {
+      if i != j and every k in 0..fingerprints.size {
+        not (is_on_the_way(k, i, j) and own.has(fingerprints[k]))
+      } {
+        every id: Id {
+          if holds(own, fingerprints[j], id) { holds(result, fingerprints[i], id) }
+        }
+      }
+    }
+  }
+
+  claim is_drawn_from(own, result)
+
   var borrowed = Map<Text, Set<Id>>()
-  fingerprints = spells.map(spell => spell.fingerprint)
   borrow_from_previous(fingerprints, own, edit borrowed)
   borrow_from_previous(fingerprints.reversed(), own, edit borrowed)
+  borrowed
+}
+
+spec fn is_drawn_from(own: Map<Text, Set<Id>>, borrowed: Map<Text, Set<Id>>) -> Bool {
+  every _, ids in borrowed {
+    every id in ids {
+      any _, lent in own { lent.has(id) }
+    }
+  }
+}
+
+fn listed(
+  fingerprints: [Text],
+  own: Map<Text, Set<Id>>,
+  borrowed: Map<Text, Set<Id>>,
+  unpinned: Set<Id>,
+) -> Map<Text, Parts> {
+  claim every fingerprint in fingerprints {
+    every id: Id {
+      has_part(result, fingerprint, id)
+        == holds(if own.has(fingerprint) { own } else { borrowed }, fingerprint, id)
+    }
+  }
+
+  claim every fingerprint, _ in result { fingerprints.has(fingerprint) }
 
   var parts = Map<Text, Parts>()
   for fingerprint in fingerprints {
@@ -60,6 +304,13 @@ pub fn by_version(spells: [Spell], links: [Link], credit: Credit) -> Map<Text, P
 // The spell that a crawler had last seen by `at`, or the first one if it had seen none. There are
 // several if they were seen in the same second.
 fn last_fetched(spells: [Spell], at: Dated) -> [Spell] {
+  proved require are_in_order(spells)
+  claim every spell in spells {
+    if is_latest(spells, spell, at) { result.has(spell) }
+  }
+
+  claim every spell in result { spells.has(spell) and is_latest(spells, spell, at) }
+
   first = spells.first() else return spells
   end = spells.partition_point(spell => spell.first_seen() <= max(at, first.first_seen()))
   start = spells.partition_point(spell => spell.first_seen() < spells[end - 1].first_seen())
@@ -71,8 +322,40 @@ fn borrow_from_previous(
   own: Map<Text, Set<Id>>,
   edit borrowed: Map<Text, Set<Id>>,
 ) {
+  claim every i in 0..fingerprints.size {
+    every j in 0..i {
+      if every k in j + 1..i + 1 { not own.has(fingerprints[k]) } {
+        every id: Id {
+          if holds(own, fingerprints[j], id) { holds(borrowed, fingerprints[i], id) }
+        }
+      }
+    }
+  }
+
+  claim every fingerprint: Text {
+    every id: Id {
+      if holds(old borrowed, fingerprint, id) { holds(borrowed, fingerprint, id) }
+    }
+  }
+
+  claim if is_drawn_from(own, old borrowed) { is_drawn_from(own, borrowed) }
+
   var previous: read Set<Id>? = none
-  for fingerprint in fingerprints {
+  for done, fingerprint in fingerprints {
+    invariant every j in 0..done {
+      if every k in j + 1..done { not own.has(fingerprints[k]) } {
+        every id: Id {
+          if holds(own, fingerprints[j], id) { previous is some(ids) and ids.has(id) }
+        }
+      }
+    }
+
+    invariant if previous is some(ids) {
+      every id in ids {
+        any _, lent in own { lent.has(id) }
+      }
+    }
+
     if own.get(fingerprint) is some(ids) {
       previous = ids
     } else if previous is some(ids) {

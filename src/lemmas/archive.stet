@@ -1,4 +1,5 @@
-// Why sorting a log and cutting it into runs gives each address just its own rows.
+// Why sorting a log and cutting it into runs gives each address just its own rows, and why the
+// links that are gathered from those give each version its parts.
 part of archive
 
 // There's a list of rows for each address in the log, in order of address.
@@ -50,4 +51,109 @@ proof fn history_fits_same_rows(a: [Row], b: [Row], spells: [Spell], captures: [
 
   timeline.spells_fit_same_rows(a, b, spells)
   prove every row in a { shows_content(a, row) == shows_content(b, row) }
+}
+
+spec fn is_link_for(link: Link, part: Int, row: Row) -> Bool {
+  link.part == part and link.at == row.at and link.parent_fingerprint == row.parent_fingerprint
+}
+
+spec fn has_link(links: Map<Text, List<Link>>, part: Int, row: Row) -> Bool {
+  if row.parent is some(parent) {
+    links.get(parent) is some(own) and any link in own { is_link_for(link, part, row) }
+  } else {
+    true
+  }
+}
+
+spec fn come_from(histories: [[Row]], links: Map<Text, List<Link>>) -> Bool {
+  every parent, own in links {
+    every link in own {
+      link.part < histories.size and any row in histories[link.part] {
+        row.parent == parent and is_link_for(link, link.part, row)
+      }
+    }
+  }
+}
+
+// Each row that names a parent has a link under that address, and there are no others.
+spec fn are_links_in(histories: [[Row]], links: Map<Text, List<Link>>) -> Bool {
+  opaque
+  come_from(histories, links) and every part, history in histories {
+    every row in history { has_link(links, part, row) }
+  }
+}
+
+spec fn differ_only_in_parts(a: [Resource], b: [Resource]) -> Bool {
+  a.size == b.size and every id in 0..a.size {
+    a[id].address == b[id].address
+      and identical(a[id].spells, b[id].spells)
+      and identical(a[id].captures, b[id].captures)
+  }
+}
+
+spec fn has_linked_parts(resource: Resource, links: Map<Text, List<Link>>, credit: Credit) -> Bool {
+  if links.get(resource.address) is some(own) {
+    are_parts_of(resource.spells, own, credit, resource.parts)
+  } else {
+    resource.parts.is_empty()
+  }
+}
+
+proof fn parts_are_from_log(
+  log: [Row],
+  credit: Credit,
+  histories: [[Row]],
+  links: Map<Text, List<Link>>,
+  bare: [Resource],
+  resources: [Resource],
+) {
+  require are_histories_in(log, histories), are_links_in(histories, links)
+  require are_resources_of(log, bare), differ_only_in_parts(resources, bare)
+  require bare.size == histories.size,
+    every id, resource in bare { resource.address == histories[id][0].address }
+  require every resource in resources { has_linked_parts(resource, links, credit) }
+  claim are_resources_of(log, resources)
+  claim every resource in resources { has_its_parts(log, credit, resources, resource) }
+
+  prove every resource in resources { has_its_parts(log, credit, resources, resource) } by {
+    own: [Link] = if links.get(resource.address) is some(found) { found } else { [] }
+    prove are_links_to(log, resources, resource.address, own)
+    prove are_parts_of(resource.spells, own, credit, resource.parts)
+    links_give_parts(log, credit, resources, resource, own)
+  }
+}
+
+// The links are those of the rows that name this parent.
+spec fn are_links_to(log: [Row], resources: [Resource], parent: Text, links: [Link]) -> Bool {
+  (every row in log {
+    if row.parent == parent {
+      any link in links { is_row_of(resources, link, row) }
+    }
+  })
+    and every link in links {
+      any row in log { row.parent == parent and is_row_of(resources, link, row) }
+    }
+}
+
+spec fn is_row_of(resources: [Resource], link: Link, row: Row) -> Bool {
+  link.part < resources.size
+    and resources[link.part].address == row.address
+    and is_link_for(link, link.part, row)
+}
+
+proof fn links_give_parts(
+  log: [Row],
+  credit: Credit,
+  resources: [Resource],
+  resource: Resource,
+  links: [Link],
+) {
+  require are_links_to(log, resources, resource.address, links)
+  require are_parts_of(resource.spells, links, credit, resource.parts)
+  claim has_its_parts(log, credit, resources, resource)
+
+  prove every spell in resource.spells {
+    is_linked(resource.spells, spell.fingerprint, links, credit)
+      == any row in log { is_part_of(row, resource, spell.fingerprint, credit) }
+  }
 }
