@@ -2,7 +2,7 @@
 import ./archive { Archive, Capture, Id, Resource }
 import ./availability { Availability }
 import ./spans { Span }
-import ./timeline { Spell }
+import ./timeline { Spell, are_possible_in_turn }
 import ./times { Time }
 import ./verdict { Evidence, Verdict }
 
@@ -17,7 +17,7 @@ pub data Assembly {
 }
 
 // Every part of the version that was picked is picked too.
-spec fn has_parts_of(archive: Archive, picks: [Pick], pick: Pick) -> Bool {
+pub spec fn has_parts_of(archive: Archive, picks: [Pick], pick: Pick) -> Bool {
   if pick.spell is some(index)
       and archive.resources.get(pick.id) is some(resource)
       and resource.spells.get(index) is some(spell)
@@ -37,13 +37,40 @@ spec fn is_known_during(archive: Archive, pick: Pick, span: Span) -> Bool {
     and any known in spell.known { known.from <= span.from and span.to <= known.to }
 }
 
+spec fn is_possible_at(archive: Archive, pick: Pick, at: Int) -> Bool {
+  pick.spell is some(index)
+    and archive.resources.get(pick.id) is some(resource)
+    and resource.spells.get(index) is some(spell)
+    and spell.possible.from <= at <= spell.possible.to
+}
+
+// The part is left without content only if it has no spells.
+spec fn is_filled(archive: Archive, pick: Pick) -> Bool {
+  archive.resources.get(pick.id) is some(resource)
+    and (pick.spell is not none
+      or resource.spells.is_empty()
+      or not are_possible_in_turn(resource.spells))
+}
+
 // It has the page as it was fetched and all of its parts. It's incomplete just when one of those
 // has no content, and consistent only for a time in which every one is known to have been live.
-spec fn is_sound(archive: Archive, page: Id, assembly: Assembly) -> Bool {
+// It's possible only for a time in which none is ruled out, and mismatched only if there's none.
+pub spec fn is_sound(archive: Archive, page: Id, assembly: Assembly) -> Bool {
   assembly.picks.size > 0
     and assembly.picks[0].id == page
     and assembly.picks[0].spell == assembly.capture.spell
     and (every pick in assembly.picks { has_parts_of(archive, assembly.picks, pick) })
+    and (every pick in assembly.picks[1..] { is_filled(archive, pick) })
+    and (if assembly.verdict is :possible(span) {
+      every pick in assembly.picks {
+        is_possible_at(archive, pick, span.from) and is_possible_at(archive, pick, span.to)
+      }
+    })
+    and (if assembly.verdict is :mismatched {
+      every at: Time {
+        any pick in assembly.picks { not is_possible_at(archive, pick, at) }
+      }
+    })
     and (assembly.verdict is :incomplete) == (any pick in assembly.picks { pick.spell is none })
     and if assembly.verdict is :consistent(span) {
       every pick in assembly.picks { is_known_during(archive, pick, span) }
@@ -64,12 +91,31 @@ pub fn Assembler.new(archive: Archive) -> Assembler {
 pub fn Assembler.assemble_page(self, id: Id) -> List<Assembly> {
   claim every assembly in result { is_sound(@archive, id, assembly) }
 
+  // Each capture is judged, and nothing else is.
+  claim every capture in @archive.resources[id].captures {
+    any assembly in result { assembly.capture == capture }
+  }
+
+  claim every assembly in result { @archive.resources[id].captures.has(assembly.capture) }
+
   page = @archive.resources[id]
   var assemblies = List<Assembly>()
-  for spell, captures in page.captures.group_by(capture => capture.spell) {
+  by_spell = page.captures.group_by(capture => capture.spell)
+  for spell, captures in by_spell {
+    invariant every capture in page.captures {
+      _rest.has(capture.spell) or any assembly in assemblies { assembly.capture == capture }
+    }
+
+    prove every capture in page.captures {
+      if capture.spell == spell { captures.has(capture) }
+    }
+
+    spec before = assemblies
     fetches: List<Time> = captures.map(capture => capture.at)
     moments = spell.map(index => @best_moments(page, page.spells[index], fetches)) else fetches
     for index, capture in captures { assemblies.push(@assemble(id, capture, moments[index])) }
+    prove before.is_prefix_of(assemblies)
+    prove every index, capture in captures { assemblies[before.size + index].capture == capture }
   }
 
   assemblies.sort_by(assembly => assembly.capture.order())
@@ -86,7 +132,7 @@ fn Assembler.best_moments(self, page: Resource, spell: Spell, fetches: [Time]) -
 }
 
 fn Assembler.assemble(self, page: Id, capture: Capture, moment: Time) -> Assembly {
-  claim is_sound(@archive, page, result)
+  claim is_sound(@archive, page, result) and result.capture == capture
 
   picks = @pick_all(Pick { id: page, spell: capture.spell }, moment)
   evidence = picks.map(pick => evidence_for(@archive, pick, moment))
@@ -97,6 +143,7 @@ fn Assembler.assemble(self, page: Id, capture: Capture, moment: Time) -> Assembl
 fn Assembler.pick_all(self, page: Pick, moment: Time) -> List<Pick> {
   claim result.size > 0 and result[0] == page
   claim every pick in result { has_parts_of(@archive, result, pick) }
+  claim every pick in result[1..] { is_filled(@archive, pick) }
 
   var picks: List<Pick> = [page], picked = Set.of([page.id])
   var done = 0
@@ -122,6 +169,10 @@ fn Assembler.pick_all(self, page: Pick, moment: Time) -> List<Pick> {
 }
 
 fn Assembler.best_spell(self, resource: Resource, moment: Time) -> Size? {
+  claim result is not none
+    or resource.spells.is_empty()
+    or not are_possible_in_turn(resource.spells)
+
   // Only the spells that are possible at this moment can be best, or else one on either side.
   first = max(resource.spells.partition_point(spell => spell.possible.to < moment) - 1, 0)
   end = resource.spells.partition_point(spell => spell.possible.from <= moment) + 1

@@ -104,6 +104,13 @@ spec fn comes_before(a: Spell, b: Spell) -> Bool {
       and a.fingerprint != b.fingerprint)
 }
 
+// No spell is ruled out before an earlier one has become possible.
+pub spec fn are_possible_in_turn(all: [Spell]) -> Bool {
+  every j in 0..all.size {
+    every i in 0..j { all[i].possible.from <= all[j].possible.to }
+  }
+}
+
 // All that `spells` claims.
 pub spec fn are_spells_of(rows: [Row], all: [Spell]) -> Bool {
   opaque
