@@ -77,9 +77,15 @@ pub spec fn is_sound(archive: Archive, page: Id, assembly: Assembly) -> Bool {
     }
 }
 
-pub type Assembler { archive: read Archive, known: Availability, possible: Availability }
+pub type Assembler {
+  pub readonly archive: read Archive,
+  known: Availability,
+  possible: Availability,
+}
 
 pub fn Assembler.new(archive: Archive) -> Assembler {
+  claim identical(result.archive, archive)
+
   Assembler {
     archive,
     known: Availability.of(archive, spell => spell.known),

@@ -26,7 +26,32 @@ pub data Item { address: Text, standing: Standing, version: Version?, status: In
 
 pub data Finding { fetched: Dated, moment: Dated, verdict: Verdict, page: Item, parts: List<Item> }
 
+// The item has the address and the version that were picked.
+pub spec fn is_item_for(archive: Archive, pick: Pick, item: Item) -> Bool {
+  archive.resources.get(pick.id) is some(resource)
+    and item.address == resource.address
+    and if pick.spell is some(index) {
+      resource.spells.get(index) is some(spell)
+        and item.version is some(version)
+        and version.fingerprint == spell.fingerprint
+    } else {
+      item.version is none
+    }
+}
+
+// The page and then its parts.
+pub spec fn items_in(finding: Finding) -> [Item] { [finding.page] + finding.parts }
+
+pub spec fn is_finding_for(archive: Archive, whole: Assembly, finding: Finding) -> Bool {
+  finding.fetched == whole.capture.at
+    and finding.verdict == whole.verdict
+    and items_in(finding).size == whole.picks.size
+    and every index, pick in whole.picks { is_item_for(archive, pick, items_in(finding)[index]) }
+}
+
 pub fn Finding.of(archive: Archive, whole: Assembly) -> Finding {
+  claim is_finding_for(archive, whole, result)
+
   var page = item(archive, whole.picks[0], whole.moment)
   page.status = whole.capture.status
   if edit page.version is some(version) { version.fetched = whole.capture.at }
@@ -41,6 +66,8 @@ pub fn Finding.of(archive: Archive, whole: Assembly) -> Finding {
 }
 
 fn item(archive: Archive, pick: Pick, moment: Time) -> Item {
+  claim is_item_for(archive, pick, result)
+
   resource = archive.resources[pick.id]
   (some(index), some(evidence)) = (pick.spell, assembly.evidence_for(archive, pick, moment))
     else return Item {

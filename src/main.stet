@@ -9,6 +9,7 @@ import ./crawl_log { Row }
 import ./findings { Finding }
 import ./json_report
 import ./parts { Credit }
+import ./rules { is_archive_of, is_true_to }
 import ./text_report
 import ./verdict { Label }
 
@@ -74,8 +75,10 @@ fn chosen_ids(archive: Archive, url: Text?) -> List<Id> {
 }
 
 fn judge_captures(logs: Logs, options: Judge) {
-  credit: Credit = if options.all_parts { :every_version } else { :last_fetched }
-  archive = Archive.of(read_logs(logs), credit)
+  credit = options.credit()
+  rows = read_logs(logs)
+  log: ProofOnly<List<Row>> = proof_only(rows)
+  archive = Archive.of(rows, credit)
   for parent in archive.unknown_parents {
     say("warning: some rows name a parent that the logs don't hold: {parent}")
   }
@@ -89,13 +92,7 @@ fn judge_captures(logs: Logs, options: Judge) {
   assembler = Assembler(archive)
   io.with_stdout(add => {
     var labels = List<Label>()
-    for page in pages {
-      for assembly in assembler.assemble_page(page) {
-        finding = Finding.of(archive, assembly)
-        add(options.report(finding))
-        labels.push(verdict.label(finding.verdict))
-      }
-    }
+    for page in pages { labels += options.report_page(assembler, page, log, add) }
 
     if not options.json { add(text_report.totals(labels)) }
   }) catch e {
@@ -103,7 +100,34 @@ fn judge_captures(logs: Logs, options: Judge) {
   }
 }
 
-fn Judge.report(self, finding: Finding) -> Text {
+fn Judge.credit(self) -> Credit {
+  if @all_parts { :every_version } else { :last_fetched }
+}
+
+// Returns the labels of the page's captures.
+fn Judge.report_page(
+  self,
+  assembler: Assembler,
+  page: Id,
+  log: ProofOnly<List<Row>>,
+  add: fn([u8]) fails io.Error,
+) -> List<Label> {
+  proved require is_archive_of(log, @credit(), assembler.archive)
+
+  var labels = List<Label>()
+  for assembly in assembler.assemble_page(page) {
+    finding = Finding.of(assembler.archive, assembly)
+    proof rules.finding_is_true(log, @credit(), assembler.archive, page, assembly, finding)
+    add(@report(finding, log))
+    labels.push(verdict.label(finding.verdict))
+  }
+
+  labels
+}
+
+fn Judge.report(self, finding: Finding, log: ProofOnly<List<Row>>) -> Text {
+  proved require is_true_to(log, @credit(), finding)
+
   if @json { return json_report.capture(finding) }
   if @brief { text_report.headline(finding) } else { text_report.capture(finding) }
 }

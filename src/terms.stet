@@ -87,3 +87,15 @@ pub spec fn has_answer_at(rows: [Row], at: Int) -> Bool {
 pub spec fn is_mixed(rows: [Row], at: Int) -> Bool {
   every fingerprint: Text { not is_unbroken(rows, fingerprint, at, at) }
 }
+
+// This version was the last that was seen by `at`, or the first if none had been. One that was
+// never downloaded is passed over.
+pub spec fn was_last_seen(rows: [Row], fingerprint: Text, at: Int) -> Bool {
+  any row in rows {
+    shows(row, fingerprint) and every other in rows {
+      if shows_content(rows, other) {
+        not row.at < other.at <= at and (row.at <= at or row.at <= other.at)
+      }
+    }
+  }
+}

@@ -1,0 +1,196 @@
+// Joins the claims about the archive to those about assemblies, to get from the rows to a finding.
+part of rules
+
+pub spec fn is_archive_of(log: [Row], credit: Credit, archive: Archive) -> Bool {
+  are_resources_of(log, archive.resources) and every resource in archive.resources {
+    has_its_parts(log, credit, archive.resources, resource)
+  }
+}
+
+pub proof fn finding_is_true(
+  log: [Row],
+  credit: Credit,
+  archive: Archive,
+  page: Id,
+  assembly: Assembly,
+  finding: Finding,
+) {
+  require is_archive_of(log, credit, archive), page < archive.resources.size
+  require archive.resources[page].captures.has(assembly.capture)
+  require is_sound(archive, page, assembly), is_finding_for(archive, assembly, finding)
+  claim is_true_to(log, credit, finding)
+
+  resource = archive.resources[page]
+  rows = rows_for(log, resource.address)
+  prove is_item_for(archive, assembly.picks[0], finding.page)
+  prove is_history_of(rows, resource.spells, resource.captures)
+  prove any row in rows { is_capture_of(rows, resource.spells, assembly.capture, row) }
+  prove any row in log { is_finding_on(log, row, finding) }
+  content_is_real(log, archive, page, assembly, finding)
+  parts_are_there(log, credit, archive, assembly, finding)
+  label_is_earned(log, archive, page, assembly, finding)
+}
+
+proof fn content_is_real(
+  log: [Row],
+  archive: Archive,
+  page: Id,
+  assembly: Assembly,
+  finding: Finding,
+) {
+  require are_resources_of(log, archive.resources)
+  require is_sound(archive, page, assembly), is_finding_for(archive, assembly, finding)
+  claim has_only_real_content(log, finding)
+
+  prove every resource in archive.resources {
+    are_spells_of(rows_for(log, resource.address), resource.spells)
+  }
+
+  prove every resource in archive.resources { are_possible_in_turn(resource.spells) } by {
+    spells_are_possible_in_turn(rows_for(log, resource.address), resource.spells)
+  }
+
+  prove every index, part in finding.parts { is_item_for(archive, assembly.picks[index + 1], part) }
+  prove every index, part in finding.parts {
+    if part.version is none {
+      every fingerprint: Text { not was_downloaded(rows_for(log, part.address), fingerprint) }
+    }
+  } by {
+    resource = archive.resources[assembly.picks[index + 1].id]
+    prove resource.spells.is_empty()
+    downloads_have_spells(rows_for(log, resource.address), resource.spells)
+  }
+}
+
+proof fn downloads_have_spells(rows: [Row], spells: [Spell]) {
+  require are_spells_of(rows, spells)
+  claim every fingerprint: Text {
+    if was_downloaded(rows, fingerprint) {
+      any spell in spells { spell.fingerprint == fingerprint }
+    }
+  }
+}
+
+proof fn spells_are_possible_in_turn(rows: [Row], spells: [Spell]) {
+  require are_spells_of(rows, spells)
+  claim are_possible_in_turn(spells)
+}
+
+proof fn parts_are_there(
+  log: [Row],
+  credit: Credit,
+  archive: Archive,
+  assembly: Assembly,
+  finding: Finding,
+) {
+  require is_archive_of(log, credit, archive), is_finding_for(archive, assembly, finding)
+  require every pick in assembly.picks { has_parts_of(archive, assembly.picks, pick) }
+  claim has_every_part(log, credit, finding)
+
+  items = items_in(finding)
+  prove every index, item in items {
+    every row in log {
+      if item.version is some(version)
+          and embeds(log, credit, item.address, version.fingerprint, row) {
+        any part in items { part.address == row.address }
+      }
+    }
+  } by {
+    pick = assembly.picks[index]
+    part_is_listed(log, credit, archive, archive.resources[pick.id], pick.spell else 0, row)
+    prove any other in assembly.picks {
+      other.id < archive.resources.size and archive.resources[other.id].address == row.address
+    }
+  }
+}
+
+proof fn part_is_listed(
+  log: [Row],
+  credit: Credit,
+  archive: Archive,
+  resource: Resource,
+  index: Int,
+  row: Row,
+) {
+  require are_spells_of(rows_for(log, resource.address), resource.spells)
+  require has_its_parts(log, credit, archive.resources, resource)
+  require 0 <= index < resource.spells.size, log.has(row)
+  require embeds(log, credit, resource.address, resource.spells[index].fingerprint, row)
+  claim any id, part in archive.resources {
+    part.address == row.address and has_part(resource.parts, resource.spells[index].fingerprint, id)
+  }
+
+  embedded_is_part(log, credit, resource, index, row)
+  prove gets_parts(log, resource, index, index, credit)
+}
+
+proof fn embedded_is_part(log: [Row], credit: Credit, resource: Resource, index: Int, row: Row) {
+  require are_spells_of(rows_for(log, resource.address), resource.spells),
+    0 <= index < resource.spells.size
+  require embeds(log, credit, resource.address, resource.spells[index].fingerprint, row)
+  claim is_part_of(row, resource, resource.spells[index].fingerprint, credit)
+
+  if row.parent_fingerprint is none and credit is :last_fetched {
+    last_seen_is_latest(
+      rows_for(log, resource.address),
+      resource.spells,
+      resource.spells[index].fingerprint,
+      row.at,
+    )
+  }
+}
+
+proof fn last_seen_is_latest(rows: [Row], spells: [Spell], fingerprint: Text, at: Int) {
+  require are_spells_of(rows, spells),
+    was_downloaded(rows, fingerprint),
+    was_last_seen(rows, fingerprint, at)
+  claim any spell in spells {
+    spell.fingerprint == fingerprint and is_latest(spells, spell, at)
+  }
+
+  prove every spell in spells {
+    any row in rows { shows_content(rows, row) and row.at == spell.seen[0] }
+  }
+
+  prove are_in_order(spells)
+  prove every row in rows {
+    if shows(row, fingerprint) {
+      any spell in spells { is_fetch_of(spell, row) }
+    }
+  }
+}
+
+proof fn label_is_earned(
+  log: [Row],
+  archive: Archive,
+  page: Id,
+  assembly: Assembly,
+  finding: Finding,
+) {
+  require are_resources_of(log, archive.resources), page < archive.resources.size
+  require archive.resources[page].captures.has(assembly.capture)
+  require is_sound(archive, page, assembly), is_finding_for(archive, assembly, finding)
+  claim has_earned_its_label(log, finding)
+
+  prove every resource in archive.resources {
+    every spell in resource.spells { is_spell_of(rows_for(log, resource.address), spell) }
+  }
+
+  if finding.verdict is :consistent(together) {
+    prove every index, item in items_in(finding) {
+      any known: Span { vouches_for(log, item, known, together) }
+    } by {
+      pick = assembly.picks[index]
+      spell = archive.resources[pick.id].spells[pick.spell else 0]
+      prove any known in spell.known { vouches_for(log, item, known, together) }
+    }
+
+    resource = archive.resources[page]
+    own = resource.spells[assembly.capture.spell else 0]
+    prove is_item_for(archive, assembly.picks[0], finding.page)
+    prove is_history_of(rows_for(log, resource.address), resource.spells, resource.captures)
+    prove own.seen[0] <= finding.fetched <= own.seen[own.seen.size - 1]
+    prove every known in own.known { is_same_spell(log, finding, known.to) }
+    prove any known in own.known { vouches_for(log, finding.page, known, together) }
+  }
+}

@@ -1,0 +1,108 @@
+// What a finding has to be, in terms of the log's rows. main can't report one that isn't.
+part lemmas/rules
+
+import ./archive {
+  Archive, Id, Resource, are_resources_of, gets_parts, has_its_parts, is_capture_of, is_history_of,
+  is_part_of,
+}
+import ./assembly { Assembly, Pick, has_parts_of, is_sound }
+import ./crawl_log { Row }
+import ./findings { Finding, Item, is_finding_for, is_item_for, items_in }
+import ./parts { Credit, counts_for, has_part, is_latest }
+import ./spans { Span }
+import ./terms {
+  is_evidence, is_unbroken, rows_for, shows, shows_content, was_downloaded, was_last_seen,
+}
+import ./timeline {
+  Spell, are_in_order, are_possible_in_turn, are_spells_of, is_fetch_of, is_spell_of,
+}
+
+pub spec fn is_true_to(log: [Row], credit: Credit, finding: Finding) -> Bool {
+  opaque
+  (any row in log { is_finding_on(log, row, finding) })
+    and has_only_real_content(log, finding)
+    and has_every_part(log, credit, finding)
+    and has_earned_its_label(log, finding)
+}
+
+// The row is a fetch of a page, and the finding has the version that it brought. If it brought
+// none, no other copy stands in.
+pub spec fn is_finding_on(log: [Row], row: Row, finding: Finding) -> Bool {
+  row.parent is none
+    and row.address == finding.page.address
+    and row.at == finding.fetched
+    and if finding.page.version is some(version) {
+      shows(row, version.fingerprint)
+    } else {
+      not shows_content(rows_for(log, row.address), row)
+    }
+}
+
+// An error never stands in for content, and a part that was downloaded is never missing.
+spec fn has_only_real_content(log: [Row], finding: Finding) -> Bool {
+  (every item in items_in(finding) {
+    if item.version is some(version) {
+      was_downloaded(rows_for(log, item.address), version.fingerprint)
+    }
+  })
+    and every part in finding.parts {
+      if part.version is none {
+        every fingerprint: Text { not was_downloaded(rows_for(log, part.address), fingerprint) }
+      }
+    }
+}
+
+// The row names a part of this version of the parent.
+spec fn embeds(log: [Row], credit: Credit, parent: Text, fingerprint: Text, row: Row) -> Bool {
+  row.parent == parent
+    and if row.parent_fingerprint is some(given) {
+      given == fingerprint
+    } else {
+      credit is :every_version or was_last_seen(rows_for(log, parent), fingerprint, row.at)
+    }
+}
+
+// This covers the parts of parts too, since each is an item.
+spec fn has_every_part(log: [Row], credit: Credit, finding: Finding) -> Bool {
+  every item in items_in(finding) {
+    every row in log {
+      if item.version is some(version)
+          and embeds(log, credit, item.address, version.fingerprint, row) {
+        any part in items_in(finding) { part.address == row.address }
+      }
+    }
+  }
+}
+
+spec fn has_earned_its_label(log: [Row], finding: Finding) -> Bool {
+  (finding.verdict is :incomplete) == (any item in items_in(finding) { item.version is none })
+    and if finding.verdict is :consistent(together) {
+      (every item in items_in(finding) {
+        any known: Span { vouches_for(log, item, known, together) }
+      })
+        and any known: Span {
+          vouches_for(log, finding.page, known, together) and is_same_spell(log, finding, known.to)
+        }
+    }
+}
+
+// The rows for the item's address are evidence for its version in `known`, which covers `together`.
+spec fn vouches_for(log: [Row], item: Item, known: Span, together: Span) -> Bool {
+  item.version is some(version)
+    and is_evidence(rows_for(log, item.address), version.fingerprint, known.from, known.to)
+    and known.from <= together.from
+    and together.to <= known.to
+}
+
+// The page wasn't seen to change or go between its capture and `at`. So if it changed and changed
+// back, one spell's evidence never counts for a capture in the other.
+spec fn is_same_spell(log: [Row], finding: Finding, at: Int) -> Bool {
+  at == finding.fetched
+    or (finding.page.version is some(version)
+      and is_unbroken(
+        rows_for(log, finding.page.address),
+        version.fingerprint,
+        min(at, finding.fetched),
+        max(at, finding.fetched),
+      ))
+}
