@@ -5,10 +5,10 @@ import ./archive {
   Archive, Id, Resource, are_resources_of, gets_parts, has_its_parts, is_capture_of, is_history_of,
   is_part_of,
 }
-import ./assembly { Assembly, Pick, has_parts_of, is_sound }
+import ./assembly { Assembler, Assembly, Pick, has_parts_of, is_sound }
 import ./crawl_log { Row }
 import ./findings { Finding, Item, is_finding_for, is_item_for, items_in }
-import ./parts { Credit, counts_for, has_part, is_latest }
+import ./parts { Credit, counts_for, has_part, is_latest, is_on_the_way }
 import ./spans { Span }
 import ./terms {
   is_evidence, is_unbroken, rows_for, shows, shows_content, was_downloaded, was_last_seen,
@@ -22,7 +22,23 @@ pub spec fn is_true_to(log: [Row], credit: Credit, finding: Finding) -> Bool {
   (any row in log { is_finding_on(log, row, finding) })
     and has_only_real_content(log, finding)
     and has_every_part(log, credit, finding)
+    and is_never_bare(log, credit, finding)
     and has_earned_its_label(log, finding)
+}
+
+// Each fetch of a page gets a finding.
+pub proof fn every_fetch_is_judged(log: List<Row>, credit: Credit, row: Row) {
+  require log.has(row), row.parent is none
+  claim if Archive.of(log, credit) returns archive {
+    archive.find(row.address) is some(page)
+      and if Assembler(archive).assemble_page(page) returns assemblies {
+        any assembly in assemblies {
+          if Finding.of(archive, assembly) returns finding { is_finding_on(log, row, finding) }
+        }
+      }
+  }
+
+  if Archive.of(log, credit) returns archive { fetch_is_captured(log, archive, row) }
 }
 
 // The row is a fetch of a page, and the finding has the version that it brought. If it brought
@@ -71,6 +87,24 @@ spec fn has_every_part(log: [Row], credit: Credit, finding: Finding) -> Bool {
         any part in items_in(finding) { part.address == row.address }
       }
     }
+  }
+}
+
+// If any version of an address has a part, no other can be consistent for lack of parts.
+spec fn is_never_bare(log: [Row], credit: Credit, finding: Finding) -> Bool {
+  every item in items_in(finding) {
+    if item.version is not none and has_parts(log, credit, item.address) {
+      any row in log {
+        row.parent == item.address and any part in items_in(finding) { part.address == row.address }
+      }
+    }
+  }
+}
+
+spec fn has_parts(log: [Row], credit: Credit, parent: Text) -> Bool {
+  any fingerprint: Text {
+    was_downloaded(rows_for(log, parent), fingerprint)
+      and any row in log { embeds(log, credit, parent, fingerprint, row) }
   }
 }
 

@@ -28,6 +28,7 @@ pub proof fn finding_is_true(
   prove any row in log { is_finding_on(log, row, finding) }
   content_is_real(log, archive, page, assembly, finding)
   parts_are_there(log, credit, archive, assembly, finding)
+  some_part_is_there(log, credit, archive, assembly, finding)
   label_is_earned(log, archive, page, assembly, finding)
 }
 
@@ -160,6 +161,94 @@ proof fn last_seen_is_latest(rows: [Row], spells: [Spell], fingerprint: Text, at
   }
 }
 
+proof fn some_part_is_there(
+  log: [Row],
+  credit: Credit,
+  archive: Archive,
+  assembly: Assembly,
+  finding: Finding,
+) {
+  require is_archive_of(log, credit, archive), is_finding_for(archive, assembly, finding)
+  require every pick in assembly.picks { has_parts_of(archive, assembly.picks, pick) }
+  claim is_never_bare(log, credit, finding)
+
+  items = items_in(finding)
+  prove every index, item in items {
+    if item.version is not none and has_parts(log, credit, item.address) {
+      any row in log {
+        row.parent == item.address and any part in items { part.address == row.address }
+      }
+    }
+  } by {
+    pick = assembly.picks[index]
+    resource = archive.resources[pick.id]
+    some_spell_has_parts(log, credit, resource)
+    lender =
+      resource.spells.find_where(spell => is_given_parts(log, credit, resource, spell)) else 0
+    parts_are_lent(log, credit, archive, resource, pick.spell else 0, lender)
+    prove any other in assembly.picks { is_named_by(log, archive, resource.address, other.id) }
+  }
+}
+
+spec fn is_given_parts(log: [Row], credit: Credit, resource: Resource, spell: Spell) -> Bool {
+  any row in log { is_part_of(row, resource, spell.fingerprint, credit) }
+}
+
+spec fn is_named_by(log: [Row], archive: Archive, parent: Text, id: Id) -> Bool {
+  id < archive.resources.size and any row in log {
+    row.parent == parent and row.address == archive.resources[id].address
+  }
+}
+
+proof fn some_spell_has_parts(log: [Row], credit: Credit, resource: Resource) {
+  require are_spells_of(rows_for(log, resource.address), resource.spells)
+  require has_parts(log, credit, resource.address)
+  claim any spell in resource.spells { is_given_parts(log, credit, resource, spell) }
+
+  downloads_have_spells(rows_for(log, resource.address), resource.spells)
+  prove every index, spell in resource.spells {
+    every row in log {
+      if embeds(log, credit, resource.address, spell.fingerprint, row) {
+        is_part_of(row, resource, spell.fingerprint, credit)
+      }
+    }
+  } by {
+    embedded_is_part(log, credit, resource, index, row)
+  }
+}
+
+// Spell `i` gets the parts of `j`, or else of one that's nearer.
+proof fn parts_are_lent(
+  log: [Row],
+  credit: Credit,
+  archive: Archive,
+  resource: Resource,
+  i: Int,
+  j: Int,
+) {
+  require has_its_parts(log, credit, archive.resources, resource)
+  require 0 <= i < resource.spells.size, 0 <= j < resource.spells.size
+  require is_given_parts(log, credit, resource, resource.spells[j])
+  claim resource.parts.get(resource.spells[i].fingerprint) is some(found)
+    and any id in found.ids { is_named_by(log, archive, resource.address, id) }
+  decreases (i - j).abs()
+
+  prove every k, spell in resource.spells {
+    if is_on_the_way(k, i, j) and is_given_parts(log, credit, resource, spell) {
+      resource.parts.get(resource.spells[i].fingerprint) is some(found)
+        and any id in found.ids { is_named_by(log, archive, resource.address, id) }
+    }
+  } by {
+    parts_are_lent(log, credit, archive, resource, i, k)
+  }
+
+  if gets_parts(log, resource, i, j, credit) {
+    prove any id, _ in archive.resources {
+      has_part(resource.parts, resource.spells[i].fingerprint, id)
+    }
+  }
+}
+
 proof fn label_is_earned(
   log: [Row],
   archive: Archive,
@@ -192,5 +281,16 @@ proof fn label_is_earned(
     prove own.seen[0] <= finding.fetched <= own.seen[own.seen.size - 1]
     prove every known in own.known { is_same_spell(log, finding, known.to) }
     prove any known in own.known { vouches_for(log, finding.page, known, together) }
+  }
+}
+
+proof fn fetch_is_captured(log: [Row], archive: Archive, row: Row) {
+  require are_resources_of(log, archive.resources), log.has(row), row.parent is none
+  claim every resource in archive.resources {
+    if resource.address == row.address {
+      any capture in resource.captures {
+        is_capture_of(rows_for(log, row.address), resource.spells, capture, row)
+      }
+    }
   }
 }
