@@ -13,3 +13,8 @@ test "a parent that the logs don't hold is reported once" {
     Archive.of(rows("p 1 200 A, x 2 - <q, y 2 - <q, x 2 - <p =B, y 2 - <p =A"), :last_fetched)
   expect archive.unknown_parents == ["p with fingerprint B", "q"]
 }
+
+test "of a page's failures in one second, the same one is kept in either order" {
+  archive = Archive.of(rows(each("p 1 0, p 1 -", "p 1 -, p 1 0")), :last_fetched)
+  expect archive.resources[0].captures.map(capture => capture.status) == [none]
+}

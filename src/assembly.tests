@@ -45,6 +45,15 @@ test "with no fit, the closest version is picked" {
   expect picked(script) == "AY !" and verdicts(script) == [:mismatched, :incomplete]
 }
 
+test "of two versions in one second, the one whose parts are known to be live is picked" {
+  script = "p 10 200 A, css 10 200 C <p, css 10 200 D, old 20 200 O <css =C, new 10 200 N <css =D"
+  expect picked(script) == "ADN" and verdicts(script) == [:consistent(span(10, 10))]
+}
+
+test "if no version is whole, one that may have been live beats a closer one that wasn't" {
+  expect picked("p 29 200 A, css 1 200 C <p, css 30 200 D ~30, font 1 404 <css") == "AC!"
+}
+
 test "an error is never picked" {
   status = each(0, 206, 302, 404, 500)
   expect picked("p 10 200 A, x 10 {status} E <p") == "A!"

@@ -128,6 +128,22 @@ test "--json prints a line for each capture or address" with scenarios {
   })
 }
 
+test "--json gives the span of a possible capture, and says if its parts are borrowed"
+    with scenarios {
+  with_tool(() => {
+    log = header + """
+      p,20260301100000,200,p1,,
+      p,20260305100000,200,p2,,
+      x,20260306100000,200,x1,20260303100000,p
+      """
+    first = run_command("judge - --json", input: log).stdout.lines()[0]
+    expect first.contains(
+      `"label":"possible","together":{"from":"2026-03-03T10:00:00Z","to":"2026-03-05T09:59:59Z"}`
+    )
+    expect first.contains(`"has_borrowed_parts":true,"parts_left_out":0},"parts":[`)
+  })
+}
+
 test "several logs and standard input are read together" with scenarios {
   with_tool(() => {
     more = "{header}http://a.org/ad.png,20260501000000,200,ad1,soon,\n"

@@ -298,6 +298,15 @@ fn Site.check_items(self, finding: Finding) {
     needed.add_all(@parts(item.address, version.fingerprint))
     spell = @spell_at(item.address, version.fingerprint, version.fetched)
       else panic("{item.address} didn't hold that version then")
+    expected = if item == finding.page {
+      Int(finding.fetched)
+    } else {
+      spell.seen.min_by(at => (at - finding.moment).abs()) else panic("a spell has a fetch")
+    }
+
+    expect version.fetched == expected
+    expect (item.standing is :live) == spell.known.has(finding.moment)
+    expect (item.standing is :live | :unconfirmed) == spell.possible.has(finding.moment)
     if label is :consistent | :possible { expect spell.is_live(finding.moment, label) }
   }
 
@@ -326,6 +335,11 @@ fn check_captures(rows: [Row], credit: Credit) -> List<Label> {
       label = verdict.label(finding.verdict)
       expect (label, Int(finding.moment))
         == (site.best_fit(page.address, fetches[index]) else (unfit, fetches[index].at))
+      expect rows.any(row => {
+        (row.address, row.at, row.status, row.parent)
+          == (page.address, finding.fetched, finding.page.status, none)
+      })
+
       site.check_items(finding)
       labels.push(label)
     }
