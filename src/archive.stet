@@ -59,7 +59,6 @@ fn Resource.of(history: [Row]) -> Resource {
   claim is_history_of(history, result.spells, result.captures)
 
   spells = timeline.spells(history)
-  prove are_spells_of(history, spells)
   captures = captures_in(history, spells)
   last_status = history.last_where(row => row.status is not none)?.status
   Resource { address: history[0].address, spells, last_status, captures }
@@ -72,11 +71,6 @@ fn captures_in(history: [Row], spells: [Spell]) -> List<Capture> {
   var captures = history
     .filter(row => row.parent is none)
     .map(row => Capture { at: row.at, status: row.status, spell: timeline.spell_of(spells, row) })
-  prove every capture in captures {
-    any row in history {
-      is_capture_of(history, spells, capture, row) and capture.status == row.status
-    }
-  }
 
   prove every row in history {
     if row.parent is none {
@@ -176,7 +170,6 @@ pub fn Archive.of(take rows: List<Row>, credit: Credit) -> Archive {
   rows.sort_by(row => (row.address[..], row.at, row.status else 0))
   histories = rows.chunks_by(address_of)
   proof sorted_runs(rows)
-  proof histories_fit_same_rows(rows, old rows, histories)
   var archive = Archive { resources: resources_of(histories, proof_only(old rows)) }
   links = links_by_parent(histories)
   spec bare = archive.resources
@@ -196,10 +189,6 @@ fn resources_of(histories: [[Row]], log: ProofOnly<List<Row>>) -> List<Resource>
   }
 
   resources = histories.map(history => Resource.of(history))
-  prove every id, resource in resources {
-    resource.address == histories[id][0].address
-      and is_history_of(histories[id], resource.spells, resource.captures)
-  }
 
   prove every id, resource in resources {
     is_history_of(rows_for(log, resource.address), resource.spells, resource.captures)
@@ -223,10 +212,6 @@ fn links_by_parent(histories: [[Row]]) -> Map<Text, List<Link>> {
 
   var links = Map<Text, List<Link>>()
   for part, history in histories {
-    invariant every id in 0..part {
-      every row in histories[id] { has_link(links, id, row) }
-    }
-
     invariant come_from(histories, links)
 
     for done, row in history {
@@ -235,7 +220,6 @@ fn links_by_parent(histories: [[Row]]) -> Map<Text, List<Link>> {
       }
 
       invariant every earlier in history[..done] { has_link(links, part, earlier) }
-      invariant come_from(histories, links)
 
       parent = row.parent else continue
       link = Link { part, at: row.at, parent_fingerprint: row.parent_fingerprint }
@@ -256,7 +240,6 @@ fn Archive.add_all_parts(edit self, links: Map<Text, List<Link>>, credit: Credit
   claim every resource in @resources { has_linked_parts(resource, links, credit) }
 
   for parent, own in links {
-    invariant differ_only_in_parts(@resources, old @resources)
     invariant every resource in @resources {
       _rest.has(resource.address) or has_linked_parts(resource, links, credit)
     }

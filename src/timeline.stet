@@ -225,7 +225,6 @@ fn Timeline.extend(edit self, reading: Reading) {
   @spells[@open_from].extend(reading, reading.sole_sighting()?.modified)
   @latest = proof_only(reading.at)
   prove is_one_spell(@rows, @spells[@open_from])
-  prove is_begun(@rows, @spells[@open_from])
 }
 
 // Ends the open spells, and opens one for each version in the reading.

@@ -16,11 +16,6 @@ spec fn are_histories_in(log: [Row], histories: [[Row]]) -> Bool {
     }
 }
 
-proof fn histories_fit_same_rows(a: [Row], b: [Row], histories: [[Row]]) {
-  require are_same_rows(a, b), are_histories_in(a, histories)
-  claim are_histories_in(b, histories)
-}
-
 proof fn sorted_runs(rows: [Row]) {
   require every j in 0..rows.size {
     every i in 0..j { rows[i].address <= rows[j].address }
@@ -50,7 +45,6 @@ proof fn history_fits_same_rows(a: [Row], b: [Row], spells: [Spell], captures: [
   claim is_history_of(b, spells, captures)
 
   timeline.spells_fit_same_rows(a, b, spells)
-  prove every row in a { shows_content(a, row) == shows_content(b, row) }
 }
 
 spec fn is_link_for(link: Link, part: Int, row: Row) -> Bool {
@@ -118,7 +112,6 @@ proof fn parts_are_from_log(
   prove every resource in resources { has_its_parts(log, credit, resources, resource) } by {
     own: [Link] = if links.get(resource.address) is some(found) { found } else { [] }
     prove are_links_to(log, resources, resource.address, own)
-    prove are_parts_of(resource.spells, own, credit, resource.parts)
     links_give_parts(log, credit, resources, resource, own)
   }
 }
@@ -151,9 +144,4 @@ proof fn links_give_parts(
   require are_links_to(log, resources, resource.address, links)
   require are_parts_of(resource.spells, links, credit, resource.parts)
   claim has_its_parts(log, credit, resources, resource)
-
-  prove every spell in resource.spells {
-    is_linked(resource.spells, spell.fingerprint, links, credit)
-      == any row in log { is_part_of(row, resource, spell.fingerprint, credit) }
-  }
 }

@@ -22,10 +22,7 @@ pub proof fn finding_is_true(
 
   resource = archive.resources[page]
   rows = rows_for(log, resource.address)
-  prove is_item_for(archive, assembly.picks[0], finding.page)
   prove is_history_of(rows, resource.spells, resource.captures)
-  prove any row in rows { is_capture_of(rows, resource.spells, assembly.capture, row) }
-  prove any row in log { is_finding_on(log, row, finding) }
   content_is_real(log, archive, page, assembly, finding)
   parts_are_there(log, credit, archive, assembly, finding)
   some_part_is_there(log, credit, archive, assembly, finding)
@@ -51,7 +48,6 @@ proof fn content_is_real(
     spells_are_possible_in_turn(rows_for(log, resource.address), resource.spells)
   }
 
-  prove every index, part in finding.parts { is_item_for(archive, assembly.picks[index + 1], part) }
   prove every index, part in finding.parts {
     if part.version is none {
       every fingerprint: Text { not was_downloaded(rows_for(log, part.address), fingerprint) }
@@ -59,16 +55,6 @@ proof fn content_is_real(
   } by {
     resource = archive.resources[assembly.picks[index + 1].id]
     prove resource.spells.is_empty()
-    downloads_have_spells(rows_for(log, resource.address), resource.spells)
-  }
-}
-
-proof fn downloads_have_spells(rows: [Row], spells: [Spell]) {
-  require are_spells_of(rows, spells)
-  claim every fingerprint: Text {
-    if was_downloaded(rows, fingerprint) {
-      any spell in spells { spell.fingerprint == fingerprint }
-    }
   }
 }
 
@@ -99,9 +85,6 @@ proof fn parts_are_there(
   } by {
     pick = assembly.picks[index]
     part_is_listed(log, credit, archive, archive.resources[pick.id], pick.spell else 0, row)
-    prove any other in assembly.picks {
-      other.id < archive.resources.size and archive.resources[other.id].address == row.address
-    }
   }
 }
 
@@ -122,7 +105,6 @@ proof fn part_is_listed(
   }
 
   embedded_is_part(log, credit, resource, index, row)
-  prove gets_parts(log, resource, index, index, credit)
 }
 
 proof fn embedded_is_part(log: [Row], credit: Credit, resource: Resource, index: Int, row: Row) {
@@ -205,7 +187,6 @@ proof fn some_spell_has_parts(log: [Row], credit: Credit, resource: Resource) {
   require has_parts(log, credit, resource.address)
   claim any spell in resource.spells { is_given_parts(log, credit, resource, spell) }
 
-  downloads_have_spells(rows_for(log, resource.address), resource.spells)
   prove every index, spell in resource.spells {
     every row in log {
       if embeds(log, credit, resource.address, spell.fingerprint, row) {
@@ -241,12 +222,6 @@ proof fn parts_are_lent(
   } by {
     parts_are_lent(log, credit, archive, resource, i, k)
   }
-
-  if gets_parts(log, resource, i, j, credit) {
-    prove any id, _ in archive.resources {
-      has_part(resource.parts, resource.spells[i].fingerprint, id)
-    }
-  }
 }
 
 proof fn label_is_earned(
@@ -280,7 +255,6 @@ proof fn label_is_earned(
     prove is_history_of(rows_for(log, resource.address), resource.spells, resource.captures)
     prove own.seen[0] <= finding.fetched <= own.seen[own.seen.size - 1]
     prove every known in own.known { is_same_spell(log, finding, known.to) }
-    prove any known in own.known { vouches_for(log, finding.page, known, together) }
   }
 }
 

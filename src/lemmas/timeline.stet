@@ -13,7 +13,4 @@ proof fn spell_fits_same_rows(a: [Row], b: [Row], spell: Spell) {
   claim is_spell_of(b, spell)
 
   prove is_backed(b, spell)
-  prove is_one_spell(b, spell)
-  prove starts_rightly(b, spell)
-  prove ends_rightly(b, spell)
 }
