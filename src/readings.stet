@@ -135,6 +135,20 @@ pub fn of_rows(rows: [Row]) -> List<Reading> {
       prove if reading.sightings.size > 1 { is_mixed(rows, at) }
       prove is_complete(rows, reading)
       prove is_sourced(rows, reading)
+
+      // No earlier or later row falls between this reading and the one before.
+      prove every index, row in rows {
+        (if is_fetch(row) { not previous_fetch < row.at < at })
+          and (if is_answer(row) { not previous_answer < row.at < at })
+      } by {
+        cases index < end - second.size
+      }
+
+      // The rows in this second have no other answer than those that the reading holds.
+      prove every row in rows {
+        if is_answer(row) and row.at == at and not is_gone { is_sighting(row) }
+      }
+
       prove misses_nothing(rows, reading)
       readings.push(reading)
       previous_answer = at

@@ -1,5 +1,5 @@
 // The terms in which claims say what a log shows. They're written from the rules, and share no
-// code with what they check. Each takes the rows for one address.
+// code with what they check. Those that take `rows` take the rows for one address.
 import ./crawl_log { Row }
 
 pub spec fn rows_for(log: [Row], address: Text) -> [Row] {

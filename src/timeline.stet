@@ -172,7 +172,7 @@ fn all_spells(rows: [Row]) -> List<Spell> {
   take timeline.spells
 }
 
-// The spells so far, as the readings are gone through in order.
+// The spells so far, as the readings are gone through in order. Only the proofs read the rows.
 type Timeline {
   spells: List<Spell> = [],
   open_from: Size = 0,  // The spells from here on haven't been seen to end.
@@ -201,6 +201,7 @@ type Timeline {
     if is_sighting(row) and row.at <= @latest { is_in_a_spell(@spells, row) }
   }
 
+// All that's claimed of a spell, apart from where it ends.
 spec fn is_begun(rows: [Row], spell: Spell) -> Bool {
   opaque
   is_backed(rows, spell) and is_one_spell(rows, spell) and starts_rightly(rows, spell)
