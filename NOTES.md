@@ -34,6 +34,7 @@
 - A new date on unchanged content leaves a gap in what's known, from the previous fetch to that date.
 - A fetch without a date takes the next fetch's, if the content is the same and the date is earlier.
 - A part that was fetched before any version of its parent belongs to the first version.
+  A version that was never downloaded is passed over, so its parts count for the one before it.
 - A version with no parts in the log borrows those of the nearest version on each side that has
   some, and the report says so. If no version has any, the page is consistent by itself.
 - The common moment may be any in the page's spell. The one that's closest to the capture is used,
@@ -43,4 +44,5 @@
   scheme and host. Text that isn't a whole URL is compared as it's written, as fingerprints are.
 - One bad row stops the run, since leaving it out could change a verdict. Every bad row is listed,
   up to the first that isn't valid CSV. A parent that isn't in the logs gets a warning.
-- Results are in order of address and then time. A fetch that's logged twice is one capture.
+- Results are in order of address and then time. A fetch that's logged twice is one capture, and so
+  are all of a page's fetches in one second that brought no content.

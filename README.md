@@ -57,21 +57,45 @@ a date shows otherwise. Other errors leave a gap in what's known, but rule nothi
 trusts servers' dates, and can't see a change that was undone between two fetches without a trace.
 
 ## What's proved and what's tested
-Proved, for any rows of one address:
-- Every version comes from a 200 or 203 response, so an error never stands in for content.
-- Each time in which a version is called known starts at a fetch of it or its modification date, and
-  ends at a fetch of it. It was seen in every second of that time in which the address was tried.
-- No spell runs across other content or the address being gone, so one that comes back is separate.
+The proofs start from the rows as they were read, whatever those are, and stop at the finding that's
+handed to the text or JSON report. They cover runs that finish, and don't rule out a crash.
 
-Proved, for any spells and lists of parts:
-- A capture has every part of each version that's picked for it, at any depth.
-- It's consistent only if all that was picked is known to be live at a common moment, and it's
-  incomplete exactly when something was left without content.
+Proved of every finding ([src/rules.stet](src/rules.stet)):
+- It's about a real fetch of a page, and has the version that this fetch showed. If the fetch showed
+  none that was ever downloaded, no other copy stands in. Each fetch of a page gets a finding when
+  that page is judged.
+- Every version in it was downloaded from its own address with a 200 or 203, so an error never
+  stands in for content.
+- It has every part that the log gives any version in it, at any depth. A version with no parts of
+  its own gets some, if another version of its address has any.
+- It's incomplete exactly when something in it has no content, and a part has none only if it was
+  never downloaded.
+- It's consistent only if the page and each part have evidence for one common time. That evidence is
+  from the address's own rows, starts at a fetch of the version or its modification date, and ends
+  at a fetch of it. The version was seen in every second of it in which the address was tried. The
+  page's evidence is from the spell that the capture is in.
 
-Only tested: reading logs, gathering rows by address, matching a capture to its spell, which parts
-belong to which version, and the printed reports. Brute-force models test the exact bounds of known
-and possible times, and that each capture gets the best label that any choice of parts earns. Random
-logs test that the order of rows makes no difference.
+Proved of the spells, parts and labels behind those:
+- Each download is in a spell. No spell runs across other content or the address being gone, so a
+  version that comes back has a separate one.
+- A spell's possible time takes in all of its evidence, and no answer from before or after the
+  spell. It's cut short only by a different answer, by the date of the version that came next, or by
+  its own date.
+- A version with no parts of its own has all those of the nearest version on each side that has
+  some. No version has a part that no row names for its address.
+- A capture is possible only for a time in which nothing that was picked is ruled out, and
+  mismatched only if there's no such time for those picks.
+
+Only tested:
+- That the picks are the best, so that each capture gets the best label that any choice of parts
+  earns. Which of a version's dates is believed, that known times are as long as they can be, that a
+  capture has no more parts than it should, and that it's listed just once. Brute-force models work
+  all of these out from the rows of random logs, and take nothing from the program.
+- That the order of rows and their split into files make no difference.
+- Reading logs, comparing addresses, choosing the pages to judge, the warnings and the printed
+  reports, including the times and notes beside each part.
+
+That an address's rows were sorted by time is checked on every run.
 
 A log of a million rows takes about 4 seconds and 600 MB. Time or memory can grow with the square of
 its size if thousands of long-lived pages or frames share parts that change at every fetch.
