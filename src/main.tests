@@ -48,6 +48,24 @@ test "--all-parts counts the parts of a page's other versions" with scenarios {
   })
 }
 
+test "--all-parts keeps a part that a version borrowed" with scenarios {
+  with_tool(() => {
+    log = "parent_fingerprint,{header}" + """
+      ,p,20260101000000,200,A,,
+      ,p,20260102000000,200,B,,
+      B,lost,20260102000001,404,,,p
+      ,p,20260103000000,200,C,,
+      ,logo,20260103000001,200,L,20250101000000,p
+      """
+    expect run_command("judge - --brief{each("", " --all-parts")}", input: log) == printed("""
+      incomplete  2026-01-01T00:00:00Z  p
+      incomplete  2026-01-02T00:00:00Z  p
+      consistent  2026-01-03T00:00:00Z  p
+      3 captures: 1 consistent, 0 possible, 0 mismatched, 2 incomplete
+      """)
+  })
+}
+
 test "--url judges one page, which may have no parts or no content" with scenarios {
   with_tool(() => {
     write_file("more", "{header}b,20260301100000,200,b1,,\nb,20260302100000,500,b1,,\n")
