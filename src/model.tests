@@ -359,6 +359,36 @@ test "the random logs reach every label" {
   for label in Label.all { expect labels.count(found => found == label) > 100 }
 }
 
+// How well each capture did: 2 if it's consistent, 1 if it's possible, and otherwise 0.
+fn scores(archive: Archive) -> List<Int> {
+  assembler = Assembler(archive)
+  List
+    .filled_by(archive.resources.size, id => id)
+    .flat_map(id => assembler.assemble_page(id))
+    .map(assembly => match assembly.verdict {
+      :consistent(_) => 2
+      :possible(_) => 1
+      :mismatched | :incomplete => 0
+    })
+}
+
+test "counting parts for every version takes none away, and improves no label" {
+  for seed in 0..1000 {
+    rows = random_log(seed, 4) + random_log(seed + 1, 1)
+    usual = Archive.of(rows, :last_fetched)
+    strict = Archive.of(rows, :every_version)
+    for id, resource in usual.resources {
+      for spell in resource.spells {
+        kept = strict.resources[id].parts_of(spell)
+        expect resource.parts_of(spell).all(part => kept.has(part))
+      }
+    }
+
+    best = scores(usual)
+    for index, score in scores(strict) { expect score <= best[index] }
+  }
+}
+
 fn everything(rows: [Row], credit: Credit) -> Text {
   archive = Archive.of(copy rows, credit)
   assembler = Assembler(archive)

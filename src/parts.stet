@@ -89,6 +89,9 @@ pub fn by_version(spells: [Spell], links: [Link], credit: Credit) -> Map<Text, P
   proved require are_in_order(spells)
   claim are_parts_of(spells, links, credit, result)
 
+  // Counting links for every version is the stricter test, so it takes no part away.
+  claim are_parts_of(spells, links, :last_fetched, result)
+
   unpinned = Set.of(links.filter(link => link.parent_fingerprint is none).map(link => link.part))
   own = own_parts(spells, links, credit, unpinned)
 
