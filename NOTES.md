@@ -37,6 +37,7 @@
   A version that was never downloaded is passed over, so its parts count for the one before it.
 - A version with no parts in the log borrows those of the nearest version on each side that has
   some, and the report says so. If no version has any, the page is consistent by itself.
+  `--all-parts` only adds parts, so a version keeps what it borrowed.
 - The common moment may be any in the page's spell. The one that's closest to the capture is used,
   or the earlier of two. If there's none, the parts are matched to the time of the capture.
 - A capture that's both incomplete and mismatched is called incomplete.

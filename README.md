@@ -82,7 +82,7 @@ Proved of the spells, parts and labels behind those:
   spell. It's cut short only by a different answer, by the date of the version that came next, or by
   its own date.
 - A version with no parts of its own has all those of the nearest version on each side that has
-  some. No version has a part that no row names for its address.
+  some, and keeps them under `--all-parts`. No version has a part that no row names for its address.
 - A capture is possible only for a time in which nothing that was picked is ruled out, and
   mismatched only if there's no such time for those picks.
 
@@ -91,6 +91,7 @@ Only tested:
   earns. Which of a version's dates is believed, that known times are as long as they can be, that a
   capture has no more parts than it should, and that it's listed just once. Brute-force models work
   all of these out from the rows of random logs, and take nothing from the program.
+- That `--all-parts` never gives a better label.
 - That the order of rows and their split into files make no difference.
 - Reading logs, comparing addresses, choosing the pages to judge, the warnings and the printed
   reports, including the times and notes beside each part.

@@ -195,23 +195,23 @@ fn Site.of(rows: [Row], credit: Credit) -> Site {
 }
 
 // Whether the part in this row counts for this version of its parent.
-fn Site.counts(self, row: Row, parent: Str, version: Str) -> Bool {
+fn Site.counts(self, row: Row, parent: Str, version: Str, credit: Credit) -> Bool {
   if row.parent != parent { return false }
   if row.parent_fingerprint is some(pinned) { return pinned == version }
-  if @credit is :every_version { return true }
+  if credit is :every_version { return true }
   fetches = @spells[parent].flat_map(spell => spell.seen)
   latest = fetches.filter(at => at <= row.at).max() else fetches.min()
   @spells[parent].any(spell => spell.version == version and is_among(latest, spell.seen))
 }
 
-fn Site.own_parts(self, address: Str, version: Str) -> List<Text> {
-  @rows.filter(row => @counts(row, address, version)).map(row => row.address)
+fn Site.own_parts(self, address: Str, version: Str, credit: Credit) -> List<Text> {
+  @rows.filter(row => @counts(row, address, version, credit)).map(row => row.address)
 }
 
 fn Site.parts(self, address: Str, version: Str) -> Set<Text> {
-  var parts = Set.of(@own_parts(address, version))
-  if not parts.is_empty() { return parts }
-  lists = @spells[address].map(spell => @own_parts(address, spell.version))
+  var parts = Set.of(@own_parts(address, version, @credit))
+  if not @own_parts(address, version, :last_fetched).is_empty() { return parts }
+  lists = @spells[address].map(spell => @own_parts(address, spell.version, :last_fetched))
   for index, spell in @spells[address] {
     if spell.version != version { continue }
     if lists[..index].last_where(list => not list.is_empty()) is some(list) { parts.extend(list) }
@@ -224,7 +224,6 @@ fn Site.parts(self, address: Str, version: Str) -> Set<Text> {
 test "each version has the parts that the model gives it" (seed: u32, credit: Credit) {
   rows = random_log(seed, 4) + random_log(Int(seed) + 1, 1)
   site = Site.of(rows, credit)
-  strictest = Site.of(rows, :every_version)
   archive = Archive.of(rows, credit)
   expect archive.resources.map(resource => resource.address) == site.spells.keys().sorted()
   for resource in archive.resources {
@@ -235,8 +234,9 @@ test "each version has the parts that the model gives it" (seed: u32, credit: Cr
         == expected.keys().sorted()
 
       parts = resource.parts.get(spell.fingerprint) else continue
-      expect parts.is_borrowed == site.own_parts(resource.address, spell.fingerprint).is_empty()
-      all = Set.of(strictest.own_parts(resource.address, spell.fingerprint))
+      own = Set.of(site.own_parts(resource.address, spell.fingerprint, credit))
+      expect parts.is_borrowed == (expected != own)
+      all = Set.of(site.own_parts(resource.address, spell.fingerprint, :every_version))
       expect parts.left_out == all.difference(expected).size
     }
   }

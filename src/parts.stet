@@ -12,7 +12,7 @@ pub type Credit = last_fetched | every_version
 
 pub data Parts {
   ids: List<Id>,      // These are in order, with no repeats.
-  is_borrowed: Bool,  // No link counts for this version, so it has its neighbors' parts.
+  is_borrowed: Bool,  // It has a part only because its neighbors do.
   left_out: Size,     // How many more parts it would have if links counted for every version.
 }
 
@@ -93,14 +93,15 @@ pub fn by_version(spells: [Spell], links: [Link], credit: Credit) -> Map<Text, P
   claim are_parts_of(spells, links, :last_fetched, result)
 
   unpinned = Set.of(links.filter(link => link.parent_fingerprint is none).map(link => link.part))
-  own = own_parts(spells, links, credit, unpinned)
+  own = own_parts(spells, links)
 
   // Without this, a version whose parts weren't crawled would be consistent for lack of parts.
   fingerprints = spells.map(spell => spell.fingerprint)
   borrowed = borrowed_parts(fingerprints, own)
-  parts = listed(fingerprints, own, borrowed, unpinned)
+  common = if credit is :every_version { copy unpinned } else { Set<Id>() }
+  parts = listed(fingerprints, own, borrowed, common, unpinned)
   prove every k in 0..spells.size {
-    own.has(fingerprints[k]) == is_linked(spells, spells[k].fingerprint, links, credit)
+    own.has(fingerprints[k]) == is_linked(spells, spells[k].fingerprint, links, :last_fetched)
   }
 
   // This splits the claim in two, which keeps its proof quick.
@@ -120,37 +121,57 @@ pub fn by_version(spells: [Spell], links: [Link], credit: Credit) -> Map<Text, P
     }
   }
 
+  prove are_parts_of(spells, links, :last_fetched, parts)
+  prove every spell in spells {
+    every link in links {
+      if credit is :every_version and link.parent_fingerprint is none {
+        has_part(parts, spell.fingerprint, link.part)
+      }
+    }
+  }
+
+  proof {
+    if credit is :every_version { holds_for_every_version(spells, links, parts) }
+  }
+
   parts
+}
+
+// If any link counts for every version then each has parts of its own, and otherwise the two ways
+// of crediting are the same.
+proof fn holds_for_every_version(spells: [Spell], links: [Link], parts: Map<Text, Parts>) {
+  require are_parts_of(spells, links, :last_fetched, parts)
+  require every spell in spells {
+    every link in links {
+      if link.parent_fingerprint is none { has_part(parts, spell.fingerprint, link.part) }
+    }
+  }
+
+  claim are_parts_of(spells, links, :every_version, parts)
+
+  prove every spell in spells {
+    if is_linked(spells, spell.fingerprint, links, :last_fetched) {
+      is_linked(spells, spell.fingerprint, links, :every_version)
+    }
+  }
 }
 
 spec fn holds(sets: Map<Text, Set<Id>>, fingerprint: Text, part: Id) -> Bool {
   sets.get(fingerprint) is some(ids) and ids.has(part)
 }
 
-fn own_parts(
-  spells: [Spell],
-  links: [Link],
-  credit: Credit,
-  unpinned: Set<Id>,
-) -> Map<Text, Set<Id>> {
+// The parts of the version that each link gives, or that was last fetched.
+fn own_parts(spells: [Spell], links: [Link]) -> Map<Text, Set<Id>> {
   proved require are_in_order(spells)
-  proved require every link in links {
-    if link.parent_fingerprint is none { unpinned.has(link.part) }
-  }
-
-  proved require every id in unpinned {
-    any link in links { link.parent_fingerprint is none and link.part == id }
-  }
-
   claim every link in links {
     every fingerprint: Text {
-      if counts_for(spells, fingerprint, link.at, link.parent_fingerprint, credit) {
+      if counts_for(spells, fingerprint, link.at, link.parent_fingerprint, :last_fetched) {
         holds(result, fingerprint, link.part)
       }
     }
   }
 
-  claim every fingerprint, _ in result { is_linked(spells, fingerprint, links, credit) }
+  claim every fingerprint, _ in result { is_linked(spells, fingerprint, links, :last_fetched) }
   claim every fingerprint: Text {
     every id: Id {
       if holds(result, fingerprint, id) {
@@ -169,7 +190,7 @@ fn own_parts(
       }
     }
 
-    invariant every fingerprint, _ in own { is_linked(spells, fingerprint, links, credit) }
+    invariant every fingerprint, _ in own { is_linked(spells, fingerprint, links, :last_fetched) }
     invariant every fingerprint: Text {
       every id: Id {
         if holds(own, fingerprint, id) {
@@ -181,7 +202,6 @@ fn own_parts(
     add_link(edit own, spells, link)
   }
 
-  if credit is :every_version and not unpinned.is_empty() { add_to_all(edit own, spells, unpinned) }
   own
 }
 
@@ -231,21 +251,6 @@ fn add_link(edit own: Map<Text, Set<Id>>, spells: [Spell], link: Link) {
   }
 }
 
-fn add_to_all(edit own: Map<Text, Set<Id>>, spells: [Spell], ids: Set<Id>) {
-  claim has_gained(old own, own, version => has_version(spells, version), id => ids.has(id))
-
-  for done, spell in spells {
-    invariant has_gained(
-      old own,
-      own,
-      version => has_version(spells[..done], version),
-      id => ids.has(id),
-    )
-
-    own.get_or_insert(spell.fingerprint, Set()).add_all(ids)
-  }
-}
-
 fn borrowed_parts(fingerprints: [Text], own: Map<Text, Set<Id>>) -> Map<Text, Set<Id>> {
   claim every i in 0..fingerprints.size {
     every j in 0..fingerprints.size {
@@ -275,30 +280,51 @@ spec fn is_drawn_from(own: Map<Text, Set<Id>>, borrowed: Map<Text, Set<Id>>) -> 
   }
 }
 
+// Every version gets the `common` parts, besides those that it has or borrows.
 fn listed(
   fingerprints: [Text],
   own: Map<Text, Set<Id>>,
   borrowed: Map<Text, Set<Id>>,
+  common: Set<Id>,
   unpinned: Set<Id>,
 ) -> Map<Text, Parts> {
   claim every fingerprint in fingerprints {
     every id: Id {
       has_part(result, fingerprint, id)
-        == holds(if own.has(fingerprint) { own } else { borrowed }, fingerprint, id)
+        == (holds(if own.has(fingerprint) { own } else { borrowed }, fingerprint, id)
+          or common.has(id))
     }
   }
 
   claim every fingerprint, _ in result { fingerprints.has(fingerprint) }
 
   var parts = Map<Text, Parts>()
-  for fingerprint in fingerprints {
+  for done, fingerprint in fingerprints {
+    invariant every version, _ in parts { fingerprints[..done].has(version) }
+    invariant every earlier in fingerprints[..done] {
+      every id: Id {
+        has_part(parts, earlier, id)
+          == (holds(if own.has(earlier) { own } else { borrowed }, earlier, id) or common.has(id))
+      }
+    }
+
     if parts.has(fingerprint) { continue }
-    ids = own.get(fingerprint) else borrowed.get(fingerprint) else continue
+    var ids = copy common
+    if (own.get(fingerprint) else borrowed.get(fingerprint)) is some(more) { ids.add_all(more) }
+    prove every id: Id {
+      ids.has(id)
+        == (holds(if own.has(fingerprint) { own } else { borrowed }, fingerprint, id)
+          or common.has(id))
+    }
+
+    if ids.is_empty() { continue }
     parts[fingerprint] = Parts {
       ids: ids.keys().sorted(),
-      is_borrowed: not own.has(fingerprint),
+      is_borrowed: not own.has(fingerprint) and ids.size > common.size,
       left_out: unpinned.size - ids.count(id => unpinned.has(id)),
     }
+
+    prove every id: Id { has_part(parts, fingerprint, id) == ids.has(id) }
   }
 
   parts
