@@ -82,6 +82,12 @@ test "a part that embeds the page doesn't bring in a second copy" {
   expect picked("p 10 200 A, frame 10 200 F <p, p 10 200 A <frame, frame 10 - <frame") == "AF"
 }
 
+// A row for p#icon becomes such a row, once its fragment is dropped.
+test "a page that only refers to itself isn't consistent for lack of parts" {
+  script = "p 10 200 A, p 20 200 B, p 21 - <p, p 30 200 C, x 31 404 <p"
+  expect picked(script) == "A! B! C!"
+}
+
 test "a fetch that's logged twice is one capture" {
   expect picked("p 10 200 A, p 10 200 B, p 10 200 A, p 20 200 A") == "A B A"
 }
