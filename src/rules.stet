@@ -68,9 +68,10 @@ spec fn has_only_real_content(log: [Row], finding: Finding) -> Bool {
     }
 }
 
-// The row names a part of this version of the parent.
+// The row names a part of this version of the parent. Nothing is a part of itself.
 spec fn embeds(log: [Row], credit: Credit, parent: Text, fingerprint: Text, row: Row) -> Bool {
   row.parent == parent
+    and row.address != parent
     and if row.parent_fingerprint is some(given) {
       given == fingerprint
     } else {
@@ -95,7 +96,9 @@ spec fn is_never_bare(log: [Row], credit: Credit, finding: Finding) -> Bool {
   every item in items_in(finding) {
     if item.version is not none and has_parts(log, credit, item.address) {
       any row in log {
-        row.parent == item.address and any part in items_in(finding) { part.address == row.address }
+        row.parent == item.address
+          and row.address != item.address
+          and any part in items_in(finding) { part.address == row.address }
       }
     }
   }
