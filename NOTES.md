@@ -35,6 +35,7 @@
 - A fetch without a date takes the next fetch's, if the content is the same and the date is earlier.
 - A part that was fetched before any version of its parent belongs to the first version.
   A version that was never downloaded is passed over, so its parts count for the one before it.
+- A row that names its own address as its parent is a fetch, but neither a part nor a capture.
 - A version with no parts in the log borrows those of the nearest version on each side that has
   some, and the report says so. If no version has any, the page is consistent by itself.
   `--all-parts` only adds parts, so a version keeps what it borrowed.

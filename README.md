@@ -67,7 +67,8 @@ Proved of every finding ([src/rules.stet](src/rules.stet)):
 - Every version in it was downloaded from its own address with a 200 or 203, so an error never
   stands in for content.
 - It has every part that the log gives any version in it, at any depth. A version with no parts of
-  its own gets some, if another version of its address has any.
+  its own gets some, if another downloaded version of its address has any. A row that names its own
+  address as its parent doesn't count as a part.
 - It's incomplete exactly when something in it has no content, and a part has none only if it was
   never downloaded.
 - It's consistent only if the page and each part have evidence for one common time. That evidence is

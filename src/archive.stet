@@ -3,7 +3,7 @@ part lemmas/archive
 
 import ./crawl_log { Row }
 import ./parts { Credit, Link, Parts, are_parts_of, counts_for, has_part, is_linked, is_on_the_way }
-import ./terms { are_same_rows, rows_for, shows_content }
+import ./terms { are_same_rows, is_under, rows_for, shows_content }
 import ./timeline { Spell, are_in_order, are_spells_of, is_fetch_of }
 import ./times { Dated }
 
@@ -117,7 +117,7 @@ pub spec fn are_resources_of(log: [Row], resources: [Resource]) -> Bool {
 
 // The row names a part of this version of the resource.
 pub spec fn is_part_of(row: Row, resource: Resource, fingerprint: Text, credit: Credit) -> Bool {
-  row.parent == resource.address
+  is_under(row, resource.address)
     and counts_for(resource.spells, fingerprint, row.at, row.parent_fingerprint, credit)
 }
 
@@ -154,7 +154,7 @@ pub spec fn has_its_parts(
     and every _, found in resource.parts {
       every id in found.ids {
         id < resources.size and any row in log {
-          row.address == resources[id].address and row.parent == resource.address
+          row.address == resources[id].address and is_under(row, resource.address)
         }
       }
     }
@@ -222,6 +222,9 @@ fn links_by_parent(histories: [[Row]]) -> Map<Text, List<Link>> {
       invariant every earlier in history[..done] { has_link(links, part, earlier) }
 
       parent = row.parent else continue
+
+      // A page may refer to itself, as with href="#icon", but that doesn't give it a part.
+      if parent == row.address { continue }
       link = Link { part, at: row.at, parent_fingerprint: row.parent_fingerprint }
       links.get_or_insert(parent, []).push(link)
     }

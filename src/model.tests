@@ -196,7 +196,7 @@ fn Site.of(rows: [Row], credit: Credit) -> Site {
 
 // Whether the part in this row counts for this version of its parent.
 fn Site.counts(self, row: Row, parent: Str, version: Str, credit: Credit) -> Bool {
-  if row.parent != parent { return false }
+  if row.parent != parent or row.address == parent { return false }
   if row.parent_fingerprint is some(pinned) { return pinned == version }
   if credit is :every_version { return true }
   fetches = @spells[parent].flat_map(spell => spell.seen)

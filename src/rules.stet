@@ -11,7 +11,7 @@ import ./findings { Finding, Item, is_finding_for, is_item_for, items_in }
 import ./parts { Credit, counts_for, has_part, is_latest, is_on_the_way }
 import ./spans { Span }
 import ./terms {
-  is_evidence, is_unbroken, rows_for, shows, shows_content, was_downloaded, was_last_seen,
+  is_evidence, is_unbroken, is_under, rows_for, shows, shows_content, was_downloaded, was_last_seen,
 }
 import ./timeline {
   Spell, are_in_order, are_possible_in_turn, are_spells_of, is_fetch_of, is_spell_of,
@@ -68,10 +68,9 @@ spec fn has_only_real_content(log: [Row], finding: Finding) -> Bool {
     }
 }
 
-// The row names a part of this version of the parent. Nothing is a part of itself.
+// The row names a part of this version of the parent.
 spec fn embeds(log: [Row], credit: Credit, parent: Text, fingerprint: Text, row: Row) -> Bool {
-  row.parent == parent
-    and row.address != parent
+  is_under(row, parent)
     and if row.parent_fingerprint is some(given) {
       given == fingerprint
     } else {
@@ -96,8 +95,7 @@ spec fn is_never_bare(log: [Row], credit: Credit, finding: Finding) -> Bool {
   every item in items_in(finding) {
     if item.version is not none and has_parts(log, credit, item.address) {
       any row in log {
-        row.parent == item.address
-          and row.address != item.address
+        is_under(row, item.address)
           and any part in items_in(finding) { part.address == row.address }
       }
     }

@@ -6,6 +6,11 @@ pub spec fn rows_for(log: [Row], address: Text) -> [Row] {
   log.filter(row => row.address == address)
 }
 
+// The row names a part of this parent. Nothing is a part of itself.
+pub spec fn is_under(row: Row, parent: Text) -> Bool {
+  row.parent == parent and row.address != parent
+}
+
 // The terms below depend only on which rows there are, and not on their order or repeats.
 pub spec fn are_same_rows(a: [Row], b: [Row]) -> Bool {
   (every row in a { b.has(row) }) and every row in b { a.has(row) }

@@ -52,7 +52,7 @@ spec fn is_link_for(link: Link, part: Int, row: Row) -> Bool {
 }
 
 spec fn has_link(links: Map<Text, List<Link>>, part: Int, row: Row) -> Bool {
-  if row.parent is some(parent) {
+  if row.parent is some(parent) and is_under(row, parent) {
     links.get(parent) is some(own) and any link in own { is_link_for(link, part, row) }
   } else {
     true
@@ -63,13 +63,13 @@ spec fn come_from(histories: [[Row]], links: Map<Text, List<Link>>) -> Bool {
   every parent, own in links {
     every link in own {
       link.part < histories.size and any row in histories[link.part] {
-        row.parent == parent and is_link_for(link, link.part, row)
+        is_under(row, parent) and is_link_for(link, link.part, row)
       }
     }
   }
 }
 
-// Each row that names a parent has a link under that address, and there are no others.
+// Each row that names another address as its parent has a link there, and there are no others.
 spec fn are_links_in(histories: [[Row]], links: Map<Text, List<Link>>) -> Bool {
   opaque
   come_from(histories, links) and every part, history in histories {
@@ -119,12 +119,12 @@ proof fn parts_are_from_log(
 // The links are those of the rows that name this parent.
 spec fn are_links_to(log: [Row], resources: [Resource], parent: Text, links: [Link]) -> Bool {
   (every row in log {
-    if row.parent == parent {
+    if is_under(row, parent) {
       any link in links { is_row_of(resources, link, row) }
     }
   })
     and every link in links {
-      any row in log { row.parent == parent and is_row_of(resources, link, row) }
+      any row in log { is_under(row, parent) and is_row_of(resources, link, row) }
     }
 }
 

@@ -158,7 +158,7 @@ proof fn some_part_is_there(
   prove every index, item in items {
     if item.version is not none and has_parts(log, credit, item.address) {
       any row in log {
-        row.parent == item.address and any part in items { part.address == row.address }
+        is_under(row, item.address) and any part in items { part.address == row.address }
       }
     }
   } by {
@@ -178,7 +178,7 @@ spec fn is_given_parts(log: [Row], credit: Credit, resource: Resource, spell: Sp
 
 spec fn is_named_by(log: [Row], archive: Archive, parent: Text, id: Id) -> Bool {
   id < archive.resources.size and any row in log {
-    row.parent == parent and row.address == archive.resources[id].address
+    is_under(row, parent) and row.address == archive.resources[id].address
   }
 }
 
