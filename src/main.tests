@@ -94,6 +94,19 @@ test "a part whose parent isn't in the logs gets a warning" with scenarios {
   })
 }
 
+test "a part finds its page when the host isn't ASCII" with scenarios {
+  with_tool(() => {
+    log = header + """
+      http://münchen.example/,20260101000000,200,home1,,
+      http://münchen.example/lost.png,20260102000000,404,,,http://münchen.example
+      """
+    expect run_command("judge - --brief", input: log) == printed("""
+      incomplete  2026-01-01T00:00:00Z  http://münchen.example/
+      1 capture: 0 consistent, 0 possible, 0 mismatched, 1 incomplete
+      """)
+  })
+}
+
 test "spells lists each address" with scenarios {
   with_tool(() => {
     expect run_command("spells log") == printed("""
