@@ -1,4 +1,5 @@
 // Gives the spellings of one address a single form, so that a part finds its page.
+import unicode
 import url
 
 // Leaves out what a server never sees, such as a fragment or the case of the host. Text that isn't
@@ -30,4 +31,16 @@ test "addresses that a server can tell apart stay apart" {
     "logo.png",
   )
   expect normalize(address) == address
+}
+
+test "each spelling of an address has the same form, whatever its scheme and host" {
+  (scheme, port) = each(("http", 80), ("https", 443), ("ftp", 21), ("ws", 80), ("wss", 443))
+  host = each("example.org", "münchen.example", "пример.рф", "例え.jp", "10.0.0.1", "[::a]")
+  user = each("", "Ann@")
+  (path, spelled) =
+    each(("/", ""), ("/B?Q", "/a/../B?Q"), ("/?a/../b", "?a/../b"), ("/%C3%A9", "/é"))
+  origin = each("{scheme}://{user}{host}", "{scheme.upper_ascii()}://{user}{unicode.upper(host)}")
+  address = "{origin}{each("", ":{port}")}{spelled}{each("", "#top")}"
+  expect normalize(address) == "{scheme}://{user}{host}{path}"
+  expect normalize("{origin}:8080{spelled}") == "{scheme}://{user}{host}:8080{path}"
 }
