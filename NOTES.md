@@ -43,7 +43,9 @@
   or the earlier of two. If there's none, the parts are matched to the time of the capture.
 - A capture that's both incomplete and mismatched is called incomplete.
 - Addresses are compared without their fragments, default ports, `.` and `..`, or the case of the
-  scheme and host. Text that isn't a whole URL is compared as it's written, as fingerprints are.
+  scheme and host. A space or a non-ASCII letter after the host is escaped. Text that isn't a whole
+  and valid URL, such as one with a backslash in its path, is compared as it's written, as
+  fingerprints are.
 - One bad row stops the run, since leaving it out could change a verdict. Every bad row is listed,
   up to the first that isn't valid CSV. A parent that isn't in the logs gets a warning.
 - Results are in order of address and then time. A fetch that's logged twice is one capture, and so

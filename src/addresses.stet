@@ -4,19 +4,39 @@ import url
 
 // Leaves out what a server never sees, such as a fragment or the case of the host. Text that isn't
 // a whole URL is kept as it's written.
-pub fn normalize(address: Str) -> Text { normalize_url(address.cut('#').0) else address }
+pub fn normalize(address: Str) -> Text {
+  sent = address.cut('#').0
+  normalize_url(sent) else normalize_around_host(sent) else address
+}
 
 fn normalize_url(address: Str) -> Text? {
   // Resolving escapes spaces, lowers the case of the scheme and host, and removes `.` and `..`.
   resolved = try url.resolve(address, address)
   var parts = try url.parse(resolved)
-  if (parts.raw_scheme, parts.port) is (some("http"), some(80)) | (some("https"), some(443)) {
-    parts.port = none
-  }
-
+  if parts.port == default_port(parts.raw_scheme else "") { parts.port = none }
   if parts.raw_host is not none and parts.path == "" { parts.path = "/" }
   parts.text()
 }
+
+table default_port(scheme: Str) -> u16? {
+  "http" or "ws"   => 80
+  "https" or "wss" => 443
+  "ftp"            => 21
+  else             => none
+}
+
+// The url library refuses a host that isn't ASCII, so this gives it a stand-in.
+fn normalize_around_host(address: Str) -> Text? {
+  (scheme, after_scheme) = address.cut(':')
+  rest = try (try after_scheme).strip_prefix("//")
+  authority = rest[..(rest.find_in(after_authority) else rest.size)]
+  host = try Url.raw_parts("//{authority}")?.host
+  start = scheme.size + "://".size + ((authority.find_last('@') else -1) + 1)
+  normal = try normalize_url("{address[..start]}x{address[start + host.size..]}")
+  "{normal[..start]}{unicode.lower(host)}{normal[start + 1..]}"
+}
+
+const after_authority = ascii_set("/?")
 
 expect normalize("HTTP://Example.ORG:80") == "http://example.org/"
 expect normalize("https://example.org:443/a/../b c.svg#icon") == "https://example.org/b%20c.svg"
