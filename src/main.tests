@@ -1,6 +1,8 @@
 // These tests run the real main on a simulated machine.
 import random
+import tasks
 import server/scenarios { CommandResult, run_command, start_command, write_file }
+import ./helpers
 import ./model { random_log }
 import ./times
 
@@ -244,6 +246,24 @@ test "bad input gives a message and no findings" with scenarios {
     expect run_command("spells log --url x") == refused("existed: the logs have no row for x")
     expect run_command("spells").exit_code == 2
   })
+}
+
+// Judges the page p, and fails if that takes more than 2 MB beyond the archive itself.
+fn judge_in_little_memory(script: Str, options: Judge) -> List<Label> {
+  rows = helpers.rows(script)
+  log: ProofOnly<List<Row>> = proof_only(rows)
+  archive = Archive.of(rows, options.credit())
+  assembler = Assembler(archive)
+  page = archive.find("p") else panic("every script has p")
+  tasks.isolated(limits: tasks.Limits { memory: 2 << 20 }, () => {
+    options.report_page(assembler, page, log, _ => {})
+  })
+}
+
+test "a page with a new part at each fetch is judged in little memory" {
+  script = List.filled_by(600, at => "p {at} 200 A, pixel{at} {at} 200 X ~0 <p").join(",")
+  options = Judge { url: none, brief: true, all_parts: false, json: false }
+  expect judge_in_little_memory(script, options) == List.filled(600, Label.consistent)
 }
 
 test "a log can't send escape codes to the terminal" with scenarios {
