@@ -266,6 +266,18 @@ test "a page with a new part at each fetch is judged in little memory" {
   expect judge_in_little_memory(script, options) == List.filled(600, Label.consistent)
 }
 
+test "only one capture's parts are held at a time, however they're found and printed" {
+  count = 400
+  script = each(
+    List.filled_by(count, at => "p {at} 200 A, x{at} 0 200 X <p"),
+    List.filled_by(count, at => "p {at} 200 A{at}, x{at} 0 200 X <p"),
+    List.filled_by(count, at => "p {at} 200 A, css 0 200 C <p, x{at} 0 200 X <css"),
+  ).join(",")
+  (brief, json) = each((true, false), (false, false), (false, true))
+  options = Judge { url: none, brief, all_parts: false, json }
+  expect judge_in_little_memory(script, options).size == count
+}
+
 test "a log can't send escape codes to the terminal" with scenarios {
   with_tool(() => {
     log = "{header}a\u{1b}c,20260301100000,200,\u{1b}c,\u{1b}c,"
