@@ -9,6 +9,9 @@ import ./verdict { Evidence, Verdict }
 // `spell` is a position in the resource's spells, or none if it has no content.
 pub data Pick { id: Id, spell: Size? }
 
+// A capture, and the moment to pick its parts for.
+pub data Plan { capture: Capture, moment: Time }
+
 pub data Assembly {
   capture: Capture,
   moment: Time,       // The moment that the parts were picked for.
@@ -93,39 +96,38 @@ pub fn Assembler.new(archive: Archive) -> Assembler {
   }
 }
 
-// Assembles each capture of this page, in order of time.
-pub fn Assembler.assemble_page(self, id: Id) -> List<Assembly> {
-  claim every assembly in result { is_sound(@archive, id, assembly) }
-
-  // Each capture is judged, and nothing else is.
+// Plans each capture of this page, in order of time. They're assembled one by one, since holding
+// them all would take captures times parts of memory.
+pub fn Assembler.plan_page(self, id: Id) -> List<Plan> {
+  // Each capture is planned, and nothing else is.
   claim every capture in @archive.resources[id].captures {
-    any assembly in result { assembly.capture == capture }
+    any plan in result { plan.capture == capture }
   }
 
-  claim every assembly in result { @archive.resources[id].captures.has(assembly.capture) }
+  claim every plan in result { @archive.resources[id].captures.has(plan.capture) }
 
   page = @archive.resources[id]
-  var assemblies = List<Assembly>()
+  var plans = List<Plan>()
   by_spell = page.captures.group_by(capture => capture.spell)
   for spell, captures in by_spell {
     invariant every capture in page.captures {
-      _rest.has(capture.spell) or any assembly in assemblies { assembly.capture == capture }
+      _rest.has(capture.spell) or any plan in plans { plan.capture == capture }
     }
 
     prove every capture in page.captures {
       if capture.spell == spell { captures.has(capture) }
     }
 
-    spec before = assemblies
+    spec before = plans
     fetches: List<Time> = captures.map(capture => capture.at)
     moments = spell.map(index => @best_moments(page, page.spells[index], fetches)) else fetches
-    for index, capture in captures { assemblies.push(@assemble(id, capture, moments[index])) }
-    prove before.is_prefix_of(assemblies)
-    prove every index, capture in captures { assemblies[before.size + index].capture == capture }
+    for index, capture in captures { plans.push(Plan { capture, moment: moments[index] }) }
+    prove before.is_prefix_of(plans)
+    prove every index, capture in captures { plans[before.size + index].capture == capture }
   }
 
-  assemblies.sort_by(assembly => assembly.capture.order())
-  assemblies
+  plans.sort_by(plan => plan.capture.order())
+  plans
 }
 
 // A moment when everything is known to have been live is best, and then one when it may have been.
@@ -137,9 +139,10 @@ fn Assembler.best_moments(self, page: Resource, spell: Spell, fetches: [Time]) -
     else copy fetches
 }
 
-fn Assembler.assemble(self, page: Id, capture: Capture, moment: Time) -> Assembly {
-  claim is_sound(@archive, page, result) and result.capture == capture
+pub fn Assembler.assemble(self, page: Id, plan: Plan) -> Assembly {
+  claim is_sound(@archive, page, result) and result.capture == plan.capture
 
+  Plan { capture, moment } = plan
   picks = @pick_all(Pick { id: page, spell: capture.spell }, moment)
   evidence = picks.map(pick => evidence_for(@archive, pick, moment))
   Assembly { capture, moment, picks, verdict: verdict.judge(evidence) }

@@ -1,7 +1,7 @@
-import ./helpers { rows, second, span }
+import ./helpers { assemble_page, rows, second, span }
 
 fn assemblies(archive: Archive) -> List<Assembly> {
-  Assembler(archive).assemble_page(archive.find("p") else panic("every script has p"))
+  assemble_page(Assembler(archive), archive.find("p") else panic("every script has p"))
 }
 
 fn verdicts(script: Str) -> List<Verdict> {

@@ -1,4 +1,6 @@
-// Short ways to write logs in tests.
+// Short ways to write and judge logs in tests.
+import ./archive { Id }
+import ./assembly { Assembler, Assembly }
 import ./crawl_log { Row }
 import ./spans { Span }
 import ./times { Dated }
@@ -37,3 +39,7 @@ fn row(line: Str) -> Row {
 }
 
 fn read_second(word: Str) -> Dated { second(word.to_int() else panic("a second is a number")) }
+
+pub fn assemble_page(assembler: Assembler, page: Id) -> List<Assembly> {
+  assembler.plan_page(page).map(plan => assembler.assemble(page, plan))
+}

@@ -115,7 +115,8 @@ fn Judge.report_page(
   proved require is_archive_of(log, @credit(), assembler.archive)
 
   var labels = List<Label>()
-  for assembly in assembler.assemble_page(page) {
+  for plan in assembler.plan_page(page) {
+    assembly = assembler.assemble(page, plan)
     finding = Finding.of(assembler.archive, assembly)
     proof rules.finding_is_true(log, @credit(), assembler.archive, page, assembly, finding)
     add(@report(finding, log))

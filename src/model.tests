@@ -4,7 +4,7 @@ import ./archive { Archive }
 import ./assembly { Assembler }
 import ./crawl_log { Row }
 import ./findings { Finding }
-import ./helpers { second }
+import ./helpers { assemble_page, second }
 import ./json_report
 import ./parts { Credit }
 import ./spans { Span }
@@ -321,7 +321,7 @@ fn check_captures(rows: [Row], credit: Credit) -> List<Label> {
   assembler = Assembler(archive)
   var labels = List<Label>()
   for id, page in archive.resources {
-    findings = assembler.assemble_page(id).map(assembly => Finding.of(archive, assembly))
+    findings = assemble_page(assembler, id).map(assembly => Finding.of(archive, assembly))
     fetches = site.fetches(page.address)
     expect findings.map(finding => Fetch {
       at: finding.fetched,
@@ -364,7 +364,7 @@ fn scores(archive: Archive) -> List<Int> {
   assembler = Assembler(archive)
   List
     .filled_by(archive.resources.size, id => id)
-    .flat_map(id => assembler.assemble_page(id))
+    .flat_map(id => assemble_page(assembler, id))
     .map(assembly => match assembly.verdict {
       :consistent(_) => 2
       :possible(_) => 1
@@ -395,7 +395,7 @@ fn everything(rows: [Row], credit: Credit) -> Text {
   var report = archive.unknown_parents.join("\n")
   for id, resource in archive.resources {
     report += json_report.history(resource)
-    for assembly in assembler.assemble_page(id) {
+    for assembly in assemble_page(assembler, id) {
       report += json_report.capture(Finding.of(archive, assembly))
     }
   }

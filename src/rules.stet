@@ -31,9 +31,11 @@ pub proof fn every_fetch_is_judged(log: List<Row>, credit: Credit, row: Row) {
   require log.has(row), row.parent is none
   claim if Archive.of(log, credit) returns archive {
     archive.find(row.address) is some(page)
-      and if Assembler(archive).assemble_page(page) returns assemblies {
-        any assembly in assemblies {
-          if Finding.of(archive, assembly) returns finding { is_finding_on(log, row, finding) }
+      and if Assembler(archive).plan_page(page) returns plans {
+        any plan in plans {
+          if Assembler(archive).assemble(page, plan) returns assembly {
+            if Finding.of(archive, assembly) returns finding { is_finding_on(log, row, finding) }
+          }
         }
       }
   }
