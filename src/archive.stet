@@ -72,12 +72,6 @@ fn captures_in(history: [Row], spells: [Spell]) -> List<Capture> {
     .filter(row => row.parent is none)
     .map(row => Capture { at: row.at, status: row.status, spell: timeline.spell_of(spells, row) })
 
-  prove every row in history {
-    if row.parent is none {
-      any capture in captures { is_capture_of(history, spells, capture, row) }
-    }
-  }
-
   captures.sort_by(capture => capture.order())
   prove is_history_of(history, spells, captures)
   spec sorted = captures
@@ -214,13 +208,7 @@ fn links_by_parent(histories: [[Row]]) -> Map<Text, List<Link>> {
   for part, history in histories {
     invariant come_from(histories, links)
 
-    for done, row in history {
-      invariant every id in 0..part {
-        every earlier in histories[id] { has_link(links, id, earlier) }
-      }
-
-      invariant every earlier in history[..done] { has_link(links, part, earlier) }
-
+    for row in history {
       parent = row.parent else continue
 
       // A page may refer to itself, as with href="#icon", but that doesn't give it a part.

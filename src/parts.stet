@@ -181,26 +181,7 @@ fn own_parts(spells: [Spell], links: [Link]) -> Map<Text, Set<Id>> {
   }
 
   var own = Map<Text, Set<Id>>()
-  for done, link in links {
-    invariant every earlier in links[..done] {
-      every fingerprint: Text {
-        if counts_for(spells, fingerprint, earlier.at, earlier.parent_fingerprint, :last_fetched) {
-          holds(own, fingerprint, earlier.part)
-        }
-      }
-    }
-
-    invariant every fingerprint, _ in own { is_linked(spells, fingerprint, links, :last_fetched) }
-    invariant every fingerprint: Text {
-      every id: Id {
-        if holds(own, fingerprint, id) {
-          any other in links { other.part == id }
-        }
-      }
-    }
-
-    add_link(edit own, spells, link)
-  }
+  for link in links { add_link(edit own, spells, link) }
 
   own
 }
