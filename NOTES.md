@@ -11,6 +11,17 @@
    had changed or gone before the picture did.
 3. **Should a redirect be followed?** The spec's logs don't say where one leads, so it isn't. A part
    that only ever redirected is missing.
+4. **Which date counts when fetches of the same content disagree,** as two mirrors may? Only the
+   first fetch's date reaches back before that fetch, or the latest of those in one second. So a
+   picture that's dated the 20th, and at its next fetch the 5th, is mismatched with a page that went
+   on the 11th. Believing the earlier date would make it consistent, and doubting both, possible.
+5. **What does a 304's fingerprint mean if it was never downloaded?** Here it's another version, so
+   it ends the spell before it, and the parts that follow count for the version before it. Either
+   can make a capture mismatched. Some crawlers log the digest of a 304's empty body, and for those
+   it would be better to ignore it.
+6. **Should more spellings be one address?** These stay apart: `münchen.example` and its `xn--`
+   form, `%c3%a9` and `%C3%A9`, and `~` and `%7E`. A parent that's spelled the other way gets a
+   warning, but its page is judged without those parts, and may be called consistent.
 
 ## Rules that must always hold
 1. A capture is called consistent only when the page and every one of its parts have evidence that
@@ -35,6 +46,7 @@
 - A fetch without a date takes the next fetch's, if the content is the same and the date is earlier.
 - A part that was fetched before any version of its parent belongs to the first version.
   A version that was never downloaded is passed over, so its parts count for the one before it.
+  Those that give its `parent_fingerprint` count for none, and get a warning.
 - A row that names its own address as its parent is a fetch, but neither a part nor a capture.
 - A version with no parts in the log borrows those of the nearest version on each side that has
   some, and the report says so. If no version has any, the page is consistent by itself.

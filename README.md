@@ -29,7 +29,7 @@ Without `--brief`, it lists the version that it picked for each part, with its e
 
 Both commands take several logs, `-` for standard input, `--url` for one address, and `--json` for a
 line of JSON for each result. The exit code is 0 whatever the labels are, 2 for a bad log or command
-line, and 3 if the output couldn't be written.
+line, 3 if the output couldn't be written, and 141 if its pipe was closed, as by `| head`.
 
 ## The log
 A log is a CSV file with a header and a row for each fetch, in any order. Other columns are ignored,
@@ -89,15 +89,26 @@ Proved of the spells, parts and labels behind those:
 
 Only tested:
 - That the picks are the best, so that each capture gets the best label that any choice of parts
-  earns. Which of a version's dates is believed, that known times are as long as they can be, that a
-  capture has no more parts than it should, and that it's listed just once. Brute-force models work
-  all of these out from the rows of random logs, and take nothing from the program.
+  earns. Which of a version's dates is believed, that a new date on unchanged content leaves a gap in
+  the evidence, that known times are as long as they can be, that a capture has no more parts than
+  it should, and that it's listed just once. Brute-force models work all of these out from the rows
+  of random logs, and take nothing from the program.
 - That `--all-parts` never gives a better label.
 - That the order of rows and their split into files make no difference.
 - Reading logs, comparing addresses, choosing the pages to judge, the warnings and the printed
-  reports, including the times and notes beside each part.
+  reports, including the word for each label, and the times and notes beside each part.
 
 That an address's rows were sorted by time is checked on every run.
 
-A log of a million rows takes about 4 seconds and 600 MB. Time or memory can grow with the square of
-its size if thousands of long-lived pages or frames share parts that change at every fetch.
+## Speed
+A log of a million rows usually takes about 4 seconds and 600 MB. These kinds cost far more, since
+the work is the product of two counts:
+
+| The log has | Example | Takes |
+|-|-|-|
+| long-lived frames that share a part which changes at each fetch | 16,000 frames | 3 s, 2.7 GB |
+| long-lived pages that share two such parts | 16,000 pages | 11 s |
+| a page with many captures and many parts | 8,000 of each | 7 s |
+| a page with many versions that borrow their parts | 50,000 versions, 200 parts | 2 s, 540 MB |
+| a page with many versions and parts, under `--all-parts` | 4,000 of each | 2 s, 250 MB |
+| a chain of frames that each embed both of their neighbors | 8,000 frames | 4 s |
