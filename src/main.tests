@@ -109,6 +109,71 @@ test "a part finds its page when the host isn't ASCII" with scenarios {
   })
 }
 
+test "a part finds its page however their escapes are spelled" with scenarios {
+  with_tool(() => {
+    log = header + """
+      http://a.example/caf%c3%a9,2026-03-10T10:00:00Z,200,P1,,
+      http://a.example/i.png,2026-03-10T10:00:01Z,404,,,http://a.example/café
+      http://a.example/~ann/,2026-03-10T10:00:00Z,200,P2,,
+      http://a.example/j.png,2026-03-10T10:00:01Z,404,,,http://a.example/%7Eann/
+      http://a.example/find?q=a%2fb%2Dc,2026-03-10T10:00:00Z,200,P3,,
+      http://a.example/k.png,2026-03-10T10:00:01Z,404,,,http://a.example/%66ind?q=a%2Fb-c
+      """
+    expect run_command("judge - --brief", input: log) == printed("""
+      incomplete  2026-03-10T10:00:00Z  http://a.example/caf%C3%A9
+      incomplete  2026-03-10T10:00:00Z  http://a.example/find?q=a%2Fb-c
+      incomplete  2026-03-10T10:00:00Z  http://a.example/~ann/
+      3 captures: 0 consistent, 0 possible, 0 mismatched, 3 incomplete
+      """)
+  })
+}
+
+test "an escape that a server can tell from its character stays an escape" with scenarios {
+  with_tool(() => {
+    log = header + """
+      http://a.example/a%2fb,2026-03-01T10:00:00Z,200,P1,,
+      http://a.example/a/b,2026-03-02T10:00:00Z,200,P2,,
+      http://a.example/%257e,2026-03-03T10:00:00Z,200,P3,,
+      http://a.example/%7e,2026-03-04T10:00:00Z,200,P4,,
+      http://a.example/q?x=1%262,2026-03-05T10:00:00Z,200,P5,,
+      http://a.example/q?x=1&2,2026-03-06T10:00:00Z,200,P6,,
+      """
+    expect run_command("judge - --brief", input: log) == printed("""
+      consistent  2026-03-03T10:00:00Z  http://a.example/%257e
+      consistent  2026-03-01T10:00:00Z  http://a.example/a%2Fb
+      consistent  2026-03-02T10:00:00Z  http://a.example/a/b
+      consistent  2026-03-05T10:00:00Z  http://a.example/q?x=1%262
+      consistent  2026-03-06T10:00:00Z  http://a.example/q?x=1&2
+      consistent  2026-03-04T10:00:00Z  http://a.example/~
+      6 captures: 6 consistent, 0 possible, 0 mismatched, 0 incomplete
+      """)
+  })
+}
+
+test "an address has one history under all its spellings, and --url takes any" with scenarios {
+  with_tool(() => {
+    log = header + """
+      http://a.example/~ann/%c3%a9.png,2026-03-01T10:00:00Z,200,X,,http://a.example/
+      http://a.example/%7eann/é.png,2026-03-02T10:00:00Z,200,Y,,http://a.example/
+      http://a.example/%7Eann/%C3%a9%2Epng,2026-03-03T10:00:00Z,200,X,,http://a.example/
+      http://a.example/,2026-03-01T10:00:00Z,200,P1,,
+      """
+    expect run_command("spells - --url http://a.example/~%61nn/%c3%A9.png", input: log)
+      == printed("""
+        http://a.example/~ann/%C3%A9.png
+          spell 1  X              fetched 1 time
+                   known live     at 2026-03-01T10:00:00Z
+                   possibly live  until 2026-03-02T09:59:59Z
+          spell 2  Y              fetched 1 time
+                   known live     at 2026-03-02T10:00:00Z
+                   possibly live  from 2026-03-01T10:00:01Z to 2026-03-03T09:59:59Z
+          spell 3  X              fetched 1 time
+                   known live     at 2026-03-03T10:00:00Z
+                   possibly live  from 2026-03-02T10:00:01Z on
+        """)
+  })
+}
+
 test "spells lists each address" with scenarios {
   with_tool(() => {
     expect run_command("spells log") == printed("""
