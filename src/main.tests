@@ -297,6 +297,38 @@ test "the order of rows and their split into files change nothing" (seed: u32) w
   })
 }
 
+// Makes a URL of a random log's address, and lets `pick` choose how each piece is spelled.
+fn as_url(address: Str, pick: fn(Int) -> Int) -> Text {
+  pieces = ["~ %7e %7E", "{address} %3{address}", "%2F %2f", "?", "z %7a %7A", "%C3%A9 %c3%a9 é"]
+  spelled = pieces.map(piece => piece.words().list()).map(choices => choices[pick(choices.size)])
+  "http://a.org/{spelled.join("")}"
+}
+
+fn with_urls(rows: [Row], pick: fn(Int) -> Int) -> List<Row> {
+  rows.map(row => Row {
+    ..row,
+    address: as_url(row.address, pick),
+    parent: row.parent.map(parent => as_url(parent, pick)),
+  })
+}
+
+test "respelling the escapes in any row, or in --url, changes nothing" (seed: u32) with scenarios {
+  rows = random_log(seed, 4)
+  var rng = random.new(seed)
+  with_tool(() => {
+    write_file("plain", as_csv(with_urls(rows, _ => 0)))
+    write_file("respelled", as_csv(with_urls(rows, count => rng.below(count))))
+    for command in ["judge", "judge --all-parts --json", "spells"] {
+      expected = run_command("{command} plain")
+      expect expected.exit_code == 0
+      expect run_command("{command} respelled") == expected
+    }
+
+    expect run_command("spells plain --url {as_url(rows[0].address, count => rng.below(count))}")
+      == run_command("spells plain --url {as_url(rows[0].address, _ => 0)}")
+  })
+}
+
 test "bad input gives a message and no findings" with scenarios {
   with_tool(() => {
     write_file("bad", "{header}a,20260301100000,200,,,\nb,20260301100000,OK,f,,\n")
