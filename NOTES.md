@@ -19,9 +19,9 @@
    it ends the spell before it, and the parts that follow count for the version before it. Either
    can make a capture mismatched. Some crawlers log the digest of a 304's empty body, and for those
    it would be better to ignore it.
-6. **Should more spellings be one address?** These stay apart: `münchen.example` and its `xn--`
-   form, `%c3%a9` and `%C3%A9`, and `~` and `%7E`. A parent that's spelled the other way gets a
-   warning, but its page is judged without those parts, and may be called consistent.
+6. **Should more spellings be one address?** `münchen.example` and its `xn--` form stay apart. A
+   parent that's spelled the other way gets a warning, but its page is judged without those parts,
+   and may be called consistent.
 
 ## Rules that must always hold
 1. A capture is called consistent only when the page and every one of its parts have evidence that
@@ -32,6 +32,8 @@
 5. A capture is never called mismatched or incomplete if some choice of parts could have been online
    with it, and never just possible if some choice is known to have been.
 6. The order of the rows, and how they're split into files, makes no difference.
+7. Respelling an escape in a path or a query, in any row, never changes an answer. That's changing
+   the case of its hex digits, or writing a letter, a digit or one of `-._~` with or without one.
 
 ## Other rules
 - Only 200 and 203 bring content. A 304 that gives a fingerprint counts as a fetch of that version,
@@ -54,10 +56,8 @@
 - The common moment may be any in the page's spell. The one that's closest to the capture is used,
   or the earlier of two. If there's none, the parts are matched to the time of the capture.
 - A capture that's both incomplete and mismatched is called incomplete.
-- Addresses are compared without their fragments, default ports, `.` and `..`, or the case of the
-  scheme and host. A space or a non-ASCII letter after the host is escaped. Text that isn't a whole
-  and valid URL, such as one with a backslash in its path, is compared as it's written, as
-  fingerprints are.
+- A `%` that begins no escape becomes `%25` in a path. In a query it stays, unless what follows it
+  decodes to two hex digits: `?%%32F` is `?%252F`, and not `?%2F`.
 - One bad row stops the run, since leaving it out could change a verdict. Every bad row is listed,
   up to the first that isn't valid CSV. A parent that isn't in the logs gets a warning.
 - Results are in order of address and then time. A fetch that's logged twice is one capture, and so

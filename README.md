@@ -49,6 +49,13 @@ A capture's parts are the ones that the log names, so something that several pag
 for each. Without a `parent_fingerprint`, a part belongs to the version of its parent that was last
 fetched by then. `judge --all-parts` counts it for every version, which is the stricter test.
 
+Addresses in `url`, `parent` and `--url` are compared without their fragments, default ports, `.` and
+`..`, or the case of the scheme and host. A space or a non-ASCII letter after the host is escaped. In
+a path or a query, the escape of an ASCII letter, a digit or one of `-._~` is that character. Every
+other escape stays one and is printed in capitals, so `a%2fb` is `a%2Fb` but not `a/b`. Text that
+isn't a whole and valid URL, such as one with a backslash in its path, is compared as it's written,
+as fingerprints are.
+
 ## What counts as evidence
 A *spell* is a run of fetches with the same fingerprint. It ends when the address has other content,
 is gone (404, 410) or has moved (301, 308). A version is **known** to be live when it's fetched, back
@@ -94,7 +101,7 @@ Only tested:
   it should, and that it's listed just once. Brute-force models work all of these out from the rows
   of random logs, and take nothing from the program.
 - That `--all-parts` never gives a better label.
-- That the order of rows and their split into files make no difference.
+- That the order of rows, their split into files and the spelling of escapes make no difference.
 - Reading logs, comparing addresses, choosing the pages to judge, the warnings and the printed
   reports, including the word for each label, and the times and notes beside each part.
 

@@ -15,8 +15,35 @@ fn normalize_url(address: Str) -> Text? {
   var parts = try url.parse(resolved)
   if parts.port == default_port(parts.raw_scheme else "") { parts.port = none }
   if parts.raw_host is not none and parts.path == "" { parts.path = "/" }
-  parts.text()
+  path = normalize_escapes(parts.path)
+  query = parts.query.map(query => normalize_escapes(query))
+  url.Parts { ..parts, path, query }.text()
 }
+
+// Decodes the escapes of letters, digits and `-._~`, and writes the others in capitals.
+fn normalize_escapes(text: Str) -> Text {
+  (start, rest) = text.cut('%')
+  var normal: Text = start, stray: Size? = none
+  for piece in (rest else return normal).split('%') {
+    if escaped_byte(piece) is some(byte) {
+      normal += [byte].percent_encode() + piece[2..]
+    } else {
+      normal += "%{piece}"
+      stray = normal.size - piece.size
+    }
+
+    // A query may have a % that begins no escape. Decoding mustn't make one of it, as in %%32F.
+    if stray is some(after) and escaped_byte(normal[after..]) is not none {
+      normal.insert(after, "25")
+      stray = none
+    }
+  }
+
+  normal
+}
+
+// The byte that's meant, if this text after a % begins with two hex digits.
+fn escaped_byte(text: Str) -> u8? { u8(try (try text.slice(0, 2)).parse_digits(16)) }
 
 table default_port(scheme: Str) -> u16? {
   "http" or "ws"   => 80
