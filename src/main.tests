@@ -174,6 +174,66 @@ test "an address has one history under all its spellings, and --url takes any" w
   })
 }
 
+test "a 304 with the digest of no bytes says nothing, but one with another is a version"
+    with scenarios {
+  with_tool(() => {
+    log = header + """
+      http://a.example/news,2026-03-12T10:00:00Z,200,P1,2026-03-11T10:00:00Z,
+      http://a.example/logo.png,2026-03-01T10:00:00Z,200,L,,http://a.example/news
+      http://a.example/logo.png,2026-03-09T10:00:00Z,304,sha1:3I42H3S6NNFQ2MSVX7XZKYAYSCX5QBYJ,,http://a.example/news
+      http://a.example/shop,2026-03-12T10:00:00Z,200,P2,2026-03-11T10:00:00Z,
+      http://a.example/cart.png,2026-03-01T10:00:00Z,200,C,,http://a.example/shop
+      http://a.example/cart.png,2026-03-09T10:00:00Z,304,sha1:3I42H3S6NNFQ2MSVX7XZKYAYSCX5QBYJ,,http://a.example/shop
+      http://a.example/cart.png,2026-03-15T10:00:00Z,200,C,,http://a.example/shop
+      http://a.example/team,2026-03-12T10:00:00Z,200,P3,2026-03-11T10:00:00Z,
+      http://a.example/face.png,2026-03-01T10:00:00Z,200,F,,http://a.example/team
+      http://a.example/face.png,2026-03-09T10:00:00Z,304,G,,http://a.example/team
+      """
+    expect run_command("judge - --brief", input: log) == printed("""
+      possible    2026-03-12T10:00:00Z  http://a.example/news
+      consistent  2026-03-12T10:00:00Z  http://a.example/shop
+      mismatched  2026-03-12T10:00:00Z  http://a.example/team
+      3 captures: 1 consistent, 1 possible, 1 mismatched, 0 incomplete
+      """)
+  })
+}
+
+test "a spell goes on past each digest of no bytes, in any case and with any label" with scenarios {
+  with_tool(() => {
+    log = header + """
+      http://a.example/logo.png,2026-03-01T10:00:00Z,200,L,,
+      http://a.example/logo.png,2026-03-02T10:00:00Z,304,3i42h3s6nnfq2msvx7xzkyayscx5qbyj,,
+      http://a.example/logo.png,2026-03-03T10:00:00Z,304,SHA-1:DA39A3EE5E6B4B0D3255BFEF95601890AFD80709,,
+      http://a.example/logo.png,2026-03-04T10:00:00Z,304,d41d8cd98f00b204e9800998ecf8427e,,
+      http://a.example/logo.png,2026-03-05T10:00:00Z,304,sha256:e3b0c44298fc1c149afbf4c8996fb92427ae41e4649b934ca495991b7852b855,,
+      http://a.example/logo.png,2026-03-06T10:00:00Z,200,L,,
+      """
+    expect run_command("spells -", input: log) == printed("""
+      http://a.example/logo.png
+        spell 1  L              fetched 2 times
+                 known live     from 2026-03-01T10:00:00Z to 2026-03-06T10:00:00Z
+                 possibly live  at any time
+      """)
+  })
+}
+
+test "a 304 still confirms a file that really is empty" with scenarios {
+  with_tool(() => {
+    log = header + """
+      http://a.example/,2026-03-05T10:00:00Z,200,P1,,
+      http://a.example/custom.css,2026-03-01T10:00:00Z,200,sha1:3I42H3S6NNFQ2MSVX7XZKYAYSCX5QBYJ,,http://a.example/
+      http://a.example/custom.css,2026-03-09T10:00:00Z,304,sha1:3I42H3S6NNFQ2MSVX7XZKYAYSCX5QBYJ,,http://a.example/
+      http://a.example/logo.png,2026-03-01T10:00:00Z,200,L,,http://a.example/
+      http://a.example/logo.png,2026-03-03T10:00:00Z,304,sha1:3I42H3S6NNFQ2MSVX7XZKYAYSCX5QBYJ,,http://a.example/
+      http://a.example/logo.png,2026-03-09T10:00:00Z,200,L,,http://a.example/
+      """
+    expect run_command("judge - --brief", input: log) == printed("""
+      consistent  2026-03-05T10:00:00Z  http://a.example/
+      1 capture: 1 consistent, 0 possible, 0 mismatched, 0 incomplete
+      """)
+  })
+}
+
 test "spells lists each address" with scenarios {
   with_tool(() => {
     expect run_command("spells log") == printed("""
