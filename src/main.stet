@@ -10,6 +10,7 @@ import ./findings { Finding }
 import ./json_report
 import ./parts { Credit }
 import ./rules { is_archive_of, is_true_to }
+import ./terms { is_answer, is_empty_304 }
 import ./text_report
 import ./verdict { Label }
 
@@ -47,6 +48,11 @@ fn read_text(file: cli.FileOrDash) -> Text {
 }
 
 fn read_logs(files: Logs) -> List<Row> {
+  // Only an answer can end a spell, and an empty 304 never counts as one.
+  claim if succeeds {
+    every row in result { not (is_answer(row) and is_empty_304(result, row)) }
+  }
+
   var rows = List<Row>(), error_count = 0
   for file in files {
     var log = crawl_log.parse(read_text(file))

@@ -389,6 +389,49 @@ test "respelling the escapes in any row, or in --url, changes nothing" (seed: u3
   })
 }
 
+const no_bytes: List<Text> = [
+  "3I42H3S6NNFQ2MSVX7XZKYAYSCX5QBYJ",
+  "da39a3ee5e6b4b0d3255bfef95601890afd80709",
+  "d41d8cd98f00b204e9800998ecf8427e",
+  "e3b0c44298fc1c149afbf4c8996fb92427ae41e4649b934ca495991b7852b855",
+]
+
+test "a 304 with a digest of no bytes is a bare 304 in every way" (seed: u32) with scenarios {
+  rows = random_log(seed, 4)
+  var rng = random.new(seed), bare = List<Row>(), empty = List<Row>()
+  for row in rows {
+    digest = no_bytes[rng.below(4)]
+    label = ["", "sha1:", "urn:SHA-1:"][rng.below(3)]
+    fingerprint = label
+      + if rng.below(2) == 0 { digest.lower_ascii() } else { digest.upper_ascii() }
+    if rows.any(other => other.address == row.address and other.fingerprint == fingerprint) {
+      continue
+    }
+
+    revisit = Row { ..row, at: helpers.second(rng.below(16)), status: 304, fingerprint: none }
+    bare.push(revisit)
+    empty.push(Row { ..revisit, fingerprint })
+  }
+
+  with_tool(() => {
+    write_file("rest", as_csv(rows))
+    for command in ["judge", "judge --all-parts --json", "spells"] {
+      expected = run_command("{command} rest -", input: as_csv(bare))
+      expect expected.exit_code == 0
+      expect run_command("{command} rest -", input: as_csv(empty)) == expected
+    }
+  })
+}
+
+test "a download of an empty file counts from any of the logs" with scenarios {
+  with_tool(() => {
+    write_file("download", "{header}x,20260301100000,{each(200, 203)},{no_bytes[0]},,")
+    write_file("revisit", "{header}x,20260309100000,304,{no_bytes[0]},,")
+    expect run_command("spells {each("download revisit", "revisit download")}").stdout
+      .contains("from 2026-03-01T10:00:00Z to 2026-03-09T10:00:00Z")
+  })
+}
+
 test "bad input gives a message and no findings" with scenarios {
   with_tool(() => {
     write_file("bad", "{header}a,20260301100000,200,,,\nb,20260301100000,OK,f,,\n")

@@ -12,7 +12,8 @@ import ./timeline { Spell }
 import ./verdict { Label }
 
 const last_second = 15
-const fingerprints: List<Text> = ["A", "B", "C"]
+const empty_md5 = "d41d8cd98f00b204e9800998ecf8427e"
+const fingerprints: List<Text> = ["A", "B", empty_md5]
 const statuses: List<Int?> = [200, 200, 200, 200, 200, 200, 200, 304, 404, 500, none]
 
 const rare_statuses: List<Int?> = [
@@ -61,6 +62,16 @@ fn moments() -> List<Int> { List.filled_by(last_second + 5, count => second(coun
 
 // The model of one address asks about one moment at a time.
 data History { rows: List<Row> }
+
+// A 304 with the digest of no bytes is a bare 304, unless its address was downloaded with that.
+fn as_meant(rows: [Row]) -> List<Row> {
+  rows.map(row => {
+    is_held =
+      History { rows: rows.filter(other => other.address == row.address) }.is_held(empty_md5)
+    is_bare = row.status == 304 and row.fingerprint == empty_md5 and not is_held
+    if is_bare { Row { ..row, fingerprint: none } } else { row }
+  })
+}
 
 // The fingerprint of what the row found at its address, or "gone".
 fn answer(row: Row) -> Text? {
@@ -177,21 +188,22 @@ fn plain(spell: Spell) -> PlainSpell {
 }
 
 test "each spell agrees with a model that asks about each moment" (seed: u32) {
-  history = History { rows: random_log(seed, 1) + random_log(Int(seed) + 1, 1) }
-  spells = Archive.of(history.rows, :last_fetched).resources[0].spells
-  expect spells.map(plain) == history.spells()
+  rows = random_log(seed, 1) + random_log(Int(seed) + 1, 1)
+  spells = Archive.of(rows, :last_fetched).resources[0].spells
+  expect spells.map(plain) == History { rows: as_meant(rows) }.spells()
 }
 
 // The model of a whole log works from its rows, and takes nothing from the program.
 data Site { rows: List<Row>, credit: Credit, spells: Map<Text, List<PlainSpell>> }
 
-fn Site.of(rows: [Row], credit: Credit) -> Site {
+fn Site.of(log: [Row], credit: Credit) -> Site {
+  rows = as_meant(log)
   var spells = Map<Text, List<PlainSpell>>()
   for address, own in rows.group_by(row => row.address) {
     spells[address] = History { rows: own }.spells()
   }
 
-  Site { rows: copy rows, credit, spells }
+  Site { rows, credit, spells }
 }
 
 // Whether the part in this row counts for this version of its parent.

@@ -1,6 +1,7 @@
-// The terms in which claims say what a log shows. They're written from the rules, and share no
-// code with what they check. Those that take `rows` take the rows for one address.
+// The terms in which claims say what a log shows. They're written from the rules, and share only
+// `is_empty_digest` with what they check. Those that take `rows` take the rows for one address.
 import ./crawl_log { Row }
+import ./empty_digests { is_empty_digest }
 
 pub spec fn rows_for(log: [Row], address: Text) -> [Row] {
   log.filter(row => row.address == address)
@@ -48,6 +49,15 @@ pub spec fn was_downloaded(rows: [Row], fingerprint: Text) -> Bool {
   any row in rows {
     row.status is some(200 | 203) and row.fingerprint == fingerprint
   }
+}
+
+// The row is a 304 with the digest of no bytes, and its address was never downloaded with that
+// fingerprint.
+pub spec fn is_empty_304(log: [Row], row: Row) -> Bool {
+  row.status == 304
+    and row.fingerprint is some(fingerprint)
+    and is_empty_digest(fingerprint)
+    and not was_downloaded(rows_for(log, row.address), fingerprint)
 }
 
 // The row shows a version that can be replayed.
