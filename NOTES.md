@@ -15,10 +15,9 @@
    first fetch's date reaches back before that fetch, or the latest of those in one second. So a
    picture that's dated the 20th, and at its next fetch the 5th, is mismatched with a page that went
    on the 11th. Believing the earlier date would make it consistent, and doubting both, possible.
-5. **What does a 304's fingerprint mean if it was never downloaded?** Here it's another version, so
-   it ends the spell before it, and the parts that follow count for the version before it. Either
-   can make a capture mismatched. Some crawlers log the digest of a 304's empty body, and for those
-   it would be better to ignore it.
+5. **What does a 304's fingerprint mean if it was never downloaded?** Unless it's the digest of no
+   bytes, it's another version, so it ends the spell before it, and the parts that follow count for
+   the version before it. Either can make a capture mismatched.
 6. **Should more spellings be one address?** `münchen.example` and its `xn--` form stay apart. A
    parent that's spelled the other way gets a warning, but its page is judged without those parts,
    and may be called consistent.
@@ -34,10 +33,12 @@
 6. The order of the rows, and how they're split into files, makes no difference.
 7. Respelling an escape in a path or a query, in any row, never changes an answer. That's changing
    the case of its hex digits, or writing a letter, a digit or one of `-._~` with or without one.
+8. A 304 with the digest of no bytes never ends a spell, unless that address was downloaded with that
+   fingerprint.
 
 ## Other rules
-- Only 200 and 203 bring content. A 304 that gives a fingerprint counts as a fetch of that version,
-  which can be picked only if it was also downloaded from that address. A bare 304 says nothing.
+- Only 200 and 203 bring content. A version that a 304 names can be picked only if it was also
+  downloaded from that address.
 - A fetch of a page that brought no content is an incomplete capture. An older copy never stands in.
 - Times are cut to whole seconds. Versions that were seen in the same second are each known for only
   that second. A failed fetch is overlooked if another in that second succeeded.

@@ -63,9 +63,20 @@ to its modification date, and between two fetches in a row. It's **possibly** li
 a date shows otherwise. Other errors leave a gap in what's known, but rule nothing out. So a verdict
 trusts servers' dates, and can't see a change that was undone between two fetches without a trace.
 
+A 304 that gives a fingerprint is a fetch of that version, and a bare 304 says nothing. One with the
+digest of no bytes counts as bare, unless some log has a download of that address with exactly that
+fingerprint. Those digests are SHA-1 in base 32 or hex, and MD5 and SHA-256 in hex, in any case of
+letters, alone or after a label that ends in a colon, such as `sha1:`.
+
 ## What's proved and what's tested
 The proofs start from the rows as they were read, whatever those are, and stop at the finding that's
 handed to the text or JSON report. They cover runs that finish, and don't rule out a crash.
+
+Proved of the first step, whose rows the rest are about
+([src/empty_digests.stet](src/empty_digests.stet)):
+- A 304 with the digest of no bytes becomes a bare 304, which can't end a spell, unless its address
+  was downloaded with that fingerprint. Nothing else in any row changes. Recognizing those digests is
+  only tested.
 
 Proved of every finding ([src/rules.stet](src/rules.stet)):
 - It's about a real fetch of a page, and has the version that this fetch showed. If the fetch showed

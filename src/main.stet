@@ -6,6 +6,7 @@ import ./addresses
 import ./archive { Archive, Id }
 import ./assembly { Assembler }
 import ./crawl_log { Row }
+import ./empty_digests
 import ./findings { Finding }
 import ./json_report
 import ./parts { Credit }
@@ -69,6 +70,7 @@ fn read_logs(files: Logs) -> List<Row> {
     fail Failure.bad_input("stopped for {error_count.with_noun("error", "errors")} in the logs")
   }
 
+  empty_digests.drop_from_304s(edit rows)
   rows
 }
 

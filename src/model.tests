@@ -3,6 +3,7 @@ import random
 import ./archive { Archive }
 import ./assembly { Assembler }
 import ./crawl_log { Row }
+import ./empty_digests
 import ./findings { Finding }
 import ./helpers { assemble_page, second }
 import ./json_report
@@ -55,6 +56,12 @@ pub fn random_log(seed: Int, address_count: Int) -> List<Row> {
   }
 
   rows
+}
+
+// What main makes of the rows that it has read.
+fn archive_of(take rows: List<Row>, credit: Credit) -> Archive {
+  empty_digests.drop_from_304s(edit rows)
+  Archive.of(rows, credit)
 }
 
 // Every moment of a log, and two on each side.
@@ -189,7 +196,7 @@ fn plain(spell: Spell) -> PlainSpell {
 
 test "each spell agrees with a model that asks about each moment" (seed: u32) {
   rows = random_log(seed, 1) + random_log(Int(seed) + 1, 1)
-  spells = Archive.of(rows, :last_fetched).resources[0].spells
+  spells = archive_of(rows, :last_fetched).resources[0].spells
   expect spells.map(plain) == History { rows: as_meant(rows) }.spells()
 }
 
@@ -236,7 +243,7 @@ fn Site.parts(self, address: Str, version: Str) -> Set<Text> {
 test "each version has the parts that the model gives it" (seed: u32, credit: Credit) {
   rows = random_log(seed, 4) + random_log(Int(seed) + 1, 1)
   site = Site.of(rows, credit)
-  archive = Archive.of(rows, credit)
+  archive = archive_of(rows, credit)
   expect archive.resources.map(resource => resource.address) == site.spells.keys().sorted()
   for resource in archive.resources {
     expect resource.spells.map(plain) == site.spells[resource.address]
@@ -329,7 +336,7 @@ fn Site.check_items(self, finding: Finding) {
 // Returns the labels, so that a test can see that each one was reached.
 fn check_captures(rows: [Row], credit: Credit) -> List<Label> {
   site = Site.of(rows, credit)
-  archive = Archive.of(copy rows, credit)
+  archive = archive_of(rows, credit)
   assembler = Assembler(archive)
   var labels = List<Label>()
   for id, page in archive.resources {
@@ -387,8 +394,8 @@ fn scores(archive: Archive) -> List<Int> {
 test "counting parts for every version takes none away, and improves no label" {
   for seed in 0..1000 {
     rows = random_log(seed, 4) + random_log(seed + 1, 1)
-    usual = Archive.of(rows, :last_fetched)
-    strict = Archive.of(rows, :every_version)
+    usual = archive_of(rows, :last_fetched)
+    strict = archive_of(rows, :every_version)
     for id, resource in usual.resources {
       for spell in resource.spells {
         kept = strict.resources[id].parts_of(spell)
@@ -402,7 +409,7 @@ test "counting parts for every version takes none away, and improves no label" {
 }
 
 fn everything(rows: [Row], credit: Credit) -> Text {
-  archive = Archive.of(copy rows, credit)
+  archive = archive_of(rows, credit)
   assembler = Assembler(archive)
   var report = archive.unknown_parents.join("\n")
   for id, resource in archive.resources {
