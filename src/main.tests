@@ -234,6 +234,34 @@ test "a 304 still confirms a file that really is empty" with scenarios {
   })
 }
 
+test "addresses are padded to the widest that's at most 80 columns" with scenarios {
+  with_tool(() => {
+    log = header + """
+      http://a.example/one,2026-03-05T10:00:00Z,200,P1,,
+      http://a.example/aaaaaaaaaaaaaaaaaaaaaaaaaaaaaaaaaaaaaaaaaaaaaaaaaaaaaaaaaaa.png,2026-03-05T10:00:00Z,200,AAA,,http://a.example/one
+      http://a.example/bbbbbbbbbbbbbbbbbbbbbbbbbbbbbbbbbbbbbbbbbbbbbbbbbbbbbbbbbbbb.png,2026-03-05T10:00:00Z,200,B,,http://a.example/one
+      http://a.example/two,2026-03-05T10:00:00Z,200,P2,,
+      http://a.example/logo.png,2026-03-05T10:00:00Z,200,L,,http://a.example/two
+      http://a.example/t.gif?id=7777777777777777777777777777777777777777777777777777777777777777777777777777777777777777777777777777,2026-03-05T10:00:00Z,404,,,http://a.example/two
+      """
+    expect run_command("judge -", input: log) == printed("""
+      consistent  2026-03-05T10:00:00Z  http://a.example/one
+        Everything was live at 2026-03-05T10:00:00Z.
+        live  http://a.example/one                                                              P1   fetched 2026-03-05T10:00:00Z, known live at 2026-03-05T10:00:00Z
+        live  http://a.example/aaaaaaaaaaaaaaaaaaaaaaaaaaaaaaaaaaaaaaaaaaaaaaaaaaaaaaaaaaa.png  AAA  fetched 2026-03-05T10:00:00Z, known live at 2026-03-05T10:00:00Z
+        live  http://a.example/bbbbbbbbbbbbbbbbbbbbbbbbbbbbbbbbbbbbbbbbbbbbbbbbbbbbbbbbbbbb.png  B    fetched 2026-03-05T10:00:00Z, known live at 2026-03-05T10:00:00Z
+
+      incomplete  2026-03-05T10:00:00Z  http://a.example/two
+        The logs have no content for some of it. As of the page's fetch:
+        live     http://a.example/two       P2  fetched 2026-03-05T10:00:00Z, known live at 2026-03-05T10:00:00Z
+        live     http://a.example/logo.png  L   fetched 2026-03-05T10:00:00Z, known live at 2026-03-05T10:00:00Z
+        missing  http://a.example/t.gif?id=7777777777777777777777777777777777777777777777777777777777777777777777777777777777777777777777777777  -   no content (status 404)
+
+      2 captures: 1 consistent, 0 possible, 0 mismatched, 1 incomplete
+      """)
+  })
+}
+
 test "spells lists each address" with scenarios {
   with_tool(() => {
     expect run_command("spells log") == printed("""

@@ -53,3 +53,11 @@ check turns "0 consistent, $count possible" 'for (i = 0; i < n; i++) {
 # Each style sheet imports the next, and the last imports the first.
 check ring "1 consistent, 0 possible" 'row("home", 0, "h", 1, ""); row("css0", 1, "c", 1, "home")
 for (i = 1; i <= n; i++) row("css" (i % n), i, "c", 1, "css" (i - 1))'
+
+# One address of 80 KB among 4,000 parts is printed once, and pads no other line.
+check wide "1 consistent, 0 possible" 'for (long = "0123456789"; length(long) < 80000;) long = long long
+row("home", 0, "h", 1, ""); row(long, 1, "x", 1, "home")
+for (i = 1; i < 4000; i++) row("photo" i, 1, "x", 1, "home")'
+"$PROGRAM" judge wide.csv > out
+size=$(wc -c < out)
+[ "$size" -lt 1000000 ] || { echo "wide: the report has $size bytes"; exit 1; }
