@@ -35,6 +35,7 @@
    the case of its hex digits, or writing a letter, a digit or one of `-._~` with or without one.
 8. A 304 with the digest of no bytes never ends a spell, unless that address was downloaded with that
    fingerprint.
+9. An address that's wider than 80 columns never widens another line.
 
 ## Other rules
 - Only 200 and 203 bring content. A version that a 304 names can be picked only if it was also
@@ -63,3 +64,5 @@
   up to the first that isn't valid CSV. A parent that isn't in the logs gets a warning.
 - Results are in order of address and then time. A fetch that's logged twice is one capture, and so
   are all of a page's fetches in one second that brought no content.
+- In the full report, addresses are padded to the widest in their capture that takes at most 80
+  columns of a terminal. A wider one is printed whole. Fingerprints are padded to the widest.

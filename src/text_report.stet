@@ -15,7 +15,7 @@ pub fn headline(finding: Finding) -> Text {
 pub fn capture(finding: Finding) -> Text {
   items = [finding.page] + finding.parts
   var report = "{headline(finding)}  {explanation(finding)}\n"
-  report += indented_table(items.map(item => cells(item)))
+  report += item_table(items)
   for item in items { report += notes(item) }
   report + "\n"
 }
@@ -32,8 +32,33 @@ fn explanation(finding: Finding) -> Text {
   }
 }
 
-fn cells(item: Item) -> List<Text> {
-  details: List<Text> = if item.version is some(version) {
+const max_padded_columns = 80
+
+// A table would pad every address to the widest, so the addresses are laid out apart from the rest.
+// They still go through format_table, to be shown as in any other cell.
+fn item_table(items: [Item]) -> Text {
+  address_lines = unicode.format_table(items.map(item => [item.address]), [])
+  detail_lines = unicode.format_table(items.map(item => detail_cells(item)), [])
+
+  // lines() would drop a byte order mark that begins the first cell.
+  addresses = address_lines.split('\n').list()
+  details = detail_lines.split('\n').list()
+  widths = addresses.map(address => unicode.display_width(address))
+  address_width = widths.filter(width => width <= max_padded_columns).max() else 0
+  standing_width = items.map(item => item.standing.words.size).max() else 0
+
+  var text = ""
+  for index, item in items {
+    standing = item.standing.words.pad_end(standing_width)
+    padding = " ".repeat(max(address_width - widths[index], 0))
+    text += "  {standing}  {addresses[index]}{padding}  {details[index]}\n"
+  }
+
+  text
+}
+
+fn detail_cells(item: Item) -> List<Text> {
+  if item.version is some(version) {
     [
       version.fingerprint,
       "fetched {times.format(version.fetched)}, known live {describe(version.evidence.known)}",
@@ -41,8 +66,6 @@ fn cells(item: Item) -> List<Text> {
   } else {
     ["-", why_missing(item.status)]
   }
-
-  [copy item.standing.words, item.address] + details
 }
 
 fn notes(item: Item) -> Text {
