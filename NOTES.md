@@ -1,26 +1,10 @@
 # Notes
 
 ## Open questions
-1. **Which version of a page does a part belong to?** A log names a part's parent by its address, and
-   the page at that address changes. A part is credited to the version that was last fetched by then.
-   That's wrong if somebody works through an old copy's pictures after a newer copy was fetched, and
-   the newer copy may then be called consistent on too short a list of parts. The full report notes
-   when parts were left out this way, and a `parent_fingerprint` or `--all-parts` avoids it.
-2. **Is a picture that changed after its page was fetched a mismatch?** Here it's only `possible`,
-   as the page may have stayed up until then. It's `mismatched` once the log shows that the page
-   had changed or gone before the picture did.
-3. **Should a redirect be followed?** The spec's logs don't say where one leads, so it isn't. A part
-   that only ever redirected is missing.
-4. **Which date counts when fetches of the same content disagree,** as two mirrors may? Only the
-   first fetch's date reaches back before that fetch, or the latest of those in one second. So a
-   picture that's dated the 20th, and at its next fetch the 5th, is mismatched with a page that went
-   on the 11th. Believing the earlier date would make it consistent, and doubting both, possible.
-5. **What does a 304's fingerprint mean if it was never downloaded?** Unless it's the digest of no
-   bytes, it's another version, so it ends the spell before it, and the parts that follow count for
-   the version before it. Either can make a capture mismatched.
-6. **Should more spellings be one address?** `münchen.example` and its `xn--` form stay apart. A
-   parent that's spelled the other way gets a warning, but its page is judged without those parts,
-   and may be called consistent.
+1. **Should `|`, `^`, `{` and `}` always be the same as their escapes?** They're escaped only in an
+   address that has something else to escape, such as a space or a non-ASCII letter. So `/café?a|b`
+   is `/caf%C3%A9?a%7Cb`, and isn't `/caf%C3%A9?a|b`. A parent that's spelled the other way gets a
+   warning, but its page is judged without those parts, and may be called consistent.
 
 ## Rules that must always hold
 1. A capture is called consistent only when the page and every one of its parts have evidence that
@@ -45,6 +29,7 @@
   that second. A failed fetch is overlooked if another in that second succeeded.
 - A modification date is ignored if it's after the fetch or before 1990. If it can't be read, it's
   ignored with a warning.
+- Of the dates that one version is given in one second, the latest counts.
 - A date vouches for nothing if another version was seen since then, or a fetch has failed since.
 - A new date on unchanged content leaves a gap in what's known, from the previous fetch to that date.
 - A fetch without a date takes the next fetch's, if the content is the same and the date is earlier.

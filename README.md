@@ -68,11 +68,26 @@ digest of no bytes counts as bare, unless some log has a download of that addres
 fingerprint. Those digests are SHA-1 in base 32 or hex, and MD5 and SHA-256 in hex, in any case of
 letters, alone or after a label that ends in a colon, such as `sha1:`.
 
+## Limits
+- A part is credited to the wrong version if it was fetched for an old copy of its page after a newer
+  copy was, so a capture may be consistent on too short a list of parts. The full report notes when
+  parts were left out, and a `parent_fingerprint` or `--all-parts` avoids it.
+- A picture that changed after its page's fetch is only possible, as the page may have stayed up
+  until then. It's mismatched once the log shows that the page had changed or gone first.
+- Redirects aren't followed, so a part that only ever redirected is missing.
+- When fetches of the same content disagree on its date, the first fetch's counts. So a capture may
+  be mismatched though a later fetch gives an earlier date that would fit.
+- A 304 whose fingerprint was never downloaded, and isn't a digest of no bytes, is another version.
+  It ends the spell before it, and the parts that follow count for the version before it, either of
+  which can make a capture mismatched.
+- A Unicode host and its `xn--` form are two addresses. A parent that's spelled the other way gets a
+  warning, but its page is judged without those parts, and may be called consistent.
+
 ## What's proved and what's tested
 The proofs start from the rows as they were read, whatever those are, and stop at the finding that's
 handed to the text or JSON report. They cover runs that finish, and don't rule out a crash.
 
-Proved of the first step, whose rows the rest are about
+Proved of the rows, before anything else is worked out from them
 ([src/empty_digests.stet](src/empty_digests.stet)):
 - A 304 with the digest of no bytes becomes a bare 304, which can't end a spell, unless its address
   was downloaded with that fingerprint. Nothing else in any row changes. Recognizing those digests is
