@@ -15,9 +15,22 @@ fn normalize_url(address: Str) -> Text? {
   var parts = try url.parse(resolved)
   if parts.port == default_port(parts.raw_scheme else "") { parts.port = none }
   if parts.raw_host is not none and parts.path == "" { parts.path = "/" }
-  path = normalize_escapes(parts.path)
-  query = parts.query.map(query => normalize_escapes(query))
+  path = normalize_escapes(escape_marks(parts.path))
+  query = parts.query.map(query => normalize_escapes(escape_marks(query)))
   url.Parts { ..parts, path, query }.text()
+}
+
+// Some tools escape these and some don't, and the url library accepts both.
+const marks = ascii_set(`|^{}`)
+
+fn escape_marks(text: Str) -> Text {
+  var escaped = "", rest = text
+  while rest.find_in(marks) is some(at) {
+    escaped += rest[..at] + rest[at..at + 1].percent_encode()
+    rest = rest[at + 1..]
+  }
+
+  escaped + rest
 }
 
 // Decodes the escapes of letters, digits and `-._~`, and writes the others in capitals.

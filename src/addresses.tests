@@ -9,7 +9,7 @@ test "odd text is normalized without a panic, and only once" (seed: u32) {
 }
 
 test "odd escapes are normalized without a panic, and only once" (seed: u32) {
-  pieces = "%,%,2,e,F,é,/,?,.,%25,%32,%65,%46,%2e,%2f".split(',').list()
+  pieces = "%,%,2,e,F,é,|,/,?,.,%25,%32,%65,%46,%2e,%2f".split(',').list()
   var rng = random.new(seed), address = ""
   for _ in 0..rng.below(12) { address += pieces[rng.below(pieces.size)] }
   normal = normalize(each("http://a/", "http://a/?", "http://é/", "x:") + address)
@@ -29,6 +29,13 @@ test "every spelling of every escape has one form, in a path or a query" {
       }
     }
   }
+}
+
+test "four marks are the same as their escapes, whatever else the address has" {
+  start = each("http://a.org/", "http://a.org/?", "http://münchen.example/", "data:,")
+  (other, printed) = each(("", ""), ("é", "%C3%A9"), (" x", "%20x"))
+  expect normalize(start + each(`|^{a}|[]`, `%7c%5E{a%7d|[]`) + other)
+    == "{start}%7C%5E%7Ba%7D%7C[]{printed}"
 }
 
 // The spellings of some characters, with the one that's printed first.
@@ -51,6 +58,10 @@ const spellings: List<Text> = [
   "+",
   "%2B %2b",
   "%C3%A9 %c3%a9 %c3%A9 é",
+  "%7C %7c |",
+  "%5E %5e ^",
+  `%7B %7b {`,
+  `%7D %7d }`,
 ]
 
 test "a run of escapes is read once, however each is spelled" (seed: u32) {

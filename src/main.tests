@@ -128,6 +128,20 @@ test "a part finds its page however their escapes are spelled" with scenarios {
   })
 }
 
+test "a part finds its page whether or not its bars, carets and braces are escaped" with scenarios {
+  with_tool(() => {
+    log = header + """
+      http://elm.example/?q=\{a^b},2026-03-01T10:00:00Z,200,home1,,
+      http://fonts.example/css?family=Lato|Lora,2026-03-01T10:00:00Z,200,css1,,http://elm.example/?q=%7ba%5Eb%7D
+      http://fonts.example/lato.woff,2026-03-01T10:00:00Z,404,,,http://fonts.example/css?family=Lato%7CLora
+      """
+    expect run_command("judge - --brief", input: log) == printed("""
+      incomplete  2026-03-01T10:00:00Z  http://elm.example/?q=%7Ba%5Eb%7D
+      1 capture: 0 consistent, 0 possible, 0 mismatched, 1 incomplete
+      """)
+  })
+}
+
 test "an escape that a server can tell from its character stays an escape" with scenarios {
   with_tool(() => {
     log = header + """
