@@ -6,6 +6,7 @@ import ./parts { Credit, Link, Parts, are_parts_of, counts_for, has_part, is_lin
 import ./terms { are_same_rows, is_under, rows_for, shows_content }
 import ./timeline { Spell, are_in_order, are_spells_of, is_fetch_of }
 import ./times { Dated }
+import ./versions { Version }
 
 // A position in Archive.resources.
 pub type Id = Size
@@ -23,7 +24,7 @@ pub data Resource {
   spells: List<Spell>,
   last_status: Int?,  // This explains why there are no spells. It's none if it was never fetched.
   captures: List<Capture>,
-  parts: Map<Text, Parts> = Map(),  // The key is a version's fingerprint.
+  parts: Map<Version, Parts> = Map(),
 }
 
 // The capture is in the spell that this row fetched, and has none just if the row shows no content.
@@ -84,7 +85,7 @@ fn captures_in(history: [Row], spells: [Spell]) -> List<Capture> {
 }
 
 pub fn Resource.parts_of(self, spell: Spell) -> [Id] {
-  if @parts.get(spell.fingerprint) is some(found) { found.ids } else { [] }
+  if @parts.get(spell.version) is some(found) { found.ids } else { [] }
 }
 
 pub data Archive {
@@ -110,9 +111,9 @@ pub spec fn are_resources_of(log: [Row], resources: [Resource]) -> Bool {
 }
 
 // The row names a part of this version of the resource.
-pub spec fn is_part_of(row: Row, resource: Resource, fingerprint: Text, credit: Credit) -> Bool {
+pub spec fn is_part_of(row: Row, resource: Resource, version: Version, credit: Credit) -> Bool {
   is_under(row, resource.address)
-    and counts_for(resource.spells, fingerprint, row.at, row.parent_fingerprint, credit)
+    and counts_for(resource.spells, version, row.at, row.parent_fingerprint, credit)
 }
 
 // Spell `i` gets the parts that the log gives spell `j`. Either they're the same, or the log gives
@@ -120,7 +121,7 @@ pub spec fn is_part_of(row: Row, resource: Resource, fingerprint: Text, credit: 
 pub spec fn gets_parts(log: [Row], resource: Resource, i: Int, j: Int, credit: Credit) -> Bool {
   every k, spell in resource.spells {
     not (is_on_the_way(k, i, j)
-      and any row in log { is_part_of(row, resource, spell.fingerprint, credit) })
+      and any row in log { is_part_of(row, resource, spell.version, credit) })
   }
 }
 
@@ -136,9 +137,9 @@ pub spec fn has_its_parts(
     every j, lender in resource.spells {
       if gets_parts(log, resource, i, j, credit) {
         every row in log {
-          if is_part_of(row, resource, lender.fingerprint, credit) {
+          if is_part_of(row, resource, lender.version, credit) {
             any id, part in resources {
-              part.address == row.address and has_part(resource.parts, spell.fingerprint, id)
+              part.address == row.address and has_part(resource.parts, spell.version, id)
             }
           }
         }
@@ -259,7 +260,8 @@ fn Archive.add_parts(edit self, parent: Str, links: [Link], credit: Credit) {
   edit resource = @resources[id]
   resource.parts = parts.by_version(resource.spells, links, credit)
   for link in links {
-    if link.parent_fingerprint is some(fingerprint) and not resource.parts.has(fingerprint) {
+    if link.parent_fingerprint is some(fingerprint)
+        and not resource.parts.has(:content(fingerprint)) {
       @unknown_parents.push("{parent} with fingerprint {fingerprint}")
     }
   }

@@ -24,7 +24,7 @@ pub spec fn has_parts_of(archive: Archive, picks: [Pick], pick: Pick) -> Bool {
   if pick.spell is some(index)
       and archive.resources.get(pick.id) is some(resource)
       and resource.spells.get(index) is some(spell)
-      and resource.parts.get(spell.fingerprint) is some(parts) {
+      and resource.parts.get(spell.version) is some(parts) {
     every part in parts.ids {
       any other in picks { other.id == part }
     }

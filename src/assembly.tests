@@ -1,4 +1,4 @@
-import ./helpers { assemble_page, rows, second, span }
+import ./helpers { assemble_page, name, rows, second, span }
 
 fn assemblies(archive: Archive) -> List<Assembly> {
   assemble_page(Assembler(archive), archive.find("p") else panic("every script has p"))
@@ -16,7 +16,7 @@ fn picked(script: Str) -> Text {
       assembly => assembly.picks
         .map(pick => {
           index = pick.spell else return "!"
-          archive.resources[pick.id].spells[index].fingerprint
+          name(archive.resources[pick.id].spells[index].version)
         })
         .join("")
     )

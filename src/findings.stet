@@ -4,6 +4,7 @@ import ./assembly { Assembly, Pick }
 import ./spans { Span }
 import ./times { Dated, Time }
 import ./verdict { Evidence, Verdict }
+import ./versions { Version }
 
 // How a version stands at the moment that it was picked for.
 pub table Standing | words: Str {
@@ -14,15 +15,15 @@ pub table Standing | words: Str {
   missing          | "missing"
 }
 
-pub data Version {
-  fingerprint: Text,
+pub data Picked {
+  version: Version,
   fetched: Dated,  // The fetch of this spell that's closest to the moment.
   evidence: Evidence,
   has_borrowed_parts: Bool,
   parts_left_out: Size,
 }
 
-pub data Item { address: Text, standing: Standing, version: Version?, status: Int? }
+pub data Item { address: Text, standing: Standing, picked: Picked?, status: Int? }
 
 pub data Finding { fetched: Dated, moment: Dated, verdict: Verdict, page: Item, parts: List<Item> }
 
@@ -32,10 +33,10 @@ pub spec fn is_item_for(archive: Archive, pick: Pick, item: Item) -> Bool {
     and item.address == resource.address
     and if pick.spell is some(index) {
       resource.spells.get(index) is some(spell)
-        and item.version is some(version)
-        and version.fingerprint == spell.fingerprint
+        and item.picked is some(picked)
+        and picked.version == spell.version
     } else {
-      item.version is none
+      item.picked is none
     }
 }
 
@@ -54,7 +55,7 @@ pub fn Finding.of(archive: Archive, whole: Assembly) -> Finding {
 
   var page = item(archive, whole.picks[0], whole.moment)
   page.status = whole.capture.status
-  if edit page.version is some(version) { version.fetched = whole.capture.at }
+  if edit page.picked is some(picked) { picked.fetched = whole.capture.at }
 
   Finding {
     fetched: whole.capture.at,
@@ -73,21 +74,21 @@ fn item(archive: Archive, pick: Pick, moment: Time) -> Item {
     else return Item {
       address: resource.address,
       standing: :missing,
-      version: none,
+      picked: none,
       status: resource.last_status,
     }
 
   spell = resource.spells[index]
-  parts = resource.parts.get(spell.fingerprint)
-  version = Version {
-    fingerprint: spell.fingerprint,
+  parts = resource.parts.get(spell.version)
+  picked = Picked {
+    version: spell.version,
     fetched: closest_fetch(spell.seen, moment),
     evidence,
     has_borrowed_parts: parts?.is_borrowed else false,
     parts_left_out: parts?.left_out else 0,
   }
 
-  Item { address: resource.address, standing: standing(evidence, moment), version, status: none }
+  Item { address: resource.address, standing: standing(evidence, moment), picked, status: none }
 }
 
 fn closest_fetch(seen: [Dated], moment: Time) -> Dated {

@@ -4,6 +4,7 @@ import ./assembly { Assembler, Assembly }
 import ./crawl_log { Row }
 import ./spans { Span }
 import ./times { Dated }
+import ./versions { Version }
 
 // Tests count seconds from the start of 2026.
 pub fn second(count: Int) -> Dated { 1_767_225_600 + count }
@@ -43,3 +44,6 @@ fn read_second(word: Str) -> Dated { second(word.to_int() else panic("a second i
 pub fn assemble_page(assembler: Assembler, page: Id) -> List<Assembly> {
   assembler.plan_page(page).map(plan => assembler.assemble(page, plan))
 }
+
+// A version as it's written in a script.
+pub fn name(version: Version) -> Text { version.fingerprint() }

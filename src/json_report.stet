@@ -57,23 +57,23 @@ pub fn capture(finding: Finding) -> Text {
 }
 
 fn item_json(item: Item) -> ItemJson {
-  version = item.version
+  picked = item.picked
     else return ItemJson { url: item.address, standing: item.standing, status: item.status }
   ItemJson {
     url: item.address,
     standing: item.standing,
-    fingerprint: version.fingerprint,
-    fetched: times.format(version.fetched),
-    known: span_json(version.evidence.known),
-    possible: span_json(version.evidence.possible),
-    has_borrowed_parts: version.has_borrowed_parts,
-    parts_left_out: version.parts_left_out,
+    fingerprint: picked.version.fingerprint(),
+    fetched: times.format(picked.fetched),
+    known: span_json(picked.evidence.known),
+    possible: span_json(picked.evidence.possible),
+    has_borrowed_parts: picked.has_borrowed_parts,
+    parts_left_out: picked.parts_left_out,
   }
 }
 
 pub fn history(resource: Resource) -> Text {
   spells = resource.spells.map(spell => SpellJson {
-    fingerprint: spell.fingerprint,
+    fingerprint: spell.version.fingerprint(),
     fetched: spell.seen.map(at => times.format(at)),
     known: spell.known.map(span => span_json(span)),
     possible: span_json(spell.possible),

@@ -5,7 +5,7 @@ import ./assembly { Assembler }
 import ./crawl_log { Row }
 import ./empty_digests
 import ./findings { Finding }
-import ./helpers { assemble_page, second }
+import ./helpers { assemble_page, name, second }
 import ./json_report
 import ./parts { Credit }
 import ./spans { Span }
@@ -187,7 +187,7 @@ fn listed(spans: [Span]) -> List<Int> {
 
 fn plain(spell: Spell) -> PlainSpell {
   PlainSpell {
-    version: spell.fingerprint,
+    version: name(spell.version),
     seen: spell.seen.map(at => Int(at)),
     known: listed(spell.known),
     possible: listed([spell.possible]),
@@ -248,14 +248,14 @@ test "each version has the parts that the model gives it" (seed: u32, credit: Cr
   for resource in archive.resources {
     expect resource.spells.map(plain) == site.spells[resource.address]
     for spell in resource.spells {
-      expected = site.parts(resource.address, spell.fingerprint)
+      expected = site.parts(resource.address, name(spell.version))
       expect resource.parts_of(spell).map(id => archive.resources[id].address)
         == expected.keys().sorted()
 
-      parts = resource.parts.get(spell.fingerprint) else continue
-      own = Set.of(site.own_parts(resource.address, spell.fingerprint, credit))
+      parts = resource.parts.get(spell.version) else continue
+      own = Set.of(site.own_parts(resource.address, name(spell.version), credit))
       expect parts.is_borrowed == (expected != own)
-      all = Set.of(site.own_parts(resource.address, spell.fingerprint, :every_version))
+      all = Set.of(site.own_parts(resource.address, name(spell.version), :every_version))
       expect parts.left_out == all.difference(expected).size
     }
   }
@@ -313,9 +313,9 @@ fn Site.check_items(self, finding: Finding) {
   items = [finding.page] + finding.parts
   for item in items {
     expect needed.has(item.address)
-    version = item.version else continue
-    needed.add_all(@parts(item.address, version.fingerprint))
-    spell = @spell_at(item.address, version.fingerprint, version.fetched)
+    picked = item.picked else continue
+    needed.add_all(@parts(item.address, name(picked.version)))
+    spell = @spell_at(item.address, name(picked.version), picked.fetched)
       else panic("{item.address} didn't hold that version then")
     expected = if item == finding.page {
       Int(finding.fetched)
@@ -323,14 +323,14 @@ fn Site.check_items(self, finding: Finding) {
       spell.seen.min_by(at => (at - finding.moment).abs()) else panic("a spell has a fetch")
     }
 
-    expect version.fetched == expected
+    expect picked.fetched == expected
     expect (item.standing is :live) == spell.known.has(finding.moment)
     expect (item.standing is :live | :unconfirmed) == spell.possible.has(finding.moment)
     if label is :consistent | :possible { expect spell.is_live(finding.moment, label) }
   }
 
   expect items.map(item => item.address).sorted() == needed.keys().sorted()
-  expect finding.parts.all(part => (part.version is none) == @spells[part.address].is_empty())
+  expect finding.parts.all(part => (part.picked is none) == @spells[part.address].is_empty())
 }
 
 // Returns the labels, so that a test can see that each one was reached.
@@ -344,12 +344,11 @@ fn check_captures(rows: [Row], credit: Credit) -> List<Label> {
     fetches = site.fetches(page.address)
     expect findings.map(finding => Fetch {
       at: finding.fetched,
-      version: finding.page.version?.fingerprint,
+      version: finding.page.picked.map(picked => name(picked.version)),
     }) == fetches
 
     for index, finding in findings {
-      lacks_content =
-        finding.page.version is none or finding.parts.any(part => part.version is none)
+      lacks_content = finding.page.picked is none or finding.parts.any(part => part.picked is none)
       unfit: Label = if lacks_content { :incomplete } else { :mismatched }
       label = verdict.label(finding.verdict)
       expect (label, Int(finding.moment))

@@ -3,6 +3,7 @@
 import ./archive { Id }
 import ./timeline { Spell, are_in_order }
 import ./times { Dated }
+import ./versions { Version }
 
 // A row that names this address as its parent.
 pub data Link { part: Id, at: Dated, parent_fingerprint: Text? }
@@ -27,20 +28,20 @@ pub spec fn is_latest(spells: [Spell], spell: Spell, at: Int) -> Bool {
 // Whether a part that was fetched at `at` counts for this version of its parent.
 pub spec fn counts_for(
   spells: [Spell],
-  fingerprint: Text,
+  version: Version,
   at: Int,
   parent_fingerprint: Text?,
   credit: Credit,
 ) -> Bool {
   opaque
-  if parent_fingerprint is some(given) { return given == fingerprint }
+  if parent_fingerprint is some(given) { return version == :content(given) }
   any spell in spells {
-    spell.fingerprint == fingerprint and (credit is :every_version or is_latest(spells, spell, at))
+    spell.version == version and (credit is :every_version or is_latest(spells, spell, at))
   }
 }
 
-pub spec fn has_part(parts: Map<Text, Parts>, fingerprint: Text, part: Int) -> Bool {
-  parts.get(fingerprint) is some(found) and any id in found.ids { id == part }
+pub spec fn has_part(parts: Map<Version, Parts>, version: Version, part: Int) -> Bool {
+  parts.get(version) is some(found) and any id in found.ids { id == part }
 }
 
 // `at` is on the way from `from` to `to`, and short of `to`.
@@ -48,9 +49,9 @@ pub spec fn is_on_the_way(at: Int, from: Int, to: Int) -> Bool {
   from <= at < to or to < at <= from
 }
 
-pub spec fn is_linked(spells: [Spell], fingerprint: Text, links: [Link], credit: Credit) -> Bool {
+pub spec fn is_linked(spells: [Spell], version: Version, links: [Link], credit: Credit) -> Bool {
   any link in links {
-    counts_for(spells, fingerprint, link.at, link.parent_fingerprint, credit)
+    counts_for(spells, version, link.at, link.parent_fingerprint, credit)
   }
 }
 
@@ -60,17 +61,17 @@ pub spec fn are_parts_of(
   spells: [Spell],
   links: [Link],
   credit: Credit,
-  parts: Map<Text, Parts>,
+  parts: Map<Version, Parts>,
 ) -> Bool {
   opaque
   (every i in 0..spells.size {
     every j in 0..spells.size {
       if every k in 0..spells.size {
-        not (is_on_the_way(k, i, j) and is_linked(spells, spells[k].fingerprint, links, credit))
+        not (is_on_the_way(k, i, j) and is_linked(spells, spells[k].version, links, credit))
       } {
         every link in links {
-          if counts_for(spells, spells[j].fingerprint, link.at, link.parent_fingerprint, credit) {
-            has_part(parts, spells[i].fingerprint, link.part)
+          if counts_for(spells, spells[j].version, link.at, link.parent_fingerprint, credit) {
+            has_part(parts, spells[i].version, link.part)
           }
         }
       }
@@ -83,9 +84,9 @@ pub spec fn are_parts_of(
     }
 }
 
-// Returns the parts for each fingerprint that has any. The same bytes always embed the same
+// Returns the parts for each version that has any. The same bytes always embed the same
 // addresses, so the spells of a version that came back share their parts.
-pub fn by_version(spells: [Spell], links: [Link], credit: Credit) -> Map<Text, Parts> {
+pub fn by_version(spells: [Spell], links: [Link], credit: Credit) -> Map<Version, Parts> {
   proved require are_in_order(spells)
   claim are_parts_of(spells, links, credit, result)
 
@@ -96,12 +97,12 @@ pub fn by_version(spells: [Spell], links: [Link], credit: Credit) -> Map<Text, P
   own = own_parts(spells, links)
 
   // Without this, a version whose parts weren't crawled would be consistent for lack of parts.
-  fingerprints = spells.map(spell => spell.fingerprint)
-  borrowed = borrowed_parts(fingerprints, own)
+  versions = spells.map(spell => spell.version)
+  borrowed = borrowed_parts(versions, own)
   common = if credit is :every_version { copy unpinned } else { Set<Id>() }
-  parts = listed(fingerprints, own, borrowed, common, unpinned)
+  parts = listed(versions, own, borrowed, common, unpinned)
   prove every k in 0..spells.size {
-    own.has(fingerprints[k]) == is_linked(spells, spells[k].fingerprint, links, :last_fetched)
+    own.has(versions[k]) == is_linked(spells, spells[k].version, links, :last_fetched)
   }
 
   // This splits the claim in two, which keeps its proof quick.
@@ -113,9 +114,9 @@ pub fn by_version(spells: [Spell], links: [Link], credit: Credit) -> Map<Text, P
 
   prove every i in 0..spells.size {
     every j in 0..spells.size {
-      if every k in 0..spells.size { not (is_on_the_way(k, i, j) and own.has(fingerprints[k])) } {
+      if every k in 0..spells.size { not (is_on_the_way(k, i, j) and own.has(versions[k])) } {
         every id: Id {
-          if holds(own, fingerprints[j], id) { has_part(parts, fingerprints[i], id) }
+          if holds(own, versions[j], id) { has_part(parts, versions[i], id) }
         }
       }
     }
@@ -125,7 +126,7 @@ pub fn by_version(spells: [Spell], links: [Link], credit: Credit) -> Map<Text, P
   prove every spell in spells {
     every link in links {
       if credit is :every_version and link.parent_fingerprint is none {
-        has_part(parts, spell.fingerprint, link.part)
+        has_part(parts, spell.version, link.part)
       }
     }
   }
@@ -139,48 +140,48 @@ pub fn by_version(spells: [Spell], links: [Link], credit: Credit) -> Map<Text, P
 
 // If any link counts for every version then each has parts of its own, and otherwise the two ways
 // of crediting are the same.
-proof fn holds_for_every_version(spells: [Spell], links: [Link], parts: Map<Text, Parts>) {
+proof fn holds_for_every_version(spells: [Spell], links: [Link], parts: Map<Version, Parts>) {
   require are_parts_of(spells, links, :last_fetched, parts)
   require every spell in spells {
     every link in links {
-      if link.parent_fingerprint is none { has_part(parts, spell.fingerprint, link.part) }
+      if link.parent_fingerprint is none { has_part(parts, spell.version, link.part) }
     }
   }
 
   claim are_parts_of(spells, links, :every_version, parts)
 
   prove every spell in spells {
-    if is_linked(spells, spell.fingerprint, links, :last_fetched) {
-      is_linked(spells, spell.fingerprint, links, :every_version)
+    if is_linked(spells, spell.version, links, :last_fetched) {
+      is_linked(spells, spell.version, links, :every_version)
     }
   }
 }
 
-spec fn holds(sets: Map<Text, Set<Id>>, fingerprint: Text, part: Id) -> Bool {
-  sets.get(fingerprint) is some(ids) and ids.has(part)
+spec fn holds(sets: Map<Version, Set<Id>>, version: Version, part: Id) -> Bool {
+  sets.get(version) is some(ids) and ids.has(part)
 }
 
 // The parts of the version that each link gives, or that was last fetched.
-fn own_parts(spells: [Spell], links: [Link]) -> Map<Text, Set<Id>> {
+fn own_parts(spells: [Spell], links: [Link]) -> Map<Version, Set<Id>> {
   proved require are_in_order(spells)
   claim every link in links {
-    every fingerprint: Text {
-      if counts_for(spells, fingerprint, link.at, link.parent_fingerprint, :last_fetched) {
-        holds(result, fingerprint, link.part)
+    every version: Version {
+      if counts_for(spells, version, link.at, link.parent_fingerprint, :last_fetched) {
+        holds(result, version, link.part)
       }
     }
   }
 
-  claim every fingerprint, _ in result { is_linked(spells, fingerprint, links, :last_fetched) }
-  claim every fingerprint: Text {
+  claim every version, _ in result { is_linked(spells, version, links, :last_fetched) }
+  claim every version: Version {
     every id: Id {
-      if holds(result, fingerprint, id) {
+      if holds(result, version, id) {
         any link in links { link.part == id }
       }
     }
   }
 
-  var own = Map<Text, Set<Id>>()
+  var own = Map<Version, Set<Id>>()
   for link in links { add_link(edit own, spells, link) }
 
   own
@@ -188,25 +189,25 @@ fn own_parts(spells: [Spell], links: [Link]) -> Map<Text, Set<Id>> {
 
 // The sets for the chosen versions have gained the added parts, and nothing else has changed.
 spec fn has_gained(
-  before: Map<Text, Set<Id>>,
-  after: Map<Text, Set<Id>>,
-  is_chosen: fn(Text) -> Bool,
+  before: Map<Version, Set<Id>>,
+  after: Map<Version, Set<Id>>,
+  is_chosen: fn(Version) -> Bool,
   is_added: fn(Id) -> Bool,
 ) -> Bool {
-  every fingerprint: Text {
-    after.has(fingerprint) == (before.has(fingerprint) or is_chosen(fingerprint)) and every id: Id {
-      holds(after, fingerprint, id)
-        == (holds(before, fingerprint, id) or (is_chosen(fingerprint) and is_added(id)))
+  every version: Version {
+    after.has(version) == (before.has(version) or is_chosen(version)) and every id: Id {
+      holds(after, version, id)
+        == (holds(before, version, id) or (is_chosen(version) and is_added(id)))
     }
   }
 }
 
-spec fn has_version(spells: [Spell], fingerprint: Text) -> Bool {
-  any spell in spells { spell.fingerprint == fingerprint }
+spec fn has_version(spells: [Spell], version: Version) -> Bool {
+  any spell in spells { spell.version == version }
 }
 
 // Adds the part to the version that the link gives, or else to those that were last fetched.
-fn add_link(edit own: Map<Text, Set<Id>>, spells: [Spell], link: Link) {
+fn add_link(edit own: Map<Version, Set<Id>>, spells: [Spell], link: Link) {
   proved require are_in_order(spells)
   claim has_gained(
     old own,
@@ -216,7 +217,7 @@ fn add_link(edit own: Map<Text, Set<Id>>, spells: [Spell], link: Link) {
   )
 
   if link.parent_fingerprint is some(fingerprint) {
-    own.get_or_insert(fingerprint, Set()).add(link.part)
+    own.get_or_insert(:content(fingerprint), Set()).add(link.part)
   } else {
     latest = last_fetched(spells, link.at)
     for done, spell in latest {
@@ -227,19 +228,19 @@ fn add_link(edit own: Map<Text, Set<Id>>, spells: [Spell], link: Link) {
         id => id == link.part,
       )
 
-      own.get_or_insert(spell.fingerprint, Set()).add(link.part)
+      own.get_or_insert(spell.version, Set()).add(link.part)
     }
   }
 }
 
-fn borrowed_parts(fingerprints: [Text], own: Map<Text, Set<Id>>) -> Map<Text, Set<Id>> {
-  claim every i in 0..fingerprints.size {
-    every j in 0..fingerprints.size {
-      if i != j and every k in 0..fingerprints.size {
-        not (is_on_the_way(k, i, j) and own.has(fingerprints[k]))
+fn borrowed_parts(versions: [Version], own: Map<Version, Set<Id>>) -> Map<Version, Set<Id>> {
+  claim every i in 0..versions.size {
+    every j in 0..versions.size {
+      if i != j and every k in 0..versions.size {
+        not (is_on_the_way(k, i, j) and own.has(versions[k]))
       } {
         every id: Id {
-          if holds(own, fingerprints[j], id) { holds(result, fingerprints[i], id) }
+          if holds(own, versions[j], id) { holds(result, versions[i], id) }
         }
       }
     }
@@ -247,13 +248,13 @@ fn borrowed_parts(fingerprints: [Text], own: Map<Text, Set<Id>>) -> Map<Text, Se
 
   claim is_drawn_from(own, result)
 
-  var borrowed = Map<Text, Set<Id>>()
-  borrow_from_previous(fingerprints, own, edit borrowed)
-  borrow_from_previous(fingerprints.reversed(), own, edit borrowed)
+  var borrowed = Map<Version, Set<Id>>()
+  borrow_from_previous(versions, own, edit borrowed)
+  borrow_from_previous(versions.reversed(), own, edit borrowed)
   borrowed
 }
 
-spec fn is_drawn_from(own: Map<Text, Set<Id>>, borrowed: Map<Text, Set<Id>>) -> Bool {
+spec fn is_drawn_from(own: Map<Version, Set<Id>>, borrowed: Map<Version, Set<Id>>) -> Bool {
   every _, ids in borrowed {
     every id in ids {
       any _, lent in own { lent.has(id) }
@@ -263,49 +264,47 @@ spec fn is_drawn_from(own: Map<Text, Set<Id>>, borrowed: Map<Text, Set<Id>>) -> 
 
 // Every version gets the `common` parts, besides those that it has or borrows.
 fn listed(
-  fingerprints: [Text],
-  own: Map<Text, Set<Id>>,
-  borrowed: Map<Text, Set<Id>>,
+  versions: [Version],
+  own: Map<Version, Set<Id>>,
+  borrowed: Map<Version, Set<Id>>,
   common: Set<Id>,
   unpinned: Set<Id>,
-) -> Map<Text, Parts> {
-  claim every fingerprint in fingerprints {
+) -> Map<Version, Parts> {
+  claim every version in versions {
     every id: Id {
-      has_part(result, fingerprint, id)
-        == (holds(if own.has(fingerprint) { own } else { borrowed }, fingerprint, id)
-          or common.has(id))
+      has_part(result, version, id)
+        == (holds(if own.has(version) { own } else { borrowed }, version, id) or common.has(id))
     }
   }
 
-  claim every fingerprint, _ in result { fingerprints.has(fingerprint) }
+  claim every version, _ in result { versions.has(version) }
 
-  var parts = Map<Text, Parts>()
-  for done, fingerprint in fingerprints {
-    invariant every version, _ in parts { fingerprints[..done].has(version) }
-    invariant every earlier in fingerprints[..done] {
+  var parts = Map<Version, Parts>()
+  for done, version in versions {
+    invariant every version, _ in parts { versions[..done].has(version) }
+    invariant every earlier in versions[..done] {
       every id: Id {
         has_part(parts, earlier, id)
           == (holds(if own.has(earlier) { own } else { borrowed }, earlier, id) or common.has(id))
       }
     }
 
-    if parts.has(fingerprint) { continue }
+    if parts.has(version) { continue }
     var ids = copy common
-    if (own.get(fingerprint) else borrowed.get(fingerprint)) is some(more) { ids.add_all(more) }
+    if (own.get(version) else borrowed.get(version)) is some(more) { ids.add_all(more) }
     prove every id: Id {
       ids.has(id)
-        == (holds(if own.has(fingerprint) { own } else { borrowed }, fingerprint, id)
-          or common.has(id))
+        == (holds(if own.has(version) { own } else { borrowed }, version, id) or common.has(id))
     }
 
     if ids.is_empty() { continue }
-    parts[fingerprint] = Parts {
+    parts[version] = Parts {
       ids: ids.keys().sorted(),
-      is_borrowed: not own.has(fingerprint) and ids.size > common.size,
+      is_borrowed: not own.has(version) and ids.size > common.size,
       left_out: unpinned.size - ids.count(id => unpinned.has(id)),
     }
 
-    prove every id: Id { has_part(parts, fingerprint, id) == ids.has(id) }
+    prove every id: Id { has_part(parts, version, id) == ids.has(id) }
   }
 
   parts
@@ -328,34 +327,34 @@ fn last_fetched(spells: [Spell], at: Dated) -> [Spell] {
 }
 
 fn borrow_from_previous(
-  fingerprints: [Text],
-  own: Map<Text, Set<Id>>,
-  edit borrowed: Map<Text, Set<Id>>,
+  versions: [Version],
+  own: Map<Version, Set<Id>>,
+  edit borrowed: Map<Version, Set<Id>>,
 ) {
-  claim every i in 0..fingerprints.size {
+  claim every i in 0..versions.size {
     every j in 0..i {
-      if every k in j + 1..i + 1 { not own.has(fingerprints[k]) } {
+      if every k in j + 1..i + 1 { not own.has(versions[k]) } {
         every id: Id {
-          if holds(own, fingerprints[j], id) { holds(borrowed, fingerprints[i], id) }
+          if holds(own, versions[j], id) { holds(borrowed, versions[i], id) }
         }
       }
     }
   }
 
-  claim every fingerprint: Text {
+  claim every version: Version {
     every id: Id {
-      if holds(old borrowed, fingerprint, id) { holds(borrowed, fingerprint, id) }
+      if holds(old borrowed, version, id) { holds(borrowed, version, id) }
     }
   }
 
   claim if is_drawn_from(own, old borrowed) { is_drawn_from(own, borrowed) }
 
   var previous: read Set<Id>? = none
-  for done, fingerprint in fingerprints {
+  for done, version in versions {
     invariant every j in 0..done {
-      if every k in j + 1..done { not own.has(fingerprints[k]) } {
+      if every k in j + 1..done { not own.has(versions[k]) } {
         every id: Id {
-          if holds(own, fingerprints[j], id) { previous is some(ids) and ids.has(id) }
+          if holds(own, versions[j], id) { previous is some(ids) and ids.has(id) }
         }
       }
     }
@@ -366,10 +365,10 @@ fn borrow_from_previous(
       }
     }
 
-    if own.get(fingerprint) is some(ids) {
+    if own.get(version) is some(ids) {
       previous = ids
     } else if previous is some(ids) {
-      borrowed.get_or_insert(fingerprint, Set()).add_all(ids)
+      borrowed.get_or_insert(version, Set()).add_all(ids)
     }
   }
 }

@@ -1,5 +1,5 @@
 import ./archive { Archive }
-import ./helpers { rows }
+import ./helpers { name, rows }
 
 // Lists the parts of each spell of the address p, with a ? if they're borrowed, and how many were
 // left out.
@@ -8,9 +8,9 @@ fn outline(script: Str, credit: Credit = :last_fetched) -> Text {
   page = archive.resources[archive.find("p") else panic("every script has p")]
   page.spells
     .map(spell => {
-      parts = page.parts.get(spell.fingerprint) else return "{spell.fingerprint}:"
+      parts = page.parts.get(spell.version) else return "{name(spell.version)}:"
       names = parts.ids.map(id => archive.resources[id].address).join("")
-      "{spell.fingerprint}:{names}{"?".repeat(if parts.is_borrowed { 1 } else { 0 })}{"+".repeat(parts.left_out)}"
+      "{name(spell.version)}:{names}{"?".repeat(if parts.is_borrowed { 1 } else { 0 })}{"+".repeat(parts.left_out)}"
     })
     .join(" ")
 }

@@ -5,13 +5,14 @@ import ./terms {
   has_answer_at, is_answer, is_fetch, is_mixed, is_sighting, shows, was_dated, was_seen,
 }
 import ./times { Dated, Time }
+import ./versions { Version }
 
-pub data Sighting { fingerprint: Text, modified: Dated? }
+pub data Sighting { version: Version, modified: Dated? }
 
 // A second in which the server gave a definite answer. It nearly always has just one.
 pub data Reading {
   at: Dated,
-  sightings: List<Sighting>,  // There's one for each fingerprint, in order.
+  sightings: List<Sighting>,  // There's one for each version, in order.
   is_gone: Bool,
   previous_answer: Time,  // When the reading before this one was.
   previous_fetch: Time,   // This is later than previous_answer if a fetch has failed since.
@@ -48,9 +49,9 @@ fn believable_date(row: Row) -> Dated? {
 // Each sighting, and its date, comes from the rows.
 pub spec fn is_sourced(rows: [Row], reading: Reading) -> Bool {
   every sighting in reading.sightings {
-    was_seen(rows, sighting.fingerprint, reading.at)
+    was_seen(rows, sighting.version, reading.at)
       and if sighting.modified is some(date) {
-        date <= reading.at and was_dated(rows, sighting.fingerprint, date)
+        date <= reading.at and was_dated(rows, sighting.version, date)
       }
   }
 }
@@ -64,7 +65,7 @@ pub spec fn misses_nothing(rows: [Row], reading: Reading) -> Bool {
           and row.at == reading.at
           and reading.sightings.size == 1
           and not reading.is_gone {
-            shows(row, reading.sightings[0].fingerprint)
+            shows(row, reading.sightings[0].version)
           }
   }
 }
@@ -77,14 +78,14 @@ pub spec fn is_complete(rows: [Row], reading: Reading) -> Bool {
     and ((reading.sightings.size == 1 and not reading.is_gone) or is_mixed(rows, reading.at))
     and every row in rows {
       if is_sighting(row) and row.at == reading.at {
-        any sighting in reading.sightings { shows(row, sighting.fingerprint) }
+        any sighting in reading.sightings { shows(row, sighting.version) }
       }
     }
 }
 
 pub spec fn has_no_repeats(sightings: [Sighting]) -> Bool {
   every j in 0..sightings.size {
-    every i in 0..j { sightings[i].fingerprint != sightings[j].fingerprint }
+    every i in 0..j { sightings[i].version != sightings[j].version }
   }
 }
 
@@ -128,8 +129,8 @@ pub fn of_rows(rows: [Row]) -> List<Reading> {
       prove has_answer_at(rows, at)
       prove if is_gone { is_mixed(rows, at) }
       prove if reading.sightings.size > 1 {
-        was_seen(rows, reading.sightings[0].fingerprint, at)
-          and was_seen(rows, reading.sightings[1].fingerprint, at)
+        was_seen(rows, reading.sightings[0].version, at)
+          and was_seen(rows, reading.sightings[1].version, at)
       }
 
       prove if reading.sightings.size > 1 { is_mixed(rows, at) }
@@ -163,22 +164,22 @@ pub fn of_rows(rows: [Row]) -> List<Reading> {
 
 fn answer_in(row: Row) -> Answer { answer(row.status, row.fingerprint is not none) }
 
-// The fingerprint of the version that this row shows to have been live, if it shows one.
-pub fn version_in(row: Row) -> Str? {
-  if answer_in(row) is :version { row.fingerprint } else { none }
+// The version that this row shows to have been live, if it shows one.
+pub fn version_in(row: Row) -> Version? {
+  if answer_in(row) is :version { :content(try row.fingerprint) } else { none }
 }
 
 // Where rows give one version different dates, the latest is kept, as it vouches for the least.
 fn sightings_in(second: [Row]) -> List<Sighting> {
   claim every row in second {
-    if version_in(row) is some(fingerprint) {
-      any sighting in result { sighting.fingerprint == fingerprint }
+    if version_in(row) is some(version) {
+      any sighting in result { sighting.version == version }
     }
   }
 
   claim every sighting in result {
     any row in second {
-      shows(row, sighting.fingerprint) and sighting.modified == believable_date(row)
+      shows(row, sighting.version) and sighting.modified == believable_date(row)
     }
   }
 
@@ -186,23 +187,25 @@ fn sightings_in(second: [Row]) -> List<Sighting> {
 
   var sightings = List<Sighting>()
   for row in second {
-    if version_in(row) is some(fingerprint) {
-      sightings.push(Sighting { fingerprint, modified: believable_date(row) })
+    if version_in(row) is some(version) {
+      sightings.push(Sighting { version, modified: believable_date(row) })
     }
   }
 
-  sightings.sort_by(sighting => (sighting.fingerprint[..], -(sighting.modified else 0)))
+  sightings.sort_by(sighting => (sighting.version.order(), -(sighting.modified else 0)))
   prove every j in 0..sightings.size {
-    every i in 0..j { sightings[i].fingerprint <= sightings[j].fingerprint }
+    every i in 0..j { sightings[i].version.order() <= sightings[j].version.order() }
   }
 
-  sightings.dedup_by(sighting => sighting.fingerprint[..])
+  sightings.dedup_by(sighting => sighting.version.order())
   prove every j in 0..sightings.size {
-    every i in 0..j { sightings[i].fingerprint <= sightings[j].fingerprint }
+    every i in 0..j { sightings[i].version.order() <= sightings[j].version.order() }
   }
 
-  prove every j in 1..sightings.size { sightings[j - 1].fingerprint != sightings[j].fingerprint }
-  prove every j in 1..sightings.size { sightings[j - 1].fingerprint < sightings[j].fingerprint }
+  prove every j in 1..sightings.size { sightings[j - 1].version != sightings[j].version }
+  prove every j in 1..sightings.size {
+    sightings[j - 1].version.order() < sightings[j].version.order()
+  }
 
   sightings
 }
@@ -215,7 +218,7 @@ fn fill_in_dates(edit readings: [Reading]) {
     earlier = readings[next - 1].sole_sighting() else continue
     date = later.modified else continue
     if earlier.modified is none
-        and earlier.fingerprint == later.fingerprint
+        and earlier.version == later.version
         and date <= readings[next - 1].at {
       readings[next - 1].sightings[0].modified = date
     }

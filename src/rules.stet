@@ -16,6 +16,7 @@ import ./terms {
 import ./timeline {
   Spell, are_in_order, are_possible_in_turn, are_spells_of, is_fetch_of, is_spell_of,
 }
+import ./versions { Version }
 
 pub spec fn is_true_to(log: [Row], credit: Credit, finding: Finding) -> Bool {
   opaque
@@ -49,8 +50,8 @@ pub spec fn is_finding_on(log: [Row], row: Row, finding: Finding) -> Bool {
   row.parent is none
     and row.address == finding.page.address
     and row.at == finding.fetched
-    and if finding.page.version is some(version) {
-      shows(row, version.fingerprint)
+    and if finding.page.picked is some(picked) {
+      shows(row, picked.version)
     } else {
       not shows_content(rows_for(log, row.address), row)
     }
@@ -59,24 +60,22 @@ pub spec fn is_finding_on(log: [Row], row: Row, finding: Finding) -> Bool {
 // An error never stands in for content, and a part that was downloaded is never missing.
 spec fn has_only_real_content(log: [Row], finding: Finding) -> Bool {
   (every item in items_in(finding) {
-    if item.version is some(version) {
-      was_downloaded(rows_for(log, item.address), version.fingerprint)
-    }
+    if item.picked is some(picked) { was_downloaded(rows_for(log, item.address), picked.version) }
   })
     and every part in finding.parts {
-      if part.version is none {
-        every fingerprint: Text { not was_downloaded(rows_for(log, part.address), fingerprint) }
+      if part.picked is none {
+        every version: Version { not was_downloaded(rows_for(log, part.address), version) }
       }
     }
 }
 
 // The row names a part of this version of the parent.
-spec fn embeds(log: [Row], credit: Credit, parent: Text, fingerprint: Text, row: Row) -> Bool {
+spec fn embeds(log: [Row], credit: Credit, parent: Text, version: Version, row: Row) -> Bool {
   is_under(row, parent)
     and if row.parent_fingerprint is some(given) {
-      given == fingerprint
+      version == :content(given)
     } else {
-      credit is :every_version or was_last_seen(rows_for(log, parent), fingerprint, row.at)
+      credit is :every_version or was_last_seen(rows_for(log, parent), version, row.at)
     }
 }
 
@@ -84,8 +83,7 @@ spec fn embeds(log: [Row], credit: Credit, parent: Text, fingerprint: Text, row:
 spec fn has_every_part(log: [Row], credit: Credit, finding: Finding) -> Bool {
   every item in items_in(finding) {
     every row in log {
-      if item.version is some(version)
-          and embeds(log, credit, item.address, version.fingerprint, row) {
+      if item.picked is some(picked) and embeds(log, credit, item.address, picked.version, row) {
         any part in items_in(finding) { part.address == row.address }
       }
     }
@@ -95,7 +93,7 @@ spec fn has_every_part(log: [Row], credit: Credit, finding: Finding) -> Bool {
 // If any version of an address has a part, no other can be consistent for lack of parts.
 spec fn is_never_bare(log: [Row], credit: Credit, finding: Finding) -> Bool {
   every item in items_in(finding) {
-    if item.version is not none and has_parts(log, credit, item.address) {
+    if item.picked is not none and has_parts(log, credit, item.address) {
       any row in log {
         is_under(row, item.address)
           and any part in items_in(finding) { part.address == row.address }
@@ -105,14 +103,14 @@ spec fn is_never_bare(log: [Row], credit: Credit, finding: Finding) -> Bool {
 }
 
 spec fn has_parts(log: [Row], credit: Credit, parent: Text) -> Bool {
-  any fingerprint: Text {
-    was_downloaded(rows_for(log, parent), fingerprint)
-      and any row in log { embeds(log, credit, parent, fingerprint, row) }
+  any version: Version {
+    was_downloaded(rows_for(log, parent), version)
+      and any row in log { embeds(log, credit, parent, version, row) }
   }
 }
 
 spec fn has_earned_its_label(log: [Row], finding: Finding) -> Bool {
-  (finding.verdict is :incomplete) == (any item in items_in(finding) { item.version is none })
+  (finding.verdict is :incomplete) == (any item in items_in(finding) { item.picked is none })
     and if finding.verdict is :consistent(together) {
       (every item in items_in(finding) {
         any known: Span { vouches_for(log, item, known, together) }
@@ -125,8 +123,8 @@ spec fn has_earned_its_label(log: [Row], finding: Finding) -> Bool {
 
 // The rows for the item's address are evidence for its version in `known`, which covers `together`.
 spec fn vouches_for(log: [Row], item: Item, known: Span, together: Span) -> Bool {
-  item.version is some(version)
-    and is_evidence(rows_for(log, item.address), version.fingerprint, known.from, known.to)
+  item.picked is some(picked)
+    and is_evidence(rows_for(log, item.address), picked.version, known.from, known.to)
     and known.from <= together.from
     and together.to <= known.to
 }
@@ -135,10 +133,10 @@ spec fn vouches_for(log: [Row], item: Item, known: Span, together: Span) -> Bool
 // back, one spell's evidence never counts for a capture in the other.
 spec fn is_same_spell(log: [Row], finding: Finding, at: Int) -> Bool {
   at == finding.fetched
-    or (finding.page.version is some(version)
+    or (finding.page.picked is some(picked)
       and is_unbroken(
         rows_for(log, finding.page.address),
-        version.fingerprint,
+        picked.version,
         min(at, finding.fetched),
         max(at, finding.fetched),
       ))

@@ -2,6 +2,7 @@
 // `is_empty_digest` with what they check. Those that take `rows` take the rows for one address.
 import ./crawl_log { Row }
 import ./empty_digests { is_empty_digest }
+import ./versions { Version }
 
 pub spec fn rows_for(log: [Row], address: Text) -> [Row] {
   log.filter(row => row.address == address)
@@ -19,8 +20,10 @@ pub spec fn are_same_rows(a: [Row], b: [Row]) -> Bool {
 
 pub spec fn is_success(row: Row) -> Bool { row.status is some(200 | 203 | 304) }
 
-pub spec fn shows(row: Row, fingerprint: Text) -> Bool {
-  is_success(row) and row.fingerprint == fingerprint
+pub spec fn shows(row: Row, version: Version) -> Bool {
+  match version {
+    :content(fingerprint) => is_success(row) and row.fingerprint == fingerprint
+  }
 }
 
 pub spec fn is_sighting(row: Row) -> Bool { is_success(row) and row.fingerprint is not none }
@@ -35,20 +38,18 @@ pub spec fn is_fetch(row: Row) -> Bool {
   is_answer(row) or (row.status is not none and not is_success(row))
 }
 
-pub spec fn was_seen(rows: [Row], fingerprint: Text, at: Int) -> Bool {
-  any row in rows { row.at == at and shows(row, fingerprint) }
+pub spec fn was_seen(rows: [Row], version: Version, at: Int) -> Bool {
+  any row in rows { row.at == at and shows(row, version) }
 }
 
-pub spec fn was_dated(rows: [Row], fingerprint: Text, date: Int) -> Bool {
+pub spec fn was_dated(rows: [Row], version: Version, date: Int) -> Bool {
   any row in rows {
-    row.modified == date and date <= row.at and shows(row, fingerprint)
+    row.modified == date and date <= row.at and shows(row, version)
   }
 }
 
-pub spec fn was_downloaded(rows: [Row], fingerprint: Text) -> Bool {
-  any row in rows {
-    row.status is some(200 | 203) and row.fingerprint == fingerprint
-  }
+pub spec fn was_downloaded(rows: [Row], version: Version) -> Bool {
+  any row in rows { row.status is some(200 | 203) and shows(row, version) }
 }
 
 // The row is a 304 with the digest of no bytes, and its address was never downloaded with that
@@ -57,41 +58,43 @@ pub spec fn is_empty_304(log: [Row], row: Row) -> Bool {
   row.status == 304
     and row.fingerprint is some(fingerprint)
     and is_empty_digest(fingerprint)
-    and not was_downloaded(rows_for(log, row.address), fingerprint)
+    and not was_downloaded(rows_for(log, row.address), :content(fingerprint))
 }
 
 // The row shows a version that can be replayed.
 pub spec fn shows_content(rows: [Row], row: Row) -> Bool {
-  is_success(row) and row.fingerprint is some(fingerprint) and was_downloaded(rows, fingerprint)
+  is_success(row)
+    and row.fingerprint is some(fingerprint)
+    and was_downloaded(rows, :content(fingerprint))
 }
 
 // The time starts with a sighting of the version or with its modification date, and ends with a
 // sighting. The version was seen in every second of it in which the address was fetched.
-pub spec fn is_evidence(rows: [Row], fingerprint: Text, from: Int, to: Int) -> Bool {
-  (was_seen(rows, fingerprint, from) or was_dated(rows, fingerprint, from))
-    and was_seen(rows, fingerprint, to)
+pub spec fn is_evidence(rows: [Row], version: Version, from: Int, to: Int) -> Bool {
+  (was_seen(rows, version, from) or was_dated(rows, version, from))
+    and was_seen(rows, version, to)
     and every row in rows {
-      if from <= row.at <= to and is_fetch(row) { was_seen(rows, fingerprint, row.at) }
+      if from <= row.at <= to and is_fetch(row) { was_seen(rows, version, row.at) }
     }
 }
 
 // Every answer in this time was this version.
-pub spec fn is_unbroken(rows: [Row], fingerprint: Text, from: Int, to: Int) -> Bool {
+pub spec fn is_unbroken(rows: [Row], version: Version, from: Int, to: Int) -> Bool {
   every row in rows {
-    if from <= row.at <= to and is_answer(row) { shows(row, fingerprint) }
+    if from <= row.at <= to and is_answer(row) { shows(row, version) }
   }
 }
 
 // The address answered in both of these seconds and in none between, and not just with this
 // version.
-pub spec fn is_break(rows: [Row], fingerprint: Text, earlier: Int, later: Int) -> Bool {
+pub spec fn is_break(rows: [Row], version: Version, earlier: Int, later: Int) -> Bool {
   earlier < later
     and has_answer_at(rows, earlier)
     and has_answer_at(rows, later)
     and (every row in rows {
       if is_answer(row) { not earlier < row.at < later }
     })
-    and not is_unbroken(rows, fingerprint, earlier, later)
+    and not is_unbroken(rows, version, earlier, later)
 }
 
 pub spec fn has_answer_at(rows: [Row], at: Int) -> Bool {
@@ -100,14 +103,14 @@ pub spec fn has_answer_at(rows: [Row], at: Int) -> Bool {
 
 // The answers in this second weren't all one version.
 pub spec fn is_mixed(rows: [Row], at: Int) -> Bool {
-  every fingerprint: Text { not is_unbroken(rows, fingerprint, at, at) }
+  every version: Version { not is_unbroken(rows, version, at, at) }
 }
 
 // This version was the last that was seen by `at`, or the first if none had been. One that was
 // never downloaded is passed over.
-pub spec fn was_last_seen(rows: [Row], fingerprint: Text, at: Int) -> Bool {
+pub spec fn was_last_seen(rows: [Row], version: Version, at: Int) -> Bool {
   any row in rows {
-    shows(row, fingerprint) and every other in rows {
+    shows(row, version) and every other in rows {
       if shows_content(rows, other) {
         not row.at < other.at <= at and (row.at <= at or row.at <= other.at)
       }

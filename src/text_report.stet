@@ -58,10 +58,10 @@ fn item_table(items: [Item]) -> Text {
 }
 
 fn detail_cells(item: Item) -> List<Text> {
-  if item.version is some(version) {
+  if item.picked is some(picked) {
     [
-      version.fingerprint,
-      "fetched {times.format(version.fetched)}, known live {describe(version.evidence.known)}",
+      picked.version.fingerprint(),
+      "fetched {times.format(picked.fetched)}, known live {describe(picked.evidence.known)}",
     ]
   } else {
     ["-", why_missing(item.status)]
@@ -69,15 +69,15 @@ fn detail_cells(item: Item) -> List<Text> {
 }
 
 fn notes(item: Item) -> Text {
-  version = item.version else return ""
+  picked = item.picked else return ""
   address = printf.replace_control_chars(item.address)
   var text = ""
-  if version.has_borrowed_parts {
+  if picked.has_borrowed_parts {
     text += "  Note: no parts were logged for this version of {address}, so it has its neighbors'.\n"
   }
 
-  if version.parts_left_out > 0 {
-    count = version.parts_left_out.with_noun("more part", "more parts")
+  if picked.parts_left_out > 0 {
+    count = picked.parts_left_out.with_noun("more part", "more parts")
     text += "  Note: --all-parts would count {count} from other versions of {address}.\n"
   }
 
@@ -98,7 +98,7 @@ pub fn history(resource: Resource) -> Text {
   for number, spell in resource.spells {
     lines.push([
       "spell {number + 1}",
-      spell.fingerprint,
+      spell.version.fingerprint(),
       "fetched {spell.seen.size.with_noun("time", "times")}",
     ])
     for known in spell.known { lines.push(["", "known live", describe(known)]) }

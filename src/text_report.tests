@@ -1,5 +1,5 @@
 import random
-import ./findings { Standing, Version }
+import ./findings { Picked, Standing }
 import ./helpers { second, span }
 import ./verdict { Evidence }
 
@@ -32,15 +32,15 @@ fn random_address(edit rng: random.Rng) -> Address {
 
 fn item_with(address: Text, standing: Standing, fingerprint: Text) -> Item {
   evidence = Evidence { known: span(0, 0), possible: span(0, 0) }
-  version = Version {
-    fingerprint,
+  picked = Picked {
+    version: :content(fingerprint),
     fetched: second(0),
     evidence,
     has_borrowed_parts: false,
     parts_left_out: 0,
   }
 
-  Item { address, standing, version, status: none }
+  Item { address, standing, picked, status: none }
 }
 
 test "each address is printed whole, and only those of up to 80 columns pad others" (seed: u32) {
@@ -65,10 +65,11 @@ test "each address is printed whole, and only those of up to 80 columns pad othe
   expect lines.size == items.size + 1
   for index, item in items {
     address = addresses[index]
-    var standing: Text = item.standing.words, fingerprint: Text = item.version?.fingerprint else "-"
+    var standing: Text = item.standing.words
+    var fingerprint: Text = item.picked?.version.fingerprint() else "-"
     for other in items {
       standing = standing.pad_end(other.standing.words.size)
-      fingerprint = fingerprint.pad_end(other.version?.fingerprint.size else 1)
+      fingerprint = fingerprint.pad_end(other.picked?.version.fingerprint().size else 1)
     }
 
     var padding = ""

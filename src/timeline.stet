@@ -9,10 +9,11 @@ import ./terms {
   is_unbroken, shows, shows_content, was_dated, was_downloaded, was_seen,
 }
 import ./times { Dated, Time }
+import ./versions { Version }
 
 // A time during which an address held one version, with no sign of anything else in between.
 pub data Spell {
-  fingerprint: Text,
+  version: Version,
   seen: List<Dated>,  // When it was fetched, in order.
   known: List<Span>,  // When there's evidence that it was live, in order.
   possible: Span,     // When nothing rules it out.
@@ -23,7 +24,7 @@ pub fn Spell.first_seen(self) -> Dated { @seen[0] }
 pub fn Spell.last_seen(self) -> Dated { @seen[@seen.size - 1] }
 
 pub spec fn is_backed(rows: [Row], spell: Spell) -> Bool {
-  every span in spell.known { is_evidence(rows, spell.fingerprint, span.from, span.to) }
+  every span in spell.known { is_evidence(rows, spell.version, span.from, span.to) }
 }
 
 // The address wasn't seen to change or go between the spell's first fetch and its last, and all
@@ -31,16 +32,14 @@ pub spec fn is_backed(rows: [Row], spell: Spell) -> Bool {
 spec fn is_one_spell(rows: [Row], spell: Spell) -> Bool {
   first = spell.seen[0]
   last = spell.seen[spell.seen.size - 1]
-  (first == last or is_unbroken(rows, spell.fingerprint, first, last))
-    and (every at in spell.seen {
-      first <= at <= last and was_seen(rows, spell.fingerprint, at)
-    })
+  (first == last or is_unbroken(rows, spell.version, first, last))
+    and (every at in spell.seen { first <= at <= last and was_seen(rows, spell.version, at) })
     and every span in spell.known { first <= span.to <= last }
 }
 
 // The spell can go on from `at`.
 spec fn ends_cleanly(rows: [Row], spell: Spell, at: Int) -> Bool {
-  spell.seen[spell.seen.size - 1] == at and is_unbroken(rows, spell.fingerprint, spell.seen[0], at)
+  spell.seen[spell.seen.size - 1] == at and is_unbroken(rows, spell.version, spell.seen[0], at)
 }
 
 // The possible span takes in all of the spell's evidence, and no answer from before the spell. If
@@ -54,8 +53,8 @@ spec fn starts_rightly(rows: [Row], spell: Spell) -> Bool {
       if is_answer(row) { not from <= row.at < first }
     })
     and (from == far_past
-      or was_dated(rows, spell.fingerprint, from)
-      or is_break(rows, spell.fingerprint, from - 1, first))
+      or was_dated(rows, spell.version, from)
+      or is_break(rows, spell.version, from - 1, first))
 }
 
 // The possible span takes in the spell's last fetch, and no later answer. It ends only if the next
@@ -68,7 +67,7 @@ spec fn ends_rightly(rows: [Row], spell: Spell) -> Bool {
       if is_answer(row) { not last < row.at <= to }
     })
     and (to == far_future or any next in rows {
-      is_break(rows, spell.fingerprint, last, next.at) and is_start_of(rows, next, to + 1)
+      is_break(rows, spell.version, last, next.at) and is_start_of(rows, next, to + 1)
     })
 }
 
@@ -77,12 +76,12 @@ spec fn is_start_of(rows: [Row], row: Row, at: Int) -> Bool {
   row.at == at
     or (is_success(row)
       and row.fingerprint is some(fingerprint)
-      and was_dated(rows, fingerprint, at))
+      and was_dated(rows, :content(fingerprint), at))
 }
 
 // The row is one of the spell's fetches.
 pub spec fn is_fetch_of(spell: Spell, row: Row) -> Bool {
-  shows(row, spell.fingerprint) and spell.seen[0] <= row.at <= spell.seen[spell.seen.size - 1]
+  shows(row, spell.version) and spell.seen[0] <= row.at <= spell.seen[spell.seen.size - 1]
 }
 
 pub spec fn is_in_a_spell(all: [Spell], row: Row) -> Bool {
@@ -101,7 +100,7 @@ spec fn comes_before(a: Spell, b: Spell) -> Bool {
   a.seen[a.seen.size - 1] < b.seen[0]
     or (a.seen[0] == b.seen[b.seen.size - 1]
       and a.seen[a.seen.size - 1] == b.seen[0]
-      and a.fingerprint != b.fingerprint)
+      and a.version != b.version)
 }
 
 // No spell is ruled out before an earlier one has become possible.
@@ -121,7 +120,7 @@ pub spec fn are_spells_of(rows: [Row], all: [Spell]) -> Bool {
 
 pub spec fn is_spell_of(rows: [Row], spell: Spell) -> Bool {
   opaque
-  was_downloaded(rows, spell.fingerprint)
+  was_downloaded(rows, spell.version)
     and is_backed(rows, spell)
     and is_one_spell(rows, spell)
     and starts_rightly(rows, spell)
@@ -132,7 +131,7 @@ pub spec fn is_spell_of(rows: [Row], spell: Spell) -> Bool {
 // so do both ends of their possible spans.
 pub fn spells(rows: [Row]) -> List<Spell> {
   // An error response never stands in for content.
-  claim every spell in result { was_downloaded(rows, spell.fingerprint) }
+  claim every spell in result { was_downloaded(rows, spell.version) }
   claim every spell in result { is_backed(rows, spell) }
   claim every spell in result { is_one_spell(rows, spell) }
   claim every spell in result { starts_rightly(rows, spell) and ends_rightly(rows, spell) }
@@ -147,8 +146,8 @@ pub fn spells(rows: [Row]) -> List<Spell> {
 
   // A version that was only ever answered with "not modified" ends others, but can't be replayed.
   downloaded =
-    Set.of(rows.filter_map(row => if row.is_download() { row.fingerprint } else { none }))
-  all.retain(spell => downloaded.has(spell.fingerprint))
+    Set.of(rows.filter_map(row => if row.is_download() { readings.version_in(row) } else { none }))
+  all.retain(spell => downloaded.has(spell.version))
   all
 }
 
@@ -215,7 +214,7 @@ spec fn is_faithful(rows: [Row], reading: Reading) -> Bool {
 fn Timeline.goes_on(self, reading: Reading) -> Bool {
   @was_sole
     and reading.sole_sighting() is some(sighting)
-    and sighting.fingerprint == @spells[@open_from].fingerprint
+    and sighting.version == @spells[@open_from].version
 }
 
 fn Timeline.extend(edit self, reading: Reading) {
@@ -236,7 +235,7 @@ fn Timeline.change(edit self, reading: Reading) {
 
   spec before = @spells
   prove if @latest != far_past {
-    every fingerprint: Text { is_break(@rows, fingerprint, @latest, reading.at) }
+    every version: Version { is_break(@rows, version, @latest, reading.at) }
   }
 
   for edit spell in @spells[@open_from..] { spell.end_before(reading, @rows) }
@@ -244,14 +243,12 @@ fn Timeline.change(edit self, reading: Reading) {
   @open_from = @spells.size
   @was_sole = reading.sole_sighting() is not none
   @latest = proof_only(reading.at)
-  for sighting in reading.sightings {
-    @spells.push(Spell.begin(reading, sighting.fingerprint, @rows))
-  }
+  for sighting in reading.sightings { @spells.push(Spell.begin(reading, sighting.version, @rows)) }
 
   prove @spells.size == before.size + reading.sightings.size
 
   prove every i, sighting in reading.sightings {
-    @spells[before.size + i].fingerprint == sighting.fingerprint
+    @spells[before.size + i].version == sighting.version
       and @spells[before.size + i].seen == [reading.at]
   }
 
@@ -264,15 +261,15 @@ fn Timeline.change(edit self, reading: Reading) {
   }
 }
 
-fn Spell.begin(reading: Reading, fingerprint: Text, rows: ProofOnly<List<Row>>) -> Spell {
+fn Spell.begin(reading: Reading, version: Version, rows: ProofOnly<List<Row>>) -> Spell {
   proved require is_faithful(rows, reading)
-  proved require any sighting in reading.sightings { sighting.fingerprint == fingerprint }
+  proved require any sighting in reading.sightings { sighting.version == version }
   proved require reading.previous_answer == far_past
-    or is_break(rows, fingerprint, reading.previous_answer, reading.at)
+    or is_break(rows, version, reading.previous_answer, reading.at)
   claim is_begun(rows, result)
 
   Spell {
-    fingerprint,
+    version,
     seen: [reading.at],
     known: [vouched_for(reading, reading.sole_sighting()?.modified)],
     possible: Span {
@@ -285,7 +282,7 @@ fn Spell.begin(reading: Reading, fingerprint: Text, rows: ProofOnly<List<Row>>) 
 fn Spell.end_before(edit self, reading: Reading, rows: ProofOnly<List<Row>>) {
   proved require is_faithful(rows, reading) and is_begun(rows, self)
   proved require @last_seen() == reading.previous_answer
-  proved require is_break(rows, @fingerprint, reading.previous_answer, reading.at)
+  proved require is_break(rows, @version, reading.previous_answer, reading.at)
   claim is_begun(rows, self) and ends_rightly(rows, self)
 
   @possible = Span { from: @possible.from, to: (changed_at(reading) else reading.at) - 1 }
@@ -304,10 +301,10 @@ pub fn spell_of(all: [Spell], row: Row) -> Size? {
     if is_fetch_of(spell, row) { result == index }
   }
 
-  fingerprint = try readings.version_in(row)
+  version = try readings.version_in(row)
   first = all.partition_point(spell => spell.last_seen() < row.at)
   end = all.partition_point(spell => spell.first_seen() <= row.at)
-  first + try all[first..end].find_where(spell => spell.fingerprint == fingerprint)
+  first + try all[first..end].find_where(spell => spell.version == version)
 }
 
 // Seeing the same version twice vouches for the time between, unless a fetch failed in between, or

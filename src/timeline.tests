@@ -1,10 +1,10 @@
-import ./helpers { rows, second }
+import ./helpers { name, rows, second }
 
 // Writes each spell as its fingerprint, its possible span in parentheses, and its known spans.
 fn outline(script: Str) -> Text {
   spells(rows(script))
     .map(spell => {
-      "{spell.fingerprint} ({show(spell.possible)}) {spell.known.map(known => show(known)).join(" ")}"
+      "{name(spell.version)} ({show(spell.possible)}) {spell.known.map(known => show(known)).join(" ")}"
     })
     .join(", ")
 }

@@ -49,8 +49,8 @@ proof fn content_is_real(
   }
 
   prove every index, part in finding.parts {
-    if part.version is none {
-      every fingerprint: Text { not was_downloaded(rows_for(log, part.address), fingerprint) }
+    if part.picked is none {
+      every version: Version { not was_downloaded(rows_for(log, part.address), version) }
     }
   } by {
     resource = archive.resources[assembly.picks[index + 1].id]
@@ -77,8 +77,7 @@ proof fn parts_are_there(
   items = items_in(finding)
   prove every index, item in items {
     every row in log {
-      if item.version is some(version)
-          and embeds(log, credit, item.address, version.fingerprint, row) {
+      if item.picked is some(picked) and embeds(log, credit, item.address, picked.version, row) {
         any part in items { part.address == row.address }
       }
     }
@@ -99,9 +98,9 @@ proof fn part_is_listed(
   require are_spells_of(rows_for(log, resource.address), resource.spells)
   require has_its_parts(log, credit, archive.resources, resource)
   require 0 <= index < resource.spells.size, log.has(row)
-  require embeds(log, credit, resource.address, resource.spells[index].fingerprint, row)
+  require embeds(log, credit, resource.address, resource.spells[index].version, row)
   claim any id, part in archive.resources {
-    part.address == row.address and has_part(resource.parts, resource.spells[index].fingerprint, id)
+    part.address == row.address and has_part(resource.parts, resource.spells[index].version, id)
   }
 
   embedded_is_part(log, credit, resource, index, row)
@@ -110,26 +109,24 @@ proof fn part_is_listed(
 proof fn embedded_is_part(log: [Row], credit: Credit, resource: Resource, index: Int, row: Row) {
   require are_spells_of(rows_for(log, resource.address), resource.spells),
     0 <= index < resource.spells.size
-  require embeds(log, credit, resource.address, resource.spells[index].fingerprint, row)
-  claim is_part_of(row, resource, resource.spells[index].fingerprint, credit)
+  require embeds(log, credit, resource.address, resource.spells[index].version, row)
+  claim is_part_of(row, resource, resource.spells[index].version, credit)
 
   if row.parent_fingerprint is none and credit is :last_fetched {
     last_seen_is_latest(
       rows_for(log, resource.address),
       resource.spells,
-      resource.spells[index].fingerprint,
+      resource.spells[index].version,
       row.at,
     )
   }
 }
 
-proof fn last_seen_is_latest(rows: [Row], spells: [Spell], fingerprint: Text, at: Int) {
+proof fn last_seen_is_latest(rows: [Row], spells: [Spell], version: Version, at: Int) {
   require are_spells_of(rows, spells),
-    was_downloaded(rows, fingerprint),
-    was_last_seen(rows, fingerprint, at)
-  claim any spell in spells {
-    spell.fingerprint == fingerprint and is_latest(spells, spell, at)
-  }
+    was_downloaded(rows, version),
+    was_last_seen(rows, version, at)
+  claim any spell in spells { spell.version == version and is_latest(spells, spell, at) }
 
   prove every spell in spells {
     any row in rows { shows_content(rows, row) and row.at == spell.seen[0] }
@@ -137,7 +134,7 @@ proof fn last_seen_is_latest(rows: [Row], spells: [Spell], fingerprint: Text, at
 
   prove are_in_order(spells)
   prove every row in rows {
-    if shows(row, fingerprint) {
+    if shows(row, version) {
       any spell in spells { is_fetch_of(spell, row) }
     }
   }
@@ -156,7 +153,7 @@ proof fn some_part_is_there(
 
   items = items_in(finding)
   prove every index, item in items {
-    if item.version is not none and has_parts(log, credit, item.address) {
+    if item.picked is not none and has_parts(log, credit, item.address) {
       any row in log {
         is_under(row, item.address) and any part in items { part.address == row.address }
       }
@@ -173,7 +170,7 @@ proof fn some_part_is_there(
 }
 
 spec fn is_given_parts(log: [Row], credit: Credit, resource: Resource, spell: Spell) -> Bool {
-  any row in log { is_part_of(row, resource, spell.fingerprint, credit) }
+  any row in log { is_part_of(row, resource, spell.version, credit) }
 }
 
 spec fn is_named_by(log: [Row], archive: Archive, parent: Text, id: Id) -> Bool {
@@ -189,8 +186,8 @@ proof fn some_spell_has_parts(log: [Row], credit: Credit, resource: Resource) {
 
   prove every index, spell in resource.spells {
     every row in log {
-      if embeds(log, credit, resource.address, spell.fingerprint, row) {
-        is_part_of(row, resource, spell.fingerprint, credit)
+      if embeds(log, credit, resource.address, spell.version, row) {
+        is_part_of(row, resource, spell.version, credit)
       }
     }
   } by {
@@ -210,13 +207,13 @@ proof fn parts_are_lent(
   require has_its_parts(log, credit, archive.resources, resource)
   require 0 <= i < resource.spells.size, 0 <= j < resource.spells.size
   require is_given_parts(log, credit, resource, resource.spells[j])
-  claim resource.parts.get(resource.spells[i].fingerprint) is some(found)
+  claim resource.parts.get(resource.spells[i].version) is some(found)
     and any id in found.ids { is_named_by(log, archive, resource.address, id) }
   decreases (i - j).abs()
 
   prove every k, spell in resource.spells {
     if is_on_the_way(k, i, j) and is_given_parts(log, credit, resource, spell) {
-      resource.parts.get(resource.spells[i].fingerprint) is some(found)
+      resource.parts.get(resource.spells[i].version) is some(found)
         and any id in found.ids { is_named_by(log, archive, resource.address, id) }
     }
   } by {
