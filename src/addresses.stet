@@ -9,6 +9,34 @@ pub fn normalize(address: Str) -> Text {
   normalize_url(sent) else normalize_around_host(sent) else address
 }
 
+// The address that a Location header means, when it's sent by `base`, which is in its normal form.
+pub fn resolve(base: Str, location: Str) -> Text { normalize(join(base, location) else location) }
+
+// It's none if there's nothing to join. The url library would refuse text that `normalize` accepts,
+// such as a host that isn't ASCII, so this only puts the pieces together.
+fn join(base: Str, reference: Str) -> Text? {
+  if scheme_of(reference) is not none { return none }
+  scheme = try scheme_of(base)
+  sent = base.cut('#').0
+  rest = try sent.strip_prefix("{scheme}://")
+  origin = sent[..sent.size - rest.size + (rest.find_in(after_authority) else rest.size)]
+  path = sent[origin.size..].cut('?').0
+  match reference.bytes {
+    ['/', '/', ..] => "{scheme}:{reference}"
+    ['/', ..] => "{origin}{reference}"
+    ['?', ..] => "{origin}{path}{reference}"
+    ['#', ..] | [] => sent
+    else => "{origin}{path.cut_last('/').0}/{reference}"
+  }
+}
+
+const scheme_chars = ascii_set_where(c => c.is_letter() or c.is_digit() or c is '+' | '-' | '.')
+
+fn scheme_of(address: Str) -> Str? {
+  end = address.skip(0, scheme_chars)
+  if address.get(end) == ':' and address[0].is_letter() { address[..end] } else { none }
+}
+
 fn normalize_url(address: Str) -> Text? {
   // Resolving escapes spaces, lowers the case of the scheme and host, and removes `.` and `..`.
   resolved = try url.resolve(address, address)

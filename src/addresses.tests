@@ -88,3 +88,40 @@ test "escapes are kept as they're written in a user's name, and in text that isn
   address = each("http://%61nn%2f@a.org/", "/%7eann/%2f", "a.org/%7e", `http://a.org/\%7e%2f`)
   expect normalize(address) == address
 }
+
+test "a location is resolved against its address, and then normalized" {
+  host = each("a.org", "ann@a.org:8080", "münchen.example")
+  (location, target) = each(
+    ("HTTPS://B.org:443/x y#top", "https://b.org/x%20y"),
+    ("//bücher.example", "http://bücher.example/"),
+    ("/%7ex|", "http://{host}/~x%7C"),
+    ("é.png", "http://{host}/a/%C3%A9.png"),
+    ("../../c?d/../e", "http://{host}/c?d/../e"),
+    ("10:30.png", "http://{host}/a/10:30.png"),
+    ("?r", "http://{host}/a/b?r"),
+    ("#top", "http://{host}/a/b?q/"),
+    ("/x #y", "http://{host}/x #y"),
+    (`/x\y`, "http://{host}" + `/x\y`),
+  )
+  expect resolve("http://{host}/a/b?q/", location) == target
+}
+
+test "a location is kept as it's written if its address isn't a URL" {
+  location = each("b", "/b", "//b", "?b")
+  expect resolve(each("a", "a.org/x", "/x", "//a.org/x"), location) == location
+}
+
+test "a location is resolved as the url library would, wherever that can" (seed: u32) {
+  pieces = "https:,//,/,/,?,#,@,:,80,é,a,a,.,..,%2e,%, ,|".split(',').list()
+  var rng = random.new(seed), base = "http://a.org/", location = ""
+  for _ in 0..rng.below(6) { base += pieces[rng.below(pieces.size)] }
+  for _ in 0..rng.below(6) { location += pieces[rng.below(pieces.size)] }
+  target = resolve(normalize(base), location)
+  expect normalize(target) == target
+
+  // Any address is kept as it's written if a space comes just before its fragment.
+  if base.contains(" #") or location.contains(" #") { return }
+  if url.resolve(normalize(base), location) is some(expected) {
+    expect target == normalize(expected)
+  }
+}

@@ -11,6 +11,12 @@ pub data Row {
   modified: Dated?,
   parent: Text?,  // The page or style sheet that embeds this. A page has none.
   parent_fingerprint: Text? = none,
+  location: Text? = none,  // This is resolved against the address.
+}
+
+// Where the row redirects to, if it's a redirect.
+pub fn Row.target(self) -> Str? {
+  if @status is some(301 | 302 | 303 | 307 | 308) { @location } else { none }
 }
 
 // Whether the server sent the whole content. A 206 has only a piece, and a 204 has nothing.
@@ -50,7 +56,7 @@ fn Log.add_rows(edit self, text: Str) {
     }
 
     // Servers do send nonsense in this header, so it doesn't spoil the log.
-    if row.modified is none and cell(reader, "modified") is some(date) {
+    if row.modified is none and row.target() is none and cell(reader, "modified") is some(date) {
       @warnings.push(Remark { line: reader.line, message: "ignoring the modified date \"{date}\"" })
     }
 
@@ -65,10 +71,12 @@ fn cell(reader: csv.Reader, column: Str) -> Str? {
 }
 
 fn read_row(reader: csv.Reader) -> Row {
-  address = cell(reader, "url") else fail BadRow { message: "the url is empty" }
+  written = cell(reader, "url") else fail BadRow { message: "the url is empty" }
+  address = addresses.normalize(written)
+  location = cell(reader, "location").map(location => addresses.resolve(address, location))
   at = read_fetch_time(cell(reader, "fetched") else "")
   row = Row {
-    address: addresses.normalize(address),
+    address,
     at,
     status: cell(reader, "status").map(text => read_status(text)),
     fingerprint: cell(reader, "fingerprint"),
@@ -79,6 +87,7 @@ fn read_row(reader: csv.Reader) -> Row {
     },
     parent: cell(reader, "parent").map(parent => addresses.normalize(parent)),
     parent_fingerprint: cell(reader, "parent_fingerprint"),
+    location,
   }
 
   if row.is_download() and row.fingerprint is none {

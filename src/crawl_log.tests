@@ -53,6 +53,20 @@ test "a parent's fingerprint may be given, but only with a parent" {
   expect log.errors == [Remark { line: 3, message: "there's a parent_fingerprint but no parent" }]
 }
 
+test "a row is a redirect just if it has a location and one of five statuses" {
+  location = each("", "-", "../b")
+  for status in 100..600 {
+    log = parse("location,{header}{location},http://a.org/x/a,20260301100000,{status},f,,")
+    is_redirect = location == "../b" and [301, 302, 303, 307, 308].has(status)
+    expect log.rows[0].target() == if is_redirect { "http://a.org/b" } else { none }
+  }
+}
+
+test "a redirect's modified date gets no warning, since it's never used" {
+  expect parse("location,{header}b,a,20260301100000,302,,soon,").warnings.is_empty()
+  expect parse("location,{header}b,a,20260301100000,200,f,soon,").warnings.size == 1
+}
+
 test "a row that was cut short is an error" {
   expect parse("{header}a,20260301100000,404,,,\nb,2026").errors.map(error => error.line) == [3]
 }
