@@ -3,7 +3,7 @@ part lemmas/archive
 
 import ./crawl_log { Row }
 import ./parts { Credit, Link, Parts, are_parts_of, counts_for, has_part, is_linked, is_on_the_way }
-import ./terms { are_same_rows, is_under, rows_for, shows_content }
+import ./terms { are_same_rows, is_under, rows_for, shows_usable }
 import ./timeline { Spell, are_in_order, are_spells_of, is_fetch_of }
 import ./times { Dated }
 import ./versions { Version }
@@ -11,7 +11,8 @@ import ./versions { Version }
 // A position in Archive.resources.
 pub type Id = Size
 
-// A fetch of a page, which is a row with no parent. `spell` is none if it brought no content.
+// A fetch of a page, which is a row with no parent. `spell` is none if it brought neither content
+// nor a redirect.
 pub data Capture { at: Dated, status: Int?, spell: Size? }
 
 // The spell and the status settle ties, so that the order of the log makes no difference.
@@ -21,20 +22,21 @@ pub fn Capture.order(self) -> (Int, Int, Int) {
 
 pub data Resource {
   address: Text,
+  has_rows: Bool,  // It has none if it's only known as a redirect's target.
   spells: List<Spell>,
   last_status: Int?,  // This explains why there are no spells. It's none if it was never fetched.
   captures: List<Capture>,
   parts: Map<Version, Parts> = Map(),
 }
 
-// The capture is in the spell that this row fetched, and has none just if the row shows no content.
+// The capture is in the spell that this row fetched, and has none just if the row is in none.
 pub spec fn is_capture_of(rows: [Row], spells: [Spell], capture: Capture, row: Row) -> Bool {
   row.parent is none
     and capture.at == row.at
     and if capture.spell is some(index) {
       index < spells.size and is_fetch_of(spells[index], row)
     } else {
-      not shows_content(rows, row)
+      not shows_usable(rows, row)
     }
 }
 
@@ -54,15 +56,18 @@ pub spec fn is_history_of(rows: [Row], spells: [Spell], captures: [Capture]) -> 
     }
 }
 
-// The history has the rows for one address, in order of time.
-fn Resource.of(history: [Row]) -> Resource {
-  claim result.address == history[0].address and result.parts.is_empty()
-  claim is_history_of(history, result.spells, result.captures)
+// The rows for one address, in order of time.
+data History { address: Str, rows: [Row] }
 
-  spells = timeline.spells(history)
-  captures = captures_in(history, spells)
-  last_status = history.last_where(row => row.status is not none)?.status
-  Resource { address: history[0].address, spells, last_status, captures }
+fn Resource.of(history: History) -> Resource {
+  claim result.address == history.address and result.parts.is_empty()
+  claim is_history_of(history.rows, result.spells, result.captures)
+
+  History { address, rows } = history
+  spells = timeline.spells(rows)
+  captures = captures_in(rows, spells)
+  last_status = rows.last_where(row => row.status is not none)?.status
+  Resource { address, has_rows: not rows.is_empty(), spells, last_status, captures }
 }
 
 fn captures_in(history: [Row], spells: [Spell]) -> List<Capture> {
@@ -84,6 +89,7 @@ fn captures_in(history: [Row], spells: [Spell]) -> List<Capture> {
   captures
 }
 
+// These are the parts that rows name. A redirect also needs its target.
 pub fn Resource.parts_of(self, spell: Spell) -> [Id] {
   if @parts.get(spell.version) is some(found) { found.ids } else { [] }
 }
@@ -163,8 +169,8 @@ pub fn Archive.of(take rows: List<Row>, credit: Credit) -> Archive {
 
   // The status settles ties, so that the order of the log makes no difference.
   rows.sort_by(row => (row.address[..], row.at, row.status else 0))
-  histories = rows.chunks_by(address_of)
-  proof sorted_runs(rows)
+  targets = Set.of(rows.filter_map(row => row.target()))
+  histories = histories_in(rows, targets)
   var archive = Archive { resources: resources_of(histories, proof_only(old rows)) }
   links = links_by_parent(histories)
   spec bare = archive.resources
@@ -175,12 +181,30 @@ pub fn Archive.of(take rows: List<Row>, credit: Credit) -> Archive {
   archive
 }
 
-fn resources_of(histories: [[Row]], log: ProofOnly<List<Row>>) -> List<Resource> {
+// A target gets a history even if it has no rows, since a capture has to list it as missing.
+fn histories_in(rows: [Row], take targets: Set<Str>) -> List<History> {
+  proved require every j in 0..rows.size {
+    every i in 0..j { rows[i].address <= rows[j].address }
+  }
+
+  claim are_histories_in(rows, result)
+
+  runs = rows.chunks_by(address_of)
+  proof sorted_runs(rows)
+  var histories = runs.map(run => History { address: run[0].address, rows: run })
+  for history in histories { _ = targets.swap_remove(history.address) }
+  if targets.is_empty() { return histories }
+  for address in targets { histories.push(History { address, rows: [] }) }
+  histories.sort_by(history => history.address)
+  histories
+}
+
+fn resources_of(histories: [History], log: ProofOnly<List<Row>>) -> List<Resource> {
   proved require are_histories_in(log, histories)
   claim are_resources_of(log, result)
   claim result.size == histories.size
   claim every id, resource in result {
-    resource.address == histories[id][0].address and resource.parts.is_empty()
+    resource.address == histories[id].address and resource.parts.is_empty()
   }
 
   resources = histories.map(history => Resource.of(history))
@@ -190,7 +214,7 @@ fn resources_of(histories: [[Row]], log: ProofOnly<List<Row>>) -> List<Resource>
   } by {
     has_own_rows(log, histories, id)
     history_fits_same_rows(
-      histories[id],
+      histories[id].rows,
       rows_for(log, resource.address),
       resource.spells,
       resource.captures,
@@ -202,14 +226,14 @@ fn resources_of(histories: [[Row]], log: ProofOnly<List<Row>>) -> List<Resource>
 
 fn address_of(row: Row) -> Str { row.address }
 
-fn links_by_parent(histories: [[Row]]) -> Map<Text, List<Link>> {
+fn links_by_parent(histories: [History]) -> Map<Text, List<Link>> {
   claim are_links_in(histories, result)
 
   var links = Map<Text, List<Link>>()
   for part, history in histories {
     invariant come_from(histories, links)
 
-    for row in history {
+    for row in history.rows {
       parent = row.parent else continue
 
       // A page may refer to itself, as with href="#icon", but that doesn't give it a part.
@@ -259,6 +283,11 @@ fn Archive.add_parts(edit self, parent: Str, links: [Link], credit: Credit) {
 
   edit resource = @resources[id]
   resource.parts = parts.by_version(resource.spells, links, credit)
+  if not resource.has_rows {
+    @unknown_parents.push(parent)
+    return
+  }
+
   for link in links {
     if link.parent_fingerprint is some(fingerprint)
         and not resource.parts.has(:content(fingerprint)) {
@@ -275,4 +304,19 @@ pub fn Archive.find(self, address: Str) -> Id? {
 
   id = @resources.partition_point(resource => resource.address < address)
   if (try @resources.get(id)).address == address { id } else { none }
+}
+
+// Where the spell redirects to, if it's a redirect.
+pub fn Archive.target_of(self, spell: Spell) -> Id? {
+  @find(try spell.version.target()) else panic("every target has a resource")
+}
+
+// The spell's parts and its target, in order.
+pub fn Archive.needs_of(self, resource: Resource, spell: Spell) -> List<Id> {
+  var ids = copy resource.parts_of(spell)
+  if @target_of(spell) is some(target) {
+    ids.insert(ids.partition_point(id => id < target), target)
+  }
+
+  ids
 }

@@ -18,3 +18,10 @@ test "of a page's failures in one second, the same one is kept in either order" 
   archive = Archive.of(rows(each("p 1 0, p 1 -", "p 1 -, p 1 0")), :last_fetched)
   expect archive.resources[0].captures.map(capture => capture.status) == [none]
 }
+
+test "a target without rows has a resource, but isn't a parent that the logs hold" {
+  archive = Archive.of(rows("a 1 301 >b, c 2 - <b, d 2 - <b =B"), :last_fetched)
+  expect archive.resources.map(resource => resource.has_rows) == [true, false, true, true]
+  expect archive.target_of(archive.resources[0].spells[0]) == 1
+  expect archive.unknown_parents == ["b"]
+}

@@ -133,7 +133,7 @@ pub fn Assembler.plan_page(self, id: Id) -> List<Plan> {
 // A moment when everything is known to have been live is best, and then one when it may have been.
 // With neither, the parts are matched to the fetch itself.
 fn Assembler.best_moments(self, page: Resource, spell: Spell, fetches: [Time]) -> List<Time> {
-  parts = page.parts_of(spell)
+  parts = @archive.needs_of(page, spell)
   @known.closest_moments(spell.known, parts, fetches)
     else @possible.closest_moments([spell.possible], parts, fetches)
     else copy fetches
@@ -186,7 +186,7 @@ fn Assembler.best_spell(self, resource: Resource, moment: Time) -> Size? {
   first = max(resource.spells.partition_point(spell => spell.possible.to < moment) - 1, 0)
   end = resource.spells.partition_point(spell => spell.possible.from <= moment) + 1
   best = try resource.spells[first..].first_items(end - first).find_min_by(spell => {
-    parts = resource.parts_of(spell)
+    parts = @archive.needs_of(resource, spell)
     (
       not @known.is_whole(spell.known, parts, moment),
       not @possible.is_whole([spell.possible], parts, moment),
@@ -198,9 +198,9 @@ fn Assembler.best_spell(self, resource: Resource, moment: Time) -> Size? {
   first + best
 }
 
-fn parts_of(archive: Archive, pick: Pick) -> [Id] {
+fn parts_of(archive: Archive, pick: Pick) -> List<Id> {
   resource = archive.resources[pick.id]
-  if pick.spell is some(index) { resource.parts_of(resource.spells[index]) } else { [] }
+  if pick.spell is some(index) { archive.needs_of(resource, resource.spells[index]) } else { [] }
 }
 
 pub fn evidence_for(archive: Archive, pick: Pick, moment: Time) -> Evidence? {

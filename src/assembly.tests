@@ -91,3 +91,21 @@ test "a page that only refers to itself isn't consistent for lack of parts" {
 test "a fetch that's logged twice is one capture" {
   expect picked("p 10 200 A, p 10 200 B, p 10 200 A, p 20 200 A") == "A B A"
 }
+
+test "a redirect's target is a part too, and each hop needs its own evidence" {
+  script = "p 10 200 A, x 10 301 >y <p, z 50 200 Z ~5"
+  expect picked("{script}, y 10 302 >z") == "A>y>zZ"
+  expect verdicts("{script}, y 10 302 >z <x") == [:consistent(span(10, 10))]
+  expect verdicts("{script}, y 50 302 >z ~5 <x")[0] is :possible(_)
+}
+
+test "a redirect never stands in for content" {
+  script = "p 10 200 A, x 10 301 X >y <p{each("", ", y 10 404 <x", ", y 10 301 <x")}"
+  expect picked(script) == "A>y!" and verdicts(script) == [:incomplete]
+}
+
+test "a download is picked if it fits better than a redirect, and the other way round" {
+  script = "p 10 200 A ~0, x 2 200 X <p, x 10 301 >y <p"
+  expect picked(script) == "AX"
+  expect picked("{script}, y 10 200 Y <x") == "A>yY"
+}

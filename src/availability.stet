@@ -12,6 +12,7 @@ pub type Availability { whole: List<List<Span>> }
 pub fn Availability.of(archive: Archive, live: fn(Spell) -> List<Span>) -> Availability {
   embeds = graph.Graph.of(archive.resources, (edges, resource) => {
     for _, parts in resource.parts { edges.add_all(parts.ids) }
+    edges.add_all(resource.spells.filter_map(spell => archive.target_of(spell)))
   })
 
   embedded_in = embeds.reversed()
@@ -27,7 +28,7 @@ pub fn Availability.of(archive: Archive, live: fn(Spell) -> List<Span>) -> Avail
   embedded_in.iterate_to_fixed_point(order, List.filled(ids.size, true), id => {
     resource = archive.resources[id]
     whole = spans.union(resource.spells.flat_map(spell => {
-      availability.narrow(live(spell), resource.parts_of(spell))
+      availability.narrow(live(spell), archive.needs_of(resource, spell))
     }))
 
     has_changed = whole != availability.whole[id]

@@ -12,8 +12,8 @@ pub fn second(count: Int) -> Dated { 1_767_225_600 + count }
 pub fn span(from: Int, to: Int) -> Span { Span { from: second(from), to: second(to) } }
 
 // Reads rows that are separated by commas. A row's words are an address, a second, a status and
-// then any of: a fingerprint, ~ and the second when it was modified, < and its parent, and = and
-// its parent's fingerprint. A status of - means that it wasn't fetched.
+// then any of: a fingerprint, ~ and the second when it was modified, < and its parent, = and its
+// parent's fingerprint, and > and a location. A status of - means that it wasn't fetched.
 pub fn rows(script: Str) -> List<Row> { script.split(',').map(line => row(line)) }
 
 fn row(line: Str) -> Row {
@@ -32,6 +32,7 @@ fn row(line: Str) -> Row {
       '~' => parsed.modified = read_second(word[1..])
       '<' => parsed.parent = word[1..]
       '=' => parsed.parent_fingerprint = word[1..]
+      '>' => parsed.location = word[1..]
       else => parsed.fingerprint = word
     }
   }
@@ -46,4 +47,9 @@ pub fn assemble_page(assembler: Assembler, page: Id) -> List<Assembly> {
 }
 
 // A version as it's written in a script.
-pub fn name(version: Version) -> Text { version.fingerprint() }
+pub fn name(version: Version) -> Text {
+  match version {
+    :content(fingerprint) => fingerprint
+    :redirect(target) => ">{target}"
+  }
+}

@@ -25,6 +25,7 @@ data ItemJson is Json {
   standing: Standing,
   status: Int? = none,
   fingerprint: Text? = none,
+  redirect: Text? = none,
   fetched: Text? = none,
   known: SpanJson? = none,
   possible: SpanJson? = none,
@@ -35,7 +36,8 @@ data ItemJson is Json {
 data HistoryJson is Json { url: Text, spells: List<SpellJson>, last_status: Int? }
 
 data SpellJson is Json {
-  fingerprint: Text,
+  fingerprint: Text?,
+  redirect: Text?,
   fetched: List<Text>,
   known: List<SpanJson>,
   possible: SpanJson,
@@ -63,6 +65,7 @@ fn item_json(item: Item) -> ItemJson {
     url: item.address,
     standing: item.standing,
     fingerprint: picked.version.fingerprint(),
+    redirect: picked.version.target(),
     fetched: times.format(picked.fetched),
     known: span_json(picked.evidence.known),
     possible: span_json(picked.evidence.possible),
@@ -74,6 +77,7 @@ fn item_json(item: Item) -> ItemJson {
 pub fn history(resource: Resource) -> Text {
   spells = resource.spells.map(spell => SpellJson {
     fingerprint: spell.version.fingerprint(),
+    redirect: spell.version.target(),
     fetched: spell.seen.map(at => times.format(at)),
     known: spell.known.map(span => span_json(span)),
     possible: span_json(spell.possible),

@@ -17,7 +17,7 @@ import ./verdict { Label }
 
 // Judges from crawl logs whether a page and its parts were ever online together.
 // A LOG is a CSV file, or - for standard input, with these columns:
-// url, fetched, status, fingerprint, modified, parent.
+// url, fetched, status, fingerprint, modified, parent and, to follow redirects, location.
 type Command =
   | judge(logs: Logs, Judge)    // pick the parts for each capture of a page, and label it
   | spells(logs: Logs, Spells)  // list when each version of each address was live
@@ -74,12 +74,18 @@ fn read_logs(files: Logs) -> List<Row> {
   rows
 }
 
-// The ids of all the addresses, or of just the one that the user asked for.
+// The ids of all the addresses that have rows, or of just the one that the user asked for.
 fn chosen_ids(archive: Archive, url: Text?) -> List<Id> {
-  address = url else return List.filled_by(archive.resources.size, id => id)
-  id = archive.find(addresses.normalize(address))
-    else fail Failure.bad_input("the logs have no row for {address}")
-  [id]
+  if url is some(address) {
+    if archive.find(addresses.normalize(address)) is some(id) and archive.resources[id].has_rows {
+      return [id]
+    }
+
+    fail Failure.bad_input("the logs have no row for {address}")
+  }
+
+  ids: List<Id> = List.filled_by(archive.resources.size, id => id)
+  ids.filter(id => archive.resources[id].has_rows)
 }
 
 fn judge_captures(logs: Logs, options: Judge) {

@@ -7,6 +7,7 @@ import ./model { random_log }
 import ./times
 
 const header = "url,fetched,status,fingerprint,modified,parent\n"
+const redirect_header = "url,fetched,status,fingerprint,modified,parent,location\n"
 
 const site = header + """
   http://a.org/,2026-03-01T10:00:00Z,200,home1,,
@@ -273,6 +274,98 @@ test "addresses are padded to the widest that's at most 80 columns" with scenari
 
       2 captures: 1 consistent, 0 possible, 0 mismatched, 1 incomplete
       """)
+  })
+}
+
+test "a part's redirect and its target are both listed" with scenarios {
+  with_tool(() => {
+    log = redirect_header + """
+      http://elm.example/,2026-03-05T10:00:00Z,200,home1,2026-03-01T10:00:00Z,,
+      http://elm.example/logo.png,2026-03-02T10:00:00Z,301,moved1,,http://elm.example/,https://cdn.example/logo.png
+      http://elm.example/logo.png,2026-03-06T10:00:00Z,308,moved2,,http://elm.example/,HTTPS://CDN.example:443/logo.png#top
+      https://cdn.example/logo.png,2026-03-06T10:00:00Z,200,logo1,2026-01-01T00:00:00Z,http://elm.example/logo.png,
+      """
+    expect run_command("judge -", input: log) == printed("""
+      consistent  2026-03-05T10:00:00Z  http://elm.example/
+        Everything was live from 2026-03-02T10:00:00Z to 2026-03-05T10:00:00Z.
+        live  http://elm.example/           home1     fetched 2026-03-05T10:00:00Z, known live from 2026-03-01T10:00:00Z to 2026-03-05T10:00:00Z
+        live  http://elm.example/logo.png   redirect  fetched 2026-03-06T10:00:00Z, known live from 2026-03-02T10:00:00Z to 2026-03-06T10:00:00Z -> https://cdn.example/logo.png
+        live  https://cdn.example/logo.png  logo1     fetched 2026-03-06T10:00:00Z, known live from 2026-01-01T00:00:00Z to 2026-03-06T10:00:00Z
+
+      1 capture: 1 consistent, 0 possible, 0 mismatched, 0 incomplete
+      """)
+  })
+}
+
+test "a part's redirects are followed, and need evidence of their own" with scenarios {
+  with_tool(() => {
+    log = redirect_header + """
+      http://elm.example/a,2026-03-01T10:00:00Z,200,a1,,,
+      http://elm.example/a.png,2026-03-04T10:00:00Z,301,,2026-01-01T00:00:00Z,http://elm.example/a,https://cdn.example/a.png
+      https://cdn.example/a.png,2026-03-04T10:00:00Z,200,pa,2026-01-01T00:00:00Z,http://elm.example/a.png,
+      http://elm.example/b,2026-03-06T10:00:00Z,200,b1,2026-03-05T10:00:00Z,,
+      http://elm.example/b.png,2026-03-01T10:00:00Z,301,,,http://elm.example/b,https://cdn.example/b.png
+      http://elm.example/b.png,2026-03-03T10:00:00Z,404,,,http://elm.example/b,
+      https://cdn.example/b.png,2026-03-07T10:00:00Z,200,pb,2026-01-01T00:00:00Z,http://elm.example/b.png,
+      http://elm.example/c,2026-03-01T10:00:00Z,200,c1,,,
+      http://elm.example/c.png,2026-03-01T10:00:00Z,302,body,,http://elm.example/c,/sorry
+      http://elm.example/sorry,2026-03-01T10:00:00Z,404,oops,,http://elm.example/c.png,
+      http://elm.example/d,2026-03-01T10:00:00Z,200,d1,,,
+      http://elm.example/d.png,2026-03-01T10:00:00Z,301,,,http://elm.example/d,
+      https://cdn.example/d.png,2026-03-01T10:00:00Z,200,pd,2026-01-01T00:00:00Z,http://elm.example/d.png,
+      http://elm.example/e,2026-03-01T10:00:00Z,200,e1,,,
+      http://elm.example/e.png,2026-03-01T10:00:00Z,200,pe,,http://elm.example/e,/nowhere
+      http://elm.example/f,2026-03-01T10:00:00Z,200,f1,,,
+      http://elm.example/old/f.png,2026-03-01T10:00:00Z,303,,,http://elm.example/f,../new/f.png
+      http://elm.example/new/f.png,2026-03-01T10:00:00Z,307,,,http://elm.example/f,//cdn.example/f.png
+      http://cdn.example/f.png,2026-03-02T10:00:00Z,200,pf,2026-01-01T00:00:00Z,http://elm.example/f,
+      http://elm.example/g,2026-03-05T10:00:00Z,200,g1,2026-03-01T10:00:00Z,,
+      http://elm.example/g.png,2026-03-02T10:00:00Z,200,pg,,http://elm.example/g,
+      http://elm.example/g.png,2026-03-05T10:00:00Z,301,,,http://elm.example/g,https://cdn.example/g.png
+      """
+    expect run_command("judge - --brief", input: log) == printed("""
+      possible    2026-03-01T10:00:00Z  http://elm.example/a
+      mismatched  2026-03-06T10:00:00Z  http://elm.example/b
+      incomplete  2026-03-01T10:00:00Z  http://elm.example/c
+      incomplete  2026-03-01T10:00:00Z  http://elm.example/d
+      consistent  2026-03-01T10:00:00Z  http://elm.example/e
+      consistent  2026-03-01T10:00:00Z  http://elm.example/f
+      consistent  2026-03-05T10:00:00Z  http://elm.example/g
+      7 captures: 3 consistent, 1 possible, 1 mismatched, 2 incomplete
+      """)
+  })
+}
+
+test "spells lists redirects, and not targets that have no row" with scenarios {
+  with_tool(() => {
+    log = redirect_header + """
+      http://elm.example/logo.png,2026-03-01T10:00:00Z,200,logo1,,http://elm.example/,
+      http://elm.example/logo.png,2026-03-03T10:00:00Z,302,,,http://elm.example/,/down
+      http://elm.example/logo.png,2026-03-05T10:00:00Z,200,logo1,,http://elm.example/,
+      http://elm.example/logo.png,2026-03-07T10:00:00Z,301,x,2026-03-06T10:00:00Z,http://elm.example/,https://cdn.example/logo.png
+      http://elm.example/logo.png,2026-03-09T10:00:00Z,302,y,,http://elm.example/,https://cdn.example/logo.png
+      """
+    expect run_command("spells - --url http://elm.example/logo.png", input: log) == printed("""
+      http://elm.example/logo.png
+        spell 1  logo1          fetched 1 time
+                 known live     at 2026-03-01T10:00:00Z
+                 possibly live  until 2026-03-03T09:59:59Z
+        spell 2  redirect       fetched 1 time -> http://elm.example/down
+                 known live     at 2026-03-03T10:00:00Z
+                 possibly live  from 2026-03-01T10:00:01Z to 2026-03-05T09:59:59Z
+        spell 3  logo1          fetched 1 time
+                 known live     at 2026-03-05T10:00:00Z
+                 possibly live  from 2026-03-03T10:00:01Z to 2026-03-07T09:59:59Z
+        spell 4  redirect       fetched 2 times -> https://cdn.example/logo.png
+                 known live     from 2026-03-07T10:00:00Z to 2026-03-09T10:00:00Z
+                 possibly live  from 2026-03-05T10:00:01Z on
+      """)
+    expect run_command("spells -", input: log)
+      == run_command("spells - --url http://elm.example/logo.png", input: log)
+    expect run_command("spells - --url http://elm.example/down", input: log)
+      == refused("existed: the logs have no row for http://elm.example/down")
+    expect run_command("spells - --json", input: log).stdout
+      .contains(`},{"redirect":"http://elm.example/down","fetched":["2026-03-03T10:00:00Z"],`)
   })
 }
 

@@ -24,7 +24,7 @@ pub fn Reading.sole_sighting(self) -> read Sighting? {
 }
 
 type Answer =
-  | version  // The row's fingerprint says what was there.
+  | version  // The row's fingerprint or target says what was there.
   | gone     // Nothing was there.
   | failure  // The address may have been down, but that says nothing of what it held.
   | silence
@@ -42,6 +42,7 @@ table answer(status: Int?, has_fingerprint: Bool) -> Answer {
 const earliest_real_date = 631_152_000  // 1990-01-01
 
 fn believable_date(row: Row) -> Dated? {
+  if row.target() is not none { return none }
   date = try row.modified
   if earliest_real_date <= date <= row.at { date } else { none }
 }
@@ -162,10 +163,13 @@ pub fn of_rows(rows: [Row]) -> List<Reading> {
   readings
 }
 
-fn answer_in(row: Row) -> Answer { answer(row.status, row.fingerprint is not none) }
+fn answer_in(row: Row) -> Answer {
+  if row.target() is not none { :version } else { answer(row.status, row.fingerprint is not none) }
+}
 
 // The version that this row shows to have been live, if it shows one.
 pub fn version_in(row: Row) -> Version? {
+  if row.target() is some(target) { return :redirect(target) }
   if answer_in(row) is :version { :content(try row.fingerprint) } else { none }
 }
 

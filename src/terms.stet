@@ -20,13 +20,20 @@ pub spec fn are_same_rows(a: [Row], b: [Row]) -> Bool {
 
 pub spec fn is_success(row: Row) -> Bool { row.status is some(200 | 203 | 304) }
 
+pub spec fn is_redirect(row: Row) -> Bool {
+  row.status is some(301 | 302 | 303 | 307 | 308) and row.location is not none
+}
+
 pub spec fn shows(row: Row, version: Version) -> Bool {
   match version {
     :content(fingerprint) => is_success(row) and row.fingerprint == fingerprint
+    :redirect(target) => is_redirect(row) and row.location == target
   }
 }
 
-pub spec fn is_sighting(row: Row) -> Bool { is_success(row) and row.fingerprint is not none }
+pub spec fn is_sighting(row: Row) -> Bool {
+  is_redirect(row) or (is_success(row) and row.fingerprint is not none)
+}
 
 // The row says what was at the address, or that nothing was.
 pub spec fn is_answer(row: Row) -> Bool {
@@ -42,14 +49,20 @@ pub spec fn was_seen(rows: [Row], version: Version, at: Int) -> Bool {
   any row in rows { row.at == at and shows(row, version) }
 }
 
+// A redirect has no date.
 pub spec fn was_dated(rows: [Row], version: Version, date: Int) -> Bool {
   any row in rows {
-    row.modified == date and date <= row.at and shows(row, version)
+    is_success(row) and row.modified == date and date <= row.at and shows(row, version)
   }
 }
 
 pub spec fn was_downloaded(rows: [Row], version: Version) -> Bool {
   any row in rows { row.status is some(200 | 203) and shows(row, version) }
+}
+
+// The version can be picked: it's a redirect that was seen, or content that was downloaded.
+pub spec fn was_obtained(rows: [Row], version: Version) -> Bool {
+  any row in rows { row.status != 304 and shows(row, version) }
 }
 
 // The row is a 304 with the digest of no bytes, and its address was never downloaded with that
@@ -66,6 +79,11 @@ pub spec fn shows_content(rows: [Row], row: Row) -> Bool {
   is_success(row)
     and row.fingerprint is some(fingerprint)
     and was_downloaded(rows, :content(fingerprint))
+}
+
+// The row shows a version that can be picked.
+pub spec fn shows_usable(rows: [Row], row: Row) -> Bool {
+  is_redirect(row) or shows_content(rows, row)
 }
 
 // The time starts with a sighting of the version or with its modification date, and ends with a

@@ -6,6 +6,7 @@ import ./findings { Finding, Item }
 import ./spans { Span }
 import ./times
 import ./verdict { Label }
+import ./versions { Version }
 
 pub fn headline(finding: Finding) -> Text {
   label = verdict.label(finding.verdict).name.pad_end(10)
@@ -60,8 +61,9 @@ fn item_table(items: [Item]) -> Text {
 fn detail_cells(item: Item) -> List<Text> {
   if item.picked is some(picked) {
     [
-      picked.version.fingerprint(),
-      "fetched {times.format(picked.fetched)}, known live {describe(picked.evidence.known)}",
+      name(picked.version),
+      "fetched {times.format(picked.fetched)}, known live {describe(picked.evidence.known)}"
+        + arrow(picked.version),
     ]
   } else {
     ["-", why_missing(item.status)]
@@ -98,14 +100,20 @@ pub fn history(resource: Resource) -> Text {
   for number, spell in resource.spells {
     lines.push([
       "spell {number + 1}",
-      spell.version.fingerprint(),
-      "fetched {spell.seen.size.with_noun("time", "times")}",
+      name(spell.version),
+      "fetched {spell.seen.size.with_noun("time", "times")}{arrow(spell.version)}",
     ])
     for known in spell.known { lines.push(["", "known live", describe(known)]) }
     lines.push(["", "possibly live", describe(spell.possible)])
   }
 
   heading + indented_table(lines)
+}
+
+fn name(version: Version) -> Str { version.fingerprint() else "redirect" }
+
+fn arrow(version: Version) -> Text {
+  if version is :redirect(target) { " -> {target}" } else { "" }
 }
 
 fn why_missing(status: Int?) -> Text {

@@ -69,7 +69,7 @@ test "each address is printed whole, and only those of up to 80 columns pad othe
     var fingerprint: Text = item.picked?.version.fingerprint() else "-"
     for other in items {
       standing = standing.pad_end(other.standing.words.size)
-      fingerprint = fingerprint.pad_end(other.picked?.version.fingerprint().size else 1)
+      fingerprint = fingerprint.pad_end(other.picked?.version.fingerprint()?.size else 1)
     }
 
     var padding = ""

@@ -6,7 +6,7 @@ import ./readings { Reading, is_complete, is_sourced, misses_nothing }
 import ./spans { Span, far_future, far_past }
 import ./terms {
   are_same_rows, has_answer_at, is_answer, is_break, is_evidence, is_mixed, is_sighting, is_success,
-  is_unbroken, shows, shows_content, was_dated, was_downloaded, was_seen,
+  is_unbroken, shows, shows_usable, was_dated, was_obtained, was_seen,
 }
 import ./times { Dated, Time }
 import ./versions { Version }
@@ -114,13 +114,13 @@ pub spec fn are_possible_in_turn(all: [Spell]) -> Bool {
 pub spec fn are_spells_of(rows: [Row], all: [Spell]) -> Bool {
   opaque
   (every spell in all { is_spell_of(rows, spell) }) and are_in_order(all) and every row in rows {
-    if shows_content(rows, row) { is_in_a_spell(all, row) }
+    if shows_usable(rows, row) { is_in_a_spell(all, row) }
   }
 }
 
 pub spec fn is_spell_of(rows: [Row], spell: Spell) -> Bool {
   opaque
-  was_downloaded(rows, spell.version)
+  was_obtained(rows, spell.version)
     and is_backed(rows, spell)
     and is_one_spell(rows, spell)
     and starts_rightly(rows, spell)
@@ -131,15 +131,15 @@ pub spec fn is_spell_of(rows: [Row], spell: Spell) -> Bool {
 // so do both ends of their possible spans.
 pub fn spells(rows: [Row]) -> List<Spell> {
   // An error response never stands in for content.
-  claim every spell in result { was_downloaded(rows, spell.version) }
+  claim every spell in result { was_obtained(rows, spell.version) }
   claim every spell in result { is_backed(rows, spell) }
   claim every spell in result { is_one_spell(rows, spell) }
   claim every spell in result { starts_rightly(rows, spell) and ends_rightly(rows, spell) }
   claim are_in_order(result)
 
-  // No fetch of a version that was downloaded is left out.
+  // No redirect is left out, nor any fetch of a version that was downloaded.
   claim every row in rows {
-    if shows_content(rows, row) { is_in_a_spell(result, row) }
+    if shows_usable(rows, row) { is_in_a_spell(result, row) }
   }
 
   var all = all_spells(rows)
@@ -147,7 +147,7 @@ pub fn spells(rows: [Row]) -> List<Spell> {
   // A version that was only ever answered with "not modified" ends others, but can't be replayed.
   downloaded =
     Set.of(rows.filter_map(row => if row.is_download() { readings.version_in(row) } else { none }))
-  all.retain(spell => downloaded.has(spell.version))
+  all.retain(spell => spell.version is :redirect(_) or downloaded.has(spell.version))
   all
 }
 
@@ -293,7 +293,7 @@ fn changed_at(reading: Reading) -> Dated? {
   date_after(reading.sole_sighting()?.modified, reading.previous_answer)
 }
 
-// The position of the spell that one of the rows belongs to, or none if it shows no content.
+// The position of the spell that one of the rows belongs to, or none if it's in none.
 pub fn spell_of(all: [Spell], row: Row) -> Size? {
   proved require are_in_order(all)
   claim if result is some(index) { index < all.size and is_fetch_of(all[index], row) }

@@ -54,3 +54,16 @@ test "versions that were seen in the same second are known only for that second"
   expect outline("x 10 200 A, x 20 200 B ~15, x 20 200 A, x 30 200 B")
     == "A (..19) 10..10, A (11..29) 20..20, B (11..29) 20..20, B (21..) 30..30"
 }
+
+test "a redirect is an undated version, and is told apart by its target alone" {
+  status = each(301, 302, 303, 307, 308)
+  expect outline(
+    "x 10 200 A, x 20 {status} A ~15 >y, x 30 301 B ~5 >y, x 40 {status} >z, x 50 200 A"
+  ) == "A (..19) 10..10, >y (11..39) 20..30, >z (31..49) 40..40, A (41..) 50..50"
+  expect outline("x 10 200 y, x 20 {status} y >y") == "y (..19) 10..10, >y (11..) 20..20"
+}
+
+test "other statuses ignore a location" {
+  script = "x 10 200 A, x 20 {each("200 A", "300", "304 A", "304", "305", "404", "-")}"
+  expect outline("{script} >y") == outline(script)
+}

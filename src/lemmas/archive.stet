@@ -2,8 +2,22 @@
 // links that are gathered from those give each version its parts.
 part of archive
 
+// There's a history for each address in the log, in order of address.
+spec fn are_histories_in(log: [Row], histories: [History]) -> Bool {
+  opaque
+  (every history in histories {
+    every row in history.rows { row.address == history.address and log.has(row) }
+  })
+    and (every j in 0..histories.size {
+      every i in 0..j { histories[i].address < histories[j].address }
+    })
+    and every row in log {
+      any history in histories { history.rows.has(row) }
+    }
+}
+
 // There's a list of rows for each address in the log, in order of address.
-spec fn are_histories_in(log: [Row], histories: [[Row]]) -> Bool {
+spec fn are_runs_in(log: [Row], histories: [[Row]]) -> Bool {
   opaque
   (every history in histories {
     history.size > 0 and every row in history { row.address == history[0].address and log.has(row) }
@@ -21,7 +35,7 @@ proof fn sorted_runs(rows: [Row]) {
     every i in 0..j { rows[i].address <= rows[j].address }
   }
 
-  claim are_histories_in(rows, rows.chunks_by(address_of))
+  claim are_runs_in(rows, rows.chunks_by(address_of))
   decreases rows.size
 
   if rows.size > 0 {
@@ -35,9 +49,9 @@ proof fn sorted_runs(rows: [Row]) {
   }
 }
 
-proof fn has_own_rows(log: [Row], histories: [[Row]], id: Int) {
+proof fn has_own_rows(log: [Row], histories: [History], id: Int) {
   require are_histories_in(log, histories), 0 <= id < histories.size
-  claim are_same_rows(histories[id], rows_for(log, histories[id][0].address))
+  claim are_same_rows(histories[id].rows, rows_for(log, histories[id].address))
 }
 
 proof fn history_fits_same_rows(a: [Row], b: [Row], spells: [Spell], captures: [Capture]) {
@@ -59,10 +73,10 @@ spec fn has_link(links: Map<Text, List<Link>>, part: Int, row: Row) -> Bool {
   }
 }
 
-spec fn come_from(histories: [[Row]], links: Map<Text, List<Link>>) -> Bool {
+spec fn come_from(histories: [History], links: Map<Text, List<Link>>) -> Bool {
   every parent, own in links {
     every link in own {
-      link.part < histories.size and any row in histories[link.part] {
+      link.part < histories.size and any row in histories[link.part].rows {
         is_under(row, parent) and is_link_for(link, link.part, row)
       }
     }
@@ -70,10 +84,10 @@ spec fn come_from(histories: [[Row]], links: Map<Text, List<Link>>) -> Bool {
 }
 
 // Each row that names another address as its parent has a link there, and there are no others.
-spec fn are_links_in(histories: [[Row]], links: Map<Text, List<Link>>) -> Bool {
+spec fn are_links_in(histories: [History], links: Map<Text, List<Link>>) -> Bool {
   opaque
   come_from(histories, links) and every part, history in histories {
-    every row in history { has_link(links, part, row) }
+    every row in history.rows { has_link(links, part, row) }
   }
 }
 
@@ -96,7 +110,7 @@ spec fn has_linked_parts(resource: Resource, links: Map<Text, List<Link>>, credi
 proof fn parts_are_from_log(
   log: [Row],
   credit: Credit,
-  histories: [[Row]],
+  histories: [History],
   links: Map<Text, List<Link>>,
   bare: [Resource],
   resources: [Resource],
@@ -104,7 +118,7 @@ proof fn parts_are_from_log(
   require are_histories_in(log, histories), are_links_in(histories, links)
   require are_resources_of(log, bare), differ_only_in_parts(resources, bare)
   require bare.size == histories.size,
-    every id, resource in bare { resource.address == histories[id][0].address }
+    every id, resource in bare { resource.address == histories[id].address }
   require every resource in resources { has_linked_parts(resource, links, credit) }
   claim are_resources_of(log, resources)
   claim every resource in resources { has_its_parts(log, credit, resources, resource) }
