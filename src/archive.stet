@@ -2,7 +2,10 @@
 part lemmas/archive
 
 import ./crawl_log { Row }
-import ./parts { Credit, Link, Parts, are_parts_of, counts_for, has_part, is_linked, is_on_the_way }
+import ./parts {
+  Credit, Link, Parts, are_all_parts_of, are_parts_of, counts_for, download_links, downloads_in,
+  has_part, is_linked, is_on_the_way, is_redirect_part, is_under_redirect,
+}
 import ./terms { are_same_rows, is_under, rows_for, shows_usable }
 import ./timeline { Spell, are_in_order, are_spells_of, is_fetch_of }
 import ./times { Dated }
@@ -89,7 +92,7 @@ fn captures_in(history: [Row], spells: [Spell]) -> List<Capture> {
   captures
 }
 
-// These are the parts that rows name. A redirect also needs its target.
+// A redirect's target isn't among these.
 pub fn Resource.parts_of(self, spell: Spell) -> [Id] {
   if @parts.get(spell.version) is some(found) { found.ids } else { [] }
 }
@@ -116,16 +119,24 @@ pub spec fn are_resources_of(log: [Row], resources: [Resource]) -> Bool {
     }
 }
 
-// The row names a part of this version of the resource.
+// The row names a part of this download of the resource.
 pub spec fn is_part_of(row: Row, resource: Resource, version: Version, credit: Credit) -> Bool {
   is_under(row, resource.address)
-    and counts_for(resource.spells, version, row.at, row.parent_fingerprint, credit)
+    and not is_under_redirect(resource.spells, row.address, row.at, row.parent_fingerprint)
+    and counts_for(downloads_in(resource.spells), version, row.at, row.parent_fingerprint, credit)
 }
 
-// Spell `i` gets the parts that the log gives spell `j`. Either they're the same, or the log gives
-// none to `i` or to any spell between them.
+// The row names a part of this redirect, other than its target.
+pub spec fn is_part_of_redirect(row: Row, resource: Resource, target: Text) -> Bool {
+  is_under(row, resource.address)
+    and row.address != target
+    and is_under_redirect(resource.spells, target, row.at, row.parent_fingerprint)
+}
+
+// Download `i` gets the parts that the log gives download `j`. Either they're the same, or the log
+// gives none to `i` or to any download between them.
 pub spec fn gets_parts(log: [Row], resource: Resource, i: Int, j: Int, credit: Credit) -> Bool {
-  every k, spell in resource.spells {
+  every k, spell in downloads_in(resource.spells) {
     not (is_on_the_way(k, i, j)
       and any row in log { is_part_of(row, resource, spell.version, credit) })
   }
@@ -139,8 +150,8 @@ pub spec fn has_its_parts(
   resource: Resource,
 ) -> Bool {
   opaque
-  (every i, spell in resource.spells {
-    every j, lender in resource.spells {
+  (every i, spell in downloads_in(resource.spells) {
+    every j, lender in downloads_in(resource.spells) {
       if gets_parts(log, resource, i, j, credit) {
         every row in log {
           if is_part_of(row, resource, lender.version, credit) {
@@ -152,6 +163,15 @@ pub spec fn has_its_parts(
       }
     }
   })
+    and (every target: Text {
+      every row in log {
+        if is_part_of_redirect(row, resource, target) {
+          any id, part in resources {
+            part.address == row.address and has_part(resource.parts, :redirect(target), id)
+          }
+        }
+      }
+    })
     and every _, found in resource.parts {
       every id in found.ids {
         id < resources.size and any row in log {
@@ -238,7 +258,13 @@ fn links_by_parent(histories: [History]) -> Map<Text, List<Link>> {
 
       // A page may refer to itself, as with href="#icon", but that doesn't give it a part.
       if parent == row.address { continue }
-      link = Link { part, at: row.at, parent_fingerprint: row.parent_fingerprint }
+      link = Link {
+        part,
+        address: history.address,
+        at: row.at,
+        parent_fingerprint: row.parent_fingerprint,
+      }
+
       links.get_or_insert(parent, []).push(link)
     }
   }
@@ -270,7 +296,7 @@ fn Archive.add_parts(edit self, parent: Str, links: [Link], credit: Credit) {
   claim differ_only_in_parts(@resources, old @resources)
   claim every id, resource in @resources {
     if resource.address == parent {
-      are_parts_of(resource.spells, links, credit, resource.parts)
+      are_all_parts_of(resource.spells, links, credit, resource.parts)
     } else {
       identical(resource, old @resources[id])
     }

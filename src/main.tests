@@ -369,6 +369,37 @@ test "spells lists redirects, and not targets that have no row" with scenarios {
   })
 }
 
+test "rows whose parent redirects count for the redirect and for the downloads" with scenarios {
+  with_tool(() => {
+    log = redirect_header + """
+      http://elm.example/p,2026-03-01T10:00:00Z,200,p1,,,
+      http://elm.example/p,2026-03-02T10:00:00Z,302,,,,/down
+      http://elm.example/down,2026-03-02T10:00:00Z,200,down1,,http://elm.example/p,
+      http://elm.example/p.png,2026-03-03T10:00:00Z,404,,,http://elm.example/p,
+      http://elm.example/q,2026-03-01T10:00:00Z,200,q1,,,
+      http://elm.example/logo.png,2026-03-01T10:00:00Z,200,logo1,,http://elm.example/q,
+      http://elm.example/logo.png,2026-03-08T10:00:00Z,301,,,http://elm.example/q,https://cdn.example/logo.png
+      https://cdn.example/logo.png,2026-03-08T10:00:00Z,404,,,http://elm.example/logo.png,
+      http://elm.example/r,2026-03-01T10:00:00Z,301,,,,/r/
+      http://elm.example/r/,2026-03-01T10:00:00Z,200,r1,,http://elm.example/r,
+      http://elm.example/r.png,2026-03-02T10:00:00Z,404,,,http://elm.example/r,
+      http://elm.example/s,2026-03-01T10:00:00Z,200,s1,,,
+      http://elm.example/s.png,2026-03-01T10:00:00Z,404,,,http://elm.example/s,
+      http://elm.example/s,2026-03-08T10:00:00Z,301,,,,/t
+      http://elm.example/t,2026-03-08T10:00:00Z,200,t1,,http://elm.example/s,
+      """
+    expect run_command("judge - --brief --all-parts", input: log) == printed("""
+      incomplete  2026-03-01T10:00:00Z  http://elm.example/p
+      incomplete  2026-03-02T10:00:00Z  http://elm.example/p
+      consistent  2026-03-01T10:00:00Z  http://elm.example/q
+      incomplete  2026-03-01T10:00:00Z  http://elm.example/r
+      incomplete  2026-03-01T10:00:00Z  http://elm.example/s
+      consistent  2026-03-08T10:00:00Z  http://elm.example/s
+      6 captures: 2 consistent, 0 possible, 0 mismatched, 4 incomplete
+      """)
+  })
+}
+
 test "spells lists each address" with scenarios {
   with_tool(() => {
     expect run_command("spells log") == printed("""

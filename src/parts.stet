@@ -6,7 +6,7 @@ import ./times { Dated }
 import ./versions { Version }
 
 // A row that names this address as its parent.
-pub data Link { part: Id, at: Dated, parent_fingerprint: Text? }
+pub data Link { part: Id, address: Str, at: Dated, parent_fingerprint: Text? }
 
 // Which versions a link counts for, if it doesn't give the parent's fingerprint.
 pub type Credit = last_fetched | every_version
@@ -84,9 +84,100 @@ pub spec fn are_parts_of(
     }
 }
 
+pub spec fn downloads_in(spells: [Spell]) -> [Spell] {
+  spells.filter(spell => spell.version is :content(_))
+}
+
+// A row without a parent's fingerprint, fetched at `at`, is under this redirect.
+pub spec fn is_under_redirect(
+  spells: [Spell],
+  target: Str,
+  at: Int,
+  parent_fingerprint: Text?,
+) -> Bool {
+  opaque
+  parent_fingerprint is none and any spell in spells {
+    spell.version is :redirect(own) and own == target and is_latest(spells, spell, at)
+  }
+}
+
+// The links that count for the parent's downloads: all but those for a redirect's own target.
+pub spec fn download_links(spells: [Spell], links: [Link]) -> [Link] {
+  links.filter(
+    link => not is_under_redirect(spells, link.address, link.at, link.parent_fingerprint)
+  )
+}
+
+// The downloads have their parts, as if there were no redirects. A redirect has just the parts that
+// are under it, apart from its target.
+pub spec fn are_all_parts_of(
+  spells: [Spell],
+  links: [Link],
+  credit: Credit,
+  parts: Map<Version, Parts>,
+) -> Bool {
+  are_parts_of(downloads_in(spells), download_links(spells, links), credit, parts)
+    and every target: Text {
+      every id: Id {
+        has_part(parts, :redirect(target), id)
+          == any link in links { link.part == id and is_redirect_part(spells, target, link) }
+      }
+    }
+}
+
+pub spec fn is_redirect_part(spells: [Spell], target: Text, link: Link) -> Bool {
+  link.address != target and is_under_redirect(spells, target, link.at, link.parent_fingerprint)
+}
+
 // Returns the parts for each version that has any. The same bytes always embed the same
 // addresses, so the spells of a version that came back share their parts.
 pub fn by_version(spells: [Spell], links: [Link], credit: Credit) -> Map<Version, Parts> {
+  proved require are_in_order(spells)
+  claim are_all_parts_of(spells, links, credit, result)
+
+  if spells.all(spell => spell.version is :content(_)) { return by_download(spells, links, credit) }
+
+  // A redirect takes no parts from the downloads, and its target is never one of theirs.
+  var parts = by_download(
+    spells.filter(spell => spell.version is :content(_)),
+    links.filter(link => not targets_above(spells, link).has(link.address)),
+    credit,
+  )
+
+  for target, ids in by_target(spells, links) {
+    parts[:redirect(target)] = Parts { ids: ids.keys().sorted(), is_borrowed: false, left_out: 0 }
+  }
+
+  parts
+}
+
+// The targets of the redirects that this link is a part of.
+fn targets_above(spells: [Spell], link: Link) -> List<Str> {
+  proved require are_in_order(spells)
+  claim every target: Text {
+    result.has(target) == is_under_redirect(spells, target, link.at, link.parent_fingerprint)
+  }
+
+  if link.parent_fingerprint is not none { return [] }
+  last_fetched(spells, link.at).filter_map(spell => spell.version.target())
+}
+
+// The parts of each redirect, other than its target.
+fn by_target(spells: [Spell], links: [Link]) -> Map<Text, Set<Id>> {
+  proved require are_in_order(spells)
+
+  var parts = Map<Text, Set<Id>>()
+  for link in links {
+    for target in targets_above(spells, link) {
+      if target != link.address { parts.get_or_insert(target, Set()).add(link.part) }
+    }
+  }
+
+  parts
+}
+
+// The spells are only those of downloads.
+fn by_download(spells: [Spell], links: [Link], credit: Credit) -> Map<Version, Parts> {
   proved require are_in_order(spells)
   claim are_parts_of(spells, links, credit, result)
 

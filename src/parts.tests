@@ -51,3 +51,23 @@ test "parts can be made to count for every version" {
   expect outline("p 1 200 A, x 2 - <p, p 3 200 B, y 4 - <p, z 4 - <p =B", :every_version)
     == "A:xy B:xyz"
 }
+
+test "a row under a redirect is its part, and also counts for the downloads" {
+  expect outline("p 1 200 A, p 2 302 >t, x 3 - <p, p 4 200 B, y 5 - <p") == "A:x+ >t:x B:y+"
+  expect outline("x 0 - <p, p 1 302 >t, p 2 200 A") == ">t:x A:x"
+}
+
+test "a row for a redirect's target counts for no download, unless it names one" {
+  script = "p 1 200 A, p 2 302 >t, t 3 - <p"
+  credit = each(Credit.all)
+  expect outline(script, credit) == "A: >t:"
+  expect outline("{script} =A", credit) == "A:t >t:"
+  expect outline("{script}, t 1 - <p", credit) == "A:t >t:"
+}
+
+test "redirects neither borrow nor lend, and get no parts from other versions" {
+  script = "p 1 200 A, x 1 - <p, p 2 301 >t, p 3 200 B, p 4 301 >u, p 5 301 >v, y 5 - <p =A"
+  expect outline(script) == "A:xy >t: B:xy? >u: >v:"
+  expect outline(script, :every_version) == "A:xy >t: B:xy? >u: >v:"
+  expect outline("p 1 200 A, p 2 200 B, p 3 301 >t, x 3 - <p, p 4 301 >u") == "A:x? B:x >t:x >u:"
+}

@@ -11,7 +11,8 @@ import ./findings { Finding, Item, is_finding_for, is_item_for, items_in }
 import ./parts { Credit, counts_for, has_part, is_latest, is_on_the_way }
 import ./spans { Span }
 import ./terms {
-  is_evidence, is_unbroken, is_under, rows_for, shows, shows_content, was_downloaded, was_last_seen,
+  is_evidence, is_unbroken, is_under, rows_for, shows, shows_content, was_downloaded,
+  was_last_content, was_last_seen,
 }
 import ./timeline {
   Spell, are_in_order, are_possible_in_turn, are_spells_of, is_fetch_of, is_spell_of,
@@ -74,8 +75,11 @@ spec fn embeds(log: [Row], credit: Credit, parent: Text, version: Version, row: 
   is_under(row, parent)
     and if row.parent_fingerprint is some(given) {
       version == :content(given)
+    } else if version is :redirect(_) {
+      was_last_seen(rows_for(log, parent), version, row.at)
     } else {
-      credit is :every_version or was_last_seen(rows_for(log, parent), version, row.at)
+      not was_last_seen(rows_for(log, parent), :redirect(row.address), row.at)
+        and (credit is :every_version or was_last_content(rows_for(log, parent), version, row.at))
     }
 }
 

@@ -124,9 +124,20 @@ pub spec fn is_mixed(rows: [Row], at: Int) -> Bool {
   every version: Version { not is_unbroken(rows, version, at, at) }
 }
 
-// This version was the last that was seen by `at`, or the first if none had been. One that was
+// This version was the last that was seen by `at`, or the first if none had been. Content that was
 // never downloaded is passed over.
 pub spec fn was_last_seen(rows: [Row], version: Version, at: Int) -> Bool {
+  any row in rows {
+    shows(row, version) and every other in rows {
+      if shows_usable(rows, other) and not shows(other, version) {
+        not row.at < other.at <= at and (row.at <= at or row.at <= other.at)
+      }
+    }
+  }
+}
+
+// The same, but redirects are passed over too.
+pub spec fn was_last_content(rows: [Row], version: Version, at: Int) -> Bool {
   any row in rows {
     shows(row, version) and every other in rows {
       if shows_content(rows, other) {

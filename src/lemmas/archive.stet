@@ -62,7 +62,10 @@ proof fn history_fits_same_rows(a: [Row], b: [Row], spells: [Spell], captures: [
 }
 
 spec fn is_link_for(link: Link, part: Int, row: Row) -> Bool {
-  link.part == part and link.at == row.at and link.parent_fingerprint == row.parent_fingerprint
+  link.part == part
+    and link.address == row.address
+    and link.at == row.at
+    and link.parent_fingerprint == row.parent_fingerprint
 }
 
 spec fn has_link(links: Map<Text, List<Link>>, part: Int, row: Row) -> Bool {
@@ -101,7 +104,7 @@ spec fn differ_only_in_parts(a: [Resource], b: [Resource]) -> Bool {
 
 spec fn has_linked_parts(resource: Resource, links: Map<Text, List<Link>>, credit: Credit) -> Bool {
   if links.get(resource.address) is some(own) {
-    are_parts_of(resource.spells, own, credit, resource.parts)
+    are_all_parts_of(resource.spells, own, credit, resource.parts)
   } else {
     resource.parts.is_empty()
   }
@@ -156,6 +159,6 @@ proof fn links_give_parts(
   links: [Link],
 ) {
   require are_links_to(log, resources, resource.address, links)
-  require are_parts_of(resource.spells, links, credit, resource.parts)
+  require are_all_parts_of(resource.spells, links, credit, resource.parts)
   claim has_its_parts(log, credit, resources, resource)
 }

@@ -125,7 +125,7 @@ proof fn embedded_is_part(log: [Row], credit: Credit, resource: Resource, index:
 proof fn last_seen_is_latest(rows: [Row], spells: [Spell], version: Version, at: Int) {
   require are_spells_of(rows, spells),
     was_downloaded(rows, version),
-    was_last_seen(rows, version, at)
+    was_last_content(rows, version, at)
   claim any spell in spells { spell.version == version and is_latest(spells, spell, at) }
 
   prove every spell in spells {
