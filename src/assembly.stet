@@ -1,6 +1,7 @@
 // Picks a version of every part for each capture of a page.
 import ./archive { Archive, Capture, Id, Resource }
 import ./availability { Availability }
+import ./chains { Hop }
 import ./spans { Span }
 import ./timeline { Spell, are_possible_in_turn }
 import ./times { Time }
@@ -16,6 +17,7 @@ pub data Assembly {
   capture: Capture,
   moment: Time,       // The moment that the parts were picked for.
   picks: List<Pick>,  // The page comes first, and each address appears once.
+  looped: Set<Id>,    // These were picked as redirects that go round in a loop.
   verdict: Verdict,
 }
 
@@ -74,7 +76,8 @@ pub spec fn is_sound(archive: Archive, page: Id, assembly: Assembly) -> Bool {
         any pick in assembly.picks { not is_possible_at(archive, pick, at) }
       }
     })
-    and (assembly.verdict is :incomplete) == (any pick in assembly.picks { pick.spell is none })
+    and (assembly.verdict is :incomplete)
+      == (any pick in assembly.picks { pick.spell is none or assembly.looped.has(pick.id) })
     and if assembly.verdict is :consistent(span) {
       every pick in assembly.picks { is_known_during(archive, pick, span) }
     }
@@ -144,8 +147,20 @@ pub fn Assembler.assemble(self, page: Id, plan: Plan) -> Assembly {
 
   Plan { capture, moment } = plan
   picks = @pick_all(Pick { id: page, spell: capture.spell }, moment)
-  evidence = picks.map(pick => evidence_for(@archive, pick, moment))
-  Assembly { capture, moment, picks, verdict: verdict.judge(evidence) }
+  looped = chains.in_loops(targets_of(@archive, picks))
+  evidence =
+    picks.map(pick => if looped.has(pick.id) { none } else { evidence_for(@archive, pick, moment) })
+  Assembly { capture, moment, picks, looped, verdict: verdict.judge(evidence) }
+}
+
+fn targets_of(archive: Archive, picks: [Pick]) -> Map<Id, Id> {
+  var targets = Map<Id, Id>()
+  for pick in picks {
+    spell = archive.resources[pick.id].spells[pick.spell else continue]
+    if archive.target_of(spell) is some(target) { targets[pick.id] = target }
+  }
+
+  targets
 }
 
 // The version that's picked for a style sheet or a frame decides which further parts are needed.
@@ -155,7 +170,7 @@ fn Assembler.pick_all(self, page: Pick, moment: Time) -> List<Pick> {
   claim every pick in result[1..] { is_filled(@archive, pick) }
 
   var picks: List<Pick> = [page], picked = Set.of([page.id])
-  var done = 0
+  var settled = Map.of_pairs([(page.id, page.spell)]), done = 0
   while done < picks.size {
     invariant every id in picked {
       any pick in picks { pick.id == id }
@@ -167,7 +182,7 @@ fn Assembler.pick_all(self, page: Pick, moment: Time) -> List<Pick> {
     for part in parts_of(@archive, picks[done]) {
       if not picked.has(part) {
         picked.add(part)
-        picks.push(Pick { id: part, spell: @best_spell(@archive.resources[part], moment) })
+        picks.push(Pick { id: part, spell: @choose(part, moment, edit settled) })
       }
     }
 
@@ -177,25 +192,70 @@ fn Assembler.pick_all(self, page: Pick, moment: Time) -> List<Pick> {
   picks
 }
 
+// `settled` has the spells that addresses are held to. Redirects that are each whole could still
+// lead to each other, so picking one settles the rest of its chain.
+fn Assembler.choose(self, id: Id, moment: Time, edit settled: Map<Id, Size?>) -> Size? {
+  if settled.get(id) is some(held) { return held }
+  resource = @archive.resources[id]
+  best = try @best_spell(resource, moment)
+  if resource.spells[best].version is :content(_) { return best }
+  fit = @fit(resource, resource.spells[best], moment)
+  if fit is :unfit { return best }
+
+  chain = chains.search(
+    @archive,
+    @fitting_hops(id, fit, moment),
+    target => settled.has(target),
+    target => @fitting_hops(target, fit, moment),
+  ) else panic("a redirect that's whole leads to a download")
+
+  for hop in chain { settled[hop.id] = hop.spell }
+  chain[0].spell
+}
+
 fn Assembler.best_spell(self, resource: Resource, moment: Time) -> Size? {
   claim result is not none
     or resource.spells.is_empty()
     or not are_possible_in_turn(resource.spells)
 
-  // Only the spells that are possible at this moment can be best, or else one on either side.
+  (first, near) = spells_near(resource, moment)
+  first + try near.find_min_by(spell => @rank(resource, spell, moment))
+}
+
+// The spells that fit at least this well, with the best first.
+fn Assembler.fitting_hops(self, id: Id, fit: Fit, moment: Time) -> List<Hop> {
+  resource = @archive.resources[id]
+  (first, near) = spells_near(resource, moment)
+  List
+    .filled_by(near.size, index => Hop { id, spell: first + index })
+    .filter(hop => Int(@fit(resource, resource.spells[hop.spell], moment)) <= Int(fit))
+    .sorted_by(hop => @rank(resource, resource.spells[hop.spell], moment))
+}
+
+// Only the spells that are possible at this moment can be best, or else one on either side. Returns
+// those, after the position of the first.
+fn spells_near(resource: Resource, moment: Time) -> (Size, [Spell]) {
   first = max(resource.spells.partition_point(spell => spell.possible.to < moment) - 1, 0)
   end = resource.spells.partition_point(spell => spell.possible.from <= moment) + 1
-  best = try resource.spells[first..].first_items(end - first).find_min_by(spell => {
-    parts = @archive.needs_of(resource, spell)
-    (
-      not @known.is_whole(spell.known, parts, moment),
-      not @possible.is_whole([spell.possible], parts, moment),
-      not spell.possible.has(moment),
-      spans.closest(spell.known, moment).distance(moment),
-    )
-  })
+  (first, resource.spells[first..].first_items(end - first))
+}
 
-  first + best
+// The best spell has the least.
+fn Assembler.rank(self, resource: Resource, spell: Spell, moment: Time) -> (Int, Bool, Int) {
+  (
+    Int(@fit(resource, spell, moment)),
+    not spell.possible.has(moment),
+    spans.closest(spell.known, moment).distance(moment),
+  )
+}
+
+// Whether a spell is known to have been whole at some moment, or may have been. The best is first.
+type Fit = known | possible | unfit
+
+fn Assembler.fit(self, resource: Resource, spell: Spell, moment: Time) -> Fit {
+  needs = @archive.needs_of(resource, spell)
+  if @known.is_whole(spell.known, needs, moment) { return :known }
+  if @possible.is_whole([spell.possible], needs, moment) { :possible } else { :unfit }
 }
 
 fn parts_of(archive: Archive, pick: Pick) -> List<Id> {

@@ -109,3 +109,26 @@ test "a download is picked if it fits better than a redirect, and the other way 
   expect picked(script) == "AX"
   expect picked("{script}, y 10 200 Y <x") == "A>yY"
 }
+
+test "redirects that go round in a loop bring no content" {
+  script = "p 10 200 A, x 10 302 >{each("x", "y")} <p, y 10 302 >x <x"
+  expect verdicts(script) == [:incomplete]
+}
+
+test "a loop is passed over for another moment, however deep it lies" {
+  script = """
+    p 30 200 A ~0, css 30 302 >d <p, d 30 302 >css, css 30 200 C, x 30 302 >y <css =C, y 30 302 >x,
+    css 10 200 D, font 10 200 F <css
+    """
+  expect picked(script) == "ADF" and verdicts(script) == [:consistent(span(10, 10))]
+}
+
+test "of two redirects that both fit, the one that leads out of a loop is picked" {
+  script = "p 10 200 A, x 9 302 >y <p, y 10 302 >x, x 20 302 >z, z 10 200 Z"
+  expect picked(script) == "A>zZ" and verdicts(script)[0] is :possible(_)
+}
+
+test "a redirect may lead to something that embeds it" {
+  script = "p 10 200 A, x 10 302 >css <p, css 10 200 C <x, x 10 - <css, y 10 302 >p <css"
+  expect picked(script) == "A>cssC>p" and verdicts(script) == [:consistent(span(10, 10))]
+}

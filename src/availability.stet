@@ -1,4 +1,5 @@
 // Finds the moments at which something was whole: it was live, and so were its parts, and theirs.
+// A redirect is whole only while it leads to a download that is.
 import graph
 import ./archive { Archive, Id }
 import ./spans { Direction, Span }
@@ -22,21 +23,50 @@ pub fn Availability.of(archive: Archive, live: fn(Spell) -> List<Span>) -> Avail
   ids = List.filled_by(archive.resources.size, id => id)
   order = embeds.postorder(ids.filter(id => not embedded_in.successors(id).is_empty()))
 
+  redirecting =
+    order.filter(id => archive.resources[id].spells.any(spell => spell.version is :redirect(_)))
+
   // Everything starts as whole and is narrowed, so style sheets that import each other can be
   // whole.
   var availability = Availability { whole: List.filled(ids.size, [spans.all_time]) }
-  embedded_in.iterate_to_fixed_point(order, List.filled(ids.size, true), id => {
-    resource = archive.resources[id]
-    whole = spans.union(resource.spells.flat_map(spell => {
-      availability.narrow(live(spell), archive.needs_of(resource, spell))
-    }))
+  loop {
+    embedded_in.iterate_to_fixed_point(order, List.filled(ids.size, true), id => {
+      whole = availability.moments_of(archive, id, live, Map())
+      has_changed = whole != availability.whole[id]
+      availability.whole[id] = whole
+      has_changed
+    })
 
-    has_changed = whole != availability.whole[id]
-    availability.whole[id] = whole
-    has_changed
-  })
+    // But redirects that lead to each other mustn't be, so these start as never whole and are
+    // widened. What that takes away may narrow the rest again.
+    var widened = Map.of(redirecting, id => (Id(id), List<Span>()))
+    embedded_in.iterate_to_fixed_point(redirecting, List.filled(ids.size, true), id => {
+      whole = availability.moments_of(archive, id, live, widened)
+      has_changed = whole != widened[id]
+      widened[id] = whole
+      has_changed
+    })
 
-  availability
+    if widened.all((id, whole) => whole == availability.whole[id]) { return availability }
+    for id, whole in widened { availability.whole[id] = whole }
+  }
+}
+
+// When an address was whole, going by its parts and targets. Those in `targets` are looked up
+// there.
+fn Availability.moments_of(
+  self,
+  archive: Archive,
+  id: Id,
+  live: fn(Spell) -> List<Span>,
+  targets: Map<Id, List<Span>>,
+) -> List<Span> {
+  resource = archive.resources[id]
+  spans.union(resource.spells.flat_map(spell => {
+    moments = @narrow(live(spell), resource.parts_of(spell))
+    target = archive.target_of(spell) else return moments
+    spans.intersection(moments, targets.get(target) else @whole[target])
+  }))
 }
 
 fn Availability.narrow(self, take moments: List<Span>, parts: [Id]) -> List<Span> {

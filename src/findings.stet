@@ -23,7 +23,23 @@ pub data Picked {
   parts_left_out: Size,
 }
 
-pub data Item { address: Text, standing: Standing, picked: Picked?, status: Int? }
+// Why a chain of redirects brings no content from here, where no status tells.
+pub table DeadEnd | words: Str {
+  in_loop         | "no content (redirect loop)"
+}
+
+pub data Item {
+  address: Text,
+  standing: Standing,
+  picked: Picked?,
+  status: Int?,
+  dead_end: DeadEnd? = none,
+}
+
+// What's reported for the item. A redirect in a loop is reported as missing.
+pub fn Item.shown(self) -> read Picked? {
+  if @dead_end is none { @picked } else { none }
+}
 
 pub data Finding { fetched: Dated, moment: Dated, verdict: Verdict, page: Item, parts: List<Item> }
 
@@ -53,8 +69,8 @@ pub spec fn is_finding_for(archive: Archive, whole: Assembly, finding: Finding) 
 pub fn Finding.of(archive: Archive, whole: Assembly) -> Finding {
   claim is_finding_for(archive, whole, result)
 
-  var page = item(archive, whole.picks[0], whole.moment)
-  page.status = whole.capture.status
+  var page = item(archive, whole, whole.picks[0])
+  if page.dead_end is none { page.status = whole.capture.status }
   if edit page.picked is some(picked) { picked.fetched = whole.capture.at }
 
   Finding {
@@ -62,13 +78,14 @@ pub fn Finding.of(archive: Archive, whole: Assembly) -> Finding {
     moment: Dated.of(whole.moment) else panic("the closest moment lies between times in the log"),
     verdict: whole.verdict,
     page,
-    parts: whole.picks[1..].map(pick => item(archive, pick, whole.moment)),
+    parts: whole.picks[1..].map(pick => item(archive, whole, pick)),
   }
 }
 
-fn item(archive: Archive, pick: Pick, moment: Time) -> Item {
+fn item(archive: Archive, whole: Assembly, pick: Pick) -> Item {
   claim is_item_for(archive, pick, result)
 
+  moment = whole.moment
   resource = archive.resources[pick.id]
   (some(index), some(evidence)) = (pick.spell, assembly.evidence_for(archive, pick, moment))
     else return Item {
@@ -88,7 +105,14 @@ fn item(archive: Archive, pick: Pick, moment: Time) -> Item {
     parts_left_out: parts?.left_out else 0,
   }
 
-  Item { address: resource.address, standing: standing(evidence, moment), picked, status: none }
+  dead_end: DeadEnd? = if whole.looped.has(pick.id) { :in_loop } else { none }
+  Item {
+    address: resource.address,
+    standing: if dead_end is none { standing(evidence, moment) } else { :missing },
+    picked,
+    status: none,
+    dead_end,
+  }
 }
 
 fn closest_fetch(seen: [Dated], moment: Time) -> Dated {

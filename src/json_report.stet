@@ -59,7 +59,7 @@ pub fn capture(finding: Finding) -> Text {
 }
 
 fn item_json(item: Item) -> ItemJson {
-  picked = item.picked
+  picked = item.shown()
     else return ItemJson { url: item.address, standing: item.standing, status: item.status }
   ItemJson {
     url: item.address,

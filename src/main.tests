@@ -400,6 +400,22 @@ test "rows whose parent redirects count for the redirect and for the downloads" 
   })
 }
 
+test "each address in a loop is missing, and has no status" with scenarios {
+  with_tool(() => {
+    log = redirect_header + """
+      p,20260301100000,200,p1,,,
+      x,20260301100000,302,,,p,y
+      y,20260301100000,302,,,x,y
+      """
+    expect run_command("judge -", input: log).stdout.lines()[3..5] == [
+      "  live     x  redirect  fetched 2026-03-01T10:00:00Z, known live at 2026-03-01T10:00:00Z -> y",
+      "  missing  y  -         no content (redirect loop)",
+    ]
+    expect run_command("judge - --json", input: log).stdout
+      .contains(`,{"url":"y","standing":"missing"}]}`)
+  })
+}
+
 test "spells lists each address" with scenarios {
   with_tool(() => {
     expect run_command("spells log") == printed("""

@@ -114,7 +114,8 @@ spec fn has_parts(log: [Row], credit: Credit, parent: Text) -> Bool {
 }
 
 spec fn has_earned_its_label(log: [Row], finding: Finding) -> Bool {
-  (finding.verdict is :incomplete) == (any item in items_in(finding) { item.picked is none })
+  (finding.verdict is :incomplete)
+      == (any item in items_in(finding) { item.picked is none or item.dead_end is not none })
     and if finding.verdict is :consistent(together) {
       (every item in items_in(finding) {
         any known: Span { vouches_for(log, item, known, together) }

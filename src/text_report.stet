@@ -59,14 +59,14 @@ fn item_table(items: [Item]) -> Text {
 }
 
 fn detail_cells(item: Item) -> List<Text> {
-  if item.picked is some(picked) {
+  if item.shown() is some(picked) {
     [
       name(picked.version),
       "fetched {times.format(picked.fetched)}, known live {describe(picked.evidence.known)}"
         + arrow(picked.version),
     ]
   } else {
-    ["-", why_missing(item.status)]
+    ["-", item.dead_end?.words else why_missing(item.status)]
   }
 }
 
