@@ -14,8 +14,8 @@ import ./versions { Version }
 // A position in Archive.resources.
 pub type Id = Size
 
-// A fetch of a page, which is a row with no parent. `spell` is none if it brought neither content
-// nor a redirect.
+// A fetch of a page, which is a row with no parent, or of a target that may turn out to be a page.
+// `spell` is none if it brought neither content nor a redirect.
 pub data Capture { at: Dated, status: Int?, spell: Size? }
 
 // The spell and the status settle ties, so that the order of the log makes no difference.
@@ -29,13 +29,13 @@ pub data Resource {
   spells: List<Spell>,
   last_status: Int?,  // This explains why there are no spells. It's none if it was never fetched.
   captures: List<Capture>,
+  fetches: List<Capture>,  // These are in order, and only kept for a redirect's target.
   parts: Map<Version, Parts> = Map(),
 }
 
 // The capture is in the spell that this row fetched, and has none just if the row is in none.
 pub spec fn is_capture_of(rows: [Row], spells: [Spell], capture: Capture, row: Row) -> Bool {
-  row.parent is none
-    and capture.at == row.at
+  capture.at == row.at
     and if capture.spell is some(index) {
       index < spells.size and is_fetch_of(spells[index], row)
     } else {
@@ -46,14 +46,23 @@ pub spec fn is_capture_of(rows: [Row], spells: [Spell], capture: Capture, row: R
 // The spells are those of these rows. Each fetch of a page is a capture, and there are no others.
 pub spec fn is_history_of(rows: [Row], spells: [Spell], captures: [Capture]) -> Bool {
   opaque
-  are_spells_of(rows, spells)
-    and (every capture in captures {
-      any row in rows {
-        is_capture_of(rows, spells, capture, row) and capture.status == row.status
-      }
-    })
+  are_spells_of(rows, spells) and are_captures_of(rows, spells, captures, row => row.parent is none)
+}
+
+// Each of the chosen rows has a capture, and there are no others.
+pub spec fn are_captures_of(
+  rows: [Row],
+  spells: [Spell],
+  captures: [Capture],
+  is_chosen: fn(Row) -> Bool,
+) -> Bool {
+  (every capture in captures {
+    any row in rows {
+      is_chosen(row) and is_capture_of(rows, spells, capture, row) and capture.status == row.status
+    }
+  })
     and every row in rows {
-      if row.parent is none {
+      if is_chosen(row) {
         any capture in captures { is_capture_of(rows, spells, capture, row) }
       }
     }
@@ -62,27 +71,27 @@ pub spec fn is_history_of(rows: [Row], spells: [Spell], captures: [Capture]) -> 
 // The rows for one address, in order of time.
 data History { address: Str, rows: [Row] }
 
-fn Resource.of(history: History) -> Resource {
+fn Resource.of(history: History, is_target: Bool) -> Resource {
   claim result.address == history.address and result.parts.is_empty()
   claim is_history_of(history.rows, result.spells, result.captures)
 
   History { address, rows } = history
   spells = timeline.spells(rows)
-  captures = captures_in(rows, spells)
+  captures = captures_in(rows, spells, row => row.parent is none)
+  fetches = captures_in(rows, spells, row => is_target and row.status is not none)
   last_status = rows.last_where(row => row.status is not none)?.status
-  Resource { address, has_rows: not rows.is_empty(), spells, last_status, captures }
+  Resource { address, has_rows: not rows.is_empty(), spells, last_status, captures, fetches }
 }
 
-fn captures_in(history: [Row], spells: [Spell]) -> List<Capture> {
+fn captures_in(history: [Row], spells: [Spell], is_chosen: fn(Row) -> Bool) -> List<Capture> {
   proved require are_spells_of(history, spells)
-  claim is_history_of(history, spells, result)
+  claim are_captures_of(history, spells, result, is_chosen)
 
-  var captures = history
-    .filter(row => row.parent is none)
+  var captures = history.filter(is_chosen)
     .map(row => Capture { at: row.at, status: row.status, spell: timeline.spell_of(spells, row) })
 
   captures.sort_by(capture => capture.order())
-  prove is_history_of(history, spells, captures)
+  prove are_captures_of(history, spells, captures, is_chosen)
   spec sorted = captures
   captures.dedup_by(capture => (capture.at, capture.spell))
   prove every capture in sorted {
@@ -90,6 +99,12 @@ fn captures_in(history: [Row], spells: [Spell]) -> List<Capture> {
   }
 
   captures
+}
+
+// The fetches of a target in the first second that has any, from `at` on.
+pub fn Resource.first_fetches(self, at: Dated) -> [Capture] {
+  later = @fetches[@fetches.partition_point(fetch => fetch.at < at)..]
+  later[..later.partition_point(fetch => fetch.at == later[0].at)]
 }
 
 // A redirect's target isn't among these.
@@ -191,7 +206,7 @@ pub fn Archive.of(take rows: List<Row>, credit: Credit) -> Archive {
   rows.sort_by(row => (row.address[..], row.at, row.status else 0))
   targets = Set.of(rows.filter_map(row => row.target()))
   histories = histories_in(rows, targets)
-  var archive = Archive { resources: resources_of(histories, proof_only(old rows)) }
+  var archive = Archive { resources: resources_of(histories, targets, proof_only(old rows)) }
   links = links_by_parent(histories)
   spec bare = archive.resources
   archive.add_all_parts(links, credit)
@@ -219,7 +234,11 @@ fn histories_in(rows: [Row], take targets: Set<Str>) -> List<History> {
   histories
 }
 
-fn resources_of(histories: [History], log: ProofOnly<List<Row>>) -> List<Resource> {
+fn resources_of(
+  histories: [History],
+  targets: Set<Str>,
+  log: ProofOnly<List<Row>>,
+) -> List<Resource> {
   proved require are_histories_in(log, histories)
   claim are_resources_of(log, result)
   claim result.size == histories.size
@@ -227,7 +246,7 @@ fn resources_of(histories: [History], log: ProofOnly<List<Row>>) -> List<Resourc
     resource.address == histories[id].address and resource.parts.is_empty()
   }
 
-  resources = histories.map(history => Resource.of(history))
+  resources = histories.map(history => Resource.of(history, targets.has(history.address)))
 
   prove every id, resource in resources {
     is_history_of(rows_for(log, resource.address), resource.spells, resource.captures)

@@ -1,7 +1,7 @@
 // Picks a version of every part for each capture of a page.
 import ./archive { Archive, Capture, Id, Resource }
 import ./availability { Availability }
-import ./chains { Hop }
+import ./chains { Hop, Stop }
 import ./spans { Span }
 import ./timeline { Spell, are_possible_in_turn }
 import ./times { Time }
@@ -17,6 +17,7 @@ pub data Assembly {
   capture: Capture,
   moment: Time,       // The moment that the parts were picked for.
   picks: List<Pick>,  // The page comes first, and each address appears once.
+  chain: List<Stop>,  // The page, and the targets that it leads to.
   looped: Set<Id>,    // These were picked as redirects that go round in a loop.
   verdict: Verdict,
 }
@@ -111,19 +112,20 @@ pub fn Assembler.plan_page(self, id: Id) -> List<Plan> {
 
   page = @archive.resources[id]
   var plans = List<Plan>()
-  by_spell = page.captures.group_by(capture => capture.spell)
-  for spell, captures in by_spell {
+  by_chain = page.captures.group_by(capture => held_by(chains.follow(@archive, id, capture)))
+  for held, captures in by_chain {
     invariant every capture in page.captures {
-      _rest.has(capture.spell) or any plan in plans { plan.capture == capture }
+      _rest.has(held_by(chains.follow(@archive, id, capture)))
+        or any plan in plans { plan.capture == capture }
     }
 
     prove every capture in page.captures {
-      if capture.spell == spell { captures.has(capture) }
+      if held_by(chains.follow(@archive, id, capture)) == held { captures.has(capture) }
     }
 
     spec before = plans
     fetches: List<Time> = captures.map(capture => capture.at)
-    moments = spell.map(index => @best_moments(page, page.spells[index], fetches)) else fetches
+    moments = @best_moments(held, fetches) else fetches
     for index, capture in captures { plans.push(Plan { capture, moment: moments[index] }) }
     prove before.is_prefix_of(plans)
     prove every index, capture in captures { plans[before.size + index].capture == capture }
@@ -135,22 +137,35 @@ pub fn Assembler.plan_page(self, id: Id) -> List<Plan> {
 
 // A moment when everything is known to have been live is best, and then one when it may have been.
 // With neither, the parts are matched to the fetch itself.
-fn Assembler.best_moments(self, page: Resource, spell: Spell, fetches: [Time]) -> List<Time> {
-  parts = @archive.needs_of(page, spell)
-  @known.closest_moments(spell.known, parts, fetches)
-    else @possible.closest_moments([spell.possible], parts, fetches)
-    else copy fetches
+fn Assembler.best_moments(self, held: [Pick], fetches: [Time]) -> List<Time>? {
+  var known = List<[Span]>(), possible = spans.all_time, parts = List<Id>()
+  for index, pick in held {
+    resource = @archive.resources[pick.id]
+    spell = resource.spells[try pick.spell]
+    if index == held.size - 1 and spell.version is :redirect(_) { return none }
+    known.push(spell.known)
+    possible = try possible.overlap(spell.possible)
+    parts.extend(resource.parts_of(spell))
+  }
+
+  @known.closest_moments(known, parts, fetches)
+    else @possible.closest_moments([[possible][..]], parts, fetches)
+}
+
+fn held_by(chain: [Stop]) -> List<Pick> {
+  chain.map(stop => Pick { id: stop.id, spell: stop.fetch?.spell })
 }
 
 pub fn Assembler.assemble(self, page: Id, plan: Plan) -> Assembly {
   claim is_sound(@archive, page, result) and result.capture == plan.capture
 
   Plan { capture, moment } = plan
-  picks = @pick_all(Pick { id: page, spell: capture.spell }, moment)
+  chain = chains.follow(@archive, page, capture)
+  picks = @pick_all(held_by(chain), moment)
   looped = chains.in_loops(targets_of(@archive, picks))
   evidence =
     picks.map(pick => if looped.has(pick.id) { none } else { evidence_for(@archive, pick, moment) })
-  Assembly { capture, moment, picks, looped, verdict: verdict.judge(evidence) }
+  Assembly { capture, moment, picks, chain, looped, verdict: verdict.judge(evidence) }
 }
 
 fn targets_of(archive: Archive, picks: [Pick]) -> Map<Id, Id> {
@@ -164,13 +179,13 @@ fn targets_of(archive: Archive, picks: [Pick]) -> Map<Id, Id> {
 }
 
 // The version that's picked for a style sheet or a frame decides which further parts are needed.
-fn Assembler.pick_all(self, page: Pick, moment: Time) -> List<Pick> {
-  claim result.size > 0 and result[0] == page
+fn Assembler.pick_all(self, held: [Pick], moment: Time) -> List<Pick> {
+  claim result.size > 0 and result[0] == held[0]
   claim every pick in result { has_parts_of(@archive, result, pick) }
   claim every pick in result[1..] { is_filled(@archive, pick) }
 
-  var picks: List<Pick> = [page], picked = Set.of([page.id])
-  var settled = Map.of_pairs([(page.id, page.spell)]), done = 0
+  var picks: List<Pick> = [held[0]], picked = Set.of([held[0].id])
+  var settled = Map.of(held, pick => (pick.id, pick.spell)), done = 0
   while done < picks.size {
     invariant every id in picked {
       any pick in picks { pick.id == id }

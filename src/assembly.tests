@@ -132,3 +132,32 @@ test "a redirect may lead to something that embeds it" {
   script = "p 10 200 A, x 10 302 >css <p, css 10 200 C <x, x 10 - <css, y 10 302 >p <css"
   expect picked(script) == "A>cssC>p" and verdicts(script) == [:consistent(span(10, 10))]
 }
+
+test "a page's target is held to its first fetch from then on, and no other copy stands in" {
+  script = "p 10 301 >t, t 5 200 A, t 30 200 C ~25"
+  expect picked(script) == ">tC"
+    and verdicts(script) == [:possible(Span { from: second(25), to: spans.far_future })]
+  expect picked("{script}, t {each(10, 20)} 200 B") == ">tB"
+  expect picked("{script}, t 20 {each(301, 304, 404, 503)}") == ">t!"
+  expect picked("{script}, t 20 -") == ">tC"
+  expect picked("p 10 301 >t{each("", ", t 9 200 A")}") == ">t!"
+}
+
+test "each hop of a page goes on from the time of the hop before" {
+  expect picked("p 10 301 >t, t 20 301 >u, u 15 200 A, u 20 200 B") == ">t>uB"
+}
+
+test "the common moment is in the spell of each of a page's hops" {
+  script = "p 10 301 >t, p 50 301 >t, t 20 200 A, t 30 200 A, t 55 200 B ~40, x 60 200 X ~25 <t =A"
+  expect verdicts(script) == [:consistent(span(25, 30)), :consistent(span(40, 50))]
+  expect verdicts("p 10 301 >t, p 12 404, t 20 200 A ~15")[0] == :mismatched
+}
+
+test "a page's chain that returns to an address is incomplete, even if that then has content" {
+  script = "p 10 302 >t, t 10 302 >{each("p", "t")}, p 11 200 A <q, t 11 200 B"
+  expect verdicts(script) == [:incomplete]
+}
+
+test "a part that leads into the page's chain gets the page's own copy" {
+  expect picked("p 10 301 >t, a 10 302 >t <p, t 9 200 A, t 90 200 B") == ">t>tB"
+}

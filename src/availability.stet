@@ -19,9 +19,17 @@ pub fn Availability.of(archive: Archive, live: fn(Spell) -> List<Span>) -> Avail
   embedded_in = embeds.reversed()
 
   // Pages that nothing embeds are searched on demand, since storing every moment of each would take
-  // pages times fetches of memory when they share a part that changes at each fetch.
+  // pages times fetches of memory when they share a part that changes at each fetch. So are the
+  // targets that only such pages lead to.
+  var is_part = List.filled(archive.resources.size, false)
+  for resource in archive.resources {
+    for _, parts in resource.parts {
+      for part in parts.ids { is_part[part] = true }
+    }
+  }
+
   ids = List.filled_by(archive.resources.size, id => id)
-  order = embeds.postorder(ids.filter(id => not embedded_in.successors(id).is_empty()))
+  order = embeds.postorder(ids.filter(id => is_part[id]))
 
   redirecting =
     order.filter(id => archive.resources[id].spells.any(spell => spell.version is :redirect(_)))
@@ -82,7 +90,7 @@ pub fn Availability.is_whole(self, own: [Span], parts: [Id], at: Time) -> Bool {
 // Each set of moments in turn moves `at` on to its next one, until none has to.
 fn Availability.first_whole(
   self,
-  own: [Span],
+  own: [[Span]],
   parts: [Id],
   from: Time,
   direction: Direction,
@@ -90,17 +98,18 @@ fn Availability.first_whole(
   var at = from
   loop {
     start = at
-    at = try spans.first_from(own, at, direction)
+    for live in own { at = try spans.first_from(live, at, direction) }
     for part in parts { at = try spans.first_from(@whole[part], at, direction) }
     if at == start { return at }
   }
 }
 
 // For each of the times `fetches`, which are in order, the closest moment at which something was
-// whole, or the earlier of two. It's none if it never was.
+// whole, or the earlier of two. It's none if it never was. `own` says when each of its hops was
+// live.
 pub fn Availability.closest_moments(
   self,
-  own: [Span],
+  own: [[Span]],
   parts: [Id],
   fetches: [Time],
 ) -> List<Time>? {

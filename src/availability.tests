@@ -6,7 +6,8 @@ fn closest(script: Str, seconds: [Int]) -> List<Int>? {
   page = archive.resources[archive.find("p") else panic("every script has p")]
   known = Availability.of(archive, spell => spell.known)
   fetches: List<Time> = seconds.map(count => second(count))
-  moments = try known.closest_moments(page.spells[0].known, page.parts_of(page.spells[0]), fetches)
+  moments =
+    try known.closest_moments([page.spells[0].known[..]], page.parts_of(page.spells[0]), fetches)
   moments.map(moment => moment - second(0))
 }
 

@@ -1,5 +1,24 @@
 // Follows redirects from one address to the next.
-import ./archive { Archive, Id }
+import ./archive { Archive, Capture, Id }
+
+// An address in a page's chain, and the fetch that it's held to, if there's one late enough.
+pub data Stop { id: Id, fetch: Capture? }
+
+// Goes from a page's capture to each target's first fetch in that second or later. It ends at a
+// fetch that isn't a redirect, or before it would return to an address.
+pub fn follow(archive: Archive, page: Id, capture: Capture) -> List<Stop> {
+  var chain: List<Stop> = [Stop { id: page, fetch: capture }], passed = Set<Id>()
+  loop {
+    last = chain[chain.size - 1]
+    fetch = last.fetch else return chain
+    spell = archive.resources[last.id].spells[fetch.spell else return chain]
+    target = archive.target_of(spell) else return chain
+    passed.add(last.id)
+    if passed.has(target) { return chain }
+    next = archive.resources[target].first_fetches(fetch.at).min_by(first => first.spell is none)
+    chain.push(Stop { id: target, fetch: next })
+  }
+}
 
 // An address in a chain, and the spell that it's held to.
 pub data Hop { id: Id, spell: Size }

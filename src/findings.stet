@@ -1,5 +1,5 @@
 // What there is to say about a capture, whichever way it's printed.
-import ./archive { Archive }
+import ./archive { Archive, Resource }
 import ./assembly { Assembly, Pick }
 import ./spans { Span }
 import ./times { Dated, Time }
@@ -26,6 +26,7 @@ pub data Picked {
 // Why a chain of redirects brings no content from here, where no status tells.
 pub table DeadEnd | words: Str {
   in_loop         | "no content (redirect loop)"
+  no_later_fetch  | "not fetched after the redirect"
 }
 
 pub data Item {
@@ -88,12 +89,7 @@ fn item(archive: Archive, whole: Assembly, pick: Pick) -> Item {
   moment = whole.moment
   resource = archive.resources[pick.id]
   (some(index), some(evidence)) = (pick.spell, assembly.evidence_for(archive, pick, moment))
-    else return Item {
-      address: resource.address,
-      standing: :missing,
-      picked: none,
-      status: resource.last_status,
-    }
+    else return missing_item(resource, whole, pick)
 
   spell = resource.spells[index]
   parts = resource.parts.get(spell.version)
@@ -112,6 +108,19 @@ fn item(archive: Archive, whole: Assembly, pick: Pick) -> Item {
     picked,
     status: none,
     dead_end,
+  }
+}
+
+// The end of the page's chain goes by the fetch that it's held to, and a part by its last one.
+fn missing_item(resource: Resource, whole: Assembly, pick: Pick) -> Item {
+  end = whole.chain[whole.chain.size - 1]
+  is_end = pick.id == end.id
+  Item {
+    address: resource.address,
+    standing: :missing,
+    picked: none,
+    status: if is_end { end.fetch?.status } else { resource.last_status },
+    dead_end: if is_end and end.fetch is none { :no_later_fetch } else { none },
   }
 }
 

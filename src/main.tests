@@ -400,6 +400,16 @@ test "rows whose parent redirects count for the redirect and for the downloads" 
   })
 }
 
+test "a page in a loop is missing too" with scenarios {
+  with_tool(() => {
+    log = "{redirect_header}p,20260301100000,302,,,,p"
+    expect run_command("judge -", input: log).stdout.lines()[2]
+      == "  missing  p  -  no content (redirect loop)"
+    expect run_command("judge - --json", input: log).stdout
+      .contains(`"page":{"url":"p","standing":"missing"},"parts":[]}`)
+  })
+}
+
 test "each address in a loop is missing, and has no status" with scenarios {
   with_tool(() => {
     log = redirect_header + """
@@ -413,6 +423,76 @@ test "each address in a loop is missing, and has no status" with scenarios {
     ]
     expect run_command("judge - --json", input: log).stdout
       .contains(`,{"url":"y","standing":"missing"}]}`)
+  })
+}
+
+test "a loop, and a target that wasn't fetched late enough, are missing" with scenarios {
+  with_tool(() => {
+    log = redirect_header + """
+      http://elm.example/,2026-03-01T10:00:00Z,200,home1,,,
+      http://elm.example/a.css,2026-03-01T10:00:00Z,302,,,http://elm.example/,b.css
+      http://elm.example/b.css,2026-03-01T10:00:00Z,302,,,http://elm.example/a.css,a.css
+      https://oak.example/,2026-03-01T10:00:00Z,200,oak1,,,
+      http://oak.example/,2026-03-08T10:00:00Z,301,,,,https://oak.example/
+      """
+    expect run_command("judge -", input: log) == printed("""
+      incomplete  2026-03-01T10:00:00Z  http://elm.example/
+        The logs have no content for some of it. As of the page's fetch:
+        live     http://elm.example/       home1  fetched 2026-03-01T10:00:00Z, known live at 2026-03-01T10:00:00Z
+        missing  http://elm.example/a.css  -      no content (redirect loop)
+        missing  http://elm.example/b.css  -      no content (redirect loop)
+
+      incomplete  2026-03-08T10:00:00Z  http://oak.example/
+        The logs have no content for some of it. As of the page's fetch:
+        live     http://oak.example/   redirect  fetched 2026-03-08T10:00:00Z, known live at 2026-03-08T10:00:00Z -> https://oak.example/
+        missing  https://oak.example/  -         not fetched after the redirect
+
+      consistent  2026-03-01T10:00:00Z  https://oak.example/
+        The logs name no parts. The page was live at 2026-03-01T10:00:00Z.
+        live  https://oak.example/  oak1  fetched 2026-03-01T10:00:00Z, known live at 2026-03-01T10:00:00Z
+
+      3 captures: 1 consistent, 0 possible, 0 mismatched, 2 incomplete
+      """)
+    expect run_command("judge - --json --url http://oak.example/", input: log).stdout
+      .ends_with(`"parts":[{"url":"https://oak.example/","standing":"missing"}]}` + "\n")
+  })
+}
+
+test "a page that redirects is a capture of its whole chain" with scenarios {
+  with_tool(() => {
+    log = redirect_header + """
+      http://elm.example/,2026-03-01T10:00:00Z,301,,,,https://elm.example/
+      https://elm.example/,2026-03-01T10:00:00Z,200,home1,,http://elm.example/,
+      https://elm.example/one.jpg,2026-03-02T10:00:00Z,404,,,https://elm.example/,
+      http://elm.example/,2026-03-08T10:00:00Z,301,,,,https://elm.example/
+      https://elm.example/,2026-03-08T10:00:00Z,503,,,http://elm.example/,
+      http://elm.example/,2026-03-15T10:00:00Z,301,,,,https://elm.example/
+      https://elm.example/,2026-03-16T10:00:00Z,200,home2,2026-03-12T10:00:00Z,http://elm.example/,
+      https://elm.example/two.jpg,2026-03-17T10:00:00Z,200,two1,2026-01-01T00:00:00Z,https://elm.example/,
+      http://oak.example/,2026-03-01T10:00:00Z,302,,,,https://oak.example/
+      https://oak.example/,2026-03-02T10:00:00Z,200,oak1,,,
+      """
+    expect run_command("judge - --brief", input: log) == printed("""
+      incomplete  2026-03-01T10:00:00Z  http://elm.example/
+      incomplete  2026-03-08T10:00:00Z  http://elm.example/
+      consistent  2026-03-15T10:00:00Z  http://elm.example/
+      possible    2026-03-01T10:00:00Z  http://oak.example/
+      consistent  2026-03-02T10:00:00Z  https://oak.example/
+      5 captures: 2 consistent, 1 possible, 0 mismatched, 2 incomplete
+      """)
+    expect run_command("judge -", input: log).stdout.contains("-         no content (status 503)")
+  })
+}
+
+test "--json gives a redirect's target in place of a fingerprint" with scenarios {
+  with_tool(() => {
+    log = redirect_header + """
+      http://elm.example/,2026-03-01T10:00:00Z,301,,,,https://elm.example/
+      https://elm.example/,2026-03-02T10:00:00Z,200,home1,2026-01-01T00:00:00Z,http://elm.example/,
+      """
+    expect run_command("judge - --json", input: log) == printed("""
+      \{"url":"http://elm.example/","fetched":"2026-03-01T10:00:00Z","label":"consistent","together":\{"from":"2026-03-01T10:00:00Z","to":"2026-03-01T10:00:00Z"},"as_of":"2026-03-01T10:00:00Z","page":\{"url":"http://elm.example/","standing":"live","redirect":"https://elm.example/","fetched":"2026-03-01T10:00:00Z","known":\{"from":"2026-03-01T10:00:00Z","to":"2026-03-01T10:00:00Z"},"possible":\{"from":null,"to":null},"has_borrowed_parts":false,"parts_left_out":0},"parts":[\{"url":"https://elm.example/","standing":"live","fingerprint":"home1","fetched":"2026-03-02T10:00:00Z","known":\{"from":"2026-01-01T00:00:00Z","to":"2026-03-02T10:00:00Z"},"possible":\{"from":"2026-01-01T00:00:00Z","to":null},"has_borrowed_parts":false,"parts_left_out":0}]}
+      """)
   })
 }
 
