@@ -8,7 +8,7 @@ import ./parts {
 }
 import ./terms { are_same_rows, is_under, rows_for, shows_usable }
 import ./timeline { Spell, are_in_order, are_spells_of, is_fetch_of }
-import ./times { Dated }
+import ./times { Dated, Time }
 import ./versions { Version }
 
 // A position in Archive.resources.
@@ -102,7 +102,7 @@ fn captures_in(history: [Row], spells: [Spell], is_chosen: fn(Row) -> Bool) -> L
 }
 
 // The fetches of a target in the first second that has any, from `at` on.
-pub fn Resource.first_fetches(self, at: Dated) -> [Capture] {
+pub fn Resource.first_fetches(self, at: Time) -> [Capture] {
   later = @fetches[@fetches.partition_point(fetch => fetch.at < at)..]
   later[..later.partition_point(fetch => fetch.at == later[0].at)]
 }

@@ -3,6 +3,7 @@ import ./archive { Archive, Capture, Id, Resource }
 import ./availability { Availability }
 import ./chains { Hop, Stop }
 import ./spans { Span }
+import ./ties
 import ./timeline { Spell, are_possible_in_turn }
 import ./times { Time }
 import ./verdict { Evidence, Verdict }
@@ -112,15 +113,14 @@ pub fn Assembler.plan_page(self, id: Id) -> List<Plan> {
 
   page = @archive.resources[id]
   var plans = List<Plan>()
-  by_chain = page.captures.group_by(capture => held_by(chains.follow(@archive, id, capture)))
+  by_chain = page.captures.group_by(capture => held_by(@chain_of(id, capture)))
   for held, captures in by_chain {
     invariant every capture in page.captures {
-      _rest.has(held_by(chains.follow(@archive, id, capture)))
-        or any plan in plans { plan.capture == capture }
+      _rest.has(held_by(@chain_of(id, capture))) or any plan in plans { plan.capture == capture }
     }
 
     prove every capture in page.captures {
-      if held_by(chains.follow(@archive, id, capture)) == held { captures.has(capture) }
+      if held_by(@chain_of(id, capture)) == held { captures.has(capture) }
     }
 
     spec before = plans
@@ -134,6 +134,35 @@ pub fn Assembler.plan_page(self, id: Id) -> List<Plan> {
   plans.sort_by(plan => plan.capture.order())
   plans
 }
+
+// A page's chain isn't chosen, except among a target's fetches in one second.
+fn Assembler.chain_of(self, page: Id, capture: Capture) -> List<Stop> {
+  chain = chains.follow(@archive, page, capture, Map())
+  if not chains.has_tie(@archive, chain) { return chain }
+
+  // These are the chains that would be consistent, possible and mismatched.
+  first = Hop { id: page, spell: capture.spell else panic("it redirects"), at: capture.at }
+  best = ties.closest_chain(@archive, @known, spell => spell.known, first)
+    else ties.closest_chain(@archive, @possible, spell => [spell.possible], first)
+    else ties.first_chain(
+      @archive,
+      first,
+      hop => not lacks_a_part(@archive, hop),
+      hops => {
+        tried = chains.follow(@archive, page, capture, spells_in(hops))
+        @assemble_chain(tried, Plan { capture, moment: capture.at }).verdict is not :incomplete
+      },
+    )
+
+  chains.follow(@archive, page, capture, spells_in(best else return chain))
+}
+
+fn lacks_a_part(archive: Archive, hop: Hop) -> Bool {
+  resource = archive.resources[hop.id]
+  resource.parts_of(resource.spells[hop.spell]).any(id => archive.resources[id].spells.is_empty())
+}
+
+fn spells_in(hops: [Hop]) -> Map<Id, Size> { Map.of(hops, hop => (hop.id, hop.spell)) }
 
 // A moment when everything is known to have been live is best, and then one when it may have been.
 // With neither, the parts are matched to the fetch itself.
@@ -159,8 +188,11 @@ fn held_by(chain: [Stop]) -> List<Pick> {
 pub fn Assembler.assemble(self, page: Id, plan: Plan) -> Assembly {
   claim is_sound(@archive, page, result) and result.capture == plan.capture
 
+  @assemble_chain(@chain_of(page, plan.capture), plan)
+}
+
+fn Assembler.assemble_chain(self, take chain: List<Stop>, plan: Plan) -> Assembly {
   Plan { capture, moment } = plan
-  chain = chains.follow(@archive, page, capture)
   picks = @pick_all(held_by(chain), moment)
   looped = chains.in_loops(targets_of(@archive, picks))
   evidence =
@@ -220,8 +252,8 @@ fn Assembler.choose(self, id: Id, moment: Time, edit settled: Map<Id, Size?>) ->
   chain = chains.search(
     @archive,
     @fitting_hops(id, fit, moment),
-    target => settled.has(target),
-    target => @fitting_hops(target, fit, moment),
+    (_, target) => if target is some(next) { settled.has(next) } else { true },
+    (target, _) => @fitting_hops(target, fit, moment),
   ) else panic("a redirect that's whole leads to a download")
 
   for hop in chain { settled[hop.id] = hop.spell }
@@ -242,7 +274,7 @@ fn Assembler.fitting_hops(self, id: Id, fit: Fit, moment: Time) -> List<Hop> {
   resource = @archive.resources[id]
   (first, near) = spells_near(resource, moment)
   List
-    .filled_by(near.size, index => Hop { id, spell: first + index })
+    .filled_by(near.size, index => Hop { id, spell: first + index, at: moment })
     .filter(hop => Int(@fit(resource, resource.spells[hop.spell], moment)) <= Int(fit))
     .sorted_by(hop => @rank(resource, resource.spells[hop.spell], moment))
 }

@@ -161,3 +161,39 @@ test "a page's chain that returns to an address is incomplete, even if that then
 test "a part that leads into the page's chain gets the page's own copy" {
   expect picked("p 10 301 >t, a 10 302 >t <p, t 9 200 A, t 90 200 B") == ">t>tB"
 }
+
+test "of a target's fetches in one second, the one with the best label counts" {
+  expect picked("p 10 301 >t, t 10 {each("404", "503", "302 >u")}, t 10 200 A") == ">tA"
+  script = "p 10 301 >t, t 10 200 A, x 10 404 <t =A"
+  expect picked("{script}, t 10 302 >u, u 10 200 U") == ">t>uU"
+  expect picked("{script}, t 10 200 B, y 20 200 Y <t =B") == ">tBY"
+
+  too_new = "{script}, t 10 200 B, y 20 200 Y ~15 <t =B, p 11 404"
+  expect picked(too_new) == ">tBY !" and verdicts(too_new)[0] == :mismatched
+}
+
+test "of a target's fetches with the same label, the one with the closest moment counts" {
+  script = "p 10 301 >t, t 10 200 A, t 10 200 B, x 30 200 X ~20 <t =A"
+  expect picked("{script}, y 30 200 Y ~15 <t =B") == ">tBY"
+  expect picked("{script}, y 30 200 Y ~20 <t =B") == ">tAX"
+}
+
+test "a hop is tried again by a way that doesn't pass the address that it leads to" {
+  script =
+    "p 10 301 >t, t 10 302 >a, t 10 302 >b, a 10 302 >m, b 10 302 >m, m 11 302 >a, a 11 200 A"
+  expect picked(script) == ">t>b>m>aA"
+}
+
+test "of two ways to one download, the one that lacks no part counts" {
+  script = "p 10 301 >t, p 11 404, t 10 302 >a, t 10 302 >b, a 10 302 >m, b 10 302 >m, m 10 200 M"
+  expect verdicts("{script}, x 20 200 X ~15 <m, y 10 404 <{each("a", "b")}")[0] == :mismatched
+}
+
+test "a page with very many chains is judged without trying each" {
+  rungs = List.filled_by(
+    60,
+    i => "t{i} 10 302 >a{i}, t{i} 10 302 >b{i}, a{i} 10 302 >t{i + 1}, b{i} 10 302 >t{i + 1}",
+  )
+  end = each("t60 10 404", "t60 10 302 >t0", "t60 11 302 >t0, t0 11 200 A")
+  expect verdicts("p 10 301 >t0, {rungs.join(",")}, {end}") == [:incomplete]
+}

@@ -88,7 +88,7 @@ pub fn Availability.is_whole(self, own: [Span], parts: [Id], at: Time) -> Bool {
 }
 
 // Each set of moments in turn moves `at` on to its next one, until none has to.
-fn Availability.first_whole(
+pub fn Availability.first_whole(
   self,
   own: [[Span]],
   parts: [Id],

@@ -1,12 +1,19 @@
 // Follows redirects from one address to the next.
 import ./archive { Archive, Capture, Id }
+import ./times { Time }
 
 // An address in a page's chain, and the fetch that it's held to, if there's one late enough.
 pub data Stop { id: Id, fetch: Capture? }
 
 // Goes from a page's capture to each target's first fetch in that second or later. It ends at a
-// fetch that isn't a redirect, or before it would return to an address.
-pub fn follow(archive: Archive, page: Id, capture: Capture) -> List<Stop> {
+// fetch that isn't a redirect, or before it would return to an address. Of several fetches in one
+// second, it takes that of the `preferred` spell, or else the first that's in any.
+pub fn follow(
+  archive: Archive,
+  page: Id,
+  capture: Capture,
+  preferred: Map<Id, Size>,
+) -> List<Stop> {
   var chain: List<Stop> = [Stop { id: page, fetch: capture }], passed = Set<Id>()
   loop {
     last = chain[chain.size - 1]
@@ -15,34 +22,63 @@ pub fn follow(archive: Archive, page: Id, capture: Capture) -> List<Stop> {
     target = archive.target_of(spell) else return chain
     passed.add(last.id)
     if passed.has(target) { return chain }
-    next = archive.resources[target].first_fetches(fetch.at).min_by(first => first.spell is none)
+    next = archive.resources[target].first_fetches(fetch.at)
+      .min_by(first => (first.spell is none, first.spell != preferred.get(target)))
     chain.push(Stop { id: target, fetch: next })
   }
 }
 
-// An address in a chain, and the spell that it's held to.
-pub data Hop { id: Id, spell: Size }
+// Whether a target in the chain gave several versions in the second that it's held to.
+pub fn has_tie(archive: Archive, chain: [Stop]) -> Bool {
+  chain[1..].any(stop => {
+    fetch = stop.fetch else return false
+    archive.resources[stop.id].first_fetches(fetch.at).count(tied => tied.spell is not none) > 1
+  })
+}
 
-// The first chain that begins with one of `firsts`, passes no address twice, and ends in a download
-// or leads to an address that's settled. `choices` gives the hops for a target, with the best
-// first.
+// An address in a chain, the spell that it's held to, and when the chain gets there.
+pub data Hop { id: Id, spell: Size, at: Time }
+
+// A hop of the chain that's being tried.
+data Visit {
+  tried_count: Size,            // How many hops had been tried once this one had.
+  is_in_the_way: Bool = false,  // A chain has come back to its address at a later time.
+}
+
+// The first chain that begins with one of `firsts`, passes no address twice, and `is_done` with the
+// target of its last hop, if any. `choices` gives the hops for a target, with the best first.
 pub fn search(
   archive: Archive,
   firsts: [Hop],
-  is_settled: fn(Id) -> Bool,
-  choices: fn(Id) -> List<Hop>,
+  is_done: fn([Hop], Id?) -> Bool,
+  choices: fn(Id, Time) -> List<Hop>,
 ) -> List<Hop>? {
-  var chain = List<Hop>(), passed = Set<Id>(), tried = Set<Hop>()
+  var chain = List<Hop>(), visits = List<Visit>(), positions = Map<Id, Size>()
+  var tried = Set<Hop>(), tried_in_order = List<Hop>()
   var pending = firsts.reversed().map(hop => (0, hop))
   while pending.pop() is some((depth, hop)) {
-    while chain.size > depth and chain.pop() is some(last) { _ = passed.swap_remove(last.id) }
-    if passed.has(hop.id) or tried.has(hop) { continue }
+    while chain.size > depth and chain.pop() is some(last) and visits.pop() is some(visit) {
+      _ = positions.swap_remove(last.id)
+
+      // A hop is only tried once, unless it may have failed because of the way that led to it.
+      if not visit.is_in_the_way { continue }
+      for later in tried_in_order.split_off(visit.tried_count) { _ = tried.swap_remove(later) }
+    }
+
+    if positions.get(hop.id) is some(position) {
+      if chain[position].at != hop.at { visits[position].is_in_the_way = true }
+      continue
+    }
+
+    if tried.has(hop) { continue }
     tried.add(hop)
-    passed.add(hop.id)
+    tried_in_order.push(hop)
+    positions[hop.id] = chain.size
     chain.push(hop)
-    target = archive.target_of(archive.resources[hop.id].spells[hop.spell]) else return chain
-    if is_settled(target) { return chain }
-    for next in reverse choices(target) { pending.push((chain.size, next)) }
+    visits.push(Visit { tried_count: tried.size })
+    target = archive.target_of(archive.resources[hop.id].spells[hop.spell])
+    if is_done(chain, target) { return chain }
+    for next in reverse choices(target else continue, hop.at) { pending.push((chain.size, next)) }
   }
 
   none
