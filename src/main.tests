@@ -3,7 +3,7 @@ import random
 import tasks
 import server/scenarios { CommandResult, run_command, start_command, write_file }
 import ./helpers
-import ./model { random_log }
+import ./model { Kind, random_log }
 import ./times
 
 const header = "url,fetched,status,fingerprint,modified,parent\n"
@@ -583,6 +583,7 @@ test "several logs and standard input are read together" with scenarios {
 fn as_csv(rows: [Row]) -> Text {
   lines = rows.map(row => {
     cells: List<Text?> = [
+      row.location,
       row.parent_fingerprint,
       row.address,
       times.format(row.at),
@@ -594,16 +595,17 @@ fn as_csv(rows: [Row]) -> Text {
     cells.map(cell => cell else "").join(",") + "\n"
   })
 
-  "parent_fingerprint,{header}{lines.join("")}"
+  "location,parent_fingerprint,{header}{lines.join("")}"
 }
 
-test "rows are read back as they were written" (seed: u32) {
-  rows = random_log(seed, 4)
+test "rows are read back as they were written" (seed: u32, kind: Kind) {
+  rows = kind.log(seed, 4)
   expect crawl_log.parse(as_csv(rows)) == crawl_log.Log { rows }
 }
 
-test "the order of rows and their split into files change nothing" (seed: u32) with scenarios {
-  var rows = random_log(seed, 4), rng = random.new(seed)
+test "the order of rows and their split into files change nothing" (seed: u32, kind: Kind)
+    with scenarios {
+  var rows = kind.log(seed, 4), rng = random.new(seed)
   with_tool(() => {
     write_file("whole", as_csv(rows))
     rng.shuffle(edit rows)
@@ -621,7 +623,15 @@ test "the order of rows and their split into files change nothing" (seed: u32) w
 
 // Makes a URL of a random log's address, and lets `pick` choose how each piece is spelled.
 fn as_url(address: Str, pick: fn(Int) -> Int) -> Text {
-  pieces = ["~ %7e %7E", "{address} %3{address}", "%2F %2f", "?", "z %7a %7A", "%C3%A9 %c3%a9 é"]
+  pieces = [
+    "~ %7e %7E",
+    "{address} %3{address}",
+    "%2F %2f",
+    "?",
+    "z %7a %7A",
+    "%7C %7c |",
+    "%C3%A9 %c3%a9 é",
+  ]
   spelled = pieces.map(piece => piece.words().list()).map(choices => choices[pick(choices.size)])
   "http://a.org/{spelled.join("")}"
 }
@@ -631,11 +641,13 @@ fn with_urls(rows: [Row], pick: fn(Int) -> Int) -> List<Row> {
     ..row,
     address: as_url(row.address, pick),
     parent: row.parent.map(parent => as_url(parent, pick)),
+    location: row.location.map(location => as_url(location, pick)),
   })
 }
 
-test "respelling the escapes in any row, or in --url, changes nothing" (seed: u32) with scenarios {
-  rows = random_log(seed, 4)
+test "respelling the escapes in any row, or in --url, changes nothing" (seed: u32, kind: Kind)
+    with scenarios {
+  rows = kind.log(seed, 4)
   var rng = random.new(seed)
   with_tool(() => {
     write_file("plain", as_csv(with_urls(rows, _ => 0)))

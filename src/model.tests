@@ -4,7 +4,7 @@ import ./archive { Archive }
 import ./assembly { Assembler }
 import ./crawl_log { Row }
 import ./empty_digests
-import ./findings { Finding }
+import ./findings { Finding, Item }
 import ./helpers { assemble_page, name, second }
 import ./json_report
 import ./parts { Credit }
@@ -58,6 +58,35 @@ pub fn random_log(seed: Int, address_count: Int) -> List<Row> {
   rows
 }
 
+const redirect_statuses: List<Int?> = [301, 302, 303, 307, 308]
+
+// The same, but some rows are redirects, and a few others have a location. Some logs have more
+// redirects than others, and some are crowded into a few seconds.
+pub fn random_redirects(seed: Int, address_count: Int) -> List<Row> {
+  var rng = random.new(seed + 1), rows = random_log(seed, address_count)
+  share = 2 + rng.below(3)
+  step = [1, 1, 4, 8][rng.below(4)]
+  for edit row in rows {
+    row.at = second((row.at - second(0)) / step * step)
+    is_redirect = rng.below(share) == 0
+    if is_redirect { row.status = redirect_statuses[rng.below(5)] }
+    if is_redirect or rng.below(10) == 0 {
+      row.location = "{if rng.below(20) == 0 { address_count } else { rng.below(address_count) }}"
+    }
+  }
+
+  rows
+}
+
+pub type Kind = plain | redirecting
+
+pub fn Kind.log(self, seed: Int, address_count: Int) -> List<Row> {
+  match self {
+    :plain => random_log(seed, address_count)
+    :redirecting => random_redirects(seed, address_count)
+  }
+}
+
 // What main makes of the rows that it has read.
 fn archive_of(take rows: List<Row>, credit: Credit) -> Archive {
   empty_digests.drop_from_304s(edit rows)
@@ -80,8 +109,14 @@ fn as_meant(rows: [Row]) -> List<Row> {
   })
 }
 
-// The fingerprint of what the row found at its address, or "gone".
+// The model writes a redirect as > and its target.
+fn target_in(version: Str) -> Str? { version.strip_prefix(">") }
+
+fn is_redirect(version: Str) -> Bool { target_in(version) is not none }
+
+// The version that the row found at its address, or "gone".
 fn answer(row: Row) -> Text? {
+  if redirect_statuses.has(row.status) and row.location is some(target) { return ">{target}" }
   match row.status {
     some(200 | 203 | 304) => row.fingerprint
     some(301 | 308 | 404 | 410) => "gone"
@@ -96,7 +131,8 @@ fn is_fetch(row: Row) -> Bool {
 }
 
 fn History.is_held(self, version: Str) -> Bool {
-  @rows.any(row => row.status is some(200 | 203) and row.fingerprint == version)
+  is_redirect(version)
+    or @rows.any(row => row.status is some(200 | 203) and row.fingerprint == version)
 }
 
 fn History.answers(self, at: Int?) -> Set<Text> {
@@ -115,6 +151,7 @@ fn History.around(self, at: Int, counts: fn(Row) -> Bool) -> (Int?, Int?) {
 fn History.date(self, at: Int?) -> Int? {
   time = try at
   version = try @only_answer(time)
+  if is_redirect(version) { return none }
   dates: List<Int> =
     @rows.filter(row => row.at == time and is_answer(row)).filter_map(row => row.modified)
   if dates.filter(date => date != year_1980 and date <= time).max() is some(date) { return date }
@@ -166,8 +203,10 @@ data PlainSpell { version: Text, seen: List<Int>, known: List<Int>, possible: Li
 
 fn History.spells(self) -> List<PlainSpell> {
   var spells = List<PlainSpell>()
+  redirects =
+    Set.of(@rows.filter_map(answer).filter(version => is_redirect(version))).keys().sorted()
   for first in moments() {
-    for version in fingerprints {
+    for version in fingerprints + redirects {
       if not (@is_held(version) and @answers(first).has(version)) { continue }
       seen = @run_around(version, first)
       if seen[0] != first { continue }
@@ -194,8 +233,8 @@ fn plain(spell: Spell) -> PlainSpell {
   }
 }
 
-test "each spell agrees with a model that asks about each moment" (seed: u32) {
-  rows = random_log(seed, 1) + random_log(Int(seed) + 1, 1)
+test "each spell agrees with a model that asks about each moment" (seed: u32, kind: Kind) {
+  rows = kind.log(seed, 1) + kind.log(Int(seed) + 1, 1)
   spells = archive_of(rows, :last_fetched).resources[0].spells
   expect spells.map(plain) == History { rows: as_meant(rows) }.spells()
 }
@@ -210,6 +249,12 @@ fn Site.of(log: [Row], credit: Credit) -> Site {
     spells[address] = History { rows: own }.spells()
   }
 
+  for target in rows
+      .filter_map(answer)
+      .filter_map(version => target_in(version).map(text => copy text)) {
+    if not spells.has(target) { spells[target] = [] }
+  }
+
   Site { rows, credit, spells }
 }
 
@@ -217,10 +262,20 @@ fn Site.of(log: [Row], credit: Credit) -> Site {
 fn Site.counts(self, row: Row, parent: Str, version: Str, credit: Credit) -> Bool {
   if row.parent != parent or row.address == parent { return false }
   if row.parent_fingerprint is some(pinned) { return pinned == version }
-  if credit is :every_version { return true }
-  fetches = @spells[parent].flat_map(spell => spell.seen)
-  latest = fetches.filter(at => at <= row.at).max() else fetches.min()
-  @spells[parent].any(spell => spell.version == version and is_among(latest, spell.seen))
+  latest = last_fetched(@spells[parent], row.at)
+  if is_redirect(version) { return latest.has(version) }
+  if latest.has(">{row.address}") { return false }
+  credit is :every_version or last_fetched(@downloads(parent), row.at).has(version)
+}
+
+fn last_fetched(spells: [PlainSpell], by: Int) -> List<Text> {
+  fetches = spells.flat_map(spell => spell.seen)
+  latest = fetches.filter(at => at <= by).max() else fetches.min()
+  spells.filter(spell => is_among(latest, spell.seen)).map(spell => spell.version)
+}
+
+fn Site.downloads(self, address: Str) -> List<PlainSpell> {
+  @spells[address].filter(spell => not is_redirect(spell.version))
 }
 
 fn Site.own_parts(self, address: Str, version: Str, credit: Credit) -> List<Text> {
@@ -229,9 +284,10 @@ fn Site.own_parts(self, address: Str, version: Str, credit: Credit) -> List<Text
 
 fn Site.parts(self, address: Str, version: Str) -> Set<Text> {
   var parts = Set.of(@own_parts(address, version, @credit))
+  if target_in(version) is some(target) { return parts.union(Set<Text>.of([target])) }
   if not @own_parts(address, version, :last_fetched).is_empty() { return parts }
-  lists = @spells[address].map(spell => @own_parts(address, spell.version, :last_fetched))
-  for index, spell in @spells[address] {
+  lists = @downloads(address).map(spell => @own_parts(address, spell.version, :last_fetched))
+  for index, spell in @downloads(address) {
     if spell.version != version { continue }
     if lists[..index].last_where(list => not list.is_empty()) is some(list) { parts.extend(list) }
     if lists[index..].first_where(list => not list.is_empty()) is some(list) { parts.extend(list) }
@@ -240,8 +296,8 @@ fn Site.parts(self, address: Str, version: Str) -> Set<Text> {
   parts
 }
 
-test "each version has the parts that the model gives it" (seed: u32, credit: Credit) {
-  rows = random_log(seed, 4) + random_log(Int(seed) + 1, 1)
+test "each version has the parts that the model gives it" (seed: u32, credit: Credit, kind: Kind) {
+  rows = kind.log(seed, 4) + kind.log(Int(seed) + 1, 1)
   site = Site.of(rows, credit)
   archive = archive_of(rows, credit)
   expect archive.resources.map(resource => resource.address) == site.spells.keys().sorted()
@@ -249,12 +305,12 @@ test "each version has the parts that the model gives it" (seed: u32, credit: Cr
     expect resource.spells.map(plain) == site.spells[resource.address]
     for spell in resource.spells {
       expected = site.parts(resource.address, name(spell.version))
-      expect resource.parts_of(spell).map(id => archive.resources[id].address)
+      expect archive.needs_of(resource, spell).map(id => archive.resources[id].address)
         == expected.keys().sorted()
 
       parts = resource.parts.get(spell.version) else continue
       own = Set.of(site.own_parts(resource.address, name(spell.version), credit))
-      expect parts.is_borrowed == (expected != own)
+      expect parts.is_borrowed == (spell.version is :content(_) and expected != own)
       all = Set.of(site.own_parts(resource.address, name(spell.version), :every_version))
       expect parts.left_out == all.difference(expected).size
     }
@@ -269,7 +325,7 @@ fn Site.fetches(self, page: Str) -> List<Fetch> {
     Fetch { at: row.at, version: @spell_at(page, answer(row), row.at)?.version }
   })
 
-  fetches.sort_by(fetch => (fetch.at, fetch.version else ""))
+  fetches.sort_by(fetch => (fetch.at, is_redirect(fetch.version else ""), fetch.version else ""))
   fetches.dedup()
   fetches
 }
@@ -282,39 +338,99 @@ fn PlainSpell.is_live(self, at: Int, label: Label) -> Bool {
   if label is :consistent { @known.has(at) } else { @possible.has(at) }
 }
 
+// The addresses whose redirects lead back to them, given the version of each.
+fn looped(versions: Map<Text, Text>) -> List<Text> {
+  versions.keys().filter(start => {
+    var at = copy start
+    for _ in 0..versions.size {
+      at = target_in(versions.get(at) else return false) else return false
+      if at == start { return true }
+    }
+
+    false
+  })
+}
+
 // Tries every way to give a live spell to each address that's still needed.
-fn Site.can_finish(self, needed: List<Text>, done: List<Text>, at: Int, label: Label) -> Bool {
-  address = needed.first() else return true
+fn Site.can_finish(self, needed: List<Text>, done: Map<Text, Text>, at: Int, label: Label) -> Bool {
+  address = needed.first() else return looped(done).is_empty()
   rest = copy needed[1..]
   if done.has(address) { return @can_finish(rest, done, at, label) }
   @spells[address].any(spell => {
+    var more = copy done
+    more[address] = spell.version
     spell.is_live(at, label)
-      and @can_finish(rest + @parts(address, spell.version).keys(), done + [address], at, label)
+      and @can_finish(rest + @parts(address, spell.version).keys(), more, at, label)
   })
+}
+
+// An address in a page's chain, and its fetches in the first second that's late enough.
+data Leg { address: Text, spell: PlainSpell?, statuses: List<Int> = [] }
+
+// Every way to go on from a chain whose last fetch was at `at`.
+fn Site.chains(self, chain: List<Leg>, at: Int) -> List<List<Leg>> {
+  spell = chain[chain.size - 1].spell else return [chain]
+  target = target_in(spell.version) else return [chain]
+  if chain.any(leg => leg.address == target) { return [chain] }
+  later = @rows.filter(row => row.address == target and row.status is not none and row.at >= at)
+  first =
+    later.map(row => row.at).min() else return [chain + [Leg { address: target, spell: none }]]
+  tied = @spells[target].filter(found => found.seen.has(first))
+  if tied.is_empty() {
+    codes = later.filter(row => row.at == first).filter_map(row => row.status)
+    return [chain + [Leg { address: target, spell: none, statuses: codes }]]
+  }
+
+  tied.flat_map(found => @chains(chain + [Leg { address: target, spell: found }], first))
+}
+
+fn Site.chains_from(self, page: Text, fetch: Fetch) -> List<List<Leg>> {
+  @chains([Leg { address: page, spell: @spell_at(page, fetch.version, fetch.at) }], fetch.at)
+}
+
+fn Site.fits(self, chain: [Leg], at: Int, label: Label) -> Bool {
+  var needed = List<Text>(), done = Map<Text, Text>()
+  for leg in chain {
+    spell = leg.spell else return false
+    if not spell.is_live(at, label) { return false }
+    needed += @parts(leg.address, spell.version).keys()
+    done[leg.address] = spell.version
+  }
+
+  @can_finish(needed, done, at, label)
 }
 
 // The best label that any choice of parts earns, and the moment closest to the fetch that earns it.
 fn Site.best_fit(self, page: Text, fetch: Fetch) -> (Label, Int)? {
-  spell = try @spell_at(page, fetch.version, fetch.at)
-  parts = @parts(page, spell.version).keys()
+  chains = @chains_from(page, fetch)
   for label in [Label.consistent, Label.possible] {
-    fits =
-      moments().filter(at => spell.is_live(at, label) and @can_finish(parts, [page], at, label))
+    fits = moments().filter(at => chains.any(chain => @fits(chain, at, label)))
     if fits.min_by(at => (at - fetch.at).abs()) is some(at) { return (label, at) }
   }
 
   none
 }
 
+fn Site.is_held_to(self, item: Item, leg: Leg) -> Bool {
+  item.address == leg.address
+    and leg.spell
+      == if item.picked is some(picked) {
+        @spell_at(item.address, name(picked.version), picked.fetched)
+      } else {
+        none
+      }
+}
+
 // The finding lists each address that its versions need, once, and they earn its label.
-fn Site.check_items(self, finding: Finding) {
+fn Site.check_items(self, finding: Finding, fetch: Fetch) {
   label = verdict.label(finding.verdict)
-  var needed = Set.of([finding.page.address])
+  var needed = Set.of([finding.page.address]), versions = Map<Text, Text>()
   items = [finding.page] + finding.parts
   for item in items {
     expect needed.has(item.address)
     picked = item.picked else continue
     needed.add_all(@parts(item.address, name(picked.version)))
+    versions[item.address] = name(picked.version)
     spell = @spell_at(item.address, name(picked.version), picked.fetched)
       else panic("{item.address} didn't hold that version then")
     expected = if item == finding.page {
@@ -324,13 +440,27 @@ fn Site.check_items(self, finding: Finding) {
     }
 
     expect picked.fetched == expected
+    if label is :consistent | :possible { expect spell.is_live(finding.moment, label) }
+    if item.dead_end is :in_loop { continue }
     expect (item.standing is :live) == spell.known.has(finding.moment)
     expect (item.standing is :live | :unconfirmed) == spell.possible.has(finding.moment)
-    if label is :consistent | :possible { expect spell.is_live(finding.moment, label) }
   }
 
   expect items.map(item => item.address).sorted() == needed.keys().sorted()
-  expect finding.parts.all(part => (part.picked is none) == @spells[part.address].is_empty())
+  chain = @chains_from(finding.page.address, fetch)
+      .first_where(legs => legs.all(leg => items.any(item => @is_held_to(item, leg))))
+    else panic("the finding has none of the page's chains")
+  end = chain[chain.size - 1]
+  for part in finding.parts {
+    is_lost = part.address == end.address and end.spell is none
+    expect (part.picked is none) == (is_lost or @spells[part.address].is_empty())
+    expect (part.dead_end is :no_later_fetch) == (is_lost and end.statuses.is_empty())
+    if is_lost { expect part.status == end.statuses.min() }
+  }
+
+  in_loops = items.filter(item => item.dead_end is :in_loop)
+  expect in_loops.map(item => item.address) == looped(versions)
+  expect in_loops.all(item => item.standing is :missing and item.status is none)
 }
 
 // Returns the labels, so that a test can see that each one was reached.
@@ -348,17 +478,18 @@ fn check_captures(rows: [Row], credit: Credit) -> List<Label> {
     }) == fetches
 
     for index, finding in findings {
-      lacks_content = finding.page.picked is none or finding.parts.any(part => part.picked is none)
+      lacks_content =
+        finding.page.shown() is none or finding.parts.any(part => part.shown() is none)
       unfit: Label = if lacks_content { :incomplete } else { :mismatched }
       label = verdict.label(finding.verdict)
       expect (label, Int(finding.moment))
         == (site.best_fit(page.address, fetches[index]) else (unfit, fetches[index].at))
-      expect rows.any(row => {
+      expect finding.page.dead_end is not none or rows.any(row => {
         (row.address, row.at, row.status, row.parent)
           == (page.address, finding.fetched, finding.page.status, none)
       })
 
-      site.check_items(finding)
+      site.check_items(finding, fetches[index])
       labels.push(label)
     }
   }
@@ -366,13 +497,41 @@ fn check_captures(rows: [Row], credit: Credit) -> List<Label> {
   labels
 }
 
-test "each capture gets the best label that any choice of parts earns" (seed: u32, credit: Credit) {
-  _ = check_captures(random_log(seed, 4), credit)
+test "each capture gets the best label that any choice of parts earns" (
+  seed: u32,
+  credit: Credit,
+  kind: Kind,
+) {
+  _ = check_captures(kind.log(seed, 4), credit)
+}
+
+// Nearly every row is a redirect, and most share their second with another for their address.
+fn tangle(seed: Int) -> List<Row> {
+  var rng = random.new(seed)
+  lines = List.filled_by(8 + rng.below(16), _ => {
+    outcome = if rng.below(6) == 0 {
+      "200 {fingerprints[rng.below(2)]}"
+    } else {
+      "302 >{rng.below(6)}"
+    }
+
+    parent = ["", "<6", "<6", "<{rng.below(6)}"][rng.below(4)]
+    "{rng.below(6)} {rng.below(3) * 4} {outcome} {parent}"
+  })
+
+  helpers.rows("6 {rng.below(10)} 200 A, {lines.join(",")}")
+}
+
+test "the best way is found through a tangle of redirects" (seed: u32) {
+  _ = check_captures(tangle(seed), :last_fetched)
 }
 
 test "the random logs reach every label" {
+  kind = each(Kind.all)
   var labels = List<Label>()
-  for seed in 0..1000 { labels += check_captures(random_log(seed, 4), :last_fetched) }
+  for seed in 0..if kind is :plain { 1000 } else { 2500 } {
+    labels += check_captures(kind.log(seed, 4), :last_fetched)
+  }
 
   for label in Label.all { expect labels.count(found => found == label) > 100 }
 }
@@ -391,8 +550,9 @@ fn scores(archive: Archive) -> List<Int> {
 }
 
 test "counting parts for every version takes none away, and improves no label" {
+  kind = each(Kind.all)
   for seed in 0..1000 {
-    rows = random_log(seed, 4) + random_log(seed + 1, 1)
+    rows = kind.log(seed, 4) + kind.log(seed + 1, 1)
     usual = archive_of(rows, :last_fetched)
     strict = archive_of(rows, :every_version)
     for id, resource in usual.resources {
@@ -421,8 +581,8 @@ fn everything(rows: [Row], credit: Credit) -> Text {
   report
 }
 
-test "shuffling and repeating rows changes nothing" (seed: u32, credit: Credit) {
-  rows = random_log(seed, 4)
+test "shuffling and repeating rows changes nothing" (seed: u32, credit: Credit, kind: Kind) {
+  rows = kind.log(seed, 4)
   var mixed = rows + rows[..rows.size / 2], rng = random.new(seed)
   rng.shuffle(edit mixed)
   expect everything(mixed, credit) == everything(rows, credit)
