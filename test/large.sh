@@ -4,7 +4,8 @@ set -eu
 
 count=${COUNT:-50000}
 
-# Runs the awk statements $3 to write a log, and compares the totals for it with $2.
+# Runs the awk statements $3 to write a log, and compares the totals for it with $2. The
+# count of incomplete captures is $4, or else 0.
 check() {
   awk -v n="$count" '
     function stamp(s) {
@@ -12,15 +13,19 @@ check() {
         int(s / 3600) % 24, int(s / 60) % 60, s % 60)
     }
     function row(name, at, fingerprint, is_old, parent) {
-      printf "http://a.org/%s,%s,200,%s,%s,%s\n", name, stamp(at), fingerprint,
+      printf "http://a.org/%s,%s,200,%s,%s,%s,\n", name, stamp(at), fingerprint,
         is_old ? "20200101000000" : "", parent == "" ? "" : "http://a.org/" parent
     }
-    BEGIN { print "url,fetched,status,fingerprint,modified,parent"; '"$3"' }' > "$1.csv"
+    function redirect(name, at, target, parent) {
+      printf "http://a.org/%s,%s,301,,,%s,/%s\n", name, stamp(at),
+        parent == "" ? "" : "http://a.org/" parent, target
+    }
+    BEGIN { print "url,fetched,status,fingerprint,modified,parent,location"; '"$3"' }' > "$1.csv"
 
   "$PROGRAM" judge "$1.csv" > out
   totals=$(tail -n 1 out | sed 's/,\([0-9]\)/\1/g')
-  if [ "${totals#*: }" != "$2, 0 mismatched, 0 incomplete" ]; then
-    echo "$1: expected $2, but got $totals"
+  if [ "${totals#*: }" != "$2, 0 mismatched, ${4:-0} incomplete" ]; then
+    echo "$1: expected $2 and ${4:-0} incomplete, but got $totals"
     exit 1
   fi
 
@@ -61,3 +66,43 @@ for (i = 1; i < 4000; i++) row("photo" i, 1, "x", 1, "home")'
 "$PROGRAM" judge wide.csv > out
 size=$(wc -c < out)
 [ "$size" -lt 1000000 ] || { echo "wide: the report has $size bytes"; exit 1; }
+
+# Many old pages have moved, and share a counter that changes at each fetch.
+check moved "$count consistent, 0 possible" 'for (i = 0; i < n; i++) {
+  redirect("old" i, 3 * i, "page" i, "")
+  row("page" i, 3 * i + 1, "p", 1, "old" i)
+  row("counter", 3 * i, "c" i, 0, "page" i)
+}'
+
+# One page always redirects, and its target's two parts are never known to be live together.
+check moved_turns "0 consistent, $count possible" 'for (i = 0; i < n; i++) {
+  redirect("old", 3 * i, "home", "")
+  row("home", 3 * i, "h", 1, "old")
+  row("left", 3 * i + 1, "l" i, 0, "home")
+  row("right", 3 * i + 2, "r" i, 0, "home")
+}'
+
+# One long chain is a page, and each of its hops is also a part of another page.
+check chain "2 consistent, 0 possible" 'redirect("old", 0, "hop" n, ""); row("home", 0, "h", 1, "")
+for (i = n; i > 0; i--) redirect("hop" i, 0, "hop" (i - 1), "home")
+row("hop0", 0, "x", 1, "hop1")'
+
+# One long loop is a page, and a part of another.
+check loop "0 consistent, 0 possible" 'redirect("old", 0, "hop0", ""); row("home", 0, "h", 1, "")
+redirect("logo", 0, "hop0", "home")
+for (i = 1; i <= n; i++) redirect("hop" i % n, 0, "hop" (i + 1) % n, "hop" (i - 1))' 2
+
+# A page leads back to itself at each fetch.
+check bounce "0 consistent, 0 possible" 'for (i = 0; i < n; i++) {
+  redirect("home", 3 * i, "login", "")
+  redirect("login", 3 * i + 1, "home", "home")
+  redirect("login", 3 * i + 1, "lost", "home")
+}' "$count"
+
+# A page's chain can go two ways at every other hop.
+check forks "1 consistent, 0 possible" 'redirect("old", 0, "hop0", "")
+for (i = 0; i < n; i++) {
+  redirect("hop" i, 0, "left" i, "hop" i); redirect("hop" i, 0, "right" i, "hop" i)
+  redirect("left" i, 0, "hop" (i + 1), "left" i); redirect("right" i, 0, "hop" (i + 1), "right" i)
+}
+row("hop" n, 0, "x", 1, "hop" n)'
