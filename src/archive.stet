@@ -6,7 +6,7 @@ import ./parts {
   Credit, Link, Parts, are_all_parts_of, are_parts_of, counts_for, download_links, downloads_in,
   has_part, is_linked, is_on_the_way, is_redirect_part, is_under_redirect,
 }
-import ./terms { are_same_rows, is_under, rows_for, shows_usable }
+import ./terms { are_same_rows, is_redirect, is_under, rows_for, shows_usable }
 import ./timeline { Spell, are_in_order, are_spells_of, is_fetch_of }
 import ./times { Dated, Time }
 import ./versions { Version }
@@ -68,12 +68,29 @@ pub spec fn are_captures_of(
     }
 }
 
+pub spec fn are_in_turn(captures: [Capture]) -> Bool {
+  every j in 0..captures.size {
+    every i in 0..j { captures[i].at <= captures[j].at }
+  }
+}
+
+// Each row with a status is one of the fetches, and there are no others.
+pub spec fn are_fetches_of(rows: [Row], spells: [Spell], fetches: [Capture]) -> Bool {
+  opaque
+  are_in_turn(fetches) and are_captures_of(rows, spells, fetches, row => row.status is not none)
+}
+
+pub spec fn is_a_target(log: [Row], address: Text) -> Bool {
+  any row in log { is_redirect(row) and row.location == address }
+}
+
 // The rows for one address, in order of time.
 data History { address: Str, rows: [Row] }
 
 fn Resource.of(history: History, is_target: Bool) -> Resource {
   claim result.address == history.address and result.parts.is_empty()
   claim is_history_of(history.rows, result.spells, result.captures)
+  claim if is_target { are_fetches_of(history.rows, result.spells, result.fetches) }
 
   History { address, rows } = history
   spells = timeline.spells(rows)
@@ -85,13 +102,14 @@ fn Resource.of(history: History, is_target: Bool) -> Resource {
 
 fn captures_in(history: [Row], spells: [Spell], is_chosen: fn(Row) -> Bool) -> List<Capture> {
   proved require are_spells_of(history, spells)
-  claim are_captures_of(history, spells, result, is_chosen)
+  claim are_captures_of(history, spells, result, is_chosen) and are_in_turn(result)
 
   var captures = history.filter(is_chosen)
     .map(row => Capture { at: row.at, status: row.status, spell: timeline.spell_of(spells, row) })
 
   captures.sort_by(capture => capture.order())
   prove are_captures_of(history, spells, captures, is_chosen)
+  prove are_in_turn(captures)
   spec sorted = captures
   captures.dedup_by(capture => (capture.at, capture.spell))
   prove every capture in sorted {
@@ -101,10 +119,23 @@ fn captures_in(history: [Row], spells: [Spell], is_chosen: fn(Row) -> Bool) -> L
   captures
 }
 
+// No fetch is from `at` on and before this one.
+pub spec fn is_first(fetches: [Capture], at: Int, fetch: Capture) -> Bool {
+  fetches.has(fetch) and at <= fetch.at and every other in fetches { not at <= other.at < fetch.at }
+}
+
 // The fetches of a target in the first second that has any, from `at` on.
 pub fn Resource.first_fetches(self, at: Time) -> [Capture] {
+  claim if are_in_turn(@fetches) {
+    (every fetch in result { is_first(@fetches, at, fetch) }) and every fetch in @fetches {
+      if at <= fetch.at {
+        result.size > 0 and (result.has(fetch) or result[0].at < fetch.at)
+      }
+    }
+  }
+
   later = @fetches[@fetches.partition_point(fetch => fetch.at < at)..]
-  later[..later.partition_point(fetch => fetch.at == later[0].at)]
+  later[..later.partition_point(fetch => fetch.at <= later[0].at)]
 }
 
 // A redirect's target isn't among these.
@@ -131,6 +162,9 @@ pub spec fn are_resources_of(log: [Row], resources: [Resource]) -> Bool {
     })
     and every resource in resources {
       is_history_of(rows_for(log, resource.address), resource.spells, resource.captures)
+        and if is_a_target(log, resource.address) {
+          are_fetches_of(rows_for(log, resource.address), resource.spells, resource.fetches)
+        }
     }
 }
 
@@ -217,7 +251,7 @@ pub fn Archive.of(take rows: List<Row>, credit: Credit) -> Archive {
 }
 
 // A target gets a history even if it has no rows, since a capture has to list it as missing.
-fn histories_in(rows: [Row], take targets: Set<Str>) -> List<History> {
+fn histories_in(rows: [Row], targets: Set<Str>) -> List<History> {
   proved require every j in 0..rows.size {
     every i in 0..j { rows[i].address <= rows[j].address }
   }
@@ -227,10 +261,22 @@ fn histories_in(rows: [Row], take targets: Set<Str>) -> List<History> {
   runs = rows.chunks_by(address_of)
   proof sorted_runs(rows)
   var histories = runs.map(run => History { address: run[0].address, rows: run })
-  for history in histories { _ = targets.swap_remove(history.address) }
+  prove are_histories_in(rows, histories)
   if targets.is_empty() { return histories }
-  for address in targets { histories.push(History { address, rows: [] }) }
+  logged = Set.of(histories.map(history => history.address))
+  unlogged = targets.difference(logged).keys()
+  spec before = histories
+  histories += unlogged.map(address => History { address, rows: [] })
+  prove every j in 0..histories.size {
+    every i in 0..j { histories[i].address != histories[j].address }
+  }
+
+  prove every history in before { histories.has(history) }
   histories.sort_by(history => history.address)
+  prove every j in 0..histories.size {
+    every i in 0..j { histories[i].address != histories[j].address }
+  }
+
   histories
 }
 
@@ -240,6 +286,10 @@ fn resources_of(
   log: ProofOnly<List<Row>>,
 ) -> List<Resource> {
   proved require are_histories_in(log, histories)
+  proved require every row in log {
+    if row.target() is some(target) { targets.has(target) }
+  }
+
   claim are_resources_of(log, result)
   claim result.size == histories.size
   claim every id, resource in result {
@@ -257,6 +307,20 @@ fn resources_of(
       rows_for(log, resource.address),
       resource.spells,
       resource.captures,
+    )
+  }
+
+  prove every id, resource in resources {
+    if is_a_target(log, resource.address) {
+      are_fetches_of(rows_for(log, resource.address), resource.spells, resource.fetches)
+    }
+  } by {
+    has_own_rows(log, histories, id)
+    fetches_fit_same_rows(
+      histories[id].rows,
+      rows_for(log, resource.address),
+      resource.spells,
+      resource.fetches,
     )
   }
 
@@ -279,7 +343,7 @@ fn links_by_parent(histories: [History]) -> Map<Text, List<Link>> {
       if parent == row.address { continue }
       link = Link {
         part,
-        address: history.address,
+        address: row.address,
         at: row.at,
         parent_fingerprint: row.parent_fingerprint,
       }

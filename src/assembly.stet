@@ -1,7 +1,7 @@
 // Picks a version of every part for each capture of a page.
 import ./archive { Archive, Capture, Id, Resource }
 import ./availability { Availability }
-import ./chains { Hop, Stop }
+import ./chains { Hop, Stop, is_chain }
 import ./spans { Span }
 import ./ties
 import ./timeline { Spell, are_possible_in_turn }
@@ -37,7 +37,21 @@ pub spec fn has_parts_of(archive: Archive, picks: [Pick], pick: Pick) -> Bool {
   }
 }
 
-spec fn is_known_during(archive: Archive, pick: Pick, span: Span) -> Bool {
+// The address that the pick redirects to, if it does.
+pub spec fn target_in(archive: Archive, pick: Pick) -> Text? {
+  resource = try archive.resources.get(pick.id)
+  if (try resource.spells.get(try pick.spell)).version is :redirect(target) { target } else { none }
+}
+
+pub spec fn has_target_of(archive: Archive, picks: [Pick], pick: Pick) -> Bool {
+  if target_in(archive, pick) is some(target) {
+    any other in picks { archive.resources.get(other.id)?.address == target }
+  } else {
+    true
+  }
+}
+
+pub spec fn is_known_during(archive: Archive, pick: Pick, span: Span) -> Bool {
   pick.spell is some(index)
     and archive.resources.get(pick.id) is some(resource)
     and resource.spells.get(index) is some(spell)
@@ -49,6 +63,10 @@ spec fn is_possible_at(archive: Archive, pick: Pick, at: Int) -> Bool {
     and archive.resources.get(pick.id) is some(resource)
     and resource.spells.get(index) is some(spell)
     and spell.possible.from <= at <= spell.possible.to
+}
+
+pub spec fn is_pick_for(stop: Stop, pick: Pick) -> Bool {
+  pick.id == stop.id and pick.spell == stop.fetch?.spell
 }
 
 // The part is left without content only if it has no spells.
@@ -66,8 +84,15 @@ pub spec fn is_sound(archive: Archive, page: Id, assembly: Assembly) -> Bool {
   assembly.picks.size > 0
     and assembly.picks[0].id == page
     and assembly.picks[0].spell == assembly.capture.spell
+    and is_chain(archive, page, assembly.capture, assembly.chain)
+    and (every pick in assembly.picks {
+      every stop in assembly.chain { stop.id != pick.id or is_pick_for(stop, pick) }
+    })
     and (every pick in assembly.picks { has_parts_of(archive, assembly.picks, pick) })
-    and (every pick in assembly.picks[1..] { is_filled(archive, pick) })
+    and (every pick in assembly.picks { has_target_of(archive, assembly.picks, pick) })
+    and (every pick in assembly.picks {
+      is_filled(archive, pick) or any stop in assembly.chain { is_pick_for(stop, pick) }
+    })
     and (if assembly.verdict is :possible(span) {
       every pick in assembly.picks {
         is_possible_at(archive, pick, span.from) and is_possible_at(archive, pick, span.to)
@@ -137,6 +162,8 @@ pub fn Assembler.plan_page(self, id: Id) -> List<Plan> {
 
 // A page's chain isn't chosen, except among a target's fetches in one second.
 fn Assembler.chain_of(self, page: Id, capture: Capture) -> List<Stop> {
+  claim is_chain(@archive, page, capture, result)
+
   chain = chains.follow(@archive, page, capture, Map())
   if not chains.has_tie(@archive, chain) { return chain }
 
@@ -192,6 +219,9 @@ pub fn Assembler.assemble(self, page: Id, plan: Plan) -> Assembly {
 }
 
 fn Assembler.assemble_chain(self, take chain: List<Stop>, plan: Plan) -> Assembly {
+  proved require chain.size > 0 and is_chain(@archive, chain[0].id, plan.capture, chain)
+  claim is_sound(@archive, (old chain)[0].id, result) and result.capture == plan.capture
+
   Plan { capture, moment } = plan
   picks = @pick_all(held_by(chain), moment)
   looped = chains.in_loops(targets_of(@archive, picks))
@@ -212,12 +242,26 @@ fn targets_of(archive: Archive, picks: [Pick]) -> Map<Id, Id> {
 
 // The version that's picked for a style sheet or a frame decides which further parts are needed.
 fn Assembler.pick_all(self, held: [Pick], moment: Time) -> List<Pick> {
+  proved require every j in 0..held.size {
+    every i in 0..j { held[i].id != held[j].id }
+  }
+
   claim result.size > 0 and result[0] == held[0]
+  claim every pick in result {
+    every own in held { own.id != pick.id or own == pick }
+  }
+
   claim every pick in result { has_parts_of(@archive, result, pick) }
-  claim every pick in result[1..] { is_filled(@archive, pick) }
+  claim every pick in result { has_target_of(@archive, result, pick) }
+  claim every pick in result { held.has(pick) or is_filled(@archive, pick) }
 
   var picks: List<Pick> = [held[0]], picked = Set.of([held[0].id])
-  var settled = Map.of(held, pick => (pick.id, pick.spell)), done = 0
+  held_spells = Map.of(held, pick => (pick.id, pick.spell))
+  prove every own in held {
+    held_spells.get(own.id) is some(spell) and spell == own.spell
+  }
+
+  var settled = Map<Id, Size>(), done = 0
   while done < picks.size {
     invariant every id in picked {
       any pick in picks { pick.id == id }
@@ -225,11 +269,18 @@ fn Assembler.pick_all(self, held: [Pick], moment: Time) -> List<Pick> {
 
     // The picks are also the queue: those before `done` have had their parts added.
     invariant every pick in picks[..done] { has_parts_of(@archive, picks, pick) }
+    invariant every pick in picks[..done] { has_target_of(@archive, picks, pick) }
 
     for part in parts_of(@archive, picks[done]) {
       if not picked.has(part) {
         picked.add(part)
-        picks.push(Pick { id: part, spell: @choose(part, moment, edit settled) })
+        spell = if held_spells.get(part) is some(own) {
+          own
+        } else {
+          @choose(part, moment, held_spells, edit settled)
+        }
+
+        picks.push(Pick { id: part, spell })
       }
     }
 
@@ -239,11 +290,19 @@ fn Assembler.pick_all(self, held: [Pick], moment: Time) -> List<Pick> {
   picks
 }
 
-// `settled` has the spells that addresses are held to. Redirects that are each whole could still
-// lead to each other, so picking one settles the rest of its chain.
-fn Assembler.choose(self, id: Id, moment: Time, edit settled: Map<Id, Size?>) -> Size? {
-  if settled.get(id) is some(held) { return held }
+// Redirects that are each whole could still lead to each other, so picking one settles the rest of
+// its chain, as far as an address that's `held` by the page.
+fn Assembler.choose(
+  self,
+  id: Id,
+  moment: Time,
+  held: Map<Id, Size?>,
+  edit settled: Map<Id, Size>,
+) -> Size? {
+  claim is_filled(@archive, Pick { id, spell: result })
+
   resource = @archive.resources[id]
+  if settled.get(id) is some(spell) { return spell }
   best = try @best_spell(resource, moment)
   if resource.spells[best].version is :content(_) { return best }
   fit = @fit(resource, resource.spells[best], moment)
@@ -252,7 +311,7 @@ fn Assembler.choose(self, id: Id, moment: Time, edit settled: Map<Id, Size?>) ->
   chain = chains.search(
     @archive,
     @fitting_hops(id, fit, moment),
-    (_, target) => if target is some(next) { settled.has(next) } else { true },
+    (_, target) => if target is some(next) { held.has(next) or settled.has(next) } else { true },
     (target, _) => @fitting_hops(target, fit, moment),
   ) else panic("a redirect that's whole leads to a download")
 
@@ -306,6 +365,16 @@ fn Assembler.fit(self, resource: Resource, spell: Spell, moment: Time) -> Fit {
 }
 
 fn parts_of(archive: Archive, pick: Pick) -> List<Id> {
+  claim if pick.spell is some(index)
+      and archive.resources[pick.id].parts.get(archive.resources[pick.id].spells[index].version)
+        is some(parts) {
+    every part in parts.ids { result.has(part) }
+  }
+
+  claim if target_in(archive, pick) is some(target) {
+    any id in result { archive.resources.get(id)?.address == target }
+  }
+
   resource = archive.resources[pick.id]
   if pick.spell is some(index) { archive.needs_of(resource, resource.spells[index]) } else { [] }
 }

@@ -1,9 +1,44 @@
 // Follows redirects from one address to the next.
-import ./archive { Archive, Capture, Id }
+import ./archive { Archive, Capture, Id, are_in_turn, is_first }
 import ./times { Time }
 
 // An address in a page's chain, and the fetch that it's held to, if there's one late enough.
 pub data Stop { id: Id, fetch: Capture? }
+
+// The address that the stop redirects to, if it does.
+pub spec fn target_at(archive: Archive, stop: Stop) -> Text? {
+  resource = try archive.resources.get(stop.id)
+  spell = try resource.spells.get(try stop.fetch?.spell)
+  if spell.version is :redirect(target) { target } else { none }
+}
+
+// It's one of the first fetches from `at` on, and is in a spell if any of those is.
+pub spec fn is_best_first(fetches: [Capture], at: Int, found: Capture?) -> Bool {
+  fetch = found else return every other in fetches { other.at < at }
+  is_first(fetches, at, fetch) and every other in fetches {
+    if other.at == fetch.at and fetch.spell is none { other.spell is none }
+  }
+}
+
+pub spec fn leads_to(archive: Archive, stop: Stop, next: Stop) -> Bool {
+  stop.fetch is some(fetch)
+    and archive.resources.get(next.id) is some(resource)
+    and target_at(archive, stop) == resource.address
+    and if are_in_turn(resource.fetches) { is_best_first(resource.fetches, fetch.at, next.fetch) }
+}
+
+// Each stop leads to the next, and none is passed twice. The last leads nowhere new.
+pub spec fn is_chain(archive: Archive, page: Id, capture: Capture, chain: [Stop]) -> Bool {
+  chain.size > 0
+    and chain[0] == Stop { id: page, fetch: capture }
+    and (every i in 1..chain.size { leads_to(archive, chain[i - 1], chain[i]) })
+    and (every j in 0..chain.size {
+      every i in 0..j { chain[i].id != chain[j].id }
+    })
+    and if target_at(archive, chain[chain.size - 1]) is some(target) {
+      any stop in chain { archive.resources.get(stop.id)?.address == target }
+    }
+}
 
 // Goes from a page's capture to each target's first fetch in that second or later. It ends at a
 // fetch that isn't a redirect, or before it would return to an address. Of several fetches in one
@@ -14,8 +49,20 @@ pub fn follow(
   capture: Capture,
   preferred: Map<Id, Size>,
 ) -> List<Stop> {
+  claim is_chain(archive, page, capture, result)
+
   var chain: List<Stop> = [Stop { id: page, fetch: capture }], passed = Set<Id>()
   loop {
+    invariant chain.size > 0 and chain[0] == Stop { id: page, fetch: capture }
+    invariant every i in 1..chain.size { leads_to(archive, chain[i - 1], chain[i]) }
+    invariant every j in 0..chain.size {
+      every i in 0..j { chain[i].id != chain[j].id }
+    }
+
+    invariant every id: Id {
+      passed.has(id) == any i in 0..chain.size - 1 { chain[i].id == id }
+    }
+
     last = chain[chain.size - 1]
     fetch = last.fetch else return chain
     spell = archive.resources[last.id].spells[fetch.spell else return chain]
@@ -24,6 +71,7 @@ pub fn follow(
     if passed.has(target) { return chain }
     next = archive.resources[target].first_fetches(fetch.at)
       .min_by(first => (first.spell is none, first.spell != preferred.get(target)))
+    prove leads_to(archive, last, Stop { id: target, fetch: next })
     chain.push(Stop { id: target, fetch: next })
   }
 }

@@ -57,6 +57,8 @@ pub spec fn is_item_for(archive: Archive, pick: Pick, item: Item) -> Bool {
     }
 }
 
+pub spec fn is_looped(item: Item) -> Bool { item.dead_end is some(:in_loop) }
+
 // The page and then its parts.
 pub spec fn items_in(finding: Finding) -> [Item] { [finding.page] + finding.parts }
 
@@ -64,7 +66,11 @@ pub spec fn is_finding_for(archive: Archive, whole: Assembly, finding: Finding) 
   finding.fetched == whole.capture.at
     and finding.verdict == whole.verdict
     and items_in(finding).size == whole.picks.size
-    and every index, pick in whole.picks { is_item_for(archive, pick, items_in(finding)[index]) }
+    and every index, pick in whole.picks {
+      is_item_for(archive, pick, items_in(finding)[index])
+        and is_looped(items_in(finding)[index])
+          == (pick.spell is not none and whole.looped.has(pick.id))
+    }
 }
 
 pub fn Finding.of(archive: Archive, whole: Assembly) -> Finding {
@@ -85,6 +91,7 @@ pub fn Finding.of(archive: Archive, whole: Assembly) -> Finding {
 
 fn item(archive: Archive, whole: Assembly, pick: Pick) -> Item {
   claim is_item_for(archive, pick, result)
+  claim is_looped(result) == (pick.spell is not none and whole.looped.has(pick.id))
 
   moment = whole.moment
   resource = archive.resources[pick.id]

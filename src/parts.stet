@@ -56,7 +56,7 @@ pub spec fn is_linked(spells: [Spell], version: Version, links: [Link], credit: 
 }
 
 // Each version has the parts that count for it (i == j), or failing any, those of the nearest
-// version on each side that has some. Every part comes from a link.
+// version on each side that has some. Every part of a download comes from a link.
 pub spec fn are_parts_of(
   spells: [Spell],
   links: [Link],
@@ -77,9 +77,9 @@ pub spec fn are_parts_of(
       }
     }
   })
-    and every _, found in parts {
+    and every version, found in parts {
       every id in found.ids {
-        any link in links { link.part == id }
+        version is :redirect(_) or any link in links { link.part == id }
       }
     }
 }
@@ -134,21 +134,72 @@ pub spec fn is_redirect_part(spells: [Spell], target: Text, link: Link) -> Bool 
 pub fn by_version(spells: [Spell], links: [Link], credit: Credit) -> Map<Version, Parts> {
   proved require are_in_order(spells)
   claim are_all_parts_of(spells, links, credit, result)
+  claim are_all_parts_of(spells, links, :last_fetched, result)
 
-  if spells.all(spell => spell.version is :content(_)) { return by_download(spells, links, credit) }
-
-  // A redirect takes no parts from the downloads, and its target is never one of theirs.
-  var parts = by_download(
-    spells.filter(spell => spell.version is :content(_)),
-    links.filter(link => not targets_above(spells, link).has(link.address)),
-    credit,
-  )
-
-  for target, ids in by_target(spells, links) {
-    parts[:redirect(target)] = Parts { ids: ids.keys().sorted(), is_borrowed: false, left_out: 0 }
+  if spells.all(spell => spell.version is :content(_)) {
+    prove identical(downloads_in(spells), spells)
+      and identical(download_links(spells, links), links)
+    return by_download(spells, links, credit)
   }
 
+  // A redirect takes no parts from the downloads, and its target is never one of theirs.
+  downloads = spells.filter(spell => spell.version is :content(_))
+  kept = links.filter(link => not targets_above(spells, link).has(link.address))
+  proof downloads_are_in_order(spells)
+  var parts = by_download(downloads, kept, credit)
+  spec before = parts
+  add_redirects(edit parts, by_redirect(spells, links))
+  prove identical(downloads[..], downloads_in(spells))
+    and identical(kept[..], download_links(spells, links))
+  proof redirects_change_nothing(downloads, kept, credit, before, parts)
+  proof redirects_change_nothing(downloads, kept, :last_fetched, before, parts)
   parts
+}
+
+spec fn differ_only_in_redirects(a: Map<Version, Parts>, b: Map<Version, Parts>) -> Bool {
+  every version: Version { version is :redirect(_) or a.get(version) == b.get(version) }
+}
+
+proof fn redirects_change_nothing(
+  downloads: [Spell],
+  links: [Link],
+  credit: Credit,
+  before: Map<Version, Parts>,
+  after: Map<Version, Parts>,
+) {
+  require every spell in downloads { spell.version is :content(_) }
+  require are_parts_of(downloads, links, credit, before), differ_only_in_redirects(before, after)
+  claim are_parts_of(downloads, links, credit, after)
+
+  prove every spell in downloads {
+    every id: Int {
+      has_part(after, spell.version, id) == has_part(before, spell.version, id)
+    }
+  }
+}
+
+fn add_redirects(edit parts: Map<Version, Parts>, redirects: Map<Version, Set<Id>>) {
+  proved require every version, _ in parts { version is :content(_) }
+  proved require every version, _ in redirects { version is :redirect(_) }
+  claim differ_only_in_redirects(old parts, parts)
+  claim every target: Text {
+    every id: Id {
+      has_part(parts, :redirect(target), id) == holds(redirects, :redirect(target), id)
+    }
+  }
+
+  for version, ids in redirects {
+    invariant differ_only_in_redirects(old parts, parts)
+    invariant every target: Text {
+      every id: Id {
+        has_part(parts, :redirect(target), id)
+          == (holds(redirects, :redirect(target), id) and not _rest.has(:redirect(target)))
+      }
+    }
+
+    parts[version] = Parts { ids: ids.keys().sorted(), is_borrowed: false, left_out: 0 }
+    prove every id: Id { has_part(parts, version, id) == ids.has(id) }
+  }
 }
 
 // The targets of the redirects that this link is a part of.
@@ -163,23 +214,53 @@ fn targets_above(spells: [Spell], link: Link) -> List<Str> {
 }
 
 // The parts of each redirect, other than its target.
-fn by_target(spells: [Spell], links: [Link]) -> Map<Text, Set<Id>> {
+fn by_redirect(spells: [Spell], links: [Link]) -> Map<Version, Set<Id>> {
   proved require are_in_order(spells)
+  claim every version, _ in result { version is :redirect(_) }
+  claim are_under_redirects(spells, links, result)
 
-  var parts = Map<Text, Set<Id>>()
-  for link in links {
-    for target in targets_above(spells, link) {
-      if target != link.address { parts.get_or_insert(target, Set()).add(link.part) }
+  var parts = Map<Version, Set<Id>>()
+  for done, link in links {
+    invariant every version, _ in parts { version is :redirect(_) }
+    invariant are_under_redirects(spells, links[..done], parts)
+
+    spec before = parts
+    targets = targets_above(spells, link).filter(target => target != link.address)
+    for index, target in targets {
+      invariant every version, _ in parts { version is :redirect(_) }
+      invariant every other: Text {
+        every id: Id {
+          holds(parts, :redirect(other), id)
+            == (holds(before, :redirect(other), id)
+              or (id == link.part and targets[..index].has(other)))
+        }
+      }
+
+      parts.get_or_insert(:redirect(target), Set()).add(link.part)
+    }
+
+    prove every target: Text {
+      targets.has(target) == is_redirect_part(spells, target, link)
     }
   }
 
   parts
 }
 
+spec fn are_under_redirects(spells: [Spell], links: [Link], parts: Map<Version, Set<Id>>) -> Bool {
+  every target: Text {
+    every id: Id {
+      holds(parts, :redirect(target), id)
+        == any link in links { link.part == id and is_redirect_part(spells, target, link) }
+    }
+  }
+}
+
 // The spells are only those of downloads.
 fn by_download(spells: [Spell], links: [Link], credit: Credit) -> Map<Version, Parts> {
   proved require are_in_order(spells)
   claim are_parts_of(spells, links, credit, result)
+  claim every version, _ in result { has_version(spells, version) }
 
   // Counting links for every version is the stricter test, so it takes no part away.
   claim are_parts_of(spells, links, :last_fetched, result)
@@ -196,7 +277,19 @@ fn by_download(spells: [Spell], links: [Link], credit: Credit) -> Map<Version, P
     own.has(versions[k]) == is_linked(spells, spells[k].version, links, :last_fetched)
   }
 
+  prove every version: Version {
+    every id: Id {
+      if holds(own, version, id) or holds(borrowed, version, id) or common.has(id) {
+        any link in links { link.part == id }
+      }
+    }
+  }
+
   // This splits the claim in two, which keeps its proof quick.
+  prove every version, found in parts {
+    every id in found.ids { has_part(parts, version, id) }
+  }
+
   prove every _, found in parts {
     every id in found.ids {
       any link in links { link.part == id }
@@ -442,6 +535,16 @@ fn borrow_from_previous(
 
   var previous: read Set<Id>? = none
   for done, version in versions {
+    invariant every i in 0..done {
+      every j in 0..i {
+        if every k in j + 1..i + 1 { not own.has(versions[k]) } {
+          every id: Id {
+            if holds(own, versions[j], id) { holds(borrowed, versions[i], id) }
+          }
+        }
+      }
+    }
+
     invariant every j in 0..done {
       if every k in j + 1..done { not own.has(versions[k]) } {
         every id: Id {
@@ -462,4 +565,9 @@ fn borrow_from_previous(
       borrowed.get_or_insert(version, Set()).add_all(ids)
     }
   }
+}
+
+pub proof fn downloads_are_in_order(spells: [Spell]) {
+  require are_in_order(spells)
+  claim are_in_order(downloads_in(spells))
 }

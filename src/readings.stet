@@ -159,7 +159,7 @@ pub fn of_rows(rows: [Row]) -> List<Reading> {
     if second.any(row => answer_in(row) is not :silence) { previous_fetch = at }
   }
 
-  fill_in_dates(edit readings)
+  fill_in_dates(edit readings, proof_only(rows))
   readings
 }
 
@@ -216,8 +216,17 @@ fn sightings_in(second: [Row]) -> List<Sighting> {
 
 // Not every crawler records dates, so a sighting without one takes the next sighting's, if that's
 // of the same version and says that it hasn't been modified since.
-fn fill_in_dates(edit readings: [Reading]) {
+fn fill_in_dates(edit readings: [Reading], rows: ProofOnly<List<Row>>) {
+  proved require every reading in readings { is_sourced(rows, reading) }
+  claim every reading in readings { is_sourced(rows, reading) }
+  claim every index, reading in readings { differ_only_in_dates(reading, old readings[index]) }
+
   for next in reverse 1..readings.size {
+    invariant every reading in readings { is_sourced(rows, reading) }
+    invariant every index, reading in readings {
+      differ_only_in_dates(reading, old readings[index])
+    }
+
     later = readings[next].sole_sighting() else continue
     earlier = readings[next - 1].sole_sighting() else continue
     date = later.modified else continue
@@ -227,4 +236,11 @@ fn fill_in_dates(edit readings: [Reading]) {
       readings[next - 1].sightings[0].modified = date
     }
   }
+}
+
+spec fn differ_only_in_dates(a: Reading, b: Reading) -> Bool {
+  (a.at, a.is_gone, a.previous_answer, a.previous_fetch)
+      == (b.at, b.is_gone, b.previous_answer, b.previous_fetch)
+    and a.sightings.size == b.sightings.size
+    and every index, sighting in b.sightings { a.sightings[index].version == sighting.version }
 }

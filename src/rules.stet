@@ -2,27 +2,36 @@
 part lemmas/rules
 
 import ./archive {
-  Archive, Id, Resource, are_resources_of, gets_parts, has_its_parts, is_capture_of, is_history_of,
-  is_part_of,
+  Archive, Id, Resource, Capture, are_fetches_of, are_resources_of, is_a_target, gets_parts,
+  has_its_parts, is_capture_of, is_history_of, is_part_of, is_part_of_redirect,
 }
-import ./assembly { Assembler, Assembly, Pick, has_parts_of, is_sound }
+import ./assembly {
+  Assembler, Assembly, Pick, has_parts_of, has_target_of, is_known_during, is_pick_for, is_sound,
+}
+import ./chains { Stop, is_best_first, is_chain, leads_to, target_at }
 import ./crawl_log { Row }
-import ./findings { Finding, Item, is_finding_for, is_item_for, items_in }
-import ./parts { Credit, counts_for, has_part, is_latest, is_on_the_way }
+import ./findings { Finding, Item, is_finding_for, is_item_for, is_looped, items_in }
+import ./parts {
+  Credit, counts_for, downloads_are_in_order, downloads_in, has_part, is_latest, is_on_the_way,
+  is_under_redirect,
+}
 import ./spans { Span }
 import ./terms {
-  is_evidence, is_unbroken, is_under, rows_for, shows, shows_content, was_downloaded,
-  was_last_content, was_last_seen,
+  is_evidence, is_first_try, is_unbroken, is_under, rows_for, shows, shows_content, shows_usable,
+  was_obtained, was_seen, was_downloaded, was_last_content, was_last_seen,
 }
 import ./timeline {
   Spell, are_in_order, are_possible_in_turn, are_spells_of, is_fetch_of, is_spell_of,
 }
+import ./times { Dated }
 import ./versions { Version }
 
 pub spec fn is_true_to(log: [Row], credit: Credit, finding: Finding) -> Bool {
   opaque
   (any row in log { is_finding_on(log, row, finding) })
     and has_only_real_content(log, finding)
+    and (any chain: List<Leg> { is_page_chain(log, finding, chain) })
+    and has_every_target(finding)
     and has_every_part(log, credit, finding)
     and is_never_bare(log, credit, finding)
     and has_earned_its_label(log, finding)
@@ -54,20 +63,73 @@ pub spec fn is_finding_on(log: [Row], row: Row, finding: Finding) -> Bool {
     and if finding.page.picked is some(picked) {
       shows(row, picked.version)
     } else {
-      not shows_content(rows_for(log, row.address), row)
+      not shows_usable(rows_for(log, row.address), row)
     }
 }
 
-// An error never stands in for content, and a part that was downloaded is never missing.
+// An error never stands in for content: each version is a redirect that was seen, or a download.
 spec fn has_only_real_content(log: [Row], finding: Finding) -> Bool {
-  (every item in items_in(finding) {
-    if item.picked is some(picked) { was_downloaded(rows_for(log, item.address), picked.version) }
-  })
-    and every part in finding.parts {
-      if part.picked is none {
-        every version: Version { not was_downloaded(rows_for(log, part.address), version) }
+  every item in items_in(finding) {
+    if item.picked is some(picked) { was_obtained(rows_for(log, item.address), picked.version) }
+  }
+}
+
+// An address in the page's chain, and the second of the fetch that it's held to.
+data Leg { address: Text, at: Dated? }
+
+// The chain goes from the page's fetch to each target's first fetch in that second or later, until
+// it has no new target. Outside it, a part that was downloaded or redirected is never missing.
+spec fn is_page_chain(log: [Row], finding: Finding, chain: [Leg]) -> Bool {
+  opaque
+  chain.size > 0
+    and chain[0] == Leg { address: finding.page.address, at: finding.fetched }
+    and (every i in 1..chain.size {
+      chain[i - 1].at is some(from)
+        and is_first_try(rows_for(log, chain[i].address), from, chain[i].at)
+    })
+    and (every item in items_in(finding) {
+      every i, leg in chain {
+        if item.address == leg.address { keeps_to(log, finding, chain, i, item) }
+      }
+    })
+    and every item in items_in(finding) {
+      if item.picked is none and not any leg in chain { leg.address == item.address } {
+        every version: Version { not was_obtained(rows_for(log, item.address), version) }
       }
     }
+}
+
+// The item has what the fetch for this leg showed, and no other copy. Any evidence for it is from
+// the spell of that fetch.
+spec fn keeps_to(log: [Row], finding: Finding, chain: [Leg], index: Int, item: Item) -> Bool {
+  opaque
+  leg = chain.get(index) else return false
+  rows = rows_for(log, item.address)
+  picked = item.picked
+    else return index == chain.size - 1
+      and (index == 0 or every row in rows { not (row.at == leg.at and shows_usable(rows, row)) })
+  leg.at is some(at)
+    and was_seen(rows, picked.version, at)
+    and (if chain.get(index + 1) is some(next) {
+      picked.version == :redirect(next.address)
+    } else {
+      picked.version is :content(_)
+        or any other in chain { picked.version == :redirect(other.address) }
+    })
+    and if finding.verdict is :consistent(together) {
+      any known: Span {
+        vouches_for(log, item, known, together)
+          and is_same_spell(rows, picked.version, at, known.to)
+      }
+    }
+}
+
+spec fn has_every_target(finding: Finding) -> Bool {
+  every item in items_in(finding) {
+    if item.picked?.version is some(:redirect(target)) {
+      any next in items_in(finding) { next.address == target }
+    }
+  }
 }
 
 // The row names a part of this version of the parent.
@@ -94,10 +156,10 @@ spec fn has_every_part(log: [Row], credit: Credit, finding: Finding) -> Bool {
   }
 }
 
-// If any version of an address has a part, no other can be consistent for lack of parts.
+// If any download of an address has a part, no other can be consistent for lack of parts.
 spec fn is_never_bare(log: [Row], credit: Credit, finding: Finding) -> Bool {
   every item in items_in(finding) {
-    if item.picked is not none and has_parts(log, credit, item.address) {
+    if item.picked?.version is some(:content(_)) and has_parts(log, credit, item.address) {
       any row in log {
         is_under(row, item.address)
           and any part in items_in(finding) { part.address == row.address }
@@ -115,14 +177,11 @@ spec fn has_parts(log: [Row], credit: Credit, parent: Text) -> Bool {
 
 spec fn has_earned_its_label(log: [Row], finding: Finding) -> Bool {
   (finding.verdict is :incomplete)
-      == (any item in items_in(finding) { item.picked is none or item.dead_end is not none })
+      == (any item in items_in(finding) { item.picked is none or is_looped(item) })
     and if finding.verdict is :consistent(together) {
-      (every item in items_in(finding) {
+      every item in items_in(finding) {
         any known: Span { vouches_for(log, item, known, together) }
-      })
-        and any known: Span {
-          vouches_for(log, finding.page, known, together) and is_same_spell(log, finding, known.to)
-        }
+      }
     }
 }
 
@@ -134,15 +193,8 @@ spec fn vouches_for(log: [Row], item: Item, known: Span, together: Span) -> Bool
     and together.to <= known.to
 }
 
-// The page wasn't seen to change or go between its capture and `at`. So if it changed and changed
+// The address wasn't seen to change or go between its fetch and `at`. So if it changed and changed
 // back, one spell's evidence never counts for a capture in the other.
-spec fn is_same_spell(log: [Row], finding: Finding, at: Int) -> Bool {
-  at == finding.fetched
-    or (finding.page.picked is some(picked)
-      and is_unbroken(
-        rows_for(log, finding.page.address),
-        picked.version,
-        min(at, finding.fetched),
-        max(at, finding.fetched),
-      ))
+spec fn is_same_spell(rows: [Row], version: Version, fetched: Int, at: Int) -> Bool {
+  at == fetched or is_unbroken(rows, version, min(at, fetched), max(at, fetched))
 }

@@ -2,6 +2,7 @@
 // `is_empty_digest` with what they check. Those that take `rows` take the rows for one address.
 import ./crawl_log { Row }
 import ./empty_digests { is_empty_digest }
+import ./times { Dated }
 import ./versions { Version }
 
 pub spec fn rows_for(log: [Row], address: Text) -> [Row] {
@@ -84,6 +85,17 @@ pub spec fn shows_content(rows: [Row], row: Row) -> Bool {
 // The row shows a version that can be picked.
 pub spec fn shows_usable(rows: [Row], row: Row) -> Bool {
   is_redirect(row) or shows_content(rows, row)
+}
+
+// Of the seconds from `from` on in which the address was tried, `at` is the first. It's none if
+// there aren't any.
+pub spec fn is_first_try(rows: [Row], from: Int, at: Dated?) -> Bool {
+  (if at is some(first) {
+    from <= first and any row in rows { row.at == first and row.status is not none }
+  })
+    and every row in rows {
+      if row.status is not none and from <= row.at { at is some(first) and first <= row.at }
+    }
 }
 
 // The time starts with a sighting of the version or with its modification date, and ends with a

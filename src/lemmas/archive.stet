@@ -61,6 +61,11 @@ proof fn history_fits_same_rows(a: [Row], b: [Row], spells: [Spell], captures: [
   timeline.spells_fit_same_rows(a, b, spells)
 }
 
+proof fn fetches_fit_same_rows(a: [Row], b: [Row], spells: [Spell], fetches: [Capture]) {
+  require are_same_rows(a, b), are_fetches_of(a, spells, fetches)
+  claim are_fetches_of(b, spells, fetches)
+}
+
 spec fn is_link_for(link: Link, part: Int, row: Row) -> Bool {
   link.part == part
     and link.address == row.address
@@ -99,6 +104,7 @@ spec fn differ_only_in_parts(a: [Resource], b: [Resource]) -> Bool {
     a[id].address == b[id].address
       and identical(a[id].spells, b[id].spells)
       and identical(a[id].captures, b[id].captures)
+      and identical(a[id].fetches, b[id].fetches)
   }
 }
 
@@ -161,4 +167,31 @@ proof fn links_give_parts(
   require are_links_to(log, resources, resource.address, links)
   require are_all_parts_of(resource.spells, links, credit, resource.parts)
   claim has_its_parts(log, credit, resources, resource)
+
+  downloads = downloads_in(resource.spells)
+  kept = download_links(resource.spells, links)
+  prove every row in log {
+    every version: Version {
+      if is_part_of(row, resource, version, credit) {
+        any link in kept {
+          is_row_of(resources, link, row)
+            and counts_for(downloads, version, link.at, link.parent_fingerprint, credit)
+        }
+      }
+    }
+  }
+
+  prove every spell in downloads {
+    if is_linked(downloads, spell.version, kept, credit) {
+      any row in log { is_part_of(row, resource, spell.version, credit) }
+    }
+  }
+
+  prove every version, found in resource.parts {
+    every id in found.ids {
+      any link in links { link.part == id }
+    }
+  } by {
+    prove has_part(resource.parts, version, id)
+  }
 }

@@ -24,6 +24,8 @@ pub proof fn finding_is_true(
   rows = rows_for(log, resource.address)
   prove is_history_of(rows, resource.spells, resource.captures)
   content_is_real(log, archive, page, assembly, finding)
+  chain_is_kept(log, archive, page, assembly, finding)
+  targets_are_there(archive, assembly, finding)
   parts_are_there(log, credit, archive, assembly, finding)
   some_part_is_there(log, credit, archive, assembly, finding)
   label_is_earned(log, archive, page, assembly, finding)
@@ -44,23 +46,163 @@ proof fn content_is_real(
     are_spells_of(rows_for(log, resource.address), resource.spells)
   }
 
-  prove every resource in archive.resources { are_possible_in_turn(resource.spells) } by {
-    spells_are_possible_in_turn(rows_for(log, resource.address), resource.spells)
+  prove every index, item in items_in(finding) {
+    if item.picked is some(picked) { was_obtained(rows_for(log, item.address), picked.version) }
+  } by {
+    pick = assembly.picks[index]
+    prove is_spell_of(
+      rows_for(log, item.address),
+      archive.resources[pick.id].spells[pick.spell else 0],
+    )
+  }
+}
+
+proof fn chain_is_kept(
+  log: [Row],
+  archive: Archive,
+  page: Id,
+  assembly: Assembly,
+  finding: Finding,
+) {
+  require are_resources_of(log, archive.resources), page < archive.resources.size
+  require archive.resources[page].captures.has(assembly.capture)
+  require is_sound(archive, page, assembly), is_finding_for(archive, assembly, finding)
+  claim any chain: List<Leg> { is_page_chain(log, finding, chain) }
+
+  stops = assembly.chain
+  items = items_in(finding)
+  prove every stop in stops { stop.id < archive.resources.size }
+  chain = stops.map(stop => Leg { address: archive.resources[stop.id].address, at: stop.fetch?.at })
+  prove every i in 1..stops.size { is_next_stop(log, archive, stops[i - 1], stops[i]) } by {
+    stop_is_next(log, archive, stops[i - 1], stops[i])
   }
 
-  prove every index, part in finding.parts {
-    if part.picked is none {
-      every version: Version { not was_downloaded(rows_for(log, part.address), version) }
+  resource = archive.resources[page]
+  prove is_history_of(rows_for(log, resource.address), resource.spells, resource.captures)
+  prove is_fetched(log, archive, stops[0])
+  prove every stop in stops { is_fetched(log, archive, stop) }
+  prove every index, item in items {
+    every i, leg in chain {
+      if item.address == leg.address { keeps_to(log, finding, chain, i, item) }
     }
   } by {
-    resource = archive.resources[assembly.picks[index + 1].id]
-    prove resource.spells.is_empty()
+    pick = assembly.picks[index]
+    prove is_item_for(archive, pick, item)
+    prove pick.id == stops[i].id
+    prove is_pick_for(stops[i], pick)
+    item_keeps_to(log, archive, stops, finding, chain, i, pick, item)
+  }
+
+  prove every index, item in items {
+    if item.picked is none and not any leg in chain { leg.address == item.address } {
+      every version: Version { not was_obtained(rows_for(log, item.address), version) }
+    }
+  } by {
+    pick = assembly.picks[index]
+    own = archive.resources[pick.id]
+    spells_are_possible_in_turn(rows_for(log, own.address), own.spells)
+    prove every i, stop in stops { stop.id != pick.id } by {
+      prove chain[i].address != item.address
+    }
+
+    prove own.spells.is_empty()
+    nothing_was_obtained(rows_for(log, own.address), own.spells)
+  }
+
+  prove is_page_chain(log, finding, chain)
+}
+
+proof fn nothing_was_obtained(rows: [Row], spells: [Spell]) {
+  require are_spells_of(rows, spells), spells.is_empty()
+  claim every version: Version { not was_obtained(rows, version) }
+}
+
+// If the stop has a spell, one of the rows fetched that in the stop's second.
+spec fn is_fetched(log: [Row], archive: Archive, stop: Stop) -> Bool {
+  archive.resources.get(stop.id) is some(resource)
+    and if stop.fetch is some(fetch) and fetch.spell is some(index) {
+      resource.spells.get(index) is some(spell) and any row in rows_for(log, resource.address) {
+        row.at == fetch.at and is_fetch_of(spell, row)
+      }
+    }
+}
+
+spec fn is_next_stop(log: [Row], archive: Archive, stop: Stop, next: Stop) -> Bool {
+  resource = archive.resources.get(next.id) else return false
+  rows = rows_for(log, resource.address)
+  stop.fetch is some(from)
+    and is_first_try(rows, from.at, next.fetch?.at)
+    and is_fetched(log, archive, next)
+    and if next.fetch is some(fetch) and fetch.spell is none {
+      every row in rows { not (row.at == fetch.at and shows_usable(rows, row)) }
+    }
+}
+
+proof fn stop_is_next(log: [Row], archive: Archive, stop: Stop, next: Stop) {
+  require are_resources_of(log, archive.resources), leads_to(archive, stop, next)
+  claim is_next_stop(log, archive, stop, next)
+
+  from = archive.resources[stop.id]
+  spell = from.spells[stop.fetch?.spell else 0]
+  resource = archive.resources[next.id]
+  prove are_spells_of(rows_for(log, from.address), from.spells)
+  prove is_spell_of(rows_for(log, from.address), spell)
+  prove was_obtained(rows_for(log, from.address), :redirect(resource.address))
+  prove is_a_target(log, resource.address)
+  prove are_fetches_of(rows_for(log, resource.address), resource.spells, resource.fetches)
+  prove is_best_first(resource.fetches, stop.fetch?.at else 0, next.fetch)
+}
+
+proof fn item_keeps_to(
+  log: [Row],
+  archive: Archive,
+  stops: [Stop],
+  finding: Finding,
+  chain: [Leg],
+  i: Int,
+  pick: Pick,
+  item: Item,
+) {
+  require are_resources_of(log, archive.resources), 0 <= i < stops.size, chain.size == stops.size
+  require every k, stop in stops {
+    archive.resources.get(stop.id)?.address == chain[k].address and stop.fetch?.at == chain[k].at
+  }
+
+  require is_item_for(archive, pick, item), is_pick_for(stops[i], pick)
+  require is_fetched(log, archive, stops[i])
+  require i == 0 or is_next_stop(log, archive, stops[i - 1], stops[i])
+  require if i + 1 < stops.size {
+    leads_to(archive, stops[i], stops[i + 1])
+  } else if target_at(archive, stops[i]) is some(target) {
+    any stop in stops { archive.resources.get(stop.id)?.address == target }
+  }
+
+  require if finding.verdict is :consistent(together) { is_known_during(archive, pick, together) }
+  claim keeps_to(log, finding, chain, i, item)
+
+  resource = archive.resources[pick.id]
+  rows = rows_for(log, resource.address)
+  if stops[i].fetch is some(fetch) and fetch.spell is some(index) {
+    spell = resource.spells[index]
+    prove are_spells_of(rows, resource.spells)
+    prove is_spell_of(rows, spell)
+    prove was_seen(rows, spell.version, fetch.at)
+    prove every known in spell.known { is_same_spell(rows, spell.version, fetch.at, known.to) }
+    if finding.verdict is :consistent(together) {
+      prove any known in spell.known { vouches_for(log, item, known, together) }
+    }
   }
 }
 
 proof fn spells_are_possible_in_turn(rows: [Row], spells: [Spell]) {
   require are_spells_of(rows, spells)
   claim are_possible_in_turn(spells)
+}
+
+proof fn targets_are_there(archive: Archive, assembly: Assembly, finding: Finding) {
+  require is_finding_for(archive, assembly, finding)
+  require every pick in assembly.picks { has_target_of(archive, assembly.picks, pick) }
+  claim has_every_target(finding)
 }
 
 proof fn parts_are_there(
@@ -72,6 +214,7 @@ proof fn parts_are_there(
 ) {
   require is_archive_of(log, credit, archive), is_finding_for(archive, assembly, finding)
   require every pick in assembly.picks { has_parts_of(archive, assembly.picks, pick) }
+  require has_every_target(finding)
   claim has_every_part(log, credit, finding)
 
   items = items_in(finding)
@@ -83,7 +226,11 @@ proof fn parts_are_there(
     }
   } by {
     pick = assembly.picks[index]
-    part_is_listed(log, credit, archive, archive.resources[pick.id], pick.spell else 0, row)
+    resource = archive.resources[pick.id]
+    spell = resource.spells[pick.spell else 0]
+    if spell.version.target() != row.address {
+      part_is_listed(log, credit, archive, resource, spell, row)
+    }
   }
 }
 
@@ -92,50 +239,113 @@ proof fn part_is_listed(
   credit: Credit,
   archive: Archive,
   resource: Resource,
-  index: Int,
+  spell: Spell,
   row: Row,
 ) {
   require are_spells_of(rows_for(log, resource.address), resource.spells)
   require has_its_parts(log, credit, archive.resources, resource)
-  require 0 <= index < resource.spells.size, log.has(row)
-  require embeds(log, credit, resource.address, resource.spells[index].version, row)
+  require resource.spells.has(spell), log.has(row)
+  require embeds(log, credit, resource.address, spell.version, row)
+  require spell.version.target() != row.address
   claim any id, part in archive.resources {
-    part.address == row.address and has_part(resource.parts, resource.spells[index].version, id)
+    part.address == row.address and has_part(resource.parts, spell.version, id)
   }
 
-  embedded_is_part(log, credit, resource, index, row)
+  if spell.version is :redirect(target) {
+    last_seen_is_latest(rows_for(log, resource.address), resource.spells, spell.version, row.at)
+    prove is_part_of_redirect(row, resource, target)
+  } else {
+    embedded_is_part(log, credit, resource, spell, row)
+    index = downloads_in(resource.spells).find(spell) else 0
+    prove downloads_in(resource.spells)[index] == spell
+    prove gets_parts(log, resource, index, index, credit)
+  }
 }
 
-proof fn embedded_is_part(log: [Row], credit: Credit, resource: Resource, index: Int, row: Row) {
-  require are_spells_of(rows_for(log, resource.address), resource.spells),
-    0 <= index < resource.spells.size
-  require embeds(log, credit, resource.address, resource.spells[index].version, row)
-  claim is_part_of(row, resource, resource.spells[index].version, credit)
+proof fn embedded_is_part(log: [Row], credit: Credit, resource: Resource, spell: Spell, row: Row) {
+  require are_spells_of(rows_for(log, resource.address), resource.spells)
+  require resource.spells.has(spell), spell.version is :content(_)
+  require embeds(log, credit, resource.address, spell.version, row)
+  claim is_part_of(row, resource, spell.version, credit)
 
+  rows = rows_for(log, resource.address)
+  prove downloads_in(resource.spells).has(spell)
+  prove every other in resource.spells {
+    if is_latest(resource.spells, other, row.at) { was_last_seen(rows, other.version, row.at) }
+  } by {
+    latest_was_last_seen(rows, resource.spells, other, row.at)
+  }
+
+  prove not is_under_redirect(resource.spells, row.address, row.at, row.parent_fingerprint)
   if row.parent_fingerprint is none and credit is :last_fetched {
-    last_seen_is_latest(
-      rows_for(log, resource.address),
-      resource.spells,
-      resource.spells[index].version,
-      row.at,
-    )
+    prove is_spell_of(rows, spell)
+    last_content_is_latest(rows, resource.spells, spell.version, row.at)
+  }
+}
+
+proof fn latest_was_last_seen(rows: [Row], spells: [Spell], spell: Spell, at: Int) {
+  require are_spells_of(rows, spells), spells.has(spell), is_latest(spells, spell, at)
+  claim was_last_seen(rows, spell.version, at)
+
+  prove is_spell_of(rows, spell)
+  prove was_seen(rows, spell.version, spell.seen[0])
+  prove are_in_order(spells)
+  prove every row in rows {
+    if shows_usable(rows, row) and not shows(row, spell.version) {
+      not spell.seen[0] < row.at <= at and (spell.seen[0] <= at or spell.seen[0] <= row.at)
+    }
+  } by {
+    prove any other in spells { is_fetch_of(other, row) }
   }
 }
 
 proof fn last_seen_is_latest(rows: [Row], spells: [Spell], version: Version, at: Int) {
-  require are_spells_of(rows, spells),
-    was_downloaded(rows, version),
-    was_last_content(rows, version, at)
+  require are_spells_of(rows, spells), version is :redirect(_), was_last_seen(rows, version, at)
   claim any spell in spells { spell.version == version and is_latest(spells, spell, at) }
 
+  // Of this version's spells, the last to begin by then is the one, or else the first.
+  prove are_in_order(spells)
   prove every spell in spells {
-    any row in rows { shows_content(rows, row) and row.at == spell.seen[0] }
+    was_seen(rows, spell.version, spell.seen[0]) and was_obtained(rows, spell.version)
   }
 
-  prove are_in_order(spells)
+  prove every spell in spells {
+    any row in rows {
+      shows_usable(rows, row) and shows(row, spell.version) and row.at == spell.seen[0]
+    }
+  }
+
   prove every row in rows {
     if shows(row, version) {
       any spell in spells { is_fetch_of(spell, row) }
+    }
+  }
+
+  if spells.find_last_where(spell => spell.version == version and spell.seen[0] <= at)
+      is some(last) {
+    prove is_latest(spells, spells[last], at)
+  } else {
+    first = spells.find_where(spell => spell.version == version) else 0
+    prove is_latest(spells, spells[first], at)
+  }
+}
+
+proof fn last_content_is_latest(rows: [Row], spells: [Spell], version: Version, at: Int) {
+  require are_spells_of(rows, spells),
+    was_downloaded(rows, version),
+    was_last_content(rows, version, at)
+  claim any spell in downloads_in(spells) {
+    spell.version == version and is_latest(downloads_in(spells), spell, at)
+  }
+
+  prove every spell in downloads_in(spells) {
+    any row in rows { shows_content(rows, row) and row.at == spell.seen[0] }
+  }
+
+  downloads_are_in_order(spells)
+  prove every row in rows {
+    if shows(row, version) {
+      any spell in downloads_in(spells) { is_fetch_of(spell, row) }
     }
   }
 }
@@ -153,7 +363,7 @@ proof fn some_part_is_there(
 
   items = items_in(finding)
   prove every index, item in items {
-    if item.picked is not none and has_parts(log, credit, item.address) {
+    if item.picked?.version is some(:content(_)) and has_parts(log, credit, item.address) {
       any row in log {
         is_under(row, item.address) and any part in items { part.address == row.address }
       }
@@ -162,9 +372,11 @@ proof fn some_part_is_there(
     pick = assembly.picks[index]
     resource = archive.resources[pick.id]
     some_spell_has_parts(log, credit, resource)
-    lender =
-      resource.spells.find_where(spell => is_given_parts(log, credit, resource, spell)) else 0
-    parts_are_lent(log, credit, archive, resource, pick.spell else 0, lender)
+    downloads = downloads_in(resource.spells)
+    lender = downloads.find_where(spell => is_given_parts(log, credit, resource, spell)) else 0
+    own = resource.spells[pick.spell else 0]
+    prove downloads.has(own)
+    parts_are_lent(log, credit, archive, resource, downloads.find(own) else 0, lender)
     prove any other in assembly.picks { is_named_by(log, archive, resource.address, other.id) }
   }
 }
@@ -182,20 +394,20 @@ spec fn is_named_by(log: [Row], archive: Archive, parent: Text, id: Id) -> Bool 
 proof fn some_spell_has_parts(log: [Row], credit: Credit, resource: Resource) {
   require are_spells_of(rows_for(log, resource.address), resource.spells)
   require has_parts(log, credit, resource.address)
-  claim any spell in resource.spells { is_given_parts(log, credit, resource, spell) }
+  claim any spell in downloads_in(resource.spells) { is_given_parts(log, credit, resource, spell) }
 
-  prove every index, spell in resource.spells {
+  prove every spell in downloads_in(resource.spells) {
     every row in log {
       if embeds(log, credit, resource.address, spell.version, row) {
         is_part_of(row, resource, spell.version, credit)
       }
     }
   } by {
-    embedded_is_part(log, credit, resource, index, row)
+    embedded_is_part(log, credit, resource, spell, row)
   }
 }
 
-// Spell `i` gets the parts of `j`, or else of one that's nearer.
+// Download `i` gets the parts of `j`, or else of one that's nearer.
 proof fn parts_are_lent(
   log: [Row],
   credit: Credit,
@@ -205,15 +417,15 @@ proof fn parts_are_lent(
   j: Int,
 ) {
   require has_its_parts(log, credit, archive.resources, resource)
-  require 0 <= i < resource.spells.size, 0 <= j < resource.spells.size
-  require is_given_parts(log, credit, resource, resource.spells[j])
-  claim resource.parts.get(resource.spells[i].version) is some(found)
+  require 0 <= i < downloads_in(resource.spells).size, 0 <= j < downloads_in(resource.spells).size
+  require is_given_parts(log, credit, resource, downloads_in(resource.spells)[j])
+  claim resource.parts.get(downloads_in(resource.spells)[i].version) is some(found)
     and any id in found.ids { is_named_by(log, archive, resource.address, id) }
   decreases (i - j).abs()
 
-  prove every k, spell in resource.spells {
+  prove every k, spell in downloads_in(resource.spells) {
     if is_on_the_way(k, i, j) and is_given_parts(log, credit, resource, spell) {
-      resource.parts.get(resource.spells[i].version) is some(found)
+      resource.parts.get(downloads_in(resource.spells)[i].version) is some(found)
         and any id in found.ids { is_named_by(log, archive, resource.address, id) }
     }
   } by {
@@ -245,13 +457,6 @@ proof fn label_is_earned(
       spell = archive.resources[pick.id].spells[pick.spell else 0]
       prove any known in spell.known { vouches_for(log, item, known, together) }
     }
-
-    resource = archive.resources[page]
-    own = resource.spells[assembly.capture.spell else 0]
-    prove is_item_for(archive, assembly.picks[0], finding.page)
-    prove is_history_of(rows_for(log, resource.address), resource.spells, resource.captures)
-    prove own.seen[0] <= finding.fetched <= own.seen[own.seen.size - 1]
-    prove every known in own.known { is_same_spell(log, finding, known.to) }
   }
 }
 
