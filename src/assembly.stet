@@ -1,7 +1,7 @@
 // Picks a version of every part for each capture of a page.
 import ./archive { Archive, Capture, Id, Resource }
 import ./availability { Availability }
-import ./chains { Hop, Stop, is_chain }
+import ./chains { Hop, Stop, has_way_out, is_chain }
 import ./spans { Span }
 import ./ties
 import ./timeline { Spell, are_possible_in_turn }
@@ -51,6 +51,33 @@ pub spec fn has_target_of(archive: Archive, picks: [Pick], pick: Pick) -> Bool {
   }
 }
 
+// The map has each pick that's a redirect, with the id of its target, and nothing else.
+pub spec fn are_targets_of(archive: Archive, picks: [Pick], targets: Map<Id, Id>) -> Bool {
+  (every pick in picks { target_in(archive, pick) is none or targets.has(pick.id) })
+    and every id, next in targets {
+      archive.resources.get(next) is some(resource) and any pick in picks {
+        pick.id == id and target_in(archive, pick) == resource.address
+      }
+    }
+}
+
+// Each pick that's called looped redirects to another. If none is, every chain comes to an end.
+pub spec fn has_its_loops(archive: Archive, assembly: Assembly, targets: Map<Id, Id>) -> Bool {
+  are_targets_of(archive, assembly.picks, targets)
+    and (every id in assembly.looped {
+      targets.get(id) is some(next) and assembly.looped.has(next)
+    })
+    and if assembly.looped.is_empty() {
+      every id, _ in targets { has_way_out(targets, id) }
+    }
+}
+
+pub spec fn are_distinct(picks: [Pick]) -> Bool {
+  every j in 0..picks.size {
+    every i in 0..j { picks[i].id != picks[j].id }
+  }
+}
+
 pub spec fn is_known_during(archive: Archive, pick: Pick, span: Span) -> Bool {
   pick.spell is some(index)
     and archive.resources.get(pick.id) is some(resource)
@@ -84,6 +111,8 @@ pub spec fn is_sound(archive: Archive, page: Id, assembly: Assembly) -> Bool {
   assembly.picks.size > 0
     and assembly.picks[0].id == page
     and assembly.picks[0].spell == assembly.capture.spell
+    and are_distinct(assembly.picks)
+    and (any targets: Map<Id, Id> { has_its_loops(archive, assembly, targets) })
     and is_chain(archive, page, assembly.capture, assembly.chain)
     and (every pick in assembly.picks {
       every stop in assembly.chain { stop.id != pick.id or is_pick_for(stop, pick) }
@@ -224,13 +253,18 @@ fn Assembler.assemble_chain(self, take chain: List<Stop>, plan: Plan) -> Assembl
 
   Plan { capture, moment } = plan
   picks = @pick_all(held_by(chain), moment)
-  looped = chains.in_loops(targets_of(@archive, picks))
+  targets = targets_of(@archive, picks)
+  looped = chains.in_loops(targets)
   evidence =
     picks.map(pick => if looped.has(pick.id) { none } else { evidence_for(@archive, pick, moment) })
-  Assembly { capture, moment, picks, chain, looped, verdict: verdict.judge(evidence) }
+  assembly = Assembly { capture, moment, picks, chain, looped, verdict: verdict.judge(evidence) }
+  prove has_its_loops(@archive, assembly, targets)
+  assembly
 }
 
 fn targets_of(archive: Archive, picks: [Pick]) -> Map<Id, Id> {
+  claim are_targets_of(archive, picks, result)
+
   var targets = Map<Id, Id>()
   for pick in picks {
     spell = archive.resources[pick.id].spells[pick.spell else continue]
@@ -242,11 +276,8 @@ fn targets_of(archive: Archive, picks: [Pick]) -> Map<Id, Id> {
 
 // The version that's picked for a style sheet or a frame decides which further parts are needed.
 fn Assembler.pick_all(self, held: [Pick], moment: Time) -> List<Pick> {
-  proved require every j in 0..held.size {
-    every i in 0..j { held[i].id != held[j].id }
-  }
-
-  claim result.size > 0 and result[0] == held[0]
+  proved require are_distinct(held)
+  claim result.size > 0 and result[0] == held[0] and are_distinct(result)
   claim every pick in result {
     every own in held { own.id != pick.id or own == pick }
   }
@@ -266,6 +297,8 @@ fn Assembler.pick_all(self, held: [Pick], moment: Time) -> List<Pick> {
     invariant every id in picked {
       any pick in picks { pick.id == id }
     }
+
+    invariant are_distinct(picks) and every pick in picks { picked.has(pick.id) }
 
     // The picks are also the queue: those before `done` have had their parts added.
     invariant every pick in picks[..done] { has_parts_of(@archive, picks, pick) }

@@ -132,18 +132,84 @@ pub fn search(
   none
 }
 
+// A count with no limit.
+pub spec data Steps { count: Int }
+
+// Within so many hops, the targets lead from this address to one that doesn't redirect.
+pub spec fn gets_out(targets: Map<Id, Id>, id: Id, hops: Int) -> Bool {
+  next = targets.get(id) else return true
+  hops > 0 and gets_out(targets, next, hops - 1)
+}
+
+pub spec fn has_way_out(targets: Map<Id, Id>, id: Id) -> Bool {
+  any steps: Steps { gets_out(targets, id, steps.count) }
+}
+
+// Each address in the walk redirects to the next, and the last to `end`.
+spec fn is_walk(targets: Map<Id, Id>, walk: [Id], end: Id) -> Bool {
+  every i, id in walk { targets.get(id) == (walk.get(i + 1) else end) }
+}
+
+proof fn is_way_out(targets: Map<Id, Id>, id: Id, steps: Steps) {
+  require gets_out(targets, id, steps.count)
+  claim has_way_out(targets, id)
+}
+
+proof fn walk_gets_out(targets: Map<Id, Id>, walk: [Id], end: Id) {
+  require is_walk(targets, walk, end), has_way_out(targets, end) or not targets.has(end)
+  claim every id in walk { has_way_out(targets, id) }
+  decreases walk.size
+
+  if not targets.has(end) { is_way_out(targets, end, Steps { count: 0 }) }
+  if walk.last() is some(last) {
+    prove every steps: Steps {
+      if gets_out(targets, end, steps.count) { has_way_out(targets, last) }
+    } by {
+      is_way_out(targets, last, Steps { count: max(steps.count, 0) + 1 })
+    }
+
+    walk_gets_out(targets, walk[..walk.size - 1], last)
+  }
+}
+
 // The addresses that lead back to themselves, given the target of each one that redirects.
 pub fn in_loops(targets: Map<Id, Id>) -> Set<Id> {
+  claim every id in result { targets.get(id) is some(next) and result.has(next) }
+  claim if result.is_empty() {
+    every id, _ in targets { has_way_out(targets, id) }
+  }
+
   var looped = Set<Id>(), seen = Set<Id>()
   for start, _ in targets {
+    invariant every id in looped { targets.get(id) is some(next) and looped.has(next) }
+    invariant every id, _ in targets { _rest.has(id) or seen.has(id) }
+    invariant if looped.is_empty() {
+      every id in seen { has_way_out(targets, id) }
+    }
+
+    spec before = seen
     var walk = List<Id>(), at = start
     while not seen.has(at) and targets.get(at) is some(next) {
+      invariant is_walk(targets, walk, at) and (walk.first() else at) == start
+      invariant every id: Id { seen.has(id) == (before.has(id) or walk.has(id)) }
+
       seen.add(at)
       walk.push(at)
       at = next
     }
 
-    if walk.find(at) is some(first) { looped.extend(walk[first..]) }
+    if walk.find(at) is some(first) {
+      looped.extend(walk[first..])
+      prove every i in first..walk.size {
+        looped.has(walk[i]) and looped.has(walk.get(i + 1) else at)
+      }
+
+      prove looped.has(at)
+    } else {
+      proof {
+        if looped.is_empty() { walk_gets_out(targets, walk, at) }
+      }
+    }
   }
 
   looped

@@ -2,13 +2,14 @@
 part lemmas/rules
 
 import ./archive {
-  Archive, Id, Resource, Capture, are_fetches_of, are_resources_of, is_a_target, gets_parts,
-  has_its_parts, is_capture_of, is_history_of, is_part_of, is_part_of_redirect,
+  Archive, Id, Resource, Capture, are_fetches_of, are_resources_of, are_sorted, is_a_target,
+  gets_parts, has_its_parts, is_capture_of, is_history_of, is_part_of, is_part_of_redirect,
 }
 import ./assembly {
-  Assembler, Assembly, Pick, has_parts_of, has_target_of, is_known_during, is_pick_for, is_sound,
+  Assembler, Assembly, Pick, are_distinct, are_targets_of, has_its_loops, target_in, has_parts_of,
+  has_target_of, is_known_during, is_pick_for, is_sound,
 }
-import ./chains { Stop, is_best_first, is_chain, leads_to, target_at }
+import ./chains { Steps, Stop, gets_out, has_way_out, is_best_first, is_chain, leads_to, target_at }
 import ./crawl_log { Row }
 import ./findings { Finding, Item, is_finding_for, is_item_for, is_looped, items_in }
 import ./parts {
@@ -32,6 +33,7 @@ pub spec fn is_true_to(log: [Row], credit: Credit, finding: Finding) -> Bool {
     and has_only_real_content(log, finding)
     and (any chain: List<Leg> { is_page_chain(log, finding, chain) })
     and has_every_target(finding)
+    and has_only_chains_that_end(finding)
     and has_every_part(log, credit, finding)
     and is_never_bare(log, credit, finding)
     and has_earned_its_label(log, finding)
@@ -130,6 +132,30 @@ spec fn has_every_target(finding: Finding) -> Bool {
       any next in items_in(finding) { next.address == target }
     }
   }
+}
+
+// A redirect never stands in for content: unless the capture is incomplete, each chain ends in a
+// download. And what's said to be in a loop only leads to more of the same.
+spec fn has_only_chains_that_end(finding: Finding) -> Bool {
+  items = items_in(finding)
+  every item in items {
+    (finding.verdict is :incomplete
+        or any steps: Steps { ends_in_download(items, item, steps.count) })
+      and if is_looped(item) {
+        any next in items { redirects_to(item, next) and is_looped(next) }
+      }
+  }
+}
+
+spec fn ends_in_download(items: [Item], item: Item, hops: Int) -> Bool {
+  item.picked?.version is some(:content(_))
+    or (hops > 0 and any next in items {
+      redirects_to(item, next) and ends_in_download(items, next, hops - 1)
+    })
+}
+
+spec fn redirects_to(item: Item, next: Item) -> Bool {
+  item.picked?.version is some(:redirect(target)) and target == next.address
 }
 
 // The row names a part of this version of the parent.

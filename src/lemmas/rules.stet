@@ -26,6 +26,12 @@ pub proof fn finding_is_true(
   content_is_real(log, archive, page, assembly, finding)
   chain_is_kept(log, archive, page, assembly, finding)
   targets_are_there(archive, assembly, finding)
+  prove every targets: Map<Id, Id> {
+    if has_its_loops(archive, assembly, targets) { has_only_chains_that_end(finding) }
+  } by {
+    chains_end(archive, assembly, finding, targets)
+  }
+
   parts_are_there(log, credit, archive, assembly, finding)
   some_part_is_there(log, credit, archive, assembly, finding)
   label_is_earned(log, archive, page, assembly, finding)
@@ -203,6 +209,97 @@ proof fn targets_are_there(archive: Archive, assembly: Assembly, finding: Findin
   require is_finding_for(archive, assembly, finding)
   require every pick in assembly.picks { has_target_of(archive, assembly.picks, pick) }
   claim has_every_target(finding)
+}
+
+// The finding's redirects are those that were searched for loops.
+spec fn has_targets(
+  archive: Archive,
+  assembly: Assembly,
+  finding: Finding,
+  targets: Map<Id, Id>,
+) -> Bool {
+  is_finding_for(archive, assembly, finding) and every i, pick in assembly.picks {
+    if targets.get(pick.id) is some(next) {
+      any j, other in assembly.picks {
+        other.id == next and redirects_to(items_in(finding)[i], items_in(finding)[j])
+      }
+    } else {
+      items_in(finding)[i].picked?.version is not some(:redirect(_))
+    }
+  }
+}
+
+proof fn chains_end(archive: Archive, assembly: Assembly, finding: Finding, targets: Map<Id, Id>) {
+  require are_sorted(archive.resources), is_finding_for(archive, assembly, finding)
+  require are_distinct(assembly.picks), has_its_loops(archive, assembly, targets)
+  require every pick in assembly.picks { has_target_of(archive, assembly.picks, pick) }
+  require assembly.verdict is :incomplete
+    or every pick in assembly.picks { pick.spell is not none and not assembly.looped.has(pick.id) }
+
+  claim has_only_chains_that_end(finding)
+
+  items = items_in(finding)
+  prove every pick in assembly.picks {
+    if targets.get(pick.id) is some(next) {
+      target_in(archive, pick) == archive.resources[next].address
+        and any other in assembly.picks { other.id == next }
+    }
+  }
+
+  prove has_targets(archive, assembly, finding, targets)
+  prove every i, item in items {
+    if is_looped(item) {
+      any next in items { redirects_to(item, next) and is_looped(next) }
+    }
+  } by {
+    prove assembly.looped.has(assembly.picks[i].id)
+  }
+
+  if finding.verdict is not :incomplete {
+    prove every id in assembly.looped { false }
+    prove assembly.looped.is_empty()
+    prove every i, item in items {
+      every steps: Steps {
+        if gets_out(targets, assembly.picks[i].id, steps.count) {
+          ends_in_download(items, item, steps.count)
+        }
+      }
+    } by {
+      chain_ends(archive, assembly, finding, targets, i, steps.count)
+    }
+
+    prove every i, item in items {
+      any steps: Steps { ends_in_download(items, item, steps.count) }
+    } by {
+      prove has_way_out(targets, assembly.picks[i].id)
+        or gets_out(targets, assembly.picks[i].id, Steps { count: 0 }.count)
+    }
+  }
+}
+
+proof fn chain_ends(
+  archive: Archive,
+  assembly: Assembly,
+  finding: Finding,
+  targets: Map<Id, Id>,
+  i: Int,
+  hops: Int,
+) {
+  require has_targets(archive, assembly, finding, targets), 0 <= i < assembly.picks.size
+  require every pick in assembly.picks { pick.spell is not none }
+  require gets_out(targets, assembly.picks[i].id, hops)
+  claim ends_in_download(items_in(finding), items_in(finding)[i], hops)
+  decreases max(hops, 0)
+
+  if targets.get(assembly.picks[i].id) is some(next) {
+    prove every j, other in assembly.picks {
+      if other.id == next {
+        ends_in_download(items_in(finding), items_in(finding)[j], hops - 1)
+      }
+    } by {
+      chain_ends(archive, assembly, finding, targets, j, hops - 1)
+    }
+  }
 }
 
 proof fn parts_are_there(
