@@ -265,13 +265,11 @@ fn histories_in(rows: [Row], targets: Set<Str>) -> List<History> {
   if targets.is_empty() { return histories }
   logged = Set.of(histories.map(history => history.address))
   unlogged = targets.difference(logged).keys()
-  spec before = histories
   histories += unlogged.map(address => History { address, rows: [] })
   prove every j in 0..histories.size {
     every i in 0..j { histories[i].address != histories[j].address }
   }
 
-  prove every history in before { histories.has(history) }
   histories.sort_by(history => history.address)
   prove every j in 0..histories.size {
     every i in 0..j { histories[i].address != histories[j].address }

@@ -181,7 +181,6 @@ pub fn Assembler.plan_page(self, id: Id) -> List<Plan> {
     fetches: List<Time> = captures.map(capture => capture.at)
     moments = @best_moments(held, fetches) else fetches
     for index, capture in captures { plans.push(Plan { capture, moment: moments[index] }) }
-    prove before.is_prefix_of(plans)
     prove every index, capture in captures { plans[before.size + index].capture == capture }
   }
 
@@ -288,6 +287,8 @@ fn Assembler.pick_all(self, held: [Pick], moment: Time) -> List<Pick> {
 
   var picks: List<Pick> = [held[0]], picked = Set.of([held[0].id])
   held_spells = Map.of(held, pick => (pick.id, pick.spell))
+
+  // No address is held twice, so the map loses none of them.
   prove every own in held {
     held_spells.get(own.id) is some(spell) and spell == own.spell
   }

@@ -145,14 +145,12 @@ pub fn by_version(spells: [Spell], links: [Link], credit: Credit) -> Map<Version
   // A redirect takes no parts from the downloads, and its target is never one of theirs.
   downloads = spells.filter(spell => spell.version is :content(_))
   kept = links.filter(link => not targets_above(spells, link).has(link.address))
-  proof downloads_are_in_order(spells)
   var parts = by_download(downloads, kept, credit)
   spec before = parts
   add_redirects(edit parts, by_redirect(spells, links))
   prove identical(downloads[..], downloads_in(spells))
     and identical(kept[..], download_links(spells, links))
   proof redirects_change_nothing(downloads, kept, credit, before, parts)
-  proof redirects_change_nothing(downloads, kept, :last_fetched, before, parts)
   parts
 }
 
@@ -170,12 +168,6 @@ proof fn redirects_change_nothing(
   require every spell in downloads { spell.version is :content(_) }
   require are_parts_of(downloads, links, credit, before), differ_only_in_redirects(before, after)
   claim are_parts_of(downloads, links, credit, after)
-
-  prove every spell in downloads {
-    every id: Int {
-      has_part(after, spell.version, id) == has_part(before, spell.version, id)
-    }
-  }
 }
 
 fn add_redirects(edit parts: Map<Version, Parts>, redirects: Map<Version, Set<Id>>) {

@@ -128,7 +128,6 @@ pub fn of_rows(rows: [Row]) -> List<Reading> {
     if is_gone or not sightings.is_empty() {
       reading = Reading { at, sightings, is_gone, previous_answer, previous_fetch }
       prove has_answer_at(rows, at)
-      prove if is_gone { is_mixed(rows, at) }
       prove if reading.sightings.size > 1 {
         was_seen(rows, reading.sightings[0].version, at)
           and was_seen(rows, reading.sightings[1].version, at)
@@ -136,7 +135,6 @@ pub fn of_rows(rows: [Row]) -> List<Reading> {
 
       prove if reading.sightings.size > 1 { is_mixed(rows, at) }
       prove is_complete(rows, reading)
-      prove is_sourced(rows, reading)
 
       // No earlier or later row falls between this reading and the one before.
       prove every index, row in rows {
@@ -151,7 +149,6 @@ pub fn of_rows(rows: [Row]) -> List<Reading> {
         if is_answer(row) and row.at == at and not is_gone { is_sighting(row) }
       }
 
-      prove misses_nothing(rows, reading)
       readings.push(reading)
       previous_answer = at
     }
@@ -206,7 +203,6 @@ fn sightings_in(second: [Row]) -> List<Sighting> {
     every i in 0..j { sightings[i].version.order() <= sightings[j].version.order() }
   }
 
-  prove every j in 1..sightings.size { sightings[j - 1].version != sightings[j].version }
   prove every j in 1..sightings.size {
     sightings[j - 1].version.order() < sightings[j].version.order()
   }
@@ -222,11 +218,6 @@ fn fill_in_dates(edit readings: [Reading], rows: ProofOnly<List<Row>>) {
   claim every index, reading in readings { differ_only_in_dates(reading, old readings[index]) }
 
   for next in reverse 1..readings.size {
-    invariant every reading in readings { is_sourced(rows, reading) }
-    invariant every index, reading in readings {
-      differ_only_in_dates(reading, old readings[index])
-    }
-
     later = readings[next].sole_sighting() else continue
     earlier = readings[next - 1].sole_sighting() else continue
     date = later.modified else continue

@@ -233,7 +233,6 @@ fn Timeline.change(edit self, reading: Reading) {
   proved require not @goes_on(reading)
   claim identical(@rows, old @rows) and @latest == reading.at
 
-  spec before = @spells
   prove if @latest != far_past {
     every version: Version { is_break(@rows, version, @latest, reading.at) }
   }
@@ -244,21 +243,6 @@ fn Timeline.change(edit self, reading: Reading) {
   @was_sole = reading.sole_sighting() is not none
   @latest = proof_only(reading.at)
   for sighting in reading.sightings { @spells.push(Spell.begin(reading, sighting.version, @rows)) }
-
-  prove @spells.size == before.size + reading.sightings.size
-
-  prove every i, sighting in reading.sightings {
-    @spells[before.size + i].version == sighting.version
-      and @spells[before.size + i].seen == [reading.at]
-  }
-
-  prove every row in @rows {
-    if is_in_a_spell(before, row) { is_in_a_spell(@spells, row) }
-  }
-
-  prove every row in @rows {
-    if is_sighting(row) and row.at == reading.at { is_in_a_spell(@spells, row) }
-  }
 }
 
 fn Spell.begin(reading: Reading, version: Version, rows: ProofOnly<List<Row>>) -> Spell {

@@ -48,10 +48,6 @@ proof fn content_is_real(
   require is_sound(archive, page, assembly), is_finding_for(archive, assembly, finding)
   claim has_only_real_content(log, finding)
 
-  prove every resource in archive.resources {
-    are_spells_of(rows_for(log, resource.address), resource.spells)
-  }
-
   prove every index, item in items_in(finding) {
     if item.picked is some(picked) { was_obtained(rows_for(log, item.address), picked.version) }
   } by {
@@ -77,7 +73,6 @@ proof fn chain_is_kept(
 
   stops = assembly.chain
   items = items_in(finding)
-  prove every stop in stops { stop.id < archive.resources.size }
   chain = stops.map(stop => Leg { address: archive.resources[stop.id].address, at: stop.fetch?.at })
   prove every i in 1..stops.size { is_next_stop(log, archive, stops[i - 1], stops[i]) } by {
     stop_is_next(log, archive, stops[i - 1], stops[i])
@@ -86,7 +81,6 @@ proof fn chain_is_kept(
   resource = archive.resources[page]
   prove is_history_of(rows_for(log, resource.address), resource.spells, resource.captures)
   prove is_fetched(log, archive, stops[0])
-  prove every stop in stops { is_fetched(log, archive, stop) }
   prove every index, item in items {
     every i, leg in chain {
       if item.address == leg.address { keeps_to(log, finding, chain, i, item) }
@@ -95,7 +89,6 @@ proof fn chain_is_kept(
     pick = assembly.picks[index]
     prove is_item_for(archive, pick, item)
     prove pick.id == stops[i].id
-    prove is_pick_for(stops[i], pick)
     item_keeps_to(log, archive, stops, finding, chain, i, pick, item)
   }
 
@@ -107,11 +100,7 @@ proof fn chain_is_kept(
     pick = assembly.picks[index]
     own = archive.resources[pick.id]
     spells_are_possible_in_turn(rows_for(log, own.address), own.spells)
-    prove every i, stop in stops { stop.id != pick.id } by {
-      prove chain[i].address != item.address
-    }
 
-    prove own.spells.is_empty()
     nothing_was_obtained(rows_for(log, own.address), own.spells)
   }
 
@@ -151,12 +140,8 @@ proof fn stop_is_next(log: [Row], archive: Archive, stop: Stop, next: Stop) {
   from = archive.resources[stop.id]
   spell = from.spells[stop.fetch?.spell else 0]
   resource = archive.resources[next.id]
-  prove are_spells_of(rows_for(log, from.address), from.spells)
   prove is_spell_of(rows_for(log, from.address), spell)
-  prove was_obtained(rows_for(log, from.address), :redirect(resource.address))
-  prove is_a_target(log, resource.address)
   prove are_fetches_of(rows_for(log, resource.address), resource.spells, resource.fetches)
-  prove is_best_first(resource.fetches, stop.fetch?.at else 0, next.fetch)
 }
 
 proof fn item_keeps_to(
@@ -190,13 +175,7 @@ proof fn item_keeps_to(
   rows = rows_for(log, resource.address)
   if stops[i].fetch is some(fetch) and fetch.spell is some(index) {
     spell = resource.spells[index]
-    prove are_spells_of(rows, resource.spells)
     prove is_spell_of(rows, spell)
-    prove was_seen(rows, spell.version, fetch.at)
-    prove every known in spell.known { is_same_spell(rows, spell.version, fetch.at, known.to) }
-    if finding.verdict is :consistent(together) {
-      prove any known in spell.known { vouches_for(log, item, known, together) }
-    }
   }
 }
 
@@ -266,13 +245,6 @@ proof fn chains_end(archive: Archive, assembly: Assembly, finding: Finding, targ
       }
     } by {
       chain_ends(archive, assembly, finding, targets, i, steps.count)
-    }
-
-    prove every i, item in items {
-      any steps: Steps { ends_in_download(items, item, steps.count) }
-    } by {
-      prove has_way_out(targets, assembly.picks[i].id)
-        or gets_out(targets, assembly.picks[i].id, Steps { count: 0 }.count)
     }
   }
 }
@@ -353,9 +325,6 @@ proof fn part_is_listed(
     prove is_part_of_redirect(row, resource, target)
   } else {
     embedded_is_part(log, credit, resource, spell, row)
-    index = downloads_in(resource.spells).find(spell) else 0
-    prove downloads_in(resource.spells)[index] == spell
-    prove gets_parts(log, resource, index, index, credit)
   }
 }
 
@@ -366,16 +335,13 @@ proof fn embedded_is_part(log: [Row], credit: Credit, resource: Resource, spell:
   claim is_part_of(row, resource, spell.version, credit)
 
   rows = rows_for(log, resource.address)
-  prove downloads_in(resource.spells).has(spell)
   prove every other in resource.spells {
     if is_latest(resource.spells, other, row.at) { was_last_seen(rows, other.version, row.at) }
   } by {
     latest_was_last_seen(rows, resource.spells, other, row.at)
   }
 
-  prove not is_under_redirect(resource.spells, row.address, row.at, row.parent_fingerprint)
   if row.parent_fingerprint is none and credit is :last_fetched {
-    prove is_spell_of(rows, spell)
     last_content_is_latest(rows, resource.spells, spell.version, row.at)
   }
 }
@@ -384,16 +350,7 @@ proof fn latest_was_last_seen(rows: [Row], spells: [Spell], spell: Spell, at: In
   require are_spells_of(rows, spells), spells.has(spell), is_latest(spells, spell, at)
   claim was_last_seen(rows, spell.version, at)
 
-  prove is_spell_of(rows, spell)
   prove was_seen(rows, spell.version, spell.seen[0])
-  prove are_in_order(spells)
-  prove every row in rows {
-    if shows_usable(rows, row) and not shows(row, spell.version) {
-      not spell.seen[0] < row.at <= at and (spell.seen[0] <= at or spell.seen[0] <= row.at)
-    }
-  } by {
-    prove any other in spells { is_fetch_of(other, row) }
-  }
 }
 
 proof fn last_seen_is_latest(rows: [Row], spells: [Spell], version: Version, at: Int) {
@@ -472,7 +429,6 @@ proof fn some_part_is_there(
     downloads = downloads_in(resource.spells)
     lender = downloads.find_where(spell => is_given_parts(log, credit, resource, spell)) else 0
     own = resource.spells[pick.spell else 0]
-    prove downloads.has(own)
     parts_are_lent(log, credit, archive, resource, downloads.find(own) else 0, lender)
     prove any other in assembly.picks { is_named_by(log, archive, resource.address, other.id) }
   }
