@@ -34,6 +34,16 @@ test "the example has a capture with each label" with scenarios {
   })
 }
 
+const moved_log: [u8] = embed "../examples/moved.csv"
+const moved_report: [u8] = embed "../examples/moved.txt"
+
+test "the example of redirects has one for a page and one for a part" with scenarios {
+  with_tool(() => {
+    write_file("moved", moved_log)
+    expect run_command("judge moved") == CommandResult { stdout: moved_report.utf8_lossy() }
+  })
+}
+
 test "--all-parts counts the parts of a page's other versions" with scenarios {
   with_tool(() => {
     expect run_command("judge log").stdout
@@ -757,6 +767,16 @@ test "a log can't send escape codes to the terminal" with scenarios {
     log = "{header}a\u{1b}c,20260301100000,200,\u{1b}c,\u{1b}c,"
     result = run_command("{each("judge", "spells")} -", input: log)
     expect result.exit_code == 0 and not (result.stdout + result.stderr).contains("\u{1b}")
+  })
+}
+
+test "a target can't send escape codes to the terminal, or widen another line" with scenarios {
+  with_tool(() => {
+    target = "\u{1b}c" + "x".repeat(1000)
+    log = "{redirect_header}a,20260301100000,302,,,,{target}\na,20260302100000,200,A,,,"
+    result = run_command("{each("judge", "spells")} -", input: log)
+    expect result.exit_code == 0 and not result.stdout.contains("\u{1b}")
+    expect result.stdout.lines().all(line => line.size < 100 or line.contains(target[1..]))
   })
 }
 
