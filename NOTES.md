@@ -41,11 +41,11 @@
 - A new date on unchanged content leaves a gap in what's known, from the previous fetch to that date.
 - A fetch without a date takes the next fetch's, if the content is the same and the date is earlier.
 - A part that was fetched before any version of its parent belongs to the first version.
-  A version that was never downloaded is passed over, so its parts count for the one before it.
+  Content that was never downloaded is passed over, so its parts count for the one before it.
   Those that give its `parent_fingerprint` count for none, and get a warning.
 - A row that names its own address as its parent is a fetch, but neither a part nor a capture.
-- A version with no parts in the log borrows those of the nearest version on each side that has
-  some, and the report says so. If no version has any, the page is consistent by itself.
+- A download with no parts in the log borrows those of the nearest download on each side that has
+  some, and the report says so. If no download has any, the page is consistent by itself.
   `--all-parts` only adds parts, so a version keeps what it borrowed.
 - The common moment may be any in the page's spell, and in those of its hops. The one that's closest
   to the capture is used, or the earlier of two. If there's none, the parts are matched to the time

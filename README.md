@@ -19,7 +19,7 @@ picks the best parts for every capture of a page, and says whether they were eve
 | consistent | The page and all its parts are known to have been live at one moment. |
 | possible | There's a moment that nothing rules out, but the evidence doesn't cover it. |
 | mismatched | There's content for every part, but no full set can have been live with the page. |
-| incomplete | The page or one of its parts has no content: it only gave errors, or was never fetched. |
+| incomplete | The page or one of its parts has no content: it only gave errors, was never fetched, or redirects to no content. |
 
 Without `--brief`, it lists the version that it picked for each part, with its evidence, as in
 [examples/village.txt](examples/village.txt). `spells` lists each address's history.
@@ -44,29 +44,59 @@ and `-` means an empty cell.
 | `modified` | The server's Last-Modified time, if it gave one. |
 | `parent` | The page, frame or style sheet that *embeds* this address, and not one that only links to it. It's empty for a page, and each such row is a capture. |
 | `parent_fingerprint` | Which version of the parent embeds it. This column may be left out. |
+| `location` | Where a redirect leads, which may be relative to `url`. This column may be left out. |
 
 A capture's parts are the ones that the log names, so something that several pages embed needs a row
 for each. Without a `parent_fingerprint`, a part belongs to the version of its parent that was last
 fetched by then. `judge --all-parts` counts it for every version, which is the stricter test.
 
-Addresses in `url`, `parent` and `--url` are compared without their fragments, default ports, `.` and
-`..`, or the case of the scheme and host. A space or a non-ASCII letter after the host is escaped. In
-a path or a query, the escape of an ASCII letter, a digit or one of `-._~` is that character, and `|`,
-`^`, `{` and `}` are always escaped. Every other escape stays one and is printed in capitals, so
-`a%2fb` is `a%2Fb` but not `a/b`. Text that isn't a whole and valid URL, such as one with a backslash
-in its path, is compared as it's written, as fingerprints are.
+Addresses in `url`, `parent`, `location` and `--url` are compared without their fragments, default
+ports, `.` and `..`, or the case of the scheme and host. A space or a non-ASCII letter after the host
+is escaped. In a path or a query, the escape of an ASCII letter, a digit or one of `-._~` is that
+character, and `|`, `^`, `{` and `}` are always escaped. Every other escape stays one and is printed
+in capitals, so `a%2fb` is `a%2Fb` but not `a/b`. Text that isn't a whole and valid URL, such as one
+with a backslash in its path, is compared as it's written, as fingerprints are.
 
 ## What counts as evidence
-A *spell* is a run of fetches with the same fingerprint. It ends when the address has other content,
-is gone (404, 410) or has moved (301, 308). A version is **known** to be live when it's fetched, back
-to its modification date, and between two fetches in a row. It's **possibly** live until a fetch or
-a date shows otherwise. Other errors leave a gap in what's known, but rule nothing out. So a verdict
-trusts servers' dates, and can't see a change that was undone between two fetches without a trace.
+A *spell* is a run of fetches of one version. It ends when the address has another version, is gone
+(404, 410) or has moved without a `location` (301, 308). A version is **known** to be live when it's
+fetched, back to its modification date, and between two fetches in a row. It's **possibly** live
+until a fetch or a date shows otherwise. Other errors leave a gap in what's known, but rule nothing
+out. So a verdict trusts servers' dates, and can't see a change that was undone between two fetches
+without a trace.
 
 A 304 that gives a fingerprint is a fetch of that version, and a bare 304 says nothing. One with the
 digest of no bytes counts as bare, unless some log has a download of that address with exactly that
 fingerprint. Those digests are SHA-1 in base 32 or hex, and MD5 and SHA-256 in hex, in any case of
 letters, alone or after a label that ends in a colon, such as `sha1:`.
+
+## Redirects
+A row with a `location` and the status 301, 302, 303, 307 or 308 is a *redirect*, and that location
+is its *target*. It's a version of its address like any other, but has no date, and is told apart by
+its target alone. So even a 302 ends the spell before it, and each hop needs evidence of its own. In
+[examples/moved.csv](examples/moved.csv), the logo is old enough, but its redirect was seen too late:
+
+    out/existed judge examples/moved.csv
+
+    possible    2026-04-01T10:00:00Z  http://elm.example/
+      Everything may have been live from 2026-03-20T08:00:00Z on. As of 2026-04-01T10:00:00Z:
+      live         http://elm.example/           redirect  fetched 2026-04-01T10:00:00Z, known live at 2026-04-01T10:00:00Z -> https://elm.example/
+      live         https://elm.example/          home2     fetched 2026-04-01T10:00:00Z, known live from 2026-03-20T08:00:00Z to 2026-04-01T10:00:00Z
+      unconfirmed  https://elm.example/logo.png  redirect  fetched 2026-04-03T09:00:00Z, known live at 2026-04-03T09:00:00Z -> https://cdn.example/logo.png
+      live         https://cdn.example/logo.png  logo1     fetched 2026-04-03T09:00:00Z, known live from 2026-01-10T08:00:00Z to 2026-04-03T09:00:00Z
+
+In JSON, `"redirect"` with the target takes the place of `"fingerprint"`.
+
+- **A part** may be picked as a redirect or as a download, whichever fits best. A redirect's target is
+  a part too, with no limit on hops. Redirects that go round in a loop bring no content.
+- **A page** that redirects is a capture under its own address, and its whole chain is the page. Each
+  hop is held to its target's first fetch in that second or later, or the best of several in one
+  second. If there's none, or it brought neither content nor a redirect, or the chain returns to an
+  address, the capture is incomplete. A target's row with no parent is a capture of its own too.
+- **A row whose parent redirects** is a part of that redirect, if it has no `parent_fingerprint` and
+  that's the version last fetched by then (or the first, if none was). Unless it's for the redirect's
+  target, it counts for the parent's downloads as well. Redirects neither borrow nor lend parts, and
+  `--all-parts` adds none to them.
 
 ## Limits
 - A part is credited to the wrong version if it was fetched for an old copy of its page after a newer
@@ -74,7 +104,11 @@ letters, alone or after a label that ends in a colon, such as `sha1:`.
   parts were left out, and a `parent_fingerprint` or `--all-parts` avoids it.
 - A picture that changed after its page's fetch is only possible, as the page may have stayed up
   until then. It's mismatched once the log shows that the page had changed or gone first.
-- Redirects aren't followed, so a part that only ever redirected is missing.
+- A redirect to an error page that answers 200 can't be told from a real move, so that page counts as
+  the content, and the capture may be consistent.
+- Where fetches in one second give a page several chains, and none can have been live, each hop is
+  only tried by the first way that leads to it. So it may be incomplete, though another way would be
+  mismatched.
 - When fetches of the same content disagree on its date, the first fetch's counts. So a capture may
   be mismatched though a later fetch gives an earlier date that would fit.
 - A 304 whose fingerprint was never downloaded, and isn't a digest of no bytes, is another version.
@@ -95,47 +129,54 @@ Proved of the rows, before anything else is worked out from them
 
 Proved of every finding ([src/rules.stet](src/rules.stet)):
 - It's about a real fetch of a page, and has the version that this fetch showed. If the fetch showed
-  none that was ever downloaded, no other copy stands in. Each fetch of a page gets a finding when
-  that page is judged.
-- Every version in it was downloaded from its own address with a 200 or 203, so an error never
-  stands in for content.
-- It has every part that the log gives any version in it, at any depth. A version with no parts of
-  its own gets some, if another downloaded version of its address has any. A row that names its own
-  address as its parent doesn't count as a part.
-- It's incomplete exactly when something in it has no content, and a part has none only if it was
-  never downloaded.
-- It's consistent only if the page and each part have evidence for one common time. That evidence is
-  from the address's own rows, starts at a fetch of the version or its modification date, and ends
-  at a fetch of it. The version was seen in every second of it in which the address was tried. The
-  page's evidence is from the spell that the capture is in.
+  neither a redirect nor anything that was ever downloaded, no other copy stands in. Each fetch of a
+  page gets a finding when that page is judged.
+- If the page redirects, each hop has what its target showed in the first second that it was fetched,
+  from the hop before on. If that was nothing, or there's no such fetch, no other copy stands in.
+- Every version in it is a redirect that its own address gave, or was downloaded from there with a
+  200 or 203, so an error never stands in for content.
+- It has every redirect's target, and every part that the log gives any version in it, at any depth.
+  A download with no parts of its own gets some, if another download of its address has any. A row
+  that names its own address as its parent doesn't count as a part.
+- It's incomplete exactly when something in it has no content or is said to be in a loop. Outside the
+  page's chain, a part has no content only if it never gave a download or a redirect. What's said to
+  be in a loop only redirects to more of the same.
+- Unless it's incomplete, each chain of redirects in it ends in a download.
+- It's consistent only if the page, each part and each hop have evidence for one common time. That
+  evidence is from the address's own rows, starts at a fetch of the version or a download's
+  modification date, and ends at a fetch of it. The version was seen in every second of it in which
+  the address was tried. For the page and its hops, it's from the spell that they're held to.
 
 Proved of the spells, parts and labels behind those:
-- Each download is in a spell. No spell runs across other content or the address being gone, so a
-  version that comes back has a separate one.
+- Each download and each redirect is in a spell. No spell runs across another version or the address
+  being gone, so a version that comes back has a separate one.
 - A spell's possible time takes in all of its evidence, and no answer from before or after the
   spell. It's cut short only by a different answer, by the date of the version that came next, or by
   its own date.
-- A version with no parts of its own has all those of the nearest version on each side that has
-  some, and keeps them under `--all-parts`. No version has a part that no row names for its address.
+- A download with no parts of its own has all those of the nearest download on each side that has
+  some, and keeps them under `--all-parts`. Targets aside, a redirect has just the parts that the
+  log gives it, and no version has a part that no row names for its address.
 - A capture is possible only for a time in which nothing that was picked is ruled out, and
   mismatched only if there's no such time for those picks.
 
 Only tested:
 - That the picks are the best, so that each capture gets the best label that any choice of parts
-  earns. Which of a version's dates is believed, that a new date on unchanged content leaves a gap in
-  the evidence, that known times are as long as they can be, that a capture has no more parts than
-  it should, and that it's listed just once. Brute-force models work all of these out from the rows
-  of random logs, and take nothing from the program.
+  earns, where mismatched and incomplete count alike. The same of a target's fetches in one second, and
+  that just the addresses in a loop are said to be. Which of a version's dates is believed, that a new
+  date on unchanged content leaves a gap in the evidence, that known times are as long as they can
+  be, that a capture has no more parts than it should, and that it's listed just once. Brute-force
+  models work all of these out from the rows of random logs, and take nothing from the program.
 - That `--all-parts` never gives a better label.
 - That the order of rows, their split into files and the spelling of escapes make no difference.
-- Reading logs, comparing addresses, choosing the pages to judge, the warnings and the printed
-  reports, including the word for each label, and the times and notes beside each part.
+- Reading logs, comparing addresses, resolving locations, choosing the pages to judge, the warnings
+  and the printed reports, including the word for each label, and the times and notes beside each
+  part.
 
 That an address's rows were sorted by time is checked on every run.
 
 ## Speed
-A log of a million rows usually takes about 4 seconds and 600 MB. These kinds cost far more, since
-the work is the product of two counts:
+A log of a million rows usually takes about 4 seconds and 600 MB, or 5 seconds if half of them are
+redirects. These kinds cost far more, since the work is the product of two counts:
 
 | The log has | Example | Takes |
 |-|-|-|
@@ -145,3 +186,7 @@ the work is the product of two counts:
 | a page with many versions that borrow their parts | 50,000 versions, 200 parts | 2 s, 540 MB |
 | a page with many versions and parts, under `--all-parts` | 4,000 of each | 2 s, 250 MB |
 | a chain of frames that each embed both of their neighbors | 8,000 frames | 4 s |
+
+A page's later hops cost as frames do, if they're logged under its first address. And the time doubles
+with each fork in a page's chain that's within one second, if the chain later comes back to both of
+its branches: 16 such forks take half a second.
