@@ -1,12 +1,10 @@
 # Notes
 
 ## Open questions
-1. **Is mismatched a better label than incomplete, when parts are picked?** I took it that it isn't,
-   as with a style sheet's versions: if nothing fits, the parts are matched to the time of the
-   capture. So a picture that by then redirected to an error or a loop makes its capture incomplete,
-   though a copy that's too old would make it mismatched.
-2. **Is a bare 304 a fetch of a page's target?** I took it that it is, and that it brought no
-   content, as for a page's own fetch. So the capture is incomplete, even if a download follows.
+1. **May a trusted 304 with the digest of no bytes end a spell?** Rule 8 said never, but the ticket
+   for `--trust-304` names these 304s, and has them count like any that gives the fingerprint. So I
+   took it that it may: after a download and then a redirect, it ends the redirect's spell, as any
+   trusted 304 does. If it didn't, the redirect could be known live at a time when the server gave a 304.
 
 ## Rules that must always hold
 1. A capture is called consistent only when the page, every one of its parts and every hop of their
@@ -21,15 +19,21 @@
 7. Respelling an escape in a path or a query, in any row, never changes an answer. That's changing
    the case of its hex digits, or writing a letter, a digit or one of `-._~|^{}` with or without one.
 8. A 304 with the digest of no bytes never ends a spell, unless that address was downloaded with that
-   fingerprint.
+   fingerprint, or `--trust-304` makes it a fetch of the version that was last downloaded.
 9. An address that's wider than 80 columns never widens another line.
 10. Each hop of a page that redirects is held to its target's first fetch in that second or later.
     No other copy stands in.
 11. Redirects never change the answers for a log without a `location`.
+12. A 304 never brings content that wasn't downloaded from its own address.
+13. Without `--trust-304`, a bare 304 is never a fetch of any version.
 
 ## Other rules
 - Only 200 and 203 bring content. A version that a 304 names can be picked only if it was also
   downloaded from that address.
+- Under `--trust-304`, only downloads decide which version a bare 304 is a fetch of. A redirect, a 404
+  or a 304 with another fingerprint doesn't keep it bare, even in the second of the last download. It
+  still ends the download's spell, so a later trusted 304 begins another.
+- A trusted 304's modification date counts, as that of a 304 with a fingerprint does.
 - A fetch of a page that brought neither content nor a redirect is an incomplete capture. An older
   copy never stands in.
 - Times are cut to whole seconds. Versions that were seen in the same second are each known for only
@@ -52,7 +56,8 @@
   of the capture.
 - Of a page's target's fetches in one second, the best is the one that gives the best label, and then
   the closest moment. A download wins a tie with a redirect. If all failed, the lowest status is shown.
-- A row without a status isn't a fetch of a page's target.
+- A row without a status isn't a fetch of a page's target. A 304 that stays bare is one, and brings no
+  content, so the capture is incomplete even if a download follows.
 - A location is compared as it's written if its `url` doesn't begin with a scheme and `//`.
 - A target that has no row is missing from its captures, and `spells` doesn't list it.
 - A `parent_fingerprint` never names a redirect. The spells of one redirect share their parts, which
