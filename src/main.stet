@@ -5,6 +5,7 @@ import system
 import ./addresses
 import ./archive { Archive, Id }
 import ./assembly { Assembler }
+import ./bare_304s
 import ./crawl_log { Row }
 import ./empty_digests
 import ./findings { Finding }
@@ -28,12 +29,14 @@ data Judge {
   url: Text?,       // judge only this page
   brief: Bool,      // print one line for each capture
   all_parts: Bool,  // count a part for every version of its parent, not just the last one fetched
+  trust_304: Bool,  // count a bare 304 as a fetch of the version that was last downloaded
   json: Bool,       // print a line of JSON for each capture
 } where not (brief and json), "--brief and --json can't be used together"
 
 data Spells {
-  url: Text?,  // list only this address
-  json: Bool,  // print a line of JSON for each address
+  url: Text?,       // list only this address
+  trust_304: Bool,  // count a bare 304 as a fetch of the version that was last downloaded
+  json: Bool,       // print a line of JSON for each address
 }
 
 Command is cli.Cli
@@ -48,7 +51,7 @@ fn read_text(file: cli.FileOrDash) -> Text {
   bytes.into_text() else fail Failure.bad_input("{file.text()} isn't UTF-8 text")
 }
 
-fn read_logs(files: Logs) -> List<Row> {
+fn read_logs(files: Logs, trust_304: Bool) -> List<Row> {
   // Only an answer can end a spell, and an empty 304 never counts as one.
   claim if succeeds {
     every row in result { not (is_answer(row) and is_empty_304(result, row)) }
@@ -70,7 +73,9 @@ fn read_logs(files: Logs) -> List<Row> {
     fail Failure.bad_input("stopped for {error_count.with_noun("error", "errors")} in the logs")
   }
 
+  // This comes first, since the 304s that it makes bare are trusted too.
   empty_digests.drop_from_304s(edit rows)
+  if trust_304 { bare_304s.trust(edit rows) }
   rows
 }
 
@@ -90,7 +95,7 @@ fn chosen_ids(archive: Archive, url: Text?) -> List<Id> {
 
 fn judge_captures(logs: Logs, options: Judge) {
   credit = options.credit()
-  rows = read_logs(logs)
+  rows = read_logs(logs, options.trust_304)
   log: ProofOnly<List<Row>> = proof_only(rows)
   archive = Archive.of(rows, credit)
   for parent in archive.unknown_parents {
@@ -148,7 +153,7 @@ fn Judge.report(self, finding: Finding, log: ProofOnly<List<Row>>) -> Text {
 }
 
 fn list_spells(logs: Logs, options: Spells) {
-  archive = Archive.of(read_logs(logs), :last_fetched)
+  archive = Archive.of(read_logs(logs, options.trust_304), :last_fetched)
   ids = chosen_ids(archive, options.url)
   io.with_stdout(add => {
     for id in ids {
