@@ -3,7 +3,7 @@ import random
 import tasks
 import server/scenarios { CommandResult, run_command, start_command, write_file }
 import ./helpers
-import ./model { Kind, random_log }
+import ./model { Kind, as_trusted, random_log }
 import ./times
 
 const header = "url,fetched,status,fingerprint,modified,parent\n"
@@ -871,6 +871,32 @@ test "a trusted 304 after a redirect ends its spell, and begins a separate one" 
                  known live     at 2026-03-03T10:00:00Z
                  possibly live  from 2026-03-02T10:00:01Z on
       """)
+  })
+}
+
+test "a trusted 304 is like one with that fingerprint, under any options and in any order" (
+  seed: u32,
+  kind: Kind,
+) with scenarios {
+  var rows = kind.recrawl(seed, 4), rng = random.new(seed)
+  with_tool(() => {
+    write_file("filled", as_csv(as_trusted(rows)))
+    rng.shuffle(edit rows)
+    cut = rng.below(rows.size + 1)
+    write_file("first", as_csv(rows[..cut]))
+    write_file("last", as_csv(rows[cut..]))
+    commands = [
+      "judge",
+      "judge --all-parts --json",
+      "judge --brief --url 0",
+      "spells",
+      "spells --json --url 1",
+    ]
+    for command in commands {
+      expected = run_command("{command} filled")
+      expect expected.exit_code == 0 or command.contains("--url")
+      expect run_command("{command} --trust-304 first last") == expected
+    }
   })
 }
 

@@ -2,6 +2,7 @@
 import random
 import ./archive { Archive }
 import ./assembly { Assembler }
+import ./bare_304s
 import ./crawl_log { Row }
 import ./empty_digests
 import ./findings { Finding, Item }
@@ -87,9 +88,23 @@ pub fn Kind.log(self, seed: Int, address_count: Int) -> List<Row> {
   }
 }
 
+// The same, and a 304 for most rows. It's in that row's second or any other, and has no fingerprint
+// or the digest of no bytes.
+pub fn Kind.recrawl(self, seed: Int, address_count: Int) -> List<Row> {
+  rows = @log(seed, address_count)
+  var rng = random.new(seed + 2)
+  rows + rows.filter(_ => rng.below(4) > 0).map(row => Row {
+    ..row,
+    at: if rng.below(4) == 0 { row.at } else { second(rng.below(last_second + 1)) },
+    status: 304,
+    fingerprint: if rng.below(4) == 0 { empty_md5 } else { none },
+  })
+}
+
 // What main makes of the rows that it has read.
-fn archive_of(take rows: List<Row>, credit: Credit) -> Archive {
+fn archive_of(take rows: List<Row>, credit: Credit, trust_304: Bool = false) -> Archive {
   empty_digests.drop_from_304s(edit rows)
+  if trust_304 { bare_304s.trust(edit rows) }
   Archive.of(rows, credit)
 }
 
@@ -106,6 +121,21 @@ fn as_meant(rows: [Row]) -> List<Row> {
       History { rows: rows.filter(other => other.address == row.address) }.is_held(empty_md5)
     is_bare = row.status == 304 and row.fingerprint == empty_md5 and not is_held
     if is_bare { Row { ..row, fingerprint: none } } else { row }
+  })
+}
+
+// A bare 304 gives the version that was last downloaded from its address, in that second or
+// earlier, unless there's none or there are two.
+pub fn as_trusted(rows: [Row]) -> List<Row> {
+  as_meant(rows).map(row => {
+    if row.status != 304 or row.fingerprint is not none { return row }
+    downloads = rows.filter(other => {
+      other.address == row.address and other.at <= row.at and other.status is some(200 | 203)
+    })
+
+    last = downloads.filter(download => downloads.all(other => other.at <= download.at))
+    versions = Set.of(last.filter_map(download => download.fingerprint)).keys()
+    if versions is [only] { Row { ..row, fingerprint: only } } else { row }
   })
 }
 
@@ -464,9 +494,9 @@ fn Site.check_items(self, finding: Finding, fetch: Fetch) {
 }
 
 // Returns the labels, so that a test can see that each one was reached.
-fn check_captures(rows: [Row], credit: Credit) -> List<Label> {
-  site = Site.of(rows, credit)
-  archive = archive_of(rows, credit)
+fn check_captures(rows: [Row], credit: Credit, trust_304: Bool = false) -> List<Label> {
+  site = Site.of(if trust_304 { as_trusted(rows) } else { copy rows }, credit)
+  archive = archive_of(rows, credit, trust_304)
   assembler = Assembler(archive)
   var labels = List<Label>()
   for id, page in archive.resources {
@@ -503,6 +533,15 @@ test "each capture gets the best label that any choice of parts earns" (
   kind: Kind,
 ) {
   _ = check_captures(kind.log(seed, 4), credit)
+}
+
+test "a recrawl's captures get the best labels, whether or not its 304s are trusted" (
+  seed: u32,
+  credit: Credit,
+  kind: Kind,
+  trust_304: Bool,
+) {
+  _ = check_captures(kind.recrawl(seed, 4), credit, trust_304)
 }
 
 // Nearly every row is a redirect, and most share their second with another for their address.
