@@ -5,7 +5,7 @@ set -eu
 count=${COUNT:-50000}
 
 # Runs the awk statements $3 to write a log, and compares the totals for it with $2. The
-# count of incomplete captures is $4, or else 0.
+# count of incomplete captures is $4, or else 0. $5 is an option for each command, if there's one.
 check() {
   awk -v n="$count" '
     function stamp(s) {
@@ -20,18 +20,22 @@ check() {
       printf "http://a.org/%s,%s,301,,,%s,/%s\n", name, stamp(at),
         parent == "" ? "" : "http://a.org/" parent, target
     }
+    function bare_304(name, at, parent) {
+      printf "http://a.org/%s,%s,304,,,%s,\n", name, stamp(at),
+        parent == "" ? "" : "http://a.org/" parent
+    }
     BEGIN { print "url,fetched,status,fingerprint,modified,parent,location"; '"$3"' }' > "$1.csv"
 
-  "$PROGRAM" judge "$1.csv" > out
+  "$PROGRAM" judge "$1.csv" ${5:-} > out
   totals=$(tail -n 1 out | sed 's/,\([0-9]\)/\1/g')
   if [ "${totals#*: }" != "$2, 0 mismatched, ${4:-0} incomplete" ]; then
     echo "$1: expected $2 and ${4:-0} incomplete, but got $totals"
     exit 1
   fi
 
-  "$PROGRAM" judge --json "$1.csv" > out
+  "$PROGRAM" judge --json "$1.csv" ${5:-} > out
   [ "$(wc -l < out)" -eq "${totals%% *}" ]
-  "$PROGRAM" spells "$1.csv" > out
+  "$PROGRAM" spells "$1.csv" ${5:-} > out
 }
 
 # Many old pages share a counter that changes at each fetch.
@@ -106,3 +110,14 @@ for (i = 0; i < n; i++) {
   redirect("left" i, 0, "hop" (i + 1), "left" i); redirect("right" i, 0, "hop" (i + 1), "right" i)
 }
 row("hop" n, 0, "x", 1, "hop" n)'
+
+# Many pages and their pictures are crawled again, and only the 304s show them live together.
+check recrawl "$((2 * count)) consistent, 0 possible" 'for (i = 0; i < n; i++) {
+  row("page" i, i, "p", 0, ""); row("photo" i, i + 1, "x", 0, "page" i)
+  bare_304("page" i, n + i, ""); bare_304("photo" i, n + i + 1, "page" i)
+}' 0 --trust-304
+
+# One download is logged many times, and many 304s follow it.
+check repeats "$((count + 1)) consistent, 0 possible" 'for (i = 1; i <= n; i++) {
+  row("home", 0, "h", 0, ""); bare_304("home", i, "")
+}' 0 --trust-304
