@@ -52,7 +52,7 @@ fn read_text(file: cli.FileOrDash) -> Text {
 }
 
 fn read_logs(files: Logs, trust_304: Bool) -> List<Row> {
-  // Only an answer can end a spell, and an empty 304 never counts as one.
+  // Only an answer can end a spell, and an empty 304 never counts as one with that digest.
   claim if succeeds {
     every row in result { not (is_answer(row) and is_empty_304(result, row)) }
   }
@@ -94,6 +94,8 @@ fn chosen_ids(archive: Archive, url: Text?) -> List<Id> {
 }
 
 fn judge_captures(logs: Logs, options: Judge) {
+  claim if not options.trust_304 { bare_304s.trust never called }
+
   credit = options.credit()
   rows = read_logs(logs, options.trust_304)
   log: ProofOnly<List<Row>> = proof_only(rows)
@@ -153,6 +155,8 @@ fn Judge.report(self, finding: Finding, log: ProofOnly<List<Row>>) -> Text {
 }
 
 fn list_spells(logs: Logs, options: Spells) {
+  claim if not options.trust_304 { bare_304s.trust never called }
+
   archive = Archive.of(read_logs(logs, options.trust_304), :last_fetched)
   ids = chosen_ids(archive, options.url)
   io.with_stdout(add => {

@@ -75,6 +75,26 @@ pub spec fn is_empty_304(log: [Row], row: Row) -> Bool {
     and not was_downloaded(rows_for(log, row.address), :content(fingerprint))
 }
 
+pub spec fn is_bare_304(row: Row) -> Bool { row.status == 304 and row.fingerprint is none }
+
+pub spec fn is_download_of(row: Row, address: Text) -> Bool {
+  row.address == address and row.status is some(200 | 203) and row.fingerprint is not none
+}
+
+// This was downloaded from the address by `at`, and nothing else was in that second or since.
+pub spec fn was_last_downloaded(log: [Row], address: Text, fingerprint: Text, at: Int) -> Bool {
+  any row in log {
+    is_download_of(row, address)
+      and row.fingerprint == fingerprint
+      and row.at <= at
+      and every other in log {
+        if is_download_of(other, address) and row.at <= other.at <= at {
+          other.fingerprint == fingerprint
+        }
+      }
+  }
+}
+
 // The row shows a version that can be replayed.
 pub spec fn shows_content(rows: [Row], row: Row) -> Bool {
   is_success(row)
