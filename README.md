@@ -27,9 +27,10 @@ Without `--brief`, it lists the version that it picked for each part, with its e
     out/existed judge examples/village.csv --url http://elm.example/flood
     out/existed spells examples/village.csv --json
 
-Both commands take several logs, `-` for standard input, `--url` for one address, and `--json` for a
-line of JSON for each result. The exit code is 0 whatever the labels are, 2 for a bad log or command
-line, 3 if the output couldn't be written, and 141 if its pipe was closed, as by `| head`.
+Both commands take several logs, `-` for standard input, `--url` for one address, `--json` for a line
+of JSON for each result, and [`--trust-304`](#trusting-bare-304s) for a site that was crawled again.
+The exit code is 0 whatever the labels are, 2 for a bad log or command line, 3 if the output couldn't
+be written, and 141 if its pipe was closed, as by `| head`.
 
 ## The log
 A log is a CSV file with a header and a row for each fetch, in any order. Other columns are ignored,
@@ -65,10 +66,25 @@ until a fetch or a date shows otherwise. Other errors leave a gap in what's know
 out. So a verdict trusts servers' dates, and can't see a change that was undone between two fetches
 without a trace.
 
-A 304 that gives a fingerprint is a fetch of that version, and a bare 304 says nothing. One with the
-digest of no bytes counts as bare, unless some log has a download of that address with exactly that
-fingerprint. Those digests are SHA-1 in base 32 or hex, and MD5 and SHA-256 in hex, in any case of
-letters, alone or after a label that ends in a colon, such as `sha1:`.
+A 304 that gives a fingerprint is a fetch of that version, and by default a bare 304 says nothing. One
+with the digest of no bytes counts as bare, unless some log has a download of that address with
+exactly that fingerprint. Those digests are SHA-1 in base 32 or hex, and MD5 and SHA-256 in hex, in
+any case of letters, alone or after a label that ends in a colon, such as `sha1:`.
+
+## Trusting bare 304s
+A crawler that asks only for what has changed may log a bare 304 for the rest. Each unchanged page is
+then incomplete, and unchanged parts earn no evidence.
+
+    out/existed judge first-crawl.csv second-crawl.csv --trust-304
+
+With `--trust-304`, a bare 304 is a fetch of the version that was last downloaded from its address
+(200 or 203), in that second or earlier, in any of the logs. It counts like a 304 that gives that
+fingerprint: as evidence, as a page's capture, and as the fetch that a redirect leads to. A failed
+fetch in between still leaves its gap. If nothing was downloaded by then, or two versions were in the
+second of the last download, the 304 stays bare.
+
+**A log can't show which copy the crawler held.** If that copy's download was left out of the logs,
+the 304 vouches for the wrong version, and a capture may be consistent on content that had changed.
 
 ## Redirects
 A row with a `location` and the status 301, 302, 303, 307 or 308 is a *redirect*, and that location
@@ -106,6 +122,9 @@ In JSON, `"redirect"` with the target takes the place of `"fingerprint"`.
   until then. It's mismatched once the log shows that the page had changed or gone first.
 - A redirect to an error page that answers 200 can't be told from a real move, so that page counts as
   the content, and the capture may be consistent.
+- Mismatched and incomplete count alike when parts are picked: if nothing fits, they're matched to the
+  time of the capture. So a picture that by then redirected to an error or a loop makes its capture
+  incomplete, though a copy that's too old would make it mismatched.
 - Where fetches in one second give a page several chains, and none can have been live, each hop is
   only tried by the first way that leads to it. So it may be incomplete, though another way would be
   mismatched.
@@ -122,10 +141,16 @@ The proofs start from the rows as they were read, whatever those are, and stop a
 handed to the text or JSON report. They cover runs that finish, and don't rule out a crash.
 
 Proved of the rows, before anything else is worked out from them
-([src/empty_digests.stet](src/empty_digests.stet)):
-- A 304 with the digest of no bytes becomes a bare 304, which can't end a spell, unless its address
-  was downloaded with that fingerprint. Nothing else in any row changes. Recognizing those digests is
-  only tested.
+([src/empty_digests.stet](src/empty_digests.stet), [src/bare_304s.stet](src/bare_304s.stet)):
+- A 304 with the digest of no bytes becomes a bare 304, unless its address was downloaded with that
+  fingerprint. Recognizing those digests is only tested.
+- Trusting gives a bare 304 a fingerprint exactly when that was downloaded from its own address by
+  then, and no other was from that download's second to the 304's. So it never brings content from
+  another address, or from a later download. A 304 that stays bare can't end a spell.
+- Neither step changes anything else in any row, and the second never runs without `--trust-304`. That
+  the option does run it, after the first and on all the logs together, is only tested.
+
+The proofs below are of the rows as those steps leave them.
 
 Proved of every finding ([src/rules.stet](src/rules.stet)):
 - It's about a real fetch of a page, and has the version that this fetch showed. If the fetch showed
@@ -176,7 +201,8 @@ That an address's rows were sorted by time is checked on every run.
 
 ## Speed
 A log of a million rows usually takes about 4 seconds and 600 MB, or 5 seconds if half of them are
-redirects. These kinds cost far more, since the work is the product of two counts:
+redirects. `--trust-304` adds up to about a second. These kinds cost far more, since the work is the
+product of two counts:
 
 | The log has | Example | Takes |
 |-|-|-|
