@@ -137,65 +137,71 @@ In JSON, `"redirect"` with the target takes the place of `"fingerprint"`.
   warning, but its page is judged without those parts, and may be called consistent.
 
 ## What's proved and what's tested
-The proofs start from the rows as they were read, whatever those are, and stop at the finding that's
-handed to the text or JSON report. They cover runs that finish, and don't rule out a crash.
+The proofs start from the rows as they were read, and stop at each capture's *finding*: its label and
+the versions that were picked, before they're printed. They take the log at its word, and take two
+addresses that were read differently to be different. They cover runs that finish, and don't rule out
+a crash or running out of memory.
 
-Proved of the rows, before anything else is worked out from them
+Proved of the two steps that change 304s before anything else is worked out
 ([src/empty_digests.stet](src/empty_digests.stet), [src/bare_304s.stet](src/bare_304s.stet)):
 - A 304 with the digest of no bytes becomes a bare 304, unless its address was downloaded with that
   fingerprint. Recognizing those digests is only tested.
-- Trusting gives a bare 304 a fingerprint exactly when that was downloaded from its own address by
-  then, and no other was from that download's second to the 304's. So it never brings content from
-  another address, or from a later download. A 304 that stays bare can't end a spell.
-- Neither step changes anything else in any row, and the second never runs without `--trust-304`. That
-  the option does run it, after the first and on all the logs together, is only tested.
+- Trusting gives a bare 304 the fingerprint that was last downloaded from its own address, in that
+  second or earlier. It stays bare just when there was no download by then, or two versions were in
+  the second of the last one. A 304 that stays bare can't end a spell.
+- Neither step changes anything else in any row, and no 304 is trusted without `--trust-304`. That the
+  option does trust them, empty digests included and across all the logs, is only tested.
 
-The proofs below are of the rows as those steps leave them.
+From here on, a trusted 304 counts as a fetch of the version that it was given. Nothing proves that
+the crawler really held that version.
 
 Proved of every finding ([src/rules.stet](src/rules.stet)):
-- It's about a real fetch of a page, and has the version that this fetch showed. If the fetch showed
-  neither a redirect nor anything that was ever downloaded, no other copy stands in. Each fetch of a
-  page gets a finding when that page is judged.
-- If the page redirects, each hop has what its target showed in the first second that it was fetched,
-  from the hop before on. If that was nothing, or there's no such fetch, no other copy stands in.
+- It's about a page's row in the log, and has the version that this row showed. If the row showed
+  neither a redirect nor anything that was ever downloaded, no other copy stands in.
+- If the page redirects, each hop has what its target showed when it was next fetched, in the same
+  second or later. If that was no content or redirect, or there's no such fetch, no other copy stands in.
 - Every version in it is a redirect that its own address gave, or was downloaded from there with a
-  200 or 203, so an error never stands in for content.
+  200 or 203, so an error status never stands in for content.
 - It has every redirect's target, and every part that the log gives any version in it, at any depth.
   A download with no parts of its own gets some, if another download of its address has any. A row
   that names its own address as its parent doesn't count as a part.
-- It's incomplete exactly when something in it has no content or is said to be in a loop. Outside the
-  page's chain, a part has no content only if it never gave a download or a redirect. What's said to
-  be in a loop only redirects to more of the same.
-- Unless it's incomplete, each chain of redirects in it ends in a download.
-- It's consistent only if the page, each part and each hop have evidence for one common time. That
-  evidence is from the address's own rows, starts at a fetch of the version or a download's
-  modification date, and ends at a fetch of it. The version was seen in every second of it in which
-  the address was tried. For the page and its hops, it's from the spell that they're held to.
+- It's incomplete exactly when something in it has no content, or is a redirect that never leads to a
+  download. Outside the page's chain, a part has no content only if it never gave a download or a
+  redirect.
+- It's consistent only if the page, each part and each hop have evidence for one common time. For the
+  page and its hops, that evidence is from the spell of the fetch that they're held to.
+- That evidence is from the address's own rows. It starts at a fetch of the version, or at a
+  modification date that a download or a 304 gave it, and ends at a fetch of it. Every fetch in between
+  showed that version, or shared its second with one that did, apart from bare 304s.
 
 Proved of the spells, parts and labels behind those:
 - Each download and each redirect is in a spell. No spell runs across another version or the address
   being gone, so a version that comes back has a separate one.
-- A spell's possible time takes in all of its evidence, and no answer from before or after the
-  spell. It's cut short only by a different answer, by the date of the version that came next, or by
-  its own date.
+- The time when a spell was possibly live includes all of its evidence. It stops short of any fetch,
+  before or after the spell, that showed a version or that the address was gone. It's cut short only
+  by a fetch that showed something else, by the date of the version that came next, or by its own date.
 - A download with no parts of its own has all those of the nearest download on each side that has
   some, and keeps them under `--all-parts`. Targets aside, a redirect has just the parts that the
   log gives it, and no version has a part that no row names for its address.
 - A capture is possible only for a time in which nothing that was picked is ruled out, and
   mismatched only if there's no such time for those picks.
+- A finding is worked out for each fetch of a page that's judged.
 
-Only tested:
-- That the picks are the best, so that each capture gets the best label that any choice of parts
-  earns, where mismatched and incomplete count alike. The same of a target's fetches in one second, and
-  that just the addresses in a loop are said to be. Which of a version's dates is believed, that a new
-  date on unchanged content leaves a gap in the evidence, that known times are as long as they can
-  be, that a capture has no more parts than it should, and that it's listed just once. Brute-force
-  models work all of these out from the rows of random logs, and take nothing from the program.
-- That `--all-parts` never gives a better label.
+Only tested, against brute-force models that work from the rows of random logs:
+- That the picks are the best, among a part's versions and among a target's fetches in one second. So
+  it isn't proved that a capture which is called possible, mismatched or incomplete couldn't have had a
+  better label. Here mismatched and incomplete count alike.
+- Which of a version's dates is believed, that a new date on unchanged content leaves a gap in the
+  evidence, and that known times are as long as they can be.
+- That a capture is listed just once, has no more parts than it should, and marks just the addresses
+  that are in a redirect loop.
+
+Also only tested:
+- That `--all-parts` turns on the stricter test, and never gives a better label.
 - That the order of rows, their split into files and the spelling of escapes make no difference.
-- Reading logs, comparing addresses, resolving locations, choosing the pages to judge, the warnings
-  and the printed reports, including the word for each label, and the times and notes beside each
-  part.
+- Reading logs, comparing addresses, resolving locations, choosing the pages to judge, and the warnings.
+- The printed reports: that every finding is in them, the word for each label, and the words, times
+  and notes beside each part.
 
 That an address's rows were sorted by time is checked on every run.
 
