@@ -83,3 +83,68 @@ These follow the written rules or limits, but could hurt a user. I saw each one.
 10. These give a worse label than the content deserves, as README.md or NOTES.md says: a target's bare
     304 before its download, a first date that a later fetch contradicts, a 304 whose fingerprint was
     never downloaded, and a picture that has since redirected to an error.
+
+## 2027-01-09, a second review, of commit 62b7bce
+The code hasn't changed since the review above, so its bugs stand. I looked where it didn't:
+- **The printed reports.** For 575,000 captures from random logs, I checked the brief, full and JSON
+  reports against each other and against `spells`: standings, moments, notes and `--all-parts`.
+- **Sites with a known history,** crawled with delays, errors, redirects, `parent_fingerprint` and 304s
+  (111,000 captures). Every consistent capture really was live for all of the time that's printed. A
+  download that was whole when fetched was mismatched only with borrowed parts or a version that came back.
+- **Odd text and ways to run it:** control characters in addresses, fingerprints and dates, 129,000 odd
+  addresses read back as printed, the years 0 and 9999, links, pipes, closed streams and its own output.
+- **25 shapes of large log,** many with fetches in one second or with redirects of several hops.
+
+### Bugs
+**1. A redirecting page takes time by the square of its captures if its target gave two versions in
+one second: 199 s for a file of 7.5 MB.** `/` redirects to `/home`, and both are captured every quarter
+of an hour for a year. `/home` and two parts differ at each fetch, and the parts are logged under `/`.
+
+    awk -v n=32000 -v late=0 'BEGIN { print "url,fetched,status,fingerprint,modified,parent,location"
+      for (i = 0; i < n; i++) {
+        t = sprintf("2026%02d%02d%02d%02d0", 1 + i / 2688, 1 + i / 96 % 28, i / 4 % 24, i % 4 * 15)
+        print "http://e/," t "0,301,,,,/home"
+        print "http://e/home," t "0,200,a" i ",,http://e/,"
+        print "http://e/home," t late ",200,b" i ",,,"
+        print "http://e/ad," t "1,200,c" i ",,http://e/,"
+        print "http://e/count," t "2,200,d" i ",,http://e/," } }' > twice.csv
+    tmp/main judge twice.csv --brief
+
+- *Right:* under a second. With `late=5`, which only puts the second fetch of `/home` five seconds
+  later, it gives the same totals in 0.5 s. README.md gives 4 s for a million rows, and these are
+  160,000. It's none of the costly kinds: there are two pages, no frame, at most four items in a
+  capture, and no chain that comes back to a fork.
+- *Did:* the right labels, in 11 s for `n=8000`, 47 s for 16,000 and 199 s for 32,000, in a release
+  build. Without the rows for `/count`, it takes 0.4 s.
+
+### For the owner to decide
+These follow the written rules or limits, but could hurt a user. I saw each one, and none gets a warning.
+
+1. **Should a site's move change the labels of its old captures?** `/` is consistent in 2020 and 2021,
+   and gone after that. In 2026 it redirects to `https://e/`, and that to `https://www.e/`, with both
+   hops logged under `/`. The second hop becomes a part of the old page, and both old captures turn
+   mismatched. It can go the other way too. A download that borrowed a 404 picture turns from incomplete
+   to *consistent* once a later redirect's picture is logged under it, as it then borrows nothing.
+2. **Should parts with one-off addresses pile up?** Each page embeds one unchanging frame, whose pixel
+   is `/px?1`, `/px?2` and so on. Every capture then needs every pixel. Of 32,000 pages, each fetched
+   whole within two seconds, one is consistent, and `--brief` takes 182 s, a kind that README.md doesn't
+   list. If one pixel gives a 503, every page is incomplete. It's the same when a shared picture takes
+   two hops to a signed address, and the last hop is logged under the first.
+3. **Should a row with a fingerprint but no status be refused?** Web archives' indexes write a revisit
+   that way, with `-`. A picture is A on March 1, such a row gives B on the 3rd, and it's A on the 5th.
+   A page of the 4th is *consistent*, where a 200 in that row makes it possible.
+4. **Should an address with a backslash in its path be normalized?** The same A, B, A history is
+   *consistent* if A's rows have `/i\a~.png` and B's has `/i\a%7E.png`. README.md says that these are
+   compared as written, but rule 7 in NOTES.md leaves that exception out.
+5. **What if a crawler logs a page a second after its parts?** From the second version on, each one's
+   parts go to the version before. Of three versions, the second had a 404 picture and is *consistent*,
+   and the first is incomplete for it. README.md's limits give only the case of a part that's late.
+6. **Should a date that's just after its fetch be ignored?** A picture is A on March 1 and 5, and the
+   second fetch's date is two seconds ahead, as from a fast clock. That shows that it was written again,
+   but leaves no gap, so a page of the 3rd is *consistent*.
+7. **Should a log with no captures get a warning?** If a tool gives every row the page's address as its
+   parent, the page's own row included, the answer is "0 captures", with exit code 0.
+8. A page's 503 and its 200 in one second are two captures, one of them incomplete, though NOTES.md
+   says that such a failure is overlooked. A page's row with no status hides a 404 in the same second,
+   and the report says "never fetched".
+9. A beacon that answers 204, as it's meant to, makes its page incomplete.
