@@ -916,6 +916,39 @@ test "bad input gives a message and no findings" with scenarios {
   })
 }
 
+test "a row with a fingerprint but no status is refused" with scenarios {
+  with_tool(() => {
+    log = redirect_header + """
+      http://elm.example/logo.png,2026-03-01T10:00:00Z,200,A,,http://elm.example/,
+      http://elm.example/logo.png,2026-03-03T10:00:00Z,-,B,,http://elm.example/,
+      http://elm.example/,2026-03-04T10:00:00Z,200,home1,,,
+      http://elm.example/logo.png,2026-03-05T10:00:00Z,200,A,,http://elm.example/,
+      """
+    expect run_command("{each("judge", "spells")} -", input: log) == refused("""
+      existed: -:3: there's a fingerprint but no status: write a revisit as a 304
+      existed: stopped for 1 error in the logs
+      """)
+  })
+}
+
+test "a revisit counts as a 304, and a part that wasn't fetched needs no status" with scenarios {
+  with_tool(() => {
+    log = redirect_header + """
+      http://elm.example/logo.png,2026-03-01T10:00:00Z,200,A,,http://elm.example/,
+      http://elm.example/logo.png,2026-03-03T10:00:00Z,304,B,,http://elm.example/,
+      http://elm.example/,2026-03-04T10:00:00Z,200,home1,,,
+      http://elm.example/logo.png,2026-03-05T10:00:00Z,200,A,,http://elm.example/,
+      http://elm.example/fair,2026-03-04T10:00:00Z,200,fair1,,,
+      http://elm.example/fair.png,2026-03-04T10:00:00Z,-,-,,http://elm.example/fair,
+      """
+    expect run_command("judge - --brief", input: log) == printed("""
+      possible    2026-03-04T10:00:00Z  http://elm.example/
+      incomplete  2026-03-04T10:00:00Z  http://elm.example/fair
+      2 captures: 0 consistent, 1 possible, 0 mismatched, 1 incomplete
+      """)
+  })
+}
+
 // Judges the page p, and fails if that takes more than 2 MB beyond the archive itself.
 fn judge_in_little_memory(script: Str, options: Judge) -> List<Label> {
   rows = helpers.rows(script)
