@@ -1,6 +1,7 @@
 // Reads a crawl log, which is a CSV file with a row for each fetch.
 import csv
 import ./addresses
+import ./terms { is_fetch }
 import ./times { Dated }
 
 pub data Row {
@@ -32,6 +33,9 @@ const required_columns = ["url", "fetched", "status", "fingerprint", "modified",
 type BadRow { message: Text }
 
 pub fn parse(text: Str) -> Log {
+  // No row that says what was at its address is accepted and then passed over.
+  claim every row in result.rows { row.fingerprint is none or is_fetch(row) }
+
   var log = Log {}
   log.add_rows(text) catch e {
     log.errors.push(Remark { line: e.line, message: e.kind.message().text() })
