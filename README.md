@@ -40,7 +40,7 @@ and `-` means an empty cell.
 |-|-|
 | `url` | The whole address. |
 | `fetched` | A time, as `2026-03-01T10:00:00Z`, `20260301100000` or an HTTP date. |
-| `status` | The HTTP status. Leave it empty for a part that was noticed but not fetched. |
+| `status` | The HTTP status. Leave it and `fingerprint` empty for a part that was noticed but not fetched. |
 | `fingerprint` | Any digest of the content, written the same way in every log. |
 | `modified` | The server's Last-Modified time, if it gave one. |
 | `parent` | The page, frame or style sheet that *embeds* this address, and not one that only links to it. It's empty for a page, and each such row is a capture. |
@@ -70,6 +70,9 @@ A 304 that gives a fingerprint is a fetch of that version, and by default a bare
 with the digest of no bytes counts as bare, unless some log has a download of that address with
 exactly that fingerprint. Those digests are SHA-1 in base 32 or hex, and MD5 and SHA-256 in hex, in
 any case of letters, alone or after a label that ends in a colon, such as `sha1:`.
+
+**Write a revisit as a 304.** Web archives' indexes give one a fingerprint and `-` for its status. The
+log can't show whether such a row was a fetch, so it's refused like any bad row.
 
 ## Trusting bare 304s
 A crawler that asks only for what has changed may log a bare 304 for the rest. Each unchanged page is
@@ -142,6 +145,9 @@ the versions that were picked, before they're printed. They take the log at its 
 addresses that were read differently to be different. They cover runs that finish, and don't rule out
 a crash or running out of memory.
 
+Proved of reading a log ([src/crawl_log.stet](src/crawl_log.stet)): a row that gives a fingerprint is
+accepted only if it has a status.
+
 Proved of the two steps that change 304s before anything else is worked out
 ([src/empty_digests.stet](src/empty_digests.stet), [src/bare_304s.stet](src/bare_304s.stet)):
 - A 304 with the digest of no bytes becomes a bare 304, unless its address was downloaded with that
@@ -199,7 +205,7 @@ Only tested, against brute-force models that work from the rows of random logs:
 Also only tested:
 - That `--all-parts` turns on the stricter test, and never gives a better label.
 - That the order of rows, their split into files and the spelling of escapes make no difference.
-- Reading logs, comparing addresses, resolving locations, choosing the pages to judge, and the warnings.
+- The rest of reading logs, comparing addresses, resolving locations, choosing the pages to judge, and the warnings.
 - The printed reports: that every finding is in them, the word for each label, and the words, times
   and notes beside each part.
 

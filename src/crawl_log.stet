@@ -98,6 +98,11 @@ fn read_row(reader: csv.Reader) -> Row {
     fail BadRow { message: "a successful fetch needs a fingerprint" }
   }
 
+  // Web archives' indexes write a revisit like this, but the log can't show that it was a fetch.
+  if row.status is none and row.fingerprint is not none {
+    fail BadRow { message: "there's a fingerprint but no status: write a revisit as a 304" }
+  }
+
   if row.parent is none and row.parent_fingerprint is not none {
     fail BadRow { message: "there's a parent_fingerprint but no parent" }
   }

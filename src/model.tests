@@ -41,8 +41,8 @@ pub fn random_log(seed: Int, address_count: Int) -> List<Row> {
     choices = if rng.below(5) == 0 { rare_statuses } else { statuses }
     status = choices[rng.below(choices.size)]
 
-    // A log is refused if a download has no fingerprint.
-    has_fingerprint = status is some(200 | 203) or rng.below(3) > 0
+    // A log is refused if a download has no fingerprint, or a row without a status has one.
+    has_fingerprint = status is some(200 | 203) or (rng.below(3) > 0 and status is not none)
     date = if rng.below(12) == 0 { year_1980 } else { second(rng.below(at + 2)) }
     is_pinned = not is_page and rng.below(6) == 0
     rows.push(Row {
