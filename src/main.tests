@@ -874,6 +874,75 @@ test "a trusted 304 after a redirect ends its spell, and begins a separate one" 
   })
 }
 
+test "a 304 isn't trusted from a 304 with another fingerprint until the next download"
+    with scenarios {
+  with_tool(() => {
+    log = redirect_header + """
+      http://elm.example/again.png,2026-03-01T10:00:00Z,200,A,,http://elm.example/again,
+      http://elm.example/again.png,2026-03-03T10:00:00Z,304,B,,http://elm.example/again,
+      http://elm.example/again.png,2026-03-05T10:00:00Z,200,A,,http://elm.example/again,
+      http://elm.example/again.png,2026-03-07T10:00:00Z,304,,,http://elm.example/again,
+      http://elm.example/again,2026-03-08T10:00:00Z,200,again1,,,
+      http://elm.example/again.png,2026-03-09T10:00:00Z,304,,,http://elm.example/again,
+      http://elm.example/gone.png,2026-03-01T10:00:00Z,200,A,,http://elm.example/gone,
+      http://elm.example/gone.png,2026-03-03T10:00:00Z,404,,,http://elm.example/gone,
+      http://elm.example/gone.png,2026-03-07T10:00:00Z,304,,,http://elm.example/gone,
+      http://elm.example/gone,2026-03-08T10:00:00Z,200,gone1,,,
+      http://elm.example/gone.png,2026-03-09T10:00:00Z,304,,,http://elm.example/gone,
+      http://elm.example/other.png,2026-03-01T10:00:00Z,200,A,,http://elm.example/other,
+      http://elm.example/other.png,2026-03-03T10:00:00Z,304,B,,http://elm.example/other,
+      http://elm.example/other.png,2026-03-07T10:00:00Z,304,,,http://elm.example/other,
+      http://elm.example/other,2026-03-08T10:00:00Z,200,other1,,,
+      http://elm.example/other.png,2026-03-09T10:00:00Z,304,,,http://elm.example/other,
+      http://elm.example/own.png,2026-03-01T10:00:00Z,200,A,,http://elm.example/own,
+      http://elm.example/own.png,2026-03-03T10:00:00Z,304,A,,http://elm.example/own,
+      http://elm.example/own.png,2026-03-07T10:00:00Z,304,,,http://elm.example/own,
+      http://elm.example/own,2026-03-08T10:00:00Z,200,own1,,,
+      http://elm.example/own.png,2026-03-09T10:00:00Z,304,,,http://elm.example/own,
+      http://elm.example/tie.png,2026-03-01T10:00:00Z,200,A,,http://elm.example/tie,
+      http://elm.example/tie.png,2026-03-01T10:00:00Z,304,B,,http://elm.example/tie,
+      http://elm.example/tie.png,2026-03-07T10:00:00Z,304,,,http://elm.example/tie,
+      http://elm.example/tie,2026-03-08T10:00:00Z,200,tie1,,,
+      http://elm.example/tie.png,2026-03-09T10:00:00Z,304,,,http://elm.example/tie,
+      http://elm.example/then.png,2026-03-01T10:00:00Z,200,A,,http://elm.example/then,
+      http://elm.example/then.png,2026-03-03T10:00:00Z,304,B,,http://elm.example/then,
+      http://elm.example/then.png,2026-03-05T10:00:00Z,304,A,,http://elm.example/then,
+      http://elm.example/then.png,2026-03-07T10:00:00Z,304,,,http://elm.example/then,
+      http://elm.example/then,2026-03-08T10:00:00Z,200,then1,,,
+      http://elm.example/then.png,2026-03-09T10:00:00Z,304,,,http://elm.example/then,
+      """
+    expect run_command("judge - --brief --trust-304", input: log) == printed("""
+      consistent  2026-03-08T10:00:00Z  http://elm.example/again
+      consistent  2026-03-08T10:00:00Z  http://elm.example/gone
+      possible    2026-03-08T10:00:00Z  http://elm.example/other
+      consistent  2026-03-08T10:00:00Z  http://elm.example/own
+      possible    2026-03-08T10:00:00Z  http://elm.example/then
+      possible    2026-03-08T10:00:00Z  http://elm.example/tie
+      6 captures: 3 consistent, 3 possible, 0 mismatched, 0 incomplete
+      """)
+  })
+}
+
+test "a 304 with the digest of no bytes doesn't cut a redirect's spell in two" with scenarios {
+  with_tool(() => {
+    log = redirect_header + """
+      http://elm.example/logo.png,2026-03-01T10:00:00Z,200,A,,http://elm.example/,
+      http://elm.example/logo.png,2026-03-05T10:00:00Z,302,,,http://elm.example/,/new.png
+      http://elm.example/logo.png,2026-03-07T10:00:00Z,304,sha1:3I42H3S6NNFQ2MSVX7XZKYAYSCX5QBYJ,,http://elm.example/,
+      http://elm.example/logo.png,2026-03-09T10:00:00Z,302,,,http://elm.example/,/new.png
+      """
+    expect run_command("spells -{each("", " --trust-304")}", input: log) == printed("""
+      http://elm.example/logo.png
+        spell 1  A              fetched 1 time
+                 known live     at 2026-03-01T10:00:00Z
+                 possibly live  until 2026-03-05T09:59:59Z
+        spell 2  redirect       fetched 2 times -> http://elm.example/new.png
+                 known live     from 2026-03-05T10:00:00Z to 2026-03-09T10:00:00Z
+                 possibly live  from 2026-03-01T10:00:01Z on
+      """)
+  })
+}
+
 test "a trusted 304 is like one with that fingerprint, under any options and in any order" (
   seed: u32,
   kind: Kind,
