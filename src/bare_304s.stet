@@ -1,7 +1,7 @@
 // A crawler that asks only for what has changed gets a 304 for the rest, and may log no
 // fingerprint. With --trust-304, the copy that it held is taken to be the last one in the logs.
 import ./crawl_log { Row }
-import ./terms { is_bare_304, is_download_of, was_last_downloaded }
+import ./terms { is_bare_304, is_download_of, is_sighting, shows, was_last_downloaded }
 import ./times { Dated }
 
 data Download { at: Dated, fingerprint: Text }
@@ -34,11 +34,27 @@ pub fn trust(edit rows: [Row]) {
     }
   }
 
+  // No row is made to show a change: it only repeats the version that was last seen at its address.
+  claim every index, row in old rows {
+    if rows[index] != row and rows[index].fingerprint is some(fingerprint) {
+      every seen in old rows {
+        if is_last_sighting(old rows, row, seen) { shows(seen, :content(fingerprint)) }
+      }
+    }
+  }
+
   downloads = downloads_by_address(rows)
   for edit row in rows {
     if row.status == 304 and row.fingerprint is none and downloads.get(row.address) is some(own) {
       row.fingerprint = last_downloaded(own, row.at)
     }
+  }
+}
+
+// No version was seen at the row's address after `seen`, and in the row's second or earlier.
+spec fn is_last_sighting(log: [Row], row: Row, seen: Row) -> Bool {
+  seen.address == row.address and is_sighting(seen) and seen.at <= row.at and every other in log {
+    if other.address == row.address and is_sighting(other) { not seen.at < other.at <= row.at }
   }
 }
 

@@ -544,6 +544,21 @@ test "a recrawl's captures get the best labels, whether or not its 304s are trus
   _ = check_captures(kind.recrawl(seed, 4), credit, trust_304)
 }
 
+test "304s with the digest of no bytes, or with none, cut no spell in two" (
+  seed: u32,
+  kind: Kind,
+  trust_304: Bool,
+) {
+  rows = kind.recrawl(seed, 1)
+  without = as_meant(rows).filter(row => row.status != 304 or row.fingerprint is not none)
+  spells = archive_of(rows, :last_fetched, trust_304).resources[0].spells
+  for spell in (History { rows: without }).spells() {
+    expect spells.any(found => {
+      name(found.version) == spell.version and spell.seen.all(at => plain(found).seen.has(at))
+    })
+  }
+}
+
 // Nearly every row is a redirect, and most share their second with another for their address.
 fn tangle(seed: Int) -> List<Row> {
   var rng = random.new(seed)
