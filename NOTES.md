@@ -1,10 +1,10 @@
 # Notes
 
 ## Open questions
-1. **May a trusted 304 with the digest of no bytes end a spell?** Rule 8 said never, but the ticket
-   for `--trust-304` names these 304s, and has them count like any that gives the fingerprint. So I
-   took it that it may: after a download and then a redirect, it ends the redirect's spell, as any
-   trusted 304 does. If it didn't, the redirect could be known live at a time when the server gave a 304.
+1. **Is it the 404 that ends a spell, if a download shares its second?** A 404 doesn't keep a later
+   304 bare, and rule 8 says that one with the digest of no bytes never ends a spell. I took it that
+   the 404 ended this one. So the trusted 304 begins another spell of the same version, and the first
+   is possibly live only until then.
 
 ## Rules that must always hold
 1. A capture is called consistent only when the page, every one of its parts and every hop of their
@@ -18,8 +18,8 @@
 6. The order of the rows, and how they're split into files, makes no difference.
 7. Respelling an escape in a path or a query, in any row, never changes an answer. That's changing
    the case of its hex digits, or writing a letter, a digit or one of `-._~|^{}` with or without one.
-8. A 304 with the digest of no bytes never ends a spell, unless that address was downloaded with that
-   fingerprint, or `--trust-304` makes it a fetch of the version that was last downloaded.
+8. A 304 with the digest of no bytes never ends a spell, with or without `--trust-304`, unless its
+   address was downloaded with that fingerprint.
 9. An address that's wider than 80 columns never widens another line.
 10. Each hop of a page that redirects is held to its target's first fetch in that second or later.
     No other copy stands in.
@@ -30,9 +30,8 @@
 ## Other rules
 - Only 200 and 203 bring content. A version that a 304 names can be picked only if it was also
   downloaded from that address.
-- Under `--trust-304`, only downloads decide which version a bare 304 is a fetch of. A redirect, a 404
-  or a 304 with another fingerprint doesn't keep it bare, even in the second of the last download. It
-  still ends the download's spell, so a later trusted 304 begins another.
+- Under `--trust-304`, a 404, a 410, or a 301 or 308 without a `location` doesn't keep a later 304
+  bare. It still ends the download's spell, so the trusted 304 begins another.
 - A trusted 304's modification date counts, as that of a 304 with a fingerprint does.
 - A fetch of a page that brought neither content nor a redirect is an incomplete capture. An older
   copy never stands in.

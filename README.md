@@ -83,8 +83,12 @@ then incomplete, and unchanged parts earn no evidence.
 With `--trust-304`, a bare 304 is a fetch of the version that was last downloaded from its address
 (200 or 203), in that second or earlier, in any of the logs. It counts like a 304 that gives that
 fingerprint: as evidence, as a page's capture, and as the fetch that a redirect leads to. A failed
-fetch in between still leaves its gap. If nothing was downloaded by then, or two versions were in the
-second of the last download, the 304 stays bare.
+fetch in between still leaves its gap.
+
+The 304 stays bare if nothing was downloaded by then, or two versions were in the second of the last
+download. It also does if its address gave a redirect, or a 304 with another fingerprint, from that
+second to its own, both included. Trust resumes with the next download. A 404, any other failure or a
+date doesn't keep it bare.
 
 **A log can't show which copy the crawler held.** If that copy's download was left out of the logs,
 the 304 vouches for the wrong version, and a capture may be consistent on content that had changed.
@@ -153,8 +157,10 @@ Proved of the two steps that change 304s before anything else is worked out
 - A 304 with the digest of no bytes becomes a bare 304, unless its address was downloaded with that
   fingerprint. Recognizing those digests is only tested.
 - Trusting gives a bare 304 the fingerprint that was last downloaded from its own address, in that
-  second or earlier. It stays bare just when there was no download by then, or two versions were in
-  the second of the last one. A 304 that stays bare can't end a spell.
+  second or earlier. It stays bare just when there was no download by then, or a redirect or another
+  version was seen from the second of the last one to its own.
+- A trusted 304 only repeats the version that was last seen at its address, and one that stays bare
+  can't end a spell.
 - Neither step changes anything else in any row, and no 304 is trusted without `--trust-304`. That the
   option does trust them, empty digests included and across all the logs, is only tested.
 

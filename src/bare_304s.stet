@@ -1,15 +1,16 @@
 // A crawler that asks only for what has changed gets a 304 for the rest, and may log no
 // fingerprint. With --trust-304, the copy that it held is taken to be the last one in the logs.
 import ./crawl_log { Row }
-import ./terms { is_bare_304, is_download_of, is_sighting, shows, was_last_downloaded }
+import ./readings
+import ./terms { is_bare_304, is_download_of, is_sighting, shows, is_standing_download }
 import ./times { Dated }
+import ./versions { Version }
 
-data Download { at: Dated, fingerprint: Text }
+data Sighting { at: Dated, version: Version, is_download: Bool }
 
-fn Download.order(self) -> (Int, Str) { (@at, @fingerprint) }
-
-// Gives each bare 304 the fingerprint that was last downloaded from its address, if there's just
-// one. It needs the rows of all the logs, since that download may be in any of them.
+// Gives each bare 304 the fingerprint that was last downloaded from its address, unless another
+// version was seen in that second or since. It needs the rows of all the logs, since those fetches
+// may be in any of them.
 pub fn trust(edit rows: [Row]) {
   claim every index, row in old rows {
     rows[index]
@@ -20,7 +21,7 @@ pub fn trust(edit rows: [Row]) {
     every fingerprint: Text {
       if is_bare_304(row) {
         (rows[index].fingerprint == fingerprint)
-          == was_last_downloaded(old rows, row.address, fingerprint, row.at)
+          == is_standing_download(old rows, row.address, fingerprint, row.at)
       }
     }
   }
@@ -43,10 +44,10 @@ pub fn trust(edit rows: [Row]) {
     }
   }
 
-  downloads = downloads_by_address(rows)
+  histories = histories_by_address(rows)
   for edit row in rows {
-    if row.status == 304 and row.fingerprint is none and downloads.get(row.address) is some(own) {
-      row.fingerprint = last_downloaded(own, row.at)
+    if row.status == 304 and row.fingerprint is none and histories.get(row.address) is some(own) {
+      row.fingerprint = own.standing_at(row.at, proof_only(old rows), proof_only(row.address))
     }
   }
 }
@@ -58,55 +59,137 @@ spec fn is_last_sighting(log: [Row], row: Row, seen: Row) -> Bool {
   }
 }
 
-spec fn are_in_order(downloads: [Download]) -> Bool {
-  every j in 0..downloads.size {
-    every i in 0..j { downloads[i].order() <= downloads[j].order() }
+spec fn are_in_order(sightings: [Sighting]) -> Bool {
+  every j in 0..sightings.size {
+    every i in 0..j { sightings[i].at <= sightings[j].at }
   }
 }
 
-spec fn is_logged_as(row: Row, download: Download) -> Bool {
-  row.at == download.at and row.fingerprint == download.fingerprint
+spec fn is_logged_as(row: Row, sighting: Sighting) -> Bool {
+  row.at == sighting.at
+    and shows(row, sighting.version)
+    and sighting.is_download == (row.status is some(200 | 203))
 }
 
-fn downloads_by_address(rows: [Row]) -> Map<Text, List<Download>> {
-  claim every _, own in result { are_in_order(own) }
+spec fn are_sightings_of(rows: [Row], address: Text, sightings: [Sighting]) -> Bool {
+  opaque
+  (every sighting in sightings {
+    any row in rows { row.address == address and is_logged_as(row, sighting) }
+  })
+    and every row in rows {
+      if row.address == address and is_sighting(row) {
+        any sighting in sightings { is_logged_as(row, sighting) }
+      }
+    }
+}
+
+fn sightings_by_address(rows: [Row]) -> Map<Text, List<Sighting>> {
   claim every address, own in result {
-    every download in own {
-      any row in rows { is_download_of(row, address) and is_logged_as(row, download) }
+    every sighting in own {
+      any row in rows { row.address == address and is_logged_as(row, sighting) }
     }
   }
 
   claim every row in rows {
-    if is_download_of(row, row.address) {
-      result.get(row.address) is some(own) and any download in own { is_logged_as(row, download) }
+    if is_sighting(row) {
+      result.get(row.address) is some(own) and any sighting in own { is_logged_as(row, sighting) }
     }
   }
 
-  var downloads = Map<Text, List<Download>>()
+  var sightings = Map<Text, List<Sighting>>()
   for row in rows {
-    if row.is_download() and row.fingerprint is some(fingerprint) {
-      downloads.get_or_insert(row.address, []).push(Download { at: row.at, fingerprint })
-    }
+    version = readings.version_in(row) else continue
+    sighting = Sighting { at: row.at, version, is_download: row.is_download() }
+    sightings.get_or_insert(row.address, []).push(sighting)
   }
 
-  for _, edit own in downloads { own.sort_by(download => download.order()) }
-
-  downloads
+  sightings
 }
 
-// It's none if nothing was downloaded by `at`, or the last second with a download has two versions.
-fn last_downloaded(downloads: [Download], at: Dated) -> Str? {
-  proved require are_in_order(downloads)
-  claim every fingerprint: Text {
-    (result == fingerprint) == any download in downloads {
-      download.fingerprint == fingerprint and download.at <= at and every other in downloads {
-        if download.at <= other.at <= at { other.fingerprint == fingerprint }
-      }
-    }
+fn histories_by_address(rows: [Row]) -> Map<Text, History> {
+  claim every address, own in result { are_sightings_of(rows, address, own.sightings) }
+  claim every row in rows {
+    if is_sighting(row) { result.has(row.address) }
   }
 
-  so_far = downloads[..downloads.partition_point(download => download.at <= at)]
-  last = try so_far.last()
-  first_tied = so_far[so_far.partition_point(download => download.at < last.at)]
-  if first_tied.fingerprint == last.fingerprint { last.fingerprint } else { none }
+  sightings = sightings_by_address(rows).into_list()
+  spec all = sightings
+  var histories = Map<Text, History>()
+  for done, (address, own) in take sightings {
+    invariant every address, own in histories { are_sightings_of(rows, address, own.sightings) }
+    invariant every entry in all[..done] { histories.has(entry.0) }
+
+    histories[address] = History.of(own)
+  }
+
+  histories
+}
+
+// The version was downloaded, and no other was seen in that second or since.
+spec fn stands(sightings: [Sighting], version: Version) -> Bool {
+  any download in sightings {
+    download.is_download and download.version == version and every other in sightings {
+      if download.at <= other.at { other.version == version }
+    }
+  }
+}
+
+// What was seen at one address, and whether its last download still stood after each sighting.
+type History { sightings: List<Sighting>, stood: List<Bool> }
+  claim are_in_order(@sightings) and @stood.size == @sightings.size
+  claim every index, sighting in @sightings {
+    @stood[index] == stands(@sightings[..index + 1], sighting.version)
+  }
+
+fn History.of(take sightings: List<Sighting>) -> History {
+  claim every sighting: Sighting {
+    result.sightings.has(sighting) == (old sightings).has(sighting)
+  }
+
+  sightings.sort_by(sighting => sighting.at)
+  var stood = List<Bool>(), other_at: Dated? = none, is_standing = false
+  for index, sighting in sightings {
+    invariant stood.size == index
+      and every i in 0..index { stood[i] == stands(sightings[..i + 1], sightings[i].version) }
+
+    invariant is_standing == (index > 0 and stood[index - 1])
+    invariant every other in sightings[..index] {
+      other.version == sightings[index - 1].version or (other_at is some(at) and other.at <= at)
+    }
+
+    invariant other_at is none or any other in sightings[..index] {
+      other.at == other_at and other.version != sightings[index - 1].version
+    }
+
+    if index > 0 and sightings[index - 1].version != sighting.version {
+      other_at = sightings[index - 1].at
+      is_standing = false
+    }
+
+    if sighting.is_download and other_at != sighting.at { is_standing = true }
+    stood.push(is_standing)
+  }
+
+  History { sightings, stood }
+}
+
+// It's none if nothing was downloaded by `at`, or the last download no longer stood.
+fn History.standing_at(
+  self,
+  at: Dated,
+  log: ProofOnly<List<Row>>,
+  address: ProofOnly<Text>,
+) -> Str? {
+  proved require are_sightings_of(log, address, @sightings)
+  claim every fingerprint: Text {
+    (result == fingerprint) == is_standing_download(log, address, fingerprint, at)
+  }
+
+  count = @sightings.partition_point(sighting => sighting.at <= at)
+  prove every fingerprint: Text {
+    stands(@sightings[..count], :content(fingerprint))
+      == is_standing_download(log, address, fingerprint, at)
+  }
+
+  if try @stood.get(count - 1) { @sightings[count - 1].version.fingerprint() } else { none }
 }

@@ -852,7 +852,7 @@ test "a page's redirect may lead to a trusted 304" with scenarios {
   })
 }
 
-test "a trusted 304 after a redirect ends its spell, and begins a separate one" with scenarios {
+test "a 304 after a redirect stays bare, and doesn't end its spell" with scenarios {
   with_tool(() => {
     log = redirect_header + """
       x,20260301100000,200,A,,,
@@ -866,10 +866,7 @@ test "a trusted 304 after a redirect ends its spell, and begins a separate one" 
                  possibly live  until 2026-03-02T09:59:59Z
         spell 2  redirect       fetched 1 time -> y
                  known live     at 2026-03-02T10:00:00Z
-                 possibly live  from 2026-03-01T10:00:01Z to 2026-03-03T09:59:59Z
-        spell 3  A              fetched 1 time
-                 known live     at 2026-03-03T10:00:00Z
-                 possibly live  from 2026-03-02T10:00:01Z on
+                 possibly live  from 2026-03-01T10:00:01Z on
       """)
   })
 }

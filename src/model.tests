@@ -125,9 +125,11 @@ fn as_meant(rows: [Row]) -> List<Row> {
 }
 
 // A bare 304 gives the version that was last downloaded from its address, in that second or
-// earlier, unless there's none or there are two.
-pub fn as_trusted(rows: [Row]) -> List<Row> {
-  as_meant(rows).map(row => {
+// earlier, unless there's none or there are two. It also stays bare if the address gave a redirect,
+// or a 304 with another fingerprint, from the second of that download to its own.
+pub fn as_trusted(log: [Row]) -> List<Row> {
+  rows = as_meant(log)
+  rows.map(row => {
     if row.status != 304 or row.fingerprint is not none { return row }
     downloads = rows.filter(other => {
       other.address == row.address and other.at <= row.at and other.status is some(200 | 203)
@@ -135,7 +137,15 @@ pub fn as_trusted(rows: [Row]) -> List<Row> {
 
     last = downloads.filter(download => downloads.all(other => other.at <= download.at))
     versions = Set.of(last.filter_map(download => download.fingerprint)).keys()
-    if versions is [only] { Row { ..row, fingerprint: only } } else { row }
+    [only] = versions else return row
+    is_replaced = rows.any(other => {
+      is_another = other.status == 304 and other.fingerprint is some(given) and given != only
+      other.address == row.address
+        and last[0].at <= other.at <= row.at
+        and (is_another or is_redirect(answer(other) else ""))
+    })
+
+    if is_replaced { row } else { Row { ..row, fingerprint: only } }
   })
 }
 

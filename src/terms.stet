@@ -81,15 +81,16 @@ pub spec fn is_download_of(row: Row, address: Text) -> Bool {
   row.address == address and row.status is some(200 | 203) and row.fingerprint is not none
 }
 
-// This was downloaded from the address by `at`, and nothing else was in that second or since.
-pub spec fn was_last_downloaded(log: [Row], address: Text, fingerprint: Text, at: Int) -> Bool {
+// This was downloaded from the address by `at`, and no other version was seen there from that
+// second to `at`.
+pub spec fn is_standing_download(log: [Row], address: Text, fingerprint: Text, at: Int) -> Bool {
   any row in log {
     is_download_of(row, address)
       and row.fingerprint == fingerprint
       and row.at <= at
       and every other in log {
-        if is_download_of(other, address) and row.at <= other.at <= at {
-          other.fingerprint == fingerprint
+        if other.address == address and is_sighting(other) and row.at <= other.at <= at {
+          shows(other, :content(fingerprint))
         }
       }
   }
