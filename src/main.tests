@@ -410,6 +410,69 @@ test "rows whose parent redirects count for the redirect and for the downloads" 
   })
 }
 
+test "a site's move leaves its old captures as they were" with scenarios {
+  with_tool(() => {
+    log = redirect_header + """
+      http://elm.example/,2020-01-01T10:00:00Z,200,home1,,,
+      http://elm.example/,2021-01-01T10:00:00Z,404,,,,
+      http://elm.example/,2026-03-01T10:00:00Z,301,,,,https://elm.example/
+      https://elm.example/,2026-03-01T10:00:00Z,301,,,http://elm.example/,https://www.elm.example/
+      https://www.elm.example/,2026-03-01T10:00:00Z,200,home2,2026-02-01T10:00:00Z,http://elm.example/,
+      """
+    expect run_command("judge -{each("", " --all-parts")}", input: log) == printed("""
+      consistent  2020-01-01T10:00:00Z  http://elm.example/
+        The logs name no parts. The page was live at 2020-01-01T10:00:00Z.
+        live  http://elm.example/  home1  fetched 2020-01-01T10:00:00Z, known live at 2020-01-01T10:00:00Z
+
+      incomplete  2021-01-01T10:00:00Z  http://elm.example/
+        The logs have no content for some of it. As of the page's fetch:
+        missing  http://elm.example/  -  no content (status 404)
+
+      consistent  2026-03-01T10:00:00Z  http://elm.example/
+        Everything was live at 2026-03-01T10:00:00Z.
+        live  http://elm.example/       redirect  fetched 2026-03-01T10:00:00Z, known live at 2026-03-01T10:00:00Z -> https://elm.example/
+        live  https://elm.example/      redirect  fetched 2026-03-01T10:00:00Z, known live at 2026-03-01T10:00:00Z -> https://www.elm.example/
+        live  https://www.elm.example/  home2     fetched 2026-03-01T10:00:00Z, known live from 2026-02-01T10:00:00Z to 2026-03-01T10:00:00Z
+
+      3 captures: 2 consistent, 0 possible, 0 mismatched, 1 incomplete
+      """)
+  })
+}
+
+test "no hop of a move counts for the old downloads, but a picture does" with scenarios {
+  with_tool(() => {
+    log = redirect_header + """
+      http://elm.example/a,2020-01-01T10:00:00Z,200,a1,,,
+      http://elm.example/a.png,2020-01-01T10:00:00Z,200,pa,,http://elm.example/a,
+      http://elm.example/a,2026-03-01T10:00:00Z,301,,,,/a2
+      http://elm.example/a2,2026-03-01T10:00:00Z,302,,,http://elm.example/a,/a3
+      http://elm.example/a3,2026-03-01T10:00:00Z,307,,,http://elm.example/a,/a4
+      http://elm.example/a4,2026-03-01T10:00:00Z,404,,,http://elm.example/a,
+      http://elm.example/b,2020-01-01T10:00:00Z,200,b1,,,
+      http://elm.example/b.png,2020-01-01T10:00:00Z,404,,,http://elm.example/b,
+      http://elm.example/b,2021-01-01T10:00:00Z,200,b2,,,
+      http://elm.example/b,2026-03-01T10:00:00Z,301,,,,/b2
+      http://elm.example/b2,2026-03-01T10:00:00Z,301,,,http://elm.example/b,/b3
+      http://elm.example/b3,2026-03-01T10:00:00Z,200,b3,2019-01-01T10:00:00Z,http://elm.example/b,
+      http://elm.example/c,2020-01-01T10:00:00Z,200,c1,,,
+      http://elm.example/c,2026-03-01T10:00:00Z,301,,,,/c2
+      http://elm.example/c2,2026-03-01T10:00:00Z,301,,,http://elm.example/c,/c3
+      http://elm.example/c3,2026-03-01T10:00:00Z,200,c3,,http://elm.example/c,
+      http://elm.example/c.png,2026-03-02T10:00:00Z,404,,,http://elm.example/c,
+      """
+    expect run_command("judge - --brief{each("", " --all-parts")}", input: log) == printed("""
+      consistent  2020-01-01T10:00:00Z  http://elm.example/a
+      incomplete  2026-03-01T10:00:00Z  http://elm.example/a
+      incomplete  2020-01-01T10:00:00Z  http://elm.example/b
+      incomplete  2021-01-01T10:00:00Z  http://elm.example/b
+      consistent  2026-03-01T10:00:00Z  http://elm.example/b
+      incomplete  2020-01-01T10:00:00Z  http://elm.example/c
+      incomplete  2026-03-01T10:00:00Z  http://elm.example/c
+      7 captures: 2 consistent, 0 possible, 0 mismatched, 5 incomplete
+      """)
+  })
+}
+
 test "a page in a loop is missing too" with scenarios {
   with_tool(() => {
     log = "{redirect_header}p,20260301100000,302,,,,p"
