@@ -4,7 +4,7 @@ part lemmas/archive
 import ./crawl_log { Row }
 import ./parts {
   Credit, Link, Parts, are_all_parts_of, are_parts_of, counts_for, download_links, downloads_in,
-  has_part, is_linked, is_on_the_way, is_redirect_part, is_under_redirect,
+  has_part, is_hop, is_linked, is_on_the_way, is_redirect_part, is_under_redirect,
 }
 import ./terms { are_same_rows, is_redirect, is_under, rows_for, shows_usable }
 import ./timeline { Spell, are_in_order, are_spells_of, is_fetch_of }
@@ -191,7 +191,8 @@ pub spec fn gets_parts(log: [Row], resource: Resource, i: Int, j: Int, credit: C
   }
 }
 
-// No version lacks a part that the log gives it, or has one that no row names for its address.
+// No version lacks a part that the log gives it, or has one that no row names for its address. No
+// download has a part that's only named as a hop of a redirect.
 pub spec fn has_its_parts(
   log: [Row],
   credit: Credit,
@@ -221,10 +222,13 @@ pub spec fn has_its_parts(
         }
       }
     })
-    and every _, found in resource.parts {
+    and every version, found in resource.parts {
       every id in found.ids {
         id < resources.size and any row in log {
-          row.address == resources[id].address and is_under(row, resource.address)
+          row.address == resources[id].address
+            and is_under(row, resource.address)
+            and (version is :redirect(_)
+              or not is_hop(log, resource.spells, row.address, row.at, row.parent_fingerprint))
         }
       }
     }

@@ -1,5 +1,6 @@
 // Follows redirects from one address to the next.
 import ./archive { Archive, Capture, Id, are_in_turn, is_first }
+import ./terms { Steps }
 import ./times { Time }
 
 // An address in a page's chain, and the fetch that it's held to, if there's one late enough.
@@ -131,9 +132,6 @@ pub fn search(
 
   none
 }
-
-// A count with no limit.
-pub spec data Steps { count: Int }
 
 // Within so many hops, the targets lead from this address to one that doesn't redirect.
 pub spec fn gets_out(targets: Map<Id, Id>, id: Id, hops: Int) -> Bool {

@@ -304,8 +304,23 @@ fn Site.counts(self, row: Row, parent: Str, version: Str, credit: Credit) -> Boo
   if row.parent_fingerprint is some(pinned) { return pinned == version }
   latest = last_fetched(@spells[parent], row.at)
   if is_redirect(version) { return latest.has(version) }
-  if latest.has(">{row.address}") { return false }
+  if latest.any(found => target_in(found) is some(target) and @led_to(target).has(row.address)) {
+    return false
+  }
+
   credit is :every_version or last_fetched(@downloads(parent), row.at).has(version)
+}
+
+// The target, and all that it leads to through any redirects, whenever they were fetched.
+fn Site.led_to(self, target: Str) -> Set<Text> {
+  var found = Set<Text>.of([target])
+  loop {
+    more = @rows
+      .filter(row => found.has(row.address) and is_redirect(answer(row) else ""))
+      .filter_map(row => row.location)
+    if more.all(address => found.has(address)) { return found }
+    found.extend(more)
+  }
 }
 
 fn last_fetched(spells: [PlainSpell], by: Int) -> List<Text> {
@@ -355,6 +370,39 @@ test "each version has the parts that the model gives it" (seed: u32, credit: Cr
       expect parts.left_out == all.difference(expected).size
     }
   }
+}
+
+// Address 0 moves after the log's last second. Each hop leads to the next at any time, and some
+// lead elsewhere too. Each is logged under address 0 or under the hop before it.
+fn move(seed: Int) -> List<Row> {
+  var rng = random.new(seed), lines: List<Text> = ["0 20 301 >h0"]
+  count = 1 + rng.below(5)
+  for hop in 0..count {
+    parent = if hop == 0 or rng.below(3) > 0 { "0" } else { "h{hop - 1}" }
+    outcome = ["200 H", "404", "-", "302 >h{rng.below(count)}"][rng.below(4)]
+    lines.push("h{hop} {20 + rng.below(3)} {outcome} <{parent}")
+    if hop + 1 < count { lines.push("h{hop} {rng.below(30)} 302 >h{hop + 1}") }
+  }
+
+  helpers.rows(lines.join(","))
+}
+
+// The parts of each download of address 0.
+fn old_parts(rows: [Row], credit: Credit) -> List<List<Text>> {
+  archive = archive_of(rows, credit)
+  page = archive.resources[archive.find("0") else panic("the log has address 0")]
+  page.spells
+    .filter(spell => spell.version is :content(_))
+    .map(spell => page.parts_of(spell).map(id => archive.resources[id].address))
+}
+
+test "a later move changes no download's parts, however its hops are logged" (
+  seed: u32,
+  credit: Credit,
+  kind: Kind,
+) {
+  rows = kind.log(seed, 4) + helpers.rows("0 0 200 A")
+  expect old_parts(rows + move(seed), credit) == old_parts(rows, credit)
 }
 
 // When a page was fetched, and the version that it brought.

@@ -1,6 +1,8 @@
 // Decides which parts belong to each version of a page or a style sheet. A log names a part's
 // parent by its address, which may have held many versions.
 import ./archive { Id }
+import ./crawl_log { Row }
+import ./terms { reaches }
 import ./timeline { Spell, are_in_order }
 import ./times { Dated }
 import ./versions { Version }
@@ -98,6 +100,20 @@ pub spec fn is_under_redirect(
   opaque
   parent_fingerprint is none and any spell in spells {
     spell.version is :redirect(own) and own == target and is_latest(spells, spell, at)
+  }
+}
+
+// Such a row is under a redirect, and is for its target or for an address that this leads to.
+pub spec fn is_hop(
+  log: [Row],
+  spells: [Spell],
+  address: Str,
+  at: Int,
+  parent_fingerprint: Text?,
+) -> Bool {
+  opaque
+  any target: Text {
+    is_under_redirect(spells, target, at, parent_fingerprint) and reaches(log, target, address)
   }
 }
 

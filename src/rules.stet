@@ -9,7 +9,7 @@ import ./assembly {
   Assembler, Assembly, Pick, are_distinct, are_targets_of, has_its_loops, target_in, has_parts_of,
   has_target_of, is_known_during, is_pick_for, is_sound,
 }
-import ./chains { Steps, Stop, gets_out, has_way_out, is_best_first, is_chain, leads_to, target_at }
+import ./chains { Stop, gets_out, has_way_out, is_best_first, is_chain, leads_to, target_at }
 import ./crawl_log { Row }
 import ./findings { Finding, Item, is_finding_for, is_item_for, is_looped, items_in }
 import ./parts {
@@ -18,8 +18,8 @@ import ./parts {
 }
 import ./spans { Span }
 import ./terms {
-  is_evidence, is_first_try, is_unbroken, is_under, rows_for, shows, shows_content, shows_usable,
-  was_obtained, was_seen, was_downloaded, was_last_content, was_last_seen,
+  Steps, is_evidence, is_first_try, is_unbroken, is_under, rows_for, shows, shows_content,
+  shows_usable, was_obtained, was_seen, was_downloaded, was_last_content, was_last_seen,
 }
 import ./timeline {
   Spell, are_in_order, are_possible_in_turn, are_spells_of, is_fetch_of, is_spell_of,

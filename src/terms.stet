@@ -25,6 +25,28 @@ pub spec fn is_redirect(row: Row) -> Bool {
   row.status is some(301 | 302 | 303 | 307 | 308) and row.location is not none
 }
 
+pub spec fn redirects(log: [Row], from: Text, to: Text) -> Bool {
+  any row in log {
+    row.address == from and is_redirect(row) and row.location == to
+  }
+}
+
+// A count with no limit.
+pub spec data Steps { count: Int }
+
+pub spec fn reaches_within(log: [Row], from: Text, to: Text, hops: Int) -> Bool {
+  from == to
+    or (hops > 0 and any next: Text {
+      redirects(log, from, next) and reaches_within(log, next, to, hops - 1)
+    })
+}
+
+// The addresses are the same, or redirects lead from one to the other, whenever they were fetched.
+pub spec fn reaches(log: [Row], from: Text, to: Text) -> Bool {
+  opaque
+  any steps: Steps { reaches_within(log, from, to, steps.count) }
+}
+
 pub spec fn shows(row: Row, version: Version) -> Bool {
   match version {
     :content(fingerprint) => is_success(row) and row.fingerprint == fingerprint
