@@ -117,14 +117,18 @@ In JSON, `"redirect"` with the target takes the place of `"fingerprint"`.
   second. If there's none, or it brought neither content nor a redirect, or the chain returns to an
   address, the capture is incomplete. A target's row with no parent is a capture of its own too.
 - **A row whose parent redirects** is a part of that redirect, if it has no `parent_fingerprint` and
-  that's the version last fetched by then (or the first, if none was). Unless it's for the redirect's
-  target, it counts for the parent's downloads as well. Redirects neither borrow nor lend parts, and
-  `--all-parts` adds none to them.
+  that's the version last fetched by then (or the first, if none was). It counts for the parent's
+  downloads as well, unless it's for the redirect's target, or for an address that the target leads to
+  through any redirects in the logs, whenever they were fetched. That holds under `--all-parts` too.
+  Redirects neither borrow nor lend parts, and `--all-parts` adds none to them.
 
 ## Limits
 - A part is credited to the wrong version if it was fetched for an old copy of its page after a newer
   copy was, so a capture may be consistent on too short a list of parts. The full report notes when
   parts were left out, and a `parent_fingerprint` or `--all-parts` avoids it.
+- A picture that's logged under a page's old address after a move counts for both the redirect and the
+  old downloads, since the log can't show which it's for. That can change an old capture's label either
+  way: the picture may not fit, or the download may stop borrowing a part that didn't.
 - A picture that changed after its page's fetch is only possible, as the page may have stayed up
   until then. It's mismatched once the log shows that the page had changed or gone first.
 - A redirect to an error page that answers 200 can't be told from a real move, so that page counts as
@@ -195,6 +199,8 @@ Proved of the spells, parts and labels behind those:
 - A download with no parts of its own has all those of the nearest download on each side that has
   some, and keeps them under `--all-parts`. Targets aside, a redirect has just the parts that the
   log gives it, and no version has a part that no row names for its address.
+- A row under a redirect is left out of its parent's downloads just when it's for the target, or for an
+  address that the logs' redirects lead to from there.
 - A capture is possible only for a time in which nothing that was picked is ruled out, and
   mismatched only if there's no such time for those picks.
 - A finding is worked out for each fetch of a page that's judged.

@@ -3,9 +3,11 @@ part lemmas/archive
 
 import ./crawl_log { Row }
 import ./parts {
-  Credit, Link, Parts, are_all_parts_of, are_parts_of, counts_for, download_links, downloads_in,
-  has_part, is_hop, is_linked, is_on_the_way, is_redirect_part, is_under_redirect,
+  Credit, Link, Parts, are_all_parts_of, are_answered, are_asked, are_parts_of, counts_for,
+  download_links, downloads_in, has_part, is_hop, is_linked, is_on_the_way, is_redirect_part,
+  is_under_redirect,
 }
+import ./routes
 import ./terms { are_same_rows, is_redirect, is_under, rows_for, shows_usable }
 import ./timeline { Spell, are_in_order, are_spells_of, is_fetch_of }
 import ./times { Dated, Time }
@@ -169,9 +171,15 @@ pub spec fn are_resources_of(log: [Row], resources: [Resource]) -> Bool {
 }
 
 // The row names a part of this download of the resource.
-pub spec fn is_part_of(row: Row, resource: Resource, version: Version, credit: Credit) -> Bool {
+pub spec fn is_part_of(
+  log: [Row],
+  row: Row,
+  resource: Resource,
+  version: Version,
+  credit: Credit,
+) -> Bool {
   is_under(row, resource.address)
-    and not is_under_redirect(resource.spells, row.address, row.at, row.parent_fingerprint)
+    and not is_hop(log, resource.spells, row.address, row.at, row.parent_fingerprint)
     and counts_for(downloads_in(resource.spells), version, row.at, row.parent_fingerprint, credit)
 }
 
@@ -187,7 +195,7 @@ pub spec fn is_part_of_redirect(row: Row, resource: Resource, target: Text) -> B
 pub spec fn gets_parts(log: [Row], resource: Resource, i: Int, j: Int, credit: Credit) -> Bool {
   every k, spell in downloads_in(resource.spells) {
     not (is_on_the_way(k, i, j)
-      and any row in log { is_part_of(row, resource, spell.version, credit) })
+      and any row in log { is_part_of(log, row, resource, spell.version, credit) })
   }
 }
 
@@ -204,7 +212,7 @@ pub spec fn has_its_parts(
     every j, lender in downloads_in(resource.spells) {
       if gets_parts(log, resource, i, j, credit) {
         every row in log {
-          if is_part_of(row, resource, lender.version, credit) {
+          if is_part_of(log, row, resource, lender.version, credit) {
             any id, part in resources {
               part.address == row.address and has_part(resource.parts, spell.version, id)
             }
@@ -247,7 +255,8 @@ pub fn Archive.of(take rows: List<Row>, credit: Credit) -> Archive {
   var archive = Archive { resources: resources_of(histories, targets, proof_only(old rows)) }
   links = links_by_parent(histories)
   spec bare = archive.resources
-  archive.add_all_parts(links, credit)
+  connected = archive.connected(links, rows, proof_only(old rows))
+  archive.add_all_parts(links, credit, connected, proof_only(old rows))
   proof parts_are_from_log(old rows, credit, histories, links, bare, archive.resources)
   archive.unknown_parents.sort()
   archive.unknown_parents.dedup()
@@ -357,31 +366,73 @@ fn links_by_parent(histories: [History]) -> Map<Text, List<Link>> {
   links
 }
 
-fn Archive.add_all_parts(edit self, links: Map<Text, List<Link>>, credit: Credit) {
+// Which targets lead to which of the addresses that are under their redirects. All the parents are
+// asked about at once, so that they can share their searches.
+fn Archive.connected(
+  self,
+  links: Map<Text, List<Link>>,
+  rows: [Row],
+  log: ProofOnly<List<Row>>,
+) -> Set<(Text, Text)> {
+  proved require (every row in rows { log.has(row) }) and every row in log { rows.has(row) }
+  proved require every resource in @resources { are_in_order(resource.spells) }
+  claim are_all_answered(log, @resources, links, result)
+
+  var pairs = List<(Str, Str)>()
+  for done, resource in @resources {
+    invariant every earlier in @resources[..done] {
+      if links.get(earlier.address) is some(own) { are_asked(earlier.spells, own, pairs) }
+    }
+
+    if links.get(resource.address) is some(own) { pairs += parts.questions(resource.spells, own) }
+  }
+
+  routes.connected(rows, log, pairs)
+}
+
+fn Archive.add_all_parts(
+  edit self,
+  links: Map<Text, List<Link>>,
+  credit: Credit,
+  connected: Set<(Text, Text)>,
+  log: ProofOnly<List<Row>>,
+) {
   proved require are_sorted(@resources)
   proved require every resource in @resources {
     are_in_order(resource.spells) and resource.parts.is_empty()
   }
 
+  proved require are_all_answered(log, @resources, links, connected)
   claim differ_only_in_parts(@resources, old @resources)
-  claim every resource in @resources { has_linked_parts(resource, links, credit) }
+  claim every resource in @resources { has_linked_parts(log, resource, links, credit) }
 
   for parent, own in links {
     invariant every resource in @resources {
-      _rest.has(resource.address) or has_linked_parts(resource, links, credit)
+      _rest.has(resource.address) or has_linked_parts(log, resource, links, credit)
     }
 
-    @add_parts(parent, own, credit)
+    @add_parts(parent, own, credit, connected, log)
   }
 }
 
-fn Archive.add_parts(edit self, parent: Str, links: [Link], credit: Credit) {
+fn Archive.add_parts(
+  edit self,
+  parent: Str,
+  links: [Link],
+  credit: Credit,
+  connected: Set<(Text, Text)>,
+  log: ProofOnly<List<Row>>,
+) {
   proved require are_sorted(@resources)
   proved require every resource in @resources { are_in_order(resource.spells) }
+  proved require every resource in @resources {
+    if resource.address == parent { are_answered(log, resource.spells, links, connected) }
+  }
+
   claim differ_only_in_parts(@resources, old @resources)
   claim every id, resource in @resources {
     if resource.address == parent {
-      are_all_parts_of(resource.spells, links, credit, resource.parts)
+      are_all_parts_of(log, resource.spells, links, credit, resource.parts)
     } else {
       identical(resource, old @resources[id])
     }
@@ -393,7 +444,7 @@ fn Archive.add_parts(edit self, parent: Str, links: [Link], credit: Credit) {
   }
 
   edit resource = @resources[id]
-  resource.parts = parts.by_version(resource.spells, links, credit)
+  resource.parts = parts.by_version(resource.spells, links, credit, connected, log)
   if not resource.has_rows {
     @unknown_parents.push(parent)
     return

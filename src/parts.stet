@@ -2,6 +2,7 @@
 // parent by its address, which may have held many versions.
 import ./archive { Id }
 import ./crawl_log { Row }
+import ./routes
 import ./terms { reaches }
 import ./timeline { Spell, are_in_order }
 import ./times { Dated }
@@ -117,22 +118,21 @@ pub spec fn is_hop(
   }
 }
 
-// The links that count for the parent's downloads: all but those for a redirect's own target.
-pub spec fn download_links(spells: [Spell], links: [Link]) -> [Link] {
-  links.filter(
-    link => not is_under_redirect(spells, link.address, link.at, link.parent_fingerprint)
-  )
+// The links that count for the parent's downloads: all but those for the hops of its redirects.
+pub spec fn download_links(log: [Row], spells: [Spell], links: [Link]) -> [Link] {
+  links.filter(link => not is_hop(log, spells, link.address, link.at, link.parent_fingerprint))
 }
 
 // The downloads have their parts, as if there were no redirects. A redirect has just the parts that
 // are under it, apart from its target.
 pub spec fn are_all_parts_of(
+  log: [Row],
   spells: [Spell],
   links: [Link],
   credit: Credit,
   parts: Map<Version, Parts>,
 ) -> Bool {
-  are_parts_of(downloads_in(spells), download_links(spells, links), credit, parts)
+  are_parts_of(downloads_in(spells), download_links(log, spells, links), credit, parts)
     and every target: Text {
       every id: Id {
         has_part(parts, :redirect(target), id)
@@ -147,25 +147,30 @@ pub spec fn is_redirect_part(spells: [Spell], target: Text, link: Link) -> Bool 
 
 // Returns the parts for each version that has any. The same bytes always embed the same
 // addresses, so the spells of a version that came back share their parts.
-pub fn by_version(spells: [Spell], links: [Link], credit: Credit) -> Map<Version, Parts> {
-  proved require are_in_order(spells)
-  claim are_all_parts_of(spells, links, credit, result)
-  claim are_all_parts_of(spells, links, :last_fetched, result)
+pub fn by_version(
+  spells: [Spell],
+  links: [Link],
+  credit: Credit,
+  connected: Set<(Text, Text)>,
+  log: ProofOnly<List<Row>>,
+) -> Map<Version, Parts> {
+  proved require are_in_order(spells) and are_answered(log, spells, links, connected)
+  claim are_all_parts_of(log, spells, links, credit, result)
+  claim are_all_parts_of(log, spells, links, :last_fetched, result)
 
   if spells.all(spell => spell.version is :content(_)) {
     prove identical(downloads_in(spells), spells)
-      and identical(download_links(spells, links), links)
+      and identical(download_links(log, spells, links), links)
     return by_download(spells, links, credit)
   }
 
-  // A redirect takes no parts from the downloads, and its target is never one of theirs.
+  // A redirect takes no parts from the downloads, and its hops are never theirs.
   downloads = spells.filter(spell => spell.version is :content(_))
-  kept = links.filter(link => not targets_above(spells, link).has(link.address))
+  kept = without_hops(spells, links, connected, log)
   var parts = by_download(downloads, kept, credit)
   spec before = parts
   add_redirects(edit parts, by_redirect(spells, links))
   prove identical(downloads[..], downloads_in(spells))
-    and identical(kept[..], download_links(spells, links))
   proof redirects_change_nothing(downloads, kept, credit, before, parts)
   parts
 }
@@ -219,6 +224,91 @@ fn targets_above(spells: [Spell], link: Link) -> List<Str> {
 
   if link.parent_fingerprint is not none { return [] }
   last_fetched(spells, link.at).filter_map(spell => spell.version.target())
+}
+
+// What has to be asked of the logs' redirects to tell which links are hops: whether each target
+// leads to the other addresses that are under its redirect.
+pub fn questions(spells: [Spell], links: [Link]) -> List<(Str, Str)> {
+  proved require are_in_order(spells)
+  claim are_asked(spells, links, result)
+
+  if spells.all(spell => spell.version is :content(_)) { return [] }
+  var pairs = Set<(Str, Str)>()
+  for done, link in links {
+    invariant every earlier in links[..done] {
+      every target: Text {
+        if is_redirect_part(spells, target, earlier) { pairs.has((target, earlier.address)) }
+      }
+    }
+
+    spec before = pairs
+    targets = targets_above(spells, link)
+    for index, target in targets {
+      invariant every pair in before { pairs.has(pair) }
+      invariant every earlier in targets[..index] {
+        earlier == link.address or pairs.has((earlier, link.address))
+      }
+
+      if target != link.address { pairs.add((target, link.address)) }
+    }
+  }
+
+  pairs.keys()
+}
+
+pub spec fn are_asked(spells: [Spell], links: [Link], pairs: [(Str, Str)]) -> Bool {
+  every link in links {
+    every target: Text {
+      if is_redirect_part(spells, target, link) {
+        any pair in pairs { pair.0 == target and pair.1 == link.address }
+      }
+    }
+  }
+}
+
+// Of those questions, `connected` has just the ones where the target does.
+pub spec fn are_answered(
+  log: [Row],
+  spells: [Spell],
+  links: [Link],
+  connected: Set<(Text, Text)>,
+) -> Bool {
+  opaque
+  every link in links {
+    every target: Text {
+      if is_redirect_part(spells, target, link) {
+        connected.has((target, link.address)) == reaches(log, target, link.address)
+      }
+    }
+  }
+}
+
+fn without_hops(
+  spells: [Spell],
+  links: [Link],
+  connected: Set<(Text, Text)>,
+  log: ProofOnly<List<Row>>,
+) -> List<Link> {
+  proved require are_in_order(spells) and are_answered(log, spells, links, connected)
+  claim identical(result[..], download_links(log, spells, links))
+
+  prove every link in links { reaches(log, link.address, link.address) } by {
+    routes.reaches_itself(log, link.address)
+  }
+
+  prove every link in links {
+    is_led_to(spells, link, connected)
+      == is_hop(log, spells, link.address, link.at, link.parent_fingerprint)
+  }
+
+  links.filter(link => not is_led_to(spells, link, connected))
+}
+
+fn is_led_to(spells: [Spell], link: Link, connected: Set<(Text, Text)>) -> Bool {
+  proved require are_in_order(spells)
+
+  targets_above(spells, link)
+    .any(target => target == link.address or connected.has((target, link.address)))
 }
 
 // The parts of each redirect, other than its target.

@@ -65,6 +65,25 @@ test "a row for a redirect's target counts for no download, unless it names one"
   expect outline("{script}, t 1 - <p", credit) == "A:t >t:"
 }
 
+test "nor does a row for an address that the target leads to, whenever it did" {
+  script = "p 5 200 A, p 6 302 >t, t {each(0, 6, 9)} 302 >u, u {each(0, 9)} 302 >v, v 7 - <p"
+  credit = each(Credit.all)
+  expect outline(script, credit) == "A: >t:v"
+  expect outline("{script} =A", credit) == "A:v >t:"
+  expect outline("{script}, v 5 - <p", credit) == "A:v >t:v"
+}
+
+test "a row still counts if it only leads to the target, or another of the redirects leads to it" {
+  expect outline("p 1 200 A, p 2 302 >t, x 3 302 >t <p") == "A:x >t:x"
+  expect outline("p 1 200 A, p 2 302 >t, p 3 302 >u, t 4 302 >x, x 4 - <p") == "A:x >t: >u:x"
+}
+
+test "a picture under a later redirect stops a download from borrowing, but a hop doesn't" {
+  script = "p 1 200 A, x 1 404 <p, p 2 200 B, p 3 301 >t, t 3 301 >u"
+  expect outline("{script}, y 3 200 Y <p") == "A:x+ B:y+ >t:y"
+  expect outline("{script}, u 3 200 U <p") == "A:x B:x? >t:u"
+}
+
 test "redirects neither borrow nor lend, and get no parts from other versions" {
   script = "p 1 200 A, x 1 - <p, p 2 301 >t, p 3 200 B, p 4 301 >u, p 5 301 >v, y 5 - <p =A"
   expect outline(script) == "A:xy >t: B:xy? >u: >v:"

@@ -13,12 +13,12 @@ import ./chains { Stop, gets_out, has_way_out, is_best_first, is_chain, leads_to
 import ./crawl_log { Row }
 import ./findings { Finding, Item, is_finding_for, is_item_for, is_looped, items_in }
 import ./parts {
-  Credit, counts_for, downloads_are_in_order, downloads_in, has_part, is_latest, is_on_the_way,
-  is_under_redirect,
+  Credit, counts_for, downloads_are_in_order, downloads_in, has_part, is_hop, is_latest,
+  is_on_the_way, is_under_redirect,
 }
 import ./spans { Span }
 import ./terms {
-  Steps, is_evidence, is_first_try, is_unbroken, is_under, rows_for, shows, shows_content,
+  Steps, is_evidence, is_first_try, is_unbroken, is_under, reaches, rows_for, shows, shows_content,
   shows_usable, was_obtained, was_seen, was_downloaded, was_last_content, was_last_seen,
 }
 import ./timeline {
@@ -166,8 +166,10 @@ spec fn embeds(log: [Row], credit: Credit, parent: Text, version: Version, row: 
     } else if version is :redirect(_) {
       was_last_seen(rows_for(log, parent), version, row.at)
     } else {
-      not was_last_seen(rows_for(log, parent), :redirect(row.address), row.at)
-        and (credit is :every_version or was_last_content(rows_for(log, parent), version, row.at))
+      not (any target: Text {
+        was_last_seen(rows_for(log, parent), :redirect(target), row.at)
+          and reaches(log, target, row.address)
+      }) and (credit is :every_version or was_last_content(rows_for(log, parent), version, row.at))
     }
 }
 

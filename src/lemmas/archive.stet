@@ -108,11 +108,29 @@ spec fn differ_only_in_parts(a: [Resource], b: [Resource]) -> Bool {
   }
 }
 
-spec fn has_linked_parts(resource: Resource, links: Map<Text, List<Link>>, credit: Credit) -> Bool {
+spec fn has_linked_parts(
+  log: [Row],
+  resource: Resource,
+  links: Map<Text, List<Link>>,
+  credit: Credit,
+) -> Bool {
   if links.get(resource.address) is some(own) {
-    are_all_parts_of(resource.spells, own, credit, resource.parts)
+    are_all_parts_of(log, resource.spells, own, credit, resource.parts)
   } else {
     resource.parts.is_empty()
+  }
+}
+
+spec fn are_all_answered(
+  log: [Row],
+  resources: [Resource],
+  links: Map<Text, List<Link>>,
+  connected: Set<(Text, Text)>,
+) -> Bool {
+  every resource in resources {
+    if links.get(resource.address) is some(own) {
+      are_answered(log, resource.spells, own, connected)
+    }
   }
 }
 
@@ -128,7 +146,7 @@ proof fn parts_are_from_log(
   require are_resources_of(log, bare), differ_only_in_parts(resources, bare)
   require bare.size == histories.size,
     every id, resource in bare { resource.address == histories[id].address }
-  require every resource in resources { has_linked_parts(resource, links, credit) }
+  require every resource in resources { has_linked_parts(log, resource, links, credit) }
   claim are_resources_of(log, resources)
   claim every resource in resources { has_its_parts(log, credit, resources, resource) }
 
@@ -165,14 +183,14 @@ proof fn links_give_parts(
   links: [Link],
 ) {
   require are_links_to(log, resources, resource.address, links)
-  require are_all_parts_of(resource.spells, links, credit, resource.parts)
+  require are_all_parts_of(log, resource.spells, links, credit, resource.parts)
   claim has_its_parts(log, credit, resources, resource)
 
   downloads = downloads_in(resource.spells)
-  kept = download_links(resource.spells, links)
+  kept = download_links(log, resource.spells, links)
   prove every row in log {
     every version: Version {
-      if is_part_of(row, resource, version, credit) {
+      if is_part_of(log, row, resource, version, credit) {
         any link in kept {
           is_row_of(resources, link, row)
             and counts_for(downloads, version, link.at, link.parent_fingerprint, credit)
@@ -183,7 +201,7 @@ proof fn links_give_parts(
 
   prove every spell in downloads {
     if is_linked(downloads, spell.version, kept, credit) {
-      any row in log { is_part_of(row, resource, spell.version, credit) }
+      any row in log { is_part_of(log, row, resource, spell.version, credit) }
     }
   }
 

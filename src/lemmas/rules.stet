@@ -332,7 +332,7 @@ proof fn embedded_is_part(log: [Row], credit: Credit, resource: Resource, spell:
   require are_spells_of(rows_for(log, resource.address), resource.spells)
   require resource.spells.has(spell), spell.version is :content(_)
   require embeds(log, credit, resource.address, spell.version, row)
-  claim is_part_of(row, resource, spell.version, credit)
+  claim is_part_of(log, row, resource, spell.version, credit)
 
   rows = rows_for(log, resource.address)
   prove every other in resource.spells {
@@ -435,7 +435,7 @@ proof fn some_part_is_there(
 }
 
 spec fn is_given_parts(log: [Row], credit: Credit, resource: Resource, spell: Spell) -> Bool {
-  any row in log { is_part_of(row, resource, spell.version, credit) }
+  any row in log { is_part_of(log, row, resource, spell.version, credit) }
 }
 
 spec fn is_named_by(log: [Row], archive: Archive, parent: Text, id: Id) -> Bool {
@@ -452,7 +452,7 @@ proof fn some_spell_has_parts(log: [Row], credit: Credit, resource: Resource) {
   prove every spell in downloads_in(resource.spells) {
     every row in log {
       if embeds(log, credit, resource.address, spell.version, row) {
-        is_part_of(row, resource, spell.version, credit)
+        is_part_of(log, row, resource, spell.version, credit)
       }
     }
   } by {
