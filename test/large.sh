@@ -111,6 +111,20 @@ for (i = 0; i < n; i++) {
 }
 row("hop" n, 0, "x", 1, "hop" n)'
 
+# A page moves by one long chain, and every hop is logged under its old address.
+check long_move "2 consistent, 0 possible" 'row("home", 0, "h", 0, ""); redirect("home", 1, "hop0", "")
+for (i = 0; i < n; i++) redirect("hop" i, 1, "hop" (i + 1), "home")
+row("hop" n, 1, "x", 0, "home")'
+
+# Many pages move behind one sign-in, which leads somewhere new each time. Their lost pictures all
+# lead to one address, and everything is logged under the old pages.
+check sign_in "$((2 * count)) consistent, 0 possible" 'for (i = 0; i < n; i++) {
+  row("old" i, 2 * i, "p", 0, ""); at = 2 * i + 1
+  redirect("old" i, at, "new" i, ""); redirect("new" i, at, "login", "old" i)
+  redirect("login", at, "token" i, "old" i); row("token" i, at, "t", 0, "old" i)
+  redirect("photo" i, at, "gone", "photo" i); row("gone", at, "g", 1, "old" i)
+}'
+
 # Many pages and their pictures are crawled again, and only the 304s show them live together.
 check recrawl "$((2 * count)) consistent, 0 possible" 'for (i = 0; i < n; i++) {
   row("page" i, i, "p", 0, ""); row("photo" i, i + 1, "x", 0, "page" i)
