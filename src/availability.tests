@@ -1,3 +1,4 @@
+import tasks
 import ./helpers { rows, second }
 
 // The moments closest to these seconds at which the first spell of p is known to have been whole.
@@ -31,4 +32,31 @@ test "a style sheet is whole only while its own parts are" {
 test "parts that embed each other can be whole" {
   script = "p 50 200 A ~0, a 40 200 X ~0 <p, b 45 200 X ~30 <a, a 40 - <b, p 50 - <b"
   expect closest(script, [0, 50]) == [30, 40]
+}
+
+// Fails if finding when each part was whole takes more than 500 bytes for each row.
+fn check_memory(lines: [Text]) {
+  log = rows(lines.join(","))
+  memory = 500 * log.size
+  archive = Archive.of(log, :last_fetched)
+  tasks.isolated(limits: tasks.Limits { memory }, () => {
+    _ = Availability.of(archive, spell => spell.known)
+    _ = Availability.of(archive, spell => [spell.possible])
+  })
+}
+
+const page_count = 500
+
+test "lost pictures that redirect to one changing address take little memory" {
+  check_memory(List.filled_by(2 * page_count, fetch => {
+    (page, at) = (fetch % page_count, 2 * fetch)
+    "p{page} {at} 200 P, x{page} {at} 302 >gone <p{page}, gone {at} 200 G{at} <x{page}"
+  }))
+}
+
+test "a shared pixel that redirects to a new address and back takes little memory" {
+  check_memory(List.filled_by(page_count, page => {
+    at = 5 * page
+    "p{page} {at} 200 P, ad {at} 302 >t{page} <p{page}, t{page} {at + 1} 302 >ad <ad, ad {at + 2} 200 A <t{page}"
+  }))
 }
