@@ -1,3 +1,4 @@
+import random
 import tasks
 import ./helpers { rows, second }
 
@@ -59,4 +60,57 @@ test "a shared pixel that redirects to a new address and back takes little memor
     at = 5 * page
     "p{page} {at} 200 P, ad {at} 302 >t{page} <p{page}, t{page} {at + 1} 302 >ad <ad, ad {at + 2} 200 A <t{page}"
   }))
+}
+
+// How the address at the end of every chain comes to have a long history.
+type Churn = content | date | failure | outage | part | bounce
+
+fn Churn.rows_at(self, at: Int, parent: Str) -> Text {
+  steady = "end {at} 200 E <{parent}"
+  match self {
+    :content => "end {at} 200 E{at} <{parent}"
+    :date => "{steady} ~{at}"
+    :failure => "{steady}, end {at + 2} 503 <{parent}"
+    :outage => "{steady}, end {at + 2} 404 <{parent}"
+    :part => "{steady}, clock {at} 200 C{at} <end"
+    :bounce => "{steady}, end {at + 1} 302 >t{at} <{parent}, t{at} {at + 2} 302 >end <end"
+  }
+}
+
+// Each page's picture leads to that address in two or three crawls, by some hops of its own and
+// then some that all share, which may fail now and then. The hops are logged in any of three ways,
+// and the pictures may have been downloaded in an earlier crawl.
+test "memory grows in step with the log, however parts lead to an address that keeps changing" (
+  seed: u32,
+  churn: Churn,
+) {
+  var rng = random.new(seed), lines = List<Text>()
+  (own_count, shared_count, logging) = (rng.below(3), rng.below(3), rng.below(3))
+  (first_lost, lost_count, failure_gap) = (rng.below(2), 2 + rng.below(2), 2 + rng.below(40))
+  for fetch in 0..(first_lost + lost_count) * page_count {
+    (page, at) = (fetch % page_count, 5 * fetch)
+    lines.push("p{page} {at} 200 P")
+    if fetch < first_lost * page_count {
+      lines.push("x{page} {at} 200 X <p{page}")
+      continue
+    }
+
+    chain = ["x{page}"]
+      + List.filled_by(own_count, hop => "own{page}.{hop}")
+      + List.filled_by(shared_count, hop => "shared{hop}")
+      + ["end"]
+    for hop, address in chain {
+      parent = if hop == 0 { "p{page}" } else { ["p{page}", chain[0], chain[hop - 1]][logging] }
+      if address == "end" {
+        lines.push(churn.rows_at(at, parent))
+      } else {
+        lines.push("{address} {at} 302 >{chain[hop + 1]} <{parent}")
+        if hop > own_count and (fetch + hop) % failure_gap == 0 {
+          lines.push("{address} {at + 3} 503 <{parent}")
+        }
+      }
+    }
+  }
+
+  check_memory(lines)
 }
