@@ -216,6 +216,7 @@ Only tested, against brute-force models that work from the rows of random logs:
 
 Also only tested:
 - That `--all-parts` turns on the stricter test, and never gives a better label.
+- That memory grows in step with the log when many parts redirect to one address that keeps changing.
 - That the order of rows, their split into files and the spelling of escapes make no difference.
 - The rest of reading logs, comparing addresses, resolving locations, choosing the pages to judge, and the warnings.
 - The printed reports: that every finding is in them, the word for each label, and the words, times
@@ -230,12 +231,14 @@ product of two counts:
 
 | The log has | Example | Takes |
 |-|-|-|
-| long-lived frames that share a part which changes at each fetch | 16,000 frames | 3 s, 2.7 GB |
-| long-lived pages that share two such parts | 16,000 pages | 11 s |
+| long-lived pages that share two parts which change at each fetch | 16,000 pages | 12 s |
+| long-lived frames or redirects that share two such parts | 16,000 frames | 11 s, 4.3 GB |
+| long-lived parts that redirect to one such address by a shared hop which often fails, if that address is logged under them | 64,000 parts | 8 s |
 | a page with many captures and many parts | 8,000 of each | 7 s |
 | a page with many versions that borrow their parts | 50,000 versions, 200 parts | 2 s, 540 MB |
 | a page with many versions and parts, under `--all-parts` | 4,000 of each | 2 s, 250 MB |
 | a chain of frames that each embed both of their neighbors | 8,000 frames | 4 s |
+| moved pages that lead to thousands of addresses, each with its own part that thousands of others lead to | 8,000 pages | 12 s |
 
 A page's later hops cost as frames do, if they're logged under its first address. And the time doubles
 with each fork in a page's chain that's within one second, if the chain later comes back to both of

@@ -2,12 +2,13 @@
 // A redirect is whole only while it leads to a download that is.
 import graph
 import ./archive { Archive, Id }
+import ./moments { Moments }
 import ./spans { Direction, Span }
 import ./timeline { Spell }
 import ./times { Time }
 
 // When each part was whole, by one standard of what counts as live. It's indexed by Id.
-pub type Availability { whole: List<List<Span>> }
+pub type Availability { whole: List<Moments> }
 
 // `live` gives the moments at which a spell counts as live.
 pub fn Availability.of(archive: Archive, live: fn(Spell) -> List<Span>) -> Availability {
@@ -36,28 +37,36 @@ pub fn Availability.of(archive: Archive, live: fn(Spell) -> List<Span>) -> Avail
 
   // Everything starts as whole and is narrowed, so style sheets that import each other can be
   // whole.
-  var availability = Availability { whole: List.filled(ids.size, [spans.all_time]) }
+  var availability = Availability { whole: List.filled(ids.size, Moments.of([spans.all_time])) }
   loop {
     embedded_in.iterate_to_fixed_point(order, List.filled(ids.size, true), id => {
       whole = availability.moments_of(archive, id, live, Map())
-      has_changed = whole != availability.whole[id]
-      availability.whole[id] = whole
-      has_changed
+      update(edit availability.whole[id], whole, embedded_in.successors(id).size)
     })
 
     // But redirects that lead to each other mustn't be, so these start as never whole and are
     // widened. What that takes away may narrow the rest again.
-    var widened = Map.of(redirecting, id => (Id(id), List<Span>()))
+    var widened = Map.of(redirecting, id => (Id(id), Moments.of([])))
     embedded_in.iterate_to_fixed_point(redirecting, List.filled(ids.size, true), id => {
       whole = availability.moments_of(archive, id, live, widened)
-      has_changed = whole != widened[id]
-      widened[id] = whole
-      has_changed
+      update(edit widened[id], whole, embedded_in.successors(id).size)
     })
 
-    if widened.all((id, whole) => whole == availability.whole[id]) { return availability }
+    if widened.all((id, whole) => whole.seconds() == availability.whole[id].seconds()) {
+      return availability
+    }
+
     for id, whole in widened { availability.whole[id] = whole }
   }
+}
+
+// Returns whether the moments changed. They're only ever narrowed or only widened, so their count
+// tells.
+fn update(edit stored: Moments, take found: Moments, user_count: Size) -> Bool {
+  if found.seconds() == stored.seconds() { return false }
+  found.share(user_count)
+  stored = found
+  true
 }
 
 // When an address was whole, going by its parts and targets. Those in `targets` are looked up
@@ -67,24 +76,24 @@ fn Availability.moments_of(
   archive: Archive,
   id: Id,
   live: fn(Spell) -> List<Span>,
-  targets: Map<Id, List<Span>>,
-) -> List<Span> {
+  targets: Map<Id, Moments>,
+) -> Moments {
   resource = archive.resources[id]
-  spans.union(resource.spells.flat_map(spell => {
-    moments = @narrow(live(spell), resource.parts_of(spell))
-    target = archive.target_of(spell) else return moments
-    spans.intersection(moments, targets.get(target) else @whole[target])
+  moments.union(resource.spells.map(spell => {
+    own = @narrow(Moments.of(live(spell)), resource.parts_of(spell))
+    target = archive.target_of(spell) else return own
+    own.intersection(targets.get(target) else @whole[target])
   }))
 }
 
-fn Availability.narrow(self, take moments: List<Span>, parts: [Id]) -> List<Span> {
-  for part in parts { moments = spans.intersection(moments, @whole[part]) }
-  moments
+fn Availability.narrow(self, take own: Moments, parts: [Id]) -> Moments {
+  for part in parts { own = own.intersection(@whole[part]) }
+  own
 }
 
 // Whether something that's live at the moments `own`, and has these parts, was whole at `at`.
 pub fn Availability.is_whole(self, own: [Span], parts: [Id], at: Time) -> Bool {
-  spans.covers(own, at) and parts.all(part => spans.covers(@whole[part], at))
+  spans.covers(own, at) and parts.all(part => @whole[part].has(at))
 }
 
 // Each set of moments in turn moves `at` on to its next one, until none has to.
@@ -99,7 +108,7 @@ pub fn Availability.first_whole(
   loop {
     start = at
     for live in own { at = try spans.first_from(live, at, direction) }
-    for part in parts { at = try spans.first_from(@whole[part], at, direction) }
+    for part in parts { at = try @whole[part].first_from(at, direction) }
     if at == start { return at }
   }
 }
@@ -113,7 +122,7 @@ pub fn Availability.closest_moments(
   parts: [Id],
   fetches: [Time],
 ) -> List<Time>? {
-  var moments = List<Time>(), earlier: Time? = none, later: Time? = none
+  var closest = List<Time>(), earlier: Time? = none, later: Time? = none
   for index, at in fetches {
     // The last search still holds until its later moment is passed, so no time is searched over
     // again.
@@ -122,12 +131,12 @@ pub fn Availability.closest_moments(
       later = @first_whole(own, parts, at, :later)
     }
 
-    moments.push(match (earlier, later) {
+    closest.push(match (earlier, later) {
       (some(before), some(after)) => if at - before <= after - at { before } else { after }
       (some(only), none) | (none, some(only)) => only
       (none, none) => return none
     })
   }
 
-  moments
+  closest
 }

@@ -17,6 +17,8 @@ pub fn Span.end(self) -> Dated? { Dated.of(@to) }
 
 pub fn Span.has(self, at: Time) -> Bool { @from <= at <= @to }
 
+pub fn Span.seconds(self) -> Int { @to - @from + 1 }
+
 pub fn Span.overlap(self, other: Span) -> Span? {
   from = max(@from, other.from)
   to = min(@to, other.to)
@@ -55,6 +57,18 @@ pub fn intersection(few: [Span], many: [Span]) -> List<Span> {
   }
 
   common
+}
+
+// The moments that aren't in the set.
+pub fn gaps(spans: [Span]) -> List<Span> {
+  var between = List<Span>(), from = far_past
+  for span in spans {
+    if from < span.from { between.push(Span { from, to: span.from - 1 }) }
+    from = span.to + 1
+  }
+
+  if from <= far_future { between.push(Span { from, to: far_future }) }
+  between
 }
 
 // How many of the spans are over by `at`.

@@ -26,6 +26,12 @@ test "an intersection has the moments of both" (
   expect moments(intersection(left, right)) == moments(left).filter(at => moments(right).has(at))
 }
 
+test "the gaps have every other moment" (drawn: List<(Small, Length)>, at: Small) {
+  set = union(spans_of(drawn))
+  expect union(set + gaps(set)) == [all_time] and covers(gaps(set), at) != covers(set, at)
+  expect gaps(gaps(set)) == set
+}
+
 test "searches agree with a plain list" (drawn: List<(Small, Length)>, at: Small) {
   set = union(spans_of(drawn))
   expect first_from(set, at, :earlier) == moments(set).filter(moment => moment <= at).last()

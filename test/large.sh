@@ -111,6 +111,18 @@ for (i = 0; i < n; i++) {
 }
 row("hop" n, 0, "x", 1, "hop" n)'
 
+# Many pages are crawled twice, and their lost pictures lead to one address that changes at each fetch.
+check lost "$((2 * count)) consistent, 0 possible" 'for (at = 0; at < 2 * n; at++) {
+  i = at % n; row("page" i, at, "p", 0, "")
+  redirect("photo" i, at, "gone", "page" i); row("gone", at, "g" at, 0, "photo" i)
+}'
+
+# Many pages share a pixel that redirects each time to a new address, which redirects back.
+check pixel "0 consistent, $count possible" 'for (i = 0; i < n; i++) {
+  row("page" i, 5 * i, "p", 0, ""); redirect("ad", 5 * i, "token" i, "page" i)
+  redirect("token" i, 5 * i + 1, "ad", "ad"); row("ad", 5 * i + 2, "a", 0, "token" i)
+}'
+
 # A page moves by one long chain, and every hop is logged under its old address.
 check long_move "2 consistent, 0 possible" 'row("home", 0, "h", 0, ""); redirect("home", 1, "hop0", "")
 for (i = 0; i < n; i++) redirect("hop" i, 1, "hop" (i + 1), "home")
