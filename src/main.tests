@@ -199,6 +199,50 @@ test "an address has one history under all its spellings, and --url takes any" w
   })
 }
 
+test "an address with a space before its # has one history with the escaped form" with scenarios {
+  with_tool(() => {
+    log = redirect_header + """
+      http://elm.example/f.eot? #iefix,2026-03-01T10:00:00Z,200,A,,http://elm.example/,
+      http://elm.example/old,2026-03-03T10:00:00Z,200,old1,,,
+      http://elm.example/f.eot?%20,2026-03-03T10:00:00Z,200,B,,http://elm.example/old,
+      http://elm.example/,2026-03-04T10:00:00Z,200,home1,,,
+      http://elm.example/f.eot? #iefix,2026-03-05T10:00:00Z,200,A,,http://elm.example/,
+      """
+    expect run_command("judge -", input: log) == printed("""
+      possible    2026-03-04T10:00:00Z  http://elm.example/
+        Everything may have been live from 2026-03-01T10:00:01Z to 2026-03-05T09:59:59Z. As of 2026-03-04T10:00:00Z:
+        live         http://elm.example/           home1  fetched 2026-03-04T10:00:00Z, known live at 2026-03-04T10:00:00Z
+        unconfirmed  http://elm.example/f.eot?%20  B      fetched 2026-03-03T10:00:00Z, known live at 2026-03-03T10:00:00Z
+
+      consistent  2026-03-03T10:00:00Z  http://elm.example/old
+        Everything was live at 2026-03-03T10:00:00Z.
+        live  http://elm.example/old        old1  fetched 2026-03-03T10:00:00Z, known live at 2026-03-03T10:00:00Z
+        live  http://elm.example/f.eot?%20  B     fetched 2026-03-03T10:00:00Z, known live at 2026-03-03T10:00:00Z
+
+      2 captures: 1 consistent, 1 possible, 0 mismatched, 0 incomplete
+      """)
+  })
+}
+
+test "spaces before a # are escaped in each column and in --url" with scenarios {
+  with_tool(() => {
+    log = redirect_header + """
+      http://elm.example/a%20%20,2026-03-01T10:00:00Z,301,,,,/b #top
+      http://elm.example/b%20,2026-03-01T10:00:00Z,200,b1,,http://elm.example/a  #x,
+      HTTP://elm.example:80/c #,2026-03-01T10:00:00Z,404,,,http://elm.example/b #y,
+      """
+    expect run_command(`judge - --url "http://elm.example/a  #top"`, input: log) == printed("""
+      incomplete  2026-03-01T10:00:00Z  http://elm.example/a%20%20
+        The logs have no content for some of it. As of the page's fetch:
+        live     http://elm.example/a%20%20  redirect  fetched 2026-03-01T10:00:00Z, known live at 2026-03-01T10:00:00Z -> http://elm.example/b%20
+        live     http://elm.example/b%20     b1        fetched 2026-03-01T10:00:00Z, known live at 2026-03-01T10:00:00Z
+        missing  http://elm.example/c%20     -         no content (status 404)
+
+      1 capture: 0 consistent, 0 possible, 0 mismatched, 1 incomplete
+      """)
+  })
+}
+
 test "a 304 with the digest of no bytes says nothing, but one with another is a version"
     with scenarios {
   with_tool(() => {
