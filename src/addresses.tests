@@ -78,6 +78,32 @@ test "a run of escapes is read once, however each is spelled" (seed: u32) {
   expect normalize("http://a.org/{spelled}") == url.resolve("http://a.org/", "./{plain}")
 }
 
+test "escaping any of its spaces, or changing its fragment, leaves an address the same" (
+  seed: u32,
+) {
+  pieces = " , , ,a,/,?,.,..,é,\u{a0},%,%2,%20,|,[,\",:,@".split(',').list()
+  var rng = random.new(seed), written = "", respelled = "", escaped = ""
+  for _ in 0..rng.below(8) {
+    piece = pieces[rng.below(pieces.size)]
+    written += piece
+    respelled += if rng.below(2) == 0 { piece.replace(" ", "%20") } else { piece }
+    escaped += piece.replace(" ", "%20")
+  }
+
+  fragments = ["#", "#top", "# a ", "##", "#\t"]
+  (first, second) = (fragments[rng.below(5)], fragments[rng.below(5)])
+  for start in ["http://a.org/", "HTTP://a.org:80?", "http://ann@münchen.example/", "data:,"] {
+    expected = normalize(start + escaped)
+    expect normalize(start + written + first) == expected
+    expect normalize(start + respelled + second) == expected
+  }
+
+  for start in ["/x", "x/", "?", "//b.org/", "https://b.org/"] {
+    expected = resolve("http://a.org/b/c", start + escaped)
+    expect resolve("http://a.org/b/c", start + written + first) == expected
+  }
+}
+
 test "a % that begins no escape is never made to begin one" {
   start = each("http://a.org/", "http://a.org/?")
   expect normalize(start + each("%%32%46", "%2%46", "%%32F")) == "{start}%252F"
@@ -100,7 +126,7 @@ test "a location is resolved against its address, and then normalized" {
     ("10:30.png", "http://{host}/a/10:30.png"),
     ("?r", "http://{host}/a/b?r"),
     ("#top", "http://{host}/a/b?q/"),
-    ("/x #y", "http://{host}/x #y"),
+    ("/x #y", "http://{host}/x%20"),
     (`/x\y`, "http://{host}" + `/x\y`),
   )
   expect resolve("http://{host}/a/b?q/", location) == target
@@ -118,9 +144,6 @@ test "a location is resolved as the url library would, wherever that can" (seed:
   for _ in 0..rng.below(6) { location += pieces[rng.below(pieces.size)] }
   target = resolve(normalize(base), location)
   expect normalize(target) == target
-
-  // Any address is kept as it's written if a space comes just before its fragment.
-  if base.contains(" #") or location.contains(" #") { return }
   if url.resolve(normalize(base), location) is some(expected) {
     expect target == normalize(expected)
   }
