@@ -26,6 +26,7 @@
 11. Redirects never change the answers for a log without a `location`.
 12. A 304 never brings content that wasn't downloaded from its own address.
 13. Without `--trust-304`, a bare 304 is never a fetch of any version.
+14. In a valid address, writing a space before its `#` as `%20` never changes an answer.
 
 ## Other rules
 - Only 200 and 203 bring content. A version that a 304 names can be picked only if it was also

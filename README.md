@@ -53,10 +53,10 @@ fetched by then. `judge --all-parts` counts it for every version, which is the s
 
 Addresses in `url`, `parent`, `location` and `--url` are compared without their fragments, default
 ports, `.` and `..`, or the case of the scheme and host. A space or a non-ASCII letter after the host
-is escaped. In a path or a query, the escape of an ASCII letter, a digit or one of `-._~` is that
-character, and `|`, `^`, `{` and `}` are always escaped. Every other escape stays one and is printed
-in capitals, so `a%2fb` is `a%2Fb` but not `a/b`. Text that isn't a whole and valid URL, such as one
-with a backslash in its path, is compared as it's written, as fingerprints are.
+is escaped, even just before the `#`. In a path or a query, the escape of an ASCII letter, a digit or
+one of `-._~` is that character, and `|`, `^`, `{` and `}` are always escaped. Every other escape stays
+one and is printed in capitals, so `a%2fb` is `a%2Fb` but not `a/b`. Text that isn't a whole and valid
+URL, such as one with a backslash in its path, is compared as it's written, as fingerprints are.
 
 ## What counts as evidence
 A *spell* is a run of fetches of one version. It ends when the address has another version, is gone

@@ -5,7 +5,8 @@ import url
 // Leaves out what a server never sees, such as a fragment or the case of the host. Text that isn't
 // a whole URL is kept as it's written.
 pub fn normalize(address: Str) -> Text {
-  sent = address.cut('#').0
+  // The # is kept for now, since the url library refuses text that ends in a space.
+  sent = if address.find('#') is some(at) { address[..at + 1] } else { address }
   normalize_url(sent) else normalize_around_host(sent) else address
 }
 
@@ -45,7 +46,7 @@ fn normalize_url(address: Str) -> Text? {
   if parts.raw_host is not none and parts.path == "" { parts.path = "/" }
   path = normalize_escapes(escape_marks(parts.path))
   query = parts.query.map(query => normalize_escapes(escape_marks(query)))
-  url.Parts { ..parts, path, query }.text()
+  url.Parts { ..parts, path, query, fragment: none }.text()
 }
 
 // Some tools escape these and some don't, and the url library accepts both.
@@ -104,7 +105,7 @@ fn normalize_around_host(address: Str) -> Text? {
   "{normal[..start]}{unicode.lower(host)}{normal[start + 1..]}"
 }
 
-const after_authority = ascii_set("/?")
+const after_authority = ascii_set("/?#")
 
 expect normalize("HTTP://Example.ORG:80") == "http://example.org/"
 expect normalize("https://example.org:443/a/../b c.svg#icon") == "https://example.org/b%20c.svg"
