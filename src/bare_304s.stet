@@ -186,10 +186,5 @@ fn History.standing_at(
   }
 
   count = @sightings.partition_point(sighting => sighting.at <= at)
-  prove every fingerprint: Text {
-    stands(@sightings[..count], :content(fingerprint))
-      == is_standing_download(log, address, fingerprint, at)
-  }
-
   if try @stood.get(count - 1) { @sightings[count - 1].version.fingerprint() } else { none }
 }

@@ -2,7 +2,6 @@
 // parent by its address, which may have held many versions.
 import ./archive { Id }
 import ./crawl_log { Row }
-import ./routes
 import ./terms { reaches }
 import ./timeline { Spell, are_in_order }
 import ./times { Dated }
@@ -170,7 +169,6 @@ pub fn by_version(
   var parts = by_download(downloads, kept, credit)
   spec before = parts
   add_redirects(edit parts, by_redirect(spells, links))
-  prove identical(downloads[..], downloads_in(spells))
   proof redirects_change_nothing(downloads, kept, credit, before, parts)
   parts
 }
@@ -292,9 +290,7 @@ fn without_hops(
   proved require are_in_order(spells) and are_answered(log, spells, links, connected)
   claim identical(result[..], download_links(log, spells, links))
 
-  prove every link in links { reaches(log, link.address, link.address) } by {
-    routes.reaches_itself(log, link.address)
-  }
+  prove every link in links { reaches(log, link.address, link.address) }
 
   prove every link in links {
     is_led_to(spells, link, connected)

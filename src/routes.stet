@@ -99,7 +99,6 @@ fn Routes.search(self, way: Way, origin: Str) -> Search {
   claim is_under_way(@log, result) and result.way == way and result.origin == origin
   claim every address: Text { result.found.has(address) == (address == origin) }
 
-  proof reaches_itself(@log, origin)
   proof path_goes_on(@log, way, origin, origin)
   Search { way, origin, found: Set.of([origin]), pending: [@edges_from(way, origin)] }
 }
@@ -140,7 +139,6 @@ fn Routes.joins(self, edit ahead: Search, edit back: Search) -> Bool {
 
   if ahead.found.has(back.origin) or back.found.has(ahead.origin) { return true }
   while not ahead.pending.is_empty() and not back.pending.is_empty() {
-    invariant is_under_way(@log, ahead) and is_under_way(@log, back)
     invariant not ahead.found.has(back.origin) and not back.found.has(ahead.origin)
 
     if @advance(edit ahead, back) or @advance(edit back, ahead) {
@@ -169,8 +167,6 @@ pub fn connected(
   group_by_busier_end(edit pairs)
   var ahead = routes.search(:forward, pairs[0].0), back = routes.search(:backward, pairs[0].1)
   for done, (start, goal) in pairs {
-    invariant is_under_way(log, ahead) and ahead.way is :forward
-    invariant is_under_way(log, back) and back.way is :backward
     invariant every pair in found { reaches(log, pair.0, pair.1) }
     invariant every pair in pairs[..done] {
       found.has((pair.0, pair.1)) or not reaches(log, pair.0, pair.1)

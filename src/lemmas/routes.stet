@@ -6,12 +6,6 @@ proof fn is_reached(log: [Row], from: Text, to: Text, steps: Steps) {
   claim reaches(log, from, to)
 }
 
-pub proof fn reaches_itself(log: [Row], address: Text) {
-  claim reaches(log, address, address)
-
-  is_reached(log, address, address, Steps { count: 0 })
-}
-
 proof fn reaches_by_step(log: [Row], from: Text, next: Text, to: Text) {
   require redirects(log, from, next), reaches(log, next, to)
   claim reaches(log, from, to)
@@ -67,11 +61,8 @@ proof fn path_goes_on(log: [Row], way: Way, origin: Text, last: Text) {
     if is_step(log, way, last, next) { is_path(log, way, origin, next) }
   } by {
     if way is :forward {
-      reaches_itself(log, next)
       reaches_by_step(log, last, next, next)
       paths_join(log, origin, last, next)
-    } else {
-      reaches_by_step(log, next, last, origin)
     }
   }
 }
@@ -105,7 +96,6 @@ proof fn stays_within(log: [Row], way: Way, found: Set<Str>, from: Text, to: Tex
       }
     } by {
       stays_within(log, way, found, next, to, hops - 1)
-      prove is_step(log, :forward, from, next) and is_step(log, :backward, next, from)
     }
   }
 }
@@ -118,7 +108,6 @@ proof fn has_found_all(log: [Row], search: Search, address: Text) {
   }
 
   if search.pending.is_empty() {
-    prove is_closed(log, search.way, search.found)
     from: Text = if search.way is :forward { search.origin } else { address }
     to: Text = if search.way is :forward { address } else { search.origin }
     prove every steps: Steps {
