@@ -218,7 +218,8 @@ Also only tested:
 - That `--all-parts` turns on the stricter test, and never gives a better label.
 - That memory grows in step with the log when many parts redirect to one address that keeps changing.
 - That the order of rows, their split into files and the spelling of escapes make no difference.
-- The rest of reading logs, comparing addresses, resolving locations, choosing the pages to judge, and the warnings.
+- The rest of reading logs, and comparing addresses, resolving locations, choosing the pages to judge
+  and the warnings.
 - The printed reports: that every finding is in them, the word for each label, and the words, times
   and notes beside each part.
 
