@@ -1,7 +1,7 @@
-import ./helpers { assemble_page, name, rows, second, span }
+import ./helpers { assemble_page, name, page_in, rows, second, span }
 
 fn assemblies(archive: Archive) -> List<Assembly> {
-  assemble_page(Assembler(archive), archive.find("p") else panic("every script has p"))
+  assemble_page(Assembler(archive), page_in(archive))
 }
 
 fn verdicts(script: Str) -> List<Verdict> {

@@ -1,11 +1,11 @@
 import random
 import tasks
-import ./helpers { rows, second }
+import ./helpers { page_in, rows, second }
 
 // The moments closest to these seconds at which the first spell of p is known to have been whole.
 fn closest(script: Str, seconds: [Int]) -> List<Int>? {
   archive = Archive.of(rows(script), :last_fetched)
-  page = archive.resources[archive.find("p") else panic("every script has p")]
+  page = archive.resources[page_in(archive)]
   known = Availability.of(archive, spell => spell.known)
   fetches: List<Time> = seconds.map(count => second(count))
   moments =

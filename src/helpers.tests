@@ -1,5 +1,5 @@
 // Short ways to write and judge logs in tests.
-import ./archive { Id }
+import ./archive { Archive, Id }
 import ./assembly { Assembler, Assembly }
 import ./crawl_log { Row }
 import ./spans { Span }
@@ -41,6 +41,9 @@ fn row(line: Str) -> Row {
 }
 
 fn read_second(word: Str) -> Dated { second(word.to_int() else panic("a second is a number")) }
+
+// Scripts call their page p.
+pub fn page_in(archive: Archive) -> Id { archive.find("p") else panic("the script has no p") }
 
 pub fn assemble_page(assembler: Assembler, page: Id) -> List<Assembly> {
   assembler.plan_page(page).map(plan => assembler.assemble(page, plan))

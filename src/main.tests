@@ -8,7 +8,7 @@ fn judge_in_little_memory(script: Str, options: Judge) -> List<Label> {
   log: ProofOnly<List<Row>> = proof_only(rows)
   archive = Archive.of(rows, options.credit())
   assembler = Assembler(archive)
-  page = archive.find("p") else panic("every script has p")
+  page = helpers.page_in(archive)
   tasks.isolated(limits: tasks.Limits { memory: 2 << 20 }, () => {
     options.report_page(assembler, page, log, _ => {})
   })

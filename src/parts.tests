@@ -1,11 +1,11 @@
 import ./archive { Archive }
-import ./helpers { name, rows }
+import ./helpers { name, page_in, rows }
 
 // Lists the parts of each spell of the address p, with a ? if they're borrowed, and how many were
 // left out.
 fn outline(script: Str, credit: Credit = :last_fetched) -> Text {
   archive = Archive.of(rows(script), credit)
-  page = archive.resources[archive.find("p") else panic("every script has p")]
+  page = archive.resources[page_in(archive)]
   page.spells
     .map(spell => {
       parts = page.parts.get(spell.version) else return "{name(spell.version)}:"

@@ -3,7 +3,7 @@ import random
 import server/scenarios { run_command, write_file }
 import ../crawl_log { Row }
 import ../model { Kind }
-import ./tool { as_csv, header, printed, redirect_header, with_tool }
+import ./tool { as_csv, expect_same_answers, header, printed, redirect_header, with_tool }
 
 test "a part finds its page when the host isn't ASCII" with scenarios {
   with_tool(() => {
@@ -172,12 +172,7 @@ test "respelling the escapes in any row, or in --url, changes nothing" (seed: u3
   with_tool(() => {
     write_file("plain", as_csv(with_urls(rows, _ => 0)))
     write_file("respelled", as_csv(with_urls(rows, count => rng.below(count))))
-    for command in ["judge", "judge --all-parts --json", "spells"] {
-      expected = run_command("{command} plain")
-      expect expected.exit_code == 0
-      expect run_command("{command} respelled") == expected
-    }
-
+    expect_same_answers("respelled", "plain")
     expect run_command("spells plain --url {as_url(rows[0].address, count => rng.below(count))}")
       == run_command("spells plain --url {as_url(rows[0].address, _ => 0)}")
   })

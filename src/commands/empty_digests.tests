@@ -4,7 +4,7 @@ import server/scenarios { run_command, write_file }
 import ../crawl_log { Row }
 import ../helpers
 import ../model { random_log }
-import ./tool { as_csv, header, no_bytes, printed, redirect_header, with_tool }
+import ./tool { as_csv, expect_same_answers, header, no_bytes, printed, redirect_header, with_tool }
 
 test "a 304 with the digest of no bytes says nothing, but one with another is a version"
     with scenarios {
@@ -114,10 +114,8 @@ test "a 304 with a digest of no bytes is a bare 304 in every way" (seed: u32) wi
 
   with_tool(() => {
     write_file("rest", as_csv(rows))
-    for command in ["judge", "judge --all-parts --json", "spells"] {
-      expected = run_command("{command} rest -", input: as_csv(bare))
-      expect expected.exit_code == 0
-      expect run_command("{command} rest -", input: as_csv(empty)) == expected
-    }
+    write_file("bare", as_csv(bare))
+    write_file("empty", as_csv(empty))
+    expect_same_answers("rest empty", "rest bare")
   })
 }

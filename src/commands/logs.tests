@@ -3,7 +3,7 @@ import random
 import server/scenarios { CommandResult, run_command, write_file }
 import ../crawl_log
 import ../model { Kind }
-import ./tool { as_csv, header, printed, redirect_header, refused, with_tool }
+import ./tool { as_csv, expect_same_answers, header, printed, redirect_header, refused, with_tool }
 
 test "several logs and standard input are read together" with scenarios {
   with_tool(() => {
@@ -30,17 +30,12 @@ test "the order of rows and their split into files change nothing" (seed: u32, k
     with scenarios {
   var rows = kind.log(seed, 4), rng = random.new(seed)
   with_tool(() => {
-    write_file("whole", as_csv(rows))
+    write_file("all", as_csv(rows))
     rng.shuffle(edit rows)
     cuts = [rng.below(rows.size + 1), rng.below(rows.size + 1)].sorted()
     write_file("first", as_csv(rows[..cuts[0]]))
     write_file("last", as_csv(rows[cuts[1]..]))
-    middle = as_csv(rows[cuts[0]..cuts[1]])
-    for command in ["judge", "judge --all-parts --json", "spells"] {
-      expected = run_command("{command} whole")
-      expect expected.exit_code == 0
-      expect run_command("{command} first - last", input: middle) == expected
-    }
+    expect_same_answers("first - last", "all", input: as_csv(rows[cuts[0]..cuts[1]]))
   })
 }
 

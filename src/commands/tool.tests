@@ -1,5 +1,5 @@
 // What the tests in this folder share. They run the real main on a simulated machine.
-import server/scenarios { CommandResult }
+import server/scenarios { CommandResult, run_command }
 import ../crawl_log { Row }
 import ../main
 import ../times
@@ -21,6 +21,15 @@ pub fn with_tool(scene: fn()) {
 pub fn printed(lines: Str) -> CommandResult { CommandResult { stdout: "{lines}\n" } }
 
 pub fn refused(lines: Str) -> CommandResult { CommandResult { exit_code: 2, stderr: "{lines}\n" } }
+
+// Each kind of report is the same for `logs` as for `expected_logs`. A - in either reads `input`.
+pub fn expect_same_answers(logs: Str, expected_logs: Str, input: Str = "") {
+  for command in ["judge", "judge --all-parts --json", "spells"] {
+    expected = run_command("{command} {expected_logs}", input: input)
+    expect expected.exit_code == 0
+    expect run_command("{command} {logs}", input: input) == expected
+  }
+}
 
 pub fn as_csv(rows: [Row]) -> Text {
   lines = rows.map(row => {
