@@ -87,3 +87,38 @@ test "a revisit counts as a 304, and a part that wasn't fetched needs no status"
       """)
   })
 }
+
+test "each log has its own columns and ways to write a time" with scenarios {
+  with_tool(() => {
+    log = header + """
+      http://elm.example/,20260301100000,200,home1,,
+      http://elm.example/s.css,20260301100000,200,css1,,http://elm.example/
+      http://elm.example/,20260308100000,200,home2,20260302100000,
+      http://elm.example/s.css,20260308100000,200,css2,,http://elm.example/
+      """
+    write_file("first", log)
+    more = """
+      Parent,parent_fingerprint,URL,note,status,fingerprint,fetched,modified
+      http://elm.example/s.css,css1,http://elm.example/old.woff,late,404,,"Mon, 09 Mar 2026 10:00:00 GMT",
+      http://elm.example/s.css,css2,http://elm.example/new.woff,,200,font2,2026-03-09T11:00:00+01:00,"Sat, 07 Mar 2026 10:00:00 GMT"
+      """
+    expect run_command("judge first - --brief", input: more) == printed("""
+      incomplete  2026-03-01T10:00:00Z  http://elm.example/
+      consistent  2026-03-08T10:00:00Z  http://elm.example/
+      2 captures: 1 consistent, 0 possible, 0 mismatched, 1 incomplete
+      """)
+  })
+}
+
+test "two columns with the same name are refused, even unused ones" with scenarios {
+  with_tool(() => {
+    log = """
+      url,fetched,status,fingerprint,modified,parent,note,note
+      http://elm.example/,2026-03-01T10:00:00Z,200,home1,,,a,b
+      """
+    expect run_command("judge -", input: log) == refused("""
+      existed: -:1: two columns have the same name
+      existed: stopped for 1 error in the logs
+      """)
+  })
+}

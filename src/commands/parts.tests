@@ -45,3 +45,37 @@ test "a part whose parent isn't in the logs gets a warning" with scenarios {
     }
   })
 }
+
+test "the full report notes the parts that were borrowed or left out" with scenarios {
+  with_tool(() => {
+    log = header + """
+      http://elm.example/,2026-03-01T10:00:00Z,200,home1,,
+      http://elm.example/,2026-03-03T10:00:00Z,200,home2,,
+      http://elm.example/a.png,2026-03-03T10:00:00Z,200,a1,2026-01-01T00:00:00Z,http://elm.example/
+      http://elm.example/,2026-03-05T10:00:00Z,200,home3,,
+      http://elm.example/b.png,2026-03-05T10:00:00Z,-,-,-,http://elm.example/
+      """
+    expect run_command("judge -", input: log) == printed("""
+      consistent  2026-03-01T10:00:00Z  http://elm.example/
+        Everything was live at 2026-03-01T10:00:00Z.
+        live  http://elm.example/       home1  fetched 2026-03-01T10:00:00Z, known live at 2026-03-01T10:00:00Z
+        live  http://elm.example/a.png  a1     fetched 2026-03-03T10:00:00Z, known live from 2026-01-01T00:00:00Z to 2026-03-03T10:00:00Z
+        Note: no parts were logged for this version of http://elm.example/, so it has its neighbors'.
+        Note: --all-parts would count 1 more part from other versions of http://elm.example/.
+
+      consistent  2026-03-03T10:00:00Z  http://elm.example/
+        Everything was live at 2026-03-03T10:00:00Z.
+        live  http://elm.example/       home2  fetched 2026-03-03T10:00:00Z, known live at 2026-03-03T10:00:00Z
+        live  http://elm.example/a.png  a1     fetched 2026-03-03T10:00:00Z, known live from 2026-01-01T00:00:00Z to 2026-03-03T10:00:00Z
+        Note: --all-parts would count 1 more part from other versions of http://elm.example/.
+
+      incomplete  2026-03-05T10:00:00Z  http://elm.example/
+        The logs have no content for some of it. As of the page's fetch:
+        live     http://elm.example/       home3  fetched 2026-03-05T10:00:00Z, known live at 2026-03-05T10:00:00Z
+        missing  http://elm.example/b.png  -      never fetched
+        Note: --all-parts would count 1 more part from other versions of http://elm.example/.
+
+      3 captures: 2 consistent, 0 possible, 0 mismatched, 1 incomplete
+      """)
+  })
+}

@@ -283,3 +283,53 @@ test "a loop, and a target that wasn't fetched late enough, are missing" with sc
       .ends_with(`"parts":[{"url":"https://oak.example/","standing":"missing"}]}` + "\n")
   })
 }
+
+test "in one second, a target's best version counts, but a page's failure is a capture too"
+    with scenarios {
+  with_tool(() => {
+    log = """
+      url,fetched,status,fingerprint,modified,parent,location,parent_fingerprint
+      http://elm.example/,2026-03-01T10:00:00Z,301,,,,/home,
+      http://elm.example/home,2026-03-01T10:00:00Z,200,A,,http://elm.example/,,
+      http://elm.example/home,2026-03-01T10:00:00Z,200,B,,http://elm.example/,,
+      http://elm.example/a.png,2026-03-01T10:00:00Z,404,,,http://elm.example/home,,A
+      http://elm.example/b.png,2026-03-02T10:00:00Z,200,b1,2026-01-01T00:00:00Z,http://elm.example/home,,B
+      http://elm.example/news,2026-03-01T10:00:00Z,503,,,,,
+      http://elm.example/news,2026-03-01T10:00:00Z,200,news1,,,,
+      """
+    expect run_command("judge - --brief", input: log) == printed("""
+      consistent  2026-03-01T10:00:00Z  http://elm.example/
+      incomplete  2026-03-01T10:00:00Z  http://elm.example/news
+      consistent  2026-03-01T10:00:00Z  http://elm.example/news
+      3 captures: 2 consistent, 0 possible, 0 mismatched, 1 incomplete
+      """)
+  })
+}
+
+test "pictures that redirect to one changing address each get the version of their own time"
+    with scenarios {
+  with_tool(() => {
+    log = redirect_header + """
+      http://elm.example/gone,2026-03-02T10:00:00Z,200,g2,,http://elm.example/a.png,
+      http://elm.example/gone,2026-03-04T10:00:00Z,200,g4,,http://elm.example/a.png,
+      http://elm.example/gone,2026-03-06T10:00:00Z,200,g6,,http://elm.example/a.png,
+      http://elm.example/gone,2026-03-08T10:00:00Z,200,g8,,http://elm.example/a.png,
+      http://elm.example/gone,2026-03-10T10:00:00Z,200,g10,,http://elm.example/a.png,
+      http://elm.example/a,2026-03-05T12:00:00Z,200,a1,2026-03-03T11:00:00Z,,
+      http://elm.example/a.png,2026-03-01T10:00:00Z,302,,,http://elm.example/a,/gone
+      http://elm.example/a.png,2026-03-11T10:00:00Z,302,,,http://elm.example/a,/gone
+      http://elm.example/b,2026-03-06T12:00:00Z,200,b1,2026-03-05T11:00:00Z,,
+      http://elm.example/b.png,2026-03-01T10:00:00Z,302,,,http://elm.example/b,/gone
+      http://elm.example/b.png,2026-03-11T10:00:00Z,302,,,http://elm.example/b,/gone
+      http://elm.example/c,2026-03-07T12:00:00Z,200,c1,2026-03-07T11:00:00Z,,
+      http://elm.example/c.png,2026-03-01T10:00:00Z,302,,,http://elm.example/c,/gone
+      http://elm.example/c.png,2026-03-11T10:00:00Z,302,,,http://elm.example/c,/gone
+      """
+    expect run_command("judge - --brief", input: log) == printed("""
+      consistent  2026-03-05T12:00:00Z  http://elm.example/a
+      consistent  2026-03-06T12:00:00Z  http://elm.example/b
+      possible    2026-03-07T12:00:00Z  http://elm.example/c
+      3 captures: 2 consistent, 1 possible, 0 mismatched, 0 incomplete
+      """)
+  })
+}

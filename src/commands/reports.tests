@@ -142,3 +142,41 @@ test "a reader that goes away ends the tool with 141" with scenarios {
     expect process.wait_for_exit(1m) == 141
   })
 }
+
+test "a mismatched capture says which parts are too old or too new" with scenarios {
+  with_tool(() => {
+    log = header + """
+      http://elm.example/,2026-03-10T10:00:00Z,200,home1,2026-03-08T10:00:00Z,
+      http://elm.example/flood.jpg,2026-03-01T10:00:00Z,200,flood1,,http://elm.example/
+      http://elm.example/flood.jpg,2026-03-05T10:00:00Z,404,,,http://elm.example/
+      http://elm.example/map.png,2026-03-20T10:00:00Z,200,map1,2026-03-15T10:00:00Z,http://elm.example/
+      """
+    expect run_command("judge -", input: log) == printed("""
+      mismatched  2026-03-10T10:00:00Z  http://elm.example/
+        No full set of parts can have been live with the page. As of its fetch:
+        live     http://elm.example/           home1   fetched 2026-03-10T10:00:00Z, known live from 2026-03-08T10:00:00Z to 2026-03-10T10:00:00Z
+        too old  http://elm.example/flood.jpg  flood1  fetched 2026-03-01T10:00:00Z, known live at 2026-03-01T10:00:00Z
+        too new  http://elm.example/map.png    map1    fetched 2026-03-20T10:00:00Z, known live from 2026-03-15T10:00:00Z to 2026-03-20T10:00:00Z
+
+      1 capture: 0 consistent, 0 possible, 1 mismatched, 0 incomplete
+      """)
+  })
+}
+
+test "spells --json gives gaps in the evidence, and the status of an address without content"
+    with scenarios {
+  with_tool(() => {
+    log = header + """
+      http://elm.example/a.png,2026-03-01T10:00:00Z,200,A,1980-01-01T00:00:00Z,http://elm.example/
+      http://elm.example/a.png,2026-03-02T10:00:00Z,503,oops,,http://elm.example/
+      http://elm.example/a.png,2026-03-03T10:00:00Z,200,A,,http://elm.example/
+      http://elm.example/a.png,2026-03-04T10:00:00Z,304,A,,http://elm.example/
+      http://elm.example/a.png,2026-03-06T10:00:00Z,410,,,http://elm.example/
+      http://elm.example/b.png,2026-03-01T10:00:00Z,206,B,,http://elm.example/
+      """
+    expect run_command("spells - --json", input: log) == printed("""
+      \{"url":"http://elm.example/a.png","spells":[\{"fingerprint":"A","fetched":["2026-03-01T10:00:00Z","2026-03-03T10:00:00Z","2026-03-04T10:00:00Z"],"known":[\{"from":"2026-03-01T10:00:00Z","to":"2026-03-01T10:00:00Z"},\{"from":"2026-03-03T10:00:00Z","to":"2026-03-04T10:00:00Z"}],"possible":\{"from":null,"to":"2026-03-06T09:59:59Z"}}],"last_status":410}
+      \{"url":"http://elm.example/b.png","spells":[],"last_status":206}
+      """)
+  })
+}

@@ -233,3 +233,23 @@ test "a trusted 304 is like one with that fingerprint, under any options and in 
     }
   })
 }
+
+test "a 404 in the second of a download ends its spell, so a trusted 304 begins another"
+    with scenarios {
+  with_tool(() => {
+    log = header + """
+      http://elm.example/,2026-03-01T10:00:00Z,200,A,,
+      http://elm.example/,2026-03-01T10:00:00Z,404,,,
+      http://elm.example/,2026-03-05T10:00:00Z,304,d41d8cd98f00b204e9800998ecf8427e,,
+      """
+    expect run_command("spells - --trust-304", input: log) == printed("""
+      http://elm.example/
+        spell 1  A              fetched 1 time
+                 known live     at 2026-03-01T10:00:00Z
+                 possibly live  until 2026-03-05T09:59:59Z
+        spell 2  A              fetched 1 time
+                 known live     at 2026-03-05T10:00:00Z
+                 possibly live  from 2026-03-01T10:00:01Z on
+      """)
+  })
+}
