@@ -7,10 +7,10 @@ import ./archive { Archive, Id }
 import ./assembly { Assembler }
 import ./bare_304s
 import ./crawl_log { Row }
-import ./empty_digests
 import ./findings { Finding }
 import ./json_report
 import ./parts { Credit }
+import ./revisits
 import ./rules { is_archive_of, is_true_to }
 import ./terms { is_answer, is_empty_304 }
 import ./text_report
@@ -73,9 +73,7 @@ fn read_logs(files: Logs, trust_304: Bool) -> List<Row> {
     fail Failure.bad_input("stopped for {error_count.with_noun("error", "errors")} in the logs")
   }
 
-  // This comes first, since the 304s that it makes bare are trusted too.
-  empty_digests.drop_from_304s(edit rows)
-  if trust_304 { bare_304s.trust(edit rows) }
+  revisits.interpret(edit rows, trust_304)
   rows
 }
 

@@ -2,13 +2,12 @@
 import random
 import ./archive { Archive }
 import ./assembly { Assembler }
-import ./bare_304s
 import ./crawl_log { Row }
-import ./empty_digests
 import ./findings { Finding, Item }
 import ./helpers { assemble_page, name, second }
 import ./json_report
 import ./parts { Credit }
+import ./revisits
 import ./spans { Span }
 import ./timeline { Spell }
 import ./verdict { Label }
@@ -103,8 +102,7 @@ pub fn Kind.recrawl(self, seed: Int, address_count: Int) -> List<Row> {
 
 // What main makes of the rows that it has read.
 fn archive_of(take rows: List<Row>, credit: Credit, trust_304: Bool = false) -> Archive {
-  empty_digests.drop_from_304s(edit rows)
-  if trust_304 { bare_304s.trust(edit rows) }
+  revisits.interpret(edit rows, trust_304)
   Archive.of(rows, credit)
 }
 
