@@ -52,7 +52,11 @@ fn read_text(file: cli.FileOrDash) -> Text {
 }
 
 fn read_logs(files: Logs, trust_304: Bool) -> List<Row> {
-  // Only an answer can end a spell, and an empty 304 never counts as one with that digest.
+  // No 304 still has the digest of no bytes, unless its address was downloaded with that. This is
+  // about the rows after trusting, so it doesn't show that such a 304 never ends a spell (rule 8 in
+  // NOTES.md), as one that was given the wrong fingerprint could. That rule is kept by two other
+  // claims: `empty_digests.drop_from_304s` makes the 304 bare, and `bare_304s.trust` only has it
+  // repeat the version that was last seen. model.tests tries the rule itself on random logs.
   claim if succeeds {
     every row in result { not (is_answer(row) and is_empty_304(result, row)) }
   }
