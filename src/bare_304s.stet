@@ -6,7 +6,7 @@ import ./terms { is_bare_304, is_download_of, is_sighting, shows, is_standing_do
 import ./times { Dated }
 import ./versions { Version }
 
-data Sighting { at: Dated, version: Version, is_download: Bool }
+data SeenVersion { at: Dated, version: Version, is_download: Bool }
 
 // Gives each bare 304 the fingerprint that was last downloaded from its address, unless another
 // version was seen in that second or since. It needs the rows of all the logs, since those fetches
@@ -44,9 +44,9 @@ pub fn trust(edit rows: [Row]) {
     }
   }
 
-  histories = histories_by_address(rows)
+  trackers = trackers_by_address(rows)
   for edit row in rows {
-    if row.status == 304 and row.fingerprint is none and histories.get(row.address) is some(own) {
+    if row.status == 304 and row.fingerprint is none and trackers.get(row.address) is some(own) {
       row.fingerprint = own.standing_at(row.at, proof_only(old rows), proof_only(row.address))
     }
   }
@@ -59,19 +59,19 @@ spec fn is_last_sighting(log: [Row], row: Row, seen: Row) -> Bool {
   }
 }
 
-spec fn are_in_order(sightings: [Sighting]) -> Bool {
+spec fn are_in_order(sightings: [SeenVersion]) -> Bool {
   every j in 0..sightings.size {
     every i in 0..j { sightings[i].at <= sightings[j].at }
   }
 }
 
-spec fn is_logged_as(row: Row, sighting: Sighting) -> Bool {
+spec fn is_logged_as(row: Row, sighting: SeenVersion) -> Bool {
   row.at == sighting.at
     and shows(row, sighting.version)
     and sighting.is_download == (row.status is some(200 | 203))
 }
 
-spec fn are_sightings_of(rows: [Row], address: Text, sightings: [Sighting]) -> Bool {
+spec fn are_sightings_of(rows: [Row], address: Text, sightings: [SeenVersion]) -> Bool {
   opaque
   (every sighting in sightings {
     any row in rows { row.address == address and is_logged_as(row, sighting) }
@@ -83,7 +83,7 @@ spec fn are_sightings_of(rows: [Row], address: Text, sightings: [Sighting]) -> B
     }
 }
 
-fn sightings_by_address(rows: [Row]) -> Map<Text, List<Sighting>> {
+fn sightings_by_address(rows: [Row]) -> Map<Text, List<SeenVersion>> {
   claim every address, own in result {
     every sighting in own {
       any row in rows { row.address == address and is_logged_as(row, sighting) }
@@ -96,17 +96,17 @@ fn sightings_by_address(rows: [Row]) -> Map<Text, List<Sighting>> {
     }
   }
 
-  var sightings = Map<Text, List<Sighting>>()
+  var sightings = Map<Text, List<SeenVersion>>()
   for row in rows {
     version = readings.version_in(row) else continue
-    sighting = Sighting { at: row.at, version, is_download: row.is_download() }
+    sighting = SeenVersion { at: row.at, version, is_download: row.is_download() }
     sightings.get_or_insert(row.address, []).push(sighting)
   }
 
   sightings
 }
 
-fn histories_by_address(rows: [Row]) -> Map<Text, History> {
+fn trackers_by_address(rows: [Row]) -> Map<Text, DownloadTracker> {
   claim every address, own in result { are_sightings_of(rows, address, own.sightings) }
   claim every row in rows {
     if is_sighting(row) { result.has(row.address) }
@@ -114,19 +114,19 @@ fn histories_by_address(rows: [Row]) -> Map<Text, History> {
 
   sightings = sightings_by_address(rows).into_list()
   spec all = sightings
-  var histories = Map<Text, History>()
+  var trackers = Map<Text, DownloadTracker>()
   for done, (address, own) in take sightings {
-    invariant every address, own in histories { are_sightings_of(rows, address, own.sightings) }
-    invariant every entry in all[..done] { histories.has(entry.0) }
+    invariant every address, own in trackers { are_sightings_of(rows, address, own.sightings) }
+    invariant every entry in all[..done] { trackers.has(entry.0) }
 
-    histories[address] = History.of(own)
+    trackers[address] = DownloadTracker.of(own)
   }
 
-  histories
+  trackers
 }
 
 // The version was downloaded, and no other was seen in that second or since.
-spec fn stands(sightings: [Sighting], version: Version) -> Bool {
+spec fn stands(sightings: [SeenVersion], version: Version) -> Bool {
   any download in sightings {
     download.is_download and download.version == version and every other in sightings {
       if download.at <= other.at { other.version == version }
@@ -135,14 +135,14 @@ spec fn stands(sightings: [Sighting], version: Version) -> Bool {
 }
 
 // What was seen at one address, and whether its last download still stood after each sighting.
-type History { sightings: List<Sighting>, stood: List<Bool> }
+type DownloadTracker { sightings: List<SeenVersion>, stood: List<Bool> }
   claim are_in_order(@sightings) and @stood.size == @sightings.size
   claim every index, sighting in @sightings {
     @stood[index] == stands(@sightings[..index + 1], sighting.version)
   }
 
-fn History.of(take sightings: List<Sighting>) -> History {
-  claim every sighting: Sighting {
+fn DownloadTracker.of(take sightings: List<SeenVersion>) -> DownloadTracker {
+  claim every sighting: SeenVersion {
     result.sightings.has(sighting) == (old sightings).has(sighting)
   }
 
@@ -170,11 +170,11 @@ fn History.of(take sightings: List<Sighting>) -> History {
     stood.push(is_standing)
   }
 
-  History { sightings, stood }
+  DownloadTracker { sightings, stood }
 }
 
 // It's none if nothing was downloaded by `at`, or the last download no longer stood.
-fn History.standing_at(
+fn DownloadTracker.standing_at(
   self,
   at: Dated,
   log: ProofOnly<List<Row>>,

@@ -110,13 +110,13 @@ fn archive_of(take rows: List<Row>, credit: Credit, trust_304: Bool = false) -> 
 fn moments() -> List<Int> { List.filled_by(last_second + 5, count => second(count - 2)) }
 
 // The model of one address asks about one moment at a time.
-data History { rows: List<Row> }
+data PlainHistory { rows: List<Row> }
 
 // A 304 with the digest of no bytes is a bare 304, unless its address was downloaded with that.
 fn as_meant(rows: [Row]) -> List<Row> {
   rows.map(row => {
     is_held =
-      History { rows: rows.filter(other => other.address == row.address) }.is_held(empty_md5)
+      PlainHistory { rows: rows.filter(other => other.address == row.address) }.is_held(empty_md5)
     is_bare = row.status == 304 and row.fingerprint == empty_md5 and not is_held
     if is_bare { Row { ..row, fingerprint: none } } else { row }
   })
@@ -168,25 +168,25 @@ fn is_fetch(row: Row) -> Bool {
   is_answer(row) or (row.status is not none and row.status != 304)
 }
 
-fn History.is_held(self, version: Str) -> Bool {
+fn PlainHistory.is_held(self, version: Str) -> Bool {
   is_redirect(version)
     or @rows.any(row => row.status is some(200 | 203) and row.fingerprint == version)
 }
 
-fn History.answers(self, at: Int?) -> Set<Text> {
+fn PlainHistory.answers(self, at: Int?) -> Set<Text> {
   Set.of(@rows.filter(row => row.at == at).filter_map(answer))
 }
 
-fn History.only_answer(self, at: Int?) -> Text? {
+fn PlainHistory.only_answer(self, at: Int?) -> Text? {
   if @answers(at).keys() is [only] and only != "gone" { only } else { none }
 }
 
-fn History.around(self, at: Int, counts: fn(Row) -> Bool) -> (Int?, Int?) {
+fn PlainHistory.around(self, at: Int, counts: fn(Row) -> Bool) -> (Int?, Int?) {
   times: List<Int> = @rows.filter(counts).map(row => row.at)
   (times.filter(time => time <= at).max(), times.filter(time => time > at).min())
 }
 
-fn History.date(self, at: Int?) -> Int? {
+fn PlainHistory.date(self, at: Int?) -> Int? {
   time = try at
   version = try @only_answer(time)
   if is_redirect(version) { return none }
@@ -202,12 +202,12 @@ fn History.date(self, at: Int?) -> Int? {
 }
 
 // The seconds in which this version was seen.
-fn History.sightings(self, version: Str) -> List<Int> {
+fn PlainHistory.sightings(self, version: Str) -> List<Int> {
   moments().filter(at => @answers(at).has(version))
 }
 
 // The sightings that are joined to the one at `at`, with no other answer in between.
-fn History.run_around(self, version: Str, at: Int) -> List<Int> {
+fn PlainHistory.run_around(self, version: Str, at: Int) -> List<Int> {
   @sightings(version).filter(other => {
     other == at or @rows.all(row => {
       is_between = min(at, other) <= row.at <= max(at, other)
@@ -218,7 +218,7 @@ fn History.run_around(self, version: Str, at: Int) -> List<Int> {
 
 fn is_among(at: Int?, seen: [Int]) -> Bool { at is some(time) and seen.has(time) }
 
-fn History.is_known(self, seen: [Int], at: Int) -> Bool {
+fn PlainHistory.is_known(self, seen: [Int], at: Int) -> Bool {
   if seen.has(at) { return true }
   (previous, next) = @around(at, is_fetch)
   if not is_among(next, seen) or @only_answer(next) is none { return false }
@@ -226,7 +226,7 @@ fn History.is_known(self, seen: [Int], at: Int) -> Bool {
   is_among(previous, seen)
 }
 
-fn History.is_possible(self, seen: [Int], at: Int) -> Bool {
+fn PlainHistory.is_possible(self, seen: [Int], at: Int) -> Bool {
   if not @answers(at).is_empty() { return seen.has(at) }
   (previous, next) = @around(at, is_answer)
   if @date(next) is some(date) and date > (previous else 0) {
@@ -239,7 +239,7 @@ fn History.is_possible(self, seen: [Int], at: Int) -> Bool {
 // A spell, with each of its moments listed.
 data PlainSpell { version: Text, seen: List<Int>, known: List<Int>, possible: List<Int> }
 
-fn History.spells(self) -> List<PlainSpell> {
+fn PlainHistory.spells(self) -> List<PlainSpell> {
   var spells = List<PlainSpell>()
   redirects =
     Set.of(@rows.filter_map(answer).filter(version => is_redirect(version))).keys().sorted()
@@ -274,7 +274,7 @@ fn plain(spell: Spell) -> PlainSpell {
 test "each spell agrees with a model that asks about each moment" (seed: u32, kind: Kind) {
   rows = kind.log(seed, 1) + kind.log(Int(seed) + 1, 1)
   spells = archive_of(rows, :last_fetched).resources[0].spells
-  expect spells.map(plain) == History { rows: as_meant(rows) }.spells()
+  expect spells.map(plain) == PlainHistory { rows: as_meant(rows) }.spells()
 }
 
 // The model of a whole log works from its rows, and takes nothing from the program.
@@ -284,7 +284,7 @@ fn Site.of(log: [Row], credit: Credit) -> Site {
   rows = as_meant(log)
   var spells = Map<Text, List<PlainSpell>>()
   for address, own in rows.group_by(row => row.address) {
-    spells[address] = History { rows: own }.spells()
+    spells[address] = PlainHistory { rows: own }.spells()
   }
 
   for target in rows
@@ -404,16 +404,18 @@ test "a later move changes no download's parts, however its hops are logged" (
 }
 
 // When a page was fetched, and the version that it brought.
-data Fetch { at: Int, version: Text? }
+data PlainCapture { at: Int, version: Text? }
 
-fn Site.fetches(self, page: Str) -> List<Fetch> {
-  var fetches = @rows.filter(row => row.address == page and row.parent is none).map(row => {
-    Fetch { at: row.at, version: @spell_at(page, answer(row), row.at)?.version }
+fn Site.captures(self, page: Str) -> List<PlainCapture> {
+  var captures = @rows.filter(row => row.address == page and row.parent is none).map(row => {
+    PlainCapture { at: row.at, version: @spell_at(page, answer(row), row.at)?.version }
   })
 
-  fetches.sort_by(fetch => (fetch.at, is_redirect(fetch.version else ""), fetch.version else ""))
-  fetches.dedup()
-  fetches
+  captures.sort_by(
+    capture => (capture.at, is_redirect(capture.version else ""), capture.version else "")
+  )
+  captures.dedup()
+  captures
 }
 
 fn Site.spell_at(self, address: Str, version: Text?, at: Int) -> PlainSpell? {
@@ -470,8 +472,8 @@ fn Site.chains(self, chain: List<Leg>, at: Int) -> List<List<Leg>> {
   tied.flat_map(found => @chains(chain + [Leg { address: target, spell: found }], first))
 }
 
-fn Site.chains_from(self, page: Text, fetch: Fetch) -> List<List<Leg>> {
-  @chains([Leg { address: page, spell: @spell_at(page, fetch.version, fetch.at) }], fetch.at)
+fn Site.chains_from(self, page: Text, capture: PlainCapture) -> List<List<Leg>> {
+  @chains([Leg { address: page, spell: @spell_at(page, capture.version, capture.at) }], capture.at)
 }
 
 fn Site.fits(self, chain: [Leg], at: Int, label: Label) -> Bool {
@@ -487,11 +489,11 @@ fn Site.fits(self, chain: [Leg], at: Int, label: Label) -> Bool {
 }
 
 // The best label that any choice of parts earns, and the moment closest to the fetch that earns it.
-fn Site.best_fit(self, page: Text, fetch: Fetch) -> (Label, Int)? {
-  chains = @chains_from(page, fetch)
+fn Site.best_fit(self, page: Text, capture: PlainCapture) -> (Label, Int)? {
+  chains = @chains_from(page, capture)
   for label in [Label.consistent, Label.possible] {
     fits = moments().filter(at => chains.any(chain => @fits(chain, at, label)))
-    if fits.min_by(at => (at - fetch.at).abs()) is some(at) { return (label, at) }
+    if fits.min_by(at => (at - capture.at).abs()) is some(at) { return (label, at) }
   }
 
   none
@@ -508,7 +510,7 @@ fn Site.is_held_to(self, item: Item, leg: Leg) -> Bool {
 }
 
 // The finding lists each address that its versions need, once, and they earn its label.
-fn Site.check_items(self, finding: Finding, fetch: Fetch) {
+fn Site.check_items(self, finding: Finding, capture: PlainCapture) {
   label = verdict.label(finding.verdict)
   var needed = Set.of([finding.page.address]), versions = Map<Text, Text>()
   items = [finding.page] + finding.parts
@@ -533,7 +535,7 @@ fn Site.check_items(self, finding: Finding, fetch: Fetch) {
   }
 
   expect items.map(item => item.address).sorted() == needed.keys().sorted()
-  chain = @chains_from(finding.page.address, fetch)
+  chain = @chains_from(finding.page.address, capture)
       .first_where(legs => legs.all(leg => items.any(item => @is_held_to(item, leg))))
     else panic("the finding has none of the page's chains")
   end = chain[chain.size - 1]
@@ -557,11 +559,11 @@ fn check_captures(rows: [Row], credit: Credit, trust_304: Bool = false) -> List<
   var labels = List<Label>()
   for id, page in archive.resources {
     findings = assemble_page(assembler, id).map(assembly => Finding.of(archive, assembly))
-    fetches = site.fetches(page.address)
-    expect findings.map(finding => Fetch {
+    captures = site.captures(page.address)
+    expect findings.map(finding => PlainCapture {
       at: finding.fetched,
       version: finding.page.picked.map(picked => name(picked.version)),
-    }) == fetches
+    }) == captures
 
     for index, finding in findings {
       lacks_content =
@@ -569,13 +571,13 @@ fn check_captures(rows: [Row], credit: Credit, trust_304: Bool = false) -> List<
       unfit: Label = if lacks_content { :incomplete } else { :mismatched }
       label = verdict.label(finding.verdict)
       expect (label, Int(finding.moment))
-        == (site.best_fit(page.address, fetches[index]) else (unfit, fetches[index].at))
+        == (site.best_fit(page.address, captures[index]) else (unfit, captures[index].at))
       expect finding.page.dead_end is not none or rows.any(row => {
         (row.address, row.at, row.status, row.parent)
           == (page.address, finding.fetched, finding.page.status, none)
       })
 
-      site.check_items(finding, fetches[index])
+      site.check_items(finding, captures[index])
       labels.push(label)
     }
   }
@@ -608,7 +610,7 @@ test "304s with the digest of no bytes, or with none, cut no spell in two" (
   rows = kind.recrawl(seed, 1)
   without = as_meant(rows).filter(row => row.status != 304 or row.fingerprint is not none)
   spells = archive_of(rows, :last_fetched, trust_304).resources[0].spells
-  for spell in (History { rows: without }).spells() {
+  for spell in (PlainHistory { rows: without }).spells() {
     expect spells.any(found => {
       name(found.version) == spell.version and spell.seen.all(at => plain(found).seen.has(at))
     })
