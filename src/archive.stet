@@ -16,29 +16,27 @@ import ./versions { Version }
 // A position in Archive.resources.
 pub type Id = Size
 
-// A fetch of a page, which is a row with no parent, or of a target that may turn out to be a page.
-// `spell` is none if it brought neither content nor a redirect.
-pub data Capture { at: Dated, status: Int?, spell: Size? }
+// `spell` is a position in the address's spells, or none if the fetch brought neither content nor a
+// redirect.
+pub data Fetch { at: Dated, status: Int?, spell: Size? }
 
 // The spell and the status settle ties, so that the order of the log makes no difference.
-pub fn Capture.order(self) -> (Int, Int, Int) {
-  (@at, @spell else -1, @status else Int.min_value())
-}
+pub fn Fetch.order(self) -> (Int, Int, Int) { (@at, @spell else -1, @status else Int.min_value()) }
 
 pub data Resource {
   address: Text,
   has_rows: Bool,  // It has none if it's only known as a redirect's target.
   spells: List<Spell>,
   last_status: Int?,  // This explains why there are no spells. It's none if it was never fetched.
-  captures: List<Capture>,
-  fetches: List<Capture>,  // These are in order, and only kept for a redirect's target.
+  captures: List<Fetch>,  // Its fetches as a page, which are the rows with no parent.
+  fetches: List<Fetch>,  // All its fetches, in order. They're only kept for a redirect's target.
   parts: Map<Version, Parts> = Map(),
 }
 
-// The capture is in the spell that this row fetched, and has none just if the row is in none.
-pub spec fn is_capture_of(rows: [Row], spells: [Spell], capture: Capture, row: Row) -> Bool {
-  capture.at == row.at
-    and if capture.spell is some(index) {
+// The fetch is in the spell that this row fetched, and has none just if the row is in none.
+pub spec fn stands_for(rows: [Row], spells: [Spell], fetch: Fetch, row: Row) -> Bool {
+  fetch.at == row.at
+    and if fetch.spell is some(index) {
       index < spells.size and is_fetch_of(spells[index], row)
     } else {
       not shows_usable(rows, row)
@@ -46,40 +44,42 @@ pub spec fn is_capture_of(rows: [Row], spells: [Spell], capture: Capture, row: R
 }
 
 // The spells are those of these rows. Each fetch of a page is a capture, and there are no others.
-pub spec fn is_history_of(rows: [Row], spells: [Spell], captures: [Capture]) -> Bool {
+pub spec fn is_history_of(rows: [Row], spells: [Spell], captures: [Fetch]) -> Bool {
   opaque
-  are_spells_of(rows, spells) and are_captures_of(rows, spells, captures, row => row.parent is none)
+  are_spells_of(rows, spells)
+    and stand_for_chosen_rows(rows, spells, captures, row => row.parent is none)
 }
 
-// Each of the chosen rows has a capture, and there are no others.
-pub spec fn are_captures_of(
+// Each of the chosen rows has a fetch, and there are no others.
+pub spec fn stand_for_chosen_rows(
   rows: [Row],
   spells: [Spell],
-  captures: [Capture],
+  fetches: [Fetch],
   is_chosen: fn(Row) -> Bool,
 ) -> Bool {
-  (every capture in captures {
+  (every fetch in fetches {
     any row in rows {
-      is_chosen(row) and is_capture_of(rows, spells, capture, row) and capture.status == row.status
+      is_chosen(row) and stands_for(rows, spells, fetch, row) and fetch.status == row.status
     }
   })
     and every row in rows {
       if is_chosen(row) {
-        any capture in captures { is_capture_of(rows, spells, capture, row) }
+        any fetch in fetches { stands_for(rows, spells, fetch, row) }
       }
     }
 }
 
-pub spec fn are_in_turn(captures: [Capture]) -> Bool {
-  every j in 0..captures.size {
-    every i in 0..j { captures[i].at <= captures[j].at }
+pub spec fn are_in_turn(fetches: [Fetch]) -> Bool {
+  every j in 0..fetches.size {
+    every i in 0..j { fetches[i].at <= fetches[j].at }
   }
 }
 
 // Each row with a status is one of the fetches, and there are no others.
-pub spec fn are_fetches_of(rows: [Row], spells: [Spell], fetches: [Capture]) -> Bool {
+pub spec fn are_fetches_of(rows: [Row], spells: [Spell], fetches: [Fetch]) -> Bool {
   opaque
-  are_in_turn(fetches) and are_captures_of(rows, spells, fetches, row => row.status is not none)
+  are_in_turn(fetches)
+    and stand_for_chosen_rows(rows, spells, fetches, row => row.status is not none)
 }
 
 pub spec fn is_a_target(log: [Row], address: Text) -> Bool {
@@ -96,38 +96,38 @@ fn Resource.of(history: History, is_target: Bool) -> Resource {
 
   History { address, rows } = history
   spells = timeline.spells(rows)
-  captures = captures_in(rows, spells, row => row.parent is none)
-  fetches = captures_in(rows, spells, row => is_target and row.status is not none)
+  captures = fetches_in(rows, spells, row => row.parent is none)
+  fetches = fetches_in(rows, spells, row => is_target and row.status is not none)
   last_status = rows.last_where(row => row.status is not none)?.status
   Resource { address, has_rows: not rows.is_empty(), spells, last_status, captures, fetches }
 }
 
-fn captures_in(history: [Row], spells: [Spell], is_chosen: fn(Row) -> Bool) -> List<Capture> {
+fn fetches_in(history: [Row], spells: [Spell], is_chosen: fn(Row) -> Bool) -> List<Fetch> {
   proved require are_spells_of(history, spells)
-  claim are_captures_of(history, spells, result, is_chosen) and are_in_turn(result)
+  claim stand_for_chosen_rows(history, spells, result, is_chosen) and are_in_turn(result)
 
-  var captures = history.filter(is_chosen)
-    .map(row => Capture { at: row.at, status: row.status, spell: timeline.spell_of(spells, row) })
+  var fetches = history.filter(is_chosen)
+    .map(row => Fetch { at: row.at, status: row.status, spell: timeline.spell_of(spells, row) })
 
-  captures.sort_by(capture => capture.order())
-  prove are_captures_of(history, spells, captures, is_chosen)
-  prove are_in_turn(captures)
-  spec sorted = captures
-  captures.dedup_by(capture => (capture.at, capture.spell))
-  prove every capture in sorted {
-    any kept in captures { kept.at == capture.at and kept.spell == capture.spell }
+  fetches.sort_by(fetch => fetch.order())
+  prove stand_for_chosen_rows(history, spells, fetches, is_chosen)
+  prove are_in_turn(fetches)
+  spec sorted = fetches
+  fetches.dedup_by(fetch => (fetch.at, fetch.spell))
+  prove every fetch in sorted {
+    any kept in fetches { kept.at == fetch.at and kept.spell == fetch.spell }
   }
 
-  captures
+  fetches
 }
 
 // No fetch is from `at` on and before this one.
-pub spec fn is_first(fetches: [Capture], at: Int, fetch: Capture) -> Bool {
+pub spec fn is_first(fetches: [Fetch], at: Int, fetch: Fetch) -> Bool {
   fetches.has(fetch) and at <= fetch.at and every other in fetches { not at <= other.at < fetch.at }
 }
 
 // The fetches of a target in the first second that has any, from `at` on.
-pub fn Resource.first_fetches(self, at: Time) -> [Capture] {
+pub fn Resource.first_fetches(self, at: Time) -> [Fetch] {
   claim if are_in_turn(@fetches) {
     (every fetch in result { is_first(@fetches, at, fetch) }) and every fetch in @fetches {
       if at <= fetch.at {

@@ -1,5 +1,5 @@
 // Picks a version of every part for each capture of a page.
-import ./archive { Archive, Capture, Id, Resource }
+import ./archive { Archive, Fetch, Id, Resource }
 import ./availability { Availability }
 import ./chains { Hop, Stop, has_way_out, is_chain }
 import ./spans { Span }
@@ -12,10 +12,10 @@ import ./verdict { Evidence, Verdict }
 pub data Pick { id: Id, spell: Size? }
 
 // A capture, and the moment to pick its parts for.
-pub data Plan { capture: Capture, moment: Time }
+pub data Plan { capture: Fetch, moment: Time }
 
 pub data Assembly {
-  capture: Capture,
+  capture: Fetch,
   moment: Time,       // The moment that the parts were picked for.
   picks: List<Pick>,  // The page comes first, and each address appears once.
   chain: List<Stop>,  // The page, and the targets that it leads to.
@@ -189,7 +189,7 @@ pub fn Assembler.plan_page(self, id: Id) -> List<Plan> {
 }
 
 // A page's chain isn't chosen, except among a target's fetches in one second.
-fn Assembler.chain_of(self, page: Id, capture: Capture) -> List<Stop> {
+fn Assembler.chain_of(self, page: Id, capture: Fetch) -> List<Stop> {
   claim is_chain(@archive, page, capture, result)
 
   chain = chains.follow(@archive, page, capture, Map())
@@ -305,7 +305,7 @@ fn Assembler.pick_all(self, held: [Pick], moment: Time) -> List<Pick> {
     invariant every pick in picks[..done] { has_parts_of(@archive, picks, pick) }
     invariant every pick in picks[..done] { has_target_of(@archive, picks, pick) }
 
-    for part in parts_of(@archive, picks[done]) {
+    for part in needs_of(@archive, picks[done]) {
       if not picked.has(part) {
         picked.add(part)
         spell = if held_spells.get(part) is some(own) {
@@ -398,7 +398,8 @@ fn Assembler.fit(self, resource: Resource, spell: Spell, moment: Time) -> Fit {
   if @possible.is_whole([spell.possible], needs, moment) { :possible } else { :unfit }
 }
 
-fn parts_of(archive: Archive, pick: Pick) -> List<Id> {
+// The pick's parts and its target.
+fn needs_of(archive: Archive, pick: Pick) -> List<Id> {
   claim if pick.spell is some(index)
       and archive.resources[pick.id].parts.get(archive.resources[pick.id].spells[index].version)
         is some(parts) {

@@ -1,10 +1,10 @@
 // Follows redirects from one address to the next.
-import ./archive { Archive, Capture, Id, are_in_turn, is_first }
+import ./archive { Archive, Fetch, Id, are_in_turn, is_first }
 import ./terms { Steps }
 import ./times { Time }
 
 // An address in a page's chain, and the fetch that it's held to, if there's one late enough.
-pub data Stop { id: Id, fetch: Capture? }
+pub data Stop { id: Id, fetch: Fetch? }
 
 // The address that the stop redirects to, if it does.
 pub spec fn target_at(archive: Archive, stop: Stop) -> Text? {
@@ -14,7 +14,7 @@ pub spec fn target_at(archive: Archive, stop: Stop) -> Text? {
 }
 
 // It's one of the first fetches from `at` on, and is in a spell if any of those is.
-pub spec fn is_best_first(fetches: [Capture], at: Int, found: Capture?) -> Bool {
+pub spec fn is_best_first(fetches: [Fetch], at: Int, found: Fetch?) -> Bool {
   fetch = found else return every other in fetches { other.at < at }
   is_first(fetches, at, fetch) and every other in fetches {
     if other.at == fetch.at and fetch.spell is none { other.spell is none }
@@ -29,7 +29,7 @@ pub spec fn leads_to(archive: Archive, stop: Stop, next: Stop) -> Bool {
 }
 
 // Each stop leads to the next, and none is passed twice. The last leads nowhere new.
-pub spec fn is_chain(archive: Archive, page: Id, capture: Capture, chain: [Stop]) -> Bool {
+pub spec fn is_chain(archive: Archive, page: Id, capture: Fetch, chain: [Stop]) -> Bool {
   chain.size > 0
     and chain[0] == Stop { id: page, fetch: capture }
     and (every i in 1..chain.size { leads_to(archive, chain[i - 1], chain[i]) })
@@ -44,12 +44,7 @@ pub spec fn is_chain(archive: Archive, page: Id, capture: Capture, chain: [Stop]
 // Goes from a page's capture to each target's first fetch in that second or later. It ends at a
 // fetch that isn't a redirect, or before it would return to an address. Of several fetches in one
 // second, it takes that of the `preferred` spell, or else the first that's in any.
-pub fn follow(
-  archive: Archive,
-  page: Id,
-  capture: Capture,
-  preferred: Map<Id, Size>,
-) -> List<Stop> {
+pub fn follow(archive: Archive, page: Id, capture: Fetch, preferred: Map<Id, Size>) -> List<Stop> {
   claim is_chain(archive, page, capture, result)
 
   var chain: List<Stop> = [Stop { id: page, fetch: capture }], passed = Set<Id>()

@@ -1,6 +1,6 @@
 // What there is to say about a capture, whichever way it's printed.
 import ./archive { Archive, Resource }
-import ./assembly { Assembly, Pick }
+import ./assembly { Assembly, Pick, evidence_for }
 import ./spans { Span }
 import ./times { Dated, Time }
 import ./verdict { Evidence, Verdict }
@@ -62,41 +62,42 @@ pub spec fn is_looped(item: Item) -> Bool { item.dead_end is some(:in_loop) }
 // The page and then its parts.
 pub spec fn items_in(finding: Finding) -> [Item] { [finding.page] + finding.parts }
 
-pub spec fn is_finding_for(archive: Archive, whole: Assembly, finding: Finding) -> Bool {
-  finding.fetched == whole.capture.at
-    and finding.verdict == whole.verdict
-    and items_in(finding).size == whole.picks.size
-    and every index, pick in whole.picks {
+pub spec fn is_finding_for(archive: Archive, assembly: Assembly, finding: Finding) -> Bool {
+  finding.fetched == assembly.capture.at
+    and finding.verdict == assembly.verdict
+    and items_in(finding).size == assembly.picks.size
+    and every index, pick in assembly.picks {
       is_item_for(archive, pick, items_in(finding)[index])
         and is_looped(items_in(finding)[index])
-          == (pick.spell is not none and whole.looped.has(pick.id))
+          == (pick.spell is not none and assembly.looped.has(pick.id))
     }
 }
 
-pub fn Finding.of(archive: Archive, whole: Assembly) -> Finding {
-  claim is_finding_for(archive, whole, result)
+pub fn Finding.of(archive: Archive, assembly: Assembly) -> Finding {
+  claim is_finding_for(archive, assembly, result)
 
-  var page = item(archive, whole, whole.picks[0])
-  if page.dead_end is none { page.status = whole.capture.status }
-  if edit page.picked is some(picked) { picked.fetched = whole.capture.at }
+  var page = item(archive, assembly, assembly.picks[0])
+  if page.dead_end is none { page.status = assembly.capture.status }
+  if edit page.picked is some(picked) { picked.fetched = assembly.capture.at }
 
   Finding {
-    fetched: whole.capture.at,
-    moment: Dated.of(whole.moment) else panic("the closest moment lies between times in the log"),
-    verdict: whole.verdict,
+    fetched: assembly.capture.at,
+    moment: Dated.of(assembly.moment)
+      else panic("the closest moment lies between times in the log"),
+    verdict: assembly.verdict,
     page,
-    parts: whole.picks[1..].map(pick => item(archive, whole, pick)),
+    parts: assembly.picks[1..].map(pick => item(archive, assembly, pick)),
   }
 }
 
-fn item(archive: Archive, whole: Assembly, pick: Pick) -> Item {
+fn item(archive: Archive, assembly: Assembly, pick: Pick) -> Item {
   claim is_item_for(archive, pick, result)
-  claim is_looped(result) == (pick.spell is not none and whole.looped.has(pick.id))
+  claim is_looped(result) == (pick.spell is not none and assembly.looped.has(pick.id))
 
-  moment = whole.moment
+  moment = assembly.moment
   resource = archive.resources[pick.id]
-  (some(index), some(evidence)) = (pick.spell, assembly.evidence_for(archive, pick, moment))
-    else return missing_item(resource, whole, pick)
+  (some(index), some(evidence)) = (pick.spell, evidence_for(archive, pick, moment))
+    else return missing_item(resource, assembly, pick)
 
   spell = resource.spells[index]
   parts = resource.parts.get(spell.version)
@@ -108,7 +109,7 @@ fn item(archive: Archive, whole: Assembly, pick: Pick) -> Item {
     parts_left_out: parts?.left_out else 0,
   }
 
-  dead_end: DeadEnd? = if whole.looped.has(pick.id) { :in_loop } else { none }
+  dead_end: DeadEnd? = if assembly.looped.has(pick.id) { :in_loop } else { none }
   Item {
     address: resource.address,
     standing: if dead_end is none { standing(evidence, moment) } else { :missing },
@@ -119,8 +120,8 @@ fn item(archive: Archive, whole: Assembly, pick: Pick) -> Item {
 }
 
 // The end of the page's chain goes by the fetch that it's held to, and a part by its last one.
-fn missing_item(resource: Resource, whole: Assembly, pick: Pick) -> Item {
-  end = whole.chain[whole.chain.size - 1]
+fn missing_item(resource: Resource, assembly: Assembly, pick: Pick) -> Item {
+  end = assembly.chain[assembly.chain.size - 1]
   is_end = pick.id == end.id
   Item {
     address: resource.address,

@@ -2,8 +2,8 @@
 part lemmas/rules
 
 import ./archive {
-  Archive, Id, Resource, Capture, are_fetches_of, are_resources_of, are_sorted, is_a_target,
-  gets_parts, has_its_parts, is_capture_of, is_history_of, is_part_of, is_part_of_redirect,
+  Archive, Id, Resource, Fetch, are_fetches_of, are_resources_of, are_sorted, is_a_target,
+  gets_parts, has_its_parts, stands_for, is_history_of, is_part_of, is_part_of_redirect,
 }
 import ./assembly {
   Assembler, Assembly, Pick, are_distinct, are_targets_of, has_its_loops, target_in, has_parts_of,

@@ -54,14 +54,14 @@ proof fn has_own_rows(log: [Row], histories: [History], id: Int) {
   claim are_same_rows(histories[id].rows, rows_for(log, histories[id].address))
 }
 
-proof fn history_fits_same_rows(a: [Row], b: [Row], spells: [Spell], captures: [Capture]) {
+proof fn history_fits_same_rows(a: [Row], b: [Row], spells: [Spell], captures: [Fetch]) {
   require are_same_rows(a, b), is_history_of(a, spells, captures)
   claim is_history_of(b, spells, captures)
 
   timeline.spells_fit_same_rows(a, b, spells)
 }
 
-proof fn fetches_fit_same_rows(a: [Row], b: [Row], spells: [Spell], fetches: [Capture]) {
+proof fn fetches_fit_same_rows(a: [Row], b: [Row], spells: [Spell], fetches: [Fetch]) {
   require are_same_rows(a, b), are_fetches_of(a, spells, fetches)
   claim are_fetches_of(b, spells, fetches)
 }

@@ -518,7 +518,7 @@ proof fn fetch_is_captured(log: [Row], archive: Archive, row: Row) {
   claim every resource in archive.resources {
     if resource.address == row.address {
       any capture in resource.captures {
-        is_capture_of(rows_for(log, row.address), resource.spells, capture, row)
+        stands_for(rows_for(log, row.address), resource.spells, capture, row)
       }
     }
   }
