@@ -24,25 +24,41 @@ pub fn Reading.sole_sighting(self) -> read Sighting? {
 }
 
 type Answer =
-  | version  // The row's fingerprint or target says what was there.
-  | gone     // Nothing was there.
-  | failure  // The address may have been down, but that says nothing of what it held.
+  | content   // The row's fingerprint says what was there.
+  | redirect  // The row's target says what was there.
+  | gone      // Nothing was there.
+  | failure   // The address may have been down, but that says nothing of what it held.
   | silence
 
-// An error page's fingerprint is never looked at.
-table answer(status: Int?, has_fingerprint: Bool) -> Answer {
-  some(200 | 203 | 304)       | true  => :version
-  some(200 | 203 | 304)       | false => :silence
-  some(301 | 308 | 404 | 410) | _     => :gone
-  some(_)                     | _     => :failure
-  none                        | _     => :silence
+// An error page's fingerprint is never looked at. A row has a target if it gives a location with a
+// redirect's status, so a 301 or a 308 is gone only if it doesn't say where to.
+table answer(status: Int?, has_target: Bool, has_fingerprint: Bool) -> Answer {
+  _                           | true  | _     => :redirect
+  some(200 | 203 | 304)       | false | true  => :content
+  some(200 | 203 | 304)       | false | false => :silence
+  some(301 | 308 | 404 | 410) | false | _     => :gone
+  some(_)                     | false | _     => :failure
+  none                        | false | _     => :silence
+}
+
+fn answer_in(row: Row) -> Answer {
+  answer(row.status, row.target() is not none, row.fingerprint is not none)
+}
+
+// The version that this row shows to have been live, if it shows one.
+pub fn version_in(row: Row) -> Version? {
+  match answer_in(row) {
+    :content => :content(try row.fingerprint)
+    :redirect => :redirect(try row.target())
+    :gone | :failure | :silence => none
+  }
 }
 
 // Build tools stamp files with 1970 or 1980, which would vouch for them for all of the web's life.
 const earliest_real_date = 631_152_000  // 1990-01-01
 
 fn believable_date(row: Row) -> Dated? {
-  if row.target() is not none { return none }
+  if answer_in(row) is :redirect { return none }
   date = try row.modified
   if earliest_real_date <= date <= row.at { date } else { none }
 }
@@ -158,16 +174,6 @@ pub fn of_rows(rows: [Row]) -> List<Reading> {
 
   fill_in_dates(edit readings, proof_only(rows))
   readings
-}
-
-fn answer_in(row: Row) -> Answer {
-  if row.target() is not none { :version } else { answer(row.status, row.fingerprint is not none) }
-}
-
-// The version that this row shows to have been live, if it shows one.
-pub fn version_in(row: Row) -> Version? {
-  if row.target() is some(target) { return :redirect(target) }
-  if answer_in(row) is :version { :content(try row.fingerprint) } else { none }
 }
 
 // Where rows give one version different dates, the latest is kept, as it vouches for the least.
