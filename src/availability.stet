@@ -1,6 +1,6 @@
 // Finds the moments at which something was whole: it was live, and so were its parts, and theirs.
 // A redirect is whole only while it leads to a download that is.
-import graph
+import graph { Graph }
 import ./archive { Archive, Id }
 import ./moments { Moments }
 import ./spans { Direction, Span }
@@ -12,16 +12,40 @@ pub type Availability { whole: List<Moments> }
 
 // `live` gives the moments at which a spell counts as live.
 pub fn Availability.of(archive: Archive, live: fn(Spell) -> List<Span>) -> Availability {
-  embeds = graph.Graph.of(archive.resources, (edges, resource) => {
+  needs = graph_of_needs(archive)
+  needed_by = needs.reversed()
+  stored = ids_to_store(archive, needs)
+  redirecting =
+    stored.filter(id => archive.resources[id].spells.any(spell => spell.version is :redirect(_)))
+
+  always = Moments.of([spans.all_time])
+  var availability = Availability { whole: List.filled(archive.resources.size, always) }
+  loop {
+    availability.narrow(archive, live, needed_by, stored)
+    widened = availability.widen_from_never(archive, live, needed_by, redirecting)
+    if widened.all((id, whole) => whole.seconds() == availability.whole[id].seconds()) {
+      return availability
+    }
+
+    // What the loops of redirects have lost may narrow the rest again.
+    for id, whole in widened { availability.whole[id] = whole }
+  }
+}
+
+// Each address has an edge to the parts and the targets of all its versions.
+fn graph_of_needs(archive: Archive) -> Graph {
+  Graph.of(archive.resources, (edges, resource) => {
     for _, parts in resource.parts { edges.add_all(parts.ids) }
     edges.add_all(resource.spells.filter_map(spell => archive.target_of(spell)))
   })
+}
 
-  embedded_in = embeds.reversed()
-
-  // Pages that nothing embeds are searched on demand, since storing every moment of each would take
-  // pages times fetches of memory when they share a part that changes at each fetch. So are the
-  // targets that only such pages lead to.
+// The parts and all that they need, with each after what it needs, where there's no cycle.
+//
+// Pages that nothing embeds are searched on demand, since storing every moment of each would take
+// pages times fetches of memory when they share a part that changes at each fetch. So are the
+// targets that only such pages lead to.
+fn ids_to_store(archive: Archive, needs: Graph) -> List<u32> {
   var is_part = List.filled(archive.resources.size, false)
   for resource in archive.resources {
     for _, parts in resource.parts {
@@ -29,35 +53,40 @@ pub fn Availability.of(archive: Archive, live: fn(Spell) -> List<Span>) -> Avail
     }
   }
 
-  ids = List.filled_by(archive.resources.size, id => id)
-  order = embeds.postorder(ids.filter(id => is_part[id]))
+  needs.postorder(List.filled_by(is_part.size, id => id).filter(id => is_part[id]))
+}
 
-  redirecting =
-    order.filter(id => archive.resources[id].spells.any(spell => spell.version is :redirect(_)))
+// Takes away the moments at which something that an address needs wasn't whole, until there are no
+// more. Working down like this lets style sheets that import each other be whole.
+fn Availability.narrow(
+  edit self,
+  archive: Archive,
+  live: fn(Spell) -> List<Span>,
+  needed_by: Graph,
+  ids: [u32],
+) {
+  needed_by.iterate_to_fixed_point(ids, List.filled(@whole.size, true), id => {
+    whole = @moments_of(archive, id, live, Map())
+    update(edit @whole[id], whole, needed_by.successors(id).size)
+  })
+}
 
-  // Everything starts as whole and is narrowed, so style sheets that import each other can be
-  // whole.
-  var availability = Availability { whole: List.filled(ids.size, Moments.of([spans.all_time])) }
-  loop {
-    embedded_in.iterate_to_fixed_point(order, List.filled(ids.size, true), id => {
-      whole = availability.moments_of(archive, id, live, Map())
-      update(edit availability.whole[id], whole, embedded_in.successors(id).size)
-    })
+// When each of the addresses that redirect was whole. These start as never whole and are widened,
+// since redirects that only lead to each other mustn't be whole.
+fn Availability.widen_from_never(
+  self,
+  archive: Archive,
+  live: fn(Spell) -> List<Span>,
+  needed_by: Graph,
+  redirecting: [u32],
+) -> Map<Id, Moments> {
+  var widened = Map.of(redirecting, id => (Id(id), Moments.of([])))
+  needed_by.iterate_to_fixed_point(redirecting, List.filled(@whole.size, true), id => {
+    whole = @moments_of(archive, id, live, widened)
+    update(edit widened[id], whole, needed_by.successors(id).size)
+  })
 
-    // But redirects that lead to each other mustn't be, so these start as never whole and are
-    // widened. What that takes away may narrow the rest again.
-    var widened = Map.of(redirecting, id => (Id(id), Moments.of([])))
-    embedded_in.iterate_to_fixed_point(redirecting, List.filled(ids.size, true), id => {
-      whole = availability.moments_of(archive, id, live, widened)
-      update(edit widened[id], whole, embedded_in.successors(id).size)
-    })
-
-    if widened.all((id, whole) => whole.seconds() == availability.whole[id].seconds()) {
-      return availability
-    }
-
-    for id, whole in widened { availability.whole[id] = whole }
-  }
+  widened
 }
 
 // Returns whether the moments changed. They're only ever narrowed or only widened, so their count
@@ -69,26 +98,22 @@ fn update(edit stored: Moments, take found: Moments, user_count: Size) -> Bool {
   true
 }
 
-// When an address was whole, going by its parts and targets. Those in `targets` are looked up
-// there.
+// When an address was whole, going by its parts and targets. A target that's being `widened` is
+// taken to be whole only at the moments that it has there.
 fn Availability.moments_of(
   self,
   archive: Archive,
   id: Id,
   live: fn(Spell) -> List<Span>,
-  targets: Map<Id, Moments>,
+  widened: Map<Id, Moments>,
 ) -> Moments {
   resource = archive.resources[id]
   moments.union(resource.spells.map(spell => {
-    own = @narrow(Moments.of(live(spell)), resource.parts_of(spell))
+    var own = Moments.of(live(spell))
+    for part in resource.parts_of(spell) { own = own.intersection(@whole[part]) }
     target = archive.target_of(spell) else return own
-    own.intersection(targets.get(target) else @whole[target])
+    own.intersection(widened.get(target) else @whole[target])
   }))
-}
-
-fn Availability.narrow(self, take own: Moments, parts: [Id]) -> Moments {
-  for part in parts { own = own.intersection(@whole[part]) }
-  own
 }
 
 // Whether something that's live at the moments `own`, and has these parts, was whole at `at`.
