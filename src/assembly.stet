@@ -1,6 +1,6 @@
 // Picks a version of every part for each capture of a page.
 import ./archive { Archive, Fetch, Id, Resource }
-import ./availability { Availability }
+import ./availability { Availability, Standard }
 import ./chains { Hop, Stop, has_way_out, is_chain }
 import ./spans { Span }
 import ./ties
@@ -141,8 +141,7 @@ pub spec fn is_sound(archive: Archive, page: Id, assembly: Assembly) -> Bool {
 
 pub type Assembler {
   pub readonly archive: read Archive,
-  known: Availability,
-  possible: Availability,
+  availabilities: List<Availability>,  // There's one for each Standard, in its order.
 }
 
 pub fn Assembler.new(archive: Archive) -> Assembler {
@@ -150,8 +149,7 @@ pub fn Assembler.new(archive: Archive) -> Assembler {
 
   Assembler {
     archive,
-    known: Availability.of(archive, spell => spell.known),
-    possible: Availability.of(archive, spell => [spell.possible]),
+    availabilities: Standard.all.map(standard => Availability.of(archive, standard)),
   }
 }
 
@@ -195,21 +193,25 @@ fn Assembler.chain_of(self, page: Id, capture: Fetch) -> List<Stop> {
   chain = chains.follow(@archive, page, capture, Map())
   if not chains.has_tie(@archive, chain) { return chain }
 
-  // These are the chains that would be consistent, possible and mismatched.
-  first = Hop { id: page, spell: capture.spell else panic("it redirects"), at: capture.at }
-  best = ties.closest_chain(@archive, @known, spell => spell.known, first)
-    else ties.closest_chain(@archive, @possible, spell => [spell.possible], first)
-    else ties.first_chain(
-      @archive,
-      first,
-      hop => not lacks_a_part(@archive, hop),
-      hops => {
-        tried = chains.follow(@archive, page, capture, spells_in(hops))
-        @assemble_chain(tried, Plan { capture, moment: capture.at }).verdict is not :incomplete
-      },
-    )
+  chains.follow(@archive, page, capture, spells_in(@best_chain(page, capture) else return chain))
+}
 
-  chains.follow(@archive, page, capture, spells_in(best else return chain))
+// A chain that would be consistent is best, then one that would be possible, and then mismatched.
+fn Assembler.best_chain(self, page: Id, capture: Fetch) -> List<Hop>? {
+  first = Hop { id: page, spell: capture.spell else panic("it redirects"), at: capture.at }
+  for availability in @availabilities {
+    if ties.closest_chain(@archive, availability, first) is some(chain) { return chain }
+  }
+
+  ties.first_chain(
+    @archive,
+    first,
+    hop => not lacks_a_part(@archive, hop),
+    hops => {
+      tried = chains.follow(@archive, page, capture, spells_in(hops))
+      @assemble_chain(tried, Plan { capture, moment: capture.at }).verdict is not :incomplete
+    },
+  )
 }
 
 fn lacks_a_part(archive: Archive, hop: Hop) -> Bool {
@@ -222,18 +224,20 @@ fn spells_in(hops: [Hop]) -> Map<Id, Size> { Map.of(hops, hop => (hop.id, hop.sp
 // A moment when everything is known to have been live is best, and then one when it may have been.
 // With neither, the parts are matched to the fetch itself.
 fn Assembler.best_moments(self, held: [Pick], fetches: [Time]) -> List<Time>? {
-  var known = List<[Span]>(), possible = spans.all_time, parts = List<Id>()
+  var spells = List<read Spell>(), parts = List<Id>()
   for index, pick in held {
     resource = @archive.resources[pick.id]
     spell = resource.spells[try pick.spell]
     if index == held.size - 1 and spell.version is :redirect(_) { return none }
-    known.push(spell.known)
-    possible = try possible.overlap(spell.possible)
+    spells.push(spell)
     parts.extend(resource.parts_of(spell))
   }
 
-  @known.closest_moments(known, parts, fetches)
-    else @possible.closest_moments([[possible][..]], parts, fetches)
+  for availability in @availabilities {
+    if availability.closest_moments(spells, parts, fetches) is some(moments) { return moments }
+  }
+
+  none
 }
 
 fn held_by(chain: [Stop]) -> List<Pick> {
@@ -339,14 +343,13 @@ fn Assembler.choose(
   if settled.get(id) is some(spell) { return spell }
   best = try @best_spell(resource, moment)
   if resource.spells[best].version is :content(_) { return best }
-  fit = @fit(resource, resource.spells[best], moment)
-  if fit is :unfit { return best }
+  standard = @strictest_met(resource, resource.spells[best], moment) else return best
 
   chain = chains.search(
     @archive,
-    @fitting_hops(id, fit, moment),
+    @whole_hops(id, standard, moment),
     (_, target) => if target is some(next) { held.has(next) or settled.has(next) } else { true },
-    (target, _) => @fitting_hops(target, fit, moment),
+    (target, _) => @whole_hops(target, standard, moment),
   ) else panic("a redirect that's whole leads to a download")
 
   for hop in chain { settled[hop.id] = hop.spell }
@@ -362,13 +365,16 @@ fn Assembler.best_spell(self, resource: Resource, moment: Time) -> Size? {
   first + try near.find_min_by(spell => @rank(resource, spell, moment))
 }
 
-// The spells that fit at least this well, with the best first.
-fn Assembler.fitting_hops(self, id: Id, fit: Fit, moment: Time) -> List<Hop> {
+// The spells that were whole by this standard, with the best first.
+fn Assembler.whole_hops(self, id: Id, standard: Standard, moment: Time) -> List<Hop> {
   resource = @archive.resources[id]
   (first, near) = spells_near(resource, moment)
   List
     .filled_by(near.size, index => Hop { id, spell: first + index, at: moment })
-    .filter(hop => Int(@fit(resource, resource.spells[hop.spell], moment)) <= Int(fit))
+    .filter(hop => {
+      spell = resource.spells[hop.spell]
+      @availabilities[Int(standard)].is_whole(spell, @archive.needs_of(resource, spell), moment)
+    })
     .sorted_by(hop => @rank(resource, resource.spells[hop.spell], moment))
 }
 
@@ -383,19 +389,16 @@ fn spells_near(resource: Resource, moment: Time) -> (Size, [Spell]) {
 // The best spell has the least.
 fn Assembler.rank(self, resource: Resource, spell: Spell, moment: Time) -> (Int, Bool, Int) {
   (
-    Int(@fit(resource, spell, moment)),
+    @strictest_met(resource, spell, moment).map(standard => Int(standard)) else Standard.all.size,
     not spell.possible.has(moment),
     spans.closest(spell.known, moment).distance(moment),
   )
 }
 
-// Whether a spell is known to have been whole at some moment, or may have been. The best is first.
-type Fit = known | possible | unfit
-
-fn Assembler.fit(self, resource: Resource, spell: Spell, moment: Time) -> Fit {
+// The strictest standard by which the spell was whole at this moment.
+fn Assembler.strictest_met(self, resource: Resource, spell: Spell, moment: Time) -> Standard? {
   needs = @archive.needs_of(resource, spell)
-  if @known.is_whole(spell.known, needs, moment) { return :known }
-  if @possible.is_whole([spell.possible], needs, moment) { :possible } else { :unfit }
+  @availabilities.first_where(availability => availability.is_whole(spell, needs, moment))?.standard
 }
 
 // The pick's parts and its target.

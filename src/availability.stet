@@ -7,11 +7,29 @@ import ./spans { Direction, Span }
 import ./timeline { Spell }
 import ./times { Time }
 
-// When each part was whole, by one standard of what counts as live. It's indexed by Id.
-pub type Availability { whole: List<Moments> }
+// When a spell counts as live: while it's known to have been, or while it may have been. The
+// stricter comes first.
+pub type Standard = known | possible
 
-// `live` gives the moments at which a spell counts as live.
-pub fn Availability.of(archive: Archive, live: fn(Spell) -> List<Span>) -> Availability {
+fn Standard.live_moments(self, spell: Spell) -> Moments {
+  match self {
+    :known => Moments.of(spell.known)
+    :possible => Moments.of([spell.possible])
+  }
+}
+
+// The first of those moments that's met on going from `at`.
+fn Standard.first_live(self, spell: Spell, at: Time, direction: Direction) -> Time? {
+  match self {
+    :known => spans.first_from(spell.known, at, direction)
+    :possible => spans.first_from([spell.possible], at, direction)
+  }
+}
+
+// When each part was whole, by one standard. It's indexed by Id.
+pub type Availability { pub readonly standard: Standard, whole: List<Moments> }
+
+pub fn Availability.of(archive: Archive, standard: Standard) -> Availability {
   needs = graph_of_needs(archive)
   needed_by = needs.reversed()
   stored = ids_to_store(archive, needs)
@@ -19,10 +37,10 @@ pub fn Availability.of(archive: Archive, live: fn(Spell) -> List<Span>) -> Avail
     stored.filter(id => archive.resources[id].spells.any(spell => spell.version is :redirect(_)))
 
   always = Moments.of([spans.all_time])
-  var availability = Availability { whole: List.filled(archive.resources.size, always) }
+  var availability = Availability { standard, whole: List.filled(archive.resources.size, always) }
   loop {
-    availability.narrow(archive, live, needed_by, stored)
-    widened = availability.widen_from_never(archive, live, needed_by, redirecting)
+    availability.narrow(archive, needed_by, stored)
+    widened = availability.widen_from_never(archive, needed_by, redirecting)
     if widened.all((id, whole) => whole.seconds() == availability.whole[id].seconds()) {
       return availability
     }
@@ -58,15 +76,9 @@ fn ids_to_store(archive: Archive, needs: Graph) -> List<u32> {
 
 // Takes away the moments at which something that an address needs wasn't whole, until there are no
 // more. Working down like this lets style sheets that import each other be whole.
-fn Availability.narrow(
-  edit self,
-  archive: Archive,
-  live: fn(Spell) -> List<Span>,
-  needed_by: Graph,
-  ids: [u32],
-) {
+fn Availability.narrow(edit self, archive: Archive, needed_by: Graph, ids: [u32]) {
   needed_by.iterate_to_fixed_point(ids, List.filled(@whole.size, true), id => {
-    whole = @moments_of(archive, id, live, Map())
+    whole = @moments_of(archive, id, Map())
     update(edit @whole[id], whole, needed_by.successors(id).size)
   })
 }
@@ -76,13 +88,12 @@ fn Availability.narrow(
 fn Availability.widen_from_never(
   self,
   archive: Archive,
-  live: fn(Spell) -> List<Span>,
   needed_by: Graph,
   redirecting: [u32],
 ) -> Map<Id, Moments> {
   var widened = Map.of(redirecting, id => (Id(id), Moments.of([])))
   needed_by.iterate_to_fixed_point(redirecting, List.filled(@whole.size, true), id => {
-    whole = @moments_of(archive, id, live, widened)
+    whole = @moments_of(archive, id, widened)
     update(edit widened[id], whole, needed_by.successors(id).size)
   })
 
@@ -100,31 +111,26 @@ fn update(edit stored: Moments, take found: Moments, user_count: Size) -> Bool {
 
 // When an address was whole, going by its parts and targets. A target that's being `widened` is
 // taken to be whole only at the moments that it has there.
-fn Availability.moments_of(
-  self,
-  archive: Archive,
-  id: Id,
-  live: fn(Spell) -> List<Span>,
-  widened: Map<Id, Moments>,
-) -> Moments {
+fn Availability.moments_of(self, archive: Archive, id: Id, widened: Map<Id, Moments>) -> Moments {
   resource = archive.resources[id]
   moments.union(resource.spells.map(spell => {
-    var own = Moments.of(live(spell))
+    var own = @standard.live_moments(spell)
     for part in resource.parts_of(spell) { own = own.intersection(@whole[part]) }
     target = archive.target_of(spell) else return own
     own.intersection(widened.get(target) else @whole[target])
   }))
 }
 
-// Whether something that's live at the moments `own`, and has these parts, was whole at `at`.
-pub fn Availability.is_whole(self, own: [Span], parts: [Id], at: Time) -> Bool {
-  spans.covers(own, at) and parts.all(part => @whole[part].has(at))
+// Whether the spell was whole at `at`, if it needs these addresses.
+pub fn Availability.is_whole(self, spell: Spell, needs: [Id], at: Time) -> Bool {
+  @standard.first_live(spell, at, :later) == at and needs.all(id => @whole[id].has(at))
 }
 
-// Each set of moments in turn moves `at` on to its next one, until none has to.
+// The first moment from `from` at which all the spells were live and all the parts were whole. Each
+// in turn moves `at` on to its next one, until none has to.
 pub fn Availability.first_whole(
   self,
-  own: [[Span]],
+  spells: [read Spell],
   parts: [Id],
   from: Time,
   direction: Direction,
@@ -132,18 +138,17 @@ pub fn Availability.first_whole(
   var at = from
   loop {
     start = at
-    for live in own { at = try spans.first_from(live, at, direction) }
+    for spell in spells { at = try @standard.first_live(spell, at, direction) }
     for part in parts { at = try @whole[part].first_from(at, direction) }
     if at == start { return at }
   }
 }
 
-// For each of the times `fetches`, which are in order, the closest moment at which something was
-// whole, or the earlier of two. It's none if it never was. `own` says when each of its hops was
-// live.
+// For each of the times `fetches`, which are in order, the closest moment at which the spells were
+// live and the parts were whole, or the earlier of two. It's none if they never were.
 pub fn Availability.closest_moments(
   self,
-  own: [[Span]],
+  spells: [read Spell],
   parts: [Id],
   fetches: [Time],
 ) -> List<Time>? {
@@ -152,8 +157,8 @@ pub fn Availability.closest_moments(
     // The last search still holds until its later moment is passed, so no time is searched over
     // again.
     if index == 0 or (later is some(moment) and moment < at) {
-      earlier = @first_whole(own, parts, at, :earlier)
-      later = @first_whole(own, parts, at, :later)
+      earlier = @first_whole(spells, parts, at, :earlier)
+      later = @first_whole(spells, parts, at, :later)
     }
 
     closest.push(match (earlier, later) {

@@ -6,10 +6,9 @@ import ./helpers { page_in, rows, second }
 fn closest(script: Str, seconds: [Int]) -> List<Int>? {
   archive = Archive.of(rows(script), :last_fetched)
   page = archive.resources[page_in(archive)]
-  known = Availability.of(archive, spell => spell.known)
+  known = Availability.of(archive, :known)
   fetches: List<Time> = seconds.map(count => second(count))
-  moments =
-    try known.closest_moments([page.spells[0].known[..]], page.parts_of(page.spells[0]), fetches)
+  moments = try known.closest_moments([page.spells[0]], page.parts_of(page.spells[0]), fetches)
   moments.map(moment => moment - second(0))
 }
 
@@ -41,8 +40,7 @@ fn check_memory(lines: [Text]) {
   memory = 500 * log.size
   archive = Archive.of(log, :last_fetched)
   tasks.isolated(limits: tasks.Limits { memory }, () => {
-    _ = Availability.of(archive, spell => spell.known)
-    _ = Availability.of(archive, spell => [spell.possible])
+    for standard in Standard.all { _ = Availability.of(archive, standard) }
   })
 }
 

@@ -86,8 +86,6 @@ pub fn first_from(spans: [Span], at: Time, direction: Direction) -> Time? {
   spans.get(index)?.nearest(at)
 }
 
-pub fn covers(spans: [Span], at: Time) -> Bool { first_from(spans, at, :later) == at }
-
 // Of two spans that are equally close, this gives the earlier.
 pub fn closest(spans: [Span], at: Time) -> Span {
   require spans.size > 0

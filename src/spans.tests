@@ -13,6 +13,8 @@ fn moments(spans: [Span]) -> List<Int> {
 expect Span { from: 3, to: 5 }.distance(each(1, 7)) == 2
 expect Span { from: 3, to: 5 }.distance(each(3, 4, 5)) == 0
 
+fn covers(spans: [Span], at: Time) -> Bool { first_from(spans, at, :later) == at }
+
 test "a union has each moment once" (drawn: List<(Small, Length)>) {
   expect moments(union(spans_of(drawn))) == Set.of(moments(spans_of(drawn))).keys().sorted()
 }

@@ -25,13 +25,8 @@ pub fn first_chain(
 }
 
 // The chain that was whole closest to the page's fetch, or the earlier of two.
-pub fn closest_chain(
-  archive: Archive,
-  availability: Availability,
-  live: fn(Spell) -> List<Span>,
-  page: Hop,
-) -> List<Hop>? {
-  found = Direction.all.filter_map(way => first_whole_chain(archive, availability, live, page, way))
+pub fn closest_chain(archive: Archive, availability: Availability, page: Hop) -> List<Hop>? {
+  found = Direction.all.filter_map(way => first_whole_chain(archive, availability, page, way))
   found.min_by(((at, _)) => (at - page.at).abs())?.1
 }
 
@@ -39,7 +34,6 @@ pub fn closest_chain(
 fn first_whole_chain(
   archive: Archive,
   availability: Availability,
-  live: fn(Spell) -> List<Span>,
   page: Hop,
   direction: Direction,
 ) -> (Time, List<Hop>)? {
@@ -52,8 +46,7 @@ fn first_whole_chain(
       hop => {
         resource = archive.resources[hop.id]
         spell = resource.spells[hop.spell]
-        own = live(spell)
-        moment = availability.first_whole([own[..]], resource.parts_of(spell), at, direction)
+        moment = availability.first_whole([spell], resource.parts_of(spell), at, direction)
           else return false
         if moment != at { moments.push(moment) }
         moment == at
