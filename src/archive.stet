@@ -150,6 +150,9 @@ pub data Archive {
   unknown_parents: List<Text> = [],  // The parts that name these are in no capture.
 }
 
+// An address, and the position of one of its spells. That's none if it has no content.
+pub data Pick { id: Id, spell: Size? }
+
 pub spec fn are_sorted(resources: [Resource]) -> Bool {
   every j in 0..resources.size {
     every i in 0..j { resources[i].address < resources[j].address }
@@ -466,6 +469,10 @@ pub fn Archive.find(self, address: Str) -> Id? {
 
   id = @resources.partition_point(resource => resource.address < address)
   if (try @resources.get(id)).address == address { id } else { none }
+}
+
+pub fn Archive.spell_of(self, pick: Pick) -> read Spell? {
+  @resources[pick.id].spells[try pick.spell]
 }
 
 // Where the spell redirects to, if it's a redirect.

@@ -1,15 +1,12 @@
 // Picks a version of every part for each capture of a page.
-import ./archive { Archive, Fetch, Id, Resource }
+import ./archive { Archive, Fetch, Id, Pick, Resource }
 import ./availability { Availability, Standard }
-import ./chains { Hop, Stop, has_way_out, is_chain }
+import ./chains { Hop, has_way_out, is_chain, passes_each_once, target_in }
 import ./spans { Span }
 import ./ties
 import ./timeline { Spell, are_possible_in_turn }
 import ./times { Time }
 import ./verdict { Evidence, Verdict }
-
-// `spell` is a position in the resource's spells, or none if it has no content.
-pub data Pick { id: Id, spell: Size? }
 
 // A capture, and the moment to pick its parts for.
 pub data Plan { capture: Fetch, moment: Time }
@@ -18,7 +15,7 @@ pub data Assembly {
   capture: Fetch,
   moment: Time,       // The moment that the parts were picked for.
   picks: List<Pick>,  // The page comes first, and each address appears once.
-  chain: List<Stop>,  // The page, and the targets that it leads to.
+  chain: List<Hop>,   // The page, and the targets that it leads to.
   looped: Set<Id>,    // These were picked as redirects that go round in a loop.
   verdict: Verdict,
 }
@@ -35,12 +32,6 @@ pub spec fn has_parts_of(archive: Archive, picks: [Pick], pick: Pick) -> Bool {
   } else {
     true
   }
-}
-
-// The address that the pick redirects to, if it does.
-pub spec fn target_in(archive: Archive, pick: Pick) -> Text? {
-  resource = try archive.resources.get(pick.id)
-  if (try resource.spells.get(try pick.spell)).version is :redirect(target) { target } else { none }
 }
 
 pub spec fn has_target_of(archive: Archive, picks: [Pick], pick: Pick) -> Bool {
@@ -92,16 +83,18 @@ spec fn is_possible_at(archive: Archive, pick: Pick, at: Int) -> Bool {
     and spell.possible.from <= at <= spell.possible.to
 }
 
-pub spec fn is_pick_for(stop: Stop, pick: Pick) -> Bool {
-  pick.id == stop.id and pick.spell == stop.fetch?.spell
-}
-
 // The part is left without content only if it has no spells.
 spec fn is_filled(archive: Archive, pick: Pick) -> Bool {
   archive.resources.get(pick.id) is some(resource)
     and (pick.spell is not none
       or resource.spells.is_empty()
       or not are_possible_in_turn(resource.spells))
+}
+
+// An address in the page's chain has the chain's own pick, and any other has content if it can.
+spec fn is_held_or_filled(archive: Archive, chain: [Hop], pick: Pick) -> Bool {
+  (every hop in chain { hop.pick.id != pick.id or hop.pick == pick })
+    and (is_filled(archive, pick) or any hop in chain { hop.pick == pick })
 }
 
 // It has the page as it was fetched and all of its parts. It's incomplete just when one of those
@@ -114,14 +107,9 @@ pub spec fn is_sound(archive: Archive, page: Id, assembly: Assembly) -> Bool {
     and are_distinct(assembly.picks)
     and (any targets: Map<Id, Id> { has_its_loops(archive, assembly, targets) })
     and is_chain(archive, page, assembly.capture, assembly.chain)
-    and (every pick in assembly.picks {
-      every stop in assembly.chain { stop.id != pick.id or is_pick_for(stop, pick) }
-    })
     and (every pick in assembly.picks { has_parts_of(archive, assembly.picks, pick) })
     and (every pick in assembly.picks { has_target_of(archive, assembly.picks, pick) })
-    and (every pick in assembly.picks {
-      is_filled(archive, pick) or any stop in assembly.chain { is_pick_for(stop, pick) }
-    })
+    and (every pick in assembly.picks { is_held_or_filled(archive, assembly.chain, pick) })
     and (if assembly.verdict is :possible(span) {
       every pick in assembly.picks {
         is_possible_at(archive, pick, span.from) and is_possible_at(archive, pick, span.to)
@@ -165,14 +153,14 @@ pub fn Assembler.plan_page(self, id: Id) -> List<Plan> {
 
   page = @archive.resources[id]
   var plans = List<Plan>()
-  by_chain = page.captures.group_by(capture => held_by(@chain_of(id, capture)))
+  by_chain = page.captures.group_by(capture => picks_in(@chain_of(id, capture)))
   for held, captures in by_chain {
     invariant every capture in page.captures {
-      _rest.has(held_by(@chain_of(id, capture))) or any plan in plans { plan.capture == capture }
+      _rest.has(picks_in(@chain_of(id, capture))) or any plan in plans { plan.capture == capture }
     }
 
     prove every capture in page.captures {
-      if held_by(@chain_of(id, capture)) == held { captures.has(capture) }
+      if picks_in(@chain_of(id, capture)) == held { captures.has(capture) }
     }
 
     spec before = plans
@@ -187,39 +175,38 @@ pub fn Assembler.plan_page(self, id: Id) -> List<Plan> {
 }
 
 // A page's chain isn't chosen, except among a target's fetches in one second.
-fn Assembler.chain_of(self, page: Id, capture: Fetch) -> List<Stop> {
+fn Assembler.chain_of(self, page: Id, capture: Fetch) -> List<Hop> {
   claim is_chain(@archive, page, capture, result)
 
-  chain = chains.follow(@archive, page, capture, Map())
+  chain = chains.follow(@archive, page, capture, [])
   if not chains.has_tie(@archive, chain) { return chain }
 
-  chains.follow(@archive, page, capture, spells_in(@best_chain(page, capture) else return chain))
+  chains.follow(@archive, page, capture, @best_chain(page, capture) else return chain)
 }
 
 // A chain that would be consistent is best, then one that would be possible, and then mismatched.
 fn Assembler.best_chain(self, page: Id, capture: Fetch) -> List<Hop>? {
-  first = Hop { id: page, spell: capture.spell else panic("it redirects"), at: capture.at }
   for availability in @availabilities {
-    if ties.closest_chain(@archive, availability, first) is some(chain) { return chain }
+    if ties.closest_chain(@archive, availability, page, capture) is some(chain) { return chain }
   }
 
   ties.first_chain(
     @archive,
-    first,
-    hop => not lacks_a_part(@archive, hop),
+    page,
+    capture,
+    (resource, spell) => not lacks_a_part(@archive, resource, spell),
     hops => {
-      tried = chains.follow(@archive, page, capture, spells_in(hops))
+      tried = chains.follow(@archive, page, capture, hops)
       @assemble_chain(tried, Plan { capture, moment: capture.at }).verdict is not :incomplete
     },
   )
 }
 
-fn lacks_a_part(archive: Archive, hop: Hop) -> Bool {
-  resource = archive.resources[hop.id]
-  resource.parts_of(resource.spells[hop.spell]).any(id => archive.resources[id].spells.is_empty())
+fn lacks_a_part(archive: Archive, resource: Resource, spell: Spell) -> Bool {
+  resource.parts_of(spell).any(id => archive.resources[id].spells.is_empty())
 }
 
-fn spells_in(hops: [Hop]) -> Map<Id, Size> { Map.of(hops, hop => (hop.id, hop.spell)) }
+fn picks_in(chain: [Hop]) -> List<Pick> { chain.map(hop => hop.pick) }
 
 // A moment when everything is known to have been live is best, and then one when it may have been.
 // With neither, the parts are matched to the fetch itself.
@@ -240,22 +227,18 @@ fn Assembler.best_moments(self, held: [Pick], fetches: [Time]) -> List<Time>? {
   none
 }
 
-fn held_by(chain: [Stop]) -> List<Pick> {
-  chain.map(stop => Pick { id: stop.id, spell: stop.fetch?.spell })
-}
-
 pub fn Assembler.assemble(self, page: Id, plan: Plan) -> Assembly {
   claim is_sound(@archive, page, result) and result.capture == plan.capture
 
   @assemble_chain(@chain_of(page, plan.capture), plan)
 }
 
-fn Assembler.assemble_chain(self, take chain: List<Stop>, plan: Plan) -> Assembly {
-  proved require chain.size > 0 and is_chain(@archive, chain[0].id, plan.capture, chain)
-  claim is_sound(@archive, (old chain)[0].id, result) and result.capture == plan.capture
+fn Assembler.assemble_chain(self, take chain: List<Hop>, plan: Plan) -> Assembly {
+  proved require chain.size > 0 and is_chain(@archive, chain[0].pick.id, plan.capture, chain)
+  claim is_sound(@archive, (old chain)[0].pick.id, result) and result.capture == plan.capture
 
   Plan { capture, moment } = plan
-  picks = @pick_all(held_by(chain), moment)
+  picks = @pick_all(chain, moment)
   targets = targets_of(@archive, picks)
   looped = chains.in_loops(targets)
   evidence =
@@ -270,7 +253,7 @@ fn targets_of(archive: Archive, picks: [Pick]) -> Map<Id, Id> {
 
   var targets = Map<Id, Id>()
   for pick in picks {
-    spell = archive.resources[pick.id].spells[pick.spell else continue]
+    spell = archive.spell_of(pick) else continue
     if archive.target_of(spell) is some(target) { targets[pick.id] = target }
   }
 
@@ -278,82 +261,93 @@ fn targets_of(archive: Archive, picks: [Pick]) -> Map<Id, Id> {
 }
 
 // The version that's picked for a style sheet or a frame decides which further parts are needed.
-fn Assembler.pick_all(self, held: [Pick], moment: Time) -> List<Pick> {
-  proved require are_distinct(held)
-  claim result.size > 0 and result[0] == held[0] and are_distinct(result)
-  claim every pick in result {
-    every own in held { own.id != pick.id or own == pick }
-  }
-
+fn Assembler.pick_all(self, chain: [Hop], moment: Time) -> List<Pick> {
+  proved require passes_each_once(chain)
+  claim result.size > 0 and result[0] == chain[0].pick and are_distinct(result)
   claim every pick in result { has_parts_of(@archive, result, pick) }
   claim every pick in result { has_target_of(@archive, result, pick) }
-  claim every pick in result { held.has(pick) or is_filled(@archive, pick) }
+  claim every pick in result { is_held_or_filled(@archive, chain, pick) }
 
-  var picks: List<Pick> = [held[0]], picked = Set.of([held[0].id])
-  held_spells = Map.of(held, pick => (pick.id, pick.spell))
+  var picks: List<Pick> = [chain[0].pick], picked = Set.of([chain[0].pick.id])
 
-  // No address is held twice, so the map loses none of them.
-  prove every own in held {
-    held_spells.get(own.id) is some(spell) and spell == own.spell
-  }
-
-  var settled = Map<Id, Size>(), done = 0
+  // There's no choice for the addresses in the page's chain, or in one that a part has begun.
+  var settled = Map.of(chain, hop => (hop.pick.id, hop.pick)), done = 0
   while done < picks.size {
-    invariant every id in picked {
-      any pick in picks { pick.id == id }
-    }
-
-    invariant are_distinct(picks) and every pick in picks { picked.has(pick.id) }
+    invariant picks[0] == chain[0].pick and are_listed_once(picks, picked)
+    invariant is_settled_for(chain, settled)
+    invariant every pick in picks { is_held_or_filled(@archive, chain, pick) }
 
     // The picks are also the queue: those before `done` have had their parts added.
     invariant every pick in picks[..done] { has_parts_of(@archive, picks, pick) }
     invariant every pick in picks[..done] { has_target_of(@archive, picks, pick) }
 
-    for part in needs_of(@archive, picks[done]) {
-      if not picked.has(part) {
-        picked.add(part)
-        spell = if held_spells.get(part) is some(own) {
-          own
-        } else {
-          @choose(part, moment, held_spells, edit settled)
-        }
+    spec before = picks
+    needs = needs_of(@archive, picks[done])
+    for index, id in needs {
+      invariant are_listed_once(picks, picked) and is_settled_for(chain, settled)
+      invariant every pick in picks { is_held_or_filled(@archive, chain, pick) }
+      invariant before.size <= picks.size and every i, pick in before { picks[i] == pick }
+      invariant every earlier in needs[..index] { picked.has(earlier) }
 
-        picks.push(Pick { id: part, spell })
-      }
+      if picked.has(id) { continue }
+      picked.add(id)
+      pick = @pick_one(id, moment, edit settled)
+      prove is_held_or_filled(@archive, chain, pick)
+      picks.push(pick)
     }
 
+    prove every pick in before { picks.has(pick) }
     done += 1
   }
 
   picks
 }
 
+// No address is picked twice, and the set has just those that are picked.
+spec fn are_listed_once(picks: [Pick], picked: Set<Id>) -> Bool {
+  are_distinct(picks) and (every pick in picks { picked.has(pick.id) }) and every id in picked {
+    any pick in picks { pick.id == id }
+  }
+}
+
+// The map has each of the chain's picks, and any others have a spell.
+spec fn is_settled_for(chain: [Hop], settled: Map<Id, Pick>) -> Bool {
+  (every hop in chain { settled.get(hop.pick.id) == hop.pick }) and every id, pick in settled {
+    pick.id == id and (pick.spell is not none or any hop in chain { hop.pick == pick })
+  }
+}
+
 // Redirects that are each whole could still lead to each other, so picking one settles the rest of
-// its chain, as far as an address that's `held` by the page.
-fn Assembler.choose(
-  self,
-  id: Id,
-  moment: Time,
-  held: Map<Id, Size?>,
-  edit settled: Map<Id, Size>,
-) -> Size? {
-  claim is_filled(@archive, Pick { id, spell: result })
+// its chain, as far as an address that's already settled.
+fn Assembler.pick_one(self, id: Id, moment: Time, edit settled: Map<Id, Pick>) -> Pick {
+  claim id < @archive.resources.size
+  claim if (old settled).get(id) is some(pick) {
+    result == pick
+  } else {
+    result.id == id and is_filled(@archive, result)
+  }
+
+  claim every key, pick in old settled { settled.get(key) == pick }
+  claim every key, pick in settled {
+    (old settled).has(key) or (pick.id == key and pick.spell is not none)
+  }
 
   resource = @archive.resources[id]
-  if settled.get(id) is some(spell) { return spell }
-  best = try @best_spell(resource, moment)
-  if resource.spells[best].version is :content(_) { return best }
-  standard = @strictest_met(resource, resource.spells[best], moment) else return best
+  if settled.get(id) is some(pick) { return pick }
+  best = Pick { id, spell: @best_spell(resource, moment) }
+  spell = @archive.spell_of(best) else return best
+  if spell.version is :content(_) { return best }
+  standard = @strictest_met(resource, spell, moment) else return best
 
   chain = chains.search(
     @archive,
     @whole_hops(id, standard, moment),
-    (_, target) => if target is some(next) { held.has(next) or settled.has(next) } else { true },
+    (_, target) => if target is some(next) { settled.has(next) } else { true },
     (target, _) => @whole_hops(target, standard, moment),
   ) else panic("a redirect that's whole leads to a download")
 
-  for hop in chain { settled[hop.id] = hop.spell }
-  chain[0].spell
+  for hop in chain { _ = settled.get_or_insert(hop.pick.id, hop.pick) }
+  Pick { id, spell: chain[0].pick.spell }
 }
 
 fn Assembler.best_spell(self, resource: Resource, moment: Time) -> Size? {
@@ -370,12 +364,13 @@ fn Assembler.whole_hops(self, id: Id, standard: Standard, moment: Time) -> List<
   resource = @archive.resources[id]
   (first, near) = spells_near(resource, moment)
   List
-    .filled_by(near.size, index => Hop { id, spell: first + index, at: moment })
-    .filter(hop => {
-      spell = resource.spells[hop.spell]
-      @availabilities[Int(standard)].is_whole(spell, @archive.needs_of(resource, spell), moment)
+    .filled_by(near.size, offset => offset)
+    .filter(offset => {
+      needs = @archive.needs_of(resource, near[offset])
+      @availabilities[Int(standard)].is_whole(near[offset], needs, moment)
     })
-    .sorted_by(hop => @rank(resource, resource.spells[hop.spell], moment))
+    .sorted_by(offset => @rank(resource, near[offset], moment))
+    .map(offset => Hop { pick: Pick { id, spell: first + offset } })
 }
 
 // Only the spells that are possible at this moment can be best, or else one on either side. Returns
@@ -413,11 +408,10 @@ fn needs_of(archive: Archive, pick: Pick) -> List<Id> {
     any id in result { archive.resources.get(id)?.address == target }
   }
 
-  resource = archive.resources[pick.id]
-  if pick.spell is some(index) { archive.needs_of(resource, resource.spells[index]) } else { [] }
+  archive.needs_of(archive.resources[pick.id], archive.spell_of(pick) else return [])
 }
 
 pub fn evidence_for(archive: Archive, pick: Pick, moment: Time) -> Evidence? {
-  spell = archive.resources[pick.id].spells[try pick.spell]
+  spell = try archive.spell_of(pick)
   Evidence { known: spans.closest(spell.known, moment), possible: spell.possible }
 }

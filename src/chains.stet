@@ -1,87 +1,97 @@
 // Follows redirects from one address to the next.
-import ./archive { Archive, Fetch, Id, are_in_turn, is_first }
+import ./archive { Archive, Fetch, Id, Pick, are_in_turn, is_first }
 import ./terms { Steps }
-import ./times { Time }
+import ./times { Dated }
 
-// An address in a page's chain, and the fetch that it's held to, if there's one late enough.
-pub data Stop { id: Id, fetch: Fetch? }
+// A pick in a chain. In a page's chain it's held to one fetch, and has that fetch's time and
+// status. Those are none if the address wasn't fetched late enough, and in a part's chain.
+pub data Hop { pick: Pick, at: Dated? = none, status: Int? = none }
 
-// The address that the stop redirects to, if it does.
-pub spec fn target_at(archive: Archive, stop: Stop) -> Text? {
-  resource = try archive.resources.get(stop.id)
-  spell = try resource.spells.get(try stop.fetch?.spell)
-  if spell.version is :redirect(target) { target } else { none }
+pub fn Hop.held_to(id: Id, fetch: Fetch?) -> Hop {
+  Hop { pick: Pick { id, spell: fetch?.spell }, at: fetch?.at, status: fetch?.status }
 }
 
-// It's one of the first fetches from `at` on, and is in a spell if any of those is.
-pub spec fn is_best_first(fetches: [Fetch], at: Int, found: Fetch?) -> Bool {
-  fetch = found else return every other in fetches { other.at < at }
-  is_first(fetches, at, fetch) and every other in fetches {
-    if other.at == fetch.at and fetch.spell is none { other.spell is none }
-  }
+// The address that the pick redirects to, if it does.
+pub spec fn target_in(archive: Archive, pick: Pick) -> Text? {
+  resource = try archive.resources.get(pick.id)
+  if (try resource.spells.get(try pick.spell)).version is :redirect(target) { target } else { none }
 }
 
-pub spec fn leads_to(archive: Archive, stop: Stop, next: Stop) -> Bool {
-  stop.fetch is some(fetch)
-    and archive.resources.get(next.id) is some(resource)
-    and target_at(archive, stop) == resource.address
-    and if are_in_turn(resource.fetches) { is_best_first(resource.fetches, fetch.at, next.fetch) }
+pub spec fn is_held_to(hop: Hop, fetch: Fetch) -> Bool {
+  hop.at == fetch.at and hop.status == fetch.status and hop.pick.spell == fetch.spell
 }
 
-// Each stop leads to the next, and none is passed twice. The last leads nowhere new.
-pub spec fn is_chain(archive: Archive, page: Id, capture: Fetch, chain: [Stop]) -> Bool {
-  chain.size > 0
-    and chain[0] == Stop { id: page, fetch: capture }
-    and (every i in 1..chain.size { leads_to(archive, chain[i - 1], chain[i]) })
-    and (every j in 0..chain.size {
-      every i in 0..j { chain[i].id != chain[j].id }
-    })
-    and if target_at(archive, chain[chain.size - 1]) is some(target) {
-      any stop in chain { archive.resources.get(stop.id)?.address == target }
+// It's held to one of the first fetches from `from` on, and is in a spell if any of those is.
+pub spec fn is_best_first(fetches: [Fetch], from: Int, hop: Hop) -> Bool {
+  at = hop.at else return hop.pick.spell is none and every other in fetches { other.at < from }
+  (any fetch in fetches { is_held_to(hop, fetch) and is_first(fetches, from, fetch) })
+    and every other in fetches {
+      if other.at == at and hop.pick.spell is none { other.spell is none }
     }
+}
+
+pub spec fn leads_to(archive: Archive, hop: Hop, next: Hop) -> Bool {
+  hop.at is some(from)
+    and archive.resources.get(next.pick.id) is some(resource)
+    and target_in(archive, hop.pick) == resource.address
+    and if are_in_turn(resource.fetches) { is_best_first(resource.fetches, from, next) }
+}
+
+// Each hop leads to the next, and no address is passed twice. The last leads nowhere new.
+pub spec fn is_chain(archive: Archive, page: Id, capture: Fetch, chain: [Hop]) -> Bool {
+  chain.size > 0
+    and chain[0].pick.id == page
+    and is_held_to(chain[0], capture)
+    and (every i in 1..chain.size { leads_to(archive, chain[i - 1], chain[i]) })
+    and passes_each_once(chain)
+    and if target_in(archive, chain[chain.size - 1].pick) is some(target) {
+      any hop in chain { archive.resources.get(hop.pick.id)?.address == target }
+    }
+}
+
+pub spec fn passes_each_once(chain: [Hop]) -> Bool {
+  every j in 0..chain.size {
+    every i in 0..j { chain[i].pick.id != chain[j].pick.id }
+  }
 }
 
 // Goes from a page's capture to each target's first fetch in that second or later. It ends at a
 // fetch that isn't a redirect, or before it would return to an address. Of several fetches in one
-// second, it takes that of the `preferred` spell, or else the first that's in any.
-pub fn follow(archive: Archive, page: Id, capture: Fetch, preferred: Map<Id, Size>) -> List<Stop> {
+// second, it takes the one that the `preferred` chain does, or else the first that's in any spell.
+pub fn follow(archive: Archive, page: Id, capture: Fetch, preferred: [Hop]) -> List<Hop> {
   claim is_chain(archive, page, capture, result)
 
-  var chain: List<Stop> = [Stop { id: page, fetch: capture }], passed = Set<Id>()
+  var chain: List<Hop> = [Hop.held_to(page, capture)], passed = Set<Id>()
   loop {
-    invariant chain.size > 0 and chain[0] == Stop { id: page, fetch: capture }
+    invariant chain.size > 0 and chain[0].pick.id == page and is_held_to(chain[0], capture)
     invariant every i in 1..chain.size { leads_to(archive, chain[i - 1], chain[i]) }
-    invariant every j in 0..chain.size {
-      every i in 0..j { chain[i].id != chain[j].id }
-    }
-
+    invariant passes_each_once(chain)
+      and every hop in chain { hop.at is not none or hop.pick.spell is none }
     invariant every id: Id {
-      passed.has(id) == any i in 0..chain.size - 1 { chain[i].id == id }
+      passed.has(id) == any i in 0..chain.size - 1 { chain[i].pick.id == id }
     }
 
     last = chain[chain.size - 1]
-    fetch = last.fetch else return chain
-    spell = archive.resources[last.id].spells[fetch.spell else return chain]
-    target = archive.target_of(spell) else return chain
-    passed.add(last.id)
+    at = last.at else return chain
+    target = archive.target_of(archive.spell_of(last.pick) else return chain) else return chain
+    passed.add(last.pick.id)
     if passed.has(target) { return chain }
-    next = archive.resources[target].first_fetches(fetch.at)
-      .min_by(first => (first.spell is none, first.spell != preferred.get(target)))
-    prove leads_to(archive, last, Stop { id: target, fetch: next })
-    chain.push(Stop { id: target, fetch: next })
+    wanted = preferred.get(chain.size)?.pick.spell
+    fetch = archive.resources[target].first_fetches(at)
+      .min_by(first => (first.spell is none, first.spell != wanted))
+    next = Hop.held_to(target, fetch)
+    prove leads_to(archive, last, next)
+    chain.push(next)
   }
 }
 
 // Whether a target in the chain gave several versions in the second that it's held to.
-pub fn has_tie(archive: Archive, chain: [Stop]) -> Bool {
-  chain[1..].any(stop => {
-    fetch = stop.fetch else return false
-    archive.resources[stop.id].first_fetches(fetch.at).count(tied => tied.spell is not none) > 1
+pub fn has_tie(archive: Archive, chain: [Hop]) -> Bool {
+  chain[1..].any(hop => {
+    at = hop.at else return false
+    archive.resources[hop.pick.id].first_fetches(at).count(tied => tied.spell is not none) > 1
   })
 }
-
-// An address in a chain, the spell that it's held to, and when the chain gets there.
-pub data Hop { id: Id, spell: Size, at: Time }
 
 // A hop of the chain that's being tried.
 data Visit {
@@ -90,26 +100,32 @@ data Visit {
 }
 
 // The first chain that begins with one of `firsts`, passes no address twice, and `is_done` with the
-// target of its last hop, if any. `choices` gives the hops for a target, with the best first.
+// target of its last hop, if any. `choices` gives the hops for the target of a hop, with the best
+// first. Those without a spell are passed over.
 pub fn search(
   archive: Archive,
   firsts: [Hop],
   is_done: fn([Hop], Id?) -> Bool,
-  choices: fn(Id, Time) -> List<Hop>,
+  choices: fn(Id, Hop) -> List<Hop>,
 ) -> List<Hop>? {
+  claim if result is some(found) {
+    every hop in found { hop.pick.spell is not none }
+  }
+
   var chain = List<Hop>(), visits = List<Visit>(), positions = Map<Id, Size>()
   var tried = Set<Hop>(), tried_in_order = List<Hop>()
   var pending = firsts.reversed().map(hop => (0, hop))
   while pending.pop() is some((depth, hop)) {
     while chain.size > depth and chain.pop() is some(last) and visits.pop() is some(visit) {
-      _ = positions.swap_remove(last.id)
+      _ = positions.swap_remove(last.pick.id)
 
       // A hop is only tried once, unless it may have failed because of the way that led to it.
       if not visit.is_in_the_way { continue }
       for later in tried_in_order.split_off(visit.tried_count) { _ = tried.swap_remove(later) }
     }
 
-    if positions.get(hop.id) is some(position) {
+    spell = archive.spell_of(hop.pick) else continue
+    if positions.get(hop.pick.id) is some(position) {
       if chain[position].at != hop.at { visits[position].is_in_the_way = true }
       continue
     }
@@ -117,12 +133,12 @@ pub fn search(
     if tried.has(hop) { continue }
     tried.add(hop)
     tried_in_order.push(hop)
-    positions[hop.id] = chain.size
+    positions[hop.pick.id] = chain.size
     chain.push(hop)
     visits.push(Visit { tried_count: tried.size })
-    target = archive.target_of(archive.resources[hop.id].spells[hop.spell])
+    target = archive.target_of(spell)
     if is_done(chain, target) { return chain }
-    for next in reverse choices(target else continue, hop.at) { pending.push((chain.size, next)) }
+    for next in reverse choices(target else continue, hop) { pending.push((chain.size, next)) }
   }
 
   none

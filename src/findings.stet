@@ -1,6 +1,6 @@
 // What there is to say about a capture, whichever way it's printed.
-import ./archive { Archive, Resource }
-import ./assembly { Assembly, Pick, evidence_for }
+import ./archive { Archive, Pick, Resource }
+import ./assembly { Assembly, evidence_for }
 import ./spans { Span }
 import ./times { Dated, Time }
 import ./verdict { Evidence, Verdict }
@@ -122,13 +122,13 @@ fn item(archive: Archive, assembly: Assembly, pick: Pick) -> Item {
 // The end of the page's chain goes by the fetch that it's held to, and a part by its last one.
 fn missing_item(resource: Resource, assembly: Assembly, pick: Pick) -> Item {
   end = assembly.chain[assembly.chain.size - 1]
-  is_end = pick.id == end.id
+  is_end = pick.id == end.pick.id
   Item {
     address: resource.address,
     standing: :missing,
     picked: none,
-    status: if is_end { end.fetch?.status } else { resource.last_status },
-    dead_end: if is_end and end.fetch is none { :no_later_fetch } else { none },
+    status: if is_end { end.status } else { resource.last_status },
+    dead_end: if is_end and end.at is none { :no_later_fetch } else { none },
   }
 }
 

@@ -2,14 +2,14 @@
 part lemmas/rules
 
 import ./archive {
-  Archive, Id, Resource, Fetch, are_fetches_of, are_resources_of, are_sorted, is_a_target,
+  Archive, Id, Pick, Resource, Fetch, are_fetches_of, are_resources_of, are_sorted, is_a_target,
   gets_parts, has_its_parts, stands_for, is_history_of, is_part_of, is_part_of_redirect,
 }
 import ./assembly {
-  Assembler, Assembly, Pick, are_distinct, are_targets_of, has_its_loops, target_in, has_parts_of,
-  has_target_of, is_known_during, is_pick_for, is_sound,
+  Assembler, Assembly, are_distinct, are_targets_of, has_its_loops, has_parts_of, has_target_of,
+  is_known_during, is_sound,
 }
-import ./chains { Stop, gets_out, has_way_out, is_best_first, is_chain, leads_to, target_at }
+import ./chains { Hop, gets_out, has_way_out, is_best_first, is_chain, leads_to, target_in }
 import ./crawl_log { Row }
 import ./findings { Finding, Item, is_finding_for, is_item_for, is_looped, items_in }
 import ./parts {

@@ -1,51 +1,75 @@
 // Finds the best chain for a page, where a target gave several versions in one second.
-import ./archive { Archive }
+import ./archive { Archive, Fetch, Id, Resource }
 import ./availability { Availability }
 import ./chains { Hop }
-import ./spans { Direction, Span }
+import ./spans { Direction }
 import ./timeline { Spell }
 import ./times { Time }
 
-// The first of the page's chains that ends in a download, has only usable hops, and is accepted.
+// The first of the capture's chains that ends in a download, has only usable spells, and is
+// accepted.
 pub fn first_chain(
   archive: Archive,
-  page: Hop,
-  is_usable: fn(Hop) -> Bool,
+  page: Id,
+  capture: Fetch,
+  is_usable: fn(Resource, Spell) -> Bool,
   is_accepted: fn([Hop]) -> Bool,
 ) -> List<Hop>? {
-  if not is_usable(page) { return none }
   chains.search(
     archive,
-    [page],
+    usable_hops(archive, page, [capture], is_usable),
     (chain, target) => target is none and is_accepted(chain),
-    (target, after) => archive.resources[target].first_fetches(after)
-      .filter_map(fetch => fetch.spell.map(spell => Hop { id: target, spell, at: fetch.at }))
-      .filter(is_usable),
+    (target, previous) => {
+      from = previous.at else panic("it's held to a fetch")
+      usable_hops(archive, target, archive.resources[target].first_fetches(from), is_usable)
+    },
   )
 }
 
-// The chain that was whole closest to the page's fetch, or the earlier of two.
-pub fn closest_chain(archive: Archive, availability: Availability, page: Hop) -> List<Hop>? {
-  found = Direction.all.filter_map(way => first_whole_chain(archive, availability, page, way))
-  found.min_by(((at, _)) => (at - page.at).abs())?.1
+fn usable_hops(
+  archive: Archive,
+  id: Id,
+  fetches: [Fetch],
+  is_usable: fn(Resource, Spell) -> Bool,
+) -> List<Hop> {
+  resource = archive.resources[id]
+  fetches.filter_map(fetch => {
+    if is_usable(resource, resource.spells[try fetch.spell]) {
+      Hop.held_to(id, fetch)
+    } else {
+      none
+    }
+  })
+}
+
+// The chain that was whole closest to the capture, or the earlier of two.
+pub fn closest_chain(
+  archive: Archive,
+  availability: Availability,
+  page: Id,
+  capture: Fetch,
+) -> List<Hop>? {
+  found =
+    Direction.all.filter_map(way => first_whole_chain(archive, availability, page, capture, way))
+  found.min_by(((at, _)) => (at - capture.at).abs())?.1
 }
 
 // A chain that isn't whole at one moment can't be until the hop that it stopped at is.
 fn first_whole_chain(
   archive: Archive,
   availability: Availability,
-  page: Hop,
+  page: Id,
+  capture: Fetch,
   direction: Direction,
 ) -> (Time, List<Hop>)? {
-  var at: Time = page.at
+  var at: Time = capture.at
   loop {
     var moments = List<Time>()
     found = first_chain(
       archive,
       page,
-      hop => {
-        resource = archive.resources[hop.id]
-        spell = resource.spells[hop.spell]
+      capture,
+      (resource, spell) => {
         moment = availability.first_whole([spell], resource.parts_of(spell), at, direction)
           else return false
         if moment != at { moments.push(moment) }

@@ -71,16 +71,16 @@ proof fn chain_is_kept(
   require is_sound(archive, page, assembly), is_finding_for(archive, assembly, finding)
   claim any chain: List<Leg> { is_page_chain(log, finding, chain) }
 
-  stops = assembly.chain
+  hops = assembly.chain
   items = items_in(finding)
-  chain = stops.map(stop => Leg { address: archive.resources[stop.id].address, at: stop.fetch?.at })
-  prove every i in 1..stops.size { is_next_stop(log, archive, stops[i - 1], stops[i]) } by {
-    stop_is_next(log, archive, stops[i - 1], stops[i])
+  chain = hops.map(hop => Leg { address: archive.resources[hop.pick.id].address, at: hop.at })
+  prove every i in 1..hops.size { is_next_hop(log, archive, hops[i - 1], hops[i]) } by {
+    hop_is_next(log, archive, hops[i - 1], hops[i])
   }
 
   resource = archive.resources[page]
   prove is_history_of(rows_for(log, resource.address), resource.spells, resource.captures)
-  prove is_fetched(log, archive, stops[0])
+  prove is_fetched(log, archive, hops[0])
   prove every index, item in items {
     every i, leg in chain {
       if item.address == leg.address { keeps_to(log, finding, chain, i, item) }
@@ -88,8 +88,8 @@ proof fn chain_is_kept(
   } by {
     pick = assembly.picks[index]
     prove is_item_for(archive, pick, item)
-    prove pick.id == stops[i].id
-    item_keeps_to(log, archive, stops, finding, chain, i, pick, item)
+    prove pick.id == hops[i].pick.id
+    item_keeps_to(log, archive, hops, finding, chain, i, pick, item)
   }
 
   prove every index, item in items {
@@ -112,34 +112,34 @@ proof fn nothing_was_obtained(rows: [Row], spells: [Spell]) {
   claim every version: Version { not was_obtained(rows, version) }
 }
 
-// If the stop has a spell, one of the rows fetched that in the stop's second.
-spec fn is_fetched(log: [Row], archive: Archive, stop: Stop) -> Bool {
-  archive.resources.get(stop.id) is some(resource)
-    and if stop.fetch is some(fetch) and fetch.spell is some(index) {
+// If the hop has a spell, one of the rows fetched that in the hop's second.
+spec fn is_fetched(log: [Row], archive: Archive, hop: Hop) -> Bool {
+  archive.resources.get(hop.pick.id) is some(resource)
+    and if hop.pick.spell is some(index) {
       resource.spells.get(index) is some(spell) and any row in rows_for(log, resource.address) {
-        row.at == fetch.at and is_fetch_of(spell, row)
+        row.at == hop.at and is_fetch_of(spell, row)
       }
     }
 }
 
-spec fn is_next_stop(log: [Row], archive: Archive, stop: Stop, next: Stop) -> Bool {
-  resource = archive.resources.get(next.id) else return false
+spec fn is_next_hop(log: [Row], archive: Archive, hop: Hop, next: Hop) -> Bool {
+  resource = archive.resources.get(next.pick.id) else return false
   rows = rows_for(log, resource.address)
-  stop.fetch is some(from)
-    and is_first_try(rows, from.at, next.fetch?.at)
+  hop.at is some(from)
+    and is_first_try(rows, from, next.at)
     and is_fetched(log, archive, next)
-    and if next.fetch is some(fetch) and fetch.spell is none {
-      every row in rows { not (row.at == fetch.at and shows_usable(rows, row)) }
+    and if next.pick.spell is none {
+      every row in rows { not (row.at == next.at and shows_usable(rows, row)) }
     }
 }
 
-proof fn stop_is_next(log: [Row], archive: Archive, stop: Stop, next: Stop) {
-  require are_resources_of(log, archive.resources), leads_to(archive, stop, next)
-  claim is_next_stop(log, archive, stop, next)
+proof fn hop_is_next(log: [Row], archive: Archive, hop: Hop, next: Hop) {
+  require are_resources_of(log, archive.resources), leads_to(archive, hop, next)
+  claim is_next_hop(log, archive, hop, next)
 
-  from = archive.resources[stop.id]
-  spell = from.spells[stop.fetch?.spell else 0]
-  resource = archive.resources[next.id]
+  from = archive.resources[hop.pick.id]
+  spell = from.spells[hop.pick.spell else 0]
+  resource = archive.resources[next.pick.id]
   prove is_spell_of(rows_for(log, from.address), spell)
   prove are_fetches_of(rows_for(log, resource.address), resource.spells, resource.fetches)
 }
@@ -147,25 +147,25 @@ proof fn stop_is_next(log: [Row], archive: Archive, stop: Stop, next: Stop) {
 proof fn item_keeps_to(
   log: [Row],
   archive: Archive,
-  stops: [Stop],
+  hops: [Hop],
   finding: Finding,
   chain: [Leg],
   i: Int,
   pick: Pick,
   item: Item,
 ) {
-  require are_resources_of(log, archive.resources), 0 <= i < stops.size, chain.size == stops.size
-  require every k, stop in stops {
-    archive.resources.get(stop.id)?.address == chain[k].address and stop.fetch?.at == chain[k].at
+  require are_resources_of(log, archive.resources), 0 <= i < hops.size, chain.size == hops.size
+  require every k, hop in hops {
+    archive.resources.get(hop.pick.id)?.address == chain[k].address and hop.at == chain[k].at
   }
 
-  require is_item_for(archive, pick, item), is_pick_for(stops[i], pick)
-  require is_fetched(log, archive, stops[i])
-  require i == 0 or is_next_stop(log, archive, stops[i - 1], stops[i])
-  require if i + 1 < stops.size {
-    leads_to(archive, stops[i], stops[i + 1])
-  } else if target_at(archive, stops[i]) is some(target) {
-    any stop in stops { archive.resources.get(stop.id)?.address == target }
+  require is_item_for(archive, pick, item), hops[i].pick == pick
+  require is_fetched(log, archive, hops[i])
+  require i == 0 or is_next_hop(log, archive, hops[i - 1], hops[i])
+  require if i + 1 < hops.size {
+    leads_to(archive, hops[i], hops[i + 1])
+  } else if target_in(archive, hops[i].pick) is some(target) {
+    any hop in hops { archive.resources.get(hop.pick.id)?.address == target }
   }
 
   require if finding.verdict is :consistent(together) { is_known_during(archive, pick, together) }
@@ -173,7 +173,7 @@ proof fn item_keeps_to(
 
   resource = archive.resources[pick.id]
   rows = rows_for(log, resource.address)
-  if stops[i].fetch is some(fetch) and fetch.spell is some(index) {
+  if pick.spell is some(index) {
     spell = resource.spells[index]
     prove is_spell_of(rows, spell)
   }
