@@ -71,12 +71,14 @@ fn ids_to_store(archive: Archive, needs: Graph) -> List<u32> {
     }
   }
 
+  // allow(slow-guard): the search goes through these ids anyway.
   needs.postorder(List.filled_by(is_part.size, id => id).filter(id => is_part[id]))
 }
 
 // Takes away the moments at which something that an address needs wasn't whole, until there are no
 // more. Working down like this lets style sheets that import each other be whole.
 fn Availability.narrow(edit self, archive: Archive, needed_by: Graph, ids: [u32]) {
+  // allow(slow-guard): the fixed point goes through these ids anyway.
   needed_by.iterate_to_fixed_point(ids, List.filled(@whole.size, true), id => {
     whole = @moments_of(archive, id, Map())
     update(edit @whole[id], whole, needed_by.successors(id).size)
@@ -92,6 +94,8 @@ fn Availability.widen_from_never(
   redirecting: [u32],
 ) -> Map<Id, Moments> {
   var widened = Map.of(redirecting, id => (Id(id), Moments.of([])))
+
+  // allow(slow-guard): the fixed point goes through these ids anyway.
   needed_by.iterate_to_fixed_point(redirecting, List.filled(@whole.size, true), id => {
     whole = @moments_of(archive, id, widened)
     update(edit widened[id], whole, needed_by.successors(id).size)
