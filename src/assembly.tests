@@ -1,7 +1,7 @@
 import ./helpers { assemble_page, name, page_in, rows, second, span }
 
 fn assemblies(archive: Archive) -> List<Assembly> {
-  assemble_page(Assembler(archive), page_in(archive))
+  assemble_page(Picker(archive), page_in(archive))
 }
 
 fn verdicts(script: Str) -> List<Verdict> {

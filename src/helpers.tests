@@ -1,7 +1,9 @@
 // Short ways to write and judge logs in tests.
 import ./archive { Archive, Id }
-import ./assembly { Assembler, Assembly }
+import ./assembly { Assembly }
 import ./crawl_log { Row }
+import ./picks { Picker }
+import ./plans
 import ./spans { Span }
 import ./times { Dated }
 import ./versions { Version }
@@ -45,8 +47,8 @@ fn read_second(word: Str) -> Dated { second(word.to_int() else panic("a second i
 // Scripts call their page p.
 pub fn page_in(archive: Archive) -> Id { archive.find("p") else panic("the script has no p") }
 
-pub fn assemble_page(assembler: Assembler, page: Id) -> List<Assembly> {
-  assembler.plan_page(page).map(plan => assembler.assemble(page, plan))
+pub fn assemble_page(picker: Picker, page: Id) -> List<Assembly> {
+  plans.plan_page(picker, page).map(plan => plans.assemble(picker, page, plan))
 }
 
 // A version as it's written in a script.

@@ -4,12 +4,13 @@ import io
 import system
 import ./addresses
 import ./archive { Archive, Id }
-import ./assembly { Assembler }
 import ./bare_304s
 import ./crawl_log { Row }
 import ./findings { Finding }
 import ./json_report
 import ./parts { Credit }
+import ./picks { Picker }
+import ./plans
 import ./revisits
 import ./rules { is_archive_of, is_true_to }
 import ./terms { is_answer, is_empty_304 }
@@ -112,10 +113,10 @@ fn judge_captures(logs: Logs, options: Judge) {
     fail Failure.bad_input("{url} was only fetched as a part of something else")
   }
 
-  assembler = Assembler(archive)
+  picker = Picker(archive)
   io.with_stdout(add => {
     var labels = List<Label>()
-    for page in pages { labels += options.report_page(assembler, page, log, add) }
+    for page in pages { labels += options.report_page(picker, page, log, add) }
 
     if not options.json { add(text_report.totals(labels)) }
   }) catch e {
@@ -130,18 +131,18 @@ fn Judge.credit(self) -> Credit {
 // Returns the labels of the page's captures.
 fn Judge.report_page(
   self,
-  assembler: Assembler,
+  picker: Picker,
   page: Id,
   log: ProofOnly<List<Row>>,
   add: fn([u8]) fails io.Error,
 ) -> List<Label> {
-  proved require is_archive_of(log, @credit(), assembler.archive)
+  proved require is_archive_of(log, @credit(), picker.archive)
 
   var labels = List<Label>()
-  for plan in assembler.plan_page(page) {
-    assembly = assembler.assemble(page, plan)
-    finding = Finding.of(assembler.archive, assembly)
-    proof rules.finding_is_true(log, @credit(), assembler.archive, page, assembly, finding)
+  for plan in plans.plan_page(picker, page) {
+    assembly = plans.assemble(picker, page, plan)
+    finding = Finding.of(picker.archive, assembly)
+    proof rules.finding_is_true(log, @credit(), picker.archive, page, assembly, finding)
     add(@report(finding, log))
     labels.push(verdict.label(finding.verdict))
   }

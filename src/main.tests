@@ -7,10 +7,10 @@ fn judge_in_little_memory(script: Str, options: Judge) -> List<Label> {
   rows = helpers.rows(script)
   log: ProofOnly<List<Row>> = proof_only(rows)
   archive = Archive.of(rows, options.credit())
-  assembler = Assembler(archive)
+  picker = Picker(archive)
   page = helpers.page_in(archive)
   tasks.isolated(limits: tasks.Limits { memory: 2 << 20 }, () => {
-    options.report_page(assembler, page, log, _ => {})
+    options.report_page(picker, page, log, _ => {})
   })
 }
 
@@ -18,6 +18,14 @@ test "a page with a new part at each fetch is judged in little memory" {
   script = List.filled_by(600, at => "p {at} 200 A, pixel{at} {at} 200 X ~0 <p").join(",")
   options = Judge { url: none, brief: true, all_parts: false, trust_304: false, json: false }
   expect judge_in_little_memory(script, options) == List.filled(600, Label.consistent)
+}
+
+test "a page with many captures and a long chain is judged in little memory" {
+  count = 400
+  hops = List.filled_by(count, at => "p {at} 301 >h0, h{at} {count} 301 >h{at + 1}")
+  script = "{hops.join(",")}, h{count} {count} 200 A"
+  options = Judge { url: none, brief: true, all_parts: false, trust_304: false, json: false }
+  expect judge_in_little_memory(script, options).size == count
 }
 
 test "only one capture's parts are held at a time, however they're found and printed" {

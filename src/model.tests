@@ -1,12 +1,12 @@
 // Compares the program with slow, plain models, on small logs in which much coincides.
 import random
 import ./archive { Archive }
-import ./assembly { Assembler }
 import ./crawl_log { Row }
 import ./findings { Finding, Item }
 import ./helpers { assemble_page, name, second }
 import ./json_report
 import ./parts { Credit }
+import ./picks { Picker }
 import ./revisits
 import ./spans { Span }
 import ./timeline { Spell }
@@ -555,10 +555,10 @@ fn Site.check_items(self, finding: Finding, capture: PlainCapture) {
 fn check_captures(rows: [Row], credit: Credit, trust_304: Bool = false) -> List<Label> {
   site = Site.of(if trust_304 { as_trusted(rows) } else { copy rows }, credit)
   archive = archive_of(rows, credit, trust_304)
-  assembler = Assembler(archive)
+  picker = Picker(archive)
   var labels = List<Label>()
   for id, page in archive.resources {
-    findings = assemble_page(assembler, id).map(assembly => Finding.of(archive, assembly))
+    findings = assemble_page(picker, id).map(assembly => Finding.of(archive, assembly))
     captures = site.captures(page.address)
     expect findings.map(finding => PlainCapture {
       at: finding.fetched,
@@ -650,10 +650,10 @@ test "the random logs reach every label" {
 
 // How well each capture did: 2 if it's consistent, 1 if it's possible, and otherwise 0.
 fn scores(archive: Archive) -> List<Int> {
-  assembler = Assembler(archive)
+  picker = Picker(archive)
   List
     .filled_by(archive.resources.size, id => id)
-    .flat_map(id => assemble_page(assembler, id))
+    .flat_map(id => assemble_page(picker, id))
     .map(assembly => match assembly.verdict {
       :consistent(_) => 2
       :possible(_) => 1
@@ -681,11 +681,11 @@ test "counting parts for every version takes none away, and improves no label" {
 
 fn everything(rows: [Row], credit: Credit) -> Text {
   archive = archive_of(rows, credit)
-  assembler = Assembler(archive)
+  picker = Picker(archive)
   var report = archive.unknown_parents.join("\n")
   for id, resource in archive.resources {
     report += json_report.history(resource)
-    for assembly in assemble_page(assembler, id) {
+    for assembly in assemble_page(picker, id) {
       report += json_report.capture(Finding.of(archive, assembly))
     }
   }

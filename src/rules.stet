@@ -5,10 +5,7 @@ import ./archive {
   Archive, Id, Pick, Resource, Fetch, are_fetches_of, are_resources_of, are_sorted, is_a_target,
   gets_parts, has_its_parts, stands_for, is_history_of, is_part_of, is_part_of_redirect,
 }
-import ./assembly {
-  Assembler, Assembly, are_distinct, are_targets_of, has_its_loops, has_parts_of, has_target_of,
-  is_known_during, is_sound,
-}
+import ./assembly { Assembly, are_targets_of, has_its_loops, is_known_during, is_sound }
 import ./chains { Hop, gets_out, has_way_out, is_best_first, is_chain, leads_to, target_in }
 import ./crawl_log { Row }
 import ./findings { Finding, Item, is_finding_for, is_item_for, is_looped, items_in }
@@ -16,6 +13,8 @@ import ./parts {
   Credit, counts_for, downloads_are_in_order, downloads_in, has_part, is_hop, is_latest,
   is_on_the_way, is_under_redirect,
 }
+import ./picks { Picker, are_distinct, has_parts_of, has_target_of }
+import ./plans { assemble, plan_page }
 import ./spans { Span }
 import ./terms {
   Steps, is_evidence, is_first_try, is_unbroken, is_under, reaches, rows_for, shows, shows_content,
@@ -44,9 +43,9 @@ pub proof fn every_fetch_is_judged(log: List<Row>, credit: Credit, row: Row) {
   require log.has(row), row.parent is none
   claim if Archive.of(log, credit) returns archive {
     archive.find(row.address) is some(page)
-      and if Assembler(archive).plan_page(page) returns plans {
+      and if plan_page(Picker(archive), page) returns plans {
         any plan in plans {
-          if Assembler(archive).assemble(page, plan) returns assembly {
+          if assemble(Picker(archive), page, plan) returns assembly {
             if Finding.of(archive, assembly) returns finding { is_finding_on(log, row, finding) }
           }
         }
