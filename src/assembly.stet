@@ -5,6 +5,7 @@ import ./archive { Archive, Fetch, Id, Pick }
 import ./chains { Hop, has_way_out, is_chain, target_in }
 import ./picks { Picker, are_distinct, has_parts_of, has_target_of, is_held_or_filled }
 import ./spans { Span }
+import ./timeline { Spell }
 import ./times { Time }
 import ./verdict { Evidence, Verdict }
 
@@ -30,8 +31,12 @@ pub fn Assembly.of(
   picks = picker.pick_all(chain, moment)
   targets = targets_of(archive, picks)
   looped = chains.in_loops(targets)
-  evidence =
-    picks.map(pick => if looped.has(pick.id) { none } else { evidence_for(archive, pick, moment) })
+  evidence = picks.map(pick => if looped.has(pick.id) {
+    none
+  } else {
+    evidence_for(try archive.spell_of(pick), moment)
+  })
+
   assembly = Assembly { capture, moment, picks, chain, looped, verdict: verdict.judge(evidence) }
   prove has_its_loops(archive, assembly, targets)
   assembly
@@ -49,7 +54,6 @@ fn targets_of(archive: Archive, picks: [Pick]) -> Map<Id, Id> {
   targets
 }
 
-pub fn evidence_for(archive: Archive, pick: Pick, moment: Time) -> Evidence? {
-  spell = try archive.spell_of(pick)
+pub fn evidence_for(spell: Spell, moment: Time) -> Evidence {
   Evidence { known: spans.closest(spell.known, moment), possible: spell.possible }
 }

@@ -17,47 +17,49 @@ pub table Standing | words: Str {
 
 pub data Picked {
   version: Version,
-  fetched: Dated,  // The fetch of this spell that's closest to the moment.
+  standing: Standing,
+  fetched: Dated,  // The page's own fetch, or else the spell's closest to the moment.
   evidence: Evidence,
   has_borrowed_parts: Bool,
   parts_left_out: Size,
 }
 
-// Why a chain of redirects brings no content from here, where no status tells.
-pub table DeadEnd | words: Str {
-  in_loop         | "no content (redirect loop)"
-  no_later_fetch  | "not fetched after the redirect"
-}
+// What a capture has for one address. It's missing in all but the first case.
+pub type Outcome =
+  | picked(Picked)
+  | in_loop(target: Text)     // It redirects, and that leads back to it.
+  | no_later_fetch            // The page redirects to it, and it wasn't fetched after that.
+  | no_content(status: Int?)  // The status is none if it was never fetched.
 
-pub data Item {
-  address: Text,
-  standing: Standing,
-  picked: Picked?,
-  status: Int?,
-  dead_end: DeadEnd? = none,
-}
+pub data Item { address: Text, outcome: Outcome }
 
-// What's reported for the item. A redirect in a loop is reported as missing.
-pub fn Item.shown(self) -> read Picked? {
-  if @dead_end is none { @picked } else { none }
+pub fn Item.standing(self) -> Standing {
+  if @outcome is :picked(picked) { picked.standing } else { :missing }
 }
 
 pub data Finding { fetched: Dated, moment: Dated, verdict: Verdict, page: Item, parts: List<Item> }
+
+// The version that was picked for the item, even if that's a redirect in a loop.
+pub spec fn version_of(item: Item) -> Version? {
+  match item.outcome {
+    :picked(picked) => picked.version
+    :in_loop(target) => :redirect(target)
+    :no_later_fetch | :no_content(_) => none
+  }
+}
 
 // The item has the address and the version that were picked.
 pub spec fn is_item_for(archive: Archive, pick: Pick, item: Item) -> Bool {
   archive.resources.get(pick.id) is some(resource)
     and item.address == resource.address
     and if pick.spell is some(index) {
-      resource.spells.get(index) is some(spell)
-        and item.picked is some(picked)
-        and picked.version == spell.version
+      resource.spells.get(index) is some(spell) and version_of(item) == spell.version
     } else {
-      item.picked is none
+      version_of(item) is none
     }
 }
 
-pub spec fn is_looped(item: Item) -> Bool { item.dead_end is some(:in_loop) }
+pub spec fn is_looped(item: Item) -> Bool { item.outcome is :in_loop(_) }
 
 // The page and then its parts.
 pub spec fn items_in(finding: Finding) -> [Item] { [finding.page] + finding.parts }
@@ -76,16 +78,12 @@ pub spec fn is_finding_for(archive: Archive, assembly: Assembly, finding: Findin
 pub fn Finding.of(archive: Archive, assembly: Assembly) -> Finding {
   claim is_finding_for(archive, assembly, result)
 
-  var page = item(archive, assembly, assembly.picks[0])
-  if page.dead_end is none { page.status = assembly.capture.status }
-  if edit page.picked is some(picked) { picked.fetched = assembly.capture.at }
-
   Finding {
     fetched: assembly.capture.at,
     moment: Dated.of(assembly.moment)
       else panic("the closest moment lies between times in the log"),
     verdict: assembly.verdict,
-    page,
+    page: item(archive, assembly, assembly.picks[0]),
     parts: assembly.picks[1..].map(pick => item(archive, assembly, pick)),
   }
 }
@@ -94,42 +92,36 @@ fn item(archive: Archive, assembly: Assembly, pick: Pick) -> Item {
   claim is_item_for(archive, pick, result)
   claim is_looped(result) == (pick.spell is not none and assembly.looped.has(pick.id))
 
-  moment = assembly.moment
-  resource = archive.resources[pick.id]
-  (some(index), some(evidence)) = (pick.spell, evidence_for(archive, pick, moment))
-    else return missing_item(resource, assembly, pick)
+  Item { address: archive.resources[pick.id].address, outcome: outcome(archive, assembly, pick) }
+}
 
-  spell = resource.spells[index]
+fn outcome(archive: Archive, assembly: Assembly, pick: Pick) -> Outcome {
+  resource = archive.resources[pick.id]
+  spell = archive.spell_of(pick) else return why_missing(resource, assembly, pick)
+  if assembly.looped.has(pick.id) {
+    return :in_loop(spell.version.target() else panic("only a redirect can be in a loop"))
+  }
+
+  moment = assembly.moment
+  is_page = pick.id == assembly.picks[0].id
+  evidence = evidence_for(spell, moment)
   parts = resource.parts.get(spell.version)
-  picked = Picked {
+  :picked(Picked {
     version: spell.version,
-    fetched: closest_fetch(spell.seen, moment),
+    standing: standing(evidence, moment),
+    fetched: if is_page { assembly.capture.at } else { closest_fetch(spell.seen, moment) },
     evidence,
     has_borrowed_parts: parts?.is_borrowed else false,
     parts_left_out: parts?.left_out else 0,
-  }
-
-  dead_end: DeadEnd? = if assembly.looped.has(pick.id) { :in_loop } else { none }
-  Item {
-    address: resource.address,
-    standing: if dead_end is none { standing(evidence, moment) } else { :missing },
-    picked,
-    status: none,
-    dead_end,
-  }
+  })
 }
 
-// The end of the page's chain goes by the fetch that it's held to, and a part by its last one.
-fn missing_item(resource: Resource, assembly: Assembly, pick: Pick) -> Item {
+// The end of the page's chain, which may be the page itself, goes by the fetch that it's held to.
+// A part goes by its last one.
+fn why_missing(resource: Resource, assembly: Assembly, pick: Pick) -> Outcome {
   end = assembly.chain[assembly.chain.size - 1]
-  is_end = pick.id == end.pick.id
-  Item {
-    address: resource.address,
-    standing: :missing,
-    picked: none,
-    status: if is_end { end.status } else { resource.last_status },
-    dead_end: if is_end and end.at is none { :no_later_fetch } else { none },
-  }
+  if pick.id != end.pick.id { return :no_content(resource.last_status) }
+  if end.at is none { :no_later_fetch } else { :no_content(end.status) }
 }
 
 fn closest_fetch(seen: [Dated], moment: Time) -> Dated {

@@ -59,18 +59,20 @@ pub fn capture(finding: Finding) -> Text {
 }
 
 fn item_json(item: Item) -> ItemJson {
-  picked = item.shown()
-    else return ItemJson { url: item.address, standing: item.standing, status: item.status }
-  ItemJson {
-    url: item.address,
-    standing: item.standing,
-    fingerprint: picked.version.fingerprint(),
-    redirect: picked.version.target(),
-    fetched: times.format(picked.fetched),
-    known: span_json(picked.evidence.known),
-    possible: span_json(picked.evidence.possible),
-    has_borrowed_parts: picked.has_borrowed_parts,
-    parts_left_out: picked.parts_left_out,
+  listed = ItemJson { url: item.address, standing: item.standing() }
+  match item.outcome {
+    :picked(picked) => ItemJson {
+      ..listed,
+      fingerprint: picked.version.fingerprint(),
+      redirect: picked.version.target(),
+      fetched: times.format(picked.fetched),
+      known: span_json(picked.evidence.known),
+      possible: span_json(picked.evidence.possible),
+      has_borrowed_parts: picked.has_borrowed_parts,
+      parts_left_out: picked.parts_left_out,
+    }
+    :no_content(status) => ItemJson { ..listed, status }
+    :in_loop(_) | :no_later_fetch => listed
   }
 }
 

@@ -1,6 +1,6 @@
 // Compares the program with slow, plain models, on small logs in which much coincides.
 import random
-import ./archive { Archive }
+import ./archive { Archive, Pick }
 import ./crawl_log { Row }
 import ./findings { Finding, Item }
 import ./helpers { assemble_page, name, second }
@@ -499,28 +499,42 @@ fn Site.best_fit(self, page: Text, capture: PlainCapture) -> (Label, Int)? {
   none
 }
 
-fn Site.is_held_to(self, item: Item, leg: Leg) -> Bool {
-  item.address == leg.address
-    and leg.spell
-      == if item.picked is some(picked) {
-        @spell_at(item.address, name(picked.version), picked.fetched)
-      } else {
-        none
-      }
+// An item's version, and a time when that was fetched, which tells its spell.
+data Choice { version: Text, fetched: Int }
+
+// A finding gives no time for a redirect in a loop, so that comes from the pick.
+fn choice_in(archive: Archive, pick: Pick, item: Item) -> Choice? {
+  match item.outcome {
+    :picked(picked) => Choice { version: name(picked.version), fetched: picked.fetched }
+    :in_loop(target) => Choice {
+      version: ">{target}",
+      fetched: archive.spell_of(pick)?.first_seen() else panic("it's a redirect"),
+    }
+    :no_later_fetch | :no_content(_) => none
+  }
 }
 
-// The finding lists each address that its versions need, once, and they earn its label.
-fn Site.check_items(self, finding: Finding, capture: PlainCapture) {
+fn Site.spell_of(self, address: Str, choice: Choice) -> PlainSpell {
+  @spell_at(address, choice.version, choice.fetched)
+    else panic("{address} didn't hold that version then")
+}
+
+// The finding lists each address that its versions need, once, and they earn its label. There's a
+// choice for each of its items.
+fn Site.check_items(self, finding: Finding, choices: [Choice?], capture: PlainCapture) {
   label = verdict.label(finding.verdict)
   var needed = Set.of([finding.page.address]), versions = Map<Text, Text>()
+  var spells = Map<Text, PlainSpell>()
   items = [finding.page] + finding.parts
-  for item in items {
+  for index, item in items {
     expect needed.has(item.address)
-    picked = item.picked else continue
-    needed.add_all(@parts(item.address, name(picked.version)))
-    versions[item.address] = name(picked.version)
-    spell = @spell_at(item.address, name(picked.version), picked.fetched)
-      else panic("{item.address} didn't hold that version then")
+    choice = choices[index] else continue
+    spell = @spell_of(item.address, choice)
+    needed.add_all(@parts(item.address, choice.version))
+    versions[item.address] = choice.version
+    spells[item.address] = spell
+    if label is :consistent | :possible { expect spell.is_live(finding.moment, label) }
+    :picked(picked) = item.outcome else continue
     expected = if item == finding.page {
       Int(finding.fetched)
     } else {
@@ -528,27 +542,25 @@ fn Site.check_items(self, finding: Finding, capture: PlainCapture) {
     }
 
     expect picked.fetched == expected
-    if label is :consistent | :possible { expect spell.is_live(finding.moment, label) }
-    if item.dead_end is :in_loop { continue }
-    expect (item.standing is :live) == spell.known.has(finding.moment)
-    expect (item.standing is :live | :unconfirmed) == spell.possible.has(finding.moment)
+    expect (item.standing() is :live) == spell.known.has(finding.moment)
+    expect (item.standing() is :live | :unconfirmed) == spell.possible.has(finding.moment)
   }
 
   expect items.map(item => item.address).sorted() == needed.keys().sorted()
-  chain = @chains_from(finding.page.address, capture)
-      .first_where(legs => legs.all(leg => items.any(item => @is_held_to(item, leg))))
-    else panic("the finding has none of the page's chains")
+  chain = @chains_from(finding.page.address, capture).first_where(
+    legs => legs.all(leg => needed.has(leg.address) and leg.spell == spells.get(leg.address))
+  ) else panic("the finding has none of the page's chains")
   end = chain[chain.size - 1]
   for part in finding.parts {
     is_lost = part.address == end.address and end.spell is none
-    expect (part.picked is none) == (is_lost or @spells[part.address].is_empty())
-    expect (part.dead_end is :no_later_fetch) == (is_lost and end.statuses.is_empty())
-    if is_lost { expect part.status == end.statuses.min() }
+    expect spells.has(part.address) == (not is_lost and not @spells[part.address].is_empty())
+    expect (part.outcome is :no_later_fetch) == (is_lost and end.statuses.is_empty())
+    if is_lost and end.statuses.min() is some(lowest) { expect part.outcome == :no_content(lowest) }
   }
 
-  in_loops = items.filter(item => item.dead_end is :in_loop)
+  in_loops = items.filter(item => item.outcome is :in_loop(_))
   expect in_loops.map(item => item.address) == looped(versions)
-  expect in_loops.all(item => item.standing is :missing and item.status is none)
+  expect in_loops.all(item => item.standing() is :missing)
 }
 
 // Returns the labels, so that a test can see that each one was reached.
@@ -558,26 +570,30 @@ fn check_captures(rows: [Row], credit: Credit, trust_304: Bool = false) -> List<
   picker = Picker(archive)
   var labels = List<Label>()
   for id, page in archive.resources {
-    findings = assemble_page(picker, id).map(assembly => Finding.of(archive, assembly))
+    assemblies = assemble_page(picker, id)
     captures = site.captures(page.address)
-    expect findings.map(finding => PlainCapture {
-      at: finding.fetched,
-      version: finding.page.picked.map(picked => name(picked.version)),
-    }) == captures
+    expect assemblies.size == captures.size
+    for index, assembly in assemblies {
+      finding = Finding.of(archive, assembly)
+      items = [finding.page] + finding.parts
+      choices = List.filled_by(items.size, i => choice_in(archive, assembly.picks[i], items[i]))
+      capture = captures[index]
+      expect PlainCapture { at: finding.fetched, version: choices[0]?.version } == capture
 
-    for index, finding in findings {
-      lacks_content =
-        finding.page.shown() is none or finding.parts.any(part => part.shown() is none)
+      lacks_content = items.any(item => item.outcome is not :picked(_))
       unfit: Label = if lacks_content { :incomplete } else { :mismatched }
       label = verdict.label(finding.verdict)
       expect (label, Int(finding.moment))
-        == (site.best_fit(page.address, captures[index]) else (unfit, captures[index].at))
-      expect finding.page.dead_end is not none or rows.any(row => {
+        == (site.best_fit(page.address, capture) else (unfit, capture.at))
+
+      status = assembly.capture.status
+      expect rows.any(row => {
         (row.address, row.at, row.status, row.parent)
-          == (page.address, finding.fetched, finding.page.status, none)
+          == (page.address, finding.fetched, status, none)
       })
 
-      site.check_items(finding, captures[index])
+      if capture.version is none { expect finding.page.outcome == :no_content(status) }
+      site.check_items(finding, choices, capture)
       labels.push(label)
     }
   }

@@ -8,7 +8,7 @@ import ./archive {
 import ./assembly { Assembly, are_targets_of, has_its_loops, is_known_during, is_sound }
 import ./chains { Hop, gets_out, has_way_out, is_best_first, is_chain, leads_to, target_in }
 import ./crawl_log { Row }
-import ./findings { Finding, Item, is_finding_for, is_item_for, is_looped, items_in }
+import ./findings { Finding, Item, is_finding_for, is_item_for, is_looped, items_in, version_of }
 import ./parts {
   Credit, counts_for, downloads_are_in_order, downloads_in, has_part, is_hop, is_latest,
   is_on_the_way, is_under_redirect,
@@ -61,8 +61,8 @@ pub spec fn is_finding_on(log: [Row], row: Row, finding: Finding) -> Bool {
   row.parent is none
     and row.address == finding.page.address
     and row.at == finding.fetched
-    and if finding.page.picked is some(picked) {
-      shows(row, picked.version)
+    and if version_of(finding.page) is some(version) {
+      shows(row, version)
     } else {
       not shows_usable(rows_for(log, row.address), row)
     }
@@ -71,7 +71,7 @@ pub spec fn is_finding_on(log: [Row], row: Row, finding: Finding) -> Bool {
 // An error never stands in for content: each version is a redirect that was seen, or a download.
 spec fn has_only_real_content(log: [Row], finding: Finding) -> Bool {
   every item in items_in(finding) {
-    if item.picked is some(picked) { was_obtained(rows_for(log, item.address), picked.version) }
+    if version_of(item) is some(version) { was_obtained(rows_for(log, item.address), version) }
   }
 }
 
@@ -94,7 +94,7 @@ spec fn is_page_chain(log: [Row], finding: Finding, chain: [Leg]) -> Bool {
       }
     })
     and every item in items_in(finding) {
-      if item.picked is none and not any leg in chain { leg.address == item.address } {
+      if version_of(item) is none and not any leg in chain { leg.address == item.address } {
         every version: Version { not was_obtained(rows_for(log, item.address), version) }
       }
     }
@@ -106,28 +106,26 @@ spec fn keeps_to(log: [Row], finding: Finding, chain: [Leg], index: Int, item: I
   opaque
   leg = chain.get(index) else return false
   rows = rows_for(log, item.address)
-  picked = item.picked
+  version = version_of(item)
     else return index == chain.size - 1
       and (index == 0 or every row in rows { not (row.at == leg.at and shows_usable(rows, row)) })
   leg.at is some(at)
-    and was_seen(rows, picked.version, at)
+    and was_seen(rows, version, at)
     and (if chain.get(index + 1) is some(next) {
-      picked.version == :redirect(next.address)
+      version == :redirect(next.address)
     } else {
-      picked.version is :content(_)
-        or any other in chain { picked.version == :redirect(other.address) }
+      version is :content(_) or any other in chain { version == :redirect(other.address) }
     })
     and if finding.verdict is :consistent(together) {
       any known: Span {
-        vouches_for(log, item, known, together)
-          and is_same_spell(rows, picked.version, at, known.to)
+        vouches_for(log, item, known, together) and is_same_spell(rows, version, at, known.to)
       }
     }
 }
 
 spec fn has_every_target(finding: Finding) -> Bool {
   every item in items_in(finding) {
-    if item.picked?.version is some(:redirect(target)) {
+    if version_of(item) is some(:redirect(target)) {
       any next in items_in(finding) { next.address == target }
     }
   }
@@ -147,14 +145,14 @@ spec fn has_only_chains_that_end(finding: Finding) -> Bool {
 }
 
 spec fn ends_in_download(items: [Item], item: Item, hops: Int) -> Bool {
-  item.picked?.version is some(:content(_))
+  version_of(item) is some(:content(_))
     or (hops > 0 and any next in items {
       redirects_to(item, next) and ends_in_download(items, next, hops - 1)
     })
 }
 
 spec fn redirects_to(item: Item, next: Item) -> Bool {
-  item.picked?.version is some(:redirect(target)) and target == next.address
+  version_of(item) is some(:redirect(target)) and target == next.address
 }
 
 // The row names a part of this version of the parent.
@@ -176,7 +174,7 @@ spec fn embeds(log: [Row], credit: Credit, parent: Text, version: Version, row: 
 spec fn has_every_part(log: [Row], credit: Credit, finding: Finding) -> Bool {
   every item in items_in(finding) {
     every row in log {
-      if item.picked is some(picked) and embeds(log, credit, item.address, picked.version, row) {
+      if version_of(item) is some(version) and embeds(log, credit, item.address, version, row) {
         any part in items_in(finding) { part.address == row.address }
       }
     }
@@ -186,7 +184,7 @@ spec fn has_every_part(log: [Row], credit: Credit, finding: Finding) -> Bool {
 // If any download of an address has a part, no other can be consistent for lack of parts.
 spec fn is_never_bare(log: [Row], credit: Credit, finding: Finding) -> Bool {
   every item in items_in(finding) {
-    if item.picked?.version is some(:content(_)) and has_parts(log, credit, item.address) {
+    if version_of(item) is some(:content(_)) and has_parts(log, credit, item.address) {
       any row in log {
         is_under(row, item.address)
           and any part in items_in(finding) { part.address == row.address }
@@ -204,7 +202,7 @@ spec fn has_parts(log: [Row], credit: Credit, parent: Text) -> Bool {
 
 spec fn has_earned_its_label(log: [Row], finding: Finding) -> Bool {
   (finding.verdict is :incomplete)
-      == (any item in items_in(finding) { item.picked is none or is_looped(item) })
+      == (any item in items_in(finding) { version_of(item) is none or is_looped(item) })
     and if finding.verdict is :consistent(together) {
       every item in items_in(finding) {
         any known: Span { vouches_for(log, item, known, together) }
@@ -214,8 +212,8 @@ spec fn has_earned_its_label(log: [Row], finding: Finding) -> Bool {
 
 // The rows for the item's address are evidence for its version in `known`, which covers `together`.
 spec fn vouches_for(log: [Row], item: Item, known: Span, together: Span) -> Bool {
-  item.picked is some(picked)
-    and is_evidence(rows_for(log, item.address), picked.version, known.from, known.to)
+  version_of(item) is some(version)
+    and is_evidence(rows_for(log, item.address), version, known.from, known.to)
     and known.from <= together.from
     and together.to <= known.to
 }

@@ -46,11 +46,11 @@ fn item_table(items: [Item]) -> Text {
   details = detail_lines.split('\n').list()
   widths = addresses.map(address => unicode.display_width(address))
   address_width = widths.filter(width => width <= max_padded_columns).max() else 0
-  standing_width = items.map(item => item.standing.words.size).max() else 0
+  standing_width = items.map(item => item.standing().words.size).max() else 0
 
   var text = ""
   for index, item in items {
-    standing = item.standing.words.pad_end(standing_width)
+    standing = item.standing().words.pad_end(standing_width)
     padding = " ".repeat(max(address_width - widths[index], 0))
     text += "  {standing}  {addresses[index]}{padding}  {details[index]}\n"
   }
@@ -59,19 +59,20 @@ fn item_table(items: [Item]) -> Text {
 }
 
 fn detail_cells(item: Item) -> List<Text> {
-  if item.shown() is some(picked) {
-    [
+  match item.outcome {
+    :picked(picked) => [
       name(picked.version),
       "fetched {times.format(picked.fetched)}, known live {describe(picked.evidence.known)}"
         + arrow(picked.version),
     ]
-  } else {
-    ["-", item.dead_end?.words else why_missing(item.status)]
+    :in_loop(_) => ["-", "no content (redirect loop)"]
+    :no_later_fetch => ["-", "not fetched after the redirect"]
+    :no_content(status) => ["-", why_missing(status)]
   }
 }
 
 fn notes(item: Item) -> Text {
-  picked = item.picked else return ""
+  :picked(picked) = item.outcome else return ""
   address = printf.replace_control_chars(item.address)
   var text = ""
   if picked.has_borrowed_parts {

@@ -34,21 +34,25 @@ fn item_with(address: Text, standing: Standing, fingerprint: Text) -> Item {
   evidence = Evidence { known: span(0, 0), possible: span(0, 0) }
   picked = Picked {
     version: :content(fingerprint),
+    standing,
     fetched: second(0),
     evidence,
     has_borrowed_parts: false,
     parts_left_out: 0,
   }
 
-  Item { address, standing, picked, status: none }
+  Item { address, outcome: :picked(picked) }
 }
 
 test "each address is printed whole, and only those of up to 80 columns pad others" (seed: u32) {
   var rng = random.new(seed), addresses = List<Address>(), items = List<Item>()
+  var fingerprints = List<Text>()
   for _ in 0..1 + rng.below(5) {
     address = random_address(edit rng)
     standing = [Standing.live, :too_old, :unconfirmed][rng.below(3)]
-    items.push(item_with(address.written, standing, "f".repeat(1 + rng.below(100))))
+    fingerprint = "f".repeat(1 + rng.below(100))
+    items.push(item_with(address.written, standing, fingerprint))
+    fingerprints.push(fingerprint)
     addresses.push(address)
   }
 
@@ -65,12 +69,10 @@ test "each address is printed whole, and only those of up to 80 columns pad othe
   expect lines.size == items.size + 1
   for index, item in items {
     address = addresses[index]
-    var standing: Text = item.standing.words
-    var fingerprint: Text = item.picked?.version.fingerprint() else "-"
-    for other in items {
-      standing = standing.pad_end(other.standing.words.size)
-      fingerprint = fingerprint.pad_end(other.picked?.version.fingerprint()?.size else 1)
-    }
+    var standing: Text = item.standing().words
+    var fingerprint: Text = fingerprints[index]
+    for other in items { standing = standing.pad_end(other.standing().words.size) }
+    for other in fingerprints { fingerprint = fingerprint.pad_end(other.size) }
 
     var padding = ""
     while addresses.any(other => address.columns + padding.size < other.columns <= 80) {

@@ -49,7 +49,7 @@ proof fn content_is_real(
   claim has_only_real_content(log, finding)
 
   prove every index, item in items_in(finding) {
-    if item.picked is some(picked) { was_obtained(rows_for(log, item.address), picked.version) }
+    if version_of(item) is some(version) { was_obtained(rows_for(log, item.address), version) }
   } by {
     pick = assembly.picks[index]
     prove is_spell_of(
@@ -93,7 +93,7 @@ proof fn chain_is_kept(
   }
 
   prove every index, item in items {
-    if item.picked is none and not any leg in chain { leg.address == item.address } {
+    if version_of(item) is none and not any leg in chain { leg.address == item.address } {
       every version: Version { not was_obtained(rows_for(log, item.address), version) }
     }
   } by {
@@ -203,7 +203,7 @@ spec fn has_targets(
         other.id == next and redirects_to(items_in(finding)[i], items_in(finding)[j])
       }
     } else {
-      items_in(finding)[i].picked?.version is not some(:redirect(_))
+      version_of(items_in(finding)[i]) is not some(:redirect(_))
     }
   }
 }
@@ -289,7 +289,7 @@ proof fn parts_are_there(
   items = items_in(finding)
   prove every index, item in items {
     every row in log {
-      if item.picked is some(picked) and embeds(log, credit, item.address, picked.version, row) {
+      if version_of(item) is some(version) and embeds(log, credit, item.address, version, row) {
         any part in items { part.address == row.address }
       }
     }
@@ -417,7 +417,7 @@ proof fn some_part_is_there(
 
   items = items_in(finding)
   prove every index, item in items {
-    if item.picked?.version is some(:content(_)) and has_parts(log, credit, item.address) {
+    if version_of(item) is some(:content(_)) and has_parts(log, credit, item.address) {
       any row in log {
         is_under(row, item.address) and any part in items { part.address == row.address }
       }
