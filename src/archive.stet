@@ -2,12 +2,11 @@
 part lemmas/archive
 
 import ./crawl_log { Row }
+import ./hops { are_marked, are_same_but_for_marks, has_its_hops_marked, is_hop }
 import ./parts {
-  Credit, Link, Parts, are_all_parts_of, are_answered, are_asked, are_parts_of, counts_for,
-  download_links, downloads_in, has_part, is_hop, is_linked, is_on_the_way, is_redirect_part,
-  is_under_redirect,
+  Credit, Link, Parts, are_all_parts_of, are_parts_of, counts_for, download_links, downloads_in,
+  has_part, is_linked, is_on_the_way, is_redirect_part, is_under_redirect,
 }
-import ./routes
 import ./terms { are_same_rows, is_redirect, is_under, rows_for, shows_usable }
 import ./timeline { Spell, are_in_order, are_spells_of, is_fetch_of }
 import ./times { Dated, Time }
@@ -140,6 +139,8 @@ pub fn Resource.first_fetches(self, at: Time) -> [Fetch] {
   later[..later.partition_point(fetch => fetch.at <= later[0].at)]
 }
 
+pub fn Resource.has_redirected(self) -> Bool { @spells.any(spell => spell.version is :redirect(_)) }
+
 // A redirect's target isn't among these.
 pub fn Resource.parts_of(self, spell: Spell) -> [Id] {
   if @parts.get(spell.version) is some(found) { found.ids } else { [] }
@@ -256,10 +257,12 @@ pub fn Archive.of(take rows: List<Row>, credit: Credit) -> Archive {
   targets = Set.of(rows.filter_map(row => row.target()))
   histories = histories_in(rows, targets)
   var archive = Archive { resources: resources_of(histories, targets, proof_only(old rows)) }
-  links = links_by_parent(histories)
+  var links = links_by_parent(histories)
+  spec unmarked = links
   spec bare = archive.resources
-  connected = archive.connected(links, rows, proof_only(old rows))
-  archive.add_all_parts(links, credit, connected, proof_only(old rows))
+  hops.mark(edit links, archive.resources, rows, proof_only(old rows))
+  proof marks_keep_links(histories, unmarked, links)
+  archive.add_all_parts(links, credit)
   proof parts_are_from_log(old rows, credit, histories, links, bare, archive.resources)
   archive.unknown_parents.sort()
   archive.unknown_parents.dedup()
@@ -345,6 +348,9 @@ fn address_of(row: Row) -> Str { row.address }
 
 fn links_by_parent(histories: [History]) -> Map<Text, List<Link>> {
   claim are_links_in(histories, result)
+  claim every _, own in result {
+    every link in own { not link.is_hop }
+  }
 
   var links = Map<Text, List<Link>>()
   for part, history in histories {
@@ -369,73 +375,31 @@ fn links_by_parent(histories: [History]) -> Map<Text, List<Link>> {
   links
 }
 
-// Which targets lead to which of the addresses that are under their redirects. All the parents are
-// asked about at once, so that they can share their searches.
-fn Archive.connected(
-  self,
-  links: Map<Text, List<Link>>,
-  rows: [Row],
-  log: ProofOnly<List<Row>>,
-) -> Set<(Text, Text)> {
-  proved require (every row in rows { log.has(row) }) and every row in log { rows.has(row) }
-  proved require every resource in @resources { are_in_order(resource.spells) }
-  claim are_all_answered(log, @resources, links, result)
-
-  var pairs = List<(Str, Str)>()
-  for done, resource in @resources {
-    invariant every earlier in @resources[..done] {
-      if links.get(earlier.address) is some(own) { are_asked(earlier.spells, own, pairs) }
-    }
-
-    if links.get(resource.address) is some(own) { pairs += parts.questions(resource.spells, own) }
-  }
-
-  routes.connected(rows, log, pairs)
-}
-
-fn Archive.add_all_parts(
-  edit self,
-  links: Map<Text, List<Link>>,
-  credit: Credit,
-  connected: Set<(Text, Text)>,
-  log: ProofOnly<List<Row>>,
-) {
+fn Archive.add_all_parts(edit self, links: Map<Text, List<Link>>, credit: Credit) {
   proved require are_sorted(@resources)
   proved require every resource in @resources {
     are_in_order(resource.spells) and resource.parts.is_empty()
   }
 
-  proved require are_all_answered(log, @resources, links, connected)
   claim differ_only_in_parts(@resources, old @resources)
-  claim every resource in @resources { has_linked_parts(log, resource, links, credit) }
+  claim every resource in @resources { has_linked_parts(resource, links, credit) }
 
   for parent, own in links {
     invariant every resource in @resources {
-      _rest.has(resource.address) or has_linked_parts(log, resource, links, credit)
+      _rest.has(resource.address) or has_linked_parts(resource, links, credit)
     }
 
-    @add_parts(parent, own, credit, connected, log)
+    @add_parts(parent, own, credit)
   }
 }
 
-fn Archive.add_parts(
-  edit self,
-  parent: Str,
-  links: [Link],
-  credit: Credit,
-  connected: Set<(Text, Text)>,
-  log: ProofOnly<List<Row>>,
-) {
+fn Archive.add_parts(edit self, parent: Str, links: [Link], credit: Credit) {
   proved require are_sorted(@resources)
   proved require every resource in @resources { are_in_order(resource.spells) }
-  proved require every resource in @resources {
-    if resource.address == parent { are_answered(log, resource.spells, links, connected) }
-  }
-
   claim differ_only_in_parts(@resources, old @resources)
   claim every id, resource in @resources {
     if resource.address == parent {
-      are_all_parts_of(log, resource.spells, links, credit, resource.parts)
+      are_all_parts_of(resource.spells, links, credit, resource.parts)
     } else {
       identical(resource, old @resources[id])
     }
@@ -447,7 +411,7 @@ fn Archive.add_parts(
   }
 
   edit resource = @resources[id]
-  resource.parts = parts.by_version(resource.spells, links, credit, connected, log)
+  resource.parts = parts.by_version(resource.spells, links, credit)
   if not resource.has_rows {
     @unknown_parents.push(parent)
     return

@@ -33,8 +33,7 @@ pub fn Availability.of(archive: Archive, standard: Standard) -> Availability {
   needs = graph_of_needs(archive)
   needed_by = needs.reversed()
   stored = ids_to_store(archive, needs)
-  redirecting =
-    stored.filter(id => archive.resources[id].spells.any(spell => spell.version is :redirect(_)))
+  redirecting = stored.filter(id => archive.resources[id].has_redirected())
 
   always = Moments.of([spans.all_time])
   var availability = Availability { standard, whole: List.filled(archive.resources.size, always) }

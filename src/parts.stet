@@ -3,14 +3,18 @@
 part specs/parts, lemmas/parts
 
 import ./archive { Id }
-import ./crawl_log { Row }
-import ./terms { reaches }
 import ./timeline { Spell, are_in_order }
 import ./times { Dated }
 import ./versions { Version }
 
 // A row that names this address as its parent.
-pub data Link { part: Id, address: Str, at: Dated, parent_fingerprint: Text? }
+pub data Link {
+  part: Id,
+  address: Str,
+  at: Dated,
+  parent_fingerprint: Text?,
+  is_hop: Bool = false,  // It's only a step of one of the parent's redirects. hops.stet decides.
+}
 
 // Which versions a link counts for, if it doesn't give the parent's fingerprint.
 pub type Credit = last_fetched | every_version
@@ -23,26 +27,20 @@ pub data Parts {
 
 // Returns the parts for each version that has any. The same bytes always embed the same
 // addresses, so the spells of a version that came back share their parts.
-pub fn by_version(
-  spells: [Spell],
-  links: [Link],
-  credit: Credit,
-  connected: Set<(Text, Text)>,
-  log: ProofOnly<List<Row>>,
-) -> Map<Version, Parts> {
-  proved require are_in_order(spells) and are_answered(log, spells, links, connected)
-  claim are_all_parts_of(log, spells, links, credit, result)
-  claim are_all_parts_of(log, spells, links, :last_fetched, result)
+pub fn by_version(spells: [Spell], links: [Link], credit: Credit) -> Map<Version, Parts> {
+  proved require are_in_order(spells)
+  claim are_all_parts_of(spells, links, credit, result)
+  claim are_all_parts_of(spells, links, :last_fetched, result)
 
-  if spells.all(spell => spell.version is :content(_)) {
-    prove identical(downloads_in(spells), spells)
-      and identical(download_links(log, spells, links), links)
+  // Most addresses never redirect, and then nothing has to be sorted out.
+  if spells.all(spell => spell.version is :content(_)) and links.all(link => not link.is_hop) {
+    prove identical(downloads_in(spells), spells) and identical(download_links(links), links)
     return by_download(spells, links, credit)
   }
 
   // A redirect takes no parts from the downloads, and its hops are never theirs.
   downloads = spells.filter(spell => spell.version is :content(_))
-  kept = without_hops(spells, links, connected, log)
+  kept = links.filter(link => not link.is_hop)
   var parts = by_download(downloads, kept, credit)
   spec before = parts
   add_redirects(edit parts, by_redirect(spells, links))
@@ -75,7 +73,7 @@ fn add_redirects(edit parts: Map<Version, Parts>, redirects: Map<Version, Set<Id
 }
 
 // The targets of the redirects that this link is a part of.
-fn targets_above(spells: [Spell], link: Link) -> List<Str> {
+pub fn targets_above(spells: [Spell], link: Link) -> List<Str> {
   proved require are_in_order(spells)
   claim every target: Text {
     result.has(target) == is_under_redirect(spells, target, link.at, link.parent_fingerprint)
@@ -83,62 +81,6 @@ fn targets_above(spells: [Spell], link: Link) -> List<Str> {
 
   if link.parent_fingerprint is not none { return [] }
   last_fetched(spells, link.at).filter_map(spell => spell.version.target())
-}
-
-// What has to be asked of the logs' redirects to tell which links are hops: whether each target
-// leads to the other addresses that are under its redirect.
-pub fn questions(spells: [Spell], links: [Link]) -> List<(Str, Str)> {
-  proved require are_in_order(spells)
-  claim are_asked(spells, links, result)
-
-  if spells.all(spell => spell.version is :content(_)) { return [] }
-  var pairs = Set<(Str, Str)>()
-  for done, link in links {
-    invariant every earlier in links[..done] {
-      every target: Text {
-        if is_redirect_part(spells, target, earlier) { pairs.has((target, earlier.address)) }
-      }
-    }
-
-    spec before = pairs
-    targets = targets_above(spells, link)
-    for index, target in targets {
-      invariant every pair in before { pairs.has(pair) }
-      invariant every earlier in targets[..index] {
-        earlier == link.address or pairs.has((earlier, link.address))
-      }
-
-      if target != link.address { pairs.add((target, link.address)) }
-    }
-  }
-
-  pairs.keys()
-}
-
-fn without_hops(
-  spells: [Spell],
-  links: [Link],
-  connected: Set<(Text, Text)>,
-  log: ProofOnly<List<Row>>,
-) -> List<Link> {
-  proved require are_in_order(spells) and are_answered(log, spells, links, connected)
-  claim identical(result[..], download_links(log, spells, links))
-
-  prove every link in links { reaches(log, link.address, link.address) }
-
-  prove every link in links {
-    is_led_to(spells, link, connected)
-      == is_hop(log, spells, link.address, link.at, link.parent_fingerprint)
-  }
-
-  links.filter(link => not is_led_to(spells, link, connected))
-}
-
-fn is_led_to(spells: [Spell], link: Link, connected: Set<(Text, Text)>) -> Bool {
-  proved require are_in_order(spells)
-
-  targets_above(spells, link)
-    .any(target => target == link.address or connected.has((target, link.address)))
 }
 
 // The parts of each redirect, other than its target.

@@ -9,9 +9,10 @@ import ./assembly { Assembly, are_targets_of, has_its_loops, is_known_during, is
 import ./chains { Hop, gets_out, has_way_out, is_best_first, is_chain, leads_to, target_in }
 import ./crawl_log { Row }
 import ./findings { Finding, Item, is_finding_for, is_item_for, is_looped, items_in, version_of }
+import ./hops { is_hop }
 import ./parts {
-  Credit, counts_for, downloads_are_in_order, downloads_in, has_part, is_hop, is_latest,
-  is_on_the_way, is_under_redirect,
+  Credit, counts_for, downloads_are_in_order, downloads_in, has_part, is_latest, is_on_the_way,
+  is_under_redirect,
 }
 import ./picks { Picker, are_distinct, has_parts_of, has_target_of }
 import ./plans { assemble, plan_page }

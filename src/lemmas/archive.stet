@@ -108,30 +108,21 @@ spec fn differ_only_in_parts(a: [Resource], b: [Resource]) -> Bool {
   }
 }
 
-spec fn has_linked_parts(
-  log: [Row],
-  resource: Resource,
-  links: Map<Text, List<Link>>,
-  credit: Credit,
-) -> Bool {
+spec fn has_linked_parts(resource: Resource, links: Map<Text, List<Link>>, credit: Credit) -> Bool {
   if links.get(resource.address) is some(own) {
-    are_all_parts_of(log, resource.spells, own, credit, resource.parts)
+    are_all_parts_of(resource.spells, own, credit, resource.parts)
   } else {
     resource.parts.is_empty()
   }
 }
 
-spec fn are_all_answered(
-  log: [Row],
-  resources: [Resource],
-  links: Map<Text, List<Link>>,
-  connected: Set<(Text, Text)>,
-) -> Bool {
-  every resource in resources {
-    if links.get(resource.address) is some(own) {
-      are_answered(log, resource.spells, own, connected)
-    }
-  }
+proof fn marks_keep_links(
+  histories: [History],
+  before: Map<Text, List<Link>>,
+  after: Map<Text, List<Link>>,
+) {
+  require are_links_in(histories, before), are_same_but_for_marks(before, after)
+  claim are_links_in(histories, after)
 }
 
 proof fn parts_are_from_log(
@@ -146,7 +137,8 @@ proof fn parts_are_from_log(
   require are_resources_of(log, bare), differ_only_in_parts(resources, bare)
   require bare.size == histories.size,
     every id, resource in bare { resource.address == histories[id].address }
-  require every resource in resources { has_linked_parts(log, resource, links, credit) }
+  require every resource in bare { has_its_hops_marked(log, resource, links) }
+  require every resource in resources { has_linked_parts(resource, links, credit) }
   claim are_resources_of(log, resources)
   claim every resource in resources { has_its_parts(log, credit, resources, resource) }
 
@@ -182,12 +174,13 @@ proof fn links_give_parts(
   resource: Resource,
   links: [Link],
 ) {
-  require are_links_to(log, resources, resource.address, links)
-  require are_all_parts_of(log, resource.spells, links, credit, resource.parts)
+  require are_links_to(log, resources, resource.address, links),
+    are_marked(log, resource.spells, links)
+  require are_all_parts_of(resource.spells, links, credit, resource.parts)
   claim has_its_parts(log, credit, resources, resource)
 
   downloads = downloads_in(resource.spells)
-  kept = download_links(log, resource.spells, links)
+  kept = download_links(links)
   prove every row in log {
     every version: Version {
       if is_part_of(log, row, resource, version, credit) {

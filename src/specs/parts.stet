@@ -85,41 +85,23 @@ pub spec fn is_under_redirect(
   }
 }
 
-// Such a row is under a redirect, and is for its target or for an address that this leads to.
-pub spec fn is_hop(
-  log: [Row],
-  spells: [Spell],
-  address: Str,
-  at: Int,
-  parent_fingerprint: Text?,
-) -> Bool {
-  opaque
-  any target: Text {
-    is_under_redirect(spells, target, at, parent_fingerprint) and reaches(log, target, address)
-  }
-}
-
 // The links that count for the parent's downloads: all but those for the hops of its redirects.
-pub spec fn download_links(log: [Row], spells: [Spell], links: [Link]) -> [Link] {
-  links.filter(link => not is_hop(log, spells, link.address, link.at, link.parent_fingerprint))
-}
+pub spec fn download_links(links: [Link]) -> [Link] { links.filter(link => not link.is_hop) }
 
 // The downloads have their parts, as if there were no redirects. A redirect has just the parts that
 // are under it, apart from its target.
 pub spec fn are_all_parts_of(
-  log: [Row],
   spells: [Spell],
   links: [Link],
   credit: Credit,
   parts: Map<Version, Parts>,
 ) -> Bool {
-  are_parts_of(downloads_in(spells), download_links(log, spells, links), credit, parts)
-    and every target: Text {
-      every id: Id {
-        has_part(parts, :redirect(target), id)
-          == any link in links { link.part == id and is_redirect_part(spells, target, link) }
-      }
+  are_parts_of(downloads_in(spells), download_links(links), credit, parts) and every target: Text {
+    every id: Id {
+      has_part(parts, :redirect(target), id)
+        == any link in links { link.part == id and is_redirect_part(spells, target, link) }
     }
+  }
 }
 
 pub spec fn is_redirect_part(spells: [Spell], target: Text, link: Link) -> Bool {
@@ -130,33 +112,6 @@ pub spec fn is_redirect_part(spells: [Spell], target: Text, link: Link) -> Bool 
 
 spec fn differ_only_in_redirects(a: Map<Version, Parts>, b: Map<Version, Parts>) -> Bool {
   every version: Version { version is :redirect(_) or a.get(version) == b.get(version) }
-}
-
-pub spec fn are_asked(spells: [Spell], links: [Link], pairs: [(Str, Str)]) -> Bool {
-  every link in links {
-    every target: Text {
-      if is_redirect_part(spells, target, link) {
-        any pair in pairs { pair.0 == target and pair.1 == link.address }
-      }
-    }
-  }
-}
-
-// Of those questions, `connected` has just the ones where the target does.
-pub spec fn are_answered(
-  log: [Row],
-  spells: [Spell],
-  links: [Link],
-  connected: Set<(Text, Text)>,
-) -> Bool {
-  opaque
-  every link in links {
-    every target: Text {
-      if is_redirect_part(spells, target, link) {
-        connected.has((target, link.address)) == reaches(log, target, link.address)
-      }
-    }
-  }
 }
 
 spec fn are_under_redirects(spells: [Spell], links: [Link], parts: Map<Version, Set<Id>>) -> Bool {
