@@ -146,9 +146,13 @@ pub fn Resource.parts_of(self, spell: Spell) -> [Id] {
   if @parts.get(spell.version) is some(found) { found.ids } else { [] }
 }
 
+// A parent that rows name but the logs don't hold. If it has a fingerprint, only that version is
+// unknown.
+pub data UnknownParent { address: Text, fingerprint: Text? = none }
+
 pub data Archive {
-  resources: List<Resource>,         // These are in order of their addresses.
-  unknown_parents: List<Text> = [],  // The parts that name these are in no capture.
+  resources: List<Resource>,                    // These are in order of their addresses.
+  unknown_parents: Set<UnknownParent> = Set(),  // The parts that name these are in no capture.
 }
 
 // An address, and the position of one of its spells. That's none if it has no content.
@@ -262,10 +266,9 @@ pub fn Archive.of(take rows: List<Row>, credit: Credit) -> Archive {
   spec bare = archive.resources
   hops.mark(edit links, archive.resources, rows, proof_only(old rows))
   proof marks_keep_links(histories, unmarked, links)
-  archive.add_all_parts(links, credit)
+  add_parts(edit archive.resources, links, credit)
   proof parts_are_from_log(old rows, credit, histories, links, bare, archive.resources)
-  archive.unknown_parents.sort()
-  archive.unknown_parents.dedup()
+  archive.unknown_parents = archive.unknown_parents_in(links)
   archive
 }
 
@@ -375,54 +378,37 @@ fn links_by_parent(histories: [History]) -> Map<Text, List<Link>> {
   links
 }
 
-fn Archive.add_all_parts(edit self, links: Map<Text, List<Link>>, credit: Credit) {
-  proved require are_sorted(@resources)
-  proved require every resource in @resources {
+fn add_parts(edit resources: [Resource], links: Map<Text, List<Link>>, credit: Credit) {
+  proved require every resource in resources {
     are_in_order(resource.spells) and resource.parts.is_empty()
   }
 
-  claim differ_only_in_parts(@resources, old @resources)
-  claim every resource in @resources { has_linked_parts(resource, links, credit) }
+  claim differ_only_in_parts(resources, old resources)
+  claim every resource in resources { has_linked_parts(resource, links, credit) }
 
-  for parent, own in links {
-    invariant every resource in @resources {
-      _rest.has(resource.address) or has_linked_parts(resource, links, credit)
-    }
-
-    @add_parts(parent, own, credit)
+  for edit resource in resources {
+    own = links.get(resource.address) else continue
+    resource.parts = parts.by_version(resource.spells, own, credit)
   }
 }
 
-fn Archive.add_parts(edit self, parent: Str, links: [Link], credit: Credit) {
-  proved require are_sorted(@resources)
-  proved require every resource in @resources { are_in_order(resource.spells) }
-  claim differ_only_in_parts(@resources, old @resources)
-  claim every id, resource in @resources {
-    if resource.address == parent {
-      are_all_parts_of(resource.spells, links, credit, resource.parts)
+// The resources have to have their parts.
+fn Archive.unknown_parents_in(self, links: Map<Text, List<Link>>) -> Set<UnknownParent> {
+  var unknown = Set<UnknownParent>()
+  for address, own in links {
+    if @find(address) is some(id) and @resources[id].has_rows {
+      for link in own {
+        fingerprint = link.parent_fingerprint else continue
+        if not @resources[id].parts.has(:content(fingerprint)) {
+          unknown.add(UnknownParent { address, fingerprint })
+        }
+      }
     } else {
-      identical(resource, old @resources[id])
+      unknown.add(UnknownParent { address })
     }
   }
 
-  id = @find(parent) else {
-    @unknown_parents.push(parent)
-    return
-  }
-
-  edit resource = @resources[id]
-  resource.parts = parts.by_version(resource.spells, links, credit)
-  if not resource.has_rows {
-    @unknown_parents.push(parent)
-    return
-  }
-
-  for link in links {
-    if link.parent_fingerprint is some(fingerprint)
-        and not resource.parts.has(:content(fingerprint)) {
-      @unknown_parents.push("{parent} with fingerprint {fingerprint}")
-    }
-  }
+  unknown
 }
 
 pub fn Archive.find(self, address: Str) -> Id? {

@@ -103,9 +103,7 @@ fn judge_captures(logs: Logs, options: Judge) {
   rows = read_logs(logs, options.trust_304)
   log: ProofOnly<List<Row>> = proof_only(rows)
   archive = Archive.of(rows, credit)
-  for parent in archive.unknown_parents {
-    say("warning: some rows name a parent that the logs don't hold: {parent}")
-  }
+  for warning in text_report.warnings(archive) { say(warning) }
 
   pages =
     chosen_ids(archive, options.url).filter(id => not archive.resources[id].captures.is_empty())

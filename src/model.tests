@@ -9,6 +9,7 @@ import ./parts { Credit }
 import ./picks { Picker }
 import ./revisits
 import ./spans { Span }
+import ./text_report
 import ./timeline { Spell }
 import ./verdict { Label }
 
@@ -698,7 +699,7 @@ test "counting parts for every version takes none away, and improves no label" {
 fn everything(rows: [Row], credit: Credit) -> Text {
   archive = archive_of(rows, credit)
   picker = Picker(archive)
-  var report = archive.unknown_parents.join("\n")
+  var report = text_report.warnings(archive).join("\n")
   for id, resource in archive.resources {
     report += json_report.history(resource)
     for assembly in assemble_page(picker, id) {

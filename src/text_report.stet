@@ -1,7 +1,7 @@
 // Writes the findings for people to read.
 import printf
 import unicode
-import ./archive { Resource }
+import ./archive { Archive, Resource }
 import ./findings { Finding, Item }
 import ./spans { Span }
 import ./times
@@ -85,6 +85,18 @@ fn notes(item: Item) -> Text {
   }
 
   text
+}
+
+// These are in order, with no repeats.
+pub fn warnings(archive: Archive) -> List<Text> {
+  var lines = archive.unknown_parents.map(parent => {
+    version = if parent.fingerprint is some(given) { " with fingerprint {given}" } else { "" }
+    "warning: some rows name a parent that the logs don't hold: {parent.address}{version}"
+  })
+
+  lines.sort()
+  lines.dedup()
+  lines
 }
 
 pub fn totals(labels: [Label]) -> Text {

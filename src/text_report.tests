@@ -1,6 +1,6 @@
 import random
 import ./findings { Picked, Standing }
-import ./helpers { second, span }
+import ./helpers { rows, second, span }
 import ./verdict { Evidence }
 
 // A piece of an address, how it's printed, and the columns that it takes then.
@@ -83,4 +83,13 @@ test "each address is printed whole, and only those of up to 80 columns pad othe
       == "  {standing}  {address.printed}{padding}  {fingerprint}  "
         + "fetched 2026-01-01T00:00:00Z, known live at 2026-01-01T00:00:00Z"
   }
+}
+
+test "each unknown parent gets one warning, and those are in order" {
+  archive =
+    Archive.of(rows("p 1 200 A, x 2 - <q, y 2 - <q, y 2 - <p =B, z 2 - <p =B"), :last_fetched)
+  expect warnings(archive) == [
+    "warning: some rows name a parent that the logs don't hold: p with fingerprint B",
+    "warning: some rows name a parent that the logs don't hold: q",
+  ]
 }
