@@ -151,8 +151,8 @@ pub fn Resource.parts_of(self, spell: Spell) -> [Id] {
 pub data UnknownParent { address: Text, fingerprint: Text? = none }
 
 pub data Archive {
-  resources: List<Resource>,                    // These are in order of their addresses.
-  unknown_parents: Set<UnknownParent> = Set(),  // The parts that name these are in no capture.
+  resources: List<Resource>,                  // These are in order of their addresses.
+  unknown_parents: List<UnknownParent> = [],  // The parts that name these are in no capture.
 }
 
 // An address, and the position of one of its spells. That's none if it has no content.
@@ -393,18 +393,18 @@ fn add_parts(edit resources: [Resource], links: Map<Text, List<Link>>, credit: C
 }
 
 // The resources have to have their parts.
-fn Archive.unknown_parents_in(self, links: Map<Text, List<Link>>) -> Set<UnknownParent> {
-  var unknown = Set<UnknownParent>()
+fn Archive.unknown_parents_in(self, links: Map<Text, List<Link>>) -> List<UnknownParent> {
+  var unknown = List<UnknownParent>()
   for address, own in links {
     if @find(address) is some(id) and @resources[id].has_rows {
       for link in own {
         fingerprint = link.parent_fingerprint else continue
         if not @resources[id].parts.has(:content(fingerprint)) {
-          unknown.add(UnknownParent { address, fingerprint })
+          unknown.push(UnknownParent { address, fingerprint })
         }
       }
     } else {
-      unknown.add(UnknownParent { address })
+      unknown.push(UnknownParent { address })
     }
   }
 

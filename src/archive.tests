@@ -11,8 +11,8 @@ test "rows are gathered by address and put in order of time" {
 test "a parent that the logs don't hold is reported once" {
   archive =
     Archive.of(rows("p 1 200 A, x 2 - <q, y 2 - <q, x 2 - <p =B, y 2 - <p =A"), :last_fetched)
-  expect archive.unknown_parents
-    == Set.of([UnknownParent { address: "p", fingerprint: "B" }, UnknownParent { address: "q" }])
+  expect archive.unknown_parents.sorted_by(parent => parent.address[..])
+    == [UnknownParent { address: "p", fingerprint: "B" }, UnknownParent { address: "q" }]
 }
 
 test "of a page's failures in one second, the same one is kept in either order" {
@@ -24,5 +24,5 @@ test "a target without rows has a resource, but isn't a parent that the logs hol
   archive = Archive.of(rows("a 1 301 >b, c 2 - <b, d 2 - <b =B"), :last_fetched)
   expect archive.resources.map(resource => resource.has_rows) == [true, false, true, true]
   expect archive.target_of(archive.resources[0].spells[0]) == 1
-  expect archive.unknown_parents == Set.of([UnknownParent { address: "b" }])
+  expect archive.unknown_parents == [UnknownParent { address: "b" }]
 }

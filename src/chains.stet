@@ -113,15 +113,16 @@ pub fn search(
   }
 
   var chain = List<Hop>(), visits = List<Visit>(), positions = Map<Id, Size>()
-  var tried = Set<Hop>(), tried_in_order = List<Hop>()
-  var pending = firsts.reversed().map(hop => (0, hop))
+  var tried = Set<Hop>()  // These are in the order that they were tried.
+  var pending = List<(Int, Hop)>()
+  for first in reverse firsts { pending.push((0, first)) }
   while pending.pop() is some((depth, hop)) {
     while chain.size > depth and chain.pop() is some(last) and visits.pop() is some(visit) {
       _ = positions.swap_remove(last.pick.id)
 
       // A hop is only tried once, unless it may have failed because of the way that led to it.
       if not visit.is_in_the_way { continue }
-      for later in tried_in_order.split_off(visit.tried_count) { _ = tried.swap_remove(later) }
+      while tried.size > visit.tried_count { tried.swap_remove(tried.key_at(tried.size - 1)) }
     }
 
     spell = archive.spell_of(hop.pick) else continue
@@ -130,9 +131,7 @@ pub fn search(
       continue
     }
 
-    if tried.has(hop) { continue }
-    tried.add(hop)
-    tried_in_order.push(hop)
+    if not tried.add(hop) { continue }
     positions[hop.pick.id] = chain.size
     chain.push(hop)
     visits.push(Visit { tried_count: tried.size })

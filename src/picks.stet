@@ -104,6 +104,7 @@ fn Picker.best_spell(self, resource: Resource, moment: Time) -> Size? {
     or not are_possible_in_turn(resource.spells)
 
   (first, near) = spells_near(resource, moment)
+  if near.size == 1 { return first }
   first + try near.find_min_by(spell => @rank(resource, spell, moment))
 }
 
