@@ -125,6 +125,8 @@ fn Picker.whole_hops(self, id: Id, standard: Standard, moment: Time) -> List<Hop
 // Only the spells that are possible at this moment can be best, or else one on either side. Returns
 // those, after the position of the first.
 fn spells_near(resource: Resource, moment: Time) -> (Size, [Spell]) {
+  claim result.1.size > 0 or resource.spells.is_empty() or not are_possible_in_turn(resource.spells)
+
   first = max(resource.spells.partition_point(spell => spell.possible.to < moment) - 1, 0)
   end = resource.spells.partition_point(spell => spell.possible.from <= moment) + 1
   (first, resource.spells[first..].first_items(end - first))
