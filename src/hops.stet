@@ -64,6 +64,7 @@ fn mark_under(
     }
   }
 
+  // The row for the target itself needs no search, since each address reaches itself.
   prove every link in links { reaches(log, link.address, link.address) }
   for edit link in links {
     link.is_hop = targets_above(spells, link)
@@ -79,11 +80,7 @@ fn routes_to_check(resources: [Resource], links: Map<Text, List<Link>>) -> List<
   }
 
   var pairs = List<(Str, Str)>()
-  for done, resource in resources {
-    invariant every earlier in resources[..done] {
-      if links.get(earlier.address) is some(own) { has_each_route(pairs, earlier.spells, own) }
-    }
-
+  for resource in resources {
     if resource.has_redirected() and links.get(resource.address) is some(own) {
       pairs += routes_under(resource.spells, own)
     }

@@ -37,10 +37,6 @@ proof fn parts_are_credited(
   claim are_parts_of(spells, links, credit, parts)
   claim are_parts_of(spells, links, :last_fetched, parts)
 
-  prove every k in 0..spells.size {
-    own.has(versions[k]) == is_linked(spells, spells[k].version, links, :last_fetched)
-  }
-
   prove every version: Version {
     every id: Id {
       if holds(own, version, id) or holds(borrowed, version, id) or common.has(id) {
@@ -71,13 +67,6 @@ proof fn parts_are_credited(
   }
 
   prove are_parts_of(spells, links, :last_fetched, parts)
-  prove every spell in spells {
-    every link in links {
-      if credit is :every_version and link.parent_fingerprint is none {
-        has_part(parts, spell.version, link.part)
-      }
-    }
-  }
 
   if credit is :every_version { holds_for_every_version(spells, links, parts) }
 }

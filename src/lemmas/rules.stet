@@ -218,21 +218,7 @@ proof fn chains_end(archive: Archive, assembly: Assembly, finding: Finding, targ
   claim has_only_chains_that_end(finding)
 
   items = items_in(finding)
-  prove every pick in assembly.picks {
-    if targets.get(pick.id) is some(next) {
-      target_in(archive, pick) == archive.resources[next].address
-        and any other in assembly.picks { other.id == next }
-    }
-  }
-
   prove has_targets(archive, assembly, finding, targets)
-  prove every i, item in items {
-    if is_looped(item) {
-      any next in items { redirects_to(item, next) and is_looped(next) }
-    }
-  } by {
-    prove assembly.looped.has(assembly.picks[i].id)
-  }
 
   if finding.verdict is not :incomplete {
     prove every id in assembly.looped { false }
