@@ -1,29 +1,49 @@
 # Did This Page Ever Exist
 
 A page is often archived one day and its pictures days later, so a replay may show something that
-nobody ever saw. `existed` reads crawl logs, works out when each version of each address was live,
-picks the best parts for every capture of a page, and says whether they were ever online together.
+nobody ever saw. `existed` is a command for archivists who want to know whether it does. It reads
+crawl logs, works out when each version of each address was live, picks the best parts for every
+*capture* (a fetch of a page), and says whether they were ever online together.
+
+## Judging a log
+Build the command with Stet, from the top of this repository:
 
     stet release -o out/existed
-    out/existed judge examples/village.csv --brief
 
-    consistent  2026-03-01T10:00:00Z  http://elm.example/
-    incomplete  2026-03-01T10:15:00Z  http://elm.example/choir
-    possible    2026-03-01T10:05:00Z  http://elm.example/fair
-    mismatched  2026-03-01T10:10:00Z  http://elm.example/flood
-    consistent  2026-03-07T11:00:00Z  http://elm.example/flood
-    5 captures: 2 consistent, 1 possible, 1 mismatched, 1 incomplete
+A log is a CSV file with a row for each fetch. In this one, a page is fetched on March 1 and again on
+March 7, and its picture is fetched in between:
+
+    cat examples/river.csv
+
+    url,fetched,status,fingerprint,modified,parent
+    http://elm.example/,2026-03-01T10:00:00Z,200,home1,,
+    http://elm.example/river.jpg,2026-03-06T18:00:00Z,200,river2,2026-03-05T06:00:00Z,http://elm.example/
+    http://elm.example/,2026-03-07T11:00:00Z,200,home2,2026-03-03T16:00:00Z,
+
+`judge` gives each capture a label:
+
+    out/existed judge examples/river.csv --brief
+
+    mismatched  2026-03-01T10:00:00Z  http://elm.example/
+    consistent  2026-03-07T11:00:00Z  http://elm.example/
+    2 captures: 1 consistent, 0 possible, 1 mismatched, 0 incomplete
+
+The server's dates say that the page changed on March 3, and that this picture only appeared on
+March 5. So nobody saw the first version of the page with that picture, but the second was online
+with it.
 
 | Label | Meaning |
 |-|-|
 | consistent | The page and all its parts are known to have been live at one moment. |
 | possible | There's a moment that nothing rules out, but the evidence doesn't cover it. |
 | mismatched | There's content for every part, but no full set can have been live with the page. |
-| incomplete | The page or one of its parts has no content: it only gave errors, was never fetched, or redirects to no content. |
+| incomplete | The page or one of its parts has no content, because it only gave errors, was never fetched, or redirects to no content. This label wins over mismatched. |
 
-Without `--brief`, it lists the version that it picked for each part, with its evidence, as in
-[examples/village.txt](examples/village.txt). `spells` lists each address's history.
+Without `--brief`, the report lists the version that was picked for each part, with its evidence.
+[examples/village.txt](examples/village.txt) is the report for a log that earns all four labels. The
+other command, `spells`, lists when each version of each address was live.
 
+    out/existed judge examples/village.csv
     out/existed judge examples/village.csv --url http://elm.example/flood
     out/existed spells examples/village.csv --json
 
@@ -32,9 +52,20 @@ of JSON for each result, and [`--trust-304`](#trusting-bare-304s) for a site tha
 The exit code is 0 whatever the labels are, 2 for a bad log or command line, 3 if the output couldn't
 be written, and 141 if its pipe was closed, as by `| head`.
 
+## How far to trust a label
+It's proved that a capture is consistent only if the log has evidence for the page and all its parts
+at one moment, that an error response never stands in for content, and that an address which changed
+and changed back keeps its two spells apart. It's only tested that the best parts are picked, and so
+are comparing addresses, printing the reports and nearly all of reading a log.
+[What's proved and what's tested](#whats-proved-and-whats-tested) has the details.
+
+A label is only as good as its log, and [Limits](#limits) lists the ways in which a log can mislead.
+The rest of this page is the fine print.
+
 ## The log
-A log is a CSV file with a header and a row for each fetch, in any order. Other columns are ignored,
-and `-` means an empty cell.
+A log is a CSV file with a header and a row for each fetch, in any order, and `-` means an empty
+cell. Columns that aren't listed here are ignored, but a log is refused if two columns have the same
+name, even unused ones.
 
 | Column | Holds |
 |-|-|
@@ -49,7 +80,8 @@ and `-` means an empty cell.
 
 A capture's parts are the ones that the log names, so something that several pages embed needs a row
 for each. Without a `parent_fingerprint`, a part belongs to the version of its parent that was last
-fetched by then. `judge --all-parts` counts it for every version, which is the stricter test.
+fetched by then. `judge --all-parts` counts it for every version, which is the stricter test. A
+download with no parts in the log *borrows* those of the nearest download on each side that has some.
 
 Addresses in `url`, `parent`, `location` and `--url` are compared without their fragments, default
 ports, `.` and `..`, or the case of the scheme and host. A space or a non-ASCII letter after the host
@@ -59,6 +91,8 @@ one and is printed in capitals, so `a%2fb` is `a%2Fb` but not `a/b`. Text that i
 URL, such as one with a backslash in its path, is compared as it's written, as fingerprints are.
 
 ## What counts as evidence
+Only a 200 or a 203 brings content, and such a fetch is a *download*.
+
 A *spell* is a run of fetches of one version. It ends when the address has another version, is gone
 (404, 410) or has moved without a `location` (301, 308). A version is **known** to be live when it's
 fetched, back to its modification date, and between two fetches in a row. It's **possibly** live
@@ -66,24 +100,36 @@ until a fetch or a date shows otherwise. Other errors leave a gap in what's know
 out. So a verdict trusts servers' dates, and can't see a change that was undone between two fetches
 without a trace.
 
-A 304 that gives a fingerprint is a fetch of that version, and by default a bare 304 says nothing. One
-with the digest of no bytes counts as bare, unless some log has a download of that address with
-exactly that fingerprint. Those digests are SHA-1 in base 32 or hex, and MD5 and SHA-256 in hex, in
-any case of letters, alone or after a label that ends in a colon, such as `sha1:`.
+A 304 that gives a fingerprint is a fetch of that version. One that gives none is *bare*, and by
+default it says nothing. One with the digest of no bytes counts as bare, unless some log has a
+download of that address with exactly that fingerprint. Those digests are SHA-1 in base 32 or hex, and
+MD5 and SHA-256 in hex, in any case of letters, alone or after a label that ends in a colon, such as
+`sha1:`.
 
 **Write a revisit as a 304.** Web archives' indexes give one a fingerprint and `-` for its status. The
 log can't show whether such a row was a fetch, so it's refused like any bad row.
 
 ## Trusting bare 304s
 A crawler that asks only for what has changed may log a bare 304 for the rest. Each unchanged page is
-then incomplete, and unchanged parts earn no evidence.
+then incomplete, and unchanged parts earn no evidence. Here [the first crawl](examples/first-crawl.csv)
+downloads a page and its logo, and [the second](examples/second-crawl.csv) gets a bare 304 for each:
 
-    out/existed judge first-crawl.csv second-crawl.csv --trust-304
+    out/existed judge examples/first-crawl.csv examples/second-crawl.csv --brief
+
+    consistent  2026-03-02T10:00:00Z  http://elm.example/
+    incomplete  2026-03-09T10:00:00Z  http://elm.example/
+    2 captures: 1 consistent, 0 possible, 0 mismatched, 1 incomplete
+
+    out/existed judge examples/first-crawl.csv examples/second-crawl.csv --brief --trust-304
+
+    consistent  2026-03-02T10:00:00Z  http://elm.example/
+    consistent  2026-03-09T10:00:00Z  http://elm.example/
+    2 captures: 2 consistent, 0 possible, 0 mismatched, 0 incomplete
 
 With `--trust-304`, a bare 304 is a fetch of the version that was last downloaded from its address
 (200 or 203), in that second or earlier, in any of the logs. It counts like a 304 that gives that
-fingerprint: as evidence, as a page's capture, and as the fetch that a redirect leads to. A failed
-fetch in between still leaves its gap.
+fingerprint: as evidence, with any date that it gives, as a page's capture, and as the fetch that a
+redirect leads to. A failed fetch in between still leaves its gap.
 
 The 304 stays bare if nothing was downloaded by then, or two versions were in the second of the last
 download. It also does if its address gave a redirect, or a 304 with another fingerprint, from that
@@ -107,6 +153,8 @@ its target alone. So even a 302 ends the spell before it, and each hop needs evi
       live         https://elm.example/          home2     fetched 2026-04-01T10:00:00Z, known live from 2026-03-20T08:00:00Z to 2026-04-01T10:00:00Z
       unconfirmed  https://elm.example/logo.png  redirect  fetched 2026-04-03T09:00:00Z, known live at 2026-04-03T09:00:00Z -> https://cdn.example/logo.png
       live         https://cdn.example/logo.png  logo1     fetched 2026-04-03T09:00:00Z, known live from 2026-01-10T08:00:00Z to 2026-04-03T09:00:00Z
+
+    1 capture: 0 consistent, 1 possible, 0 mismatched, 0 incomplete
 
 In JSON, `"redirect"` with the target takes the place of `"fingerprint"`.
 
