@@ -171,29 +171,64 @@ In JSON, `"redirect"` with the target takes the place of `"fingerprint"`.
   Redirects neither borrow nor lend parts, and `--all-parts` adds none to them.
 
 ## Limits
+These can make a capture **wrongly consistent**. Only the last gets a warning.
+
 - A part is credited to the wrong version if it was fetched for an old copy of its page after a newer
   copy was, so a capture may be consistent on too short a list of parts. The full report notes when
-  parts were left out, and a `parent_fingerprint` or `--all-parts` avoids it.
+  parts were left out, but `--brief` doesn't. A `parent_fingerprint` or `--all-parts` avoids it.
+- If a crawler logs a page just after its parts, each version's parts go to the version before it, so
+  a version whose picture was lost may be consistent.
+- The parts that are logged under a page's redirect don't count for its target's own capture, even
+  with `--all-parts`, so that capture may be consistent without them.
 - A picture that's logged under a page's old address after a move counts for both the redirect and the
   old downloads, since the log can't show which it's for. That can change an old capture's label either
   way: the picture may not fit, or the download may stop borrowing a part that didn't.
-- A picture that changed after its page's fetch is only possible, as the page may have stayed up
-  until then. It's mismatched once the log shows that the page had changed or gone first.
 - A redirect to an error page that answers 200 can't be told from a real move, so that page counts as
-  the content, and the capture may be consistent.
+  the content.
+- If a log is cut off just after a row's last comma, that row may lose its parent and become a page,
+  and its real page is judged without it.
+- A modification date that's after its fetch is ignored, so if a server's clock is fast, a file that
+  was written again leaves no gap in the evidence.
+- `--trust-304` trusts a bare 304 even if its date says that the file was modified after the last
+  download.
+- `--trust-304` vouches for the wrong version if the copy that the crawler held isn't in the logs.
+- Once an address has given a download of no bytes, each 304 with that digest is a fetch of the empty
+  version, even with `--trust-304` and after real content was downloaded.
+- An address that isn't a valid URL, such as one with a backslash in its path, has a separate history
+  for each spelling, so a change under one spelling doesn't end a spell under another.
+- A Unicode host and its `xn--` form are two addresses. A parent that's spelled the other way gets a
+  warning, but its page is judged without those parts.
+
+These can give a capture **a worse label than it deserves**.
+
+- Parts with one-off addresses pile up: if an unchanging frame embeds `/px?1`, `/px?2` and so on, every
+  capture with that frame needs them all, and one that failed makes them all incomplete. The same
+  happens if a shared picture takes two hops to a signed address that's logged under the picture.
+- A beacon that answers 204, as it's meant to, has no content, so it makes its page incomplete.
+- A page that redirects to a cookie check and back is incomplete for its loop, even if its next fetch
+  is a download.
+- A page that redirects is incomplete if its target's first fetch is a 304 that stays bare, even if a
+  download follows.
+- A page's 503 and its 200 in one second are two captures, and the one with the 503 is incomplete.
+- When fetches of the same content disagree on its date, the first fetch's counts. So a capture may
+  be mismatched though a later fetch gives an earlier date that would fit.
+- A 304 whose fingerprint was never downloaded, and isn't a digest of no bytes, is another version.
+  It ends the spell before it, and the parts that follow count for the version before it, either of
+  which can make a capture mismatched.
 - Mismatched and incomplete count alike when parts are picked: if nothing fits, they're matched to the
   time of the capture. So a picture that by then redirected to an error or a loop makes its capture
   incomplete, though a copy that's too old would make it mismatched.
 - Where fetches in one second give a page several chains, and none can have been live, each hop is
   only tried by the first way that leads to it. So it may be incomplete, though another way would be
   mismatched.
-- When fetches of the same content disagree on its date, the first fetch's counts. So a capture may
-  be mismatched though a later fetch gives an earlier date that would fit.
-- A 304 whose fingerprint was never downloaded, and isn't a digest of no bytes, is another version.
-  It ends the spell before it, and the parts that follow count for the version before it, either of
-  which can make a capture mismatched.
-- A Unicode host and its `xn--` form are two addresses. A parent that's spelled the other way gets a
-  warning, but its page is judged without those parts, and may be called consistent.
+
+These may just be a surprise.
+
+- A picture that changed after its page's fetch is only possible, as the page may have stayed up
+  until then. It's mismatched once the log shows that the page had changed or gone first.
+- If every row has a parent, as when a tool makes each page its own, the answer is "0 captures", with
+  no warning and exit code 0.
+- A page's row with no status hides a 404 in the same second, and the report says "never fetched".
 
 ## What's proved and what's tested
 The proofs start from the rows as they were read, and stop at each capture's *finding*: its label and
@@ -201,10 +236,10 @@ the versions that were picked, before they're printed. They take the log at its 
 addresses that were read differently to be different. They cover runs that finish, and don't rule out
 a crash or running out of memory.
 
-Proved of reading a log ([src/crawl_log.stet](src/crawl_log.stet)): a row that gives a fingerprint is
-accepted only if it has a status.
+One thing is proved of reading a log ([src/crawl_log.stet](src/crawl_log.stet)): a row that gives a
+fingerprint is accepted only if it has a status.
 
-Proved of the two steps that change 304s before anything else is worked out
+These are proved of the two steps that change 304s before anything else is worked out
 ([src/empty_digests.stet](src/empty_digests.stet), [src/bare_304s.stet](src/bare_304s.stet)):
 - A 304 with the digest of no bytes becomes a bare 304, unless its address was downloaded with that
   fingerprint. Recognizing those digests is only tested.
@@ -219,7 +254,7 @@ Proved of the two steps that change 304s before anything else is worked out
 From here on, a trusted 304 counts as a fetch of the version that it was given. Nothing proves that
 the crawler really held that version.
 
-Proved of every finding ([src/rules.stet](src/rules.stet)):
+These are proved of every finding ([src/rules.stet](src/rules.stet)):
 - It's about a page's row in the log, and has the version that this row showed. If the row showed
   neither a redirect nor anything that was ever downloaded, no other copy stands in.
 - If the page redirects, each hop has what its target showed when it was next fetched, in the same
@@ -238,7 +273,7 @@ Proved of every finding ([src/rules.stet](src/rules.stet)):
   modification date that a download or a 304 gave it, and ends at a fetch of it. Every fetch in between
   showed that version, or shared its second with one that did, apart from bare 304s.
 
-Proved of the spells, parts and labels behind those:
+These are proved of the spells, parts and labels behind those:
 - Each download and each redirect is in a spell. No spell runs across another version or the address
   being gone, so a version that comes back has a separate one.
 - The time when a spell was possibly live includes all of its evidence. It stops short of any fetch,
@@ -253,42 +288,62 @@ Proved of the spells, parts and labels behind those:
   mismatched only if there's no such time for those picks.
 - A finding is worked out for each fetch of a page that's judged.
 
-Only tested, against brute-force models that work from the rows of random logs:
-- That the picks are the best, among a part's versions and among a target's fetches in one second. So
-  it isn't proved that a capture which is called possible, mismatched or incomplete couldn't have had a
+These are only tested, against brute-force models that work from the rows of random logs:
+- The picks are the best, among a part's versions and among a target's fetches in one second. So it
+  isn't proved that a capture which is called possible, mismatched or incomplete couldn't have had a
   better label. Here mismatched and incomplete count alike.
-- Which of a version's dates is believed, that a new date on unchanged content leaves a gap in the
-  evidence, and that known times are as long as they can be.
-- That a capture is listed just once, has no more parts than it should, and marks just the addresses
-  that are in a redirect loop.
+- The right one of a version's dates is believed, a new date on unchanged content leaves a gap in the
+  evidence, and known times are as long as they can be.
+- A capture is listed just once, has no more parts than it should, and marks just the addresses that
+  are in a redirect loop.
 
-Also only tested:
-- That `--all-parts` turns on the stricter test, and never gives a better label.
-- That memory grows in step with the log when many parts redirect to one address that keeps changing.
-- That the order of rows, their split into files and the spelling of escapes make no difference.
-- The rest of reading logs, and comparing addresses, resolving locations, choosing the pages to judge
-  and the warnings.
-- The printed reports: that every finding is in them, the word for each label, and the words, times
+These are only tested too:
+- `--all-parts` turns on the stricter test, and never gives a better label.
+- Memory grows in step with the log when many parts redirect to one address that keeps changing.
+- The order of rows, their split into files and the spelling of escapes make no difference.
+- Logs are read, addresses compared, locations resolved, pages chosen and warnings given as this page
+  says.
+- The printed reports have every finding, the right word for each label, and the right words, times
   and notes beside each part.
 
-That an address's rows were sorted by time is checked on every run.
+Every run checks that an address's rows were sorted by time.
 
 ## Speed
 A log of a million rows usually takes about 4 seconds and 600 MB, or 5 seconds if half of them are
-redirects. `--trust-304` adds up to about a second. These kinds cost far more, since the work is the
-product of two counts:
+redirects. The kinds in this table cost far more, since the work is the product of two counts.
 
 | The log has | Example | Takes |
 |-|-|-|
 | long-lived pages that share two parts which change at each fetch | 16,000 pages | 12 s |
 | long-lived frames or redirects that share two such parts | 16,000 frames | 11 s, 4.3 GB |
 | long-lived parts that redirect to one such address by a shared hop which often fails, if that address is logged under them | 64,000 parts | 8 s |
+| a page that redirects and has two parts that change at each fetch, if its target gives two versions in one second each time | 8,000 captures | 12 s |
+| pages that share an unchanging frame, which has a part with a one-off address for each | 8,000 pages | 4 s |
 | a page with many captures and many parts | 8,000 of each | 7 s |
 | a page with many versions that borrow their parts | 50,000 versions, 200 parts | 2 s, 540 MB |
 | a page with many versions and parts, under `--all-parts` | 4,000 of each | 2 s, 250 MB |
 | a chain of frames that each embed both of their neighbors | 8,000 frames | 4 s |
 | moved pages that lead to thousands of addresses, each with its own part that thousands of others lead to | 8,000 pages | 12 s |
 
+`--trust-304` usually adds up to about a second. But it makes the pages of a recrawl long-lived, which
+can turn a log into the first of those kinds: 8,000 pages took 6.8 s with it, and 0.1 s without.
+
 A page's later hops cost as frames do, if they're logged under its first address. And the time doubles
 with each fork in a page's chain that's within one second, if the chain later comes back to both of
 its branches: 16 such forks take half a second.
+
+## Changing the program
+[NOTES.md](NOTES.md) has the rules that must always hold. `stet prove` checks the claims, and
+`stet test --scripts` runs the tests. A log passes through the modules in src/ in this order:
+
+1. `crawl_log` reads the rows, and `revisits` decides what each 304 says.
+2. `archive` arranges them by address. `timeline` finds the spells, `hops` marks the rows that are only
+   steps of a redirect, and `parts` gives each version its parts.
+3. `availability` finds when each part was *whole*, which means live with all of its own parts.
+4. `plans` chooses each capture's chain of redirects and its moment, `picks` picks the parts for that
+   moment, and `assembly` labels the result.
+5. `findings` says what there is to report, and `text_report` or `json_report` words it.
+
+What's proved of a finding is stated in `rules`, in the words of `terms`. Some modules keep the terms
+of their own claims in src/specs/, and their lemmas in src/lemmas/. The tests in src/commands/ run
+whole commands, and src/model.tests compares the program with slow models.
